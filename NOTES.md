@@ -1,0 +1,36 @@
+# Notes
+
+## Open questions
+- **Does "today" mean more than "as things stand"?** We took it to. A dancer can be marked as out until a given time, and isn't counted for a shot until then.
+- **What if counts are put into the middle of a routine, or cut from it?** Counts are never renumbered, since the brief says that a change touches only its own range. A routine grows or shrinks at its end. If everything after an edit moves, the choreographer records a change from there to the end.
+- **Does a change overlap a sign-off if it touches only counts that were watched and not cleared?** We say no. It's the counts being cleared that have to be unchanged.
+- **Can a mistaken sign-off be undone?** The brief doesn't say. An assistant can take back one dancer's clearance on a range, and both stay on the record.
+
+## Rules that always hold
+
+### Who may see and do what
+One server is one production, and everyone is invited to it. Anyone can be cast in a routine, including an assistant.
+
+| | Dancer | Assistant | Choreographer |
+|-|-|-|-|
+| See a routine, its sections and its changes | If cast in it | Yes | Yes |
+| See clearance, requests and assistants' notes | Their own | Everyone's | Everyone's |
+| Ask to be checked, and cancel that | For themselves | For themselves | For themselves |
+| Say that someone is out | Themselves | Anyone | Anyone |
+| Sign a dancer off, or take clearance back | No | Anyone else | Anyone else |
+| Find the longest stretch for a shot | No | Yes | Yes |
+| Set a routine, cast it and change its steps | No | No | Yes |
+| Invite people and disable them | No | Dancers | Anyone else, and give roles |
+
+### Clearance
+1. A usable stretch has the same dancers cleared on every one of its counts, and at least as many as the shot needs.
+2. No usable stretch is longer than the one that's shown.
+3. A change of steps removes everyone's clearance on its counts.
+4. A change of steps removes no clearance outside its counts.
+5. A sign-off from a screen that was opened before a change to any of its counts is refused, and none of it is saved.
+6. A dancer is cleared on a count only if an assistant or a choreographer has signed them off on it since it last changed.
+7. Nobody signs themselves off, or signs in someone else's name.
+8. Changes and sign-offs are never edited or removed.
+9. A dancer never learns another dancer's clearance, requests or notes.
+
+## Other rules
