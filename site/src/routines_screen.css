@@ -1,0 +1,2 @@
+.routines { display: grid; grid-template-columns: repeat(auto-fill, minmax(min(100%, 24rem), 1fr)); gap: 1rem; padding: 0; list-style: none }
+.routine { position: relative; margin: 0 }

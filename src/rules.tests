@@ -1,0 +1,37 @@
+// These tests break each rule on purpose. The mutations never do, so nothing else would notice if a
+// rule were weakened or removed.
+import server/saved_state
+import ./roles { Role }
+import ./state { Details, Routine }
+
+const finale = Routine { details: Details { title: "Finale" }, length: 64 }
+
+fn sample_state() -> State {
+  var sample = State {}
+  sample.routines.insert("finale", finale)
+  sample
+}
+
+// Returns the name of the rule that stops this person from making the edit, if any does.
+fn broken_rule(user_id: Str, role: Role, make_edit: fn(edit State)) -> Text? {
+  before = sample_state()
+  var after = copy before, tx = saved_state.fake_tx(user_id, Moment.epoch(), role.rank())
+  make_edit(edit after)
+  saved_state.run_rules(before, after, edit tx)
+  tx.broken_rule.map(rule => "{rule.text()}")
+}
+
+test "only staff can set someone else's name" {
+  expect broken_rule("ann", :dancer, db => db.names.put("ann", "Ann")) is none
+  expect broken_rule("ash", :assistant, db => db.names.put("ann", "Ann")) is none
+  expect broken_rule("bo", :dancer, db => db.names.put("ann", "Ann"))
+    == "only staff can set someone else's name"
+}
+
+test "only a choreographer sets a routine" {
+  (id, renamed) =
+    (each("finale", "new"), Routine { ..finale, details: Details { title: "Encore" } })
+  expect broken_rule("cleo", :choreographer, db => db.routines.put(id, renamed)) is none
+  expect broken_rule("ash", :assistant, db => db.routines.put(id, renamed))
+    == "only a choreographer sets a routine"
+}
