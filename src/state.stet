@@ -48,12 +48,17 @@ pub State is saved_state.Stored {
   staff_role = Role.assistant.rank()  // The lowest rank for an export that takes `Staff`.
 
   // This runs after every change, whichever mutation or job made it. If a rule is broken, nothing
-  // is saved.
+  // is saved. One that's followed by `proved require` is also proved for every mutation.
   fn rules(before: State, after: State, edit tx: saved_state.Tx) {
     // A new table won't compile until it's listed here, which is a reminder to give it rules.
     State { names: _, routines: _ } = after
 
-    rules.for_people(before, after, edit tx)
-    rules.for_routines(before, after, edit tx)
+    tx.guard_rule("only staff can set someone else's name", rules.may_set_names(before, after, tx))
+
+    kept_routines = tx.keeps_rule(
+      "only a choreographer sets a routine",
+      rules.may_set_routines(before, after, tx),
+    )
+    proved require kept_routines
   }
 }
