@@ -1,0 +1,112 @@
+// Finds the longest stretch of a routine that enough dancers could perform together.
+import ../share/counts { Span }
+import ./clearance { Standing }
+
+// Someone in the cast. A shot has to have all of its leads, and can't have anyone who is out.
+pub type Dancer {
+  pub readonly id: Text,
+  pub readonly is_lead: Bool,
+  pub readonly is_out: Bool,
+  pub readonly standings: List<Standing>,
+
+  // For each count, the first one of the cleared run that leads up to it. With this, testing a span
+  // takes one step however long it is.
+  run_starts: List<Int>,
+}
+  claim @run_starts.size == @standings.size
+  claim every i, start in @run_starts {
+    every first in 1..=i + 1 {
+      (start <= first) == is_cleared_throughout(@standings, first, i + 1)
+    }
+  }
+
+pub fn Dancer.new(
+  id: Str,
+  take standings: List<Standing>,
+  is_lead: Bool = false,
+  is_out: Bool = false,
+) -> Dancer {
+  var run_starts = List<Int>(), start = 1
+  for i, standing in standings {
+    if standing is not :cleared { start = i + 2 }
+    run_starts.push(start)
+  }
+
+  Dancer { id, is_lead, is_out, standings, run_starts }
+}
+
+spec fn is_cleared_throughout(standings: [Standing], first: Int, last: Int) -> Bool {
+  last <= standings.size and every i, standing in standings {
+    if first <= i + 1 <= last { standing is :cleared }
+  }
+}
+
+spec fn Dancer.is_ready(self, first: Int, last: Int) -> Bool {
+  not @is_out and is_cleared_throughout(@standings, first, last)
+}
+
+// The same dancers have to be ready for all of it. Enough of them on each count isn't enough.
+spec fn is_usable(cast: [Dancer], needed: Int, first: Int, last: Int) -> Bool {
+  cast.count(dancer => dancer.is_ready(first, last)) >= needed and every dancer in cast {
+    if dancer.is_lead { dancer.is_ready(first, last) }
+  }
+}
+
+pub fn Dancer.can_dance(self, span: Span) -> Bool {
+  claim result == @is_ready(span.first, span.last)
+
+  not @is_out and @run_starts.get(span.last - 1) is some(start) and start <= span.first
+}
+
+fn can_shoot(cast: [Dancer], needed: Int, span: Span) -> Bool {
+  claim result == is_usable(cast, needed, span.first, span.last)
+
+  cast.count(dancer => dancer.can_dance(span)) >= needed
+    and cast.all(dancer => not dancer.is_lead or dancer.can_dance(span))
+}
+
+// Returns the longest usable stretch inside `within`. Of several as long, it's the earliest.
+pub fn longest(cast: [Dancer], needed: Int, within: Span) -> Span? {
+  claim if result is some(found) {
+    within.first <= found.first
+      and found.last <= within.last
+      and is_usable(cast, needed, found.first, found.last)
+  }
+
+  claim every last in within.first..=within.last {
+    every first in within.first..=last {
+      if is_usable(cast, needed, first, last) {
+        result is some(found) and is_as_good(found, first, last)
+      }
+    }
+  }
+
+  // Part of a usable stretch is usable too. So the record can grow by only one at each count, and
+  // there's just one span to try there.
+  var best: Span? = none
+  for last in within.first..=within.last {
+    longer = Span(last - (best?.length() else 0), last)
+    if can_shoot(cast, needed, longer) { best = longer }
+  }
+
+  best
+}
+
+spec fn is_as_good(found: Span, first: Int, last: Int) -> Bool {
+  found.last - found.first > last - first
+    or (found.last - found.first == last - first and found.first <= first)
+}
+
+// Returns everyone who could perform all of the span.
+pub fn performers(cast: [Dancer], span: Span) -> List<Dancer> {
+  claim result.size == cast.count(dancer => dancer.is_ready(span.first, span.last))
+
+  // Nobody is called to the set while they're out, or for a count that they aren't cleared on.
+  claim every dancer in result {
+    not dancer.is_out and every count in span.first..=span.last {
+      dancer.standings.get(count - 1) is some(:cleared)
+    }
+  }
+
+  cast.filter(dancer => dancer.can_dance(span))
+}
