@@ -20,7 +20,8 @@ One server is one production, and everyone is invited to it. Anyone can be cast 
 | Sign a dancer off, or take clearance back | No | Anyone else | Anyone else |
 | Find the longest stretch for a shot | No | Yes | Yes |
 | Set a routine, cast it and change its steps | No | No | Yes |
-| Invite people and disable them | No | Dancers | Anyone else, and give roles |
+| Invite people | No | Dancers | Anyone |
+| Give roles, and disable accounts | No | No | Anyone else's |
 
 ### Clearance
 1. A usable stretch has the same dancers cleared on every one of its counts, and at least as many as the shot needs.
@@ -34,3 +35,4 @@ One server is one production, and everyone is invited to it. Anyone can be cast 
 9. A dancer never learns another dancer's clearance, requests or notes.
 
 ## Other rules
+- A dancer who is taken out of a cast keeps their sign-offs, less any changes, in case they're cast again. Disabling an account takes it out of every cast, and enabling it doesn't put it back.

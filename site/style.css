@@ -27,3 +27,4 @@ fieldset[name=code] { display: contents }
 .person { display: inline-flex; align-items: center; gap: 0.5rem }
 .pair { display: grid; grid-template-columns: 1fr 1fr; gap: 0.75rem }
 .pair input { width: 100%; min-width: 0 }
+.picker { display: grid; gap: 0.375rem }

@@ -4,6 +4,9 @@ import server/two_worlds
 import ./account { choreographer, joined }
 import ./main { play }
 import ./people { invited }
+import ./state { Details }
+import ./routines
+import ./casting
 
 with scenarios
 
@@ -33,20 +36,24 @@ test "only staff can tell what a dancer's email address is" {
 // too.
 const only_for_choreographers = """
   /_calls/* except /_calls/session /_calls/sign_out /_calls/account/* /_calls/reset/*
-  /_calls/people/list /_calls/people/invite /_calls/people/withdraw /_calls/people/set_disabled
-  /_calls/routines/list
+  /_calls/people/list /_calls/people/invite
+  /_calls/routines/list /_calls/routines/one /_calls/casting/list
   """
 
 // This is called for each of two dancers, on one server.
 fn set_up_users(name: Str) -> Customer {
-  (dancer, signed_out, cleo) = (joined(name), joined("old-{name}"), choreographer())
+  ((dancer, dancer_id), signed_out, cleo) = (invited(name), joined("old-{name}"), choreographer())
   expect signed_out.post("/_calls/sign_out", "").status() == 204
   (assistant, _) = invited("assistant-{name}", :assistant)
   (leaver, leaver_id) = invited("left-{name}", :assistant)
+  id = cleo.send(
+    Server.routines.add(Details { title: "{name}'s solo", phrase_length: 6, tempo: 90 }, 64)
+  )
+  cleo.send(Server.casting.add(id, [dancer_id]))
   Customer {
     people: [dancer],
     staff: [copy cleo, copy assistant],  // They may see every dancer's data.
-    staff_only: ["/_calls/people/*", "/_calls/routines/add"],
+    staff_only: ["/_calls/people/*", "/_calls/routines/add", "/_calls/casting/*"],
     refused: [(signed_out, "/_calls/account/me"), (assistant, only_for_choreographers)],
     leavers: [(leaver, cleo.new_call(Server.people.set_disabled(leaver_id, true)))],
   }

@@ -1,6 +1,5 @@
-// What staff do to other people's accounts. Each can change those of a lower rank, and
-// choreographers can also demote or disable each other. Nobody can change their own, so a
-// choreographer is always left.
+// What staff do to other people's accounts. An assistant can invite dancers, and the rest is for
+// choreographers. Nobody can change their own account, so a choreographer is always left.
 //
 // Nothing here sets a password or an address, since whoever can do that can sign in as anyone, and
 // read what's private to them. People choose their own passwords, by a link that's mailed to them.
@@ -10,6 +9,7 @@ import server/password_reset
 import ./account
 import ./account { UserName }
 import ./account_mail
+import ./casting
 import ./roles
 import ./roles { Role }
 import ./state { database, State }
@@ -44,10 +44,7 @@ export query list(staff: Staff) -> List<Person> {
     role: roles.with_rank(member.role),
     is_invited: member.invited,
     is_disabled: member.disabled,
-    may_change: member.role < staff.role
-      or (member.role == staff.role
-        and roles.is_choreographer(staff.role)
-        and member.id != staff.id),
+    may_change: roles.is_choreographer(staff.role) and member.id != staff.id,
   })
 }
 
@@ -72,8 +69,10 @@ Invitation is backend.Change {
 
 // Removes someone who hasn't accepted, which ends their link and frees their address.
 export mutation withdraw(staff: Staff, edit db: State, edit tx: Tx, id: Text) {
+  roles.check_choreographer(staff.role)
   members.withdraw_invitation(edit tx, id, members.as_staff(staff), database)
   db.names.remove(id)
+  casting.release_everywhere(edit db, id)
 }
 
 export mutation set_role(staff: Staff, edit _db: State, edit tx: Tx, id: Text, role: Role) {
@@ -81,16 +80,18 @@ export mutation set_role(staff: Staff, edit _db: State, edit tx: Tx, id: Text, r
   members.set_role(edit tx, id, role.rank(), members.as_staff(staff), database)
 }
 
-// For someone who has left. They're signed out and can't sign in, and their rows stay.
+// For someone who has left. They're signed out and taken out of every cast.
 export mutation set_disabled(
   staff: Staff,
-  edit _db: State,
+  edit db: State,
   edit tx: Tx,
   id: Text,
   is_disabled: Bool,
 ) {
+  roles.check_choreographer(staff.role)
   if is_disabled {
     members.disable(edit tx, id, members.as_staff(staff), database)
+    casting.release_everywhere(edit db, id)
   } else {
     members.enable(edit tx, id, members.as_staff(staff), database)
   }

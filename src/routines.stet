@@ -5,11 +5,19 @@ import ./access
 import ./roles
 import ./state { Details, Routine, State }
 
-pub data ListedRoutine { key id: Text, details: Details, length: Count }
+// What everyone who may see a routine is told about it.
+pub data Outline { key id: Text, details: Details, length: Count }
 
-export query list(user: User, db: State) -> List<ListedRoutine> {
-  access.routines(db, user)
-    .map(((id, routine)) => ListedRoutine { id, details: routine.details, length: routine.length })
+fn outline(id: Str, routine: Routine) -> Outline {
+  Outline { id, details: routine.details, length: routine.length }
+}
+
+export query list(user: User, db: State) -> List<Outline> {
+  access.routines(db, user).map(((id, routine)) => outline(id, routine))
+}
+
+export query one(user: User, db: State, id: Text) -> Outline {
+  outline(id, access.routine(db, user, id))
 }
 
 // Returns the new routine's id.

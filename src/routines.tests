@@ -16,7 +16,7 @@ test "the choreographer adds a routine, after being told of a mistake" with test
     expect tab.is_visible("Enter a number from 1 to 4,000.")
     tab.type("Length in counts", "64")
     tab.click("Add routine")
-    expect tab.texts(css(".routine h2")) == ["Finale"]
+    expect tab.texts(css("h1")) == ["Finale"] and tab.is_visible("64 counts · 8 eights")
   })
 }
 

@@ -4,7 +4,11 @@ import server/saved_state
 import ./roles { Role }
 import ./state { Details, Routine }
 
-const finale = Routine { details: Details { title: "Finale" }, length: 64 }
+const finale = Routine {
+  details: Details { title: "Finale" },
+  length: 64,
+  cast: ["ann", "ash", "bo"],
+}
 
 fn sample_state() -> State {
   var sample = State {}

@@ -21,7 +21,10 @@ pub type Tempo = Int where 20 <= it <= 400, "Enter a tempo from 20 to 400, or le
 // eight, and the tempo is in counts a minute.
 pub data Details { title: Title, phrase_length: PhraseLength = 8, tempo: Tempo? = none }
 
-pub data Routine { details: Details, length: Count }
+// `cast` has the dancers' user ids. One that was there twice would count as two dancers in a shot.
+pub data Routine { details: Details, length: Count, cast: Cast = [] }
+
+pub type Cast = List<Text> where every i, id in it { not it[..i].has(id) }
 
 pub type State {
   // By user id. Show these to others, and not email addresses.

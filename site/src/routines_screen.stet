@@ -1,9 +1,11 @@
 // The first screen lists the routines that someone may see.
 import icons { Icon }
+import router
 import widgets/dialog
 import ../../src/account
-import ../../src/routines { ListedRoutine }
+import ../../src/routines { Outline }
 import ./layout { Field, Shell }
+import ./wording
 
 view RoutinesScreen() at "/" in Shell {
   live me = await Server.account.me()
@@ -34,11 +36,11 @@ view RoutinesScreen() at "/" in Shell {
   if @is_adding { <NewRoutineDialog on.close={@is_adding = false}/> }
 }
 
-view RoutineCard(routine: ListedRoutine) {
+view RoutineCard(routine: Outline) {
   <li class="routine card stack">
     <hgroup>
-      <h2>{routine.details.title}</h2>
-      <p>{routine.length.with_noun("count", "counts")}</p>
+      <h2><a href="/routines/{routine.id}/cast">{routine.details.title}</a></h2>
+      <p>{wording.extent(routine.length, routine.details)}</p>
     </hgroup>
   </li>
 }
@@ -48,8 +50,8 @@ view NewRoutineDialog(on.close) {
     <h2>"Add a routine"</h2>
     <form
       on.submit={
-        _ = await Server.routines.add(form)
-        on.close()
+        id = await Server.routines.add(form)
+        router.push("/routines/{id}/cast")
       }
     >
       <Field label="Title" name="title" required autofocus autocomplete="off"/>

@@ -1,0 +1,78 @@
+// The staff's list of a routine's dancers.
+import avatar { Avatar }
+import extra/data_table
+import widgets/combobox { Option }
+import widgets/dialog
+import ../../src/account
+import ../../src/casting { CastMember }
+import ../../src/people
+import ./people_picker { PeoplePicker }
+import ./routine_layout { RoutineLayout }
+
+view CastScreen(id: Text) at "/routines/{id}/cast" in RoutineLayout {
+  live me = await Server.account.me()
+  live cast = await Server.casting.list(id)
+  live everyone = await Server.people.list()
+  live others = @everyone.filter(
+    person => not person.is_disabled and not @cast.any(member => member.id == person.id)
+  )
+  live columns = [
+    data_table.column("name", "Dancer"),
+    data_table.actions_column("Actions", width: 110),
+  ]
+  live table =
+    data_table.table(@cast, member => member.id, @columns, default_sort: "name", is_paged: false)
+
+  if @me.is_choreographer {
+    <CastingForm
+      id={id}
+      others={@others.map(person => Option { value: person.id, label: person.name })}
+    />
+  }
+  <data_table.Table table={@table} label="The cast" empty="Nobody has been cast yet.">
+    view cell(member, field) {
+      match field {
+        "name" => <span class="person">
+          <Avatar name={member.name}/><span class="name">{member.name}</span>
+        </span>
+        else => if @me.is_choreographer { <RemoveButton id={id} member={member}/> }
+      }
+    }
+  </data_table.Table>
+}
+
+view CastingForm(id: Text, others: [Option]) {
+  var chosen: List<Text> = []
+
+  <form
+    class="card casting"
+    on.submit={
+      await Server.casting.add(id, @chosen)
+      @chosen = []
+    }
+  >
+    <PeoplePicker id="casting" label="Add dancers" people={others} chosen={edit @chosen}/>
+    <button class="primary">"Add to the cast"</button>
+    <small class="muted">"Someone missing? " <a href="/people">"Invite them"</a> " first."</small>
+  </form>
+}
+
+view RemoveButton(id: Text, member: CastMember) {
+  <button
+    class="ghost small"
+    aria-label="Remove {member.name}"
+    on.click={
+      detail = "Their sign-offs are kept, in case they're cast again."
+      if await dialog.confirm(
+        "Remove {member.name}?",
+        detail: detail,
+        accept: "Remove from the cast",
+        is_destructive: true,
+      ) {
+        await Server.casting.remove(id, member.id)
+      }
+    }
+  >
+    "Remove"
+  </button>
+}

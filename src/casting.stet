@@ -1,0 +1,51 @@
+// Who dances in each routine.
+import calls
+import fields
+import extra/text_order
+import server/backend { Staff, Tx }
+import ./access
+import ./account
+import ./state { State }
+
+pub data CastMember { key id: Text, name: Text }
+
+pub CastMember is fields.Fields
+
+export query list(staff: Staff, db: State, id: Text) -> List<CastMember> {
+  routine = access.any_routine(db, staff, id)
+  var cast = routine.cast.map(dancer_id => CastMember {
+    id: dancer_id,
+    name: account.name_of(db, dancer_id),
+  })
+
+  text_order.sort_by(edit cast, member => member.name)
+  cast
+}
+
+export mutation add(edit db: State, edit tx: Tx, id: Text, dancer_ids: List<Text>) {
+  var routine = access.routine_to_set(db, tx, id)
+  if dancer_ids.is_empty() { fail calls.invalid("Choose at least one dancer.") }
+  for dancer_id in dancer_ids {
+    if tx.members.get(dancer_id)?.disabled != false {
+      fail calls.invalid("One of those dancers has left the production.")
+    }
+
+    if not routine.cast.has(dancer_id) { routine.cast.push(dancer_id) }
+  }
+
+  db.routines.put(id, routine)
+}
+
+export mutation remove(edit db: State, edit tx: Tx, id: Text, dancer_id: Text) {
+  _ = access.routine_to_set(db, tx, id)
+  release(edit db, id, dancer_id)
+}
+
+// For someone who has left the production, so that no shot is planned around them.
+pub fn release_everywhere(edit db: State, dancer_id: Str) {
+  for id in db.routines.all().keys() { release(edit db, id, dancer_id) }
+}
+
+fn release(edit db: State, id: Str, dancer_id: Str) {
+  _ = db.routines.update(id, routine => routine.cast.retain(other => other != dancer_id))
+}
