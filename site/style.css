@@ -28,3 +28,5 @@ fieldset[name=code] { display: contents }
 .pair { display: grid; grid-template-columns: 1fr 1fr; gap: 0.75rem }
 .pair input { width: 100%; min-width: 0 }
 .picker { display: grid; gap: 0.375rem }
+.note { margin: 0; white-space: pre-line; overflow-wrap: anywhere; font-weight: 400 }
+.note:empty { display: none }

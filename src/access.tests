@@ -1,12 +1,15 @@
+import calls { Edit }
 import server/access_test { Customer }
 import server/scenarios { anonymous }
 import server/two_worlds
+import ../share/counts { Span }
 import ./account { choreographer, joined }
 import ./main { play }
 import ./people { invited }
 import ./state { Details }
-import ./routines
+import ./routines { Setup }
 import ./casting
+import ./steps
 
 with scenarios
 
@@ -37,7 +40,7 @@ test "only staff can tell what a dancer's email address is" {
 const only_for_choreographers = """
   /_calls/* except /_calls/session /_calls/sign_out /_calls/account/* /_calls/reset/*
   /_calls/people/list /_calls/people/invite
-  /_calls/routines/list /_calls/routines/one /_calls/casting/list
+  /_calls/routines/list /_calls/routines/one /_calls/casting/list /_calls/steps/changes
   """
 
 // This is called for each of two dancers, on one server.
@@ -46,14 +49,22 @@ fn set_up_users(name: Str) -> Customer {
   expect signed_out.post("/_calls/sign_out", "").status() == 204
   (assistant, _) = invited("assistant-{name}", :assistant)
   (leaver, leaver_id) = invited("left-{name}", :assistant)
-  id = cleo.send(
-    Server.routines.add(Details { title: "{name}'s solo", phrase_length: 6, tempo: 90 }, 64)
-  )
+  setup = Setup {
+    details: Details { title: "{name}'s solo", phrase_length: 6, tempo: 90 },
+    length: 96,
+  }
+
+  id = cleo.send(Server.routines.add(setup))
+  _ = cleo.send(Server.routines.update(id, Edit.of(setup, setup)))
+  cleo.send(Server.steps.change(id, Span(1, 8), "{name} leaps"))
   cleo.send(Server.casting.add(id, [dancer_id]))
   Customer {
     people: [dancer],
     staff: [copy cleo, copy assistant],  // They may see every dancer's data.
-    staff_only: ["/_calls/people/*", "/_calls/routines/add", "/_calls/casting/*"],
+    staff_only: [
+      "/_calls/people/*", "/_calls/routines/add", "/_calls/routines/update", "/_calls/casting/*",
+      "/_calls/steps/change",
+    ],
     refused: [(signed_out, "/_calls/account/me"), (assistant, only_for_choreographers)],
     leavers: [(leaver, cleo.new_call(Server.people.set_disabled(leaver_id, true)))],
   }

@@ -43,7 +43,13 @@ export mutation remove(edit db: State, edit tx: Tx, id: Text, dancer_id: Text) {
 
 // For someone who has left the production, so that no shot is planned around them.
 pub fn release_everywhere(edit db: State, dancer_id: Str) {
-  for id in db.routines.all().keys() { release(edit db, id, dancer_id) }
+  for id in db.routines.all().keys() {
+    invariant every other: Text {
+      identical(db.routines.row(other)?.changes, (old db).routines.row(other)?.changes)
+    }
+
+    release(edit db, id, dancer_id)
+  }
 }
 
 fn release(edit db: State, id: Str, dancer_id: Str) {

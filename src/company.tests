@@ -6,7 +6,7 @@ import ./casting
 import ./main { play }
 import ./people { invited }
 import ./roles { Role }
-import ./routines
+import ./routines { Setup }
 import ./state { Details }
 
 pub data Member { client: TestClient, id: Text }
@@ -30,7 +30,11 @@ pub fn hired(name: Str, job: Role = :dancer) -> Member {
 pub fn rehearse(scene: fn(Company)) {
   play(() => {
     (cleo, ash, ann, bo) = (choreographer(), hired("ash", :assistant), hired("ann"), hired("bo"))
-    finale = cleo.send(Server.routines.add(Details { title: "Finale", tempo: 120 }, 64))
+    finale = cleo.send(Server.routines.add(Setup {
+      details: Details { title: "Finale", tempo: 120 },
+      length: 64,
+    }))
+
     cleo.send(Server.casting.add(finale, [bo.id, ann.id]))
     scene(Company { cleo, ash, ann, bo, page: "/routines/{finale}", finale })
   })

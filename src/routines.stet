@@ -1,7 +1,9 @@
 // The production's routines.
+import calls { Edit }
 import server/backend { Tx, User }
-import ../share/counts { Count }
+import ../share/counts { Count, Span }
 import ./access
+import ./clearance { Change, Note }
 import ./roles
 import ./state { Details, Routine, State }
 
@@ -20,10 +22,31 @@ export query one(user: User, db: State, id: Text) -> Outline {
   outline(id, access.routine(db, user, id))
 }
 
+// What the choreographer enters for a routine.
+pub data Setup { details: Details, length: Count }
+
 // Returns the new routine's id.
-export mutation add(edit db: State, edit tx: Tx, details: Details, length: Count) -> Text {
+export mutation add(edit db: State, edit tx: Tx, setup: Setup) -> Text {
   roles.check_choreographer(tx.role)
   id = tx.new_id()
-  db.routines.insert(id, Routine { details, length })
+  db.routines.insert(id, Routine { details: setup.details, length: setup.length })
   id
+}
+
+export mutation update(edit db: State, edit tx: Tx, id: Text, edited: Edit<Setup>) -> Setup {
+  var routine = access.routine_to_set(db, tx, id)
+  setup = edited.over(Setup { details: routine.details, length: routine.length })
+  routine.details = setup.details
+  if setup.length != routine.length { resize(edit routine, tx, setup.length) }
+  db.routines.put(id, routine)
+  setup
+}
+
+// This counts as a change of steps. Otherwise counts that were cut and later added again would come
+// back with their old clearance.
+fn resize(edit routine: Routine, tx: Tx, length: Count) {
+  span = Span(min(length, routine.length) + 1, max(length, routine.length))
+  note: Note = if length < routine.length { "Cut from the end." } else { "Added at the end." }
+  routine.changes.push(Change { span, note, author_id: tx.user_id, at: tx.now })
+  routine.length = length
 }

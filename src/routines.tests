@@ -1,6 +1,7 @@
 import test_tabs { css }
 import server/scenarios { anonymous }
 import ./account { choreographer }
+import ./company { rehearse }
 import ./main { play }
 import ./people { invited }
 
@@ -22,9 +23,27 @@ test "the choreographer adds a routine, after being told of a mistake" with test
 
 test "nobody else can add a routine" {
   play(() => {
-    adding = Server.routines.add(Details { title: "Finale" }, 64)
+    adding = Server.routines.add(Setup { details: Details { title: "Finale" }, length: 64 })
     expect invited("ash", each(:dancer, :assistant)).0.send(adding) fails e
       and e.message == "Only the choreographer can do that."
     expect anonymous().send(adding) fails e and e.kind is :signed_out
+  })
+}
+
+test "a new length is recorded as a change, and a new title isn't" with test_tabs {
+  rehearse(it => {
+    tab = it.cleo.open_tab("{it.page}/steps")
+    for (field, text) in [
+      ("Title", "Encore"), ("Length in counts", "48"), ("Length in counts", "52"),
+    ] {
+      tab.click("Edit routine")
+      tab.type(field, text)
+      expect tab.has_text(css("dialog"), "will be cut") == (text == "48")
+      tab.click("Save")
+    }
+
+    expect tab.texts(css("h1")) == ["Encore"] and tab.is_visible("52 counts · 6 eights + 4 · 0:26")
+    expect tab.texts(css(".changes strong")) == ["Counts 49–52", "Counts 49–64"]
+    expect tab.texts(css(".changes .note")) == ["Added at the end.", "Cut from the end."]
   })
 }

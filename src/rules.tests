@@ -1,6 +1,8 @@
 // These tests break each rule on purpose. The mutations never do, so nothing else would notice if a
 // rule were weakened or removed.
 import server/saved_state
+import ../share/counts { Span }
+import ./clearance { change_of }
 import ./roles { Role }
 import ./state { Details, Routine }
 
@@ -8,6 +10,7 @@ const finale = Routine {
   details: Details { title: "Finale" },
   length: 64,
   cast: ["ann", "ash", "bo"],
+  changes: [change_of(Span(9, 16))],
 }
 
 fn sample_state() -> State {
@@ -38,4 +41,13 @@ test "only a choreographer sets a routine" {
   expect broken_rule("cleo", :choreographer, db => db.routines.put(id, renamed)) is none
   expect broken_rule("ash", :assistant, db => db.routines.put(id, renamed))
     == "only a choreographer sets a routine"
+}
+
+test "a change of steps stays on the record" {
+  rule = "a change of steps stays on the record"
+  longer = Routine { ..finale, changes: finale.changes + [change_of(Span(1, 8))] }
+  rewritten = Routine { ..finale, changes: [change_of(Span(9, 15))] }
+  expect broken_rule("cleo", :choreographer, db => db.routines.put("finale", longer)) is none
+  expect broken_rule("cleo", :choreographer, db => db.routines.put("finale", rewritten)) == rule
+  expect broken_rule("cleo", :choreographer, db => db.routines.remove("finale")) == rule
 }

@@ -1,9 +1,11 @@
 // What the server saves. Rows are held in memory, and each change is synced to a log on disk before
 // the reply is sent. rules.stet has what every change must obey.
+import calls
 import server/members
 import server/saved_state
 import server/store
-import ../share/counts { Count }
+import ../share/counts { Count, Span }
+import ./clearance { Change }
 import ./roles { Role }
 import ./rules
 
@@ -19,11 +21,22 @@ pub type Tempo = Int where 20 <= it <= 400, "Enter a tempo from 20 to 400, or le
 
 // The parts of a routine that have no bearing on clearance. Most routines are counted in phrases of
 // eight, and the tempo is in counts a minute.
-pub data Details { title: Title, phrase_length: PhraseLength = 8, tempo: Tempo? = none }
+pub data Details {
+  title: Title,
+  phrase_length: PhraseLength = 8,
+  tempo: Tempo? = none,
+  is_wrapped: Bool = false,
+}
 
-// `cast` has the dancers' user ids. One that was there twice would count as two dancers in a shot.
-pub data Routine { details: Details, length: Count, cast: Cast = [] }
+pub data Routine { details: Details, length: Count, cast: Cast = [], changes: List<Change> = [] }
 
+pub fn Routine.check_has(self, span: Span) {
+  if span.last > @length {
+    fail calls.invalid("{@details.title} ends at count {@length}.")
+  }
+}
+
+// The dancers' user ids. One that was there twice would count as two dancers in a shot.
 pub type Cast = List<Text> where every i, id in it { not it[..i].has(id) }
 
 pub type State {
@@ -63,5 +76,9 @@ pub State is saved_state.Stored {
       rules.may_set_routines(before, after, tx),
     )
     proved require kept_routines
+
+    kept_changes =
+      tx.keeps_rule("a change of steps stays on the record", rules.keeps_changes(before, after))
+    proved require kept_changes
   }
 }

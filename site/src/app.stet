@@ -9,6 +9,7 @@ import ./people_screen
 import ./reset_screens
 import ./routines_screen
 import ./sign_in { SignInForm }
+import ./steps_screen
 
 // The page's settings, which an ordinary app leaves as they are.
 const config = site.Config {}

@@ -17,6 +17,9 @@ pub view RoutineLayout(id: Text, children: view()) at "/routines/{id}" in Shell 
       <p>{wording.extent(@routine.length, @routine.details)}</p>
     </hgroup>
     <nav class="parts" aria-label="This routine">
+      <a href="/routines/{id}/steps" aria-current={if @part == "steps" { "page" }}>
+        "Steps"
+      </a>
       if @me.is_staff {
         <a href="/routines/{id}/cast" aria-current={if @part == "cast" { "page" }}>
           "Cast"

@@ -1,10 +1,9 @@
 // The first screen lists the routines that someone may see.
 import icons { Icon }
-import router
-import widgets/dialog
 import ../../src/account
 import ../../src/routines { Outline }
-import ./layout { Field, Shell }
+import ./layout { Shell }
+import ./routine_dialogs { NewRoutineDialog }
 import ./wording
 
 view RoutinesScreen() at "/" in Shell {
@@ -43,33 +42,4 @@ view RoutineCard(routine: Outline) {
       <p>{wording.extent(routine.length, routine.details)}</p>
     </hgroup>
   </li>
-}
-
-view NewRoutineDialog(on.close) {
-  <dialog.Dialog aria-label="Add a routine" on.close={on.close()}>
-    <h2>"Add a routine"</h2>
-    <form
-      on.submit={
-        id = await Server.routines.add(form)
-        router.push("/routines/{id}/cast")
-      }
-    >
-      <Field label="Title" name="title" required autofocus autocomplete="off"/>
-      <Field label="Length in counts" name="length" inputmode="numeric" required/>
-      <div class="pair">
-        <Field
-          label="Counts in a phrase"
-          name="phrase_length"
-          inputmode="numeric"
-          value="8"
-          required
-        />
-        <Field label="Counts a minute" name="tempo" inputmode="numeric" placeholder="Optional"/>
-      </div>
-      <footer>
-        <button type="button" on.click={on.close()}>"Cancel"</button>
-        <button class="primary">"Add routine"</button>
-      </footer>
-    </form>
-  </dialog.Dialog>
 }

@@ -1,5 +1,11 @@
-// Lengths, in the ways that dancers and film crews say them.
+// Counts and lengths, in the ways that dancers and film crews say them.
+import ../../share/counts { Span }
 import ../../src/state { Details }
+
+// As in "Counts 9–16".
+pub fn heading(span: Span) -> Text {
+  if span.length() == 1 { "Count {span.first}" } else { "Counts {span.numbers()}" }
+}
 
 // As in "36 counts · 4 eights + 4 · 0:18".
 pub fn extent(length: Int, details: Details) -> Text {

@@ -1,0 +1,78 @@
+// The choreographer's dialogs for adding a routine and editing one.
+import editing { Draft }
+import router
+import widgets/dialog
+import ../../src/routines { Outline, Setup }
+import ./layout { Field }
+
+pub view NewRoutineDialog(on.close) {
+  var draft = Draft<Setup>.blank()
+
+  <dialog.Dialog aria-label="Add a routine" on.close={on.close()}>
+    <h2>"Add a routine"</h2>
+    <form
+      edits={edit @draft}
+      key={1}
+      on.submit={
+        id = await Server.routines.add(form)
+        router.push("/routines/{id}/cast")
+      }
+    >
+      <SetupFields setup={edit @draft}/>
+      <footer>
+        <button type="button" on.click={on.close()}>"Cancel"</button>
+        <button class="primary">"Add routine"</button>
+      </footer>
+    </form>
+  </dialog.Dialog>
+}
+
+pub view EditRoutineDialog(routine: Outline, on.close) {
+  var draft = Draft.of(Setup { details: routine.details, length: routine.length })
+
+  <dialog.Dialog aria-label="Edit the routine" on.close={on.close()}>
+    <h2>"Edit the routine"</h2>
+    <form
+      edits={edit @draft}
+      key={routine.id}
+      on.submit={
+        await Server.routines.update(routine.id, form)
+        on.close()
+      }
+    >
+      <SetupFields setup={edit @draft}/>
+      <label>
+        <input type="checkbox" checked={edit @draft.details.is_wrapped}/>
+        "It's wrapped, so put it away"
+      </label>
+      if @draft.length.value() is some(length) and length < routine.length {
+        <p class="alert warning">
+          "Everything after count {length} will be cut, and everyone's clearance there will be gone for good."
+        </p>
+      }
+      <footer>
+        <button type="button" on.click={on.close()}>"Cancel"</button>
+        <button class="primary">"Save"</button>
+      </footer>
+    </form>
+  </dialog.Dialog>
+}
+
+view SetupFields(edit setup: Draft<Setup>) {
+  <Field label="Title" value={edit @setup.details.title} required autofocus autocomplete="off"/>
+  <Field label="Length in counts" value={edit @setup.length} inputmode="numeric" required/>
+  <div class="pair">
+    <Field
+      label="Counts in a phrase"
+      value={edit @setup.details.phrase_length}
+      inputmode="numeric"
+      required
+    />
+    <Field
+      label="Counts a minute"
+      value={edit @setup.details.tempo}
+      inputmode="numeric"
+      placeholder="Optional"
+    />
+  </div>
+}

@@ -1,0 +1,47 @@
+// A dialog that asks for a range of counts and a note.
+import widgets/dialog
+import ../../share/counts { Span }
+import ../../src/clearance { Note }
+import ./layout { Field }
+
+pub data NotedSpan { span: Span, note: Note }
+
+// The fields start with `span`, if there is one. The children say what saving will do.
+pub view SpanDialog(
+  title: Str,
+  span: Span?,
+  note_label: Str,
+  accept: Str,
+  children: view(),
+  on.save: NotedSpan,
+  on.close,
+) {
+  <dialog.Dialog aria-label={title} on.close={on.close()}>
+    <h2>{title}</h2>
+    <form
+      on.submit={
+        // allow(unchecked-edit): The span is only a suggestion, and nothing is replaced.
+        await on.save(form)
+        await on.close()
+      }
+    >
+      children()
+      <div class="pair">
+        <Field
+          label="From count"
+          name="span.first"
+          value={span?.first}
+          inputmode="numeric"
+          required
+          autofocus
+        />
+        <Field label="To count" name="span.last" value={span?.last} inputmode="numeric" required/>
+      </div>
+      <label>{note_label} <textarea name="note" placeholder="Optional"></textarea></label>
+      <footer>
+        <button type="button" on.click={on.close()}>"Cancel"</button>
+        <button class="primary">{accept}</button>
+      </footer>
+    </form>
+  </dialog.Dialog>
+}

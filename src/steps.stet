@@ -1,0 +1,35 @@
+// Changes to a routine's steps.
+import server/backend { Tx, User }
+import ../share/counts { Span }
+import ./access
+import ./account
+import ./clearance { Change, Note }
+import ./state { State }
+
+// `revision` is the one that this change made, so the first change's is 1.
+pub data ListedChange { key revision: Int, span: Span, note: Text, author: Text, at: Moment }
+
+// Gives the newest first.
+export query changes(user: User, db: State, id: Text) -> List<ListedChange> {
+  var listed = List<ListedChange>()
+  for earlier, saved in reverse access.routine(db, user, id).changes {
+    Change { span, note, author_id, at } = saved
+    listed.push(ListedChange {
+      revision: earlier + 1,
+      span,
+      note,
+      author: account.name_of(db, author_id),
+      at,
+    })
+  }
+
+  listed
+}
+
+// Recording the change is all that it takes to remove everyone's clearance (clearance.stet).
+export mutation change(edit db: State, edit tx: Tx, id: Text, span: Span, note: Note) {
+  var routine = access.routine_to_set(db, tx, id)
+  routine.check_has(span)
+  routine.changes.push(Change { span, note, author_id: tx.user_id, at: tx.now })
+  db.routines.put(id, routine)
+}

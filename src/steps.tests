@@ -1,0 +1,38 @@
+import test_tabs { css }
+import server/scenarios
+import ./company { rehearse }
+
+with scenarios
+
+test "the choreographer records changes, and the cast reads them newest first" with test_tabs {
+  rehearse(it => {
+    it.cleo.send(Server.steps.change(it.finale, Span(5, 5), "Clap"))
+    tab = it.cleo.open_tab("{it.page}/steps")
+    tab.click("Change steps")
+    tab.type("From count", "57")
+    tab.type("What changed", "Kick, and not a turn")
+    for (last, mistake) in [
+      ("56", "The last count can't come before the first."),
+      ("65", "Finale ends at count 64."),
+    ] {
+      tab.type("To count", last)
+      tab.click("Record the change")
+      expect tab.has_text(css("dialog"), mistake)
+    }
+
+    tab.type("To count", "64")
+    tab.click("Record the change")
+    dancer = it.ann.client.open_tab("{it.page}/steps")
+    expect dancer.texts(css(".changes strong")) == ["Counts 57–64", "Count 5"]
+    expect dancer.is_visible("Kick, and not a turn") and not dancer.is_visible("Change steps")
+  })
+}
+
+test "nobody else can change the steps" {
+  rehearse(it => {
+    for caller in [it.ash.client, it.ann.client] {
+      expect caller.send(Server.steps.change(it.finale, Span(1, 8), "")) fails e
+        and e.kind is :forbidden
+    }
+  })
+}
