@@ -38,3 +38,4 @@ One server is one production, and everyone is invited to it. Anyone can be cast 
 - A dancer who is taken out of a cast keeps their sign-offs, less any changes, in case they're cast again. Disabling an account takes it out of every cast, and enabling it doesn't put it back.
 - A routine has up to 4,000 counts. Adding counts at its end or cutting them is recorded as a change of those counts, so ones that are cut and added again come back with no clearance.
 - A routine is never deleted. One that's marked as wrapped is listed apart, and works as before.
+- A section runs from its first count until the next section. Editing or removing one never touches clearance. One whose counts have been cut is hidden until they're added again.

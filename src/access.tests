@@ -10,6 +10,7 @@ import ./state { Details }
 import ./routines { Setup }
 import ./casting
 import ./steps
+import ./sections { Section }
 
 with scenarios
 
@@ -56,6 +57,7 @@ fn set_up_users(name: Str) -> Customer {
 
   id = cleo.send(Server.routines.add(setup))
   _ = cleo.send(Server.routines.update(id, Edit.of(setup, setup)))
+  cleo.send(Server.sections.add(id, Section { name: "{name} enters", first: 1, steps: "" }))
   cleo.send(Server.steps.change(id, Span(1, 8), "{name} leaps"))
   cleo.send(Server.casting.add(id, [dancer_id]))
   Customer {
@@ -63,7 +65,7 @@ fn set_up_users(name: Str) -> Customer {
     staff: [copy cleo, copy assistant],  // They may see every dancer's data.
     staff_only: [
       "/_calls/people/*", "/_calls/routines/add", "/_calls/routines/update", "/_calls/casting/*",
-      "/_calls/steps/change",
+      "/_calls/sections/*", "/_calls/steps/change",
     ],
     refused: [(signed_out, "/_calls/account/me"), (assistant, only_for_choreographers)],
     leavers: [(leaver, cleo.new_call(Server.people.set_disabled(leaver_id, true)))],

@@ -7,6 +7,7 @@ import ./casting
 import ./people
 import ./reset
 import ./routines
+import ./sections
 import ./state { database }
 import ./steps
 
@@ -24,6 +25,7 @@ pub fn add(edit router: backend.Router) {
   people.add_routes(edit router)
   reset.add_routes(edit router)
   routines.add_routes(edit router)
+  sections.add_routes(edit router)
   steps.add_routes(edit router)
   backend.add_sign_out(edit router, database)
   router.background(() => account_mail.send_codes(database))

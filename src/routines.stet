@@ -5,21 +5,27 @@ import ../share/counts { Count, Span }
 import ./access
 import ./clearance { Change, Note }
 import ./roles
+import ./sections { PlacedSection }
 import ./state { Details, Routine, State }
 
 // What everyone who may see a routine is told about it.
-pub data Outline { key id: Text, details: Details, length: Count }
+pub data Outline { key id: Text, details: Details, length: Count, sections: List<PlacedSection> }
 
-fn outline(id: Str, routine: Routine) -> Outline {
-  Outline { id, details: routine.details, length: routine.length }
+fn outline(db: State, id: Str, routine: Routine) -> Outline {
+  Outline {
+    id,
+    details: routine.details,
+    length: routine.length,
+    sections: sections.placed(db, id, routine),
+  }
 }
 
 export query list(user: User, db: State) -> List<Outline> {
-  access.routines(db, user).map(((id, routine)) => outline(id, routine))
+  access.routines(db, user).map(((id, routine)) => outline(db, id, routine))
 }
 
 export query one(user: User, db: State, id: Text) -> Outline {
-  outline(id, access.routine(db, user, id))
+  outline(db, id, access.routine(db, user, id))
 }
 
 // What the choreographer enters for a routine.

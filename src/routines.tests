@@ -1,11 +1,17 @@
 import test_tabs { css }
 import server/scenarios { anonymous }
 import ./account { choreographer }
-import ./company { rehearse }
+import ./company { Company, rehearse }
 import ./main { play }
 import ./people { invited }
 
 with scenarios
+
+pub fn resize_to(company: Company, length: Count) {
+  shown = company.cleo.send(Server.routines.one(company.finale))
+  was = Setup { details: shown.details, length: shown.length }
+  _ = company.cleo.send(Server.routines.update(shown.id, Edit.of(was, Setup { ..was, length })))
+}
 
 test "the choreographer adds a routine, after being told of a mistake" with test_tabs {
   play(() => {

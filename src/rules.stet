@@ -9,6 +9,7 @@ pub fn may_set_names(before: State, after: State, tx: Tx) -> Bool {
 
 pub fn may_set_routines(before: State, after: State, tx: Tx) -> Bool {
   after.routines.all_changes(before.routines, (_, _, _) => roles.is_choreographer(tx.role))
+    and after.sections.all_changes(before.sections, (_, _, _) => roles.is_choreographer(tx.role))
 }
 
 // If a change were forgotten, the clearance that it removed would come back.

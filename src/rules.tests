@@ -4,7 +4,7 @@ import server/saved_state
 import ../share/counts { Span }
 import ./clearance { change_of }
 import ./roles { Role }
-import ./state { Details, Routine }
+import ./state { Details, Routine, Section }
 
 const finale = Routine {
   details: Details { title: "Finale" },
@@ -40,6 +40,13 @@ test "only a choreographer sets a routine" {
     (each("finale", "new"), Routine { ..finale, details: Details { title: "Encore" } })
   expect broken_rule("cleo", :choreographer, db => db.routines.put(id, renamed)) is none
   expect broken_rule("ash", :assistant, db => db.routines.put(id, renamed))
+    == "only a choreographer sets a routine"
+}
+
+test "only a choreographer names a section" {
+  chorus = Section { name: "Chorus", first: 33, steps: "" }
+  expect broken_rule("cleo", :choreographer, db => db.sections.put(("finale", "1"), chorus)) is none
+  expect broken_rule("ash", :assistant, db => db.sections.put(("finale", "1"), chorus))
     == "only a choreographer sets a routine"
 }
 

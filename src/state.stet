@@ -5,7 +5,7 @@ import server/members
 import server/saved_state
 import server/store
 import ../share/counts { Count, Span }
-import ./clearance { Change }
+import ./clearance { Change, Note }
 import ./roles { Role }
 import ./rules
 
@@ -39,10 +39,24 @@ pub fn Routine.check_has(self, span: Span) {
 // The dancers' user ids. One that was there twice would count as two dancers in a shot.
 pub type Cast = List<Text> where every i, id in it { not it[..i].has(id) }
 
+// A section runs until the next one starts. `steps` describes it for the dancers.
+pub data Section { name: Title, first: Count, steps: Note }
+
+pub data SectionIndexes { start: store.Index<(Text, Int)> }
+
+pub SectionIndexes is store.Indexes<(Text, Text), Section> {
+  fn add_keys(edit self, key: (Text, Text), section: Section) {
+    @start.add_unique((key.0, section.first))
+  }
+}
+
 pub type State {
   // By user id. Show these to others, and not email addresses.
   pub names: store.Table<Text, UserName> = store.Table(),
   pub routines: store.Table<Text, Routine> = store.Table(),  // by id
+
+  // By the routine's id and their own.
+  pub sections: store.Table<(Text, Text), Section, store.InMemory, SectionIndexes> = store.Table(),
 }
 
 pub State is store.Tables
@@ -67,7 +81,7 @@ pub State is saved_state.Stored {
   // is saved. One that's followed by `proved require` is also proved for every mutation.
   fn rules(before: State, after: State, edit tx: saved_state.Tx) {
     // A new table won't compile until it's listed here, which is a reminder to give it rules.
-    State { names: _, routines: _ } = after
+    State { names: _, routines: _, sections: _ } = after
 
     tx.guard_rule("only staff can set someone else's name", rules.may_set_names(before, after, tx))
 

@@ -7,6 +7,7 @@ import ../../src/routines
 import ../../src/steps { ListedChange }
 import ./routine_dialogs { EditRoutineDialog }
 import ./routine_layout { RoutineLayout }
+import ./section_list { SectionList }
 import ./span_dialog { SpanDialog }
 import ./wording
 
@@ -25,6 +26,9 @@ view StepsScreen(id: Text) at "/routines/{id}/steps" in RoutineLayout {
     </div>
   }
   <div class="columns">
+    <section class="wide">
+      <SectionList routine_id={id} listed={@routine.sections} may_edit={@me.is_choreographer}/>
+    </section>
     <section>
       <h2>"Changes"</h2>
       if @changes.is_empty() {

@@ -1,0 +1,126 @@
+// A routine's sections, with the choreographer's buttons for each.
+import calls
+import editing { Draft }
+import icons { Icon }
+import widgets/dialog
+import ../../src/sections { PlacedSection, Section }
+import ./layout { Field }
+import ./steps_screen { ChangeButton }
+import ./wording
+
+pub view SectionList(routine_id: Text, listed: [PlacedSection], may_edit: Bool) {
+  var is_adding = false
+
+  <header>
+    <h2>"Sections"</h2>
+    if may_edit {
+      <button class="ghost small" on.click={@is_adding = true}>
+        <Icon name={icons.plus}/>"Add section"
+      </button>
+    }
+  </header>
+  if listed.is_empty() {
+    <p class="empty">"No part of this routine has been named yet."</p>
+  }
+  <ul class="list sections" tabindex="-1">
+    for placed in listed {
+      <li>
+        <div>
+          <strong>{placed.section.name}</strong>
+          <small>{wording.heading(placed.span)}</small>
+          <p class="note">{placed.section.steps}</p>
+        </div>
+        if may_edit {
+          <SectionButtons routine_id={routine_id} placed={placed}/>
+        }
+      </li>
+    }
+  </ul>
+  if @is_adding {
+    <NewSectionDialog routine_id={routine_id} on.close={@is_adding = false}/>
+  }
+}
+
+view SectionButtons(routine_id: Text, placed: PlacedSection) {
+  live name = placed.section.name
+  live decision = calls.deciding_on(placed.section)
+  var is_editing = false
+
+  <ChangeButton
+    routine_id={routine_id}
+    span={placed.span}
+    class="small"
+    aria-label="Change steps in {@name}"
+  />
+  <button class="ghost icon small" aria-label="Edit {@name}" on.click={@is_editing = true}>
+    <Icon name={icons.pencil}/>
+  </button>
+  <button
+    class="ghost icon small"
+    aria-label="Remove {@name}"
+    on.click={
+      detail = "Its name and description go. Its counts and their clearance stay."
+      if await dialog.confirm("Remove {@name}?", detail: detail, accept: "Remove section") {
+        await Server.sections.remove(routine_id, placed.id, @decision.seen)
+      }
+    }
+  >
+    <Icon name={icons.trash_2}/>
+  </button>
+  if @is_editing {
+    <EditSectionDialog routine_id={routine_id} placed={placed} on.close={@is_editing = false}/>
+  }
+}
+
+view NewSectionDialog(routine_id: Text, on.close) {
+  var draft = Draft<Section>.blank()
+
+  <dialog.Dialog aria-label="Add a section" on.close={on.close()}>
+    <h2>"Add a section"</h2>
+    <form
+      edits={edit @draft}
+      key={routine_id}
+      on.submit={
+        await Server.sections.add(routine_id, form)
+        on.close()
+      }
+    >
+      <SectionFields section={edit @draft} on.close={on.close()}/>
+    </form>
+  </dialog.Dialog>
+}
+
+view EditSectionDialog(routine_id: Text, placed: PlacedSection, on.close) {
+  var draft = Draft.of(placed.section)
+
+  <dialog.Dialog aria-label="Edit the section" on.close={on.close()}>
+    <h2>"Edit the section"</h2>
+    <form
+      edits={edit @draft}
+      key={placed.id}
+      on.submit={
+        await Server.sections.update(routine_id, placed.id, form)
+        on.close()
+      }
+    >
+      <p class="muted">
+        "This leaves clearance alone. If the dancing is different, use Change steps too."
+      </p>
+      <SectionFields section={edit @draft} on.close={on.close()}/>
+    </form>
+  </dialog.Dialog>
+}
+
+view SectionFields(edit section: Draft<Section>, on.close) {
+  <div class="pair">
+    <Field label="Name" value={edit @section.name} required autofocus autocomplete="off"/>
+    <Field label="Starts at count" value={edit @section.first} inputmode="numeric" required/>
+  </div>
+  <label>
+    "The steps" <textarea value={edit @section.steps} placeholder="Optional"></textarea>
+  </label>
+  <footer>
+    <button type="button" on.click={on.close()}>"Cancel"</button>
+    <button class="primary">"Save"</button>
+  </footer>
+}
