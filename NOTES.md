@@ -39,3 +39,5 @@ One server is one production, and everyone is invited to it. Anyone can be cast 
 - A routine has up to 4,000 counts. Adding counts at its end or cutting them is recorded as a change of those counts, so ones that are cut and added again come back with no clearance.
 - A routine is never deleted. One that's marked as wrapped is listed apart, and works as before.
 - A section runs from its first count until the next section. Editing or removing one never touches clearance. One whose counts have been cut is hidden until they're added again.
+- A sign-off only adds clearance. Counts that were watched and not passed keep whatever they had.
+- Signing off a group saves all of its dancers or none.

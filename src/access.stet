@@ -1,7 +1,9 @@
 // Who may see and do what. Queries and mutations get their rows from these functions, and don't
 // test the user themselves, except by their role.
 import calls
-import server/backend { Staff, Tx, User }
+import server/backend { Tx, User }
+import server/private_rows
+import ./clearance { Ruling }
 import ./roles
 import ./state { Routine, State }
 
@@ -22,11 +24,58 @@ pub fn routine(db: State, user: User, id: Str) -> Routine {
   fail calls.not_found("There's no such routine, or you aren't in its cast.")
 }
 
-pub fn any_routine(db: State, _staff: Staff, id: Str) -> Routine {
-  db.routines.get(id) else fail calls.not_found("There's no such routine.")
+// For a screen that shows the whole cast.
+pub fn routine_to_oversee(db: State, user: User, id: Str) -> Routine {
+  roles.check_staff(user.role)
+  any_routine(db, id)
 }
 
 pub fn routine_to_set(db: State, tx: Tx, id: Str) -> Routine {
   roles.check_choreographer(tx.role)
+  any_routine(db, id)
+}
+
+fn any_routine(db: State, id: Str) -> Routine {
   db.routines.get(id) else fail calls.not_found("There's no such routine.")
+}
+
+// ## Dancers
+
+pub fn routine_of_dancer(db: State, user: User, id: Str, dancer_id: Str) -> Routine {
+  check_self_or_staff(user, dancer_id)
+  saved = routine(db, user, id)
+  check_in_cast(db, saved, dancer_id)
+  saved
+}
+
+pub fn routine_to_rule_on(db: State, tx: Tx, id: Str, dancer_ids: [Text]) -> Routine {
+  roles.check_staff(tx.role)
+  if dancer_ids.has(tx.user_id) {
+    fail calls.forbidden("Someone else has to rule on your own dancing.")
+  }
+
+  saved = any_routine(db, id)
+  for dancer_id in dancer_ids { check_in_cast(db, saved, dancer_id) }
+  saved
+}
+
+// Gives the oldest first. No query has any other way to read a ruling (main.stet).
+pub fn rulings(db: State, user: User, routine_id: Str, dancer_id: Str) -> List<Ruling> {
+  claim succeeds == (user.id == dancer_id or user.role >= roles.Role.assistant.rank())
+
+  check_self_or_staff(user, dancer_id)
+  reader = private_rows.read_as(dancer_id)
+  stored = db.rulings.all().under((routine_id, dancer_id)).values()
+  stored.map(row => copy (row.read(reader) else panic("a ruling's owner is in its key")))
+}
+
+fn check_self_or_staff(user: User, dancer_id: Str) {
+  if user.id != dancer_id and not roles.is_staff(user.role) {
+    fail calls.forbidden("That's only for that dancer and the staff.")
+  }
+}
+
+fn check_in_cast(db: State, saved: Routine, dancer_id: Str) {
+  if saved.cast.has(dancer_id) { return }
+  fail calls.not_found("{db.names.get(dancer_id) else "That dancer"} isn't in this routine's cast.")
 }

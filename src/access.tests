@@ -4,6 +4,7 @@ import server/scenarios { anonymous }
 import server/two_worlds
 import ../share/counts { Span }
 import ./account { choreographer, joined }
+import ./company { passing }
 import ./main { play }
 import ./people { invited }
 import ./state { Details }
@@ -11,6 +12,8 @@ import ./routines { Setup }
 import ./casting
 import ./steps
 import ./sections { Section }
+import ./sign_offs
+import ./progress
 
 with scenarios
 
@@ -42,6 +45,7 @@ const only_for_choreographers = """
   /_calls/* except /_calls/session /_calls/sign_out /_calls/account/* /_calls/reset/*
   /_calls/people/list /_calls/people/invite
   /_calls/routines/list /_calls/routines/one /_calls/casting/list /_calls/steps/changes
+  /_calls/sign_offs/* /_calls/progress/*
   """
 
 // This is called for each of two dancers, on one server.
@@ -60,12 +64,16 @@ fn set_up_users(name: Str) -> Customer {
   cleo.send(Server.sections.add(id, Section { name: "{name} enters", first: 1, steps: "" }))
   cleo.send(Server.steps.change(id, Span(1, 8), "{name} leaps"))
   cleo.send(Server.casting.add(id, [dancer_id]))
+  assistant.send(
+    Server.sign_offs.give(id, [dancer_id], passing(Span(1, 16), 1, note: "{name} shines"))
+  )
+  _ = dancer.send(Server.progress.of_dancer(id, dancer_id))
   Customer {
     people: [dancer],
     staff: [copy cleo, copy assistant],  // They may see every dancer's data.
     staff_only: [
       "/_calls/people/*", "/_calls/routines/add", "/_calls/routines/update", "/_calls/casting/*",
-      "/_calls/sections/*", "/_calls/steps/change",
+      "/_calls/sign_offs/*", "/_calls/sections/*", "/_calls/steps/change",
     ],
     refused: [(signed_out, "/_calls/account/me"), (assistant, only_for_choreographers)],
     leavers: [(leaver, cleo.new_call(Server.people.set_disabled(leaver_id, true)))],

@@ -2,7 +2,7 @@
 import calls
 import fields
 import extra/text_order
-import server/backend { Staff, Tx }
+import server/backend { Tx, User }
 import ./access
 import ./account
 import ./state { State }
@@ -11,8 +11,8 @@ pub data CastMember { key id: Text, name: Text }
 
 pub CastMember is fields.Fields
 
-export query list(staff: Staff, db: State, id: Text) -> List<CastMember> {
-  routine = access.any_routine(db, staff, id)
+export query list(user: User, db: State, id: Text) -> List<CastMember> {
+  routine = access.routine_to_oversee(db, user, id)
   var cast = routine.cast.map(dancer_id => CastMember {
     id: dancer_id,
     name: account.name_of(db, dancer_id),

@@ -1,13 +1,17 @@
 // The people and the routine that most scenes start with.
 import test_tabs { BrowserTab, role }
 import server/scenarios { TestClient }
+import ../share/counts { Span }
 import ./account { choreographer }
 import ./casting
 import ./main { play }
 import ./people { invited }
+import ./progress { Record }
 import ./roles { Role }
 import ./routines { Setup }
+import ./sign_offs { SignOff }
 import ./state { Details }
+import ./steps
 
 pub data Member { client: TestClient, id: Text }
 
@@ -39,6 +43,27 @@ pub fn rehearse(scene: fn(Company)) {
     scene(Company { cleo, ash, ann, bo, page: "/routines/{finale}", finale })
   })
 }
+
+pub fn passing(span: Span, seen_revision: Size, note: Str = "") -> SignOff {
+  SignOff { watched: span, passed: [span], seen_revision, note }
+}
+
+// Ash signs the dancers off, from a screen that's up to date.
+pub fn Company.clear(self, dancers: [Member], span: Span) {
+  revision = @cleo.send(Server.steps.changes(@finale)).size
+  ids = dancers.map(dancer => dancer.id)
+  @ash.client.send(Server.sign_offs.give(@finale, ids, passing(span, revision)))
+}
+
+pub fn Company.change(self, span: Span) {
+  @cleo.send(Server.steps.change(@finale, span, "New arms"))
+}
+
+pub fn Company.record(self, dancer: Member) -> Record {
+  dancer.client.send(Server.progress.of_dancer(@finale, dancer.id))
+}
+
+pub fn Company.cleared(self, dancer: Member) -> List<Span> { @record(dancer).progress.cleared }
 
 // Chooses someone in a field that takes several people.
 pub fn pick(tab: BrowserTab, field: Str, name: Str) {

@@ -19,6 +19,12 @@ pub fn with_rank(rank: Int) -> Role {
 pub fn is_staff(rank: Int) -> Bool { rank >= Role.assistant.rank() }
 pub fn is_choreographer(rank: Int) -> Bool { rank >= Role.choreographer.rank() }
 
+pub fn check_staff(rank: Int) {
+  if not is_staff(rank) {
+    fail calls.forbidden("That's only for assistants and the choreographer.")
+  }
+}
+
 pub fn check_choreographer(rank: Int) {
   if not is_choreographer(rank) { fail calls.forbidden("Only the choreographer can do that.") }
 }

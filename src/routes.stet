@@ -5,9 +5,11 @@ import ./account
 import ./account_mail
 import ./casting
 import ./people
+import ./progress
 import ./reset
 import ./routines
 import ./sections
+import ./sign_offs
 import ./state { database }
 import ./steps
 
@@ -23,9 +25,11 @@ pub fn add(edit router: backend.Router) {
   account.add_routes(edit router)
   casting.add_routes(edit router)
   people.add_routes(edit router)
+  progress.add_routes(edit router)
   reset.add_routes(edit router)
   routines.add_routes(edit router)
   sections.add_routes(edit router)
+  sign_offs.add_routes(edit router)
   steps.add_routes(edit router)
   backend.add_sign_out(edit router, database)
   router.background(() => account_mail.send_codes(database))

@@ -1,5 +1,7 @@
 // The tests behind `State.rules`. Each compares the saved data before and after a change.
+import server/private_rows
 import server/saved_state { Tx }
+import ./clearance
 import ./roles
 import ./state { State }
 
@@ -17,5 +19,26 @@ pub fn keeps_changes(before: State, after: State) -> Bool {
   after.routines.all_changes(before.routines, (_, old_routine, new_routine) => {
     was = old_routine else return true
     new_routine is some(now) and now.changes.starts_with(was.changes)
+  })
+}
+
+pub fn keeps_rulings(before: State, after: State) -> Bool {
+  after.rulings.all_old_rows(before.rulings, _ => false)
+}
+
+pub fn may_rule(before: State, after: State, tx: Tx) -> Bool {
+  after.rulings.all_changes(before.rulings, ((_, dancer_id, _), _, stored) => {
+    ruling = (stored else return true).read(private_rows.read_as(dancer_id)) else return false
+    roles.is_staff(tx.role) and ruling.author_id == tx.user_id and dancer_id != tx.user_id
+  })
+}
+
+// A revision from the future is refused too, since the ruling would outlast the next change.
+pub fn rulings_are_up_to_date(before: State, after: State) -> Bool {
+  after.rulings.all_changes(before.rulings, ((routine_id, dancer_id, _), _, stored) => {
+    ruling = (stored else return true).read(private_rows.read_as(dancer_id)) else return false
+    routine = after.routines.get(routine_id) else return false
+    ruling.revision <= routine.changes.size
+      and clearance.missed_change(routine.changes, ruling.revision, ruling.spans) is none
   })
 }

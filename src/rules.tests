@@ -1,8 +1,9 @@
 // These tests break each rule on purpose. The mutations never do, so nothing else would notice if a
 // rule were weakened or removed.
+import server/private_rows { Private }
 import server/saved_state
 import ../share/counts { Span }
-import ./clearance { change_of }
+import ./clearance { Ruling, change_of, ruling_on }
 import ./roles { Role }
 import ./state { Details, Routine, Section }
 
@@ -16,7 +17,14 @@ const finale = Routine {
 fn sample_state() -> State {
   var sample = State {}
   sample.routines.insert("finale", finale)
+  sample.rulings.insert(("finale", "ann", "1"), Private("ann", opening))
   sample
+}
+
+const opening = ruling_on(Span(1, 8), 0)
+
+fn add_ruling(edit db: State, dancer_id: Str, ruling: Ruling) {
+  db.rulings.insert(("finale", dancer_id, "2"), Private(dancer_id, ruling))
 }
 
 // Returns the name of the rule that stops this person from making the edit, if any does.
@@ -57,4 +65,25 @@ test "a change of steps stays on the record" {
   expect broken_rule("cleo", :choreographer, db => db.routines.put("finale", longer)) is none
   expect broken_rule("cleo", :choreographer, db => db.routines.put("finale", rewritten)) == rule
   expect broken_rule("cleo", :choreographer, db => db.routines.remove("finale")) == rule
+}
+
+test "a sign-off stays on the record" {
+  expect broken_rule("ash", :assistant, db => db.rulings.remove(("finale", "ann", "1")))
+    == "a sign-off stays on the record"
+}
+
+test "only staff sign off, in their own name, and never themselves" {
+  rule = "only staff sign off, in their own name, and never themselves"
+  expect broken_rule("ash", :assistant, db => add_ruling(edit db, "bo", opening)) is none
+  expect broken_rule("ash", :dancer, db => add_ruling(edit db, "bo", opening)) == rule
+  expect broken_rule("cleo", :choreographer, db => add_ruling(edit db, "bo", opening)) == rule
+  expect broken_rule("ash", :assistant, db => add_ruling(edit db, "ash", opening)) == rule
+}
+
+test "a sign-off that missed a change to its counts is refused" {
+  expect broken_rule("ash", :assistant, db => add_ruling(edit db, "bo", ruling_on(Span(1, 9), 1)))
+    is none
+  out_of_step = ruling_on(Span(1, 9), each(0, 2))
+  expect broken_rule("ash", :assistant, db => add_ruling(edit db, "bo", out_of_step))
+    == "a sign-off that missed a change to its counts is refused"
 }

@@ -2,10 +2,11 @@
 // the reply is sent. rules.stet has what every change must obey.
 import calls
 import server/members
+import server/private_rows { Private }
 import server/saved_state
 import server/store
 import ../share/counts { Count, Span }
-import ./clearance { Change, Note }
+import ./clearance { Change, Note, Ruling }
 import ./roles { Role }
 import ./rules
 
@@ -57,6 +58,10 @@ pub type State {
 
   // By the routine's id and their own.
   pub sections: store.Table<(Text, Text), Section, store.InMemory, SectionIndexes> = store.Table(),
+
+  // By the routine's id, the dancer's and their own, so each dancer's are in the order that they
+  // were made. The dancer is their owner.
+  pub rulings: store.Table<(Text, Text, Text), Private<Ruling>> = store.Table(),
 }
 
 pub State is store.Tables
@@ -81,7 +86,7 @@ pub State is saved_state.Stored {
   // is saved. One that's followed by `proved require` is also proved for every mutation.
   fn rules(before: State, after: State, edit tx: saved_state.Tx) {
     // A new table won't compile until it's listed here, which is a reminder to give it rules.
-    State { names: _, routines: _, sections: _ } = after
+    State { names: _, routines: _, sections: _, rulings: _ } = after
 
     tx.guard_rule("only staff can set someone else's name", rules.may_set_names(before, after, tx))
 
@@ -94,5 +99,21 @@ pub State is saved_state.Stored {
     kept_changes =
       tx.keeps_rule("a change of steps stays on the record", rules.keeps_changes(before, after))
     proved require kept_changes
+
+    kept_rulings =
+      tx.keeps_rule("a sign-off stays on the record", rules.keeps_rulings(before, after))
+    proved require kept_rulings
+
+    kept_judges = tx.keeps_rule(
+      "only staff sign off, in their own name, and never themselves",
+      rules.may_rule(before, after, tx),
+    )
+    proved require kept_judges
+
+    kept_up_to_date = tx.keeps_rule(
+      "a sign-off that missed a change to its counts is refused",
+      rules.rulings_are_up_to_date(before, after),
+    )
+    proved require kept_up_to_date
   }
 }

@@ -1,0 +1,115 @@
+import tasks
+import server/scenarios { anonymous, kill, start }
+import ./casting
+import ./company { hired, passing, rehearse }
+import ./routines { resize_to }
+import ./steps
+
+with scenarios
+
+test "a change removes everyone's clearance on its counts, and no more" {
+  rehearse(it => {
+    it.clear([it.ann, it.bo], Span(1, 32))
+    it.change(Span(9, 16))
+    kill()
+    start([])
+    for dancer in [it.ann, it.bo] { expect it.cleared(dancer) == [Span(1, 8), Span(17, 32)] }
+  })
+}
+
+test "a late sign-off is refused whole if it shares even one count with a change" {
+  rehearse(it => {
+    it.change(Span(16, 24))
+    it.change(Span(60, 64))
+    late = Server.sign_offs.give(it.finale, [it.ann.id], passing(Span(1, 16), 0))
+    expect it.ash.client.send(late) fails e
+      and e.message
+        == "Nothing was saved, because counts 16–24 changed after you opened this screen."
+    expect it.cleared(it.ann).is_empty()
+
+    around = SignOff { ..passing(Span(1, 32), 0), passed: [Span(1, 15), Span(25, 32)] }
+    it.ash.client.send(Server.sign_offs.give(it.finale, [it.ann.id], around))
+    expect it.cleared(it.ann) == around.passed
+  })
+}
+
+test "whichever of a sign-off and a change comes first, the changed counts aren't cleared" {
+  rehearse(it => {
+    simulate(only: [], () => {
+      replies = tasks.map_index(2, i => {
+        if i == 0 {
+          it.ash.client.post_call(
+            Server.sign_offs.give(it.finale, [it.ann.id], passing(Span(1, 16), 0))
+          )
+        } else {
+          it.cleo.post_call(Server.steps.change(it.finale, Span(9, 16), ""))
+        }
+      })
+
+      expected: List<Span> = if replies[0].status() == 200 { [Span(1, 8)] } else { [] }
+      expect replies[1].status() == 200 and it.cleared(it.ann) == expected
+    })
+  })
+}
+
+test "a sign-off is saved once, even if the server crashes or its disk fails" {
+  rehearse(it => {
+    same_call = it.ash.client.with_header("idempotency-key", "first")
+    giving = Server.sign_offs.give(it.finale, [it.ann.id], passing(Span(1, 16), 0))
+    _ = simulate(() => same_call.post_call(giving))
+    same_call.send(giving)
+    expect it.record(it.ann).rulings.size == 1
+  })
+}
+
+test "counts that are cut and added again come back with no clearance" {
+  rehearse(it => {
+    it.clear([it.ann], Span(1, 64))
+    resize_to(it, 48)
+    resize_to(it, 64)
+    expect it.cleared(it.ann) == [Span(1, 48)]
+  })
+}
+
+test "a change reaches a dancer who is out of the cast at the time" {
+  rehearse(it => {
+    it.clear([it.ann], Span(1, 64))
+    it.cleo.send(Server.casting.remove(it.finale, it.ann.id))
+    it.change(Span(1, 8))
+    it.cleo.send(Server.casting.add(it.finale, [it.ann.id]))
+    expect it.cleared(it.ann) == [Span(9, 64)]
+  })
+}
+
+test "clearance is taken back from just one dancer, who can earn it again" {
+  rehearse(it => {
+    it.clear([it.ann, it.bo], Span(1, 16))
+    it.ash.client.send(Server.sign_offs.take_back(it.finale, it.ann.id, Span(5, 16), ""))
+    it.clear([it.ann], Span(13, 16))
+    expect it.cleared(it.ann) == [Span(1, 4), Span(13, 16)] and it.cleared(it.bo) == [Span(1, 16)]
+  })
+}
+
+test "only staff sign off, and a group with a mistake in it isn't saved at all" {
+  rehearse(it => {
+    it.cleo.send(Server.casting.add(it.finale, [it.ash.id]))
+    (ann, opening) = (it.ann.id, passing(Span(1, 8), 0))
+    giving = Server.sign_offs.give(it.finale, [ann], opening)
+    expect it.bo.client.send(giving) fails e and e.kind is :forbidden
+    expect anonymous().send(giving) fails e and e.kind is :signed_out
+
+    mistakes: List<(List<Text>, SignOff, Text)> = [
+      ([ann, it.ash.id], opening, "Someone else has to rule on your own dancing."),
+      ([ann, hired("cy").id], opening, "cy isn't in this routine's cast."),
+      ([], opening, "Choose at least one dancer."),
+      ([ann], passing(Span(60, 65), 0), "Finale ends at count 64."),
+      ([ann], passing(Span(1, 8), 1), "This screen doesn't match the saved routine. Reload it."),
+    ]
+    for (ids, sign_off, message) in mistakes {
+      expect it.ash.client.send(Server.sign_offs.give(it.finale, ids, sign_off)) fails e
+        and e.message == message
+    }
+
+    expect it.record(it.ann).rulings.is_empty()
+  })
+}
