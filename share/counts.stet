@@ -24,6 +24,10 @@ pub fn Span.overlaps(self, other: Span) -> Bool {
   max(@first, other.first) <= min(@last, other.last)
 }
 
+pub fn Span.shared_with(self, other: Span) -> Span? {
+  if @overlaps(other) { Span(max(@first, other.first), min(@last, other.last)) } else { none }
+}
+
 pub fn Span.is_within(self, other: Span) -> Bool { other.has(@first) and other.has(@last) }
 
 // As in "9–16".

@@ -30,3 +30,24 @@ fieldset[name=code] { display: contents }
 .picker { display: grid; gap: 0.375rem }
 .note { margin: 0; white-space: pre-line; overflow-wrap: anywhere; font-weight: 400 }
 .note:empty { display: none }
+
+/* A wide panel with two lists beside it. On a phone, the panel goes between them. */
+.with-aside { display: grid; grid-template-columns: minmax(0, 1fr); gap: 1.5rem 2rem; align-items: start }
+.with-aside > aside { --gap: 0.5rem }
+.list:empty { display: none }
+
+@media (min-width: 56rem) {
+  .with-aside { grid-template: auto 1fr / minmax(0, 1fr) 21rem }
+  .with-aside > :not(aside) { grid-area: 1 / 1 / 3 / 2 }
+}
+
+/* Counts. Changed ones are striped, so that they can be told apart without their color. */
+.count { display: grid; place-items: center; min-width: 0; height: 2rem; padding: 0; border-radius: 4px; font-size: 0.75rem; font-variant-numeric: tabular-nums }
+.phrase-number { display: grid; place-items: center; color: var(--muted-foreground); font: italic 0.9rem var(--font-heading) }
+.cleared, .changed, .not-cleared { print-color-adjust: exact }
+.cleared { background: light-dark(#1d7568, #3fae9b); color: light-dark(#fff, #06201c) }
+.not-cleared { background: var(--secondary); color: var(--muted-foreground) }
+.changed { background: repeating-linear-gradient(135deg, #f0b03c 0 4px, #fbe0a4 4px 8px); color: #3d2a00 }
+.legend { display: flex; flex-wrap: wrap; gap: 0.25rem 1rem; color: var(--muted-foreground); font-size: 0.8rem }
+.legend > span { display: inline-flex; align-items: center; gap: 0.4rem }
+.swatch { width: 0.9rem; height: 0.9rem; border-radius: 3px }

@@ -9,23 +9,30 @@ import ./sections { PlacedSection }
 import ./state { Details, Routine, State }
 
 // What everyone who may see a routine is told about it.
-pub data Outline { key id: Text, details: Details, length: Count, sections: List<PlacedSection> }
+pub data Outline {
+  key id: Text,
+  details: Details,
+  length: Count,
+  sections: List<PlacedSection>,
+  is_in_cast: Bool,
+}
 
-fn outline(db: State, id: Str, routine: Routine) -> Outline {
+fn outline(db: State, user: User, id: Str, routine: Routine) -> Outline {
   Outline {
     id,
     details: routine.details,
     length: routine.length,
     sections: sections.placed(db, id, routine),
+    is_in_cast: routine.cast.has(user.id),
   }
 }
 
 export query list(user: User, db: State) -> List<Outline> {
-  access.routines(db, user).map(((id, routine)) => outline(db, id, routine))
+  access.routines(db, user).map(((id, routine)) => outline(db, user, id, routine))
 }
 
 export query one(user: User, db: State, id: Text) -> Outline {
-  outline(db, id, access.routine(db, user, id))
+  outline(db, user, id, access.routine(db, user, id))
 }
 
 // What the choreographer enters for a routine.

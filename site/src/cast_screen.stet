@@ -33,7 +33,8 @@ view CastScreen(id: Text) at "/routines/{id}/cast" in RoutineLayout {
     view cell(member, field) {
       match field {
         "name" => <span class="person">
-          <Avatar name={member.name}/><span class="name">{member.name}</span>
+          <Avatar name={member.name}/>
+          <a class="name" href="/routines/{id}/dancers/{member.id}">{member.name}</a>
         </span>
         else => if @me.is_choreographer { <RemoveButton id={id} member={member}/> }
       }

@@ -8,7 +8,6 @@ import ./wording
 pub view RoutineLayout(id: Text, children: view()) at "/routines/{id}" in Shell {
   live me = await Server.account.me()
   live routine = await Server.routines.one(id)
-  live part = router.segments().get(2) else ""
 
   <title>{@routine.details.title}</title>
   <header>
@@ -17,15 +16,18 @@ pub view RoutineLayout(id: Text, children: view()) at "/routines/{id}" in Shell 
       <p>{wording.extent(@routine.length, @routine.details)}</p>
     </hgroup>
     <nav class="parts" aria-label="This routine">
-      <a href="/routines/{id}/steps" aria-current={if @part == "steps" { "page" }}>
-        "Steps"
-      </a>
-      if @me.is_staff {
-        <a href="/routines/{id}/cast" aria-current={if @part == "cast" { "page" }}>
-          "Cast"
-        </a>
+      if @routine.is_in_cast {
+        <PartLink to="/routines/{id}/dancers/{@me.id}" label="My counts"/>
       }
+      <PartLink to="/routines/{id}/steps" label="Steps"/>
+      if @me.is_staff { <PartLink to="/routines/{id}/cast" label="Cast"/> }
     </nav>
   </header>
   children()
+}
+
+view PartLink(to: Href, label: Str) {
+  <a href={to} aria-current={if "{to}" == "/{router.segments().join("/")}" { "page" }}>
+    {label}
+  </a>
 }

@@ -30,15 +30,21 @@ view RoutinesScreen() at "/" in Shell {
     </p>
   }
   <ul class="routines">
-    for routine in @listed { <RoutineCard routine={routine}/> }
+    for routine in @listed { <RoutineCard routine={routine} me={@me}/> }
   </ul>
   if @is_adding { <NewRoutineDialog on.close={@is_adding = false}/> }
 }
 
-view RoutineCard(routine: Outline) {
+view RoutineCard(routine: Outline, me: account.Me) {
+  live address: Href = if me.is_staff {
+    "/routines/{routine.id}/cast"
+  } else {
+    "/routines/{routine.id}/dancers/{me.id}"
+  }
+
   <li class="routine card stack">
     <hgroup>
-      <h2><a href="/routines/{routine.id}/cast">{routine.details.title}</a></h2>
+      <h2><a href={@address}>{routine.details.title}</a></h2>
       <p>{wording.extent(routine.length, routine.details)}</p>
     </hgroup>
   </li>

@@ -1,10 +1,23 @@
 // Counts and lengths, in the ways that dancers and film crews say them.
 import ../../share/counts { Span }
+import ../../src/routines { Outline }
 import ../../src/state { Details }
 
 // As in "Counts 9–16".
 pub fn heading(span: Span) -> Text {
   if span.length() == 1 { "Count {span.first}" } else { "Counts {span.numbers()}" }
+}
+
+// As in "24 counts · Verse to Chorus".
+pub fn place(routine: Outline, span: Span) -> Text {
+  length = span.length().with_noun("count", "counts")
+  names =
+    routine.sections.filter(placed => placed.span.overlaps(span)).map(placed => placed.section.name)
+  match names {
+    [] => length
+    [only] => "{length} · {only}"
+    [first, .., last] => "{length} · {first} to {last}"
+  }
 }
 
 // As in "36 counts · 4 eights + 4 · 0:18".

@@ -1,0 +1,120 @@
+// One dancer's counts in a routine: what's cleared, where the gaps are, and what assistants said.
+import widgets/relative_time { RelativeTime }
+import ../../share/counts
+import ../../share/counts { Span }
+import ../../src/account
+import ../../src/progress { ListedRuling, Progress }
+import ../../src/routines { Outline }
+import ../../src/sign_offs
+import ./count_sheet { CountSheet }
+import ./routine_layout { RoutineLayout }
+import ./shading
+import ./span_dialog { SpanDialog }
+import ./wording
+
+view DancerScreen(
+  id: Text,
+  dancer_id: Text,
+) at "/routines/{id}/dancers/{dancer_id}" in RoutineLayout {
+  live me = await Server.account.me()
+  live routine = await Server.routines.one(id)
+  live record = await Server.progress.of_dancer(id, dancer_id)
+  live is_mine = dancer_id == @me.id
+
+  <header>
+    <h2 class="summary">
+      if @is_mine { "You're" } else { "{@record.name} is" }
+      " cleared on {counts.total(@record.progress.cleared)} of {@routine.length} counts"
+    </h2>
+    <div class="row">
+      if not @is_mine {
+        <TakeBackButton routine_id={id} dancer_id={dancer_id} name={@record.name}/>
+      }
+    </div>
+  </header>
+  <div class="with-aside">
+    <aside class="stack">
+      <h2>"Gaps"</h2>
+      if @record.progress.gaps.is_empty() {
+        <p class="empty">"There are none. Every count is cleared."</p>
+      }
+      <ul class="list gaps">
+        for gap in @record.progress.gaps key gap.first {
+          <li><GapText gap={gap} routine={@routine} changed={@record.progress.changed}/></li>
+        }
+      </ul>
+    </aside>
+    <div class="card stack"><Sheet routine={@routine} shown={@record.progress}/></div>
+    <aside class="stack">
+      <h2>"Sign-offs"</h2>
+      if @record.rulings.is_empty() { <p class="empty">"Nothing has been checked yet."</p> }
+      <ul class="list rulings">
+        for i, ruling in @record.rulings key i { <RulingRow ruling={ruling}/> }
+      </ul>
+    </aside>
+  </div>
+}
+
+view Sheet(routine: Outline, shown: Progress) {
+  <shading.Legend/>
+  <CountSheet routine={routine} span={Span(1, routine.length)}>
+    view margin(_phrase, number) { <span class="phrase-number">{number}</span> }
+    view cell(count) {
+      shade = shading.of(shown, count)
+      <span class="count {shade.class}" title={shade.label}>{count}</span>
+    }
+  </CountSheet>
+}
+
+view GapText(gap: Span, routine: Outline, changed: [Span]) {
+  live to_relearn = changed.filter(span => span.is_within(gap))
+
+  <div>
+    <strong>{wording.heading(gap)}</strong>
+    <small>{wording.place(routine, gap)}</small>
+    if not @to_relearn.is_empty() {
+      <small class="warning">"New steps on {counts.describe(@to_relearn)}"</small>
+    }
+  </div>
+}
+
+view RulingRow(ruling: ListedRuling) {
+  <li>
+    <div>
+      <strong>{outcome(ruling)}</strong>
+      <p class="note">{ruling.note}</p>
+      <small>"{ruling.author}, " <RelativeTime at={ruling.at} is_past={true}/></small>
+    </div>
+  </li>
+}
+
+fn outcome(ruling: ListedRuling) -> Text {
+  if ruling.verdict is :taken_back { return "Took back {counts.describe(ruling.spans)}" }
+  if ruling.spans.is_empty() { return "Not yet on {counts.describe([ruling.watched])}" }
+  cleared = "Cleared {counts.describe(ruling.spans)}"
+  if ruling.spans == [ruling.watched] {
+    cleared
+  } else {
+    "{cleared} out of {ruling.watched.numbers()}"
+  }
+}
+
+view TakeBackButton(routine_id: Text, dancer_id: Text, name: Str) {
+  var is_open = false
+
+  <button class="ghost" on.click={@is_open = true}>"Take back clearance"</button>
+  if @is_open {
+    <SpanDialog
+      title="Correct a sign-off"
+      span={none}
+      note_label="Why"
+      accept="Take it back"
+      on.save={await Server.sign_offs.take_back(routine_id, dancer_id, value.span, value.note)}
+      on.close={@is_open = false}
+    >
+      <p class="muted">
+        "{name} will need to be checked on these counts again. Nobody else is affected."
+      </p>
+    </SpanDialog>
+  }
+}

@@ -1,0 +1,51 @@
+import test_tabs { css }
+import server/scenarios { becomes_true }
+import ./company { passing, rehearse }
+import ./sections { Section }
+import ./sign_offs { SignOff }
+
+with scenarios
+
+test "a dancer's sheet and gaps follow their sign-offs and the changes" with test_tabs {
+  rehearse(it => {
+    it.cleo.send(Server.sections.add(it.finale, Section { name: "Chorus", first: 13, steps: "" }))
+    it.clear([it.bo], Span(1, 64))
+    tab = it.ann.client.open_tab("/")
+    tab.click("Finale")
+    expect tab.texts(css(".gaps strong")) == ["Counts 1–64"] and tab.count(css(".count")) == 64
+
+    it.clear([it.ann], Span(3, 9))
+    it.change(Span(8, 12))
+    expect becomes_true(5s, () => tab.is_visible("You're cleared on 5 of 64 counts"))
+    expect tab.texts(css(".count.cleared")) == ["3", "4", "5", "6", "7"]
+    expect tab.texts(css(".count.changed")) == ["8", "9"]
+    expect tab.texts(css(".gaps strong")) == ["Counts 1–2", "Counts 8–64"]
+    expect tab.texts(css(".gaps small"))
+      == ["2 counts", "57 counts · Chorus", "New steps on counts 8–9"]
+  })
+}
+
+test "a dancer reads what was decided about them, newest first" with test_tabs {
+  rehearse(it => {
+    partly = SignOff { ..passing(Span(1, 16), 0, note: "Late on the turn"), passed: [Span(1, 12)] }
+    it.ash.client.send(Server.sign_offs.give(it.finale, [it.ann.id], partly))
+    office = it.cleo.open_tab("{it.page}/dancers/{it.ann.id}")
+    office.click("Take back clearance")
+    office.type("From count", "11")
+    office.type("To count", "12")
+    office.click("Take it back")
+    expect office.is_visible("ann is cleared on 10 of 64 counts")
+
+    tab = it.ann.client.open_tab("{it.page}/dancers/{it.ann.id}")
+    expect tab.texts(css(".rulings strong"))
+      == ["Took back counts 11–12", "Cleared counts 1–12 out of 1–16"]
+    expect tab.is_visible("Late on the turn") and not tab.is_visible("Take back clearance")
+  })
+}
+
+test "a dancer can't read another's record" {
+  rehearse(it => {
+    expect it.bo.client.send(Server.progress.of_dancer(it.finale, it.ann.id)) fails e
+      and e.kind is :forbidden
+  })
+}
