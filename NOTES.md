@@ -41,3 +41,4 @@ One server is one production, and everyone is invited to it. Anyone can be cast 
 - A section runs from its first count until the next section. Editing or removing one never touches clearance. One whose counts have been cut is hidden until they're added again.
 - A sign-off only adds clearance. Counts that were watched and not passed keep whatever they had.
 - Signing off a group saves all of its dancers or none.
+- A sign-off screen shows a change as it arrives, but is still refused for those counts until the assistant chooses to start again with the new steps, which counts as opening it anew.

@@ -1,7 +1,8 @@
 import tasks
-import server/scenarios { anonymous, kill, start }
+import test_tabs { css }
+import server/scenarios { anonymous, becomes_true, kill, start, wait }
 import ./casting
-import ./company { hired, passing, rehearse }
+import ./company { hired, passing, pick, rehearse }
 import ./routines { resize_to }
 import ./steps
 
@@ -111,5 +112,66 @@ test "only staff sign off, and a group with a mistake in it isn't saved at all" 
     }
 
     expect it.record(it.ann).rulings.is_empty()
+  })
+}
+
+// ## Through the page
+
+test "an assistant clears a group on the counts that they leave ticked" with test_tabs {
+  rehearse(it => {
+    tab = it.ash.client.open_tab("{it.page}/sign-off")
+    for name in ["ann", "bo"] { pick(tab, "Dancers", name) }
+    tab.type("From count", "5")
+    tab.type("To count", "24")
+    for target in ["Phrase 2, counts 9–16", "Count 16", "Count 23"] { tab.click(target) }
+    expect tab.texts(css(".count.not-cleared")) == ["9", "10", "11", "12", "13", "14", "15", "23"]
+    tab.set_network(each(:ok, :lost_reply(1)))
+    tab.click("Clear counts 5–8, 16–22, 24")
+    wait(40s)
+    for dancer in [it.ann, it.bo] {
+      expect it.cleared(dancer) == [Span(5, 8), Span(16, 22), Span(24, 24)]
+      expect it.record(dancer).rulings.size == 1
+    }
+  })
+}
+
+test "a screen that was open before a change is refused, even once it shows the change"
+    with test_tabs {
+  rehearse(it => {
+    tab = it.ash.client.open_tab("{it.page}/dancers/{it.ann.id}")
+    tab.click("Sign off counts 1–64")
+    it.change(Span(9, 16))
+    expect becomes_true(
+      5s,
+      () => tab.is_visible("The steps have changed since you opened this screen."),
+    )
+    for _ in 0..2 {
+      wait(2s)
+      tab.click("Clear counts 1–64")
+      expect tab.has_text(css("body"), "Nothing was saved, because counts 9–16 changed")
+      expect it.cleared(it.ann).is_empty()
+    }
+
+    wait(2s)
+    if each(true, false) {
+      tab.click("Leave those counts out")
+      tab.click("Clear counts 1–8, 17–64")
+      expect it.cleared(it.ann) == [Span(1, 8), Span(17, 64)]
+    } else {
+      tab.click("Start again with the new steps")
+      tab.click("Clear counts 1–64")
+      expect it.cleared(it.ann) == [Span(1, 64)]
+    }
+  })
+}
+
+test "a change elsewhere doesn't get in an open screen's way" with test_tabs {
+  rehearse(it => {
+    tab = it.ash.client.open_tab("{it.page}/sign-off?dancer={it.ann.id}&from=1&to=8")
+    it.change(Span(9, 16))
+    wait(3s)
+    expect tab.count(css(".missed")) == 0
+    tab.click("Clear counts 1–8")
+    expect it.cleared(it.ann) == [Span(1, 8)]
   })
 }

@@ -10,6 +10,7 @@ import ./people_screen
 import ./reset_screens
 import ./routines_screen
 import ./sign_in { SignInForm }
+import ./sign_off_screen
 import ./steps_screen
 
 // The page's settings, which an ordinary app leaves as they are.

@@ -40,7 +40,18 @@ view DancerScreen(
       }
       <ul class="list gaps">
         for gap in @record.progress.gaps key gap.first {
-          <li><GapText gap={gap} routine={@routine} changed={@record.progress.changed}/></li>
+          <li>
+            <GapText gap={gap} routine={@routine} changed={@record.progress.changed}/>
+            if not @is_mine {
+              <a
+                class="button small"
+                aria-label="Sign off {counts.describe([gap])}"
+                href="/routines/{id}/sign-off?dancer={dancer_id}&from={gap.first}&to={gap.last}"
+              >
+                "Sign off"
+              </a>
+            }
+          </li>
         }
       </ul>
     </aside>

@@ -19,6 +19,7 @@ pub view RoutineLayout(id: Text, children: view()) at "/routines/{id}" in Shell 
       if @routine.is_in_cast {
         <PartLink to="/routines/{id}/dancers/{@me.id}" label="My counts"/>
       }
+      if @me.is_staff { <PartLink to="/routines/{id}/sign-off" label="Sign off"/> }
       <PartLink to="/routines/{id}/steps" label="Steps"/>
       if @me.is_staff { <PartLink to="/routines/{id}/cast" label="Cast"/> }
     </nav>

@@ -1,0 +1,110 @@
+// The form in which an assistant ticks the counts that they're clearing.
+import ../../share/counts
+import ../../share/counts { Span }
+import ../../src/clearance { Note }
+import ../../src/routines { Outline }
+import ../../src/sign_offs { SignOff }
+import ../../src/steps { ListedChange }
+import ./count_sheet { CountSheet }
+import ./steps_screen { ChangeList }
+
+// Draw this for as long as the screen is open, even while `watched` is none, since it remembers
+// which changes there had been when it appeared.
+pub view SignOffForm(routine: Outline, changes: [ListedChange], watched: Span?, on.save: SignOff) {
+  // This mustn't follow the live query. The assistant is watching the dancer and not the screen, so
+  // a change that arrives here hasn't been seen until they say so.
+  var seen_revision: Size = changes.size
+  var held_back = Set<Int>()
+  live missed = changes.filter(change => change.revision > @seen_revision)
+  live passed = if watched is some(span) { without(span, @held_back) } else { [] }
+
+  fn hold_back(span: Span) {
+    for count in span.first..=span.last { @held_back.add(count) }
+  }
+
+  fn toggle(span: Span) {
+    if is_ticked(@passed, span) {
+      hold_back(span)
+    } else {
+      @held_back.retain(count => not span.has(count))
+    }
+  }
+
+  fn save(note: Note) {
+    span = watched else return
+    await on.save(SignOff { watched: span, passed: @passed, seen_revision: @seen_revision, note })
+  }
+
+  <form class="card sign-off" key={routine.id} on.submit={await save(form)}>
+    if watched is some(span) {
+      <p class="muted">
+        "Tap any count that isn't there yet. The number before a line is for its whole phrase."
+      </p>
+      <Ticks routine={routine} span={span} passed={@passed} on.toggle={toggle(value)}/>
+    } else {
+      <p class="empty">
+        "Enter the first and last counts that you're watching, from 1 to {routine.length}."
+      </p>
+    }
+    <label>"Note" <textarea name="note" placeholder="What to work on. Optional."></textarea></label>
+    if @missed.any(change => @passed.any(span => span.overlaps(change.span))) {
+      <MissedChanges
+        missed={@missed}
+        on.leave_out={for change in @missed { hold_back(change.span) }}
+        on.catch_up={@seen_revision = changes.size}
+      />
+    }
+    <footer>
+      <button class="primary" disabled={watched is none}>
+        if @passed.is_empty() { "Clear nothing yet" } else { "Clear {counts.describe(@passed)}" }
+      </button>
+    </footer>
+  </form>
+}
+
+fn without(span: Span, held_back: Set<Int>) -> List<Span> {
+  counts.spans_of(List.filled_by(span.last, i => span.has(i + 1) and not held_back.has(i + 1)))
+}
+
+fn is_ticked(passed: [Span], span: Span) -> Bool { passed.any(other => span.is_within(other)) }
+
+view Ticks(routine: Outline, span: Span, passed: [Span], on.toggle: Span) {
+  <CountSheet routine={routine} span={span}>
+    view margin(phrase, number) {
+      <button
+        type="button"
+        class="plain phrase-number"
+        aria-label="Phrase {number}, {counts.describe([phrase])}"
+        aria-pressed={is_ticked(passed, phrase)}
+        on.click={on.toggle(phrase)}
+      >
+        {number}
+      </button>
+    }
+    view cell(count) {
+      is_on = counts.covers(passed, count)
+      <button
+        type="button"
+        class="plain count"
+        class.cleared={is_on}
+        class.not-cleared={not is_on}
+        aria-label="Count {count}"
+        aria-pressed={is_on}
+        on.click={on.toggle(Span(count, count))}
+      >
+        {count}
+      </button>
+    }
+  </CountSheet>
+}
+
+view MissedChanges(missed: [ListedChange], on.leave_out, on.catch_up) {
+  <div class="missed stack" role="alert">
+    <strong class="warning">"The steps have changed since you opened this screen."</strong>
+    <ChangeList changes={missed}/>
+    <div class="row">
+      <button type="button" on.click={on.leave_out()}>"Leave those counts out"</button>
+      <button type="button" on.click={on.catch_up()}>"Start again with the new steps"</button>
+    </div>
+  </div>
+}
