@@ -5,7 +5,7 @@ import server/backend { Tx, User }
 import server/private_rows
 import ./clearance { Ruling }
 import ./roles
-import ./state { Routine, State }
+import ./state { CheckRequest, Routine, State }
 
 // ## Routines
 
@@ -69,8 +69,12 @@ pub fn rulings(db: State, user: User, routine_id: Str, dancer_id: Str) -> List<R
   stored.map(row => copy (row.read(reader) else panic("a ruling's owner is in its key")))
 }
 
+fn is_self_or_staff(user: User, dancer_id: Str) -> Bool {
+  user.id == dancer_id or roles.is_staff(user.role)
+}
+
 fn check_self_or_staff(user: User, dancer_id: Str) {
-  if user.id != dancer_id and not roles.is_staff(user.role) {
+  if not is_self_or_staff(user, dancer_id) {
     fail calls.forbidden("That's only for that dancer and the staff.")
   }
 }
@@ -78,4 +82,22 @@ fn check_self_or_staff(user: User, dancer_id: Str) {
 fn check_in_cast(db: State, saved: Routine, dancer_id: Str) {
   if saved.cast.has(dancer_id) { return }
   fail calls.not_found("{db.names.get(dancer_id) else "That dancer"} isn't in this routine's cast.")
+}
+
+// ## Requests
+
+// The requests that the user may see, with their ids, oldest first.
+pub fn requests(db: State, user: User) -> List<(Text, CheckRequest)> {
+  db.requests.all().to_list().filter(((_, saved)) => is_self_or_staff(user, saved.dancer_id))
+}
+
+pub fn request_to_answer(db: State, rank: Int, id: Str) -> CheckRequest? {
+  roles.check_staff(rank)
+  db.requests.get(id)
+}
+
+pub fn check_own_request(db: State, tx: Tx, id: Str) {
+  if db.requests.get(id)?.dancer_id != tx.user_id {
+    fail calls.not_found("That request has already been answered or canceled.")
+  }
 }

@@ -14,6 +14,7 @@ import ./steps
 import ./sections { Section }
 import ./sign_offs
 import ./progress
+import ./requests
 
 with scenarios
 
@@ -45,7 +46,7 @@ const only_for_choreographers = """
   /_calls/* except /_calls/session /_calls/sign_out /_calls/account/* /_calls/reset/*
   /_calls/people/list /_calls/people/invite
   /_calls/routines/list /_calls/routines/one /_calls/casting/list /_calls/steps/changes
-  /_calls/sign_offs/* /_calls/progress/*
+  /_calls/sign_offs/* /_calls/progress/* /_calls/requests/*
   """
 
 // This is called for each of two dancers, on one server.
@@ -67,13 +68,20 @@ fn set_up_users(name: Str) -> Customer {
   assistant.send(
     Server.sign_offs.give(id, [dancer_id], passing(Span(1, 16), 1, note: "{name} shines"))
   )
+  for span in [Span(17, 24), Span(25, 32)] {
+    dancer.send(Server.requests.ask(id, span, "{name} is ready"))
+  }
+
+  request_id = dancer.send(Server.requests.waiting())[0].id
+  assistant.send(Server.requests.answer(request_id, passing(Span(17, 24), 1)))
   _ = dancer.send(Server.progress.of_dancer(id, dancer_id))
   Customer {
     people: [dancer],
     staff: [copy cleo, copy assistant],  // They may see every dancer's data.
     staff_only: [
       "/_calls/people/*", "/_calls/routines/add", "/_calls/routines/update", "/_calls/casting/*",
-      "/_calls/sign_offs/*", "/_calls/sections/*", "/_calls/steps/change",
+      "/_calls/requests/one", "/_calls/requests/answer", "/_calls/sign_offs/*",
+      "/_calls/sections/*", "/_calls/steps/change",
     ],
     refused: [(signed_out, "/_calls/account/me"), (assistant, only_for_choreographers)],
     leavers: [(leaver, cleo.new_call(Server.people.set_disabled(leaver_id, true)))],

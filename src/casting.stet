@@ -3,8 +3,10 @@ import calls
 import fields
 import extra/text_order
 import server/backend { Tx, User }
+import ../share/counts { Span, max_count }
 import ./access
 import ./account
+import ./requests
 import ./state { State }
 
 pub data CastMember { key id: Text, name: Text }
@@ -54,4 +56,5 @@ pub fn release_everywhere(edit db: State, dancer_id: Str) {
 
 fn release(edit db: State, id: Str, dancer_id: Str) {
   _ = db.routines.update(id, routine => routine.cast.retain(other => other != dancer_id))
+  requests.close_within(edit db, id, dancer_id, [Span(1, max_count)])
 }

@@ -6,6 +6,7 @@ import ./account_mail
 import ./casting
 import ./people
 import ./progress
+import ./requests
 import ./reset
 import ./routines
 import ./sections
@@ -26,6 +27,7 @@ pub fn add(edit router: backend.Router) {
   casting.add_routes(edit router)
   people.add_routes(edit router)
   progress.add_routes(edit router)
+  requests.add_routes(edit router)
   reset.add_routes(edit router)
   routines.add_routes(edit router)
   sections.add_routes(edit router)

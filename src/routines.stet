@@ -4,6 +4,7 @@ import server/backend { Tx, User }
 import ../share/counts { Count, Span }
 import ./access
 import ./clearance { Change, Note }
+import ./requests
 import ./roles
 import ./sections { PlacedSection }
 import ./state { Details, Routine, State }
@@ -17,7 +18,7 @@ pub data Outline {
   is_in_cast: Bool,
 }
 
-fn outline(db: State, user: User, id: Str, routine: Routine) -> Outline {
+pub fn outline(db: State, user: User, id: Str, routine: Routine) -> Outline {
   Outline {
     id,
     details: routine.details,
@@ -50,7 +51,11 @@ export mutation update(edit db: State, edit tx: Tx, id: Text, edited: Edit<Setup
   var routine = access.routine_to_set(db, tx, id)
   setup = edited.over(Setup { details: routine.details, length: routine.length })
   routine.details = setup.details
-  if setup.length != routine.length { resize(edit routine, tx, setup.length) }
+  if setup.length != routine.length {
+    resize(edit routine, tx, setup.length)
+    requests.trim(edit db, id, setup.length)
+  }
+
   db.routines.put(id, routine)
   setup
 }

@@ -9,6 +9,18 @@ pub fn may_set_names(before: State, after: State, tx: Tx) -> Bool {
   roles.is_staff(tx.role) or after.names.all_changes(before.names, (id, _, _) => id == tx.user_id)
 }
 
+pub fn may_request(before: State, after: State, tx: Tx) -> Bool {
+  after.requests.all_new_values(
+    before.requests,
+    request => request.dancer_id,
+    id => id == tx.user_id,
+  )
+    and after.requests.all_old_rows(
+      before.requests,
+      request => request.dancer_id == tx.user_id or roles.is_staff(tx.role),
+    )
+}
+
 pub fn may_set_routines(before: State, after: State, tx: Tx) -> Bool {
   after.routines.all_changes(before.routines, (_, _, _) => roles.is_choreographer(tx.role))
     and after.sections.all_changes(before.sections, (_, _, _) => roles.is_choreographer(tx.role))

@@ -5,7 +5,7 @@ import server/saved_state
 import ../share/counts { Span }
 import ./clearance { Ruling, change_of, ruling_on }
 import ./roles { Role }
-import ./state { Details, Routine, Section }
+import ./state { CheckRequest, Details, Routine, Section }
 
 const finale = Routine {
   details: Details { title: "Finale" },
@@ -18,7 +18,17 @@ fn sample_state() -> State {
   var sample = State {}
   sample.routines.insert("finale", finale)
   sample.rulings.insert(("finale", "ann", "1"), Private("ann", opening))
+  sample.requests.insert("1", anns_request)
   sample
+}
+
+const anns_request = CheckRequest {
+  routine_id: "finale",
+  dancer_id: "ann",
+  span: Span(1, 8),
+  revision: 0,
+  note: "",
+  at: Moment.epoch(),
 }
 
 const opening = ruling_on(Span(1, 8), 0)
@@ -86,4 +96,12 @@ test "a sign-off that missed a change to its counts is refused" {
   out_of_step = ruling_on(Span(1, 9), each(0, 2))
   expect broken_rule("ash", :assistant, db => add_ruling(edit db, "bo", out_of_step))
     == "a sign-off that missed a change to its counts is refused"
+}
+
+test "a request is made by its dancer, and closed by them or by staff" {
+  rule = "a request is made by its dancer, and closed by them or by staff"
+  expect broken_rule("ann", :dancer, db => db.requests.put("2", anns_request)) is none
+  expect broken_rule("ash", :assistant, db => db.requests.put("2", anns_request)) == rule
+  expect broken_rule("ash", :assistant, db => db.requests.remove("1")) is none
+  expect broken_rule("bo", :dancer, db => db.requests.remove("1")) == rule
 }

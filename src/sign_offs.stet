@@ -7,6 +7,7 @@ import ../share/counts { Span }
 import ./access
 import ./clearance
 import ./clearance { Note, Ruling }
+import ./requests
 import ./state { Routine, State }
 
 // `passed` is the part of `watched` to clear. `seen_revision` is the routine's when the assistant
@@ -24,6 +25,13 @@ export mutation give(
   dancer_ids: List<Text>,
   sign_off: SignOff,
 ) {
+  record(edit db, edit tx, routine_id, dancer_ids, sign_off)
+  for dancer_id in dancer_ids {
+    requests.close_within(edit db, routine_id, dancer_id, sign_off.passed)
+  }
+}
+
+pub fn record(edit db: State, edit tx: Tx, routine_id: Str, dancer_ids: [Text], sign_off: SignOff) {
   routine = access.routine_to_rule_on(db, tx, routine_id, dancer_ids)
   if dancer_ids.is_empty() { fail calls.invalid("Choose at least one dancer.") }
   check_up_to_date(routine, sign_off)

@@ -51,10 +51,31 @@ pub SectionIndexes is store.Indexes<(Text, Text), Section> {
   }
 }
 
+// A dancer's request to be checked, which is saved only while it waits. `revision` is the routine's
+// when they asked.
+pub data CheckRequest {
+  routine_id: Text,
+  dancer_id: Text,
+  span: Span,
+  revision: Size,
+  note: Note,
+  at: Moment,
+}
+
+// A part is one dancer's place in one routine.
+pub data RequestIndexes { part: store.Index<(Text, Text)> }
+
+pub RequestIndexes is store.Indexes<Text, CheckRequest> {
+  fn add_keys(edit self, _id: Text, request: CheckRequest) {
+    @part.add((request.routine_id, request.dancer_id))
+  }
+}
+
 pub type State {
   // By user id. Show these to others, and not email addresses.
   pub names: store.Table<Text, UserName> = store.Table(),
   pub routines: store.Table<Text, Routine> = store.Table(),  // by id
+  pub requests: store.Table<Text, CheckRequest, store.InMemory, RequestIndexes> = store.Table(),
 
   // By the routine's id and their own.
   pub sections: store.Table<(Text, Text), Section, store.InMemory, SectionIndexes> = store.Table(),
@@ -86,9 +107,13 @@ pub State is saved_state.Stored {
   // is saved. One that's followed by `proved require` is also proved for every mutation.
   fn rules(before: State, after: State, edit tx: saved_state.Tx) {
     // A new table won't compile until it's listed here, which is a reminder to give it rules.
-    State { names: _, routines: _, sections: _, rulings: _ } = after
+    State { names: _, routines: _, requests: _, sections: _, rulings: _ } = after
 
     tx.guard_rule("only staff can set someone else's name", rules.may_set_names(before, after, tx))
+    tx.guard_rule(
+      "a request is made by its dancer, and closed by them or by staff",
+      rules.may_request(before, after, tx),
+    )
 
     kept_routines = tx.keeps_rule(
       "only a choreographer sets a routine",

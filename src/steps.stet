@@ -4,15 +4,19 @@ import ../share/counts { Span }
 import ./access
 import ./account
 import ./clearance { Change, Note }
-import ./state { State }
+import ./state { Routine, State }
 
 // `revision` is the one that this change made, so the first change's is 1.
 pub data ListedChange { key revision: Int, span: Span, note: Text, author: Text, at: Moment }
 
-// Gives the newest first.
 export query changes(user: User, db: State, id: Text) -> List<ListedChange> {
+  listed_changes(db, access.routine(db, user, id))
+}
+
+// Gives the newest first.
+pub fn listed_changes(db: State, routine: Routine) -> List<ListedChange> {
   var listed = List<ListedChange>()
-  for earlier, saved in reverse access.routine(db, user, id).changes {
+  for earlier, saved in reverse routine.changes {
     Change { span, note, author_id, at } = saved
     listed.push(ListedChange {
       revision: earlier + 1,

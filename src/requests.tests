@@ -1,0 +1,72 @@
+import tasks
+import server/scenarios
+import ./casting
+import ./company { Company, Member, hired, passing, rehearse }
+import ./routines { resize_to }
+
+with scenarios
+
+// Returns the request's id.
+fn asked(company: Company, dancer: Member, span: Span) -> Text {
+  dancer.client.send(Server.requests.ask(company.finale, span, ""))
+  (dancer.client.send(Server.requests.waiting()).last() else panic("it isn't listed")).id
+}
+
+fn queue(company: Company) -> List<Text> {
+  company.cleo.send(Server.requests.waiting())
+    .map(request => "{request.dancer} {request.span.numbers()}")
+}
+
+test "a dancer asks only for counts of their own routine that they aren't waiting on" {
+  rehearse(it => {
+    id = asked(it, it.ann, Span(1, 16))
+    expect asked(it, it.ann, Span(16, 24)) fails e
+      and e.message == "You're already waiting to be checked on counts 1–16."
+    expect asked(it, it.ann, Span(60, 65)) fails e and e.message == "Finale ends at count 64."
+    for outsider in [hired("cy"), it.ash] {
+      expect asked(it, outsider, Span(1, 8)) fails e and e.kind is :not_found
+    }
+
+    expect it.bo.client.send(Server.requests.cancel(id)) fails e and e.kind is :not_found
+    expect it.bo.client.send(Server.requests.waiting()).is_empty() and queue(it) == ["ann 1–16"]
+  })
+}
+
+test "an answer that's refused leaves the request waiting" {
+  rehearse(it => {
+    id = asked(it, it.ann, Span(1, 16))
+    it.change(Span(16, 16))
+    expect it.ann.client.send(Server.requests.answer(id, passing(Span(1, 16), 1))) fails e
+      and e.kind is :forbidden
+    expect it.ash.client.send(Server.requests.answer(id, passing(Span(1, 16), 0))) fails e
+      and e.message.contains("count 16 changed")
+    expect it.ash.client.send(Server.requests.answer(id, passing(Span(1, 17), 1))) fails e
+      and e.message == "This request is for counts 1–16."
+    expect queue(it) == ["ann 1–16"] and it.cleared(it.ann).is_empty()
+  })
+}
+
+test "when two people answer a request at once, just one answer is saved" {
+  rehearse(it => {
+    answering = Server.requests.answer(asked(it, it.ann, Span(1, 16)), passing(Span(1, 16), 0))
+    staff = [it.ash.client, it.cleo]
+    replies = simulate(only: [], () => tasks.map_index(2, i => staff[i].post_call(answering)))
+    expect replies.count(reply => reply.status() == 200) == 1
+    expect it.record(it.ann).rulings.size == 1 and queue(it).is_empty()
+  })
+}
+
+test "a request goes when its counts are all cleared or cut, or its dancer leaves the cast" {
+  rehearse(it => {
+    for span in [Span(1, 8), Span(9, 24), Span(41, 56), Span(57, 64)] {
+      _ = asked(it, it.ann, span)
+    }
+
+    _ = asked(it, it.bo, Span(1, 8))
+    it.clear([it.ann], Span(1, 16))
+    resize_to(it, 48)
+    expect queue(it) == ["ann 9–24", "ann 41–48", "bo 1–8"]
+    it.cleo.send(Server.casting.remove(it.finale, it.ann.id))
+    expect queue(it) == ["bo 1–8"]
+  })
+}
