@@ -48,6 +48,7 @@ fieldset[name=code] { display: contents }
 .cleared { background: light-dark(#1d7568, #3fae9b); color: light-dark(#fff, #06201c) }
 .not-cleared { background: var(--secondary); color: var(--muted-foreground) }
 .changed { background: repeating-linear-gradient(135deg, #f0b03c 0 4px, #fbe0a4 4px 8px); color: #3d2a00 }
+.asked { box-shadow: inset 0 0 0 2px var(--primary-text) }
 .legend { display: flex; flex-wrap: wrap; gap: 0.25rem 1rem; color: var(--muted-foreground); font-size: 0.8rem }
 .legend > span { display: inline-flex; align-items: center; gap: 0.4rem }
 .swatch { width: 0.9rem; height: 0.9rem; border-radius: 3px }

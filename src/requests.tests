@@ -1,5 +1,6 @@
 import tasks
-import server/scenarios
+import test_tabs { css }
+import server/scenarios { becomes_true, wait }
 import ./casting
 import ./company { Company, Member, hired, passing, rehearse }
 import ./routines { resize_to }
@@ -68,5 +69,60 @@ test "a request goes when its counts are all cleared or cut, or its dancer leave
     expect queue(it) == ["ann 9–24", "ann 41–48", "bo 1–8"]
     it.cleo.send(Server.casting.remove(it.finale, it.ann.id))
     expect queue(it) == ["bo 1–8"]
+  })
+}
+
+// ## Through the page
+
+test "a dancer asks for part of a gap, and is cleared on part of that" with test_tabs {
+  rehearse(it => {
+    dancer = it.ann.client.open_tab("{it.page}/dancers/{it.ann.id}")
+    dancer.click("Ask for counts 1–64")
+    dancer.type("To count", "16")
+    dancer.type("Note for the assistant", "Watch my turn")
+    dancer.click("Send request")
+    expect dancer.texts(css(".requested")) == ["1–16"] and dancer.count(css(".count.asked")) == 16
+
+    assistant = it.ash.client.open_tab("/checks")
+    expect assistant.texts(css("nav .badge")) == ["1"]
+    assistant.click("Check ann on counts 1–16")
+    expect assistant.is_visible("Watch my turn")
+    assistant.click("Phrase 2, counts 9–16")
+    assistant.type("Note", "Spot the turn")
+    assistant.click("Clear counts 1–8")
+    expect assistant.address() == "/checks" and assistant.is_visible("Nobody is waiting.")
+    expect not assistant.has_text(css("body"), "Spot the turn")
+
+    expect becomes_true(5s, () => dancer.is_visible("Spot the turn"))
+    expect dancer.texts(css(".gaps strong")) == ["Counts 9–64"]
+      and dancer.count(css(".requested")) == 0
+  })
+}
+
+test "a request's screen is refused if its counts change while it's open" with test_tabs {
+  rehearse(it => {
+    tab = it.ash.client.open_tab("/checks/{asked(it, it.ann, Span(1, 16))}")
+    tab.hide()
+    it.change(Span(16, 32))
+    tab.show()
+    wait(3s)
+    tab.click("Clear counts 1–16")
+    expect tab.has_text(css("body"), "Nothing was saved, because counts 16–32 changed")
+    expect it.cleared(it.ann).is_empty()
+  })
+}
+
+test "the queue is oldest first, flags new steps, and loses a canceled request" with test_tabs {
+  rehearse(it => {
+    _ = asked(it, it.bo, Span(33, 40))
+    wait(1m)
+    _ = asked(it, it.ann, Span(1, 8))
+    it.change(Span(40, 48))
+    tab = it.ash.client.open_tab("/checks")
+    expect tab.texts(css("tbody .name")) == ["bo", "ann"]
+    expect tab.texts(css("td:has(.requested)")) == ["33–40 Changed since", "1–8"]
+
+    it.bo.client.open_tab("{it.page}/dancers/{it.bo.id}").click("Cancel counts 33–40")
+    expect becomes_true(5s, () => tab.texts(css(".requested")) == ["1–8"])
   })
 }

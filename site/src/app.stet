@@ -5,6 +5,7 @@ import site
 import ./layout { Lobby }
 import ./account_screen
 import ./cast_screen
+import ./checks_screens
 import ./dancer_screen
 import ./people_screen
 import ./reset_screens

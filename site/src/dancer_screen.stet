@@ -4,8 +4,10 @@ import ../../share/counts
 import ../../share/counts { Span }
 import ../../src/account
 import ../../src/progress { ListedRuling, Progress }
+import ../../src/requests
 import ../../src/routines { Outline }
 import ../../src/sign_offs
+import ./asking { AskButton, WaitingList }
 import ./count_sheet { CountSheet }
 import ./routine_layout { RoutineLayout }
 import ./shading
@@ -19,6 +21,10 @@ view DancerScreen(
   live me = await Server.account.me()
   live routine = await Server.routines.one(id)
   live record = await Server.progress.of_dancer(id, dancer_id)
+  live all_waiting = await Server.requests.waiting()
+  live waiting =
+    @all_waiting.filter(request => request.routine_id == id and request.dancer_id == dancer_id)
+  live asked = @waiting.map(request => request.span)
   live is_mine = dancer_id == @me.id
 
   <header>
@@ -27,13 +33,16 @@ view DancerScreen(
       " cleared on {counts.total(@record.progress.cleared)} of {@routine.length} counts"
     </h2>
     <div class="row">
-      if not @is_mine {
+      if @is_mine {
+        <AskButton routine_id={id} span={none} class="primary">"Ask to be checked"</AskButton>
+      } else {
         <TakeBackButton routine_id={id} dancer_id={dancer_id} name={@record.name}/>
       }
     </div>
   </header>
   <div class="with-aside">
     <aside class="stack">
+      <WaitingList waiting={@waiting} is_mine={@is_mine}/>
       <h2>"Gaps"</h2>
       if @record.progress.gaps.is_empty() {
         <p class="empty">"There are none. Every count is cleared."</p>
@@ -42,7 +51,17 @@ view DancerScreen(
         for gap in @record.progress.gaps key gap.first {
           <li>
             <GapText gap={gap} routine={@routine} changed={@record.progress.changed}/>
-            if not @is_mine {
+            if @is_mine {
+              <AskButton
+                routine_id={id}
+                span={first_unasked(gap, @asked)}
+                disabled={first_unasked(gap, @asked) is none}
+                class="small"
+                aria-label="Ask for {counts.describe([gap])}"
+              >
+                "Ask"
+              </AskButton>
+            } else {
               <a
                 class="button small"
                 aria-label="Sign off {counts.describe([gap])}"
@@ -55,7 +74,9 @@ view DancerScreen(
         }
       </ul>
     </aside>
-    <div class="card stack"><Sheet routine={@routine} shown={@record.progress}/></div>
+    <div class="card stack">
+      <Sheet routine={@routine} shown={@record.progress} asked={@asked}/>
+    </div>
     <aside class="stack">
       <h2>"Sign-offs"</h2>
       if @record.rulings.is_empty() { <p class="empty">"Nothing has been checked yet."</p> }
@@ -66,13 +87,25 @@ view DancerScreen(
   </div>
 }
 
-view Sheet(routine: Outline, shown: Progress) {
-  <shading.Legend/>
+// The first run of a gap's counts that the dancer isn't already waiting on.
+fn first_unasked(gap: Span, asked: [Span]) -> Span? {
+  counts.spans_of(List.filled_by(gap.last, i => gap.has(i + 1) and not counts.covers(asked, i + 1)))
+    .first()
+}
+
+view Sheet(routine: Outline, shown: Progress, asked: [Span]) {
+  <shading.Legend has_requests={true}/>
   <CountSheet routine={routine} span={Span(1, routine.length)}>
     view margin(_phrase, number) { <span class="phrase-number">{number}</span> }
     view cell(count) {
       shade = shading.of(shown, count)
-      <span class="count {shade.class}" title={shade.label}>{count}</span>
+      <span
+        class="count {shade.class}"
+        class.asked={counts.covers(asked, count)}
+        title={shade.label}
+      >
+        {count}
+      </span>
     }
   </CountSheet>
 }

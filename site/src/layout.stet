@@ -5,6 +5,7 @@ import router
 import widgets/dialog
 import widgets/toasts
 import ../../src/account
+import ../../src/requests
 import ./sign_in { SignInAgain }
 
 // Goes around every screen.
@@ -30,6 +31,7 @@ pub view Lobby(children: view()) in Layout {
 // Goes around the screens of someone who is signed in.
 pub view Shell(children: view()) in Layout {
   live me = await Server.account.me()
+  live waiting = await Server.requests.waiting()
   live area = router.segments().first() else "routines"
 
   task live { await Server.follow_changes() }
@@ -42,6 +44,13 @@ pub view Shell(children: view()) in Layout {
           <Icon name={icons.music}/>"Routines"
         </a>
         if @me.is_staff {
+          <a href="/checks" aria-current={if @area == "checks" { "page" }}>
+            <Icon name={icons.list_checks}/>
+            <span>
+              "Checks "
+              if not @waiting.is_empty() { <span class="badge primary">{@waiting.size}</span> }
+            </span>
+          </a>
           <a href="/people" aria-current={if @area == "people" { "page" }}>
             <Icon name={icons.users}/>"People"
           </a>

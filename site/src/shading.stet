@@ -13,10 +13,11 @@ pub fn of(shown: Progress, count: Int) -> Shade {
   if counts.covers(shown.changed, count) { :changed } else { :not_cleared }
 }
 
-pub view Legend() {
+pub view Legend(has_requests: Bool = false) {
   <p class="legend">
     for shade in Shade.all {
       <span><i class="swatch {shade.class}"></i>{shade.label}</span>
     }
+    if has_requests { <span><i class="swatch asked"></i>"Waiting"</span> }
   </p>
 }

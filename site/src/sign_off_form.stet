@@ -1,4 +1,5 @@
 // The form in which an assistant ticks the counts that they're clearing.
+import calls
 import ../../share/counts
 import ../../share/counts { Span }
 import ../../src/clearance { Note }
@@ -14,6 +15,7 @@ pub view SignOffForm(routine: Outline, changes: [ListedChange], watched: Span?, 
   // This mustn't follow the live query. The assistant is watching the dancer and not the screen, so
   // a change that arrives here hasn't been seen until they say so.
   var seen_revision: Size = changes.size
+  var typed_note = ""
   var held_back = Set<Int>()
   live missed = changes.filter(change => change.revision > @seen_revision)
   live passed = if watched is some(span) { without(span, @held_back) } else { [] }
@@ -30,12 +32,13 @@ pub view SignOffForm(routine: Outline, changes: [ListedChange], watched: Span?, 
     }
   }
 
-  fn save(note: Note) {
+  fn save() {
     span = watched else return
+    note = Note.of(@typed_note) else fail calls.invalid("Keep the note to 1,000 characters.")
     await on.save(SignOff { watched: span, passed: @passed, seen_revision: @seen_revision, note })
   }
 
-  <form class="card sign-off" key={routine.id} on.submit={await save(form)}>
+  <form class="card sign-off" key={routine.id} on.submit={await save()}>
     if watched is some(span) {
       <p class="muted">
         "Tap any count that isn't there yet. The number before a line is for its whole phrase."
@@ -46,7 +49,9 @@ pub view SignOffForm(routine: Outline, changes: [ListedChange], watched: Span?, 
         "Enter the first and last counts that you're watching, from 1 to {routine.length}."
       </p>
     }
-    <label>"Note" <textarea name="note" placeholder="What to work on. Optional."></textarea></label>
+    <label>
+      "Note" <textarea value={edit @typed_note} placeholder="What to work on. Optional."></textarea>
+    </label>
     if @missed.any(change => @passed.any(span => span.overlaps(change.span))) {
       <MissedChanges
         missed={@missed}

@@ -1,0 +1,50 @@
+// A dancer's button for asking to be checked, and the list of what they're waiting on.
+import widgets/relative_time { RelativeTime }
+import ../../share/counts
+import ../../share/counts { Span }
+import ../../src/requests { ListedRequest }
+import ./checks_screens { CheckLink, RequestedCounts }
+import ./span_dialog { SpanDialog }
+
+pub view AskButton(routine_id: Text, span: Span?, children: view(), ...button) {
+  var is_open = false
+
+  <button on.click={@is_open = true} ...>children()</button>
+  if @is_open {
+    <SpanDialog
+      title="Which counts are you ready to show?"
+      span={span}
+      note_label="Note for the assistant"
+      accept="Send request"
+      on.save={await Server.requests.ask(routine_id, value.span, value.note)}
+      on.close={@is_open = false}
+    >
+      <p class="muted">"An assistant will watch you, and clear all or part of them."</p>
+    </SpanDialog>
+  }
+}
+
+pub view WaitingList(waiting: [ListedRequest], is_mine: Bool) {
+  if not waiting.is_empty() { <h2>"Waiting to be checked"</h2> }
+  <ul class="list" tabindex="-1">
+    for request in waiting {
+      <li>
+        <div>
+          <RequestedCounts request={request}/>
+          <small>"Asked " <RelativeTime at={request.at} is_past={true}/></small>
+        </div>
+        if is_mine {
+          <button
+            class="ghost small"
+            aria-label="Cancel {counts.describe([request.span])}"
+            on.click={await Server.requests.cancel(request.id)}
+          >
+            "Cancel"
+          </button>
+        } else {
+          <CheckLink request={request}/>
+        }
+      </li>
+    }
+  </ul>
+}
