@@ -43,3 +43,4 @@ One server is one production, and everyone is invited to it. Anyone can be cast 
 - Signing off a group saves all of its dancers or none.
 - A sign-off screen shows a change as it arrives, but is still refused for those counts until the assistant chooses to start again with the new steps, which counts as opening it anew.
 - A dancer can't have two waiting requests that share a count. A request gets one answer, which may clear all, part or none of it. It also goes if one sign-off clears all of its counts, or its dancer leaves the cast, and it loses any counts that are cut. A change of steps leaves it waiting, with a warning.
+- Someone who is out is out of every routine, until the start of the day that was chosen, in the time zone of whoever chose it.

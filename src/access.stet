@@ -73,7 +73,7 @@ fn is_self_or_staff(user: User, dancer_id: Str) -> Bool {
   user.id == dancer_id or roles.is_staff(user.role)
 }
 
-fn check_self_or_staff(user: User, dancer_id: Str) {
+pub fn check_self_or_staff(user: User, dancer_id: Str) {
   if not is_self_or_staff(user, dancer_id) {
     fail calls.forbidden("That's only for that dancer and the staff.")
   }

@@ -15,6 +15,7 @@ import ./sections { Section }
 import ./sign_offs
 import ./progress
 import ./requests
+import ./absences
 
 with scenarios
 
@@ -46,7 +47,7 @@ const only_for_choreographers = """
   /_calls/* except /_calls/session /_calls/sign_out /_calls/account/* /_calls/reset/*
   /_calls/people/list /_calls/people/invite
   /_calls/routines/list /_calls/routines/one /_calls/casting/list /_calls/steps/changes
-  /_calls/sign_offs/* /_calls/progress/* /_calls/requests/*
+  /_calls/sign_offs/* /_calls/progress/* /_calls/absences/* /_calls/requests/*
   """
 
 // This is called for each of two dancers, on one server.
@@ -74,6 +75,7 @@ fn set_up_users(name: Str) -> Customer {
 
   request_id = dancer.send(Server.requests.waiting())[0].id
   assistant.send(Server.requests.answer(request_id, passing(Span(17, 24), 1)))
+  dancer.send(Server.absences.mark_out(dancer_id, Clock.now() + 24h))
   _ = dancer.send(Server.progress.of_dancer(id, dancer_id))
   Customer {
     people: [dancer],

@@ -2,22 +2,28 @@
 import calls
 import fields
 import extra/text_order
-import server/backend { Tx, User }
+import server/backend { Now, Tx, User }
 import ../share/counts { Span, max_count }
+import ./absences
 import ./access
 import ./account
+import ./progress
 import ./requests
 import ./state { State }
 
-pub data CastMember { key id: Text, name: Text }
+// `back_at` is none for someone who is in today.
+pub data CastMember { key id: Text, name: Text, counts_cleared: Int, back_at: Moment? }
 
 pub CastMember is fields.Fields
 
-export query list(user: User, db: State, id: Text) -> List<CastMember> {
+export query list(user: User, db: State, now: Now, id: Text) -> List<CastMember> {
   routine = access.routine_to_oversee(db, user, id)
   var cast = routine.cast.map(dancer_id => CastMember {
     id: dancer_id,
     name: account.name_of(db, dancer_id),
+    counts_cleared: progress.standings_of(db, user, id, routine, dancer_id)
+      .count(it => it is :cleared),
+    back_at: absences.back_at(db, dancer_id, now),
   })
 
   text_order.sort_by(edit cast, member => member.name)

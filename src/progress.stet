@@ -6,7 +6,21 @@ import ./access
 import ./account
 import ./clearance
 import ./clearance { Ruling, Standing, Verdict }
-import ./state { State }
+import ./state { Routine, State }
+
+pub fn standings_of(
+  db: State,
+  user: User,
+  routine_id: Str,
+  routine: Routine,
+  dancer_id: Str,
+) -> List<Standing> {
+  clearance.standings(
+    routine.length,
+    routine.changes,
+    access.rulings(db, user, routine_id, dancer_id),
+  )
+}
 
 // `gaps` has every count that isn't cleared, and `changed` has those that a change took away.
 pub data Progress { cleared: List<Span>, gaps: List<Span>, changed: List<Span> }

@@ -9,6 +9,11 @@ pub fn may_set_names(before: State, after: State, tx: Tx) -> Bool {
   roles.is_staff(tx.role) or after.names.all_changes(before.names, (id, _, _) => id == tx.user_id)
 }
 
+pub fn may_mark_out(before: State, after: State, tx: Tx) -> Bool {
+  roles.is_staff(tx.role)
+    or after.absences.all_changes(before.absences, (id, _, _) => id == tx.user_id)
+}
+
 pub fn may_request(before: State, after: State, tx: Tx) -> Bool {
   after.requests.all_new_values(
     before.requests,

@@ -105,3 +105,11 @@ test "a request is made by its dancer, and closed by them or by staff" {
   expect broken_rule("ash", :assistant, db => db.requests.remove("1")) is none
   expect broken_rule("bo", :dancer, db => db.requests.remove("1")) == rule
 }
+
+test "only staff can mark someone else out" {
+  back = Moment.epoch() + 24h
+  expect broken_rule("ann", :dancer, db => db.absences.put("ann", back)) is none
+  expect broken_rule("ash", :assistant, db => db.absences.put("ann", back)) is none
+  expect broken_rule("bo", :dancer, db => db.absences.put("ann", back))
+    == "only staff can mark someone else out"
+}

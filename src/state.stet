@@ -74,6 +74,7 @@ pub RequestIndexes is store.Indexes<Text, CheckRequest> {
 pub type State {
   // By user id. Show these to others, and not email addresses.
   pub names: store.Table<Text, UserName> = store.Table(),
+  pub absences: store.Table<Text, Moment> = store.Table(),   // when each dancer is due back
   pub routines: store.Table<Text, Routine> = store.Table(),  // by id
   pub requests: store.Table<Text, CheckRequest, store.InMemory, RequestIndexes> = store.Table(),
 
@@ -107,9 +108,10 @@ pub State is saved_state.Stored {
   // is saved. One that's followed by `proved require` is also proved for every mutation.
   fn rules(before: State, after: State, edit tx: saved_state.Tx) {
     // A new table won't compile until it's listed here, which is a reminder to give it rules.
-    State { names: _, routines: _, requests: _, sections: _, rulings: _ } = after
+    State { names: _, absences: _, routines: _, requests: _, sections: _, rulings: _ } = after
 
     tx.guard_rule("only staff can set someone else's name", rules.may_set_names(before, after, tx))
+    tx.guard_rule("only staff can mark someone else out", rules.may_mark_out(before, after, tx))
     tx.guard_rule(
       "a request is made by its dancer, and closed by them or by staff",
       rules.may_request(before, after, tx),

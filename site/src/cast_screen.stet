@@ -6,11 +6,14 @@ import widgets/dialog
 import ../../src/account
 import ../../src/casting { CastMember }
 import ../../src/people
+import ../../src/routines
+import ./attendance { Attendance, AttendanceButton }
 import ./people_picker { PeoplePicker }
 import ./routine_layout { RoutineLayout }
 
 view CastScreen(id: Text) at "/routines/{id}/cast" in RoutineLayout {
   live me = await Server.account.me()
+  live routine = await Server.routines.one(id)
   live cast = await Server.casting.list(id)
   live everyone = await Server.people.list()
   live others = @everyone.filter(
@@ -18,7 +21,9 @@ view CastScreen(id: Text) at "/routines/{id}/cast" in RoutineLayout {
   )
   live columns = [
     data_table.column("name", "Dancer"),
-    data_table.actions_column("Actions", width: 110),
+    data_table.column("counts_cleared", "Counts cleared"),
+    data_table.column("back_at", "Today"),
+    data_table.actions_column("Actions", width: 200),
   ]
   live table =
     data_table.table(@cast, member => member.id, @columns, default_sort: "name", is_paged: false)
@@ -36,7 +41,14 @@ view CastScreen(id: Text) at "/routines/{id}/cast" in RoutineLayout {
           <Avatar name={member.name}/>
           <a class="name" href="/routines/{id}/dancers/{member.id}">{member.name}</a>
         </span>
-        else => if @me.is_choreographer { <RemoveButton id={id} member={member}/> }
+        "counts_cleared" => <span class="tally">
+          "{member.counts_cleared} of {@routine.length}"
+        </span>
+        "back_at" => <Attendance back_at={member.back_at}/>
+        else => <span class="row">
+          <InOrOutButton member={member}/>
+          if @me.is_choreographer { <RemoveButton id={id} member={member}/> }
+        </span>
       }
     }
   </data_table.Table>
@@ -56,6 +68,21 @@ view CastingForm(id: Text, others: [Option]) {
     <button class="primary">"Add to the cast"</button>
     <small class="muted">"Someone missing? " <a href="/people">"Invite them"</a> " first."</small>
   </form>
+}
+
+view InOrOutButton(member: CastMember) {
+  live is_out = member.back_at is not none
+  live opposite = if @is_out { "in" } else { "out" }
+
+  <AttendanceButton
+    dancer_id={member.id}
+    name={member.name}
+    is_out={@is_out}
+    class="ghost small"
+    aria-label="Mark {member.name} {@opposite}"
+  >
+    "Mark {@opposite}"
+  </AttendanceButton>
 }
 
 view RemoveButton(id: Text, member: CastMember) {
