@@ -26,7 +26,7 @@ fieldset[name=code] { display: contents }
 /* Parts that several screens use */
 .person { display: inline-flex; align-items: center; gap: 0.5rem }
 .pair { display: grid; grid-template-columns: 1fr 1fr; gap: 0.75rem }
-.pair input { width: 100%; min-width: 0 }
+.pair :is(input, select) { width: 100%; min-width: 0 }
 .picker { display: grid; gap: 0.375rem }
 .note { margin: 0; white-space: pre-line; overflow-wrap: anywhere; font-weight: 400 }
 .note:empty { display: none }

@@ -47,7 +47,7 @@ const only_for_choreographers = """
   /_calls/* except /_calls/session /_calls/sign_out /_calls/account/* /_calls/reset/*
   /_calls/people/list /_calls/people/invite
   /_calls/routines/list /_calls/routines/one /_calls/casting/list /_calls/steps/changes
-  /_calls/sign_offs/* /_calls/progress/* /_calls/absences/* /_calls/requests/*
+  /_calls/sign_offs/* /_calls/progress/* /_calls/absences/* /_calls/requests/* /_calls/shots/*
   """
 
 // This is called for each of two dancers, on one server.
@@ -82,7 +82,7 @@ fn set_up_users(name: Str) -> Customer {
     staff: [copy cleo, copy assistant],  // They may see every dancer's data.
     staff_only: [
       "/_calls/people/*", "/_calls/routines/add", "/_calls/routines/update", "/_calls/casting/*",
-      "/_calls/requests/one", "/_calls/requests/answer", "/_calls/sign_offs/*",
+      "/_calls/shots/*", "/_calls/requests/one", "/_calls/requests/answer", "/_calls/sign_offs/*",
       "/_calls/sections/*", "/_calls/steps/change",
     ],
     refused: [(signed_out, "/_calls/account/me"), (assistant, only_for_choreographers)],

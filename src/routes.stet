@@ -11,6 +11,7 @@ import ./requests
 import ./reset
 import ./routines
 import ./sections
+import ./shots
 import ./sign_offs
 import ./state { database }
 import ./steps
@@ -33,6 +34,7 @@ pub fn add(edit router: backend.Router) {
   reset.add_routes(edit router)
   routines.add_routes(edit router)
   sections.add_routes(edit router)
+  shots.add_routes(edit router)
   sign_offs.add_routes(edit router)
   steps.add_routes(edit router)
   backend.add_sign_out(edit router, database)

@@ -10,6 +10,7 @@ import ./dancer_screen
 import ./people_screen
 import ./reset_screens
 import ./routines_screen
+import ./shots_screen
 import ./sign_in { SignInForm }
 import ./sign_off_screen
 import ./steps_screen

@@ -16,6 +16,7 @@ pub view RoutineLayout(id: Text, children: view()) at "/routines/{id}" in Shell 
       <p>{wording.extent(@routine.length, @routine.details)}</p>
     </hgroup>
     <nav class="parts" aria-label="This routine">
+      if @me.is_staff { <PartLink to="/routines/{id}" label="Shots"/> }
       if @routine.is_in_cast {
         <PartLink to="/routines/{id}/dancers/{@me.id}" label="My counts"/>
       }

@@ -50,7 +50,7 @@ view MyAttendance(me: account.Me, back_at: Moment?) {
 
 view RoutineCard(routine: Outline, me: account.Me) {
   live address: Href = if me.is_staff {
-    "/routines/{routine.id}/cast"
+    "/routines/{routine.id}"
   } else {
     "/routines/{routine.id}/dancers/{me.id}"
   }

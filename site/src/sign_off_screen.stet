@@ -48,7 +48,7 @@ view SignOffScreen(
     on.save={
       await Server.sign_offs.give(id, @dancer_ids, value)
       toasts.show("Saved for {@dancer_ids.size.with_noun("dancer", "dancers")}.", kind: :success)
-      router.push("/routines/{id}/cast")
+      router.push("/routines/{id}")
     }
   />
 }
