@@ -8,7 +8,7 @@
 }
 
 h1 { font-size: 2rem }
-h2 { font-size: 1.3rem }
+h2 { font-family: var(--font-heading); font-size: 1.35rem }
 .brand { font-family: var(--font-heading); font-size: 1.15rem }
 
 /* Signing in */
@@ -27,6 +27,9 @@ fieldset[name=code] { display: contents }
 .person { display: inline-flex; align-items: center; gap: 0.5rem }
 .pair { display: grid; grid-template-columns: 1fr 1fr; gap: 0.75rem }
 .pair :is(input, select) { width: 100%; min-width: 0 }
+blockquote { padding: 0.5rem 1rem; border-inline-start: 3px solid var(--ring); color: var(--foreground) }
+small.warning { color: var(--warning) }
+td .avatar { scale: 0.85 }
 .picker { display: grid; gap: 0.375rem }
 .note { margin: 0; white-space: pre-line; overflow-wrap: anywhere; font-weight: 400 }
 .note:empty { display: none }

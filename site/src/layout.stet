@@ -47,10 +47,8 @@ pub view Shell(children: view()) in Layout {
         if @me.is_staff {
           <a href="/checks" aria-current={if @area == "checks" { "page" }}>
             <Icon name={icons.list_checks}/>
-            <span>
-              "Checks "
-              if not @waiting.is_empty() { <span class="badge primary">{@waiting.size}</span> }
-            </span>
+            "Checks"
+            if not @waiting.is_empty() { <span class="badge">{@waiting.size}</span> }
           </a>
           <a href="/people" aria-current={if @area == "people" { "page" }}>
             <Icon name={icons.users}/>"People"
@@ -61,7 +59,7 @@ pub view Shell(children: view()) in Layout {
         </a>
       </nav>
       <div class="row">
-        <span class="person wide-only"><Avatar name={@me.name}/>{@me.name}</span>
+        <span class="person"><Avatar name={@me.name}/><span class="wide-only">{@me.name}</span></span>
         <button class="ghost small" on.click={Server.sign_out("/")}>"Sign out"</button>
       </div>
     </header>

@@ -68,10 +68,15 @@ view ShotsScreen(
     </div>
   </div>
   if not @plan.rows.is_empty() {
-    <TradeOffs plan={@plan} on.choose={@needed = value}/>
     <section>
       <header><h2>"Who has what"</h2><shading.Legend/></header>
       <Chart routine={@routine} rows={@plan.rows} stretch={@plan.span}/>
+    </section>
+  }
+  if not @plan.trade_offs.is_empty() {
+    <section>
+      <h2>"With more or fewer dancers"</h2>
+      <TradeOffs plan={@plan} on.choose={@needed = value}/>
     </section>
   }
 }
@@ -110,7 +115,7 @@ fn why_none(plan: Plan, lead_ids: [Text]) -> Text {
 }
 
 view TradeOffs(plan: Plan, on.choose: Headcount) {
-  <div class="trade-offs" role="group" aria-label="With more or fewer dancers">
+  <div class="trade-offs">
     for choice in plan.trade_offs {
       <button
         class="plain"

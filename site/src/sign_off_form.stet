@@ -41,7 +41,7 @@ pub view SignOffForm(routine: Outline, changes: [ListedChange], watched: Span?, 
   <form class="card sign-off" key={routine.id} on.submit={await save()}>
     if watched is some(span) {
       <p class="muted">
-        "Tap any count that isn't there yet. The number before a line is for its whole phrase."
+        "The filled counts will be cleared. Tap one to leave it out, or tap a phrase's number for all of its counts."
       </p>
       <Ticks routine={routine} span={span} passed={@passed} on.toggle={toggle(value)}/>
     } else {

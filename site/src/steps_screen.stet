@@ -25,7 +25,7 @@ view StepsScreen(id: Text) at "/routines/{id}/steps" in RoutineLayout {
       </button>
     </div>
   }
-  <div class="columns">
+  <div class="columns" style.--column-width="20rem">
     <section class="wide">
       <SectionList routine_id={id} listed={@routine.sections} may_edit={@me.is_choreographer}/>
     </section>
