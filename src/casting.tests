@@ -49,3 +49,13 @@ test "someone who has left the production is in no cast" {
     }
   })
 }
+
+test "all the dancers can be cast at once, which leaves out the staff" with test_tabs {
+  rehearse(it => {
+    _ = (hired("cy"), hired("di"))
+    tab = it.cleo.open_tab("{it.page}/cast")
+    tab.click("Choose all the dancers")
+    tab.click("Add to the cast")
+    expect tab.texts(css("tbody .name")) == ["ann", "bo", "cy", "di"]
+  })
+}

@@ -4,7 +4,9 @@ import server/scenarios { anonymous, becomes_true, kill, start, wait }
 import ./casting
 import ./company { hired, passing, pick, rehearse }
 import ./routines { resize_to }
+import ./sections { Section }
 import ./steps
+import ./absences
 
 with scenarios
 
@@ -173,5 +175,17 @@ test "a change elsewhere doesn't get in an open screen's way" with test_tabs {
     expect tab.count(css(".missed")) == 0
     tab.click("Clear counts 1–8")
     expect it.cleared(it.ann) == [Span(1, 8)]
+  })
+}
+
+test "everyone who is in today is cleared on a section in three presses" with test_tabs {
+  rehearse(it => {
+    it.cleo.send(Server.sections.add(it.finale, Section { name: "Chorus", first: 33, steps: "" }))
+    it.cleo.send(Server.absences.mark_out(it.bo.id, Clock.now() + 1h))
+    it.cleo.send(Server.casting.add(it.finale, [it.ash.id]))
+    tab = it.ash.client.open_tab("{it.page}/sign-off")
+    for target in ["Everyone in today", "Chorus", "Clear counts 33–64"] { tab.click(target) }
+    expect it.cleared(it.ann) == [Span(33, 64)]
+    expect it.cleared(it.bo).is_empty() and it.cleared(it.ash).is_empty()
   })
 }

@@ -5,7 +5,7 @@ import widgets/combobox { Option }
 import widgets/dialog
 import ../../src/account
 import ../../src/casting { CastMember }
-import ../../src/people
+import ../../src/people { Person }
 import ../../src/routines
 import ./attendance { Attendance, AttendanceButton }
 import ./people_picker { PeoplePicker }
@@ -29,10 +29,7 @@ view CastScreen(id: Text) at "/routines/{id}/cast" in RoutineLayout {
     data_table.table(@cast, member => member.id, @columns, default_sort: "name", is_paged: false)
 
   if @me.is_choreographer {
-    <CastingForm
-      id={id}
-      others={@others.map(person => Option { value: person.id, label: person.name })}
-    />
+    <CastingForm id={id} others={@others}/>
   }
   <data_table.Table table={@table} label="The cast" empty="Nobody has been cast yet.">
     view cell(member, field) {
@@ -54,7 +51,7 @@ view CastScreen(id: Text) at "/routines/{id}/cast" in RoutineLayout {
   </data_table.Table>
 }
 
-view CastingForm(id: Text, others: [Option]) {
+view CastingForm(id: Text, others: [Person]) {
   var chosen: List<Text> = []
 
   <form
@@ -64,9 +61,25 @@ view CastingForm(id: Text, others: [Option]) {
       @chosen = []
     }
   >
-    <PeoplePicker id="casting" label="Add dancers" people={others} chosen={edit @chosen}/>
+    <PeoplePicker
+      id="casting"
+      label="Add dancers"
+      people={others.map(person => Option { value: person.id, label: person.name })}
+      chosen={edit @chosen}
+    />
     <button class="primary">"Add to the cast"</button>
-    <small class="muted">"Someone missing? " <a href="/people">"Invite them"</a> " first."</small>
+    <small class="muted">
+      <button
+        type="button"
+        class="link"
+        on.click={
+          @chosen = others.filter(person => person.role is :dancer).map(person => person.id)
+        }
+      >
+        "Choose all the dancers"
+      </button>
+      ", or " <a href="/people">"invite someone new"</a> "."
+    </small>
   </form>
 }
 

@@ -59,7 +59,9 @@ pub view Shell(children: view()) in Layout {
         </a>
       </nav>
       <div class="row">
-        <span class="person"><Avatar name={@me.name}/><span class="wide-only">{@me.name}</span></span>
+        <span class="person">
+          <Avatar name={@me.name}/><span class="wide-only">{@me.name}</span>
+        </span>
         <button class="ghost small" on.click={Server.sign_out("/")}>"Sign out"</button>
       </div>
     </header>

@@ -41,6 +41,23 @@ view SignOffScreen(
       <Field label="To count" value={edit @last} inputmode="numeric"/>
     </div>
   </div>
+  <div class="row">
+    <button
+      class="small"
+      on.click={
+        @dancer_ids = @others.filter(member => member.back_at is none).map(member => member.id)
+      }
+    >
+      "Everyone in today"
+    </button>
+    <div class="row end" role="group" aria-label="Use a section's counts">
+      for placed in @routine.sections {
+        <button class="small" on.click={(@first, @last) = (placed.span.first, placed.span.last)}>
+          {placed.section.name}
+        </button>
+      }
+    </div>
+  </div>
   <SignOffForm
     routine={@routine}
     changes={@changes}
