@@ -38,7 +38,7 @@ export mutation add(edit db: State, edit tx: Tx, id: Text, dancer_ids: List<Text
       fail calls.invalid("One of those dancers has left the production.")
     }
 
-    if not routine.cast.has(dancer_id) { routine.cast.push(dancer_id) }
+    routine.cast.add(dancer_id)
   }
 
   db.routines.put(id, routine)
@@ -61,6 +61,6 @@ pub fn release_everywhere(edit db: State, dancer_id: Str) {
 }
 
 fn release(edit db: State, id: Str, dancer_id: Str) {
-  _ = db.routines.update(id, routine => routine.cast.retain(other => other != dancer_id))
+  _ = db.routines.update(id, routine => { routine.cast.swap_remove(dancer_id) })
   requests.close_within(edit db, id, dancer_id, [Span(1, max_count)])
 }

@@ -10,7 +10,7 @@ import ./state { CheckRequest, Details, Routine, Section }
 const finale = Routine {
   details: Details { title: "Finale" },
   length: 64,
-  cast: ["ann", "ash", "bo"],
+  cast: Set.of(["ann", "ash", "bo"]),
   changes: [change_of(Span(9, 16))],
 }
 

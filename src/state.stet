@@ -29,16 +29,19 @@ pub data Details {
   is_wrapped: Bool = false,
 }
 
-pub data Routine { details: Details, length: Count, cast: Cast = [], changes: List<Change> = [] }
+// `cast` has the dancers' user ids.
+pub data Routine {
+  details: Details,
+  length: Count,
+  cast: Set<Text> = Set(),
+  changes: List<Change> = [],
+}
 
 pub fn Routine.check_has(self, span: Span) {
   if span.last > @length {
     fail calls.invalid("{@details.title} ends at count {@length}.")
   }
 }
-
-// The dancers' user ids. One that was there twice would count as two dancers in a shot.
-pub type Cast = List<Text> where every i, id in it { not it[..i].has(id) }
 
 // A section runs until the next one starts. `steps` describes it for the dancers.
 pub data Section { name: Title, first: Count, steps: Note }
