@@ -1,12 +1,14 @@
 // The production's routines.
 import calls { Edit }
-import server/backend { Tx, User }
+import server/backend { Now, Tx, User }
 import ../share/counts { Count, Span }
 import ./access
 import ./clearance { Change, Note }
+import ./progress { Progress }
 import ./requests
 import ./roles
 import ./sections { PlacedSection }
+import ./shots { Readiness }
 import ./state { Details, Routine, State }
 
 // What everyone who may see a routine is told about it.
@@ -28,8 +30,24 @@ pub fn outline(db: State, user: User, id: Str, routine: Routine) -> Outline {
   }
 }
 
-export query list(user: User, db: State) -> List<Outline> {
-  access.routines(db, user).map(((id, routine)) => outline(db, user, id, routine))
+// `mine` is for someone in the cast, and `company` is for staff, until the routine has wrapped.
+pub data ListedRoutine { routine: Outline, mine: Progress?, company: Readiness? }
+
+export query list(user: User, db: State, now: Now) -> List<ListedRoutine> {
+  access.routines(db, user).map(((id, routine)) => listed(db, user, now, id, routine))
+}
+
+fn listed(db: State, user: User, now: Moment, id: Str, routine: Routine) -> ListedRoutine {
+  var found = ListedRoutine { routine: outline(db, user, id, routine), mine: none, company: none }
+  if routine.cast.has(user.id) {
+    found.mine = progress.from_standings(progress.standings_of(db, user, id, routine, user.id))
+  }
+
+  if roles.is_staff(user.role) and not routine.details.is_wrapped {
+    found.company = shots.readiness(db, user, now, id, routine)
+  }
+
+  found
 }
 
 export query one(user: User, db: State, id: Text) -> Outline {

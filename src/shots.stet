@@ -5,6 +5,7 @@ import ../share/counts { Span }
 import ./absences
 import ./access
 import ./account
+import ./clearance { Standing }
 import ./progress
 import ./progress { Progress }
 import ./sections
@@ -45,6 +46,28 @@ export query plan(user: User, db: State, now: Now, id: Text, shot: Shot) -> Plan
     span,
     rows: chart(db, cast, span),
     trade_offs: if has_leads { trade_offs(cast, within) } else { [] },
+  }
+}
+
+// `together` is what everyone who is in today has in common, and `span` is its longest stretch.
+pub data Readiness { cast_size: Int, present: Int, together: Progress, span: Span? }
+
+pub fn readiness(db: State, user: User, now: Moment, id: Str, routine: Routine) -> Readiness {
+  cast = cast_of(db, user, now, id, routine, [])
+  needed = everyone_in(cast)
+  in_common = List.filled_by(routine.length, i => {
+    if stretch.can_shoot(cast, needed, Span(i + 1, i + 1)) {
+      Standing.cleared
+    } else {
+      Standing.not_cleared
+    }
+  })
+
+  Readiness {
+    cast_size: cast.size,
+    present: cast.count(dancer => not dancer.is_out),
+    together: progress.from_standings(in_common),
+    span: stretch.longest(cast, needed, Span(1, routine.length)),
   }
 }
 

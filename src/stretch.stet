@@ -58,7 +58,7 @@ pub fn Dancer.can_dance(self, span: Span) -> Bool {
   not @is_out and @run_starts.get(span.last - 1) is some(start) and start <= span.first
 }
 
-fn can_shoot(cast: [Dancer], needed: Int, span: Span) -> Bool {
+pub fn can_shoot(cast: [Dancer], needed: Int, span: Span) -> Bool {
   claim result == is_usable(cast, needed, span.first, span.last)
 
   cast.count(dancer => dancer.can_dance(span)) >= needed
