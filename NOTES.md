@@ -21,6 +21,7 @@ One server is one production, and everyone is invited to it. Anyone can be cast 
 | Find the longest stretch for a shot | No | Yes | Yes |
 | Set a routine, cast it and change its steps | No | No | Yes |
 | Invite people | No | Dancers | Anyone |
+| Rename someone | No | No | Anyone |
 | Give roles, and disable accounts | No | No | Anyone else's |
 
 ### Clearance

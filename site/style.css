@@ -30,6 +30,7 @@ fieldset[name=code] { display: contents }
 blockquote { padding: 0.5rem 1rem; border-inline-start: 3px solid var(--ring); color: var(--foreground) }
 small.warning { color: var(--warning) }
 td .avatar { scale: 0.85 }
+.form-error { grid-column: 1 / -1 }
 .picker { display: grid; gap: 0.375rem }
 .note { margin: 0; white-space: pre-line; overflow-wrap: anywhere; font-weight: 400 }
 .note:empty { display: none }

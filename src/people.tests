@@ -32,9 +32,10 @@ test "a choreographer invites an assistant, demotes them, and disables them"
 
     ann = signed_in("ann")
     expect ann.send(Server.people.list()).size == 2
-    office.click("Make ann@example.com dancer")
+    office.click("Manage ann@example.com")
+    office.click("Make dancer")
     expect ann.send(Server.people.list()) fails e and e.kind is :forbidden
-    office.click("Disable ann@example.com")
+    for target in ["Manage ann@example.com", "Disable", "Disable account"] { office.click(target) }
     expect ann.send(Server.people.list()) fails e and e.kind is :signed_out
   })
 }
@@ -56,5 +57,16 @@ test "a choreographer can disable another, even the first, but not themselves" w
     ann.send(Server.people.set_disabled(id_of(ann, "cleo"), true))
     expect first.send(Server.people.list()) fails e and e.kind is :signed_out
     expect ann.send(Server.people.set_disabled(ann_id, true)) fails e and e.kind is :forbidden
+  })
+}
+
+test "the first choreographer puts in their own name" with scenarios, test_tabs {
+  play(() => {
+    tab = choreographer().open_tab("/people")
+    tab.click("Manage cleo@example.com")
+    tab.click("Rename")
+    tab.type("New name", "Cleo Marsh")
+    tab.click("Save")
+    expect choreographer().send(Server.account.me()).name == "Cleo Marsh"
   })
 }
