@@ -14,6 +14,7 @@ h2 { font-family: var(--font-heading); font-size: 1.35rem }
 /* Signing in */
 .lobby { max-width: 26rem; margin: 10vh auto 0; padding: 1rem; --gap: 1.5rem }
 .lobby .brand { display: flex; align-items: center; gap: 0.6rem; font-size: 1.9rem; font-weight: 700; color: var(--primary-text); text-decoration: none }
+.count-in { display: grid; grid-template-columns: repeat(8, 1fr); gap: 3px }
 .sign-in { width: 100%; max-width: 24rem; margin-inline: auto }
 .sign-in h1 { font-size: 1.4rem }
 .signed-out { visibility: hidden }
@@ -31,6 +32,8 @@ blockquote { padding: 0.5rem 1rem; border-inline-start: 3px solid var(--ring); c
 small.warning { color: var(--warning) }
 td .avatar { scale: 0.85 }
 .form-error { grid-column: 1 / -1 }
+.refusal { margin: 10vh auto; padding: 1rem; text-align: center }
+.refusal h1 { font-size: 1.5rem }
 .picker { display: grid; gap: 0.375rem }
 .note { margin: 0; white-space: pre-line; overflow-wrap: anywhere; font-weight: 400 }
 .note:empty { display: none }

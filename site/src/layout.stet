@@ -22,9 +22,19 @@ pub view Layout(children: view()) {
 }
 
 // Goes around the screens that need no account.
-pub view Lobby(children: view()) in Layout {
+pub view LobbyLayout(children: view()) in Layout { <Lobby>children()</Lobby> }
+
+pub view Lobby(children: view()) {
   <main class="lobby stack">
-    <Brand/>
+    <div>
+      <Brand/>
+      <p class="muted">"Who has which counts, and what can be filmed today."</p>
+    </div>
+    <div class="count-in" aria-hidden="true">
+      for count in 1..9 {
+        <span class="count" class.cleared={count > 4} class.not-cleared={count <= 4}>{count}</span>
+      }
+    </div>
     children()
   </main>
 }

@@ -41,7 +41,7 @@ pub view SignOffForm(routine: Outline, changes: [ListedChange], watched: Span?, 
   <form class="card sign-off" key={routine.id} on.submit={await save()}>
     if watched is some(span) {
       <p class="muted">
-        "The filled counts will be cleared. Tap one to leave it out, or tap a phrase's number for all of its counts."
+        "The filled counts will be cleared. Tap one to leave it out, or tap a phrase's number for all of its counts. Leaving one out doesn't take back an earlier sign-off."
       </p>
       <Ticks routine={routine} span={span} passed={@passed} on.toggle={toggle(value)}/>
     } else {
