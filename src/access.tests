@@ -1,10 +1,10 @@
 import calls { Edit }
 import server/access_test { Customer }
-import server/scenarios { anonymous }
+import server/scenarios { TestClient, anonymous }
 import server/two_worlds
 import ../share/counts { Span }
 import ./account { choreographer, joined }
-import ./company { passing }
+import ./company { Company, assemble, passing }
 import ./main { play }
 import ./people { invited }
 import ./state { Details }
@@ -26,7 +26,7 @@ test "each route keeps dancers apart" {
   access_test.run(play, set_up_users, [:shared("/_calls/account/join"), :shared("/_calls/reset/*")])
 }
 
-// This plays a scene twice, changing only a secret, and fails if any route then sends an outsider
+// These play a scene twice, changing only a secret, and fail if any route then sends an outsider
 // something different.
 test "only staff can tell what a dancer's email address is" {
   set_time_limit(5m)
@@ -38,7 +38,34 @@ test "only staff can tell what a dancer's email address is" {
       () => cleo.post_call(Server.people.invite("Ann", "ann@example.com", :dancer)),
       () => cleo.post_call(Server.people.invite("Ann", "amy@example.com", :dancer)),
     )
+    for outsider in [bo, anonymous()] { try_staff_calls(outsider, "any", "any") }
   })
+}
+
+test "a dancer learns nothing of another's clearance, notes, requests or absence" {
+  set_time_limit(5m)
+  two_worlds.run(play, worlds => {
+    Company { ash, ann, bo, finale, .. } = assemble()
+    _ = worlds.secretly(owner: ann.client, outsiders: [bo.client, anonymous()], () => {
+      ash.client.send(
+        Server.sign_offs.give(finale, [ann.id], passing(Span(1, 16), 0, note: "Wobbly"))
+      )
+      ann.client.send(Server.absences.mark_out(ann.id, Clock.now() + 24h))
+      ann.client.post_call(Server.requests.ask(finale, Span(17, 24), "Nervous"))
+    })
+
+    for outsider in [bo.client, anonymous()] { try_staff_calls(outsider, finale, ann.id) }
+    bo.client.send(Server.requests.ask(finale, Span(17, 24), ""))
+  })
+}
+
+// two_worlds can't make up valid arguments for these.
+fn try_staff_calls(outsider: TestClient, id: Str, dancer_id: Str) {
+  (sign_off, setup) =
+    (passing(Span(17, 24), 0), Setup { details: Details { title: "Finale" }, length: 64 })
+  expect outsider.send(Server.sign_offs.give(id, [dancer_id], sign_off)) fails _
+  expect outsider.send(Server.requests.answer(id, sign_off)) fails _
+  expect outsider.send(Server.routines.update(id, Edit.of(setup, setup))) fails _
 }
 
 // What an assistant may use is listed after `except`, so that a route that's added later is refused

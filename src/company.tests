@@ -31,18 +31,15 @@ pub fn hired(name: Str, job: Role = :dancer) -> Member {
   Member { client, id }
 }
 
-pub fn rehearse(scene: fn(Company)) {
-  play(() => {
-    (cleo, ash, ann, bo) = (choreographer(), hired("ash", :assistant), hired("ann"), hired("bo"))
-    finale = cleo.send(Server.routines.add(Setup {
-      details: Details { title: "Finale", tempo: 120 },
-      length: 64,
-    }))
-
-    cleo.send(Server.casting.add(finale, [bo.id, ann.id]))
-    scene(Company { cleo, ash, ann, bo, page: "/routines/{finale}", finale })
-  })
+pub fn assemble() -> Company {
+  (cleo, ash, ann, bo) = (choreographer(), hired("ash", :assistant), hired("ann"), hired("bo"))
+  setup = Setup { details: Details { title: "Finale", tempo: 120 }, length: 64 }
+  finale = cleo.send(Server.routines.add(setup))
+  cleo.send(Server.casting.add(finale, [bo.id, ann.id]))
+  Company { cleo, ash, ann, bo, page: "/routines/{finale}", finale }
 }
+
+pub fn rehearse(scene: fn(Company)) { play(() => scene(assemble())) }
 
 pub fn passing(span: Span, seen_revision: Size, note: Str = "") -> SignOff {
   SignOff { watched: span, passed: [span], seen_revision, note }
