@@ -1,0 +1,90 @@
+#!/usr/bin/env node
+// Runs the built server with the longest routine that it allows and a cast of 150, and compares its
+// stretches with a plain search of a chart that's kept here.
+import assert from "node:assert/strict";
+import { spawn } from "node:child_process";
+import { setTimeout as sleep } from "node:timers/promises";
+
+const [length, castSize, rounds] = [4000, 150, 500];
+const login = { email: "cleo@example.com", password: "five-six-seven-eight" };
+const { PROGRAM, URL: address } = process.env;
+let cookie = "";
+
+async function call(name, args) {
+  const reply = await fetch(`${address}/_calls/${name}`, {
+    method: "POST",
+    headers: { "content-type": "application/json", origin: address, cookie },
+    body: JSON.stringify(args),
+  });
+  const text = await reply.text();
+  assert(reply.ok, `${name}: ${reply.status} ${text}`);
+  cookie ||= reply.headers.getSetCookie().map((line) => line.split(";")[0]).join("; ");
+  return text && JSON.parse(text);
+}
+
+async function waitForServer() {
+  for (let tries = 0; tries < 300; tries++) {
+    if (await fetch(`${address}/healthz`).then((reply) => reply.ok, () => false)) return;
+    await sleep(100);
+  }
+  assert.fail("The server didn't start.");
+}
+
+// The seed is fixed, so that a failure repeats.
+let seed = 5678;
+const below = (limit) => (seed = (seed * 48271) % 2147483647) % limit;
+
+function randomSpan(longest) {
+  const first = 1 + below(length);
+  return { first, last: Math.min(length, first + below(longest)) };
+}
+
+// Returns whether each dancer ends up cleared on each count.
+async function rehearse(id, cast) {
+  const chart = new Map(cast.map((dancer) => [dancer, Array(length).fill(false)]));
+  for (let revision = 0; revision < rounds; revision++) {
+    const [group, watched, changed] = [cast.filter(() => below(4) === 0), randomSpan(600), randomSpan(16)];
+    const sign_off = { watched, passed: [watched], seen_revision: revision, note: "" };
+    await call("sign_offs/give", { routine_id: id, dancer_ids: group, sign_off });
+    for (const dancer of group) chart.get(dancer).fill(true, watched.first - 1, watched.last);
+    await call("steps/change", { id, span: changed, note: "" });
+    for (const row of chart.values()) row.fill(false, changed.first - 1, changed.last);
+  }
+  return [...chart.values()];
+}
+
+function longestStretch(rows, needed) {
+  let best;
+  for (let first = 1; first <= length; first++) {
+    let together = rows;
+    for (let last = first; last <= length; last++) {
+      together = together.filter((row) => row[last - 1]);
+      if (together.length < needed) break;
+      if (!best || last - first > best.last - best.first) best = { first, last };
+    }
+  }
+  return best;
+}
+
+const settings = { ADMIN_EMAIL: login.email, ADMIN_PASSWORD: login.password, SMTP: "log" };
+const server = spawn(PROGRAM, { env: { ...process.env, ...settings }, stdio: "ignore", timeout: 300_000 });
+try {
+  await waitForServer();
+  await call("account/sign_in", login);
+  for (let i = 0; i < castSize; i++) {
+    await call("people/invite", { name: `Dancer ${i}`, email: `dancer${i}@example.com`, role: "dancer" });
+  }
+  const cast = (await call("people/list", {})).filter(({ role }) => role === "dancer").map(({ id }) => id);
+  const id = await call("routines/add", { setup: { details: { title: "Dream ballet" }, length } });
+  await call("casting/add", { id, dancer_ids: cast });
+
+  const rows = await rehearse(id, cast);
+  for (const needed of [1, 40, 100, 140, castSize]) {
+    const started = Date.now();
+    const plan = await call("shots/plan", { id, shot: { needed } });
+    console.log(`${needed} dancers: ${JSON.stringify(plan.span)} in ${Date.now() - started} ms`);
+    assert.deepEqual(plan.span ?? undefined, longestStretch(rows, needed));
+  }
+} finally {
+  server.kill();
+}
