@@ -3,7 +3,8 @@ import test_tabs { css }
 import server/scenarios { becomes_true, wait }
 import ./casting
 import ./company { Company, Member, hired, passing, rehearse }
-import ./routines { resize_to }
+import ./routines { Setup, resize_to }
+import ./state { Details }
 
 with scenarios
 
@@ -124,5 +125,23 @@ test "the queue is oldest first, flags new steps, and loses a canceled request" 
 
     it.bo.client.open_tab("{it.page}/dancers/{it.bo.id}").click("Cancel counts 33–40")
     expect becomes_true(5s, () => tab.texts(css(".requested")) == ["1–8"])
+  })
+}
+
+test "a sheet has just its own requests, and suggests the counts that are left" with test_tabs {
+  rehearse(it => {
+    waltz =
+      it.cleo.send(Server.routines.add(Setup { details: Details { title: "Waltz" }, length: 96 }))
+    it.cleo.send(Server.casting.add(waltz, [it.ann.id]))
+    it.ann.client.send(Server.requests.ask(waltz, Span(1, 96), ""))
+    _ = (asked(it, it.ann, Span(1, 16)), asked(it, it.bo, Span(17, 24)))
+    resize_to(it, 48)
+    expect queue(it) == ["ann 1–96", "ann 1–16", "bo 17–24"]
+
+    sheet = "{it.page}/dancers/{it.ann.id}"
+    expect it.cleo.open_tab(sheet).texts(css(".requested")) == ["1–16"]
+    tab = it.ann.client.open_tab(sheet)
+    tab.click("Ask for counts 1–48")
+    expect tab.value("From count") == "17" and tab.value("To count") == "48"
   })
 }
