@@ -1,7 +1,7 @@
 # Notes
 
 ## Open questions
-- **Does "today" mean more than "as things stand"?** We took it to. A dancer can be marked as out until a given time, and isn't counted for a shot until then.
+- **Does "today" mean more than "as things stand"?** We took it to. A dancer can be marked as out until a given day, and isn't counted for a shot until then.
 - **What if counts are put into the middle of a routine, or cut from it?** Counts are never renumbered, since the brief says that a change touches only its own range. A routine grows or shrinks at its end. If everything after an edit moves, the choreographer records a change from there to the end.
 - **Does a change overlap a sign-off if it touches only counts that were watched and not cleared?** We say no. It's the counts being cleared that have to be unchanged.
 - **Can a mistaken sign-off be undone?** The brief doesn't say. An assistant can take back one dancer's clearance on a range, and both stay on the record.
@@ -45,3 +45,5 @@ One server is one production, and everyone is invited to it. Anyone can be cast 
 - A sign-off screen shows a change as it arrives, but is still refused for those counts until the assistant chooses to start again with the new steps, which counts as opening it anew.
 - A dancer can't have two waiting requests that share a count. A request gets one answer, which may clear all, part or none of it. It also goes if one sign-off clears all of its counts, or its dancer leaves the cast, and it loses any counts that are cut. A change of steps leaves it waiting, with a warning.
 - Someone who is out is out of every routine, until the start of the day that was chosen, in the time zone of whoever chose it.
+- Of several stretches that are as long, the earliest is shown, with everyone who could dance it. If no number is entered, the shot is for everyone who is in today.
+- Inviting someone again before they've accepted sends a new link, and replaces their name.
