@@ -44,7 +44,12 @@ pub fn describe(spans: [Span]) -> Text {
 // How many counts there are in spans that don't overlap.
 pub fn total(spans: [Span]) -> Int { spans.sum(span => span.length()) }
 
-pub fn covers(spans: [Span], count: Int) -> Bool { spans.any(span => span.has(count)) }
+pub fn covers(spans: [Span], count: Int) -> Bool {
+  // The code and its claims both call this, so it needs a claim of its own.
+  claim result == any span in spans { span.first <= count <= span.last }
+
+  spans.any(span => span.has(count))
+}
 
 // Joins the counts that are on into spans, in order. `flags[0]` is for count 1.
 pub fn spans_of(flags: [Bool]) -> List<Span> {
@@ -57,6 +62,11 @@ pub fn spans_of(flags: [Bool]) -> List<Span> {
 
   var spans = List<Span>(), first = 1
   for i, is_on in flags {
+    invariant 1 <= first <= i + 1 and every j in first - 1..i { flags[j] }
+    invariant every count: Int {
+      covers(spans, count) == (1 <= count < first and flags[count - 1])
+    }
+
     if not is_on {
       if first <= i { spans.push(Span(first, i)) }
       first = i + 2

@@ -26,6 +26,9 @@ pub fn Dancer.new(
   is_lead: Bool = false,
   is_out: Bool = false,
 ) -> Dancer {
+  claim result.id == id and result.standings == standings
+  claim result.is_lead == is_lead and result.is_out == is_out
+
   var run_starts = List<Int>(), start = 1
   for i, standing in standings {
     if standing is not :cleared { start = i + 2 }
