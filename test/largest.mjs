@@ -66,10 +66,6 @@ function longestStretch(rows, needed) {
   return best;
 }
 
-// play.sh starts at the same time, and takes a few seconds. Under this script's load it sometimes
-// fails to delete Chromium's profile, so it's given time to finish.
-await sleep(10_000);
-
 const settings = { ADMIN_EMAIL: login.email, ADMIN_PASSWORD: login.password, SMTP: "log" };
 const server = spawn(PROGRAM, { env: { ...process.env, ...settings }, stdio: "ignore", timeout: 300_000 });
 try {
