@@ -9,7 +9,7 @@ import ./state { Details }
 with scenarios
 
 // Returns the request's id.
-fn asked(company: Company, dancer: Member, span: Span) -> Text {
+pub fn asked(company: Company, dancer: Member, span: Span) -> Text {
   dancer.client.send(Server.requests.ask(company.finale, span, ""))
   (dancer.client.send(Server.requests.waiting()).last() else panic("it isn't listed")).id
 }

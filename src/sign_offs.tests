@@ -1,8 +1,11 @@
 import tasks
-import test_tabs { css }
+import test_tabs { BrowserTab, css }
 import server/scenarios { anonymous, becomes_true, kill, start, wait }
+import ./account { sign_in_by_form }
 import ./casting
-import ./company { hired, passing, pick, rehearse }
+import ./company { Company, hired, passing, pick, rehearse }
+import ./people
+import ./requests { asked }
 import ./routines { resize_to }
 import ./sections { Section }
 import ./steps
@@ -187,5 +190,96 @@ test "everyone who is in today is cleared on a section in three presses" with te
     for target in ["Everyone in today", "Chorus", "Clear counts 33–64"] { tab.click(target) }
     expect it.cleared(it.ann) == [Span(33, 64)]
     expect it.cleared(it.bo).is_empty() and it.cleared(it.ash).is_empty()
+  })
+}
+
+// ## Across an outage
+
+// Ash opens a screen for Ann's counts 1–16. A test runs once for each screen that signs off.
+fn open_screen(company: Company) -> BrowserTab {
+  request_id = asked(company, company.ann, Span(1, 16))
+  company.ash.client.open_tab(
+    each("{company.page}/sign-off?dancer={company.ann.id}&from=1&to=16", "/checks/{request_id}")
+  )
+}
+
+fn is_refused(tab: BrowserTab) -> Bool {
+  tab.has_text(css("body"), "Nothing was saved, because counts 9–16 changed")
+}
+
+type Outage = offline | restart
+
+test "a screen that stays open through an outage is refused for a change that it missed"
+    with test_tabs {
+  rehearse(it => {
+    tab = open_screen(it)
+    outage = each(Outage.all)
+    match outage {
+      :offline => tab.set_network(:offline)
+      :restart => kill()
+    }
+
+    wait(each(2s, 2m))  // The page stops retrying a call after 30 seconds.
+    if outage is :restart { start([]) }
+    it.change(Span(9, 16))
+    tab.set_network(:ok)
+    expect becomes_true(1m, () => tab.count(css(".missed")) == 1)
+    wait(2s)
+    tab.click("Clear counts 1–16")
+    expect is_refused(tab) and it.record(it.ann).rulings.is_empty()
+
+    wait(2s)
+    for target in ["Leave those counts out", "Clear counts 1–8"] { tab.click(target) }
+    expect it.cleared(it.ann) == [Span(1, 8)]
+  })
+}
+
+test "signing in again doesn't count as opening the screen again" with test_tabs {
+  rehearse(it => {
+    tab = open_screen(it)
+    for is_disabled in [true, false] {
+      it.cleo.send(Server.people.set_disabled(it.ash.id, is_disabled))
+    }
+
+    it.change(Span(9, 16))
+    expect becomes_true(1m, () => tab.is_visible("Your session has ended."))
+    sign_in_by_form(tab, "ash", "a-password")
+    wait(5s)
+    tab.click("Clear counts 1–16")
+    expect is_refused(tab) and it.record(it.ann).rulings.is_empty()
+  })
+}
+
+test "a sign-off that's sent again after an outage is refused for a change in between"
+    with test_tabs {
+  rehearse(it => {
+    tab = open_screen(it)
+    tab.set_network(:offline)
+    tab.click("Clear counts 1–16")
+    it.change(Span(9, 16))
+    if each(true, false) {
+      kill()
+      start([])
+    }
+
+    tab.set_network(:ok)
+    expect becomes_true(40s, () => is_refused(tab))
+    wait(1m)
+    expect it.record(it.ann).rulings.is_empty()
+  })
+}
+
+test "a sign-off whose reply was lost isn't saved again over a later change" with test_tabs {
+  rehearse(it => {
+    tab = open_screen(it)
+    tab.set_network(:lost_reply(1))
+    tab.click("Clear counts 1–16")
+    expect it.cleared(it.ann) == [Span(1, 16)]
+    it.change(Span(9, 16))
+    kill()
+    start([])
+    wait(1m)
+    expect it.cleared(it.ann) == [Span(1, 8)] and it.record(it.ann).rulings.size == 1
+    expect not is_refused(tab)
   })
 }
