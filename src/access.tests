@@ -4,7 +4,7 @@ import server/scenarios { TestClient, anonymous }
 import server/two_worlds
 import ../share/counts { Span }
 import ./account { choreographer, joined }
-import ./company { Company, assemble, passing }
+import ./company { Company, assemble, hired, passing }
 import ./main { play }
 import ./people { invited }
 import ./state { Details }
@@ -12,9 +12,9 @@ import ./routines { Setup }
 import ./casting
 import ./steps
 import ./sections { Section }
-import ./sign_offs
+import ./sign_offs { SignOff }
 import ./progress
-import ./requests
+import ./requests { asked }
 import ./absences
 
 with scenarios
@@ -45,7 +45,8 @@ test "only staff can tell what a dancer's email address is" {
 test "a dancer learns nothing of another's clearance, notes, requests or absence" {
   set_time_limit(5m)
   two_worlds.run(play, worlds => {
-    Company { ash, ann, bo, finale, .. } = assemble()
+    company = assemble()
+    Company { ash, ann, bo, finale, .. } = company
     _ = worlds.secretly(owner: ann.client, outsiders: [bo.client, anonymous()], () => {
       ash.client.send(
         Server.sign_offs.give(finale, [ann.id], passing(Span(1, 16), 0, note: "Wobbly"))
@@ -54,9 +55,67 @@ test "a dancer learns nothing of another's clearance, notes, requests or absence
       ann.client.post_call(Server.requests.ask(finale, Span(17, 24), "Nervous"))
     })
 
-    for outsider in [bo.client, anonymous()] { try_staff_calls(outsider, finale, ann.id) }
-    bo.client.send(Server.requests.ask(finale, Span(17, 24), ""))
+    carry_on(company, finale)
   })
+}
+
+test "a dancer can't tell that another's clearance was taken back" {
+  set_time_limit(5m)
+  two_worlds.run(play, worlds => {
+    company = assemble()
+    Company { ash, ann, bo, finale, .. } = company
+    company.clear([ann, bo], Span(1, 32))
+    _ = worlds.secretly(
+      owner: ann.client,
+      outsiders: [bo.client, anonymous()],
+      () => ash.client.post_call(Server.sign_offs.take_back(finale, ann.id, Span(17, 24), "Late")),
+    )
+    carry_on(company, finale)
+  })
+}
+
+test "a dancer can't tell that another's request was answered" {
+  set_time_limit(5m)
+  two_worlds.run(play, worlds => {
+    company = assemble()
+    Company { ash, ann, bo, .. } = company
+    id = asked(company, ann, Span(17, 24))
+    in_part = SignOff { ..passing(Span(17, 24), 0, note: "Wobbly"), passed: [Span(17, 20)] }
+    _ = worlds.secretly(
+      owner: ann.client,
+      outsiders: [bo.client, anonymous()],
+      () => ash.client.post_call(Server.requests.answer(id, in_part)),
+    )
+
+    // The request still waits in one world, which no refusal may show.
+    expect bo.client.send(Server.requests.cancel(id)) fails _
+    carry_on(company, id)
+  })
+}
+
+test "a dancer can't tell who else was signed off with them" {
+  set_time_limit(5m)
+  two_worlds.run(play, worlds => {
+    (company, cy) = (assemble(), hired("cy"))
+    Company { cleo, ash, ann, bo, finale, .. } = company
+    cleo.send(Server.casting.add(finale, [cy.id]))
+    opening = passing(Span(1, 16), 0, note: "Sharp")
+    _ = worlds.secretly_either(
+      owner: ann.client,
+      outsiders: [bo.client, cy.client, anonymous()],
+      () => ash.client.post_call(Server.sign_offs.give(finale, [ann.id, bo.id], opening)),
+      () => ash.client.post_call(Server.sign_offs.give(finale, [bo.id], opening)),
+    )
+    try_staff_calls(cy.client, finale, ann.id)
+    carry_on(company, finale)
+  })
+}
+
+// What the outsiders do after a secret about Ann. `id` is a routine's or a request's.
+fn carry_on(company: Company, id: Str) {
+  Company { ann, bo, finale, .. } = company
+  for outsider in [bo.client, anonymous()] { try_staff_calls(outsider, id, ann.id) }
+  bo.client.send(Server.requests.ask(finale, Span(17, 24), ""))
 }
 
 // two_worlds can't make up valid arguments for these.
