@@ -53,7 +53,8 @@ export mutation remove(edit db: State, edit tx: Tx, id: Text, dancer_id: Text) {
 pub fn release_everywhere(edit db: State, dancer_id: Str) {
   for id in db.routines.all().keys() {
     invariant every other: Text {
-      identical(db.routines.row(other)?.changes, (old db).routines.row(other)?.changes)
+      (now, was) = (db.routines.row(other), (old db).routines.row(other))
+      identical(now?.changes, was?.changes) and now?.length == was?.length
     }
 
     release(edit db, id, dancer_id)

@@ -39,6 +39,17 @@ pub fn keeps_changes(before: State, after: State) -> Bool {
   })
 }
 
+// Otherwise counts that were cut and added again would come back with their old clearance.
+pub fn records_new_lengths(before: State, after: State) -> Bool {
+  after.routines.all_changes(before.routines, (_, old_routine, new_routine) => {
+    (some(was), some(now)) = (old_routine, new_routine) else return true
+    if now.length == was.length { return true }
+    (kept, end) = (min(was.length, now.length), max(was.length, now.length))
+    latest = now.changes.find_last_where(it => it.span.first <= kept + 1 and end <= it.span.last)
+    latest is some(position) and position >= was.changes.size
+  })
+}
+
 pub fn keeps_rulings(before: State, after: State) -> Bool {
   after.rulings.all_old_rows(before.rulings, _ => false)
 }

@@ -2,7 +2,7 @@
 // rule were weakened or removed.
 import server/private_rows { Private }
 import server/saved_state
-import ../share/counts { Span }
+import ../share/counts { Count, Span }
 import ./clearance { Ruling, change_of, ruling_on }
 import ./roles { Role }
 import ./state { CheckRequest, Details, Routine, Section }
@@ -17,6 +17,7 @@ const finale = Routine {
 fn sample_state() -> State {
   var sample = State {}
   sample.routines.insert("finale", finale)
+  sample.routines.insert("reprise", Routine { ..finale, length: 16 })
   sample.rulings.insert(("finale", "ann", "1"), Private("ann", opening))
   sample.requests.insert("1", anns_request)
   sample
@@ -75,6 +76,29 @@ test "a change of steps stays on the record" {
   expect broken_rule("cleo", :choreographer, db => db.routines.put("finale", longer)) is none
   expect broken_rule("cleo", :choreographer, db => db.routines.put("finale", rewritten)) == rule
   expect broken_rule("cleo", :choreographer, db => db.routines.remove("finale")) == rule
+}
+
+// Returns the rule that stops Finale from getting this length along with changes of these spans.
+fn resizing(length: Count, spans: [Span]) -> Text? {
+  resized = Routine {
+    ..finale,
+    length,
+    changes: finale.changes + spans.map(span => change_of(span)),
+  }
+
+  broken_rule("cleo", :choreographer, db => db.routines.put("finale", resized))
+}
+
+test "a new length comes with a change of the counts that were cut or added" {
+  rule = "a new length comes with a change of the counts that were cut or added"
+  expect resizing(48, [Span(49, 64)]) is none and resizing(72, [Span(65, 72)]) is none
+  expect resizing(each(63, 65), []) == rule
+  expect resizing(48, [each(Span(50, 64), Span(49, 63))]) == rule
+  expect resizing(72, [each(Span(66, 72), Span(65, 71))]) == rule
+
+  // A change that was already saved won't do, since dancers may have been cleared after it.
+  cut = Routine { ..finale, length: 8 }
+  expect broken_rule("cleo", :choreographer, db => db.routines.put("reprise", cut)) == rule
 }
 
 test "a sign-off stays on the record" {

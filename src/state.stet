@@ -130,6 +130,12 @@ pub State is saved_state.Stored {
       tx.keeps_rule("a change of steps stays on the record", rules.keeps_changes(before, after))
     proved require kept_changes
 
+    kept_lengths = tx.keeps_rule(
+      "a new length comes with a change of the counts that were cut or added",
+      rules.records_new_lengths(before, after),
+    )
+    proved require kept_lengths
+
     kept_rulings =
       tx.keeps_rule("a sign-off stays on the record", rules.keeps_rulings(before, after))
     proved require kept_rulings
