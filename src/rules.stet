@@ -1,4 +1,5 @@
-// The tests behind `State.rules`. Each compares the saved data before and after a change.
+// The tests behind `State.rules` and `State.invariants`. Each compares the saved data before and
+// after a change.
 import server/private_rows
 import server/saved_state { Tx }
 import ./clearance
@@ -68,5 +69,13 @@ pub fn rulings_are_up_to_date(before: State, after: State) -> Bool {
     routine = after.routines.get(routine_id) else return false
     ruling.revision <= routine.changes.size
       and clearance.missed_change(routine.changes, ruling.revision, ruling.spans) is none
+  })
+}
+
+// A ruling from a later revision than its routine's would outlast the next change.
+pub fn no_ruling_is_ahead(before: State, after: State) -> Bool {
+  after.rulings.all_changes(before.rulings, ((routine_id, dancer_id, _), _, stored) => {
+    ruling = (stored else return true).read(private_rows.read_as(dancer_id)) else return false
+    after.routines.get(routine_id) is some(routine) and ruling.revision <= routine.changes.size
   })
 }

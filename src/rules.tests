@@ -122,6 +122,22 @@ test "a sign-off that missed a change to its counts is refused" {
     == "a sign-off that missed a change to its counts is refused"
 }
 
+// A start compares the saved rows with an empty State, as this does.
+fn would_start_with(key: (Text, Text, Text), revision: Size) -> Bool {
+  empty = State {}
+  var saved = copy empty
+  saved.routines.insert("finale", finale)
+  saved.rulings.insert(key, Private("ann", ruling_on(Span(1, 16), revision)))
+  no_ruling_is_ahead(empty, saved)
+}
+
+test "a start accepts a ruling whose steps have since changed, but none from the future" {
+  expect would_start_with(("finale", "ann", "1"), each(0, 1))
+  expect not would_start_with(("finale", "ann", "1"), 2)
+  expect not would_start_with(("waltz", "ann", "1"), 0)
+  expect not would_start_with(("finale", "bo", "1"), 0)
+}
+
 test "a request is made by its dancer, and closed by them or by staff" {
   rule = "a request is made by its dancer, and closed by them or by staff"
   expect broken_rule("ann", :dancer, db => db.requests.put("2", anns_request)) is none

@@ -7,6 +7,7 @@ import server/saved_state
 import server/store
 import ../share/counts { Count, Span }
 import ./clearance { Change, Note, Ruling }
+import ./on_record
 import ./roles { Role }
 import ./rules
 
@@ -151,5 +152,13 @@ pub State is saved_state.Stored {
       rules.rulings_are_up_to_date(before, after),
     )
     proved require kept_up_to_date
+  }
+
+  // This runs after every change too, and at a start on any rows that another build has saved.
+  fn invariants(before: State, after: State, edit checks: saved_state.Checks) {
+    checks.guard_rule("no ruling is ahead of its routine", rules.no_ruling_is_ahead(before, after))
+    proved require if on_record.is_valid(before) and checks.have_passed() {
+      on_record.is_valid(after)
+    }
   }
 }
