@@ -4,6 +4,7 @@ import calls
 import server/backend { Tx, User }
 import server/private_rows
 import ./clearance { Ruling }
+import ./on_record
 import ./roles
 import ./state { CheckRequest, Routine, State }
 
@@ -62,11 +63,28 @@ pub fn routine_to_rule_on(db: State, tx: Tx, id: Str, dancer_ids: [Text]) -> Rou
 // Gives the oldest first. No query has any other way to read a ruling (main.stet).
 pub fn rulings(db: State, user: User, routine_id: Str, dancer_id: Str) -> List<Ruling> {
   claim succeeds == (user.id == dancer_id or user.role >= roles.Role.assistant.rank())
+  claim if succeeds and db.routines.row(routine_id) is some(saved) {
+    every count: Int {
+      clearance.is_cleared(saved.changes, result, count)
+        == on_record.is_cleared(db, routine_id, dancer_id, count)
+    }
+  }
 
   check_self_or_staff(user, dancer_id)
   reader = private_rows.read_as(dancer_id)
-  stored = db.rulings.all().under((routine_id, dancer_id)).values()
-  stored.map(row => copy (row.read(reader) else panic("a ruling's owner is in its key")))
+  stored = db.rulings.all().under((routine_id, dancer_id)).to_list()
+  found =
+    stored.map(((_, row)) => copy (row.read(reader) else panic("a ruling's owner is in its key")))
+  prove every count: Int {
+    if db.routines.row(routine_id) is some(saved) {
+      clearance.is_cleared(saved.changes, found, count)
+        == on_record.is_cleared(db, routine_id, dancer_id, count)
+    }
+  } by {
+    on_record.list_agrees(db, routine_id, dancer_id, stored, found, count)
+  }
+
+  found
 }
 
 fn is_self_or_staff(user: User, dancer_id: Str) -> Bool {

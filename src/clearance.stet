@@ -30,11 +30,15 @@ pub spec fn has_changed_since(changes: [Change], revision: Int, count: Int) -> B
   any i, change in changes { i >= revision and change.span.has(count) }
 }
 
+pub spec fn Ruling.clears(self, changes: [Change], count: Int) -> Bool {
+  @verdict is :signed_off and not has_changed_since(changes, @revision, count)
+}
+
 // The latest ruling on the count is a sign-off, and its steps haven't changed since.
 pub spec fn is_cleared(changes: [Change], rulings: [Ruling], count: Int) -> Bool {
   latest = rulings.last() else return false
   if counts.covers(latest.spans, count) {
-    latest.verdict is :signed_off and not has_changed_since(changes, latest.revision, count)
+    latest.clears(changes, count)
   } else {
     is_cleared(changes, rulings[..rulings.size - 1], count)
   }
@@ -123,5 +127,15 @@ pub proof fn cleared_steps_were_seen(changes: [Change], rulings: [Ruling], count
 
   if not counts.covers(rulings[rulings.size - 1].spans, count) {
     cleared_steps_were_seen(changes, rulings[..rulings.size - 1], count)
+  }
+}
+
+pub proof fn last_ruling_decides(changes: [Change], rulings: [Ruling], count: Int) {
+  claim is_cleared(changes, rulings, count)
+    == (rulings.find_last_where(it => counts.covers(it.spans, count)) is some(latest)
+      and rulings[latest].clears(changes, count))
+
+  if rulings.size > 0 {
+    last_ruling_decides(changes, rulings[..rulings.size - 1], count)
   }
 }

@@ -1,16 +1,36 @@
 // What the saved data says, for the claims on queries and mutations. Nothing here runs, and it
 // reads the tables by itself, so that a slip in the code can't change it too.
-import server/private_rows
+import server/private_rows { Private }
+import ../share/counts
+import ./clearance
 import ./clearance { Ruling }
-import ./state { State }
+import ./state { Routine, State }
 
-pub spec fn ruling(db: State, key: (Text, Text, Text)) -> Ruling? {
+// ## Routines
+
+pub spec fn has_routine(db: State, id: Str, routine: Routine) -> Bool {
+  identical(db.routines.row(id), some(routine))
+}
+
+// This is 0 if there's no such routine.
+pub spec fn length(db: State, routine_id: Str) -> Int { db.routines.row(routine_id)?.length else 0 }
+
+pub spec fn is_in_cast(db: State, routine_id: Str, dancer_id: Str) -> Bool {
+  db.routines.row(routine_id) is some(routine) and routine.cast.has(dancer_id)
+}
+
+// ## Rulings
+
+// The ids of a routine, a dancer and a ruling. A later ruling has a greater id.
+pub type RulingKey = (Text, Text, Text)
+
+pub spec fn ruling(db: State, key: RulingKey) -> Ruling? {
   (try db.rulings.row(key)).read(private_rows.read_as(key.1))
 }
 
 // No ruling is from a revision that its routine hasn't reached. `State.invariants` keeps this true.
 pub spec fn is_valid(db: State) -> Bool {
-  every key: (Text, Text, Text) {
+  every key: RulingKey {
     if ruling(db, key) is some(saved) {
       db.routines.row(key.0) is some(routine) and saved.revision <= routine.changes.size
     }
@@ -18,3 +38,74 @@ pub spec fn is_valid(db: State) -> Bool {
 }
 
 pub proof fn new_state_is_valid() { claim is_valid(State {}) }
+
+// ## Clearance
+
+// The dancer's last ruling on the count is a sign-off, and its steps haven't changed since.
+pub spec fn is_cleared(db: State, routine_id: Str, dancer_id: Str, count: Int) -> Bool {
+  opaque
+
+  routine = db.routines.row(routine_id) else return false
+  any key: RulingKey {
+    key.0 == routine_id
+      and key.1 == dancer_id
+      and is_last_word(db, key, count)
+      and ruling(db, key) is some(saved)
+      and saved.clears(routine.changes, count)
+  }
+}
+
+pub spec fn is_last_word(db: State, key: RulingKey, count: Int) -> Bool {
+  rules_on(db, key, count) and every later: RulingKey {
+    if later.0 == key.0 and later.1 == key.1 and key < later { not rules_on(db, later, count) }
+  }
+}
+
+pub spec fn rules_on(db: State, key: RulingKey, count: Int) -> Bool {
+  ruling(db, key) is some(saved) and counts.covers(saved.spans, count)
+}
+
+// clearance.stet gives the same answer, from a list of all of the dancer's rulings in order.
+pub proof fn list_agrees(
+  db: State,
+  routine_id: Str,
+  dancer_id: Str,
+  rows: [(RulingKey, Private<Ruling>)],
+  rulings: [Ruling],
+  count: Int,
+) {
+  require rows.size == rulings.size
+  require every i, (key, _) in rows {
+    key.0 == routine_id and key.1 == dancer_id and identical(ruling(db, key), some(rulings[i]))
+  }
+
+  require every j in 0..rows.size {
+    every i in 0..j { rows[i].0 < rows[j].0 }
+  }
+
+  require every key: RulingKey {
+    if key.0 == routine_id and key.1 == dancer_id and db.rulings.row(key) is not none {
+      any row in rows { row.0 == key }
+    }
+  }
+
+  claim if db.routines.row(routine_id) is some(routine) {
+    clearance.is_cleared(routine.changes, rulings, count)
+      == is_cleared(db, routine_id, dancer_id, count)
+  }
+
+  routine = db.routines.row(routine_id) else return
+  clearance.last_ruling_decides(routine.changes, rulings, count)
+  if rulings.find_last_where(it => counts.covers(it.spans, count)) is some(latest) {
+    prove is_last_word(db, rows[latest].0, count)
+    prove every key: RulingKey {
+      if key.0 == routine_id and key.1 == dancer_id and is_last_word(db, key, count) {
+        key == rows[latest].0
+      }
+    }
+  } else {
+    prove every key: RulingKey {
+      if key.0 == routine_id and key.1 == dancer_id { not rules_on(db, key, count) }
+    }
+  }
+}

@@ -6,6 +6,8 @@ import ./access
 import ./account
 import ./clearance
 import ./clearance { Ruling, Standing, Verdict }
+import ./on_record
+import ./roles
 import ./state { Routine, State }
 
 pub fn standings_of(
@@ -15,6 +17,14 @@ pub fn standings_of(
   routine: Routine,
   dancer_id: Str,
 ) -> List<Standing> {
+  proved require on_record.has_routine(db, routine_id, routine)
+  claim succeeds == (user.id == dancer_id or roles.is_staff(user.role))
+  claim if succeeds {
+    result.size == routine.length and every i, standing in result {
+      (standing is :cleared) == on_record.is_cleared(db, routine_id, dancer_id, i + 1)
+    }
+  }
+
   clearance.standings(
     routine.length,
     routine.changes,
@@ -30,6 +40,12 @@ pub fn from_standings(standings: [Standing]) -> Progress {
   claim every i, standing in standings {
     counts.covers(result.cleared, i + 1) == (standing is :cleared)
       and counts.covers(result.gaps, i + 1) == (standing is not :cleared)
+  }
+
+  claim every count: Int {
+    if counts.covers(result.cleared, count) or counts.covers(result.gaps, count) {
+      1 <= count <= standings.size
+    }
   }
 
   Progress {
@@ -52,6 +68,18 @@ pub data ListedRuling {
 pub data Record { name: Text, progress: Progress, rulings: List<ListedRuling> }
 
 export query of_dancer(user: User, db: State, routine_id: Text, dancer_id: Text) -> Record {
+  claim succeeds
+    == ((user.id == dancer_id or roles.is_staff(user.role))
+      and on_record.is_in_cast(db, routine_id, dancer_id))
+  claim if succeeds {
+    every count: Int {
+      exists = 1 <= count <= on_record.length(db, routine_id)
+      is_cleared = on_record.is_cleared(db, routine_id, dancer_id, count)
+      counts.covers(result.progress.cleared, count) == (exists and is_cleared)
+        and counts.covers(result.progress.gaps, count) == (exists and not is_cleared)
+    }
+  }
+
   routine = access.routine_of_dancer(db, user, routine_id, dancer_id)
   rulings = access.rulings(db, user, routine_id, dancer_id)
   Record {

@@ -19,6 +19,14 @@ pub fn with_rank(rank: Int) -> Role {
 pub fn is_staff(rank: Int) -> Bool { rank >= Role.assistant.rank() }
 pub fn is_choreographer(rank: Int) -> Bool { rank >= Role.choreographer.rank() }
 
+// The rules and the claims rest on those two tests. Accounts are saved with these very ranks.
+claim Role.dancer.rank() == 0 and Role.assistant.rank() == 1 and Role.choreographer.rank() == 5
+
+claim every role: Role {
+  is_staff(role.rank()) == (role is not :dancer)
+    and is_choreographer(role.rank()) == (role is :choreographer)
+}
+
 pub fn check_staff(rank: Int) {
   if not is_staff(rank) {
     fail calls.forbidden("That's only for assistants and the choreographer.")

@@ -4,6 +4,7 @@ import server/backend { Now, Tx, User }
 import ../share/counts { Count, Span }
 import ./access
 import ./clearance { Change, Note }
+import ./on_record
 import ./progress { Progress }
 import ./requests
 import ./roles
@@ -38,6 +39,8 @@ export query list(user: User, db: State, now: Now) -> List<ListedRoutine> {
 }
 
 fn listed(db: State, user: User, now: Moment, id: Str, routine: Routine) -> ListedRoutine {
+  proved require on_record.has_routine(db, id, routine)
+
   var found = ListedRoutine { routine: outline(db, user, id, routine), mine: none, company: none }
   if routine.cast.has(user.id) {
     found.mine = progress.from_standings(progress.standings_of(db, user, id, routine, user.id))

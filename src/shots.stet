@@ -6,6 +6,7 @@ import ./absences
 import ./access
 import ./account
 import ./clearance { Standing }
+import ./on_record
 import ./progress
 import ./progress { Progress }
 import ./sections
@@ -53,6 +54,8 @@ export query plan(user: User, db: State, now: Now, id: Text, shot: Shot) -> Plan
 pub data Readiness { cast_size: Int, present: Int, together: Progress, span: Span? }
 
 pub fn readiness(db: State, user: User, now: Moment, id: Str, routine: Routine) -> Readiness {
+  proved require on_record.has_routine(db, id, routine)
+
   cast = cast_of(db, user, now, id, routine, [])
   needed = everyone_in(cast)
   in_common = List.filled_by(routine.length, i => {
@@ -79,6 +82,8 @@ fn cast_of(
   routine: Routine,
   lead_ids: [Text],
 ) -> List<Dancer> {
+  proved require on_record.has_routine(db, id, routine)
+
   routine.cast.map(
     dancer_id => Dancer(
       dancer_id,
