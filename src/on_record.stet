@@ -3,7 +3,7 @@
 import server/private_rows { Private }
 import ../share/counts
 import ./clearance
-import ./clearance { Ruling }
+import ./clearance { Change, Ruling }
 import ./state { Routine, State }
 
 // ## Routines
@@ -14,6 +14,10 @@ pub spec fn has_routine(db: State, id: Str, routine: Routine) -> Bool {
 
 // This is 0 if there's no such routine.
 pub spec fn length(db: State, routine_id: Str) -> Int { db.routines.row(routine_id)?.length else 0 }
+
+pub spec fn changes(db: State, routine_id: Str) -> [Change] {
+  db.routines.row(routine_id)?.changes else []
+}
 
 pub spec fn is_in_cast(db: State, routine_id: Str, dancer_id: Str) -> Bool {
   db.routines.row(routine_id) is some(routine) and routine.cast.has(dancer_id)
@@ -63,6 +67,25 @@ pub spec fn is_last_word(db: State, key: RulingKey, count: Int) -> Bool {
 
 pub spec fn rules_on(db: State, key: RulingKey, count: Int) -> Bool {
   ruling(db, key) is some(saved) and counts.covers(saved.spans, count)
+}
+
+// One count of one dancer's part.
+pub data Place { routine_id: Text, dancer_id: Text, count: Int }
+
+// Nobody is left cleared on these counts of the routine, and all other clearance is as it was.
+pub spec fn everyone_loses_just(
+  before: State,
+  after: State,
+  routine_id: Str,
+  first: Int,
+  last: Int,
+) -> Bool {
+  every place: Place {
+    Place { routine_id: id, dancer_id, count } = place
+    is_cleared(after, id, dancer_id, count)
+      == (is_cleared(before, id, dancer_id, count)
+        and not (id == routine_id and first <= count <= last))
+  }
 }
 
 // clearance.stet gives the same answer, from a list of all of the dancer's rulings in order.

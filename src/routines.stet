@@ -69,6 +69,13 @@ export mutation add(edit db: State, edit tx: Tx, setup: Setup) -> Text {
 }
 
 export mutation update(edit db: State, edit tx: Tx, id: Text, edited: Edit<Setup>) -> Setup {
+  // Clearance goes from the counts that are cut or added, and stays on all the others.
+  claim if succeeds and on_record.is_valid(old db) {
+    (was, now) = (on_record.length(old db, id), on_record.length(db, id))
+    now == result.length
+      and on_record.everyone_loses_just(old db, db, id, min(was, now) + 1, max(was, now))
+  }
+
   var routine = access.routine_to_set(db, tx, id)
   setup = edited.over(Setup { details: routine.details, length: routine.length })
   routine.details = setup.details

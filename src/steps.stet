@@ -4,6 +4,8 @@ import ../share/counts { Span }
 import ./access
 import ./account
 import ./clearance { Change, Note }
+import ./on_record
+import ./roles
 import ./state { Routine, State }
 
 // `revision` is the one that this change made, so the first change's is 1.
@@ -32,6 +34,16 @@ pub fn listed_changes(db: State, routine: Routine) -> List<ListedChange> {
 
 // Recording the change is all that it takes to remove everyone's clearance (clearance.stet).
 export mutation change(edit db: State, edit tx: Tx, id: Text, span: Span, note: Note) {
+  claim succeeds == (roles.is_choreographer(tx.role) and span.last <= on_record.length(old db, id))
+  claim if succeeds {
+    on_record.changes(db, id)
+      == on_record.changes(old db, id) + [Change { span, note, author_id: tx.user_id, at: tx.now }]
+  }
+
+  claim if succeeds and on_record.is_valid(old db) {
+    on_record.everyone_loses_just(old db, db, id, span.first, span.last)
+  }
+
   var routine = access.routine_to_set(db, tx, id)
   routine.check_has(span)
   routine.changes.push(Change { span, note, author_id: tx.user_id, at: tx.now })
