@@ -2,6 +2,7 @@
 // reads the tables by itself, so that a slip in the code can't change it too.
 import server/private_rows { Private }
 import ../share/counts
+import ../share/counts { Span }
 import ./clearance
 import ./clearance { Change, Ruling }
 import ./state { Routine, State }
@@ -30,6 +31,25 @@ pub type RulingKey = (Text, Text, Text)
 
 pub spec fn ruling(db: State, key: RulingKey) -> Ruling? {
   (try db.rulings.row(key)).read(private_rows.read_as(key.1))
+}
+
+// Each of these dancers has gained the ruling, after all their others, and that's the only edit.
+pub spec fn adds_just(
+  before: State,
+  after: State,
+  routine_id: Str,
+  dancer_ids: [Text],
+  id: Str,
+  added: Ruling,
+) -> Bool {
+  every key: RulingKey {
+    is_theirs = key.0 == routine_id and dancer_ids.has(key.1)
+    (if is_theirs and key.2 >= id { before.rulings.row(key) is none })
+      and identical(
+        ruling(after, key),
+        if is_theirs and key.2 == id { some(added) } else { ruling(before, key) },
+      )
+  }
 }
 
 // No ruling is from a revision that its routine hasn't reached. `State.invariants` keeps this true.
@@ -85,6 +105,23 @@ pub spec fn everyone_loses_just(
     is_cleared(after, id, dancer_id, count)
       == (is_cleared(before, id, dancer_id, count)
         and not (id == routine_id and first <= count <= last))
+  }
+}
+
+// These dancers now stand as `is_given` says on these spans, and all other clearance is as it was.
+pub spec fn sets_just(
+  before: State,
+  after: State,
+  routine_id: Str,
+  dancer_ids: [Text],
+  spans: [Span],
+  is_given: Bool,
+) -> Bool {
+  every place: Place {
+    Place { routine_id: id, dancer_id, count } = place
+    is_named = id == routine_id and dancer_ids.has(dancer_id) and counts.covers(spans, count)
+    is_cleared(after, id, dancer_id, count)
+      == if is_named { is_given } else { is_cleared(before, id, dancer_id, count) }
   }
 }
 

@@ -98,6 +98,15 @@ export mutation cancel(edit db: State, edit tx: Tx, id: Text) {
 }
 
 export mutation answer(edit db: State, edit tx: Tx, id: Text, sign_off: SignOff) {
+  claim succeeds
+    == ((old db).requests.row(id) is some(asked)
+      and sign_off.watched == asked.span
+      and sign_offs.is_acceptable(old db, old tx, asked.routine_id, [asked.dancer_id], sign_off))
+  claim if succeeds and (old db).requests.row(id) is some(asked) {
+    db.requests.row(id) is none
+      and sign_offs.is_saved(old db, db, asked.routine_id, [asked.dancer_id], sign_off)
+  }
+
   saved = access.request_to_answer(db, tx.role, id) else fail calls.invalid(
     "Nothing was saved, because this request has been answered or canceled."
   )

@@ -6,8 +6,11 @@ import ../share/counts
 import ../share/counts { Span }
 import ./access
 import ./clearance
-import ./clearance { Note, Ruling }
+import ./clearance { Change, Note, Ruling }
+import ./on_record
+import ./on_record { RulingKey }
 import ./requests
+import ./roles
 import ./state { Routine, State }
 
 // `passed` is the part of `watched` to clear. `seen_revision` is the routine's when the assistant
@@ -17,6 +20,51 @@ pub data SignOff { watched: Span, passed: List<Span>, seen_revision: Size, note:
     span.is_within(watched) and (i == 0 or passed[i - 1].last < span.first)
   }, "The counts to clear have to be in order, and among those that were watched."
 
+// The rules would hold if every sign-off were refused, so this says just when one gets through.
+pub spec fn is_acceptable(
+  db: State,
+  tx: Tx,
+  routine_id: Str,
+  dancer_ids: [Text],
+  sign_off: SignOff,
+) -> Bool {
+  may_rule_on(db, tx, routine_id, dancer_ids, sign_off.watched)
+    and is_up_to_date(on_record.changes(db, routine_id), sign_off)
+}
+
+spec fn may_rule_on(db: State, tx: Tx, routine_id: Str, dancer_ids: [Text], span: Span) -> Bool {
+  roles.is_staff(tx.role)
+    and span.last <= on_record.length(db, routine_id)
+    and dancer_ids.size > 0
+    and every dancer_id in dancer_ids {
+      dancer_id != tx.user_id and on_record.is_in_cast(db, routine_id, dancer_id)
+    }
+}
+
+spec fn is_up_to_date(changes: [Change], sign_off: SignOff) -> Bool {
+  sign_off.seen_revision <= changes.size and every count: Int {
+    not (counts.covers(sign_off.passed, count)
+      and clearance.has_changed_since(changes, sign_off.seen_revision, count))
+  }
+}
+
+// Just these dancers have gained just the counts that were passed, and each new ruling has the
+// revision that the screen reported.
+pub spec fn is_saved(
+  before: State,
+  after: State,
+  routine_id: Str,
+  dancer_ids: [Text],
+  sign_off: SignOff,
+) -> Bool {
+  on_record.sets_just(before, after, routine_id, dancer_ids, sign_off.passed, is_given: true)
+    and every key: RulingKey {
+      if before.rulings.row(key) is none and on_record.ruling(after, key) is some(added) {
+        added.revision == sign_off.seen_revision and added.spans == sign_off.passed
+      }
+    }
+}
+
 // Either all of the dancers are signed off, or none are.
 export mutation give(
   edit db: State,
@@ -25,6 +73,9 @@ export mutation give(
   dancer_ids: List<Text>,
   sign_off: SignOff,
 ) {
+  claim succeeds == is_acceptable(old db, old tx, routine_id, dancer_ids, sign_off)
+  claim if succeeds { is_saved(old db, db, routine_id, dancer_ids, sign_off) }
+
   record(edit db, edit tx, routine_id, dancer_ids, sign_off)
   for dancer_id in dancer_ids {
     requests.close_within(edit db, routine_id, dancer_id, sign_off.passed)
@@ -32,6 +83,9 @@ export mutation give(
 }
 
 pub fn record(edit db: State, edit tx: Tx, routine_id: Str, dancer_ids: [Text], sign_off: SignOff) {
+  claim succeeds == is_acceptable(old db, old tx, routine_id, dancer_ids, sign_off)
+  claim if succeeds { is_saved(old db, db, routine_id, dancer_ids, sign_off) }
+
   routine = access.routine_to_rule_on(db, tx, routine_id, dancer_ids)
   if dancer_ids.is_empty() { fail calls.invalid("Choose at least one dancer.") }
   check_up_to_date(routine, sign_off)
@@ -49,13 +103,8 @@ pub fn record(edit db: State, edit tx: Tx, routine_id: Str, dancer_ids: [Text], 
   save(edit db, routine_id, dancer_ids, tx.new_id(), ruling)
 }
 
-// The rules would hold if every sign-off were refused, so this claims just when one gets through.
 fn check_up_to_date(routine: Routine, sign_off: SignOff) {
-  claim succeeds
-    == (sign_off.seen_revision <= routine.changes.size and every count: Int {
-      not (counts.covers(sign_off.passed, count)
-        and clearance.has_changed_since(routine.changes, sign_off.seen_revision, count))
-    })
+  claim succeeds == is_up_to_date(routine.changes, sign_off)
 
   if sign_off.seen_revision > routine.changes.size {
     fail calls.invalid("This screen doesn't match the saved routine. Reload it.")
@@ -75,6 +124,11 @@ export mutation take_back(
   span: Span,
   note: Note,
 ) {
+  claim succeeds == may_rule_on(old db, old tx, routine_id, [dancer_id], span)
+  claim if succeeds {
+    on_record.sets_just(old db, db, routine_id, [dancer_id], [span], is_given: false)
+  }
+
   routine = access.routine_to_rule_on(db, tx, routine_id, [dancer_id])
   routine.check_has(span)
   ruling = Ruling {
@@ -92,16 +146,50 @@ export mutation take_back(
 
 // Gives each dancer their own copy of the ruling.
 fn save(edit db: State, routine_id: Str, dancer_ids: [Text], id: Str, ruling: Ruling) {
-  for dancer_id in Set.of(dancer_ids) {
-    invariant every key: (Text, Text, Text) {
+  claim identical(db.routines, (old db).routines)
+  claim on_record.adds_just(old db, db, routine_id, dancer_ids, id, ruling)
+  claim every dancer_id in dancer_ids {
+    every count: Int {
+      if counts.covers(ruling.spans, count) and db.routines.row(routine_id) is some(routine) {
+        on_record.is_cleared(db, routine_id, dancer_id, count)
+          == ruling.clears(routine.changes, count)
+      }
+    }
+  }
+
+  // The store promises that a new id sorts last, but a proof doesn't know that.
+  if dancer_ids.any(dancer_id => has_later_ruling(db, (routine_id, dancer_id, id))) {
+    panic("a new ruling has to come after its dancer's others")
+  }
+
+  distinct_ids = Set.of(dancer_ids)
+  for dancer_id in distinct_ids {
+    invariant every key: RulingKey {
       was = (old db).rulings.row(key)
-      identical(db.rulings.row(key), was)
-        or (was is none
-          and key.0 == routine_id
-          and dancer_ids.has(key.1)
-          and identical(db.rulings.row(key), some(Private(key.1, ruling))))
+      if key.0 == routine_id and key.2 == id and dancer_ids.has(key.1) and not _rest.has(key.1) {
+        was is none and identical(db.rulings.row(key), some(Private(key.1, ruling)))
+      } else {
+        identical(db.rulings.row(key), was)
+      }
     }
 
     db.rulings.insert((routine_id, dancer_id, id), Private(dancer_id, ruling))
   }
+
+  prove every dancer_id in dancer_ids {
+    every count: Int {
+      if counts.covers(ruling.spans, count) {
+        on_record.is_last_word(db, (routine_id, dancer_id, id), count)
+      }
+    }
+  }
+}
+
+fn has_later_ruling(db: State, key: RulingKey) -> Bool {
+  claim result or every other: RulingKey {
+    if other.0 == key.0 and other.1 == key.1 and key < other { db.rulings.row(other) is none }
+  }
+
+  for newest in db.rulings.all().under((key.0, key.1)).reversed() { return key < newest.key() }
+  false
 }

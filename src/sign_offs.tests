@@ -3,6 +3,7 @@ import test_tabs { BrowserTab, css }
 import server/scenarios { anonymous, becomes_true, kill, start, wait }
 import ./account { sign_in_by_form }
 import ./casting
+import ./clearance { ruling_on }
 import ./company { Company, hired, passing, pick, rehearse }
 import ./people
 import ./requests { asked }
@@ -118,6 +119,15 @@ test "only staff sign off, and a group with a mistake in it isn't saved at all" 
 
     expect it.record(it.ann).rulings.is_empty()
   })
+}
+
+test "a ruling that would sort before its dancer's last is noticed" {
+  var db = State {}
+  ruling = ruling_on(Span(1, 8), 0)
+  save(edit db, "finale", ["bo"], "2", ruling)
+  save(edit db, "finale", ["ann"], "1", ruling)
+  expect has_later_ruling(db, ("finale", "bo", "1"))
+  expect not has_later_ruling(db, each(("finale", "bo", "3"), ("encore", "bo", "1")))
 }
 
 // ## Through the page
