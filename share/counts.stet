@@ -28,7 +28,11 @@ pub fn Span.shared_with(self, other: Span) -> Span? {
   if @overlaps(other) { Span(max(@first, other.first), min(@last, other.last)) } else { none }
 }
 
-pub fn Span.is_within(self, other: Span) -> Bool { other.has(@first) and other.has(@last) }
+pub fn Span.is_within(self, other: Span) -> Bool {
+  claim result == (other.first <= @first and @last <= other.last)
+
+  other.has(@first) and other.has(@last)
+}
 
 // As in "9–16".
 pub fn Span.numbers(self) -> Text {

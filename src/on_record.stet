@@ -7,7 +7,7 @@ import ./clearance
 import ./clearance { Change, Ruling }
 import ./state { Routine, State }
 
-// ## Routines
+// ## Routines and their dancers
 
 pub spec fn has_routine(db: State, id: Str, routine: Routine) -> Bool {
   identical(db.routines.row(id), some(routine))
@@ -22,6 +22,10 @@ pub spec fn changes(db: State, routine_id: Str) -> [Change] {
 
 pub spec fn is_in_cast(db: State, routine_id: Str, dancer_id: Str) -> Bool {
   db.routines.row(routine_id) is some(routine) and routine.cast.has(dancer_id)
+}
+
+pub spec fn is_out(db: State, dancer_id: Str, now: Moment) -> Bool {
+  db.absences.row(dancer_id) is some(back) and now < back
 }
 
 // ## Rulings

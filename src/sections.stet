@@ -16,14 +16,74 @@ fn shown(saved: state.Section) -> Section {
 // Returns the sections in order. One that starts after the routine's end, because counts were cut,
 // is left out.
 pub fn placed(db: State, routine_id: Str, routine: Routine) -> List<PlacedSection> {
-  var rows = db.sections.all().under(routine_id).to_list()
-  rows.retain(((_, section)) => section.first <= routine.length)
-  rows.sort_by(((_, section)) => section.first)
+  claim every it in result {
+    db.sections.row((routine_id, it.id)) is some(saved)
+      and it.span.first == saved.first
+      and runs_until_next(db, routine_id, routine, it.span)
+  }
+
+  claim every key: (Text, Text) {
+    if key.0 == routine_id
+        and db.sections.row(key) is some(saved)
+        and saved.first <= routine.length {
+      any it in result { it.id == key.1 }
+    }
+  }
+
+  rows = rows_in_order(db, routine_id, routine.length)
   List.filled_by(rows.size, i => {
     ((_, id), section) = rows[i]
     last = if rows.get(i + 1) is some((_, next)) { next.first - 1 } else { routine.length }
     PlacedSection { id, section: shown(section), span: Span(section.first, last) }
   })
+}
+
+fn rows_in_order(db: State, routine_id: Str, length: Count) -> List<((Text, Text), state.Section)> {
+  claim every (key, section) in result {
+    key.0 == routine_id
+      and identical(db.sections.row(key), some(section))
+      and section.first <= length
+  }
+
+  claim every key: (Text, Text) {
+    if key.0 == routine_id and db.sections.row(key) is some(saved) and saved.first <= length {
+      any row in result { row.0 == key }
+    }
+  }
+
+  claim every j in 0..result.size {
+    every i in 0..j { result[i].1.first <= result[j].1.first }
+  }
+
+  var rows = db.sections.all().under(routine_id).to_list()
+  rows.retain(((_, section)) => section.first <= length)
+  rows.sort_by(((_, section)) => section.first)
+  rows
+}
+
+// A saved link may name a section that has since gone.
+pub fn span_or_whole(db: State, routine_id: Str, routine: Routine, id: Text?) -> Span {
+  claim if id is some(named)
+      and db.sections.row((routine_id, named)) is some(saved)
+      and saved.first <= routine.length {
+    result.first == saved.first and runs_until_next(db, routine_id, routine, result)
+  } else {
+    result == Span(1, routine.length)
+  }
+
+  placed(db, routine_id, routine).first_where(it => it.id == id)?.span else Span(1, routine.length)
+}
+
+spec fn starts_at(db: State, routine_id: Str, count: Int) -> Bool {
+  any key: (Text, Text) {
+    key.0 == routine_id and db.sections.row(key) is some(saved) and saved.first == count
+  }
+}
+
+spec fn runs_until_next(db: State, routine_id: Str, routine: Routine, span: Span) -> Bool {
+  span.last <= routine.length
+    and (span.last == routine.length or starts_at(db, routine_id, span.last + 1))
+    and every count in span.first + 1..=span.last { not starts_at(db, routine_id, count) }
 }
 
 export mutation add(edit db: State, edit tx: Tx, routine_id: Text, section: Section) {

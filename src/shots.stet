@@ -9,10 +9,12 @@ import ./clearance { Standing }
 import ./on_record
 import ./progress
 import ./progress { Progress }
+import ./roles
 import ./sections
 import ./state { Routine, State }
 import ./stretch
 import ./stretch { Dancer }
+import ./usable
 
 pub type Headcount = Int where it >= 1, "A shot needs at least one dancer."
 
@@ -33,15 +35,33 @@ pub data TradeOff { key dancers: Headcount, span: Span }
 pub data Plan { needed: Int, span: Span?, rows: List<ChartRow>, trade_offs: List<TradeOff> }
 
 export query plan(user: User, db: State, now: Now, id: Text, shot: Shot) -> Plan {
+  claim succeeds == (roles.is_staff(user.role) and db.routines.row(id) is not none)
+  claim if succeeds {
+    result.needed == (shot.needed else max(1, usable.present(db, now, id)))
+  }
+
+  claim if succeeds and db.routines.row(id) is some(saved) {
+    scope = sections.span_or_whole(db, id, saved, shot.section_id)
+    usable.is_longest(db, now, id, result.needed, shot.lead_ids, scope, result.span)
+  }
+
   routine = access.routine_to_oversee(db, user, id)
   cast = cast_of(db, user, now, id, routine, shot.lead_ids)
-  section = sections.placed(db, id, routine).first_where(placed => placed.id == shot.section_id)
-  within = section?.span else Span(1, routine.length)
+  within = sections.span_or_whole(db, id, routine, shot.section_id)
   needed = shot.needed else everyone_in(cast)
 
   // A saved link may name a lead who has since left the cast.
   has_leads = shot.lead_ids.all(lead_id => routine.cast.has(lead_id))
   span = if has_leads { stretch.longest(cast, needed, within) } else { none }
+  prove every other: Span {
+    if has_leads and other.is_within(within) {
+      stretch.is_usable(cast, needed, other.first, other.last)
+        == usable.is_usable(db, now, id, needed, shot.lead_ids, other)
+    }
+  } by {
+    usable.cast_agrees(db, now, id, needed, shot.lead_ids, cast, other)
+  }
+
   Plan {
     needed,
     span,
@@ -83,6 +103,8 @@ fn cast_of(
   lead_ids: [Text],
 ) -> List<Dancer> {
   proved require on_record.has_routine(db, id, routine)
+  claim if roles.is_staff(user.role) { succeeds }
+  claim if succeeds { usable.is_cast(db, now, id, lead_ids, result) }
 
   routine.cast.map(
     dancer_id => Dancer(

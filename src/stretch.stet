@@ -44,12 +44,12 @@ spec fn is_cleared_throughout(standings: [Standing], first: Int, last: Int) -> B
   }
 }
 
-spec fn Dancer.is_ready(self, first: Int, last: Int) -> Bool {
+pub spec fn Dancer.is_ready(self, first: Int, last: Int) -> Bool {
   not @is_out and is_cleared_throughout(@standings, first, last)
 }
 
 // The same dancers have to be ready for all of it. Enough of them on each count isn't enough.
-spec fn is_usable(cast: [Dancer], needed: Int, first: Int, last: Int) -> Bool {
+pub spec fn is_usable(cast: [Dancer], needed: Int, first: Int, last: Int) -> Bool {
   cast.count(dancer => dancer.is_ready(first, last)) >= needed and every dancer in cast {
     if dancer.is_lead { dancer.is_ready(first, last) }
   }
@@ -95,7 +95,7 @@ pub fn longest(cast: [Dancer], needed: Int, within: Span) -> Span? {
   best
 }
 
-spec fn is_as_good(found: Span, first: Int, last: Int) -> Bool {
+pub spec fn is_as_good(found: Span, first: Int, last: Int) -> Bool {
   found.last - found.first > last - first
     or (found.last - found.first == last - first and found.first <= first)
 }
