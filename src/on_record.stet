@@ -89,7 +89,7 @@ pub spec fn is_last_word(db: State, key: RulingKey, count: Int) -> Bool {
   }
 }
 
-pub spec fn rules_on(db: State, key: RulingKey, count: Int) -> Bool {
+spec fn rules_on(db: State, key: RulingKey, count: Int) -> Bool {
   ruling(db, key) is some(saved) and counts.covers(saved.spans, count)
 }
 

@@ -35,18 +35,26 @@ pub fn standings_of(
 // `gaps` has every count that isn't cleared, and `changed` has those that a change took away.
 pub data Progress { cleared: List<Span>, gaps: List<Span>, changed: List<Span> }
 
+pub spec fn Progress.is_true_of(self, db: State, routine_id: Str, dancer_id: Str) -> Bool {
+  every count: Int {
+    exists = 1 <= count <= on_record.length(db, routine_id)
+    is_cleared = on_record.is_cleared(db, routine_id, dancer_id, count)
+    counts.covers(@cleared, count) == (exists and is_cleared)
+      and counts.covers(@gaps, count) == (exists and not is_cleared)
+  }
+}
+
+pub spec fn Progress.shows(self, standings: [Standing]) -> Bool {
+  every count: Int {
+    exists = 1 <= count <= standings.size
+    counts.covers(@cleared, count) == (exists and standings[count - 1] is :cleared)
+      and counts.covers(@gaps, count) == (exists and standings[count - 1] is not :cleared)
+  }
+}
+
 pub fn from_standings(standings: [Standing]) -> Progress {
   require standings.size <= counts.max_count
-  claim every i, standing in standings {
-    counts.covers(result.cleared, i + 1) == (standing is :cleared)
-      and counts.covers(result.gaps, i + 1) == (standing is not :cleared)
-  }
-
-  claim every count: Int {
-    if counts.covers(result.cleared, count) or counts.covers(result.gaps, count) {
-      1 <= count <= standings.size
-    }
-  }
+  claim result.shows(standings)
 
   Progress {
     cleared: counts.spans_of(standings.map(standing => standing is :cleared)),
@@ -71,14 +79,7 @@ export query of_dancer(user: User, db: State, routine_id: Text, dancer_id: Text)
   claim succeeds
     == ((user.id == dancer_id or roles.is_staff(user.role))
       and on_record.is_in_cast(db, routine_id, dancer_id))
-  claim if succeeds {
-    every count: Int {
-      exists = 1 <= count <= on_record.length(db, routine_id)
-      is_cleared = on_record.is_cleared(db, routine_id, dancer_id, count)
-      counts.covers(result.progress.cleared, count) == (exists and is_cleared)
-        and counts.covers(result.progress.gaps, count) == (exists and not is_cleared)
-    }
-  }
+  claim if succeeds { result.progress.is_true_of(db, routine_id, dancer_id) }
 
   routine = access.routine_of_dancer(db, user, routine_id, dancer_id)
   rulings = access.rulings(db, user, routine_id, dancer_id)

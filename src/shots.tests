@@ -1,7 +1,9 @@
+import calls { Edit }
 import test_tabs { BrowserTab, css }
 import server/scenarios { becomes_true, wait }
 import ./casting
 import ./company { Company, Member, hired, pick, rehearse }
+import ./people
 import ./sections { Section }
 
 with scenarios
@@ -59,6 +61,17 @@ test "the chart puts each bar and the frame at its counts" with test_tabs {
       expect ((box.x - track.x) * 64.0 / track.width).round() == F64(start)
       expect (box.width * 64.0 / track.width).round() == F64(length) and box.overlaps(track)
     }
+  })
+}
+
+test "the chart is in order of name, whatever the case or the accents" {
+  rehearse(it => {
+    (zed, emi) = (hired("zed"), hired("emi"))
+    _ = it.cleo.send(Server.people.rename(zed.id, Edit.of("zed", "Zed")))
+    _ = it.cleo.send(Server.people.rename(emi.id, Edit.of("emi", "Émi")))
+    it.cleo.send(Server.casting.add(it.finale, [zed.id, emi.id]))
+    rows = it.cleo.send(Server.shots.plan(it.finale, Shot {})).rows
+    expect rows.map(row => row.name) == ["ann", "bo", "Émi", "Zed"]
   })
 }
 

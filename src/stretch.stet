@@ -70,19 +70,7 @@ pub fn can_shoot(cast: [Dancer], needed: Int, span: Span) -> Bool {
 
 // Returns the longest usable stretch inside `within`. Of several as long, it's the earliest.
 pub fn longest(cast: [Dancer], needed: Int, within: Span) -> Span? {
-  claim if result is some(found) {
-    within.first <= found.first
-      and found.last <= within.last
-      and is_usable(cast, needed, found.first, found.last)
-  }
-
-  claim every last in within.first..=within.last {
-    every first in within.first..=last {
-      if is_usable(cast, needed, first, last) {
-        result is some(found) and is_as_good(found, first, last)
-      }
-    }
-  }
+  claim is_longest(cast, needed, within, result)
 
   // Part of a usable stretch is usable too. So the record can grow by only one at each count, and
   // there's just one span to try there.
@@ -93,6 +81,22 @@ pub fn longest(cast: [Dancer], needed: Int, within: Span) -> Span? {
   }
 
   best
+}
+
+pub spec fn is_longest(cast: [Dancer], needed: Int, within: Span, answer: Span?) -> Bool {
+  is_sound = if answer is some(found) {
+    within.first <= found.first
+      and found.last <= within.last
+      and is_usable(cast, needed, found.first, found.last)
+  }
+
+  is_sound and every last in within.first..=within.last {
+    every first in within.first..=last {
+      if is_usable(cast, needed, first, last) {
+        answer is some(found) and is_as_good(found, first, last)
+      }
+    }
+  }
 }
 
 pub spec fn is_as_good(found: Span, first: Int, last: Int) -> Bool {

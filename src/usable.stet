@@ -44,19 +44,20 @@ pub spec fn is_longest(
   within: Span,
   found: Span?,
 ) -> Bool {
-  (if found is some(best) {
+  is_sound = if found is some(best) {
     best.is_within(within) and is_usable(db, now, id, needed, lead_ids, best)
-  })
-    and every span: Span {
-      if span.is_within(within) and is_usable(db, now, id, needed, lead_ids, span) {
-        found is some(best) and stretch.is_as_good(best, span.first, span.last)
-      }
+  }
+
+  is_sound and every span: Span {
+    if span.is_within(within) and is_usable(db, now, id, needed, lead_ids, span) {
+      found is some(best) and stretch.is_as_good(best, span.first, span.last)
     }
+  }
 }
 
 // ## From the saved data to stretch.stet
 
-pub spec fn is_true_of(db: State, now: Moment, id: Str, dancer: Dancer) -> Bool {
+spec fn is_true_of(db: State, now: Moment, id: Str, dancer: Dancer) -> Bool {
   on_record.is_in_cast(db, id, dancer.id)
     and dancer.is_out == on_record.is_out(db, dancer.id, now)
     and dancer.standings.size == on_record.length(db, id)
@@ -73,12 +74,12 @@ pub spec fn is_cast(db: State, now: Moment, id: Str, lead_ids: [Text], cast: [Da
   }
 }
 
-pub proof fn dancer_agrees(db: State, now: Moment, id: Str, dancer: Dancer, span: Span) {
+proof fn dancer_agrees(db: State, now: Moment, id: Str, dancer: Dancer, span: Span) {
   require is_true_of(db, now, id, dancer) and span.last <= on_record.length(db, id)
   claim dancer.is_ready(span.first, span.last) == can_perform(db, now, id, dancer.id, span)
 }
 
-pub proof fn cast_agrees(
+proof fn span_agrees(
   db: State,
   now: Moment,
   id: Str,
@@ -96,5 +97,37 @@ pub proof fn cast_agrees(
     dancer.is_ready(span.first, span.last) == can_perform(db, now, id, dancer.id, span)
   } by {
     dancer_agrees(db, now, id, dancer, span)
+  }
+}
+
+// stretch.stet finds the same spans usable, except that it knows nothing of a lead who has left the
+// cast.
+pub spec fn agrees(db: State, now: Moment, id: Str, lead_ids: [Text], cast: [Dancer]) -> Bool {
+  has_leads = every lead_id in lead_ids { on_record.is_in_cast(db, id, lead_id) }
+  every needed: Int {
+    every span: Span {
+      if span.last <= on_record.length(db, id) {
+        is_usable(db, now, id, needed, lead_ids, span)
+          == (has_leads and stretch.is_usable(cast, needed, span.first, span.last))
+      }
+    }
+  }
+}
+
+pub proof fn cast_agrees(db: State, now: Moment, id: Str, lead_ids: [Text], cast: [Dancer]) {
+  require is_cast(db, now, id, lead_ids, cast)
+  claim agrees(db, now, id, lead_ids, cast)
+
+  if every lead_id in lead_ids { on_record.is_in_cast(db, id, lead_id) } {
+    prove every needed: Int {
+      every span: Span {
+        if span.last <= on_record.length(db, id) {
+          is_usable(db, now, id, needed, lead_ids, span)
+            == stretch.is_usable(cast, needed, span.first, span.last)
+        }
+      }
+    } by {
+      span_agrees(db, now, id, needed, lead_ids, cast, span)
+    }
   }
 }
