@@ -14,13 +14,31 @@ fn may_see(user: User, saved: Routine) -> Bool {
   roles.is_staff(user.role) or saved.cast.has(user.id)
 }
 
+spec fn is_visible(db: State, user: User, id: Str) -> Bool {
+  on_record.is_in_cast(db, id, user.id)
+    or (roles.is_staff(user.role) and db.routines.row(id) is not none)
+}
+
 // The routines that the user may see, with their ids, oldest first.
 pub fn routines(db: State, user: User) -> List<(Text, Routine)> {
+  claim every (id, saved) in result {
+    is_visible(db, user, id) and on_record.has_routine(db, id, saved)
+  }
+
+  claim every id: Text {
+    if is_visible(db, user, id) {
+      any row in result { row.0 == id }
+    }
+  }
+
   db.routines.all().to_list().filter(((_, saved)) => may_see(user, saved))
 }
 
 // A dancer can't tell a routine that they aren't in from one that doesn't exist.
 pub fn routine(db: State, user: User, id: Str) -> Routine {
+  claim succeeds == is_visible(db, user, id)
+  claim if succeeds { on_record.has_routine(db, id, result) }
+
   if db.routines.get(id) is some(saved) and may_see(user, saved) { return saved }
   fail calls.not_found("There's no such routine, or you aren't in its cast.")
 }

@@ -15,6 +15,7 @@ import ./sign_offs { SignOff }
 import ./state { CheckRequest, State }
 import ./steps
 import ./steps { ListedChange }
+import ./roles
 
 // `has_new_steps` says that some of its counts have changed since the dancer asked.
 pub data ListedRequest {
@@ -49,6 +50,10 @@ fn listed(db: State, user: User, id: Str, saved: CheckRequest) -> ListedRequest 
 
 // Gives the oldest first.
 export query waiting(user: User, db: State) -> List<ListedRequest> {
+  claim if succeeds and not roles.is_staff(user.role) {
+    every request in result { db.requests.row(request.id)?.dancer_id == user.id }
+  }
+
   access.requests(db, user).map(((id, saved)) => listed(db, user, id, saved))
 }
 

@@ -17,6 +17,12 @@ export query changes(user: User, db: State, id: Text) -> List<ListedChange> {
 
 // Gives the newest first.
 pub fn listed_changes(db: State, routine: Routine) -> List<ListedChange> {
+  // A sign-off screen takes this list's size for the revision that it opened with.
+  claim result.size == routine.changes.size
+  claim every i, shown in result {
+    shown.revision == result.size - i and shown.span == routine.changes[result.size - i - 1].span
+  }
+
   var listed = List<ListedChange>()
   for earlier, saved in reverse routine.changes {
     Change { span, note, author_id, at } = saved
