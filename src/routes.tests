@@ -1,0 +1,210 @@
+// Runs generated rehearsals through the server, against a wall chart that's corrected by hand. The
+// claims are each about one call, and this is about how the calls work together.
+import server/scenarios { kill, start, wait }
+import ../share/counts { Span }
+import ./company { Company, Member, hired, rehearse }
+import ./routines { resize_to }
+import ./shots { Shot }
+import ./sign_offs { SignOff }
+
+with scenarios
+
+type Name = ann | bo | cy
+type EarlyCount = Int where 1 <= it <= 8
+type Ends = (EarlyCount, EarlyCount)
+
+type Action =
+  | open_screen
+  | sign_off(Name, Name, Ends)
+  | ask(Name, Ends)
+  | answer_oldest(is_passed: Bool)
+  | take_back(Name, Ends)
+  | change(Ends)
+  | resize(EarlyCount)
+  | recast(Name)
+  | mark_out(Name)
+  | pass_time
+  | restart
+
+fn between(ends: Ends) -> Span { Span(min(ends.0, ends.1), max(ends.0, ends.1)) }
+
+fn counts_in(span: Span) -> List<Int> {
+  List.filled_by(span.last - span.first + 1, i => span.first + i)
+}
+
+// ## The model
+
+// `missed` has the counts that have changed since Ash opened his screen, at `seen_revision`.
+type WallChart {
+  length: Int = 8,
+  cast: Set<Name> = Set.of(Name.all),
+  out: Set<Name> = Set(),
+  ticks: Set<(Name, Int)> = Set(),
+  queue: List<(Name, Span)> = [],
+  missed: Set<Int> = Set(),
+  seen_revision: Size = 1,
+}
+
+fn WallChart.rub_out(edit self, span: Span) {
+  for count in counts_in(span) {
+    @ticks.retain(tick => tick.1 != count)
+    @missed.add(count)
+  }
+}
+
+fn WallChart.tick(edit self, name: Name, span: Span) {
+  for count in counts_in(span) { @ticks.add((name, count)) }
+}
+
+fn WallChart.has_part(self, name: Name, span: Span) -> Bool {
+  @cast.has(name) and span.last <= @length
+}
+
+fn WallChart.has_missed(self, span: Span) -> Bool {
+  counts_in(span).any(count => @missed.has(count))
+}
+
+fn WallChart.performers(self, span: Span) -> List<Text> {
+  present = Name.all.filter(name => @cast.has(name) and not @out.has(name))
+  ready = present.filter(name => counts_in(span).all(count => @ticks.has((name, count))))
+  ready.map(name => Text(name.name))
+}
+
+fn WallChart.longest(self, needed: Int) -> Span? {
+  for extra in reverse 0..@length {
+    for first in 1..=@length - extra {
+      span = Span(first, first + extra)
+      if @performers(span).size >= needed { return span }
+    }
+  }
+
+  none
+}
+
+// ## Both at once
+
+// `dancers` is in the order of Name.
+fn act(company: Company, dancers: [Member], edit chart: WallChart, action: Action) {
+  Company { cleo, ash, finale, .. } = company
+  match action {
+    :open_screen => {
+      chart.seen_revision = ash.client.send(Server.steps.changes(finale)).size
+      chart.missed.clear()
+    }
+    :sign_off(one, other, ends) => {
+      (span, names) = (between(ends), [one, other])
+      sign_off = SignOff {
+        watched: span,
+        passed: [span],
+        seen_revision: chart.seen_revision,
+        note: "",
+      }
+
+      giving = Server.sign_offs.give(finale, names.map(name => dancers[Int(name)].id), sign_off)
+      is_fair = names.all(name => chart.has_part(name, span)) and not chart.has_missed(span)
+      if not is_accepted(ash.client.post_call(giving), is_fair) { return }
+      for name in names { chart.tick(name, span) }
+      chart.queue.retain(
+        ((name, asked)) => not names.has(name) or asked.first < span.first or span.last < asked.last
+      )
+    }
+    :ask(name, ends) => {
+      span = between(ends)
+      is_waiting = chart.queue.any(
+        ((other, asked)) => other == name and asked.first <= span.last and span.first <= asked.last
+      )
+      reply = dancers[Int(name)].client.post_call(Server.requests.ask(finale, span, ""))
+      if is_accepted(reply, chart.has_part(name, span) and not is_waiting) {
+        chart.queue.push((name, span))
+      }
+    }
+    :answer_oldest(is_passed) => {
+      (name, span) = chart.queue.first() else return
+      passed: List<Span> = if is_passed { [span] } else { [] }
+      sign_off = SignOff { watched: span, passed, seen_revision: chart.seen_revision, note: "" }
+      answering = Server.requests.answer(cleo.send(Server.requests.waiting())[0].id, sign_off)
+      is_fair = not (is_passed and chart.has_missed(span))
+      if not is_accepted(ash.client.post_call(answering), is_fair) { return }
+      if is_passed { chart.tick(name, span) }
+      chart.queue.remove(0)
+    }
+    :take_back(name, ends) => {
+      span = between(ends)
+      reply = cleo.post_call(Server.sign_offs.take_back(finale, dancers[Int(name)].id, span, ""))
+      if not is_accepted(reply, chart.has_part(name, span)) { return }
+      for count in counts_in(span) { chart.ticks.swap_remove((name, count)) }
+    }
+    :change(ends) => {
+      span = between(ends)
+      reply = cleo.post_call(Server.steps.change(finale, span, ""))
+      if is_accepted(reply, span.last <= chart.length) { chart.rub_out(span) }
+    }
+    :resize(length) => {
+      resize_to(company, length)
+      if length == chart.length { return }
+      chart.rub_out(Span(min(length, chart.length) + 1, max(length, chart.length)))
+      chart.length = length
+      chart.queue.retain(((_, asked)) => asked.first <= length)
+      chart.queue =
+        chart.queue.map(((name, asked)) => (name, Span(asked.first, min(asked.last, length))))
+    }
+    :recast(name) => if chart.cast.swap_remove(name) {
+      cleo.send(Server.casting.remove(finale, dancers[Int(name)].id))
+      chart.queue.retain(request => request.0 != name)
+    } else {
+      cleo.send(Server.casting.add(finale, [dancers[Int(name)].id]))
+      chart.cast.add(name)
+    }
+    :mark_out(name) => {
+      cleo.send(Server.absences.mark_out(dancers[Int(name)].id, Clock.now() + 10m))
+      chart.out.add(name)
+    }
+    :pass_time => {
+      wait(10m)
+      chart.out.clear()
+    }
+    :restart => {
+      kill()
+      start([])
+    }
+  }
+}
+
+// Expects the call to work if it's fair, and otherwise to be refused with no fault of the server's.
+fn is_accepted(reply: scenarios.Reply, is_fair: Bool) -> Bool {
+  expect reply.status() / 100 == if is_fair { 2 } else { 4 }
+  is_fair
+}
+
+fn compare(company: Company, dancers: [Member], chart: WallChart) {
+  for needed in 1..=3 {
+    plan = company.cleo.send(Server.shots.plan(company.finale, Shot { needed }))
+    expect plan.span == chart.longest(needed)
+    named = plan.rows.filter(row => row.is_in_stretch).map(row => row.name)
+    expect named == if plan.span is some(span) { chart.performers(span) } else { [] }
+  }
+
+  for name in Name.all {
+    dancer = dancers[Int(name)]
+    expect dancer.client.send(Server.requests.waiting()).map(request => request.span)
+      == chart.queue.filter(request => request.0 == name).map(request => request.1)
+    if not chart.cast.has(name) { continue }
+    expect company.record(dancer).progress.gaps.flat_map(counts_in)
+      == counts_in(Span(1, chart.length)).filter(count => not chart.ticks.has((name, count)))
+  }
+}
+
+test "the server agrees with a wall chart after each step of a rehearsal" (actions: [Action; 24]) {
+  set_time_limit(5m)
+  rehearse(it => {
+    dancers = [it.ann, it.bo, hired("cy")]
+    it.cleo.send(Server.casting.add(it.finale, [dancers[2].id]))
+    resize_to(it, 8)
+    var chart = WallChart {}
+    opening: [Action] = [:sign_off(:ann, :bo, (1, 6)), :sign_off(:bo, :cy, (3, 8))]
+    for action in opening + actions {
+      act(it, dancers, edit chart, action)
+      compare(it, dancers, chart)
+    }
+  })
+}
