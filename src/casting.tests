@@ -2,6 +2,8 @@ import test_tabs { css }
 import server/scenarios { becomes_true }
 import ./company { hired, pick, rehearse }
 import ./people
+import ./routines { Setup }
+import ./state { Details }
 
 with scenarios
 
@@ -41,8 +43,14 @@ test "only the choreographer casts, and nobody is cast twice" {
 
 test "someone who has left the production is in no cast" {
   rehearse(it => {
+    waltz =
+      it.cleo.send(Server.routines.add(Setup { details: Details { title: "Waltz" }, length: 96 }))
+    it.cleo.send(Server.casting.add(waltz, [it.ann.id, it.bo.id]))
     it.cleo.send(Server.people.set_disabled(it.bo.id, true))
-    expect it.cleo.send(Server.casting.list(it.finale)).map(member => member.name) == ["ann"]
+    for id in [it.finale, waltz] {
+      expect it.cleo.send(Server.casting.list(id)).map(member => member.name) == ["ann"]
+    }
+
     for id in [it.bo.id, "nobody"] {
       expect it.cleo.send(Server.casting.add(it.finale, [id])) fails e
         and e.message.contains("has left")

@@ -203,7 +203,7 @@ test "everyone who is in today is cleared on a section in three presses" with te
   })
 }
 
-// ## Across an outage
+// ## When a screen counts as opened
 
 // Ash opens a screen for Ann's counts 1–16. A test runs once for each screen that signs off.
 fn open_screen(company: Company) -> BrowserTab {
@@ -215,6 +215,17 @@ fn open_screen(company: Company) -> BrowserTab {
 
 fn is_refused(tab: BrowserTab) -> Bool {
   tab.has_text(css("body"), "Nothing was saved, because counts 9–16 changed")
+}
+
+test "a screen that's opened after a change has no warning, and clears the new steps"
+    with test_tabs {
+  rehearse(it => {
+    it.change(Span(9, 16))
+    tab = open_screen(it)
+    expect tab.count(css(".missed")) == 0
+    tab.click("Clear counts 1–16")
+    expect it.cleared(it.ann) == [Span(1, 16)]
+  })
 }
 
 type Outage = offline | restart
