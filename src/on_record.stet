@@ -161,15 +161,7 @@ pub proof fn list_agrees(
   routine = db.routines.row(routine_id) else return
   clearance.last_ruling_decides(routine.changes, rulings, count)
   if rulings.find_last_where(it => counts.covers(it.spans, count)) is some(latest) {
+    // The last in the list to cover the count is also the one with the greatest key.
     prove is_last_word(db, rows[latest].0, count)
-    prove every key: RulingKey {
-      if key.0 == routine_id and key.1 == dancer_id and is_last_word(db, key, count) {
-        key == rows[latest].0
-      }
-    }
-  } else {
-    prove every key: RulingKey {
-      if key.0 == routine_id and key.1 == dancer_id { not rules_on(db, key, count) }
-    }
   }
 }

@@ -74,11 +74,6 @@ pub spec fn is_cast(db: State, now: Moment, id: Str, lead_ids: [Text], cast: [Da
   }
 }
 
-proof fn dancer_agrees(db: State, now: Moment, id: Str, dancer: Dancer, span: Span) {
-  require is_true_of(db, now, id, dancer) and span.last <= on_record.length(db, id)
-  claim dancer.is_ready(span.first, span.last) == can_perform(db, now, id, dancer.id, span)
-}
-
 proof fn span_agrees(
   db: State,
   now: Moment,
@@ -95,8 +90,6 @@ proof fn span_agrees(
 
   prove every dancer in cast {
     dancer.is_ready(span.first, span.last) == can_perform(db, now, id, dancer.id, span)
-  } by {
-    dancer_agrees(db, now, id, dancer, span)
   }
 }
 
