@@ -4,6 +4,7 @@
 - **Does "today" mean more than "as things stand"?** We took it to. A dancer can be marked as out until a given day, and isn't counted for a shot until then.
 - **What if counts are put into the middle of a routine, or cut from it?** Counts are never renumbered, since the brief says that a change touches only its own range. A routine grows or shrinks at its end. If everything after an edit moves, the choreographer records a change from there to the end.
 - **Does a change overlap a sign-off if it touches only counts that were watched and not cleared?** We say no. It's the counts being cleared that have to be unchanged.
+- **Does reloading a sign-off screen open it anew?** We say yes, and so does leaving it and coming back. A lost connection, a restart of the server or signing in again doesn't. But a phone can reload a tab by itself, and the screen then has every count ticked, with no warning of a change that came meanwhile. Should it remember?
 - **Can a mistaken sign-off be undone?** The brief doesn't say. An assistant can take back one dancer's clearance on a range, and both stay on the record.
 
 ## Rules that always hold
@@ -34,6 +35,9 @@ One server is one production, and everyone is invited to it. Anyone can be cast 
 7. Nobody signs themselves off, or signs in someone else's name.
 8. Changes and sign-offs are never edited or removed.
 9. A dancer never learns another dancer's clearance, requests or notes.
+10. A sign-off or a take-back alters only its own counts, for only the dancers that it names.
+11. A new length comes with a change of all the counts that were cut or added.
+12. No ruling's revision is past its routine's, and each sorts after its dancer's earlier ones.
 
 ## Other rules
 - A dancer who is taken out of a cast keeps their sign-offs, less any changes, in case they're cast again. Disabling an account takes it out of every cast, and enabling it doesn't put it back.
@@ -46,4 +50,5 @@ One server is one production, and everyone is invited to it. Anyone can be cast 
 - A dancer can't have two waiting requests that share a count. A request gets one answer, which may clear all, part or none of it. It also goes if one sign-off clears all of its counts, or its dancer leaves the cast, and it loses any counts that are cut. A change of steps leaves it waiting, with a warning.
 - Someone who is out is out of every routine, until the start of the day that was chosen, in the time zone of whoever chose it.
 - Of several stretches that are as long, the earliest is shown, with everyone who could dance it. If no number is entered, the shot is for everyone who is in today.
+- A shot whose section has since gone is planned over the whole routine. One that must include someone who has left the cast has no stretch.
 - Inviting someone again before they've accepted sends a new link, and replaces their name.
