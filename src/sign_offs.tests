@@ -304,3 +304,44 @@ test "a sign-off whose reply was lost isn't saved again over a later change" wit
     expect not is_refused(tab)
   })
 }
+
+fn reload_or_go_back(tab: BrowserTab, meanwhile: fn()) {
+  if each(true, false) {
+    tab.hide()
+    meanwhile()
+    tab.show()
+    tab.reload()
+  } else {
+    tab.click("Account")
+    meanwhile()
+    tab.back()
+  }
+
+  wait(3s)
+}
+
+test "a reload or Back doesn't count as opening the screen again" with test_tabs {
+  rehearse(it => {
+    tab = open_screen(it)
+    reload_or_go_back(tab, () => it.change(Span(9, 16)))
+    tab.click("Clear counts 1–16")
+    expect is_refused(tab) and it.record(it.ann).rulings.is_empty()
+  })
+}
+
+test "a reload or Back keeps the dancers, the ticks and the note" with test_tabs {
+  rehearse(it => {
+    tab = it.ash.client.open_tab("{it.page}/sign-off?dancer={it.ann.id}&from=1&to=64")
+    pick(tab, "Dancers", "bo")
+    tab.type("To count", "8")
+    tab.click("Count 3")
+    tab.type("Note", "Late on three")
+    reload_or_go_back(tab, () => {})
+    expect tab.texts(css(".sign-off .primary")) == ["Clear counts 1–2, 4–8"]
+    tab.click("Clear counts 1–2, 4–8")
+    for dancer in [it.ann, it.bo] {
+      expect it.cleared(dancer) == [Span(1, 2), Span(4, 8)]
+      expect it.record(dancer).rulings[0].note == "Late on three"
+    }
+  })
+}
