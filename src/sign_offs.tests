@@ -345,3 +345,79 @@ test "a reload or Back keeps the dancers, the ticks and the note" with test_tabs
     }
   })
 }
+
+// ## Every way of being interrupted
+
+type Interruption = hidden | offline | restart | reload | back | forward | link
+type Work = only_watching | unticking | writing | starting_again
+
+// Ash comes back to the screen that `link` leads to, from Ann's.
+fn interrupt(tab: BrowserTab, link: Str, way: Interruption, meanwhile: fn()) {
+  match way {
+    :hidden | :reload => tab.hide()
+    :offline | :restart => tab.set_network(:offline)
+    :back => tab.click("Account")
+    :forward | :link => tab.back()
+  }
+
+  meanwhile()
+  wait(3s)
+  match way {
+    :hidden => tab.show()
+    :offline => tab.set_network(:ok)
+    :restart => {
+      kill()
+      start([])
+      tab.set_network(:ok)
+    }
+    :reload => {
+      tab.show()
+      tab.reload()
+    }
+    :back => tab.back()
+    :forward => tab.forward()
+    :link => tab.click(link)
+  }
+
+  wait(10s)
+}
+
+test "however a sign-off is interrupted, it keeps what was entered, and is refused for new steps"
+    with test_tabs {
+  set_time_limit(5m)
+  rehearse(it => {
+    (way, work) = (each(Interruption.all), each(Work.all))
+    resize_to(it, 8)
+    _ = asked(it, it.ann, Span(1, 8))
+    link = each("Check ann on counts 1–8", "Sign off counts 1–8")
+    tab = it.ash.client.open_tab("{it.page}/dancers/{it.ann.id}")
+    tab.click(link)
+    (first, note) =
+      (if work is :unticking { 2 } else { 1 }, if work is :writing { "Sharp" } else { "" })
+    match work {
+      :only_watching => {}
+      :unticking => tab.click("Count 1")
+      :writing => tab.type("Note", note)
+      :starting_again => {
+        it.change(Span(1, 4))
+        wait(3s)
+        tab.click("Start again with the new steps")
+      }
+    }
+
+    interrupt(tab, link, way, () => it.change(Span(7, 8)))
+    expect tab.value("Note") == note and not tab.has_text(css("body"), "You had typed")
+    tab.click("Clear counts {first}–8")
+    if way is :link and work is :only_watching | :starting_again {
+      // There was nothing to go back to, so the link has opened the screen anew.
+      expect it.cleared(it.ann) == [Span(1, 8)]
+      return
+    }
+
+    expect tab.has_text(css("body"), "Nothing was saved, because counts 7–8 changed")
+    wait(2s)
+    for target in ["Leave those counts out", "Clear counts {first}–6"] { tab.click(target) }
+    expect it.record(it.ann).rulings.map(ruling => (ruling.spans, ruling.note))
+      == [([Span(first, 6)], note)]
+  })
+}
