@@ -4,7 +4,7 @@
 - **Does "today" mean more than "as things stand"?** We took it to. A dancer can be marked as out until a given day, and isn't counted for a shot until then.
 - **What if counts are put into the middle of a routine, or cut from it?** Counts are never renumbered, since the brief says that a change touches only its own range. A routine grows or shrinks at its end. If everything after an edit moves, the choreographer records a change from there to the end.
 - **Does a change overlap a sign-off if it touches only counts that were watched and not cleared?** We say no. It's the counts being cleared that have to be unchanged.
-- **Does reloading a sign-off screen open it anew?** We say yes, and so does leaving it and coming back. A lost connection, a restart of the server or signing in again doesn't. But a phone can reload a tab by itself, and the screen then has every count ticked, with no warning of a change that came meanwhile. Should it remember?
+- **When is a sign-off screen opened anew?** We say in a new tab, after Cancel or a save, or by a link if nothing had been entered on it. A reload, Back, a lost connection or a new sign-in carries on with the same one. So an assistant who has only watched, leaves and follows a link back gets no warning of a change that came meanwhile. Should they? They'd then also be warned about a screen that they only glanced at yesterday.
 - **Can a mistaken sign-off be undone?** The brief doesn't say. An assistant can take back one dancer's clearance on a range, and both stay on the record.
 
 ## Rules that always hold
@@ -47,6 +47,7 @@ One server is one production, and everyone is invited to it. Anyone can be cast 
 - A sign-off only adds clearance. Counts that were watched and not passed keep whatever they had.
 - Signing off a group saves all of its dancers or none.
 - A sign-off screen shows a change as it arrives, but is still refused for those counts until the assistant chooses to start again with the new steps, which counts as opening it anew.
+- A tab keeps an unfinished sign-off, with its dancers, ticks and note, until it's saved or canceled, or the tab is closed or signed out. In a browser that allows no storage, a reload or Back opens the screen anew.
 - A dancer can't have two waiting requests that share a count. A request gets one answer, which may clear all, part or none of it. It also goes if one sign-off clears all of its counts, or its dancer leaves the cast, and it loses any counts that are cut. A change of steps leaves it waiting, with a warning.
 - Someone who is out is out of every routine, until the start of the day that was chosen, in the time zone of whoever chose it.
 - Of several stretches that are as long, the earliest is shown, with everyone who could dance it. If no number is entered, the shot is for everyone who is in today.

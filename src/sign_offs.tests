@@ -346,6 +346,47 @@ test "a reload or Back keeps the dancers, the ticks and the note" with test_tabs
   })
 }
 
+test "a sign-off that's been saved or canceled doesn't come back" with test_tabs {
+  rehearse(it => {
+    tab = it.ash.client.open_tab("{it.page}/sign-off")
+    pick(tab, "Dancers", "ann")
+    for (field, text) in [("From count", "1"), ("To count", "8"), ("Note", "Sharp")] {
+      tab.type(field, text)
+    }
+
+    tab.click(each("Clear counts 1–8", "Cancel"))
+    wait(2s)
+    if each(true, false) { tab.back() } else { tab.click("Sign off") }
+    expect tab.value("To count") == "" and tab.value("Note") == ""
+  })
+}
+
+test "one dancer's note and ticks don't turn up on another's screen" with test_tabs {
+  rehearse(it => {
+    tab = open_screen(it)
+    tab.click("Count 3")
+    tab.type("Note", "Bad knee")
+    id = asked(it, it.bo, Span(1, 16))
+    tab.visit(each("{it.page}/sign-off?dancer={it.bo.id}&from=1&to=16", "/checks/{id}"))
+    expect tab.value("Note") == "" and tab.is_visible("Clear counts 1–16")
+  })
+}
+
+test "a screen from before a backup was restored counts as having seen no change" with test_tabs {
+  rehearse(it => {
+    it.change(Span(9, 16))
+    id = asked(it, it.ann, Span(1, 16))
+    tab = it.ash.client.open_tab("/checks/{id}")
+    tab.store(:session, "answer {id}", `{"seen_revision": 2}`)
+    tab.reload()
+    tab.click("Clear counts 1–16")
+    expect is_refused(tab)
+    wait(2s)
+    for target in ["Start again with the new steps", "Clear counts 1–16"] { tab.click(target) }
+    expect it.cleared(it.ann) == [Span(1, 16)]
+  })
+}
+
 // ## Every way of being interrupted
 
 type Interruption = hidden | offline | restart | reload | back | forward | link

@@ -6,7 +6,9 @@ import widgets/relative_time { RelativeTime }
 import widgets/toasts
 import ../../share/counts
 import ../../src/account
-import ../../src/requests { ListedRequest }
+import ../../src/requests { ListedRequest, RequestToAnswer }
+import ./entries
+import ./entries { Entries }
 import ./layout { Shell }
 import ./sign_off_form { SignOffForm }
 
@@ -62,19 +64,29 @@ view AnswerScreen(id: Text) at "/checks/{id}" in Shell {
   <nav><a href="/checks">"All checks"</a></nav>
   if @found is some(found) {
     <RequestHeading request={found.request}/>
-    <SignOffForm
-      routine={found.routine}
-      changes={found.changes}
-      watched={found.request.span}
-      on.save={
-        await Server.requests.answer(id, value)
-        toasts.show("Your answer has been saved.", kind: :success)
-        router.push("/checks")
-      }
-    />
+    <AnswerForm key={id} found={found}/>
   } else {
     <p class="empty">"This request has been answered or canceled."</p>
   }
+}
+
+view AnswerForm(found: RequestToAnswer) {
+  live screen = "answer {found.request.id}"
+  var entered = entries.resume(@screen, Entries { seen_revision: found.changes.size })
+
+  <SignOffForm
+    screen={@screen}
+    entered={edit @entered}
+    routine={found.routine}
+    changes={found.changes}
+    watched={found.request.span}
+    on.save={
+      await Server.requests.answer(found.request.id, value)
+      toasts.show("Your answer has been saved.", kind: :success)
+      router.push("/checks")
+    }
+    on.cancel={router.push("/checks")}
+  />
 }
 
 view RequestHeading(request: ListedRequest) {

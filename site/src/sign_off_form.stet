@@ -7,35 +7,47 @@ import ../../src/routines { Outline }
 import ../../src/sign_offs { SignOff }
 import ../../src/steps { ListedChange }
 import ./count_sheet { CountSheet }
+import ./entries
+import ./entries { Entries }
 import ./steps_screen { ChangeList }
 
-// Draw this for as long as the screen is open, even while `watched` is none, since it remembers
-// which changes there had been when it appeared.
-pub view SignOffForm(routine: Outline, changes: [ListedChange], watched: Span?, on.save: SignOff) {
-  // This mustn't follow the live query. The assistant is watching the dancer and not the screen, so
-  // a change that arrives here hasn't been seen until they say so.
-  var seen_revision: Size = changes.size
-  var typed_note = ""
-  var held_back = Set<Int>()
-  live missed = changes.filter(change => change.revision > @seen_revision)
-  live passed = if watched is some(span) { without(span, @held_back) } else { [] }
+// `entered` has to start as `entries.resume` gives it for `screen`.
+pub view SignOffForm(
+  screen: Text,
+  edit entered: Entries,
+  routine: Outline,
+  changes: [ListedChange],
+  watched: Span?,
+  on.save: SignOff,
+  on.cancel,
+) {
+  live missed = changes.filter(change => change.revision > @entered.seen_revision)
+  live passed = if watched is some(span) { without(span, @entered.held_back) } else { [] }
+
+  task keep_entries {
+    restart on @entered
+
+    entries.keep(screen, @entered)
+  }
 
   fn hold_back(span: Span) {
-    for count in span.first..=span.last { @held_back.add(count) }
+    for count in span.first..=span.last { @entered.held_back.add(count) }
   }
 
   fn toggle(span: Span) {
     if is_ticked(@passed, span) {
       hold_back(span)
     } else {
-      @held_back.retain(count => not span.has(count))
+      @entered.held_back.retain(count => not span.has(count))
     }
   }
 
   fn save() {
     span = watched else return
-    note = Note.of(@typed_note) else fail calls.invalid("Keep the note to 1,000 characters.")
-    await on.save(SignOff { watched: span, passed: @passed, seen_revision: @seen_revision, note })
+    note = Note.of(@entered.note) else fail calls.invalid("Keep the note to 1,000 characters.")
+    seen_revision = @entered.seen_revision
+    await on.save(SignOff { watched: span, passed: @passed, seen_revision, note })
+    entries.forget(screen)
   }
 
   <form class="card sign-off" key={routine.id} on.submit={await save()}>
@@ -50,16 +62,17 @@ pub view SignOffForm(routine: Outline, changes: [ListedChange], watched: Span?, 
       </p>
     }
     <label>
-      "Note" <textarea value={edit @typed_note} placeholder="What to work on. Optional."></textarea>
+      "Note" <textarea value={edit @entered.note} placeholder="What to work on. Optional."></textarea>
     </label>
     if @missed.any(change => @passed.any(span => span.overlaps(change.span))) {
       <MissedChanges
         missed={@missed}
         on.leave_out={for change in @missed { hold_back(change.span) }}
-        on.catch_up={@seen_revision = changes.size}
+        on.catch_up={@entered.seen_revision = changes.size}
       />
     }
     <footer>
+      <button type="button" on.click={entries.forget(screen); on.cancel()}>"Cancel"</button>
       <button class="primary" disabled={watched is none}>
         if @passed.is_empty() { "Clear nothing yet" } else { "Clear {counts.describe(@passed)}" }
       </button>

@@ -4,10 +4,12 @@ import widgets/combobox { Option }
 import widgets/toasts
 import ../../share/counts { Count, Span }
 import ../../src/account
-import ../../src/casting
-import ../../src/routines
+import ../../src/casting { CastMember }
+import ../../src/routines { Outline }
 import ../../src/sign_offs
-import ../../src/steps
+import ../../src/steps { ListedChange }
+import ./entries
+import ./entries { Entries }
 import ./layout { Field }
 import ./people_picker { PeoplePicker }
 import ./routine_layout { RoutineLayout }
@@ -24,49 +26,62 @@ view SignOffScreen(
   live routine = await Server.routines.one(id)
   live cast = await Server.casting.list(id)
   live changes = await Server.steps.changes(id)
-  var dancer_ids = dancer
-  var first = from
-  var last = to
-  live others = @cast.filter(member => member.id != @me.id)
+  live screen = "sign-off {id} {from else 0} {to else 0} {dancer.join(" ")}"
+
+  <GroupForm
+    key={@screen}
+    screen={@screen}
+    blank={Entries { seen_revision: @changes.size, dancer_ids: dancer, first: from, last: to }}
+    routine={@routine}
+    changes={@changes}
+    others={@cast.filter(member => member.id != @me.id)}
+  />
+}
+
+view GroupForm(screen: Text, blank: Entries, routine: Outline, changes: [ListedChange], others: [CastMember]) {
+  var entered = entries.resume(screen, blank)
 
   <div class="who-and-where">
     <PeoplePicker
       id="dancers"
       label="Dancers"
-      people={@others.map(member => Option { value: member.id, label: member.name })}
-      chosen={edit @dancer_ids}
+      people={others.map(member => Option { value: member.id, label: member.name })}
+      chosen={edit @entered.dancer_ids}
     />
     <div class="pair">
-      <Field label="From count" value={edit @first} inputmode="numeric"/>
-      <Field label="To count" value={edit @last} inputmode="numeric"/>
+      <Field label="From count" value={edit @entered.first} inputmode="numeric"/>
+      <Field label="To count" value={edit @entered.last} inputmode="numeric"/>
     </div>
   </div>
   <div class="row">
     <button
       class="small"
       on.click={
-        @dancer_ids = @others.filter(member => member.back_at is none).map(member => member.id)
+        @entered.dancer_ids = others.filter(member => member.back_at is none).map(member => member.id)
       }
     >
       "Everyone in today"
     </button>
     <div class="row end" role="group" aria-label="Use a section's counts">
-      for placed in @routine.sections {
-        <button class="small" on.click={(@first, @last) = (placed.span.first, placed.span.last)}>
+      for placed in routine.sections {
+        <button class="small" on.click={(@entered.first, @entered.last) = (placed.span.first, placed.span.last)}>
           {placed.section.name}
         </button>
       }
     </div>
   </div>
   <SignOffForm
-    routine={@routine}
-    changes={@changes}
-    watched={entered_span(@first, @last, @routine.length)}
+    screen={screen}
+    entered={edit @entered}
+    routine={routine}
+    changes={changes}
+    watched={entered_span(@entered.first, @entered.last, routine.length)}
     on.save={
-      await Server.sign_offs.give(id, @dancer_ids, value)
-      toasts.show("Saved for {@dancer_ids.size.with_noun("dancer", "dancers")}.", kind: :success)
-      router.push("/routines/{id}")
+      await Server.sign_offs.give(routine.id, @entered.dancer_ids, value)
+      toasts.show("Saved for {@entered.dancer_ids.size.with_noun("dancer", "dancers")}.", kind: :success)
+      router.push("/routines/{routine.id}")
     }
+    on.cancel={router.push("/routines/{routine.id}")}
   />
 }
 
