@@ -1,6 +1,7 @@
 import test_tabs { css }
-import server/scenarios
+import server/scenarios { wait }
 import ./company { rehearse }
+import ./sections { Section }
 
 with scenarios
 
@@ -34,5 +35,18 @@ test "nobody else can change the steps" {
       expect caller.send(Server.steps.change(it.finale, Span(1, 8), "")) fails e
         and e.kind is :forbidden
     }
+  })
+}
+
+test "a change is recorded for the counts that its dialog opened with" with test_tabs {
+  rehearse(it => {
+    it.cleo.send(Server.sections.add(it.finale, Section { name: "Verse", first: 1, steps: "" }))
+    tab = it.cleo.open_tab("{it.page}/steps")
+    tab.click("Change steps in Verse")
+    tab.type("What changed", "New arms")
+    it.cleo.send(Server.sections.add(it.finale, Section { name: "Chorus", first: 33, steps: "" }))
+    wait(3s)
+    tab.click("Record the change")
+    expect it.cleo.send(Server.steps.changes(it.finale)).map(shown => shown.span) == [Span(1, 64)]
   })
 }
