@@ -1,7 +1,9 @@
 import test_tabs { css }
 import server/scenarios { wait }
 import ./company { rehearse }
+import ./routines { resize_to }
 import ./sections { Section }
+import ./requests
 
 with scenarios
 
@@ -48,5 +50,32 @@ test "a change is recorded for the counts that its dialog opened with" with test
     wait(3s)
     tab.click("Record the change")
     expect it.cleo.send(Server.steps.changes(it.finale)).map(shown => shown.span) == [Span(1, 64)]
+  })
+}
+
+type Meanwhile = new_section | new_length | sign_off | request | change
+
+test "nothing that happens elsewhere alters the counts in an open dialog" with test_tabs {
+  rehearse(it => {
+    it.cleo.send(Server.sections.add(it.finale, Section { name: "Verse", first: 1, steps: "" }))
+    it.clear([it.ann], Span(49, 64))
+    (tab, button, last) = if each(true, false) {
+      (it.cleo.open_tab("{it.page}/steps"), "Change steps in Verse", "64")
+    } else {
+      (it.ann.client.open_tab("{it.page}/dancers/{it.ann.id}"), "Ask for counts 1–48", "48")
+    }
+
+    tab.click(button)
+    match each(Meanwhile.all) {
+      :new_section =>
+        it.cleo.send(Server.sections.add(it.finale, Section { name: "Bows", first: 33, steps: "" }))
+      :new_length => resize_to(it, each(40, 72))
+      :sign_off => it.clear([it.ann], Span(33, 48))
+      :request => it.ann.client.send(Server.requests.ask(it.finale, Span(1, 8), ""))
+      :change => it.change(Span(49, 56))
+    }
+
+    wait(3s)
+    expect (tab.value("From count"), tab.value("To count")) == ("1", last)
   })
 }
