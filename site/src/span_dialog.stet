@@ -16,6 +16,9 @@ pub view SpanDialog(
   on.save: NotedSpan,
   on.close,
 ) {
+  // The counts mustn't move under someone who has checked them and gone on to the note.
+  var suggested = span
+
   <dialog.Dialog aria-label={title} on.close={on.close()}>
     <h2>{title}</h2>
     <form
@@ -30,12 +33,12 @@ pub view SpanDialog(
         <Field
           label="From count"
           name="span.first"
-          value={span?.first}
+          value={@suggested?.first}
           inputmode="numeric"
           required
           autofocus
         />
-        <Field label="To count" name="span.last" value={span?.last} inputmode="numeric" required/>
+        <Field label="To count" name="span.last" value={@suggested?.last} inputmode="numeric" required/>
       </div>
       <label>{note_label} <textarea name="note" placeholder="Optional"></textarea></label>
       <footer>
