@@ -145,3 +145,19 @@ test "a sheet has just its own requests, and suggests the counts that are left" 
     expect tab.value("From count") == "17" and tab.value("To count") == "48"
   })
 }
+
+// ## A long queue
+
+fn flood(company: Company, dancer: Member) {
+  for count in 1..=64 {
+    dancer.client.send(Server.requests.ask(company.finale, Span(count, count), "x".repeat(1_000)))
+  }
+}
+
+test "one dancer's requests don't weigh down the screen that signs off another" with test_tabs {
+  rehearse(it => {
+    flood(it, it.ann)
+    tab = it.ash.client.open_tab("{it.page}/sign-off?dancer={it.bo.id}")
+    expect tab.texts(css("nav .badge")) == ["64"] and not tab.received_text().contains("xxxx")
+  })
+}
