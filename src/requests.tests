@@ -161,3 +161,16 @@ test "one dancer's requests don't weigh down the screen that signs off another" 
     expect tab.texts(css("nav .badge")) == ["64"] and not tab.received_text().contains("xxxx")
   })
 }
+
+test "a screen is sent only the requests that it lists" with test_tabs {
+  rehearse(it => {
+    id = asked(it, it.bo, Span(1, 8))
+    anns = asked(it, it.ann, Span(1, 8))
+    screens: List<Text> = ["/", "/people", "/account", "/checks/{id}"]
+    parts: List<Text> = ["", "/sign-off", "/steps", "/cast", "/dancers/{it.bo.id}"]
+    tab = it.cleo.open_tab(each(screens + parts.map(part => "{it.page}{part}")))
+    expect tab.texts(css("nav .badge")) == ["2"] and not tab.received_text().contains(anns)
+    tab.visit("/checks")
+    expect tab.received_text().contains(anns)
+  })
+}
