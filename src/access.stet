@@ -127,6 +127,21 @@ pub fn requests(db: State, user: User) -> List<(Text, CheckRequest)> {
   db.requests.all().to_list().filter(((_, saved)) => is_self_or_staff(user, saved.dancer_id))
 }
 
+pub fn requests_of(
+  db: State,
+  user: User,
+  routine_id: Str,
+  dancer_id: Str,
+) -> List<(Text, CheckRequest)> {
+  _ = routine_of_dancer(db, user, routine_id, dancer_id)
+  db.requests.all_with_key(it => it.part, (routine_id, dancer_id)).to_list()
+}
+
+// Only staff have a queue.
+pub fn queue_size(db: State, user: User) -> Int {
+  if roles.is_staff(user.role) { db.requests.size() } else { 0 }
+}
+
 pub fn request_to_answer(db: State, rank: Int, id: Str) -> CheckRequest? {
   roles.check_staff(rank)
   db.requests.get(id)

@@ -163,6 +163,7 @@ fn set_up_users(name: Str) -> Customer {
   assistant.send(Server.requests.answer(request_id, passing(Span(17, 24), 1)))
   dancer.send(Server.absences.mark_out(dancer_id, Clock.now() + 24h))
   _ = dancer.send(Server.progress.of_dancer(id, dancer_id))
+  _ = dancer.send(Server.requests.of_dancer(id, dancer_id))
   Customer {
     people: [dancer],
     staff: [copy cleo, copy assistant],  // They may see every dancer's data.

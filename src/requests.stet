@@ -57,6 +57,24 @@ export query waiting(user: User, db: State) -> List<ListedRequest> {
   access.requests(db, user).map(((id, saved)) => listed(db, user, id, saved))
 }
 
+// Every screen waits for this, so it mustn't grow with the queue.
+export query queue_size(user: User, db: State) -> Int { access.queue_size(db, user) }
+
+// Gives the oldest first.
+export query of_dancer(
+  user: User,
+  db: State,
+  routine_id: Text,
+  dancer_id: Text,
+) -> List<ListedRequest> {
+  claim if succeeds and not roles.is_staff(user.role) {
+    every request in result { db.requests.row(request.id)?.dancer_id == user.id }
+  }
+
+  access.requests_of(db, user, routine_id, dancer_id)
+    .map(((id, saved)) => listed(db, user, id, saved))
+}
+
 pub data RequestToAnswer { request: ListedRequest, routine: Outline, changes: List<ListedChange> }
 
 // Gives none once the request has been answered or canceled.

@@ -21,9 +21,7 @@ view DancerScreen(
   live me = await Server.account.me()
   live routine = await Server.routines.one(id)
   live record = await Server.progress.of_dancer(id, dancer_id)
-  live all_waiting = await Server.requests.waiting()
-  live waiting =
-    @all_waiting.filter(request => request.routine_id == id and request.dancer_id == dancer_id)
+  live waiting = await Server.requests.of_dancer(id, dancer_id)
   live asked = @waiting.map(request => request.span)
   live is_mine = dancer_id == @me.id
 

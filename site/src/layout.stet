@@ -42,7 +42,7 @@ pub view Lobby(children: view()) {
 // Goes around the screens of someone who is signed in.
 pub view Shell(children: view()) in Layout {
   live me = await Server.account.me()
-  live waiting = await Server.requests.waiting()
+  live queue_size = await Server.requests.queue_size()
   live area = router.segments().first() else "routines"
 
   task live { await Server.follow_changes() }
@@ -58,7 +58,7 @@ pub view Shell(children: view()) in Layout {
           <a href="/checks" aria-current={if @area == "checks" { "page" }}>
             <Icon name={icons.list_checks}/>
             "Checks"
-            if not @waiting.is_empty() { <span class="badge">{@waiting.size}</span> }
+            if @queue_size > 0 { <span class="badge">{@queue_size}</span> }
           </a>
           <a href="/people" aria-current={if @area == "people" { "page" }}>
             <Icon name={icons.users}/>"People"
