@@ -73,6 +73,15 @@ test "a request goes when its counts are all cleared or cut, or its dancer leave
   })
 }
 
+test "a request goes when a sign-off clears all of it in two pieces" {
+  rehearse(it => {
+    _ = asked(it, it.ann, Span(1, 16))
+    in_halves = SignOff { ..passing(Span(1, 16), 0), passed: [Span(1, 8), Span(9, 16)] }
+    it.ash.client.send(Server.sign_offs.give(it.finale, [it.ann.id], in_halves))
+    expect queue(it).is_empty()
+  })
+}
+
 // ## Through the page
 
 test "a dancer asks for part of a gap, and is cleared on part of that" with test_tabs {
