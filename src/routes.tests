@@ -16,6 +16,7 @@ type Ends = (EarlyCount, EarlyCount)
 type Action =
   | open_screen
   | sign_off(Name, Name, Ends)
+  | sign_off_counts(Name, ticks: [Bool; 8])
   | ask(Name, Ends)
   | answer_oldest(is_passed: Bool)
   | take_back(Name, Ends)
@@ -106,6 +107,19 @@ fn act(company: Company, dancers: [Member], edit chart: WallChart, action: Actio
       for name in names { chart.tick(name, span) }
       chart.queue.retain(
         ((name, asked)) => not names.has(name) or asked.first < span.first or span.last < asked.last
+      )
+    }
+    :sign_off_counts(name, ticks) => {
+      watched = Span(1, chart.length)
+      ticked = counts_in(watched).filter(count => ticks[count - 1])
+      passed = ticked.map(count => Span(count, count))
+      sign_off = SignOff { watched, passed, seen_revision: chart.seen_revision, note: "" }
+      giving = Server.sign_offs.give(finale, [dancers[Int(name)].id], sign_off)
+      is_fair = chart.cast.has(name) and not passed.any(span => chart.has_missed(span))
+      if not is_accepted(ash.client.post_call(giving), is_fair) { return }
+      for span in passed { chart.tick(name, span) }
+      chart.queue.retain(
+        ((other, asked)) => other != name or not counts_in(asked).all(count => ticked.has(count))
       )
     }
     :ask(name, ends) => {
