@@ -141,10 +141,11 @@ export mutation answer(edit db: State, edit tx: Tx, id: Text, sign_off: SignOff)
   db.requests.remove(id)
 }
 
-// Closes a dancer's requests that lie wholly inside one of the spans.
+// Closes a dancer's requests that the spans cover between them. The spans mustn't overlap.
 pub fn close_within(edit db: State, routine_id: Str, dancer_id: Str, spans: [Span]) {
   for (id, saved) in db.requests.all_with_key(it => it.part, (routine_id, dancer_id)).to_list() {
-    if spans.any(span => saved.span.is_within(span)) { db.requests.remove(id) }
+    covered = counts.total(spans.filter_map(span => span.shared_with(saved.span)))
+    if covered == saved.span.length() { db.requests.remove(id) }
   }
 }
 
