@@ -70,3 +70,19 @@ test "the first choreographer puts in their own name" with scenarios, test_tabs 
     expect choreographer().send(Server.account.me()).name == "Cleo Marsh"
   })
 }
+
+test "an assistant can send a dancer a new link, but only a choreographer can rename them with it"
+    with scenarios {
+  play(() => {
+    (cleo, (ash, _)) = (choreographer(), invited("ash", :assistant))
+    cleo.send(Server.people.invite("Dee", "dee@example.com", :dancer))
+    expect ash.send(Server.people.invite("Eve", "dee@example.com", :dancer)) fails e
+      and e.message == "That address was invited as Dee. Only the choreographer can change a name."
+
+    since = checkpoint()
+    ash.send(Server.people.invite("Dee", "dee@example.com", :dancer))
+    _ = mailed_code("dee", since)
+    cleo.send(Server.people.invite("Dee Marsh", "dee@example.com", :dancer))
+    expect cleo.send(Server.people.list()).any(person => person.name == "Dee Marsh")
+  })
+}
