@@ -10,6 +10,11 @@ pub fn may_set_names(before: State, after: State, tx: Tx) -> Bool {
   roles.is_staff(tx.role) or after.names.all_changes(before.names, (id, _, _) => id == tx.user_id)
 }
 
+// Clearance and sign-offs are shown under these names.
+pub fn may_rename(before: State, after: State, tx: Tx) -> Bool {
+  after.names.all_old_rows(before.names, _ => roles.is_choreographer(tx.role))
+}
+
 pub fn may_mark_out(before: State, after: State, tx: Tx) -> Bool {
   roles.is_staff(tx.role)
     or after.absences.all_changes(before.absences, (id, _, _) => id == tx.user_id)

@@ -19,6 +19,7 @@ fn sample_state() -> State {
   sample.routines.insert("finale", finale)
   sample.routines.insert("reprise", Routine { ..finale, length: 16 })
   sample.rulings.insert(("finale", "ann", "1"), Private("ann", opening))
+  sample.names.insert("dee", "Dee")
   sample.requests.insert("1", anns_request)
   sample
 }
@@ -52,6 +53,14 @@ test "only staff can set someone else's name" {
   expect broken_rule("ash", :assistant, db => db.names.put("ann", "Ann")) is none
   expect broken_rule("bo", :dancer, db => db.names.put("ann", "Ann"))
     == "only staff can set someone else's name"
+}
+
+test "only a choreographer renames anyone" {
+  rule = "only a choreographer renames anyone"
+  expect broken_rule("cleo", :choreographer, db => db.names.put("dee", "Eve")) is none
+  (id, role) = each(("ash", Role.assistant), ("dee", Role.dancer))
+  expect broken_rule(id, role, db => db.names.put("dee", "Eve")) == rule
+  expect broken_rule(id, role, db => db.names.remove("dee")) == rule
 }
 
 test "only a choreographer sets a routine" {

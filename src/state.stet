@@ -115,6 +115,7 @@ pub State is saved_state.Stored {
     State { names: _, absences: _, routines: _, requests: _, sections: _, rulings: _ } = after
 
     tx.guard_rule("only staff can set someone else's name", rules.may_set_names(before, after, tx))
+    tx.guard_rule("only a choreographer renames anyone", rules.may_rename(before, after, tx))
     tx.guard_rule("only staff can mark someone else out", rules.may_mark_out(before, after, tx))
     tx.guard_rule(
       "a request is made by its dancer, and closed by them or by staff",
