@@ -53,4 +53,4 @@ One server is one production, and everyone is invited to it. Anyone can be cast 
 - Someone who is out is out of every routine, until the start of the day that was chosen, in the time zone of whoever chose it.
 - Of several stretches that are as long, the earliest is shown, with everyone who could dance it. If no number is entered, the shot is for everyone who is in today.
 - A shot whose section has since gone is planned over the whole routine. One that must include someone who has left the cast has no stretch.
-- Inviting someone again before they've accepted sends a new link, and replaces their name.
+- Inviting someone again before they've accepted sends a new link. From a choreographer it also replaces their name and role, and an assistant has to give the same name.

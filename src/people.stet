@@ -67,6 +67,15 @@ Invitation is backend.Change {
     if @role is not :dancer { roles.check_choreographer(staff.role) }
     member = password_reset.invite(edit tx, @email, members.as_staff(staff), database)
     members.set_role(edit tx, member.id, @role.rank(), members.as_staff(staff), database)
+    if db.names.get(member.id) is some(saved) {
+      if saved == @name { return }
+      if not roles.is_choreographer(staff.role) {
+        fail calls.invalid(
+          "That address was invited as {saved}. Only the choreographer can change a name."
+        )
+      }
+    }
+
     db.names.put(member.id, @name)
   }
 }
