@@ -1,4 +1,4 @@
-import test_tabs { open_tab }
+import test_tabs { css, open_tab }
 import server/scenarios { TestClient, anonymous, checkpoint }
 import ./account { choreographer, mailed_code, signed_in }
 import ./main { play }
@@ -84,5 +84,19 @@ test "an assistant can send a dancer a new link, but only a choreographer can re
     _ = mailed_code("dee", since)
     cleo.send(Server.people.invite("Dee Marsh", "dee@example.com", :dancer))
     expect cleo.send(Server.people.list()).any(person => person.name == "Dee Marsh")
+  })
+}
+
+test "withdrawing an invitation asks first, since the clearance goes with it"
+    with scenarios, test_tabs {
+  play(() => {
+    cleo = choreographer()
+    cleo.send(Server.people.invite("Dee", "dee@example.com", :dancer))
+    tab = cleo.open_tab("/people")
+    for target in ["Manage dee@example.com", "Withdraw invitation"] { tab.click(target) }
+    expect cleo.send(Server.people.list()).size == 2
+    expect tab.has_text(css("dialog"), "Any clearance that they have will be gone for good")
+    tab.click("Withdraw it")
+    expect cleo.send(Server.people.list()).size == 1
   })
 }
