@@ -54,3 +54,4 @@ One server is one production, and everyone is invited to it. Anyone can be cast 
 - Of several stretches that are as long, the earliest is shown, with everyone who could dance it. If no number is entered, the shot is for everyone who is in today.
 - A shot whose section has since gone is planned over the whole routine. One that must include someone who has left the cast has no stretch.
 - Inviting someone again before they've accepted sends a new link. From a choreographer it also replaces their name and role, and an assistant has to give the same name.
+- Someone can be cast and signed off before they've accepted. Withdrawing their invitation takes them out of every cast, and if they're invited again they start with no clearance.

@@ -82,6 +82,18 @@ view PersonMenu(person: Person) {
     }
   }
 
+  fn withdraw() {
+    detail = "Any clearance that they have will be gone for good, even if they're invited again."
+    if await dialog.confirm(
+      "Withdraw {person.name}'s invitation?",
+      detail: detail,
+      accept: "Withdraw it",
+      is_destructive: true,
+    ) {
+      await Server.people.withdraw(person.id)
+    }
+  }
+
   <Menu class="ghost icon small" aria-label="Manage {person.email}">
     view label() { <Icon name={icons.ellipsis}/> }
     <MenuItem on.click={@is_renaming = true}>"Rename"</MenuItem>
@@ -97,9 +109,7 @@ view PersonMenu(person: Person) {
         <MenuItem on.click={await disable()}>"Disable"</MenuItem>
       }
       if person.is_invited {
-        <MenuItem on.click={await Server.people.withdraw(person.id)}>
-          "Withdraw invitation"
-        </MenuItem>
+        <MenuItem on.click={await withdraw()}>"Withdraw invitation"</MenuItem>
       }
     }
   </Menu>
