@@ -1,11 +1,11 @@
 #!/usr/bin/env node
 // Runs the built server with the longest routine that it allows and a cast of 150, and compares its
-// stretches with a plain search of a chart that's kept here.
+// stretches with a plain search of a chart that's kept here. Then it times a crowd of 1,000.
 import assert from "node:assert/strict";
 import { spawn } from "node:child_process";
 import { setTimeout as sleep } from "node:timers/promises";
 
-const [length, castSize, rounds] = [4000, 150, 500];
+const [length, castSize, rounds, crowdSize] = [4000, 150, 500, 1000];
 const login = { email: "cleo@example.com", password: "five-six-seven-eight" };
 const { PROGRAM, URL: address } = process.env;
 let cookie = "";
@@ -66,15 +66,39 @@ function longestStretch(rows, needed) {
   return best;
 }
 
+async function timed(name, args) {
+  const started = Date.now();
+  const result = await call(name, args);
+  const ms = Date.now() - started;
+  console.log(`${name} for the crowd: ${ms} ms`);
+  assert(ms < 5000, `${name} took ${ms} ms`);
+  return result;
+}
+
+// Each dancer has four counts more than the last, so every number of dancers is a trade-off.
+async function checkCrowd(crowd) {
+  const id = await call("routines/add", { setup: { details: { title: "Street parade" }, length } });
+  await call("casting/add", { id, dancer_ids: crowd });
+  const spans = crowd.map((_, i) => ({ first: 1, last: 4 * (i + 1) }));
+  for (const [i, watched] of spans.entries()) {
+    const sign_off = { watched, passed: [watched], seen_revision: 0, note: "" };
+    await call("sign_offs/give", { routine_id: id, dancer_ids: [crowd[i]], sign_off });
+  }
+
+  const plan = await timed("shots/plan", { id, shot: {} });
+  assert.deepEqual(plan.trade_offs, spans.map((span, i) => ({ dancers: crowdSize - i, span })));
+}
+
 const settings = { ADMIN_EMAIL: login.email, ADMIN_PASSWORD: login.password, SMTP: "log" };
 const server = spawn(PROGRAM, { env: { ...process.env, ...settings }, stdio: "ignore", timeout: 300_000 });
 try {
   await waitForServer();
   await call("account/sign_in", login);
-  for (let i = 0; i < castSize; i++) {
+  for (let i = 0; i < crowdSize; i++) {
     await call("people/invite", { name: `Dancer ${i}`, email: `dancer${i}@example.com`, role: "dancer" });
   }
-  const cast = (await call("people/list", {})).filter(({ role }) => role === "dancer").map(({ id }) => id);
+  const crowd = (await call("people/list", {})).filter(({ role }) => role === "dancer").map(({ id }) => id);
+  const cast = crowd.slice(0, castSize);
   const id = await call("routines/add", { setup: { details: { title: "Dream ballet" }, length } });
   await call("casting/add", { id, dancer_ids: cast });
 
@@ -85,6 +109,8 @@ try {
     console.log(`${needed} dancers: ${JSON.stringify(plan.span)} in ${Date.now() - started} ms`);
     assert.deepEqual(plan.span ?? undefined, longestStretch(rows, needed));
   }
+
+  await checkCrowd(crowd);
 } finally {
   server.kill();
 }
