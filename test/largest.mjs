@@ -87,6 +87,15 @@ async function checkCrowd(crowd) {
 
   const plan = await timed("shots/plan", { id, shot: {} });
   assert.deepEqual(plan.trade_offs, spans.map((span, i) => ({ dancers: crowdSize - i, span })));
+
+  await timed("shots/plan", { id, shot: { needed: 1, lead_ids: crowd } });
+  const sign_off = { watched: spans.at(-1), passed: [spans.at(-1)], seen_revision: 0, note: "" };
+  await timed("sign_offs/give", { routine_id: id, dancer_ids: crowd, sign_off });
+  await timed("steps/change", { id, span: spans[0], note: "" });
+  await timed("shots/plan", { id, shot: {} });
+  await timed("casting/list", { id });
+  await timed("routines/list", {});
+  await timed("people/list", {});
 }
 
 const settings = { ADMIN_EMAIL: login.email, ADMIN_PASSWORD: login.password, SMTP: "log" };
