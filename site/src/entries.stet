@@ -1,5 +1,6 @@
-// What an assistant has entered on a sign-off screen. The tab keeps it until it's saved or canceled,
-// since a screen's vars start over at a reload or Back, and a phone reloads a tab by itself.
+// What an assistant has entered on a sign-off screen. The tab keeps it until it's saved or
+// canceled, since a screen's vars start over at a reload or Back, and a phone reloads a tab by
+// itself.
 import json { Json }
 import router
 import ../../share/counts { Count }

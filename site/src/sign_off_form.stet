@@ -62,7 +62,8 @@ pub view SignOffForm(
       </p>
     }
     <label>
-      "Note" <textarea value={edit @entered.note} placeholder="What to work on. Optional."></textarea>
+      "Note"
+      <textarea value={edit @entered.note} placeholder="What to work on. Optional."></textarea>
     </label>
     if @missed.any(change => @passed.any(span => span.overlaps(change.span))) {
       <MissedChanges
@@ -72,7 +73,15 @@ pub view SignOffForm(
       />
     }
     <footer>
-      <button type="button" on.click={entries.forget(screen); on.cancel()}>"Cancel"</button>
+      <button
+        type="button"
+        on.click={
+          entries.forget(screen)
+          on.cancel()
+        }
+      >
+        "Cancel"
+      </button>
       <button class="primary" disabled={watched is none}>
         if @passed.is_empty() { "Clear nothing yet" } else { "Clear {counts.describe(@passed)}" }
       </button>

@@ -38,7 +38,13 @@ view SignOffScreen(
   />
 }
 
-view GroupForm(screen: Text, blank: Entries, routine: Outline, changes: [ListedChange], others: [CastMember]) {
+view GroupForm(
+  screen: Text,
+  blank: Entries,
+  routine: Outline,
+  changes: [ListedChange],
+  others: [CastMember],
+) {
   var entered = entries.resume(screen, blank)
 
   <div class="who-and-where">
@@ -57,14 +63,18 @@ view GroupForm(screen: Text, blank: Entries, routine: Outline, changes: [ListedC
     <button
       class="small"
       on.click={
-        @entered.dancer_ids = others.filter(member => member.back_at is none).map(member => member.id)
+        @entered.dancer_ids =
+          others.filter(member => member.back_at is none).map(member => member.id)
       }
     >
       "Everyone in today"
     </button>
     <div class="row end" role="group" aria-label="Use a section's counts">
       for placed in routine.sections {
-        <button class="small" on.click={(@entered.first, @entered.last) = (placed.span.first, placed.span.last)}>
+        <button
+          class="small"
+          on.click={(@entered.first, @entered.last) = (placed.span.first, placed.span.last)}
+        >
           {placed.section.name}
         </button>
       }
@@ -78,7 +88,10 @@ view GroupForm(screen: Text, blank: Entries, routine: Outline, changes: [ListedC
     watched={entered_span(@entered.first, @entered.last, routine.length)}
     on.save={
       await Server.sign_offs.give(routine.id, @entered.dancer_ids, value)
-      toasts.show("Saved for {@entered.dancer_ids.size.with_noun("dancer", "dancers")}.", kind: :success)
+      toasts.show(
+        "Saved for {@entered.dancer_ids.size.with_noun("dancer", "dancers")}.",
+        kind: :success,
+      )
       router.push("/routines/{routine.id}")
     }
     on.cancel={router.push("/routines/{routine.id}")}

@@ -38,7 +38,13 @@ pub view SpanDialog(
           required
           autofocus
         />
-        <Field label="To count" name="span.last" value={@suggested?.last} inputmode="numeric" required/>
+        <Field
+          label="To count"
+          name="span.last"
+          value={@suggested?.last}
+          inputmode="numeric"
+          required
+        />
       </div>
       <label>{note_label} <textarea name="note" placeholder="Optional"></textarea></label>
       <footer>
