@@ -224,11 +224,29 @@ fn trade_offs(cast: [Dancer], within: Span) -> List<TradeOff> {
     }
   }
 
+  records = stretch.longest_for_each(cast, within)
   var found = List<TradeOff>()
   for dancers in reverse 1..cast.size + 1 {
-    span = stretch.longest(cast, dancers, within) else continue
+    invariant every it in found { it.dancers >= dancers }
+    invariant every i, record in records {
+      if i >= dancers and record is some(best) { has_match(found, i + 1, best) }
+    }
+
+    span = records[dancers - 1] else continue
     if span.length() > (found.last()?.span.length() else 0) {
       found.push(TradeOff { dancers, span })
+    }
+
+    prove found.last() is some(it) and it.dancers >= dancers and it.span.length() >= span.length()
+  }
+
+  prove every needed: Headcount {
+    every other: Span {
+      if other.is_within(within) and stretch.is_usable(cast, needed, other.first, other.last) {
+        needed <= cast.size
+          and records[needed - 1] is some(best)
+          and best.length() >= other.length()
+      }
     }
   }
 

@@ -1,5 +1,5 @@
 // Finds the longest stretch of a routine that enough dancers could perform together.
-import ../share/counts { Span }
+import ../share/counts { Count, Span }
 import ./clearance { Standing }
 
 // Someone in the cast. A shot has to have all of its leads, and can't have anyone who is out.
@@ -83,15 +83,106 @@ pub fn longest(cast: [Dancer], needed: Int, within: Span) -> Span? {
   best
 }
 
-pub spec fn is_longest(cast: [Dancer], needed: Int, within: Span, answer: Span?) -> Bool {
-  is_sound = if answer is some(found) {
-    within.first <= found.first
-      and found.last <= within.last
-      and is_usable(cast, needed, found.first, found.last)
+// Returns what `longest` would for one dancer, for two, and so on up to the whole cast. Calling
+// that for each number would take time that grows with the square of the cast.
+pub fn longest_for_each(cast: [Dancer], within: Span) -> List<Span?> {
+  claim result.size == cast.size
+  claim every i, found in result { is_longest(cast, i + 1, within, found) }
+
+  var records: List<Span?> = List.filled(cast.size, none)
+  for last in within.first..=within.last {
+    invariant records.size == cast.size
+      and every i, record in records { is_longest_before(cast, i + 1, within.first, last, record) }
+
+    starts = earliest_starts(cast, last)
+    records =
+      List.filled_by(cast.size, i => longer_of(records[i], max(starts[i], within.first), last))
   }
 
-  is_sound and every last in within.first..=within.last {
-    every first in within.first..=last {
+  records
+}
+
+// Of two that are as long, this keeps the record. `first` is after `last` if there's no rival.
+fn longer_of(record: Span?, first: Int, last: Count) -> Span? {
+  require first >= 1
+
+  if last - first + 1 > (record?.length() else 0) { Span(first, last) } else { record }
+}
+
+// Returns how early a usable stretch that ends at `last` could start, for one dancer, for two, and
+// so on. That's after `last` if there's no such stretch.
+fn earliest_starts(cast: [Dancer], last: Count) -> List<Int> {
+  claim result.size == cast.size
+  claim every i, start in result {
+    every first in 1..=last { (start <= first) == is_usable(cast, i + 1, first, last) }
+  }
+
+  with_leads = leads_ready_from(cast, last)
+  starts = cast.map(dancer => dancer.ready_from(last)).sorted()
+  prove every first in 1..=last {
+    starts.count(start => start <= first) == cast.count(dancer => dancer.is_ready(first, last))
+  }
+
+  prove every i, start in starts {
+    every first in 1..=last {
+      (start <= first) == (starts.count(other => other <= first) > i)
+    }
+  } by {
+    rank_is_count(starts, i, first)
+  }
+
+  starts.map(start => max(start, with_leads))
+}
+
+proof fn rank_is_count(sorted: [Int], i: Int, limit: Int) {
+  require 0 <= i < sorted.size
+  require every k in 0..sorted.size {
+    every j in 0..k { sorted[j] <= sorted[k] }
+  }
+
+  claim (sorted[i] <= limit) == (sorted.count(it => it <= limit) > i)
+
+  if sorted[i] <= limit {
+    prove sorted[..i + 1].count(it => it <= limit) == i + 1
+    count_join(sorted[..i + 1], sorted[i + 1..], it => it <= limit)
+  } else {
+    prove sorted[i..].count(it => it <= limit) == 0
+    count_join(sorted[..i], sorted[i..], it => it <= limit)
+  }
+}
+
+fn leads_ready_from(cast: [Dancer], last: Count) -> Int {
+  claim every first in 1..=last {
+    (result <= first) == every dancer in cast {
+      if dancer.is_lead { dancer.is_ready(first, last) }
+    }
+  }
+
+  var start = 1
+  for dancer in cast {
+    if dancer.is_lead { start = max(start, dancer.ready_from(last)) }
+  }
+
+  start
+}
+
+fn Dancer.ready_from(self, last: Count) -> Int {
+  claim every first in 1..=last { (result <= first) == @is_ready(first, last) }
+
+  if not @is_out and @run_starts.get(last - 1) is some(start) { start } else { last + 1 }
+}
+
+pub spec fn is_longest(cast: [Dancer], needed: Int, within: Span, answer: Span?) -> Bool {
+  is_longest_before(cast, needed, within.first, within.last + 1, answer)
+}
+
+spec fn is_longest_before(cast: [Dancer], needed: Int, from: Int, end: Int, answer: Span?) -> Bool {
+  is_sound = if answer is some(found) {
+    from <= found.first and found.last < end and is_usable(cast, needed, found.first, found.last)
+  }
+
+  is_sound and every last in from..end {
+    every first in from..=last {
       if is_usable(cast, needed, first, last) {
         answer is some(found) and is_as_good(found, first, last)
       }

@@ -38,6 +38,7 @@ test "it agrees with trying every span, from the longest down" (rows: [u8; 4]) {
   cast = rows.map(
     row => drawn(List.filled_by(8, i => if ((row >> i) & 1) == 1 { "#" } else { "." }).join(""))
   )
+  expect longest_for_each(cast, whole)[needed - 1] == longest(cast, needed, whole)
   for length in reverse 1..9 {
     for first in 1..=9 - length {
       mask = u8(((1 << length) - 1) << (first - 1))
