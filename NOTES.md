@@ -5,6 +5,8 @@
 - **What if counts are put into the middle of a routine, or cut from it?** Counts are never renumbered, since the brief says that a change touches only its own range. A routine grows or shrinks at its end. If everything after an edit moves, the choreographer records a change from there to the end.
 - **Does a change overlap a sign-off if it touches only counts that were watched and not cleared?** We say no. It's the counts being cleared that have to be unchanged.
 - **When is a sign-off screen opened anew?** We say in a new tab, after Cancel or a save, or by a link if nothing had been entered on it. A reload, Back, a lost connection or a new sign-in carries on with the same one. So an assistant who has only watched, leaves and follows a link back gets no warning of a change that came meanwhile. Should they? They'd then also be warned about a screen that they only glanced at yesterday.
+- **Should a take-back stop a sign-off from a screen that was already open?** It doesn't, and that screen gives no warning. So if the choreographer takes counts back while an assistant has them ticked, the assistant's save clears them again. The brief refuses a late sign-off only for a change of steps, but a take-back could be treated like one.
+- **Should rewriting a section's description of its steps remove clearance?** It doesn't, so that a typo can be corrected, and the dialog says so. But a choreographer who puts new steps there and forgets Change steps leaves everyone cleared on them. The dialog could ask which is meant.
 - **Should a dancer's waiting requests be capped?** They aren't, apart from not overlapping. One dancer could file 4,000 in the longest routine, which with long notes makes the Checks screen 25 MB. Only that screen and their own page carry them, and taking the dancer out of the cast closes them.
 - **Can a mistaken sign-off be undone?** The brief doesn't say. An assistant can take back one dancer's clearance on a range, and both stay on the record.
 
