@@ -159,11 +159,10 @@ fn set_up_users(name: Str) -> Customer {
     dancer.send(Server.requests.ask(id, span, "{name} is ready"))
   }
 
-  request_id = dancer.send(Server.requests.waiting())[0].id
+  request_id = dancer.send(Server.requests.of_dancer(id, dancer_id))[0].id
   assistant.send(Server.requests.answer(request_id, passing(Span(17, 24), 1)))
   dancer.send(Server.absences.mark_out(dancer_id, Clock.now() + 24h))
   _ = dancer.send(Server.progress.of_dancer(id, dancer_id))
-  _ = dancer.send(Server.requests.of_dancer(id, dancer_id))
   Customer {
     people: [dancer],
     staff: [copy cleo, copy assistant],  // They may see every dancer's data.
