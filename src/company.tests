@@ -56,6 +56,10 @@ pub fn Company.change(self, span: Span) {
   @cleo.send(Server.steps.change(@finale, span, "New arms"))
 }
 
+pub fn Company.take_back(self, dancer: Member, span: Span) {
+  @cleo.send(Server.sign_offs.take_back(@finale, dancer.id, span, "Lift is unsafe"))
+}
+
 pub fn Company.record(self, dancer: Member) -> Record {
   dancer.client.send(Server.progress.of_dancer(@finale, dancer.id))
 }

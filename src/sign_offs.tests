@@ -203,6 +203,53 @@ test "everyone who is in today is cleared on a section in three presses" with te
   })
 }
 
+// ## Take-backs that come while a screen is open
+
+fn is_refused_for_ann(tab: BrowserTab, taken: Span) -> Bool {
+  tab.has_text(
+    css("body"),
+    "Nothing was saved, because ann had counts {taken.numbers()} taken back after you opened this screen.",
+  )
+}
+
+test "a sign-off is refused whole for a take-back, until its counts are left out" with test_tabs {
+  rehearse(it => {
+    it.clear([it.ann], Span(1, 16))
+    tab = it.ash.client.open_tab(
+      "{it.page}/sign-off?dancer={it.ann.id}&dancer={it.bo.id}&from=1&to=32"
+    )
+    it.take_back(it.ann, Span(9, 16))
+    wait(3s)
+    for is_reloaded in [false, true] {
+      if is_reloaded { tab.reload() }
+      tab.click("Clear counts 1–32")
+      expect it.cleared(it.ann) == [Span(1, 8)] and it.cleared(it.bo).is_empty()
+      expect is_refused_for_ann(tab, Span(9, 16))
+    }
+
+    wait(2s)
+    for target in ["Leave those counts out", "Clear counts 1–8, 17–32"] { tab.click(target) }
+    for dancer in [it.ann, it.bo] { expect it.cleared(dancer) == [Span(1, 8), Span(17, 32)] }
+  })
+}
+
+test "an answer is refused for counts taken back that weren't cleared, until it's started again"
+    with test_tabs {
+  rehearse(it => {
+    tab = it.ash.client.open_tab("/checks/{asked(it, it.ann, Span(1, 16))}")
+    it.take_back(it.ann, Span(16, 20))
+    wait(3s)
+    tab.click("Clear counts 1–16")
+    expect it.cleared(it.ann).is_empty() and is_refused_for_ann(tab, Span(16, 20))
+    expect it.cleo.send(Server.requests.waiting()).size == 1
+
+    wait(2s)
+    for target in ["Start again", "Clear counts 1–16"] { tab.click(target) }
+    expect it.cleared(it.ann) == [Span(1, 16)]
+      and it.cleo.send(Server.requests.waiting()).is_empty()
+  })
+}
+
 // ## When a screen counts as opened
 
 // Ash opens a screen for Ann's counts 1–16. A test runs once for each screen that signs off.
