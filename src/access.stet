@@ -5,6 +5,7 @@ import server/backend { Tx, User }
 import server/private_rows
 import ./clearance { Ruling }
 import ./on_record
+import ./on_record { RulingKey }
 import ./roles
 import ./state { CheckRequest, Routine, State }
 
@@ -78,7 +79,7 @@ pub fn routine_to_rule_on(db: State, tx: Tx, id: Str, dancer_ids: [Text]) -> Rou
   saved
 }
 
-// Gives the oldest first. No query has any other way to read a ruling (main.stet).
+// Gives the oldest first. Only this and `take_backs` let a call read a ruling (main.stet).
 pub fn rulings(db: State, user: User, routine_id: Str, dancer_id: Str) -> List<Ruling> {
   claim succeeds == (user.id == dancer_id or user.role >= roles.Role.assistant.rank())
   claim if succeeds and db.routines.row(routine_id) is some(saved) {
@@ -103,6 +104,45 @@ pub fn rulings(db: State, user: User, routine_id: Str, dancer_id: Str) -> List<R
   }
 
   found
+}
+
+// With no `dancer_id`, this gives those of everyone who has ever been in the routine's cast.
+pub fn take_backs(
+  db: State,
+  rank: Int,
+  routine_id: Str,
+  dancer_id: Text?,
+) -> List<(RulingKey, Ruling)> {
+  claim succeeds == roles.is_staff(rank)
+  claim if succeeds {
+    every (key, saved) in result {
+      is_take_back_of(db, routine_id, dancer_id, key)
+        and identical(on_record.ruling(db, key), some(saved))
+    }
+  }
+
+  claim every key: RulingKey {
+    if succeeds and is_take_back_of(db, routine_id, dancer_id, key) {
+      any row in result { row.0 == key }
+    }
+  }
+
+  roles.check_staff(rank)
+  stored = match dancer_id {
+    some(id) => db.rulings.all().under((routine_id, id)).to_list()
+    none => db.rulings.all().under(routine_id).to_list()
+  }
+
+  stored.filter_map(((key, row)) => {
+    saved = row.read(private_rows.read_as(key.1)) else panic("a ruling's owner is in its key")
+    if saved.verdict is :taken_back { (key, copy saved) } else { none }
+  })
+}
+
+spec fn is_take_back_of(db: State, routine_id: Str, dancer_id: Text?, key: RulingKey) -> Bool {
+  key.0 == routine_id
+    and (dancer_id is none or dancer_id == key.1)
+    and on_record.is_take_back(db, key)
 }
 
 fn is_self_or_staff(user: User, dancer_id: Str) -> Bool {

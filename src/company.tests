@@ -48,8 +48,9 @@ pub fn passing(span: Span, seen_revision: Size, note: Str = "") -> SignOff {
 // Ash signs the dancers off, from a screen that's up to date.
 pub fn Company.clear(self, dancers: [Member], span: Span) {
   revision = @cleo.send(Server.steps.changes(@finale)).size
-  ids = dancers.map(dancer => dancer.id)
-  @ash.client.send(Server.sign_offs.give(@finale, ids, passing(span, revision)))
+  seen_take_back = @cleo.send(Server.sign_offs.take_backs(@finale)).first()?.id else ""
+  sign_off = SignOff { ..passing(span, revision), seen_take_back }
+  @ash.client.send(Server.sign_offs.give(@finale, dancers.map(dancer => dancer.id), sign_off))
 }
 
 pub fn Company.change(self, span: Span) {

@@ -20,6 +20,7 @@ import ./state { database }
 // Only these can look inside a saved ruling, and the rules show nobody what they read.
 claim never uses private_rows.read_as except [
   access.rulings,
+  access.take_backs,
   state.State.rules,
   state.State.invariants,
 ]

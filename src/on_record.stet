@@ -37,6 +37,28 @@ pub spec fn ruling(db: State, key: RulingKey) -> Ruling? {
   (try db.rulings.row(key)).read(private_rows.read_as(key.1))
 }
 
+// A take-back with a later id than `seen` has this count, whether or not the dancer was cleared on
+// it, and whatever has happened since.
+pub spec fn is_taken_back_since(
+  db: State,
+  routine_id: Str,
+  dancer_id: Str,
+  seen: Str,
+  count: Int,
+) -> Bool {
+  any key: RulingKey {
+    key.0 == routine_id
+      and key.1 == dancer_id
+      and key.2 > seen
+      and is_take_back(db, key)
+      and rules_on(db, key, count)
+  }
+}
+
+pub spec fn is_take_back(db: State, key: RulingKey) -> Bool {
+  ruling(db, key) is some(saved) and saved.verdict is :taken_back
+}
+
 // Each of these dancers has gained the ruling, after all their others, and that's the only edit.
 pub spec fn adds_just(
   before: State,

@@ -35,21 +35,25 @@ fn counts_in(span: Span) -> List<Int> {
 
 // ## The model
 
-// `missed` has the counts that have changed since Ash opened his screen, at `seen_revision`.
+// `missed` has each dancer's counts that have changed or been taken back since Ash opened his
+// screen, at `seen_revision` and `seen_take_back`.
 type WallChart {
   length: Int = 8,
   cast: Set<Name> = Set.of(Name.all),
   out: Set<Name> = Set(),
   ticks: Set<(Name, Int)> = Set(),
   queue: List<(Name, Span)> = [],
-  missed: Set<Int> = Set(),
+  missed: Set<(Name, Int)> = Set(),
   seen_revision: Size = 1,
+  seen_take_back: Text = "",
 }
 
-fn WallChart.rub_out(edit self, span: Span) {
-  for count in counts_in(span) {
-    @ticks.retain(tick => tick.1 != count)
-    @missed.add(count)
+fn WallChart.rub_out(edit self, names: [Name], span: Span) {
+  for name in names {
+    for count in counts_in(span) {
+      @ticks.swap_remove((name, count))
+      @missed.add((name, count))
+    }
   }
 }
 
@@ -61,8 +65,18 @@ fn WallChart.has_part(self, name: Name, span: Span) -> Bool {
   @cast.has(name) and span.last <= @length
 }
 
-fn WallChart.has_missed(self, span: Span) -> Bool {
-  counts_in(span).any(count => @missed.has(count))
+fn WallChart.has_missed(self, name: Name, span: Span) -> Bool {
+  counts_in(span).any(count => @missed.has((name, count)))
+}
+
+fn WallChart.sign_off(self, watched: Span, passed: [Span]) -> SignOff {
+  SignOff {
+    watched,
+    passed,
+    seen_revision: @seen_revision,
+    seen_take_back: @seen_take_back,
+    note: "",
+  }
 }
 
 fn WallChart.performers(self, span: Span) -> List<Text> {
@@ -90,19 +104,15 @@ fn act(company: Company, dancers: [Member], edit chart: WallChart, action: Actio
   match action {
     :open_screen => {
       chart.seen_revision = ash.client.send(Server.steps.changes(finale)).size
+      chart.seen_take_back =
+        ash.client.send(Server.sign_offs.take_backs(finale)).first()?.id else ""
       chart.missed.clear()
     }
     :sign_off(one, other, ends) => {
       (span, names) = (between(ends), [one, other])
-      sign_off = SignOff {
-        watched: span,
-        passed: [span],
-        seen_revision: chart.seen_revision,
-        note: "",
-      }
-
+      sign_off = chart.sign_off(span, [span])
       giving = Server.sign_offs.give(finale, names.map(name => dancers[Int(name)].id), sign_off)
-      is_fair = names.all(name => chart.has_part(name, span)) and not chart.has_missed(span)
+      is_fair = names.all(name => chart.has_part(name, span) and not chart.has_missed(name, span))
       if not is_accepted(ash.client.post_call(giving), is_fair) { return }
       for name in names { chart.tick(name, span) }
       chart.queue.retain(
@@ -113,9 +123,9 @@ fn act(company: Company, dancers: [Member], edit chart: WallChart, action: Actio
       watched = Span(1, chart.length)
       ticked = counts_in(watched).filter(count => ticks[count - 1])
       passed = ticked.map(count => Span(count, count))
-      sign_off = SignOff { watched, passed, seen_revision: chart.seen_revision, note: "" }
+      sign_off = chart.sign_off(watched, passed)
       giving = Server.sign_offs.give(finale, [dancers[Int(name)].id], sign_off)
-      is_fair = chart.cast.has(name) and not passed.any(span => chart.has_missed(span))
+      is_fair = chart.cast.has(name) and not passed.any(span => chart.has_missed(name, span))
       if not is_accepted(ash.client.post_call(giving), is_fair) { return }
       for span in passed { chart.tick(name, span) }
       chart.queue.retain(
@@ -135,9 +145,9 @@ fn act(company: Company, dancers: [Member], edit chart: WallChart, action: Actio
     :answer_oldest(is_passed) => {
       (name, span) = chart.queue.first() else return
       passed: List<Span> = if is_passed { [span] } else { [] }
-      sign_off = SignOff { watched: span, passed, seen_revision: chart.seen_revision, note: "" }
+      sign_off = chart.sign_off(span, passed)
       answering = Server.requests.answer(cleo.send(Server.requests.waiting())[0].id, sign_off)
-      is_fair = not (is_passed and chart.has_missed(span))
+      is_fair = not (is_passed and chart.has_missed(name, span))
       if not is_accepted(ash.client.post_call(answering), is_fair) { return }
       if is_passed { chart.tick(name, span) }
       chart.queue.remove(0)
@@ -145,18 +155,17 @@ fn act(company: Company, dancers: [Member], edit chart: WallChart, action: Actio
     :take_back(name, ends) => {
       span = between(ends)
       reply = cleo.post_call(Server.sign_offs.take_back(finale, dancers[Int(name)].id, span, ""))
-      if not is_accepted(reply, chart.has_part(name, span)) { return }
-      for count in counts_in(span) { chart.ticks.swap_remove((name, count)) }
+      if is_accepted(reply, chart.has_part(name, span)) { chart.rub_out([name], span) }
     }
     :change(ends) => {
       span = between(ends)
       reply = cleo.post_call(Server.steps.change(finale, span, ""))
-      if is_accepted(reply, span.last <= chart.length) { chart.rub_out(span) }
+      if is_accepted(reply, span.last <= chart.length) { chart.rub_out(Name.all, span) }
     }
     :resize(length) => {
       resize_to(company, length)
       if length == chart.length { return }
-      chart.rub_out(Span(min(length, chart.length) + 1, max(length, chart.length)))
+      chart.rub_out(Name.all, Span(min(length, chart.length) + 1, max(length, chart.length)))
       chart.length = length
       chart.queue.retain(((_, asked)) => asked.first <= length)
       chart.queue =
@@ -208,8 +217,7 @@ fn compare(company: Company, dancers: [Member], chart: WallChart) {
   }
 }
 
-test "the server agrees with a wall chart after each step of a rehearsal" (actions: [Action; 24]) {
-  set_time_limit(5m)
+fn follow(actions: [Action]) {
   rehearse(it => {
     dancers = [it.ann, it.bo, hired("cy")]
     it.cleo.send(Server.casting.add(it.finale, [dancers[2].id]))
@@ -221,4 +229,24 @@ test "the server agrees with a wall chart after each step of a rehearsal" (actio
       compare(it, dancers, chart)
     }
   })
+}
+
+test "the server agrees with a wall chart after each step of a rehearsal" (actions: [Action; 24]) {
+  set_time_limit(5m)
+  follow(actions)
+}
+
+// Actions that are drawn one by one seldom fall in the orders below.
+
+test "it agrees when counts are taken back while a screen is open" (
+  rounds: [(Name, Name, Name, Ends, Ends); 6],
+) {
+  set_time_limit(5m)
+  var actions = List<Action>()
+  for (loser, one, other, taken, watched) in rounds {
+    actions += [:open_screen, :take_back(loser, taken), :sign_off(one, other, watched)]
+    actions += [:ask(one, watched), :answer_oldest(is_passed: true)]
+  }
+
+  follow(actions)
 }

@@ -1,10 +1,11 @@
 // Assistants clear dancers on counts, and can take that back.
 import calls
-import server/backend { Tx }
+import server/backend { Tx, User }
 import server/private_rows { Private }
 import ../share/counts
 import ../share/counts { Span }
 import ./access
+import ./account
 import ./clearance
 import ./clearance { Change, Note, Ruling }
 import ./on_record
@@ -14,8 +15,15 @@ import ./roles
 import ./state { Routine, State }
 
 // `passed` is the part of `watched` to clear. `seen_revision` is the routine's when the assistant
-// opened their screen.
-pub data SignOff { watched: Span, passed: List<Span>, seen_revision: Size, note: Note }
+// opened their screen, and `seen_take_back` is the id of the latest take-back that was listed then,
+// or "" if none was. A later one has a greater id, whichever dancer it's for.
+pub data SignOff {
+  watched: Span,
+  passed: List<Span>,
+  seen_revision: Size,
+  seen_take_back: Text = "",
+  note: Note,
+}
   where every i, span in passed {
     span.is_within(watched) and (i == 0 or passed[i - 1].last < span.first)
   }, "The counts to clear have to be in order, and among those that were watched."
@@ -30,6 +38,7 @@ pub spec fn is_acceptable(
 ) -> Bool {
   may_rule_on(db, tx, routine_id, dancer_ids, sign_off.watched)
     and is_up_to_date(on_record.changes(db, routine_id), sign_off)
+    and every dancer_id in dancer_ids { has_seen_take_backs(db, routine_id, dancer_id, sign_off) }
 }
 
 spec fn may_rule_on(db: State, tx: Tx, routine_id: Str, dancer_ids: [Text], span: Span) -> Bool {
@@ -45,6 +54,13 @@ spec fn is_up_to_date(changes: [Change], sign_off: SignOff) -> Bool {
   sign_off.seen_revision <= changes.size and every count: Int {
     not (counts.covers(sign_off.passed, count)
       and clearance.has_changed_since(changes, sign_off.seen_revision, count))
+  }
+}
+
+spec fn has_seen_take_backs(db: State, routine_id: Str, dancer_id: Str, sign_off: SignOff) -> Bool {
+  every count: Int {
+    not (counts.covers(sign_off.passed, count)
+      and on_record.is_taken_back_since(db, routine_id, dancer_id, sign_off.seen_take_back, count))
   }
 }
 
@@ -85,6 +101,15 @@ export mutation give(
 pub fn record(edit db: State, edit tx: Tx, routine_id: Str, dancer_ids: [Text], sign_off: SignOff) {
   claim succeeds == is_acceptable(old db, old tx, routine_id, dancer_ids, sign_off)
   claim if succeeds { is_saved(old db, db, routine_id, dancer_ids, sign_off) }
+
+  // Nobody is put back on counts that were taken from them, by someone who didn't know of that.
+  claim every place: on_record.Place {
+    on_record.Place { routine_id: id, dancer_id, count } = place
+    if on_record.is_cleared(db, id, dancer_id, count)
+        and on_record.is_taken_back_since(old db, id, dancer_id, sign_off.seen_take_back, count) {
+      on_record.is_cleared(old db, id, dancer_id, count)
+    }
+  }
 
   routine = access.routine_to_rule_on(db, tx, routine_id, dancer_ids)
   if dancer_ids.is_empty() { fail calls.invalid("Choose at least one dancer.") }
@@ -129,6 +154,18 @@ export mutation take_back(
     on_record.sets_just(old db, db, routine_id, [dancer_id], [span], is_given: false)
   }
 
+  // It's recorded even where there was no clearance to remove, so that it stops an open screen.
+  claim if succeeds {
+    any key: RulingKey {
+      key.0 == routine_id
+        and key.1 == dancer_id
+        and (old db).rulings.row(key) is none
+        and on_record.ruling(db, key) is some(added)
+        and added.verdict is :taken_back
+        and added.spans == [span]
+    }
+  }
+
   routine = access.routine_to_rule_on(db, tx, routine_id, [dancer_id])
   routine.check_has(span)
   ruling = Ruling {
@@ -142,6 +179,47 @@ export mutation take_back(
   }
 
   save(edit db, routine_id, [dancer_id], tx.new_id(), ruling)
+}
+
+pub data ListedTakeBack {
+  key id: Text,
+  dancer_id: Text,
+  dancer: Text,
+  spans: List<Span>,
+  note: Text,
+  author: Text,
+  at: Moment,
+}
+
+// This has those of dancers who have left the cast too, since one may be cast again, and added to a
+// screen that's open.
+export query take_backs(user: User, db: State, routine_id: Text) -> List<ListedTakeBack> {
+  claim if succeeds { roles.is_staff(user.role) }
+
+  _ = access.routine_to_oversee(db, user, routine_id)
+  listed_take_backs(db, user, routine_id, none)
+}
+
+// Gives the newest first.
+pub fn listed_take_backs(
+  db: State,
+  user: User,
+  routine_id: Str,
+  dancer_id: Text?,
+) -> List<ListedTakeBack> {
+  var listed = access.take_backs(db, user.role, routine_id, dancer_id)
+    .map(((key, saved)) => ListedTakeBack {
+      id: key.2,
+      dancer_id: key.1,
+      dancer: account.name_of(db, key.1),
+      spans: saved.spans,
+      note: saved.note,
+      author: account.name_of(db, saved.author_id),
+      at: saved.at,
+    })
+
+  listed.sort_by(shown => shown.id)
+  listed.reversed()
 }
 
 // Gives each dancer their own copy of the ruling.
