@@ -5,7 +5,6 @@
 - **What if counts are put into the middle of a routine, or cut from it?** Counts are never renumbered, since the brief says that a change touches only its own range. A routine grows or shrinks at its end. If everything after an edit moves, the choreographer records a change from there to the end.
 - **Does a change overlap a sign-off if it touches only counts that were watched and not cleared?** We say no. It's the counts being cleared that have to be unchanged.
 - **When is a sign-off screen opened anew?** We say in a new tab, after Cancel or a save, or by a link if nothing had been entered on it. A reload, Back, a lost connection or a new sign-in carries on with the same one. So an assistant who has only watched, leaves and follows a link back gets no warning of a change that came meanwhile. Should they? They'd then also be warned about a screen that they only glanced at yesterday.
-- **Should a take-back stop a sign-off from a screen that was already open?** It doesn't, and that screen gives no warning. So if the choreographer takes counts back while an assistant has them ticked, the assistant's save clears them again. The brief refuses a late sign-off only for a change of steps, but a take-back could be treated like one.
 - **Should rewriting a section's description of its steps remove clearance?** It doesn't, so that a typo can be corrected, and the dialog says so. But a choreographer who puts new steps there and forgets Change steps leaves everyone cleared on them. The dialog could ask which is meant.
 - **Should a dancer's waiting requests be capped?** They aren't, apart from not overlapping. One dancer could file 4,000 in the longest routine, which with long notes makes the Checks screen 25 MB. Only that screen and their own page carry them, and taking the dancer out of the cast closes them.
 - **Can a mistaken sign-off be undone?** The brief doesn't say. An assistant can take back one dancer's clearance on a range, and both stay on the record.
@@ -37,10 +36,11 @@ One server is one production, and everyone is invited to it. Anyone can be cast 
 6. A dancer is cleared on a count only if an assistant or a choreographer has signed them off on it since it last changed.
 7. Nobody signs themselves off, or signs in someone else's name.
 8. Changes and sign-offs are never edited or removed.
-9. A dancer never learns another dancer's clearance, requests or notes.
+9. A dancer never learns another dancer's clearance, take-backs, requests or notes.
 10. A sign-off or a take-back alters only its own counts, for only the dancers that it names.
 11. A new length comes with a change of all the counts that were cut or added.
 12. No ruling's revision is past its routine's, and each sorts after its dancer's earlier ones.
+13. Counts that were taken back from a dancer are cleared again only from a screen that was opened, or started again, after that take-back. Any other sign-off or answer that would clear one of them is refused whole, even if the dancer wasn't cleared there, or was added to the screen later.
 
 ## Other rules
 - A dancer who is taken out of a cast keeps their sign-offs, less any changes, in case they're cast again. Disabling an account takes it out of every cast, and enabling it doesn't put it back.
@@ -49,7 +49,7 @@ One server is one production, and everyone is invited to it. Anyone can be cast 
 - A section runs from its first count until the next section. Editing or removing one never touches clearance. One whose counts have been cut is hidden until they're added again.
 - A sign-off only adds clearance. Counts that were watched and not passed keep whatever they had.
 - Signing off a group saves all of its dancers or none.
-- A sign-off screen shows a change as it arrives, but is still refused for those counts until the assistant chooses to start again with the new steps, which counts as opening it anew.
+- A sign-off screen shows a change, or a take-back from one of its dancers, as soon as one touches the counts that it would clear. It's refused until the assistant leaves those counts out or starts again, which counts as opening it anew. Other dancers' take-backs, and ones on other counts, stop nothing.
 - A tab keeps an unfinished sign-off, with its dancers, ticks and note, until it's saved or canceled, or the tab is closed or signed out. In a browser that allows no storage, a reload or Back opens the screen anew.
 - A dancer can't have two waiting requests that share a count. A request gets one answer, which may clear all, part or none of it. It also goes if one sign-off clears all of its counts, or its dancer leaves the cast, and it loses any counts that are cut. A change of steps leaves it waiting, with a warning.
 - Someone who is out is out of every routine, until the start of the day that was chosen, in the time zone of whoever chose it.

@@ -55,6 +55,12 @@ pub fn covers(spans: [Span], count: Int) -> Bool {
   spans.any(span => span.has(count))
 }
 
+pub fn share_a_count(spans: [Span], others: [Span]) -> Bool {
+  claim result == any count: Int { covers(spans, count) and covers(others, count) }
+
+  spans.any(span => others.any(other => span.overlaps(other)))
+}
+
 // Joins the counts that are on into spans, in order. `flags[0]` is for count 1.
 pub fn spans_of(flags: [Bool]) -> List<Span> {
   require flags.size <= max_count

@@ -74,6 +74,21 @@ test "a dancer can't tell that another's clearance was taken back" {
   })
 }
 
+test "a dancer's own sign-off doesn't tell them that its screen had seen another's take-back" {
+  set_time_limit(5m)
+  two_worlds.run(play, worlds => {
+    company = assemble()
+    Company { cleo, ann, bo, finale, .. } = company
+    _ = worlds.secretly(
+      owner: ann.client,
+      outsiders: [bo.client, anonymous()],
+      () => cleo.post_call(Server.sign_offs.take_back(finale, ann.id, Span(1, 16), "Unsafe")),
+    )
+    company.clear([bo], Span(1, 16))
+    carry_on(company, finale)
+  })
+}
+
 test "a dancer can't tell that another's request was answered" {
   set_time_limit(5m)
   two_worlds.run(play, worlds => {

@@ -11,7 +11,7 @@ import ./clearance { Note }
 import ./routines
 import ./routines { Outline }
 import ./sign_offs
-import ./sign_offs { SignOff }
+import ./sign_offs { ListedTakeBack, SignOff }
 import ./state { CheckRequest, State }
 import ./steps
 import ./steps { ListedChange }
@@ -75,7 +75,13 @@ export query of_dancer(
     .map(((id, saved)) => listed(db, user, id, saved))
 }
 
-pub data RequestToAnswer { request: ListedRequest, routine: Outline, changes: List<ListedChange> }
+// The take-backs are just that dancer's.
+pub data RequestToAnswer {
+  request: ListedRequest,
+  routine: Outline,
+  changes: List<ListedChange>,
+  take_backs: List<ListedTakeBack>,
+}
 
 // Gives none once the request has been answered or canceled.
 export query one(user: User, db: State, id: Text) -> RequestToAnswer? {
@@ -85,6 +91,7 @@ export query one(user: User, db: State, id: Text) -> RequestToAnswer? {
     request: listed(db, user, id, saved),
     routine: routines.outline(db, user, saved.routine_id, routine),
     changes: steps.listed_changes(db, routine),
+    take_backs: sign_offs.listed_take_backs(db, user, saved.routine_id, saved.dancer_id),
   }
 }
 

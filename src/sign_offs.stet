@@ -115,6 +115,10 @@ pub fn record(edit db: State, edit tx: Tx, routine_id: Str, dancer_ids: [Text], 
   if dancer_ids.is_empty() { fail calls.invalid("Choose at least one dancer.") }
   check_up_to_date(routine, sign_off)
   routine.check_has(sign_off.watched)
+  for dancer_id in dancer_ids {
+    check_take_backs_seen(db, tx, routine_id, dancer_id, sign_off)
+  }
+
   ruling = Ruling {
     verdict: :signed_off,
     watched: sign_off.watched,
@@ -139,6 +143,20 @@ fn check_up_to_date(routine: Routine, sign_off: SignOff) {
     clearance.missed_change(routine.changes, sign_off.seen_revision, sign_off.passed) else return
   changed = counts.describe([missed.span])
   fail calls.invalid("Nothing was saved, because {changed} changed after you opened this screen.")
+}
+
+fn check_take_backs_seen(db: State, tx: Tx, routine_id: Str, dancer_id: Str, sign_off: SignOff) {
+  claim succeeds
+    == (roles.is_staff(tx.role) and has_seen_take_backs(db, routine_id, dancer_id, sign_off))
+
+  (_, missed) = access.take_backs(db, tx.role, routine_id, dancer_id).last_where(
+    ((key, saved)) => key.2 > sign_off.seen_take_back
+      and counts.share_a_count(saved.spans, sign_off.passed)
+  ) else return
+  (dancer, taken) = (account.name_of(db, dancer_id), counts.describe(missed.spans))
+  fail calls.invalid(
+    "Nothing was saved, because {dancer} had {taken} taken back after you opened this screen."
+  )
 }
 
 export mutation take_back(

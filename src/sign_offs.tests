@@ -205,6 +205,13 @@ test "everyone who is in today is cleared on a section in three presses" with te
 
 // ## Take-backs that come while a screen is open
 
+// Gives each one's dancer and counts, its note and its author.
+fn shown_take_backs(tab: BrowserTab) -> List<(Text, Text, Text)> {
+  (headings, notes) = (tab.texts(css(".take-backs strong")), tab.texts(css(".take-backs .note")))
+  authors = tab.texts(css(".take-backs small"))
+  List.filled_by(headings.size, i => (headings[i], notes[i], Text(authors[i].cut(',').0)))
+}
+
 fn is_refused_for_ann(tab: BrowserTab, taken: Span) -> Bool {
   tab.has_text(
     css("body"),
@@ -222,6 +229,7 @@ test "a sign-off is refused whole for a take-back, until its counts are left out
     wait(3s)
     for is_reloaded in [false, true] {
       if is_reloaded { tab.reload() }
+      expect shown_take_backs(tab) == [("ann, counts 9–16", "Lift is unsafe", "Choreographer")]
       tab.click("Clear counts 1–32")
       expect it.cleared(it.ann) == [Span(1, 8)] and it.cleared(it.bo).is_empty()
       expect is_refused_for_ann(tab, Span(9, 16))
@@ -239,6 +247,7 @@ test "an answer is refused for counts taken back that weren't cleared, until it'
     tab = it.ash.client.open_tab("/checks/{asked(it, it.ann, Span(1, 16))}")
     it.take_back(it.ann, Span(16, 20))
     wait(3s)
+    expect shown_take_backs(tab) == [("ann, counts 16–20", "Lift is unsafe", "Choreographer")]
     tab.click("Clear counts 1–16")
     expect it.cleared(it.ann).is_empty() and is_refused_for_ann(tab, Span(16, 20))
     expect it.cleo.send(Server.requests.waiting()).size == 1
@@ -247,6 +256,84 @@ test "an answer is refused for counts taken back that weren't cleared, until it'
     for target in ["Start again", "Clear counts 1–16"] { tab.click(target) }
     expect it.cleared(it.ann) == [Span(1, 16)]
       and it.cleo.send(Server.requests.waiting()).is_empty()
+  })
+}
+
+test "another dancer's take-back, or one on other counts, stops nothing" with test_tabs {
+  rehearse(it => {
+    id = asked(it, it.bo, Span(1, 16))
+    tab = it.ash.client.open_tab(
+      each("{it.page}/sign-off?dancer={it.bo.id}&from=1&to=16", "/checks/{id}")
+    )
+    sheet = it.bo.client.open_tab("{it.page}/dancers/{it.bo.id}")
+    it.cleo.send(Server.sign_offs.take_back(it.finale, it.ann.id, Span(1, 16), "Bad knee"))
+    anns = it.cleo.send(Server.sign_offs.take_backs(it.finale))[0].id
+    it.take_back(it.bo, Span(17, 24))
+    wait(3s)
+    expect tab.count(css(".missed")) == 0
+    tab.click("Clear counts 1–16")
+    expect it.cleared(it.bo) == [Span(1, 16)]
+
+    wait(3s)
+    expect sheet.texts(css(".rulings strong")) == ["Cleared counts 1–16", "Took back counts 17–24"]
+    expect not sheet.received_text().contains(each("Bad knee", anns, it.ann.id))
+  })
+}
+
+test "adding a dancer to an open screen doesn't get around their take-back" with test_tabs {
+  rehearse(it => {
+    tab = it.ash.client.open_tab("{it.page}/sign-off?dancer={it.bo.id}&from=1&to=16")
+    it.take_back(it.ann, Span(9, 16))
+    wait(3s)
+    pick(tab, "Dancers", "ann")
+    expect shown_take_backs(tab).size == 1
+    tab.click("Clear counts 1–16")
+    expect is_refused_for_ann(tab, Span(9, 16)) and it.cleared(it.bo).is_empty()
+  })
+}
+
+test "a take-back from before a screen opened stops nothing, even if its dancer was out of the cast"
+    with test_tabs {
+  rehearse(it => {
+    it.take_back(it.ann, Span(9, 16))
+    it.cleo.send(Server.casting.remove(it.finale, it.ann.id))
+    tab = it.ash.client.open_tab("{it.page}/sign-off?from=1&to=16")
+    it.cleo.send(Server.casting.add(it.finale, [it.ann.id]))
+    wait(3s)
+    pick(tab, "Dancers", "ann")
+    expect tab.count(css(".missed")) == 0
+    tab.click("Clear counts 1–16")
+    expect it.cleared(it.ann) == [Span(1, 16)]
+  })
+}
+
+test "a screen that has missed both a change and a take-back deals with them together"
+    with test_tabs {
+  rehearse(it => {
+    tab = open_screen(it)
+    it.change(Span(1, 4))
+    it.take_back(it.ann, Span(13, 16))
+    wait(3s)
+    expect tab.texts(css(".missed li strong")) == ["Counts 1–4", "ann, counts 13–16"]
+    (choice, span) =
+      each(("Leave those counts out", Span(5, 12)), ("Start again with the new steps", Span(1, 16)))
+    for target in [choice, "Clear counts {span.numbers()}"] { tab.click(target) }
+    expect it.cleared(it.ann) == [span]
+  })
+}
+
+test "whichever of a sign-off and a take-back comes first, those counts end up taken back" {
+  rehearse(it => {
+    giving = Server.sign_offs.give(it.finale, [it.ann.id], passing(Span(1, 16), 0))
+    taking = Server.sign_offs.take_back(it.finale, it.ann.id, Span(9, 16), "")
+    simulate(only: [], () => {
+      replies = tasks.map_index(2, i => {
+        if i == 0 { it.ash.client.post_call(giving) } else { it.cleo.post_call(taking) }
+      })
+
+      expected: List<Span> = if replies[0].status() == 200 { [Span(1, 8)] } else { [] }
+      expect replies[1].status() == 200 and it.cleared(it.ann) == expected
+    })
   })
 }
 
@@ -473,6 +560,27 @@ fn interrupt(tab: BrowserTab, link: Str, way: Interruption, meanwhile: fn()) {
 test "however a sign-off is interrupted, it keeps what was entered, and is refused for new steps"
     with test_tabs {
   set_time_limit(5m)
+  check_interruptions(:change)
+}
+
+test "however a sign-off is interrupted, it's refused for a take-back" with test_tabs {
+  set_time_limit(5m)
+  check_interruptions(:take_back)
+}
+
+table Setback | start_again: Str                 | reason: Str {
+  change      | "Start again with the new steps" | "counts 7–8 changed"
+  take_back   | "Start again"                    | "ann had counts 7–8 taken back"
+}
+
+fn Setback.strike(self, company: Company, span: Span) {
+  match self {
+    :change => company.change(span)
+    :take_back => company.take_back(company.ann, span)
+  }
+}
+
+fn check_interruptions(setback: Setback) {
   rehearse(it => {
     (way, work) = (each(Interruption.all), each(Work.all))
     resize_to(it, 8)
@@ -487,13 +595,13 @@ test "however a sign-off is interrupted, it keeps what was entered, and is refus
       :unticking => tab.click("Count 1")
       :writing => tab.type("Note", note)
       :starting_again => {
-        it.change(Span(1, 4))
+        setback.strike(it, Span(1, 4))
         wait(3s)
-        tab.click("Start again with the new steps")
+        tab.click(setback.start_again)
       }
     }
 
-    interrupt(tab, link, way, () => it.change(Span(7, 8)))
+    interrupt(tab, link, way, () => setback.strike(it, Span(7, 8)))
     expect tab.value("Note") == note and not tab.has_text(css("body"), "You had typed")
     tab.click("Clear counts {first}–8")
     if way is :link and work is :only_watching | :starting_again {
@@ -502,10 +610,10 @@ test "however a sign-off is interrupted, it keeps what was entered, and is refus
       return
     }
 
-    expect tab.has_text(css("body"), "Nothing was saved, because counts 7–8 changed")
+    expect tab.has_text(css("body"), "Nothing was saved, because {setback.reason}")
     wait(2s)
     for target in ["Leave those counts out", "Clear counts {first}–6"] { tab.click(target) }
-    expect it.record(it.ann).rulings.map(ruling => (ruling.spans, ruling.note))
-      == [([Span(first, 6)], note)]
+    signed = it.record(it.ann).rulings.filter(ruling => ruling.verdict is :signed_off)
+    expect signed.map(ruling => (ruling.spans, ruling.note)) == [([Span(first, 6)], note)]
   })
 }

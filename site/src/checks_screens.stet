@@ -72,13 +72,15 @@ view AnswerScreen(id: Text) at "/checks/{id}" in Shell {
 
 view AnswerForm(found: RequestToAnswer) {
   live screen = "answer {found.request.id}"
-  var entered = entries.resume(@screen, Entries { seen_revision: found.changes.size })
+  var entered = entries.resume(@screen, Entries {}.having_seen(found.changes, found.take_backs))
 
   <SignOffForm
     screen={@screen}
     entered={edit @entered}
     routine={found.routine}
     changes={found.changes}
+    take_backs={found.take_backs}
+    dancer_ids={[found.request.dancer_id]}
     watched={found.request.span}
     on.save={
       await Server.requests.answer(found.request.id, value)

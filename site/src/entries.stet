@@ -4,12 +4,15 @@
 import json { Json }
 import router
 import ../../share/counts { Count }
+import ../../src/sign_offs { ListedTakeBack }
+import ../../src/steps { ListedChange }
 
-// `seen_revision` is the routine's when the screen was opened. It mustn't follow the live query.
-// The assistant is watching the dancer and not the screen, so a change that arrives there hasn't
-// been seen until they say so.
+// `seen_revision` and `seen_take_back` are the latest when the screen was opened. They mustn't
+// follow the live queries. The assistant is watching the dancer and not the screen, so a change or
+// a take-back that arrives there hasn't been seen until they say so.
 pub data Entries {
-  seen_revision: Size,
+  seen_revision: Size = 0,
+  seen_take_back: Text = "",
   dancer_ids: List<Text> = [],
   first: Count? = none,
   last: Count? = none,
@@ -19,11 +22,18 @@ pub data Entries {
 
 pub Entries is Json
 
+// For a screen that's being opened, or started again.
+pub fn Entries.having_seen(self, changes: [ListedChange], take_backs: [ListedTakeBack]) -> Entries {
+  seen_take_back = take_backs.max_by(take_back => take_back.id)?.id else ""
+  Entries { ..self, seen_revision: changes.size, seen_take_back }
+}
+
 // Gives `blank` only if the screen is being opened anew. A link does that, unless there's
 // unfinished work to go back to.
 pub fn resume(screen: Str, blank: Entries) -> Entries {
   kept = json.try_decode<Entries>(Storage.get(:session, screen) else return blank) else return blank
-  is_untouched = kept == Entries { ..blank, seen_revision: kept.seen_revision }
+  Entries { seen_revision, seen_take_back, .. } = kept
+  is_untouched = kept == Entries { ..blank, seen_revision, seen_take_back }
   if is_untouched and router.arrival is :pushed { return blank }
 
   // If the server has gone back to a backup, there's no telling which of its changes were seen.

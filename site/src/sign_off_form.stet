@@ -1,10 +1,11 @@
 // The form in which an assistant ticks the counts that they're clearing.
 import calls
+import widgets/relative_time { RelativeTime }
 import ../../share/counts
 import ../../share/counts { Span }
 import ../../src/clearance { Note }
 import ../../src/routines { Outline }
-import ../../src/sign_offs { SignOff }
+import ../../src/sign_offs { ListedTakeBack, SignOff }
 import ../../src/steps { ListedChange }
 import ./count_sheet { CountSheet }
 import ./entries
@@ -17,11 +18,18 @@ pub view SignOffForm(
   edit entered: Entries,
   routine: Outline,
   changes: [ListedChange],
+  take_backs: [ListedTakeBack],
+  dancer_ids: [Text],
   watched: Span?,
   on.save: SignOff,
   on.cancel,
 ) {
-  live missed = changes.filter(change => change.revision > @entered.seen_revision)
+  live missed_changes = changes.filter(change => change.revision > @entered.seen_revision)
+  live missed_take_backs = take_backs.filter(
+    take_back => take_back.id > @entered.seen_take_back and dancer_ids.has(take_back.dancer_id)
+  )
+  live missed_spans = @missed_changes.map(change => change.span)
+    + @missed_take_backs.flat_map(take_back => take_back.spans)
   live passed = if watched is some(span) { without(span, @entered.held_back) } else { [] }
 
   task keep_entries {
@@ -45,8 +53,8 @@ pub view SignOffForm(
   fn save() {
     span = watched else return
     note = Note.of(@entered.note) else fail calls.invalid("Keep the note to 1,000 characters.")
-    seen_revision = @entered.seen_revision
-    await on.save(SignOff { watched: span, passed: @passed, seen_revision, note })
+    Entries { seen_revision, seen_take_back, .. } = @entered
+    await on.save(SignOff { watched: span, passed: @passed, seen_revision, seen_take_back, note })
     entries.forget(screen)
   }
 
@@ -65,11 +73,12 @@ pub view SignOffForm(
       "Note"
       <textarea value={edit @entered.note} placeholder="What to work on. Optional."></textarea>
     </label>
-    if @missed.any(change => @passed.any(span => span.overlaps(change.span))) {
-      <MissedChanges
-        missed={@missed}
-        on.leave_out={for change in @missed { hold_back(change.span) }}
-        on.catch_up={@entered.seen_revision = changes.size}
+    if counts.share_a_count(@missed_spans, @passed) {
+      <Missed
+        changes={@missed_changes}
+        take_backs={@missed_take_backs}
+        on.leave_out={for span in @missed_spans { hold_back(span) }}
+        on.catch_up={@entered = @entered.having_seen(changes, take_backs)}
       />
     }
     <footer>
@@ -125,13 +134,35 @@ view Ticks(routine: Outline, span: Span, passed: [Span], on.toggle: Span) {
   </CountSheet>
 }
 
-view MissedChanges(missed: [ListedChange], on.leave_out, on.catch_up) {
+view Missed(changes: [ListedChange], take_backs: [ListedTakeBack], on.leave_out, on.catch_up) {
   <div class="missed stack" role="alert">
-    <strong class="warning">"The steps have changed since you opened this screen."</strong>
-    <ChangeList changes={missed}/>
+    if not changes.is_empty() {
+      <strong class="warning">"The steps have changed since you opened this screen."</strong>
+      <ChangeList changes={changes}/>
+    }
+    if not take_backs.is_empty() {
+      <strong class="warning">"Clearance has been taken back since you opened this screen."</strong>
+      <TakeBackList take_backs={take_backs}/>
+    }
     <div class="row">
       <button type="button" on.click={on.leave_out()}>"Leave those counts out"</button>
-      <button type="button" on.click={on.catch_up()}>"Start again with the new steps"</button>
+      <button type="button" on.click={on.catch_up()}>
+        if changes.is_empty() { "Start again" } else { "Start again with the new steps" }
+      </button>
     </div>
   </div>
+}
+
+view TakeBackList(take_backs: [ListedTakeBack]) {
+  <ul class="list take-backs">
+    for take_back in take_backs {
+      <li>
+        <div>
+          <strong>"{take_back.dancer}, {counts.describe(take_back.spans)}"</strong>
+          <p class="note">{take_back.note}</p>
+          <small>"{take_back.author}, " <RelativeTime at={take_back.at} is_past={true}/></small>
+        </div>
+      </li>
+    }
+  </ul>
 }

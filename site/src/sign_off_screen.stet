@@ -6,7 +6,7 @@ import ../../share/counts { Count, Span }
 import ../../src/account
 import ../../src/casting { CastMember }
 import ../../src/routines { Outline }
-import ../../src/sign_offs
+import ../../src/sign_offs { ListedTakeBack }
 import ../../src/steps { ListedChange }
 import ./entries
 import ./entries { Entries }
@@ -26,14 +26,16 @@ view SignOffScreen(
   live routine = await Server.routines.one(id)
   live cast = await Server.casting.list(id)
   live changes = await Server.steps.changes(id)
+  live take_backs = await Server.sign_offs.take_backs(id)
   live screen = "sign-off {id} {from else 0} {to else 0} {dancer.join(" ")}"
 
   <GroupForm
     key={@screen}
     screen={@screen}
-    blank={Entries { seen_revision: @changes.size, dancer_ids: dancer, first: from, last: to }}
+    blank={Entries { dancer_ids: dancer, first: from, last: to }.having_seen(@changes, @take_backs)}
     routine={@routine}
     changes={@changes}
+    take_backs={@take_backs}
     others={@cast.filter(member => member.id != @me.id)}
   />
 }
@@ -43,6 +45,7 @@ view GroupForm(
   blank: Entries,
   routine: Outline,
   changes: [ListedChange],
+  take_backs: [ListedTakeBack],
   others: [CastMember],
 ) {
   var entered = entries.resume(screen, blank)
@@ -85,6 +88,8 @@ view GroupForm(
     entered={edit @entered}
     routine={routine}
     changes={changes}
+    take_backs={take_backs}
+    dancer_ids={@entered.dancer_ids}
     watched={entered_span(@entered.first, @entered.last, routine.length)}
     on.save={
       await Server.sign_offs.give(routine.id, @entered.dancer_ids, value)
