@@ -1,7 +1,8 @@
-import test_tabs { css }
-import server/scenarios
-import ./company { rehearse }
+import test_tabs { BrowserTab, css }
+import server/scenarios { wait }
+import ./company { Company, rehearse }
 import ./routines { resize_to }
+import ./steps
 
 with scenarios
 
@@ -38,5 +39,62 @@ test "a section is hidden while its counts are cut" {
     resize_to(it, 57)
     expect it.cleo.send(Server.routines.one(it.finale)).sections.map(found => found.span)
       == [Span(57, 57)]
+  })
+}
+
+// ## Rewriting a description
+
+// Ann is cleared on all of Finale, whose chorus starts at 33. Returns Cleo's screen.
+fn set_chorus(company: Company) -> BrowserTab {
+  chorus = Section { name: "Chorus", first: 33, steps: "Box step" }
+  company.cleo.send(Server.sections.add(company.finale, chorus))
+  company.clear([company.ann], Span(1, 64))
+  company.cleo.open_tab("{company.page}/steps")
+}
+
+fn descriptions(company: Company) -> List<Text> {
+  company.cleo.send(Server.routines.one(company.finale)).sections.map(it => Text(it.section.steps))
+}
+
+fn rewrite(tab: BrowserTab, description: Str) {
+  wait(2s)
+  tab.click("Edit Chorus")
+  tab.type("The steps", description)
+}
+
+test "a description isn't rewritten until the choreographer says whether the steps changed"
+    with test_tabs {
+  rehearse(it => {
+    tab = set_chorus(it)
+    rewrite(tab, "Box steps")
+    tab.click("Save")
+    expect descriptions(it) == ["Box step"]
+    for target in ["Only the wording changed", "Save"] { tab.click(target) }
+    expect descriptions(it) == ["Box steps"] and it.cleared(it.ann) == [Span(1, 64)]
+    expect tab.count(css(".changes li")) == 0
+
+    assistant = it.ash.client.open_tab("{it.page}/sign-off?dancer={it.bo.id}&from=33&to=48")
+    rewrite(tab, "Double pirouette")
+    expect not tab.is_checked(each("Only the wording changed", "The steps changed"))
+    tab.click("The steps changed")
+    expect (tab.value("From count"), tab.value("To count")) == ("33", "64")
+    for (field, text) in [("From count", "41"), ("To count", "65"), ("What changed", "Turns")] {
+      tab.type(field, text)
+    }
+
+    tab.click("Save")
+    expect tab.has_text(css("dialog"), "Finale ends at count 64.")
+    expect descriptions(it) == ["Box steps"] and it.cleared(it.ann) == [Span(1, 64)]
+
+    tab.type("To count", "48")
+    tab.click("Save")
+    expect descriptions(it) == ["Double pirouette"]
+    expect tab.texts(css(".changes :is(strong, .note)")) == ["Counts 41–48", "Turns"]
+    expect it.cleared(it.ann) == [Span(1, 40), Span(49, 64)]
+
+    wait(3s)
+    assistant.click("Clear counts 33–48")
+    expect assistant.has_text(css("body"), "Nothing was saved, because counts 41–48 changed")
+    expect it.cleared(it.bo).is_empty()
   })
 }
