@@ -1,9 +1,11 @@
 // Runs generated rehearsals through the server, against a wall chart that's corrected by hand. The
 // claims are each about one call, and this is about how the calls work together.
+import calls { Edit }
 import server/scenarios { kill, start, wait }
 import ../share/counts { Span }
 import ./company { Company, Member, hired, rehearse }
 import ./routines { resize_to }
+import ./sections { NewSteps, Rewrite, Section }
 import ./shots { Shot }
 import ./sign_offs { SignOff }
 
@@ -13,6 +15,8 @@ type Name = ann | bo | cy
 type EarlyCount = Int where 1 <= it <= 8
 type Ends = (EarlyCount, EarlyCount)
 
+type Meaning = unsaid | wording | new_steps
+
 type Action =
   | open_screen
   | sign_off(Name, Name, Ends)
@@ -21,6 +25,7 @@ type Action =
   | answer_oldest(is_passed: Bool)
   | take_back(Name, Ends)
   | change(Ends)
+  | edit_section(is_reworded: Bool, Meaning, Ends)
   | resize(EarlyCount)
   | recast(Name)
   | mark_out(Name)
@@ -46,6 +51,7 @@ type WallChart {
   missed: Set<(Name, Int)> = Set(),
   seen_revision: Size = 1,
   seen_take_back: Text = "",
+  description: Text = "",
 }
 
 fn WallChart.rub_out(edit self, names: [Name], span: Span) {
@@ -162,6 +168,21 @@ fn act(company: Company, dancers: [Member], edit chart: WallChart, action: Actio
       reply = cleo.post_call(Server.steps.change(finale, span, ""))
       if is_accepted(reply, span.last <= chart.length) { chart.rub_out(Name.all, span) }
     }
+    :edit_section(is_reworded, meaning, ends) => {
+      (span, placed) = (between(ends), cleo.send(Server.routines.one(finale)).sections[0])
+      steps = if is_reworded { "{chart.description}x" } else { chart.description }
+      (rewrite, is_fair): (Rewrite?, Bool) = match meaning {
+        :unsaid => (none, not is_reworded)
+        :wording => (some(:wording), true)
+        :new_steps => (some(:new_steps(NewSteps { span, note: "" })), span.last <= chart.length)
+      }
+
+      edited = Edit.of(placed.section, Section { ..placed.section, steps })
+      reply = cleo.post_call(Server.sections.update(finale, placed.id, edited, rewrite))
+      if not is_accepted(reply, is_fair) { return }
+      chart.description = steps
+      if meaning is :new_steps { chart.rub_out(Name.all, span) }
+    }
     :resize(length) => {
       resize_to(company, length)
       if length == chart.length { return }
@@ -200,6 +221,8 @@ fn is_accepted(reply: scenarios.Reply, is_fair: Bool) -> Bool {
 }
 
 fn compare(company: Company, dancers: [Member], chart: WallChart) {
+  expect company.cleo.send(Server.routines.one(company.finale)).sections[0].section.steps
+    == chart.description
   for needed in 1..=3 {
     plan = company.cleo.send(Server.shots.plan(company.finale, Shot { needed }))
     expect plan.span == chart.longest(needed)
@@ -221,6 +244,7 @@ fn follow(actions: [Action]) {
   rehearse(it => {
     dancers = [it.ann, it.bo, hired("cy")]
     it.cleo.send(Server.casting.add(it.finale, [dancers[2].id]))
+    it.cleo.send(Server.sections.add(it.finale, Section { name: "Verse", first: 1, steps: "" }))
     resize_to(it, 8)
     var chart = WallChart {}
     opening: [Action] = [:sign_off(:ann, :bo, (1, 6)), :sign_off(:bo, :cy, (3, 8))]

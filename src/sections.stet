@@ -1,9 +1,11 @@
-// A routine's named parts, such as its chorus. They're landmarks, and have no bearing on clearance.
+// A routine's named parts, such as its chorus. They're landmarks, and only bear on clearance when
+// the choreographer says that a new description means new steps.
 import calls { Edit, Seen }
 import server/backend { Tx }
 import ../share/counts { Count, Span }
 import ./access
-import ./clearance { Note }
+import ./clearance { Change, Note }
+import ./on_record
 import ./state { Routine, State, Title }
 
 pub data Section { name: Title, first: Count, steps: Note }
@@ -91,13 +93,42 @@ export mutation add(edit db: State, edit tx: Tx, routine_id: Text, section: Sect
   save(edit db, routine, (routine_id, tx.new_id()), section)
 }
 
+// What the choreographer says that a new description means.
+pub type Rewrite = wording | new_steps(NewSteps)
+pub data NewSteps { span: Span, note: Note }
+
 export mutation update(
   edit db: State,
   edit tx: Tx,
   routine_id: Text,
   id: Text,
   edited: Edit<Section>,
+  rewrite: Rewrite?,
 ) -> Section {
+  claim if succeeds { db.sections.row((routine_id, id))?.steps == result.steps }
+
+  // Nobody stays cleared under a new description, unless the choreographer has said that they do.
+  claim if succeeds and rewrite is none {
+    (old db).sections.row((routine_id, id))?.steps == result.steps
+  }
+
+  claim if succeeds and rewrite is none | some(:wording) {
+    identical(db.routines, (old db).routines) and identical(db.rulings, (old db).rulings)
+  }
+
+  claim if succeeds and rewrite is some(:new_steps(NewSteps { span, note })) {
+    span.last <= on_record.length(old db, routine_id)
+      and on_record.changes(db, routine_id)
+        == on_record.changes(old db, routine_id)
+          + [Change { span, note, author_id: tx.user_id, at: tx.now }]
+  }
+
+  claim if succeeds
+      and rewrite is some(:new_steps(NewSteps { span, .. }))
+      and on_record.is_valid(old db) {
+    on_record.everyone_loses_just(old db, db, routine_id, span.first, span.last)
+  }
+
   routine = access.routine_to_set(db, tx, routine_id)
   saved =
     db.sections.get((routine_id, id)) else fail calls.not_found("That section has been removed.")

@@ -2,7 +2,6 @@ import test_tabs { BrowserTab, css }
 import server/scenarios { wait }
 import ./company { Company, rehearse }
 import ./routines { resize_to }
-import ./steps
 
 with scenarios
 
