@@ -5,7 +5,6 @@
 - **What if counts are put into the middle of a routine, or cut from it?** Counts are never renumbered, since the brief says that a change touches only its own range. A routine grows or shrinks at its end. If everything after an edit moves, the choreographer records a change from there to the end.
 - **Does a change overlap a sign-off if it touches only counts that were watched and not cleared?** We say no. It's the counts being cleared that have to be unchanged.
 - **When is a sign-off screen opened anew?** We say in a new tab, after Cancel or a save, or by a link if nothing had been entered on it. A reload, Back, a lost connection or a new sign-in carries on with the same one. So an assistant who has only watched, leaves and follows a link back gets no warning of a change that came meanwhile. Should they? They'd then also be warned about a screen that they only glanced at yesterday.
-- **Should rewriting a section's description of its steps remove clearance?** It doesn't, so that a typo can be corrected, and the dialog says so. But a choreographer who puts new steps there and forgets Change steps leaves everyone cleared on them. The dialog could ask which is meant.
 - **Should a dancer's waiting requests be capped?** They aren't, apart from not overlapping. One dancer could file 4,000 in the longest routine, which with long notes makes the Checks screen 25 MB. Only that screen and their own page carry them, and taking the dancer out of the cast closes them.
 - **Can a mistaken sign-off be undone?** The brief doesn't say. An assistant can take back one dancer's clearance on a range, and both stay on the record.
 
@@ -46,7 +45,8 @@ One server is one production, and everyone is invited to it. Anyone can be cast 
 - A dancer who is taken out of a cast keeps their sign-offs, less any changes, in case they're cast again. Disabling an account takes it out of every cast, and enabling it doesn't put it back.
 - A routine has up to 4,000 counts. Adding counts at its end or cutting them is recorded as a change of those counts, so ones that are cut and added again come back with no clearance.
 - A routine is never deleted. One that's marked as wrapped is listed apart, and works as before.
-- A section runs from its first count until the next section. Editing or removing one never touches clearance. One whose counts have been cut is hidden until they're added again.
+- A section runs from its first count until the next section. One whose counts have been cut is hidden until they're added again.
+- An edit that alters a section's description, even from or to nothing, is refused until the choreographer chooses "Only the wording changed", which leaves clearance alone, or "The steps changed". That saves the edit and an ordinary change of steps together, or neither. It suggests the section's counts, from its new start if the edit moves that. Other edits, and adding or removing a section, ask nothing and never touch clearance.
 - A sign-off only adds clearance. Counts that were watched and not passed keep whatever they had.
 - Signing off a group saves all of its dancers or none.
 - A sign-off screen shows a change, or a take-back from one of its dancers, as soon as one touches the counts that it would clear. It's refused until the assistant leaves those counts out or starts again, which counts as opening it anew. Other dancers' take-backs, and ones on other counts, stop nothing.

@@ -7,6 +7,7 @@ import ./access
 import ./clearance { Change, Note }
 import ./on_record
 import ./state { Routine, State, Title }
+import ./steps
 
 pub data Section { name: Title, first: Count, steps: Note }
 pub data PlacedSection { key id: Text, section: Section, span: Span }
@@ -134,6 +135,15 @@ export mutation update(
     db.sections.get((routine_id, id)) else fail calls.not_found("That section has been removed.")
   section = edited.over(shown(saved))
   save(edit db, routine, (routine_id, id), section)
+  match rewrite {
+    some(:new_steps(changed)) =>
+      steps.change(edit db, edit tx, routine_id, changed.span, changed.note)
+    some(:wording) => {}
+    none => if section.steps != saved.steps {
+      fail calls.invalid("Choose whether the steps changed, or only the wording.")
+    }
+  }
+
   section
 }
 

@@ -97,3 +97,61 @@ test "a description isn't rewritten until the choreographer says whether the ste
     expect it.cleared(it.bo).is_empty()
   })
 }
+
+test "an edit that leaves the description as it was asks nothing, and leaves clearance alone"
+    with test_tabs {
+  rehearse(it => {
+    tab = set_chorus(it)
+    rewrite(tab, "Double pirouette")
+    tab.click("The steps changed")
+    for (field, text) in [
+      ("The steps", "Box step"), ("Name", "Refrain"), ("Starts at count", "25"),
+    ] {
+      tab.type(field, text)
+    }
+
+    expect not tab.is_visible("The steps changed")
+    tab.click("Save")
+    expect tab.texts(css(".sections :is(strong, small)")) == ["Refrain", "Counts 25–64"]
+    expect it.cleared(it.ann) == [Span(1, 64)]
+  })
+}
+
+test "a choice that was abandoned isn't made for the next edit" with test_tabs {
+  rehearse(it => {
+    tab = set_chorus(it)
+    rewrite(tab, "Box steps")
+    tab.click("Only the wording changed")
+    if each(true, false) { tab.click("Cancel") } else { tab.reload() }
+    rewrite(tab, each("Double pirouette", ""))
+    tab.click("Save")
+    expect descriptions(it) == ["Box step"]
+  })
+}
+
+test "the suggested counts follow the section's new start, and not someone else's edit"
+    with test_tabs {
+  rehearse(it => {
+    it.cleo.send(Server.sections.add(it.finale, Section { name: "Bows", first: 57, steps: "" }))
+    tab = set_chorus(it)
+    rewrite(tab, "Double pirouette")
+    tab.click("The steps changed")
+    tab.type("Starts at count", "25")
+    it.cleo.send(Server.sections.add(it.finale, Section { name: "Break", first: 41, steps: "" }))
+    wait(3s)
+    tab.click("Save")
+    expect it.cleared(it.ann) == [Span(1, 24), Span(57, 64)]
+  })
+}
+
+test "if the edit is refused, its change of steps isn't saved either" with test_tabs {
+  rehearse(it => {
+    it.cleo.send(Server.sections.add(it.finale, Section { name: "Verse", first: 1, steps: "" }))
+    tab = set_chorus(it)
+    rewrite(tab, "Double pirouette")
+    tab.type("Starts at count", "1")
+    for target in ["The steps changed", "Save"] { tab.click(target) }
+    expect tab.has_text(css("dialog"), "Verse already starts at count 1.")
+    expect descriptions(it) == ["", "Box step"] and it.cleared(it.ann) == [Span(1, 64)]
+  })
+}

@@ -3,9 +3,11 @@ import calls
 import editing { Draft }
 import icons { Icon }
 import widgets/dialog
+import ../../share/counts { Count, Span }
 import ../../src/sections { PlacedSection, Section }
 import ./layout { Field }
-import ./steps_screen { ChangeButton }
+import ./span_dialog { SpanFields }
+import ./steps_screen { ChangeButton, ChangeWarning }
 import ./wording
 
 pub view SectionList(routine_id: Text, listed: [PlacedSection], may_edit: Bool) {
@@ -31,7 +33,7 @@ pub view SectionList(routine_id: Text, listed: [PlacedSection], may_edit: Bool) 
           <p class="note">{placed.section.steps}</p>
         </div>
         if may_edit {
-          <SectionButtons routine_id={routine_id} placed={placed}/>
+          <SectionButtons routine_id={routine_id} placed={placed} listed={listed}/>
         }
       </li>
     }
@@ -41,7 +43,7 @@ pub view SectionList(routine_id: Text, listed: [PlacedSection], may_edit: Bool) 
   }
 }
 
-view SectionButtons(routine_id: Text, placed: PlacedSection) {
+view SectionButtons(routine_id: Text, placed: PlacedSection, listed: [PlacedSection]) {
   live name = placed.section.name
   live decision = calls.deciding_on(placed.section)
   var is_editing = false
@@ -68,7 +70,12 @@ view SectionButtons(routine_id: Text, placed: PlacedSection) {
     <Icon name={icons.trash_2}/>
   </button>
   if @is_editing {
-    <EditSectionDialog routine_id={routine_id} placed={placed} on.close={@is_editing = false}/>
+    <EditSectionDialog
+      routine_id={routine_id}
+      placed={placed}
+      listed={listed}
+      on.close={@is_editing = false}
+    />
   }
 }
 
@@ -85,12 +92,13 @@ view NewSectionDialog(routine_id: Text, on.close) {
         on.close()
       }
     >
-      <SectionFields section={edit @draft} on.close={on.close()}/>
+      <SectionFields section={edit @draft}/>
+      <SaveOrCancel on.close={on.close()}/>
     </form>
   </dialog.Dialog>
 }
 
-view EditSectionDialog(routine_id: Text, placed: PlacedSection, on.close) {
+view EditSectionDialog(routine_id: Text, placed: PlacedSection, listed: [PlacedSection], on.close) {
   var draft = Draft.of(placed.section)
 
   <dialog.Dialog aria-label="Edit the section" on.close={on.close()}>
@@ -103,15 +111,67 @@ view EditSectionDialog(routine_id: Text, placed: PlacedSection, on.close) {
         on.close()
       }
     >
-      <p class="muted">
-        "This leaves clearance alone. If the dancing is different, use Change steps too."
-      </p>
-      <SectionFields section={edit @draft} on.close={on.close()}/>
+      <SectionFields section={edit @draft}/>
+      if @draft.steps.text() != placed.section.steps {
+        <RewriteChoice
+          id={placed.id}
+          first={@draft.first.value() else placed.span.first}
+          listed={listed}
+        />
+      }
+      <SaveOrCancel on.close={on.close()}/>
     </form>
   </dialog.Dialog>
 }
 
-view SectionFields(edit section: Draft<Section>, on.close) {
+// `first` is where the section will start once it's saved.
+view RewriteChoice(id: Text, first: Count, listed: [PlacedSection]) {
+  var has_new_steps = false
+
+  // The suggested counts mustn't move with someone else's edit, as in SpanDialog.
+  var sections: List<PlacedSection> = listed
+
+  <fieldset name="rewrite">
+    <legend>"You've rewritten the description. Is the dancing different?"</legend>
+    <label>
+      <input
+        type="radio"
+        name="rewrite"
+        value="wording"
+        required
+        on.change={@has_new_steps = false}
+      />
+      "Only the wording changed"
+    </label>
+    <label>
+      <input
+        type="radio"
+        name="rewrite"
+        value="new_steps"
+        required
+        on.change={@has_new_steps = true}
+      />
+      "The steps changed"
+    </label>
+  </fieldset>
+  if @has_new_steps {
+    <ChangeWarning/>
+    <SpanFields
+      suggested={span_from(@sections, id, first)}
+      note_label="What changed"
+      prefix="rewrite.new_steps."
+    />
+  }
+}
+
+// The counts that a section has if it starts at `first`, or none if that's past the routine's end.
+fn span_from(listed: [PlacedSection], id: Str, first: Count) -> Span? {
+  next = listed.first_where(other => other.id != id and other.span.first > first)
+  last = if next is some(placed) { placed.span.first - 1 } else { (try listed.last()).span.last }
+  if first <= last { Span(first, last) } else { none }
+}
+
+view SectionFields(edit section: Draft<Section>) {
   <div class="pair">
     <Field label="Name" value={edit @section.name} required autofocus autocomplete="off"/>
     <Field label="Starts at count" value={edit @section.first} inputmode="numeric" required/>
@@ -119,6 +179,9 @@ view SectionFields(edit section: Draft<Section>, on.close) {
   <label>
     "The steps" <textarea value={edit @section.steps} placeholder="Optional"></textarea>
   </label>
+}
+
+view SaveOrCancel(on.close) {
   <footer>
     <button type="button" on.click={on.close()}>"Cancel"</button>
     <button class="primary">"Save"</button>

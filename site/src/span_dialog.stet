@@ -29,28 +29,33 @@ pub view SpanDialog(
       }
     >
       children()
-      <div class="pair">
-        <Field
-          label="From count"
-          name="span.first"
-          value={@suggested?.first}
-          inputmode="numeric"
-          required
-          autofocus
-        />
-        <Field
-          label="To count"
-          name="span.last"
-          value={@suggested?.last}
-          inputmode="numeric"
-          required
-        />
-      </div>
-      <label>{note_label} <textarea name="note" placeholder="Optional"></textarea></label>
+      <SpanFields suggested={@suggested} note_label={note_label}/>
       <footer>
         <button type="button" on.click={on.close()}>"Cancel"</button>
         <button class="primary">{accept}</button>
       </footer>
     </form>
   </dialog.Dialog>
+}
+
+// The fields for a form's `span` and `note`. `prefix` is the path to those, if they're in a record.
+pub view SpanFields(suggested: Span?, note_label: Str, prefix: Literal = "") {
+  <div class="pair">
+    <Field
+      label="From count"
+      name="{prefix}span.first"
+      value={suggested?.first}
+      inputmode="numeric"
+      required
+      autofocus
+    />
+    <Field
+      label="To count"
+      name="{prefix}span.last"
+      value={suggested?.last}
+      inputmode="numeric"
+      required
+    />
+  </div>
+  <label>{note_label} <textarea name="{prefix}note" placeholder="Optional"></textarea></label>
 }

@@ -55,11 +55,15 @@ pub view ChangeButton(routine_id: Text, span: Span?, ...button) {
       on.save={await Server.steps.change(routine_id, value.span, value.note)}
       on.close={@is_open = false}
     >
-      <p class="alert warning">
-        "Everyone loses their clearance on these counts, and keeps the rest. This can't be undone."
-      </p>
+      <ChangeWarning/>
     </SpanDialog>
   }
+}
+
+pub view ChangeWarning() {
+  <p class="alert warning">
+    "Everyone loses their clearance on these counts, and keeps the rest. This can't be undone."
+  </p>
 }
 
 pub view ChangeList(changes: [ListedChange]) {
