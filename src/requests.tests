@@ -82,6 +82,26 @@ test "a request goes when a sign-off clears all of it in two pieces" {
   })
 }
 
+test "a request goes with the sign-off that leaves its dancer cleared on all of it" {
+  rehearse(it => {
+    _ = asked(it, it.ann, Span(1, 16))
+    it.clear([it.ann], Span(1, 8))
+    expect queue(it) == ["ann 1–16"]
+    it.change(Span(3, 3))
+    it.clear([it.ann], Span(9, 16))
+    expect queue(it) == ["ann 1–16"]
+    it.clear([it.ann], Span(3, 3))
+    expect queue(it).is_empty()
+
+    // She's cleared on all of this already, but nobody has watched it since she asked.
+    _ = asked(it, it.ann, Span(1, 16))
+    it.clear([it.ann], Span(17, 24))
+    expect queue(it) == ["ann 1–16"]
+    it.clear([it.ann], Span(16, 24))
+    expect queue(it).is_empty()
+  })
+}
+
 // ## Through the page
 
 test "a dancer asks for part of a gap, and is cleared on part of that" with test_tabs {
