@@ -63,8 +63,15 @@ fn WallChart.rub_out(edit self, names: [Name], span: Span) {
   }
 }
 
-fn WallChart.tick(edit self, name: Name, span: Span) {
-  for count in counts_in(span) { @ticks.add((name, count)) }
+// A request goes when one of its counts is ticked, if that leaves them all ticked.
+fn WallChart.tick(edit self, name: Name, spans: [Span]) {
+  ticked = spans.flat_map(counts_in)
+  for count in ticked { @ticks.add((name, count)) }
+  @queue = @queue.filter(((other, asked)) => {
+    other != name
+      or not counts_in(asked).any(count => ticked.has(count))
+      or not counts_in(asked).all(count => @ticks.has((name, count)))
+  })
 }
 
 fn WallChart.has_part(self, name: Name, span: Span) -> Bool {
@@ -120,10 +127,7 @@ fn act(company: Company, dancers: [Member], edit chart: WallChart, action: Actio
       giving = Server.sign_offs.give(finale, names.map(name => dancers[Int(name)].id), sign_off)
       is_fair = names.all(name => chart.has_part(name, span) and not chart.has_missed(name, span))
       if not is_accepted(ash.client.post_call(giving), is_fair) { return }
-      for name in names { chart.tick(name, span) }
-      chart.queue.retain(
-        ((name, asked)) => not names.has(name) or asked.first < span.first or span.last < asked.last
-      )
+      for name in names { chart.tick(name, [span]) }
     }
     :sign_off_counts(name, ticks) => {
       watched = Span(1, chart.length)
@@ -133,10 +137,7 @@ fn act(company: Company, dancers: [Member], edit chart: WallChart, action: Actio
       giving = Server.sign_offs.give(finale, [dancers[Int(name)].id], sign_off)
       is_fair = chart.cast.has(name) and not passed.any(span => chart.has_missed(name, span))
       if not is_accepted(ash.client.post_call(giving), is_fair) { return }
-      for span in passed { chart.tick(name, span) }
-      chart.queue.retain(
-        ((other, asked)) => other != name or not counts_in(asked).all(count => ticked.has(count))
-      )
+      chart.tick(name, passed)
     }
     :ask(name, ends) => {
       span = between(ends)
@@ -155,8 +156,8 @@ fn act(company: Company, dancers: [Member], edit chart: WallChart, action: Actio
       answering = Server.requests.answer(cleo.send(Server.requests.waiting())[0].id, sign_off)
       is_fair = not (is_passed and chart.has_missed(name, span))
       if not is_accepted(ash.client.post_call(answering), is_fair) { return }
-      if is_passed { chart.tick(name, span) }
       chart.queue.remove(0)
+      chart.tick(name, passed)
     }
     :take_back(name, ends) => {
       span = between(ends)

@@ -12,7 +12,7 @@ import ./on_record
 import ./on_record { RulingKey }
 import ./requests
 import ./roles
-import ./state { Routine, State }
+import ./state { CheckRequest, Routine, State }
 
 // `passed` is the part of `watched` to clear. `seen_revision` is the routine's when the assistant
 // opened their screen, and `seen_take_back` is the id of the latest take-back that was listed then,
@@ -81,6 +81,14 @@ pub spec fn is_saved(
     }
 }
 
+// The sign-off passed at least one of the request's counts, and has left its dancer cleared on all.
+pub spec fn is_met(after: State, asked: CheckRequest, passed: [Span]) -> Bool {
+  (any count in asked.span.first..=asked.span.last { counts.covers(passed, count) })
+    and every count in asked.span.first..=asked.span.last {
+      on_record.is_cleared(after, asked.routine_id, asked.dancer_id, count)
+    }
+}
+
 // Either all of the dancers are signed off, or none are.
 export mutation give(
   edit db: State,
@@ -91,6 +99,18 @@ export mutation give(
 ) {
   claim succeeds == is_acceptable(old db, old tx, routine_id, dancer_ids, sign_off)
   claim if succeeds { is_saved(old db, db, routine_id, dancer_ids, sign_off) }
+
+  // It closes just the requests that it has met.
+  claim every id: Text {
+    was = (old db).requests.row(id)
+    is_closed = was is some(asked)
+      and asked.routine_id == routine_id
+      and dancer_ids.has(asked.dancer_id)
+      and is_met(db, asked, sign_off.passed)
+    if succeeds {
+      identical(db.requests.row(id), if is_closed { none } else { was })
+    }
+  }
 
   record(edit db, edit tx, routine_id, dancer_ids, sign_off)
   for dancer_id in dancer_ids {
