@@ -173,6 +173,21 @@ pub fn requests_of(
   routine_id: Str,
   dancer_id: Str,
 ) -> List<(Text, CheckRequest)> {
+  claim succeeds
+    == (is_self_or_staff(user, dancer_id) and on_record.is_in_cast(db, routine_id, dancer_id))
+  claim if succeeds {
+    every (id, saved) in result {
+      on_record.is_request_of(db, routine_id, dancer_id, id)
+        and identical(db.requests.row(id), some(saved))
+    }
+  }
+
+  claim every id: Text {
+    if succeeds and on_record.is_request_of(db, routine_id, dancer_id, id) {
+      any row in result { row.0 == id }
+    }
+  }
+
   _ = routine_of_dancer(db, user, routine_id, dancer_id)
   db.requests.all_with_key(it => it.part, (routine_id, dancer_id)).to_list()
 }

@@ -3,7 +3,6 @@ import calls
 import fields
 import extra/text_order
 import server/backend { Now, Tx, User }
-import ../share/counts { Span, max_count }
 import ./absences
 import ./access
 import ./account
@@ -63,5 +62,5 @@ pub fn release_everywhere(edit db: State, dancer_id: Str) {
 
 fn release(edit db: State, id: Str, dancer_id: Str) {
   _ = db.routines.update(id, routine => { routine.cast.swap_remove(dancer_id) })
-  requests.close_within(edit db, id, dancer_id, [Span(1, max_count)])
+  requests.close_all(edit db, id, dancer_id)
 }

@@ -28,6 +28,12 @@ pub spec fn is_out(db: State, dancer_id: Str, now: Moment) -> Bool {
   db.absences.row(dancer_id) is some(back) and now < back
 }
 
+pub spec fn is_request_of(db: State, routine_id: Str, dancer_id: Str, id: Str) -> Bool {
+  db.requests.row(id) is some(asked)
+    and asked.routine_id == routine_id
+    and asked.dancer_id == dancer_id
+}
+
 // ## Rulings
 
 // The ids of a routine, a dancer and a ruling. A later ruling has a greater id.

@@ -32,6 +32,13 @@ pub fn standings_of(
   )
 }
 
+pub fn is_cleared_on(standings: [Standing], span: Span) -> Bool {
+  require span.last <= standings.size
+  claim result == every count in span.first..=span.last { standings[count - 1] is :cleared }
+
+  standings[span.first - 1..span.last].all(standing => standing is :cleared)
+}
+
 // `gaps` has every count that isn't cleared, and `changed` has those that a change took away.
 pub data Progress { cleared: List<Span>, gaps: List<Span>, changed: List<Span> }
 

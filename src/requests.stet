@@ -8,6 +8,8 @@ import ./access
 import ./account
 import ./clearance
 import ./clearance { Note }
+import ./on_record
+import ./progress
 import ./routines
 import ./routines { Outline }
 import ./sign_offs
@@ -148,11 +150,79 @@ export mutation answer(edit db: State, edit tx: Tx, id: Text, sign_off: SignOff)
   db.requests.remove(id)
 }
 
-// Closes a dancer's requests that the spans cover between them. The spans mustn't overlap.
-pub fn close_within(edit db: State, routine_id: Str, dancer_id: Str, spans: [Span]) {
-  for (id, saved) in db.requests.all_with_key(it => it.part, (routine_id, dancer_id)).to_list() {
-    covered = counts.total(spans.filter_map(span => span.shared_with(saved.span)))
-    if covered == saved.span.length() { db.requests.remove(id) }
+// The sign-off passed at least one of the request's counts, and has left its dancer cleared on all.
+spec fn is_met(after: State, asked: CheckRequest, passed: [Span]) -> Bool {
+  (any count in asked.span.first..=asked.span.last { counts.covers(passed, count) })
+    and every count in asked.span.first..=asked.span.last {
+      on_record.is_cleared(after, asked.routine_id, asked.dancer_id, count)
+    }
+}
+
+// These dancers' requests have gone if they were met, and all others are as they were.
+pub spec fn closes_just_met(
+  before: State,
+  after: State,
+  routine_id: Str,
+  dancer_ids: [Text],
+  passed: [Span],
+) -> Bool {
+  every id: Text {
+    was = before.requests.row(id)
+    is_closed = was is some(asked)
+      and asked.routine_id == routine_id
+      and dancer_ids.has(asked.dancer_id)
+      and is_met(after, asked, passed)
+    identical(after.requests.row(id), if is_closed { none } else { was })
+  }
+}
+
+// This is for just after a sign-off has been saved.
+pub fn close_met(edit db: State, user: User, routine_id: Str, dancer_ids: [Text], passed: [Span]) {
+  proved require roles.is_staff(user.role)
+  proved require every dancer_id in dancer_ids { on_record.is_in_cast(db, routine_id, dancer_id) }
+  claim succeeds and closes_just_met(old db, db, routine_id, dancer_ids, passed)
+
+  met = dancer_ids.flat_map(dancer_id => ids_met(db, user, routine_id, dancer_id, passed))
+  prove every id: Text {
+    met.has(id)
+      == (db.requests.row(id) is some(asked)
+        and asked.routine_id == routine_id
+        and dancer_ids.has(asked.dancer_id)
+        and is_met(db, asked, passed))
+  }
+
+  for done, id in met {
+    invariant every other: Text {
+      was = (old db).requests.row(other)
+      identical(db.requests.row(other), if met[..done].has(other) { none } else { was })
+    }
+
+    db.requests.remove(id)
+  }
+
+  prove every asked: CheckRequest { is_met(db, asked, passed) == is_met(old db, asked, passed) }
+}
+
+fn ids_met(db: State, user: User, routine_id: Str, dancer_id: Str, passed: [Span]) -> List<Text> {
+  proved require roles.is_staff(user.role) and on_record.is_in_cast(db, routine_id, dancer_id)
+  claim succeeds and every id: Text {
+    result.has(id)
+      == (on_record.is_request_of(db, routine_id, dancer_id, id)
+        and db.requests.row(id) is some(asked)
+        and is_met(db, asked, passed))
+  }
+
+  touched = access.requests_of(db, user, routine_id, dancer_id)
+    .filter(((_, asked)) => counts.share_a_count([asked.span], passed))
+  if touched.is_empty() { return [] }
+  routine = access.routine(db, user, routine_id)
+  standings = progress.standings_of(db, user, routine_id, routine, dancer_id)
+  touched.filter(((_, asked)) => progress.is_cleared_on(standings, asked.span)).map(((id, _)) => id)
+}
+
+pub fn close_all(edit db: State, routine_id: Str, dancer_id: Str) {
+  for id in db.requests.all_with_key(it => it.part, (routine_id, dancer_id)).keys() {
+    db.requests.remove(id)
   }
 }
 

@@ -12,7 +12,7 @@ import ./on_record
 import ./on_record { RulingKey }
 import ./requests
 import ./roles
-import ./state { CheckRequest, Routine, State }
+import ./state { Routine, State }
 
 // `passed` is the part of `watched` to clear. `seen_revision` is the routine's when the assistant
 // opened their screen, and `seen_take_back` is the id of the latest take-back that was listed then,
@@ -81,46 +81,30 @@ pub spec fn is_saved(
     }
 }
 
-// The sign-off passed at least one of the request's counts, and has left its dancer cleared on all.
-pub spec fn is_met(after: State, asked: CheckRequest, passed: [Span]) -> Bool {
-  (any count in asked.span.first..=asked.span.last { counts.covers(passed, count) })
-    and every count in asked.span.first..=asked.span.last {
-      on_record.is_cleared(after, asked.routine_id, asked.dancer_id, count)
-    }
-}
-
 // Either all of the dancers are signed off, or none are.
 export mutation give(
+  user: User,
   edit db: State,
   edit tx: Tx,
   routine_id: Text,
   dancer_ids: List<Text>,
   sign_off: SignOff,
 ) {
+  require user.role == tx.role  // The server supplies both, for the same caller.
   claim succeeds == is_acceptable(old db, old tx, routine_id, dancer_ids, sign_off)
   claim if succeeds { is_saved(old db, db, routine_id, dancer_ids, sign_off) }
-
-  // It closes just the requests that it has met.
-  claim every id: Text {
-    was = (old db).requests.row(id)
-    is_closed = was is some(asked)
-      and asked.routine_id == routine_id
-      and dancer_ids.has(asked.dancer_id)
-      and is_met(db, asked, sign_off.passed)
-    if succeeds {
-      identical(db.requests.row(id), if is_closed { none } else { was })
-    }
+  claim if succeeds {
+    requests.closes_just_met(old db, db, routine_id, dancer_ids, sign_off.passed)
   }
 
   record(edit db, edit tx, routine_id, dancer_ids, sign_off)
-  for dancer_id in dancer_ids {
-    requests.close_within(edit db, routine_id, dancer_id, sign_off.passed)
-  }
+  requests.close_met(edit db, user, routine_id, dancer_ids, sign_off.passed)
 }
 
 pub fn record(edit db: State, edit tx: Tx, routine_id: Str, dancer_ids: [Text], sign_off: SignOff) {
   claim succeeds == is_acceptable(old db, old tx, routine_id, dancer_ids, sign_off)
   claim if succeeds { is_saved(old db, db, routine_id, dancer_ids, sign_off) }
+  claim identical(db.requests, (old db).requests)
 
   // Nobody is put back on counts that were taken from them, by someone who didn't know of that.
   claim every place: on_record.Place {
