@@ -109,11 +109,11 @@ pub fn rulings(db: State, user: User, routine_id: Str, dancer_id: Str) -> List<R
 // With no `dancer_id`, this gives those of everyone who has ever been in the routine's cast.
 pub fn take_backs(
   db: State,
-  rank: Int,
+  user: User,
   routine_id: Str,
   dancer_id: Text?,
 ) -> List<(RulingKey, Ruling)> {
-  claim succeeds == roles.is_staff(rank)
+  claim succeeds == roles.is_staff(user.role)
   claim if succeeds {
     every (key, saved) in result {
       is_take_back_of(db, routine_id, dancer_id, key)
@@ -127,7 +127,7 @@ pub fn take_backs(
     }
   }
 
-  roles.check_staff(rank)
+  roles.check_staff(user.role)
   stored = match dancer_id {
     some(id) => db.rulings.all().under((routine_id, id)).to_list()
     none => db.rulings.all().under(routine_id).to_list()

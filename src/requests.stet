@@ -129,7 +129,8 @@ export mutation cancel(edit db: State, edit tx: Tx, id: Text) {
   db.requests.remove(id)
 }
 
-export mutation answer(edit db: State, edit tx: Tx, id: Text, sign_off: SignOff) {
+export mutation answer(user: User, edit db: State, edit tx: Tx, id: Text, sign_off: SignOff) {
+  require user.role == tx.role  // The server supplies both, for the same caller.
   claim succeeds
     == ((old db).requests.row(id) is some(asked)
       and sign_off.watched == asked.span
@@ -142,7 +143,7 @@ export mutation answer(edit db: State, edit tx: Tx, id: Text, sign_off: SignOff)
   saved = access.request_to_answer(db, tx.role, id) else fail calls.invalid(
     "Nothing was saved, because this request has been answered or canceled."
   )
-  sign_offs.record(edit db, edit tx, saved.routine_id, [saved.dancer_id], sign_off)
+  sign_offs.record(edit db, edit tx, user, saved.routine_id, [saved.dancer_id], sign_off)
   if sign_off.watched != saved.span {
     fail calls.invalid("This request is for {counts.describe([saved.span])}.")
   }

@@ -97,11 +97,19 @@ export mutation give(
     requests.closes_just_met(old db, db, routine_id, dancer_ids, sign_off.passed)
   }
 
-  record(edit db, edit tx, routine_id, dancer_ids, sign_off)
+  record(edit db, edit tx, user, routine_id, dancer_ids, sign_off)
   requests.close_met(edit db, user, routine_id, dancer_ids, sign_off.passed)
 }
 
-pub fn record(edit db: State, edit tx: Tx, routine_id: Str, dancer_ids: [Text], sign_off: SignOff) {
+pub fn record(
+  edit db: State,
+  edit tx: Tx,
+  user: User,
+  routine_id: Str,
+  dancer_ids: [Text],
+  sign_off: SignOff,
+) {
+  proved require user.role == tx.role
   claim succeeds == is_acceptable(old db, old tx, routine_id, dancer_ids, sign_off)
   claim if succeeds { is_saved(old db, db, routine_id, dancer_ids, sign_off) }
   claim identical(db.requests, (old db).requests)
@@ -120,7 +128,7 @@ pub fn record(edit db: State, edit tx: Tx, routine_id: Str, dancer_ids: [Text], 
   check_up_to_date(routine, sign_off)
   routine.check_has(sign_off.watched)
   for dancer_id in dancer_ids {
-    check_take_backs_seen(db, tx, routine_id, dancer_id, sign_off)
+    check_take_backs_seen(db, user, routine_id, dancer_id, sign_off)
   }
 
   ruling = Ruling {
@@ -149,11 +157,17 @@ fn check_up_to_date(routine: Routine, sign_off: SignOff) {
   fail calls.invalid("Nothing was saved, because {changed} changed after you opened this screen.")
 }
 
-fn check_take_backs_seen(db: State, tx: Tx, routine_id: Str, dancer_id: Str, sign_off: SignOff) {
+fn check_take_backs_seen(
+  db: State,
+  user: User,
+  routine_id: Str,
+  dancer_id: Str,
+  sign_off: SignOff,
+) {
   claim succeeds
-    == (roles.is_staff(tx.role) and has_seen_take_backs(db, routine_id, dancer_id, sign_off))
+    == (roles.is_staff(user.role) and has_seen_take_backs(db, routine_id, dancer_id, sign_off))
 
-  (_, missed) = access.take_backs(db, tx.role, routine_id, dancer_id).last_where(
+  (_, missed) = access.take_backs(db, user, routine_id, dancer_id).last_where(
     ((key, saved)) => key.2 > sign_off.seen_take_back
       and counts.share_a_count(saved.spans, sign_off.passed)
   ) else return
@@ -229,7 +243,7 @@ pub fn listed_take_backs(
   routine_id: Str,
   dancer_id: Text?,
 ) -> List<ListedTakeBack> {
-  var listed = access.take_backs(db, user.role, routine_id, dancer_id)
+  var listed = access.take_backs(db, user, routine_id, dancer_id)
     .map(((key, saved)) => ListedTakeBack {
       id: key.2,
       dancer_id: key.1,
