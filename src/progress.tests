@@ -52,3 +52,14 @@ test "a dancer can't read another's record" {
       and e.kind is :forbidden
   })
 }
+
+// ## A routine's plain address
+
+test "a dancer who follows a routine's plain address gets their own counts" with test_tabs {
+  rehearse(it => {
+    it.clear([it.ann], Span(1, 8))
+    tab = it.ann.client.open_tab(it.page)
+    expect tab.is_visible("You're cleared on 8 of 64 counts")
+    expect tab.texts(css(".gaps strong")) == ["Counts 9–64"]
+  })
+}
