@@ -1,8 +1,10 @@
 import test_tabs { css }
-import server/scenarios { becomes_true }
-import ./company { passing, rehearse }
+import server/scenarios { anonymous, becomes_true }
+import ./account { sign_in_by_form }
+import ./company { hired, passing, rehearse }
 import ./sections { Section }
 import ./sign_offs { SignOff }
+import ./casting
 
 with scenarios
 
@@ -61,5 +63,29 @@ test "a dancer who follows a routine's plain address gets their own counts" with
     tab = it.ann.client.open_tab(it.page)
     expect tab.is_visible("You're cleared on 8 of 64 counts")
     expect tab.texts(css(".gaps strong")) == ["Counts 9–64"]
+  })
+}
+
+type Arrival = opening | signing_in
+
+test "whoever follows a link that staff have sent gets the screen that's meant for them"
+    with test_tabs {
+  set_time_limit(2m)
+  rehearse(it => {
+    (cy, di) = (hired("cy"), hired("di", :assistant))
+    it.cleo.send(Server.casting.add(it.finale, [di.id]))
+    (name, member, heading) = each(
+      ("ann", it.ann, "You're cleared on 0 of 64 counts"),
+      ("cy", cy, "There's no such routine, or you aren't in its cast."),
+      ("ash", it.ash, "Who has what"),
+      ("di", di, "Who has what"),
+    )
+
+    // The Shots screen keeps what the shot needs in its address.
+    link = each("{it.page}", "{it.page}?needed=1")
+    arrival = each(Arrival.all)
+    tab = (if arrival is :opening { member.client } else { anonymous() }).open_tab(link)
+    if arrival is :signing_in { sign_in_by_form(tab, name, "a-password") }
+    expect tab.is_visible(heading) and not tab.has_text(css("body"), "only for assistants")
   })
 }
