@@ -44,6 +44,7 @@ One server is one production, and everyone is invited to it. Anyone can be cast 
 ## Other rules
 - A dancer who is taken out of a cast keeps their sign-offs, less any changes, in case they're cast again. Disabling an account takes it out of every cast, and enabling it doesn't put it back.
 - A routine has up to 4,000 counts. Adding counts at its end or cutting them is recorded as a change of those counts, so ones that are cut and added again come back with no clearance.
+- A routine's plain address leads a dancer in its cast to their own counts, even if it has a shot in it. Staff get Shots there, whether or not they're cast.
 - A routine is never deleted. One that's marked as wrapped is listed apart, and works as before.
 - A section runs from its first count until the next section. One whose counts have been cut is hidden until they're added again.
 - An edit that alters a section's description, even from or to nothing, is refused until the choreographer chooses "Only the wording changed", which leaves clearance alone, or "The steps changed". That saves the edit and an ordinary change of steps together, or neither. It suggests the section's counts, from its new start if the edit moves that. Other edits, and adding or removing a section, ask nothing and never touch clearance.

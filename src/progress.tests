@@ -66,6 +66,16 @@ test "a dancer who follows a routine's plain address gets their own counts" with
   })
 }
 
+test "Back from those counts doesn't lead straight to them again" with test_tabs {
+  rehearse(it => {
+    tab = it.ann.client.open_tab("/account")
+    tab.visit(it.page)
+    expect tab.address() == "{it.page}/dancers/{it.ann.id}"
+    tab.back()
+    expect tab.address() == "/account"
+  })
+}
+
 type Arrival = opening | signing_in
 
 test "whoever follows a link that staff have sent gets the screen that's meant for them"

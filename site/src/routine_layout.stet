@@ -25,7 +25,20 @@ pub view RoutineLayout(id: Text, children: view()) at "/routines/{id}" in Shell 
       if @me.is_staff { <PartLink to="/routines/{id}/cast" label="Cast"/> }
     </nav>
   </header>
-  children()
+
+  // A routine's plain address is that of its Shots screen, whose query refuses a dancer.
+  if not @me.is_staff and router.segments().size == 2 {
+    <GoToMyCounts to="/routines/{id}/dancers/{@me.id}"/>
+  } else {
+    children()
+  }
+}
+
+// The link shows until the page's script has come.
+view GoToMyCounts(to: Href) {
+  task go { router.replace(to) }
+
+  <a href={to}>"Go to your counts"</a>
 }
 
 view PartLink(to: Href, label: Str) {
