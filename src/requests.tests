@@ -129,6 +129,23 @@ test "a dancer asks for part of a gap, and is cleared on part of that" with test
   })
 }
 
+test "the Ask dialog stays as typed when a sign-off moves the start of its gap" with test_tabs {
+  rehearse(it => {
+    tab = it.ann.client.open_tab(it.page)
+    tab.click("Ask for counts 1–64")
+    tab.type("From count", "33")
+    tab.type("Note for the assistant", "Got the turn")
+    it.clear([it.ann], Span(1, 8))
+    expect becomes_true(5s, () => tab.texts(css(".gaps strong")) == ["Counts 9–64"])
+    expect tab.is_visible("Send request")
+    expect ["From count", "To count", "Note for the assistant"].map(field => tab.value(field))
+      == ["33", "64", "Got the turn"]
+    tab.click("Send request")
+    expect it.cleo.send(Server.requests.waiting()).map(request => (request.span, request.note))
+      == [(Span(33, 64), "Got the turn")]
+  })
+}
+
 test "a request's screen is refused if its counts change while it's open" with test_tabs {
   rehearse(it => {
     tab = it.ash.client.open_tab("/checks/{asked(it, it.ann, Span(1, 16))}")
