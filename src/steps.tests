@@ -1,3 +1,4 @@
+import calls { Seen }
 import test_tabs { css }
 import server/scenarios { wait }
 import ./company { rehearse }
@@ -53,29 +54,40 @@ test "a change is recorded for the counts that its dialog opened with" with test
   })
 }
 
-type Meanwhile = new_section | new_length | sign_off | request | change
+type Meanwhile = new_section | no_section | new_length | sign_off | take_back | request | change
 
-test "nothing that happens elsewhere alters the counts in an open dialog" with test_tabs {
+test "nothing that happens elsewhere closes an open dialog, or alters what's in it" with test_tabs {
+  set_time_limit(2m)
   rehearse(it => {
-    it.cleo.send(Server.sections.add(it.finale, Section { name: "Verse", first: 1, steps: "" }))
-    it.clear([it.ann], Span(49, 64))
-    (tab, button, last) = if each(true, false) {
-      (it.cleo.open_tab("{it.page}/steps"), "Change steps in Verse", "64")
+    verse = Section { name: "Verse", first: 9, steps: "" }
+    it.cleo.send(Server.sections.add(it.finale, verse))
+    for span in [Span(1, 8), Span(49, 64)] { it.clear([it.ann], span) }
+    (tab, button, note, last) = if each(true, false) {
+      (it.cleo.open_tab("{it.page}/steps"), "Change steps in Verse", "What changed", "64")
     } else {
-      (it.ann.client.open_tab("{it.page}/dancers/{it.ann.id}"), "Ask for counts 1–48", "48")
+      sheet = it.ann.client.open_tab("{it.page}/dancers/{it.ann.id}")
+      (sheet, "Ask for counts 9–48", "Note for the assistant", "48")
     }
 
     tab.click(button)
+    tab.type(note, "The turn")
     match each(Meanwhile.all) {
       :new_section =>
         it.cleo.send(Server.sections.add(it.finale, Section { name: "Bows", first: 33, steps: "" }))
-      :new_length => resize_to(it, each(40, 72))
-      :sign_off => it.clear([it.ann], Span(33, 48))
-      :request => it.ann.client.send(Server.requests.ask(it.finale, Span(1, 8), ""))
-      :change => it.change(Span(49, 56))
+      :no_section => {
+        id = it.cleo.send(Server.routines.one(it.finale)).sections[0].id
+        it.cleo.send(Server.sections.remove(it.finale, id, Seen.of(verse)))
+      }
+      :new_length => resize_to(it, each(8, 40, 72))
+      :sign_off => it.clear([it.ann], each(Span(33, 48), Span(9, 16), Span(17, 24), Span(9, 48)))
+      :take_back => it.take_back(it.ann, Span(8, 8))
+      :request => it.ann.client.send(Server.requests.ask(it.finale, Span(9, each(16, 48)), ""))
+      :change => it.change(each(Span(49, 56), Span(1, 8)))
     }
 
     wait(3s)
-    expect (tab.value("From count"), tab.value("To count")) == ("1", last)
+    expect tab.count(css("dialog[open]")) == 1
+    expect ["From count", "To count", note].map(field => tab.value(field))
+      == ["9", last, "The turn"]
   })
 }
