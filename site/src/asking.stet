@@ -1,4 +1,4 @@
-// A dancer's button for asking to be checked, and the list of what they're waiting on.
+// A dancer's dialog for asking to be checked, and the list of what they're waiting on.
 import widgets/relative_time { RelativeTime }
 import ../../share/counts
 import ../../share/counts { Span }
@@ -6,22 +6,17 @@ import ../../src/requests { ListedRequest }
 import ./checks_screens { CheckLink, RequestedCounts }
 import ./span_dialog { SpanDialog }
 
-pub view AskButton(routine_id: Text, span: Span?, children: view(), ...button) {
-  var is_open = false
-
-  <button on.click={@is_open = true} ...>children()</button>
-  if @is_open {
-    <SpanDialog
-      title="Which counts are you ready to show?"
-      span={span}
-      note_label="Note for the assistant"
-      accept="Send request"
-      on.save={await Server.requests.ask(routine_id, value.span, value.note)}
-      on.close={@is_open = false}
-    >
-      <p class="muted">"An assistant will watch you, and clear all or part of them."</p>
-    </SpanDialog>
-  }
+pub view AskDialog(routine_id: Text, span: Span?, on.close) {
+  <SpanDialog
+    title="Which counts are you ready to show?"
+    span={span}
+    note_label="Note for the assistant"
+    accept="Send request"
+    on.save={await Server.requests.ask(routine_id, value.span, value.note)}
+    on.close={on.close()}
+  >
+    <p class="muted">"An assistant will watch you, and clear all or part of them."</p>
+  </SpanDialog>
 }
 
 pub view WaitingList(waiting: [ListedRequest], is_mine: Bool) {

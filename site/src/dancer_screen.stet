@@ -7,7 +7,7 @@ import ../../src/progress { ListedRuling, Progress }
 import ../../src/requests
 import ../../src/routines { Outline }
 import ../../src/sign_offs
-import ./asking { AskButton, WaitingList }
+import ./asking { AskDialog, WaitingList }
 import ./count_sheet { CountSheet }
 import ./routine_layout { RoutineLayout }
 import ./shading
@@ -24,6 +24,10 @@ view DancerScreen(
   live waiting = await Server.requests.of_dancer(id, dancer_id)
   live asked = @waiting.map(request => request.span)
   live is_mine = dancer_id == @me.id
+  var is_asking = false
+  var suggested: Span? = none
+
+  fn ask(span: Span?) { (@is_asking, @suggested) = (true, span) }
 
   <header>
     <h2 class="summary">
@@ -32,7 +36,7 @@ view DancerScreen(
     </h2>
     <div class="row">
       if @is_mine {
-        <AskButton routine_id={id} span={none} class="primary">"Ask to be checked"</AskButton>
+        <button class="primary" on.click={ask(none)}>"Ask to be checked"</button>
       } else {
         <TakeBackButton routine_id={id} dancer_id={dancer_id} name={@record.name}/>
       }
@@ -50,15 +54,14 @@ view DancerScreen(
           <li>
             <GapText gap={gap} routine={@routine} changed={@record.progress.changed}/>
             if @is_mine {
-              <AskButton
-                routine_id={id}
-                span={first_unasked(gap, @asked)}
+              <button
                 disabled={first_unasked(gap, @asked) is none}
                 class="small"
                 aria-label="Ask for {counts.describe([gap])}"
+                on.click={ask(first_unasked(gap, @asked))}
               >
                 "Ask"
-              </AskButton>
+              </button>
             } else {
               <a
                 class="button small"
@@ -83,6 +86,11 @@ view DancerScreen(
       </ul>
     </aside>
   </div>
+
+  // This is outside the list of gaps, since the one that it was opened from may move or go.
+  if @is_asking {
+    <AskDialog routine_id={id} span={@suggested} on.close={@is_asking = false}/>
+  }
 }
 
 // The first run of a gap's counts that the dancer isn't already waiting on.

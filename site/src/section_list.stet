@@ -10,7 +10,12 @@ import ./span_dialog { SpanFields }
 import ./steps_screen { ChangeButton, ChangeWarning }
 import ./wording
 
-pub view SectionList(routine_id: Text, listed: [PlacedSection], may_edit: Bool) {
+pub view SectionList(
+  routine_id: Text,
+  listed: [PlacedSection],
+  may_edit: Bool,
+  on.change_steps: Span,
+) {
   var is_adding = false
 
   <header>
@@ -33,6 +38,11 @@ pub view SectionList(routine_id: Text, listed: [PlacedSection], may_edit: Bool) 
           <p class="note">{placed.section.steps}</p>
         </div>
         if may_edit {
+          <ChangeButton
+            class="small"
+            aria-label="Change steps in {placed.section.name}"
+            on.click={on.change_steps(placed.span)}
+          />
           <SectionButtons routine_id={routine_id} placed={placed} listed={listed}/>
         }
       </li>
@@ -48,12 +58,6 @@ view SectionButtons(routine_id: Text, placed: PlacedSection, listed: [PlacedSect
   live decision = calls.deciding_on(placed.section)
   var is_editing = false
 
-  <ChangeButton
-    routine_id={routine_id}
-    span={placed.span}
-    class="small"
-    aria-label="Change steps in {@name}"
-  />
   <button class="ghost icon small" aria-label="Edit {@name}" on.click={@is_editing = true}>
     <Icon name={icons.pencil}/>
   </button>

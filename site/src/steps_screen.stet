@@ -16,10 +16,14 @@ view StepsScreen(id: Text) at "/routines/{id}/steps" in RoutineLayout {
   live routine = await Server.routines.one(id)
   live changes = await Server.steps.changes(id)
   var is_editing = false
+  var is_changing = false
+  var suggested: Span? = none
+
+  fn change_steps(span: Span?) { (@is_changing, @suggested) = (true, span) }
 
   if @me.is_choreographer {
     <div class="row">
-      <ChangeButton routine_id={id} span={none} class="primary"/>
+      <ChangeButton class="primary" on.click={change_steps(none)}/>
       <button class="ghost" on.click={@is_editing = true}>
         <Icon name={icons.settings}/>"Edit routine"
       </button>
@@ -27,7 +31,12 @@ view StepsScreen(id: Text) at "/routines/{id}/steps" in RoutineLayout {
   }
   <div class="columns" style.--column-width="20rem">
     <section class="wide">
-      <SectionList routine_id={id} listed={@routine.sections} may_edit={@me.is_choreographer}/>
+      <SectionList
+        routine_id={id}
+        listed={@routine.sections}
+        may_edit={@me.is_choreographer}
+        on.change_steps={change_steps(value)}
+      />
     </section>
     <section>
       <h2>"Changes"</h2>
@@ -40,24 +49,28 @@ view StepsScreen(id: Text) at "/routines/{id}/steps" in RoutineLayout {
   if @is_editing {
     <EditRoutineDialog routine={@routine} on.close={@is_editing = false}/>
   }
+
+  // This is outside the list of sections, since the one that it was opened from may go.
+  if @is_changing {
+    <ChangeDialog routine_id={id} span={@suggested} on.close={@is_changing = false}/>
+  }
 }
 
-pub view ChangeButton(routine_id: Text, span: Span?, ...button) {
-  var is_open = false
+pub view ChangeButton(...button) {
+  <button ...><Icon name={icons.footprints}/>"Change steps"</button>
+}
 
-  <button on.click={@is_open = true} ...><Icon name={icons.footprints}/>"Change steps"</button>
-  if @is_open {
-    <SpanDialog
-      title="Change the steps"
-      span={span}
-      note_label="What changed"
-      accept="Record the change"
-      on.save={await Server.steps.change(routine_id, value.span, value.note)}
-      on.close={@is_open = false}
-    >
-      <ChangeWarning/>
-    </SpanDialog>
-  }
+view ChangeDialog(routine_id: Text, span: Span?, on.close) {
+  <SpanDialog
+    title="Change the steps"
+    span={span}
+    note_label="What changed"
+    accept="Record the change"
+    on.save={await Server.steps.change(routine_id, value.span, value.note)}
+    on.close={on.close()}
+  >
+    <ChangeWarning/>
+  </SpanDialog>
 }
 
 pub view ChangeWarning() {
