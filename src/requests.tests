@@ -220,3 +220,42 @@ test "a screen is sent only the requests that it lists" with test_tabs {
     expect tab.received_text().contains(anns)
   })
 }
+
+fn ask_for_each(company: Company, dancer: Member, last: Count) {
+  for count in 1..=last { _ = asked(company, dancer, Span(count, count)) }
+}
+
+test "a dancer has up to 50 waiting requests in each routine" with test_tabs {
+  rehearse(it => {
+    ask_for_each(it, it.ann, 50)
+    tab = it.ann.client.open_tab(it.page)
+    tab.click("Ask for counts 1–64")
+    tab.type("To count", "51")
+    tab.click("Send request")
+    expect queue(it).size == 50
+    expect tab.has_text(css("dialog"), "You can have up to 50 requests waiting in a routine.")
+
+    // Neither another dancer nor another routine shares her limit.
+    _ = asked(it, it.bo, Span(1, 8))
+    waltz =
+      it.cleo.send(Server.routines.add(Setup { details: Details { title: "Waltz" }, length: 96 }))
+    it.cleo.send(Server.casting.add(waltz, [it.ann.id]))
+    it.ann.client.send(Server.requests.ask(waltz, Span(1, 96), ""))
+
+    wait(3s)
+    for target in ["Cancel", "Cancel count 7"] { tab.click(target) }
+    _ = asked(it, it.ann, Span(51, 51))
+    expect queue(it)[49..] == ["bo 1–8", "ann 1–96", "ann 51"]
+  })
+}
+
+test "of several requests at once for a dancer's last place, just one is saved" {
+  rehearse(it => {
+    ask_for_each(it, it.ann, 49)
+    replies = simulate(only: [], () => tasks.map_index(3, i => {
+      it.ann.client.post_call(Server.requests.ask(it.finale, Span(60 + i, 60 + i), ""))
+    }))
+
+    expect replies.map(reply => reply.status() / 100).sorted() == [2, 4, 4] and queue(it).size == 50
+  })
+}
