@@ -32,6 +32,15 @@ pub fn may_request(before: State, after: State, tx: Tx) -> Bool {
     )
 }
 
+// This only looks at new requests, since a dancer may have more from before there was a limit.
+pub fn limits_requests(before: State, after: State) -> Bool {
+  after.requests.all_new_values(
+    before.requests,
+    request => (request.routine_id, request.dancer_id),
+    part => after.requests.count_by(it => it.part, part) <= 50,
+  )
+}
+
 pub fn may_set_routines(before: State, after: State, tx: Tx) -> Bool {
   after.routines.all_changes(before.routines, (_, _, _) => roles.is_choreographer(tx.role))
     and after.sections.all_changes(before.sections, (_, _, _) => roles.is_choreographer(tx.role))

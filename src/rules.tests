@@ -41,7 +41,10 @@ fn add_ruling(edit db: State, dancer_id: Str, ruling: Ruling) {
 
 // Returns the name of the rule that stops this person from making the edit, if any does.
 fn broken_rule(user_id: Str, role: Role, make_edit: fn(edit State)) -> Text? {
-  before = sample_state()
+  broken_rule_in(sample_state(), user_id, role, make_edit)
+}
+
+fn broken_rule_in(before: State, user_id: Str, role: Role, make_edit: fn(edit State)) -> Text? {
   var after = copy before, tx = saved_state.fake_tx(user_id, Moment.epoch(), role.rank())
   make_edit(edit after)
   saved_state.run_rules(before, after, edit tx)
@@ -153,6 +156,29 @@ test "a request is made by its dancer, and closed by them or by staff" {
   expect broken_rule("ash", :assistant, db => db.requests.put("2", anns_request)) == rule
   expect broken_rule("ash", :assistant, db => db.requests.remove("1")) is none
   expect broken_rule("bo", :dancer, db => db.requests.remove("1")) == rule
+}
+
+fn with_requests(waiting: Int) -> State {
+  var sample = sample_state()
+  for id in 2..=waiting { sample.requests.insert("{id}", anns_request) }
+  sample
+}
+
+test "no request is added past a dancer's 50 in a routine" {
+  expect broken_rule_in(
+    with_requests(49),
+    "ann",
+    :dancer,
+    db => db.requests.put("new", anns_request),
+  ) is none
+  full = with_requests(each(50, 60))
+  expect broken_rule_in(full, "ann", :dancer, db => db.requests.put("new", anns_request))
+    == "no request is added past a dancer's 50 in a routine"
+
+  // Those that were saved before there was a limit can still be trimmed and closed.
+  trimmed = CheckRequest { ..anns_request, span: Span(1, 4) }
+  expect broken_rule_in(full, "cleo", :choreographer, db => db.requests.put("1", trimmed)) is none
+  expect broken_rule_in(full, "ann", :dancer, db => db.requests.remove("1")) is none
 }
 
 test "only staff can mark someone else out" {

@@ -122,6 +122,12 @@ pub State is saved_state.Stored {
       rules.may_request(before, after, tx),
     )
 
+    kept_limit = tx.keeps_rule(
+      "no request is added past a dancer's 50 in a routine",
+      rules.limits_requests(before, after),
+    )
+    proved require kept_limit
+
     kept_routines = tx.keeps_rule(
       "only a choreographer sets a routine",
       rules.may_set_routines(before, after, tx),
