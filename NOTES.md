@@ -5,7 +5,6 @@
 - **What if counts are put into the middle of a routine, or cut from it?** Counts are never renumbered, since the brief says that a change touches only its own range. A routine grows or shrinks at its end. If everything after an edit moves, the choreographer records a change from there to the end.
 - **Does a change overlap a sign-off if it touches only counts that were watched and not cleared?** We say no. It's the counts being cleared that have to be unchanged.
 - **When is a sign-off screen opened anew?** We say in a new tab, after Cancel or a save, or by a link if nothing had been entered on it. A reload, Back, a lost connection or a new sign-in carries on with the same one. So an assistant who has only watched, leaves and follows a link back gets no warning of a change that came meanwhile. Should they? They'd then also be warned about a screen that they only glanced at yesterday.
-- **Should a dancer's waiting requests be capped?** They aren't, apart from not overlapping. One dancer could file 4,000 in the longest routine, which with long notes makes the Checks screen 25 MB. Only that screen and their own page carry them, and taking the dancer out of the cast closes them.
 - **Can a mistaken sign-off be undone?** The brief doesn't say. An assistant can take back one dancer's clearance on a range, and both stay on the record.
 
 ## Rules that always hold
@@ -40,6 +39,9 @@ One server is one production, and everyone is invited to it. Anyone can be cast 
 11. A new length comes with a change of all the counts that were cut or added.
 12. No ruling's revision is past its routine's, and each sorts after its dancer's earlier ones.
 13. Counts that were taken back from a dancer are cleared again only from a screen that was opened, or started again, after that take-back. Any other sign-off or answer that would clear one of them is refused whole, even if the dancer wasn't cleared there, or was added to the screen later.
+
+### Requests
+14. No request is added for a dancer who has 50 waiting in that routine. Any over that from before there was a limit stay.
 
 ## Other rules
 - A dancer who is taken out of a cast keeps their sign-offs, less any changes, in case they're cast again. Disabling an account takes it out of every cast, and enabling it doesn't put it back.

@@ -6,6 +6,7 @@ import server/backend { Now, Tx, User }
 import ./absences
 import ./access
 import ./account
+import ./on_record
 import ./progress
 import ./requests
 import ./state { State }
@@ -51,6 +52,7 @@ export mutation remove(edit db: State, edit tx: Tx, id: Text, dancer_id: Text) {
 // For someone who has left the production, so that no shot is planned around them.
 pub fn release_everywhere(edit db: State, dancer_id: Str) {
   for id in db.routines.all().keys() {
+    invariant on_record.adds_no_request(old db, db)
     invariant every other: Text {
       (now, was) = (db.routines.row(other), (old db).routines.row(other))
       identical(now?.changes, was?.changes) and now?.length == was?.length

@@ -34,6 +34,14 @@ pub spec fn is_request_of(db: State, routine_id: Str, dancer_id: Str, id: Str) -
     and asked.dancer_id == dancer_id
 }
 
+pub spec fn adds_no_request(before: State, after: State) -> Bool {
+  every id: Text {
+    if after.requests.row(id) is some(asked) {
+      is_request_of(before, asked.routine_id, asked.dancer_id, id)
+    }
+  }
+}
+
 // ## Rulings
 
 // The ids of a routine, a dancer and a ruling. A later ruling has a greater id.

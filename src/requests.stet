@@ -19,6 +19,8 @@ import ./steps
 import ./steps { ListedChange }
 import ./roles
 
+const max_waiting = 50  // for each dancer in each routine
+
 // `has_new_steps` says that some of its counts have changed since the dancer asked.
 pub data ListedRequest {
   key id: Text,
@@ -107,6 +109,12 @@ export mutation ask(
 ) {
   routine = access.routine_of_dancer(db, user, routine_id, user.id)
   routine.check_has(span)
+  if db.requests.count_by(it => it.part, (routine_id, tx.user_id)) >= max_waiting {
+    fail calls.invalid(
+      "You can have up to {max_waiting} requests waiting in a routine. Cancel one, or wait for an answer."
+    )
+  }
+
   for other in db.requests.all_with_key(it => it.part, (routine_id, user.id)).values() {
     if other.span.overlaps(span) {
       fail calls.invalid("You're already waiting to be checked on {counts.describe([other.span])}.")
@@ -223,6 +231,8 @@ fn ids_met(db: State, user: User, routine_id: Str, dancer_id: Str, passed: [Span
 
 pub fn close_all(edit db: State, routine_id: Str, dancer_id: Str) {
   for id in db.requests.all_with_key(it => it.part, (routine_id, dancer_id)).keys() {
+    invariant on_record.adds_no_request(old db, db)
+
     db.requests.remove(id)
   }
 }
@@ -230,6 +240,8 @@ pub fn close_all(edit db: State, routine_id: Str, dancer_id: Str) {
 // Takes the counts that a routine no longer has out of its requests.
 pub fn trim(edit db: State, routine_id: Str, length: Count) {
   for (id, saved) in db.requests.all().to_list() {
+    invariant on_record.adds_no_request(old db, db)
+
     if saved.routine_id != routine_id { continue }
     match saved.span.shared_with(Span(1, length)) {
       some(span) => db.requests.put(id, CheckRequest { ..saved, span })

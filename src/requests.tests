@@ -195,7 +195,7 @@ test "a sheet has just its own requests, and suggests the counts that are left" 
 // ## A long queue
 
 fn flood(company: Company, dancer: Member) {
-  for count in 1..=64 {
+  for count in 1..=50 {
     dancer.client.send(Server.requests.ask(company.finale, Span(count, count), "x".repeat(1_000)))
   }
 }
@@ -204,7 +204,7 @@ test "one dancer's requests don't weigh down the screen that signs off another" 
   rehearse(it => {
     flood(it, it.ann)
     tab = it.ash.client.open_tab("{it.page}/sign-off?dancer={it.bo.id}")
-    expect tab.texts(css("nav .badge")) == ["64"] and not tab.received_text().contains("xxxx")
+    expect tab.texts(css("nav .badge")) == ["50"] and not tab.received_text().contains("xxxx")
   })
 }
 
