@@ -42,6 +42,7 @@ One server is one production, and everyone is invited to it. Anyone can be cast 
 
 ### Requests
 14. No request is added for a dancer who has 50 waiting in that routine. Any over that from before there was a limit stay.
+15. Every waiting request is listed in Checks and on its dancer's page.
 
 ## Other rules
 - A dancer who is taken out of a cast keeps their sign-offs, less any changes, in case they're cast again. Disabling an account takes it out of every cast, and enabling it doesn't put it back.

@@ -162,8 +162,22 @@ fn check_in_cast(db: State, saved: Routine, dancer_id: Str) {
 
 // ## Requests
 
+pub spec fn is_listed_for(db: State, user: User, id: Str) -> Bool {
+  db.requests.row(id) is some(asked) and (asked.dancer_id == user.id or roles.is_staff(user.role))
+}
+
 // The requests that the user may see, with their ids, oldest first.
 pub fn requests(db: State, user: User) -> List<(Text, CheckRequest)> {
+  claim every (id, saved) in result {
+    is_listed_for(db, user, id) and identical(db.requests.row(id), some(saved))
+  }
+
+  claim every id: Text {
+    if is_listed_for(db, user, id) {
+      any row in result { row.0 == id }
+    }
+  }
+
   db.requests.all().to_list().filter(((_, saved)) => is_self_or_staff(user, saved.dancer_id))
 }
 

@@ -52,10 +52,21 @@ fn listed(db: State, user: User, id: Str, saved: CheckRequest) -> ListedRequest 
   }
 }
 
+spec fn is_listed(db: State, shown: [ListedRequest], id: Str) -> Bool {
+  db.requests.row(id) is some(asked) and any request in shown {
+    request.id == id and request.dancer_id == asked.dancer_id and request.span == asked.span
+  }
+}
+
 // Gives the oldest first.
 export query waiting(user: User, db: State) -> List<ListedRequest> {
   claim if succeeds and not roles.is_staff(user.role) {
     every request in result { db.requests.row(request.id)?.dancer_id == user.id }
+  }
+
+  // A dancer whose request isn't listed is never watched.
+  claim every id: Text {
+    if succeeds and access.is_listed_for(db, user, id) { is_listed(db, result, id) }
   }
 
   access.requests(db, user).map(((id, saved)) => listed(db, user, id, saved))
@@ -73,6 +84,12 @@ export query of_dancer(
 ) -> List<ListedRequest> {
   claim if succeeds and not roles.is_staff(user.role) {
     every request in result { db.requests.row(request.id)?.dancer_id == user.id }
+  }
+
+  claim every id: Text {
+    if succeeds and on_record.is_request_of(db, routine_id, dancer_id, id) {
+      is_listed(db, result, id)
+    }
   }
 
   access.requests_of(db, user, routine_id, dancer_id)

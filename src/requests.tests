@@ -249,6 +249,25 @@ test "a dancer has up to 50 waiting requests in each routine" with test_tabs {
   })
 }
 
+test "every waiting request is listed in Checks and on its dancer's page" with test_tabs {
+  rehearse(it => {
+    ask_for_each(it, it.ann, 50)
+    _ = asked(it, it.bo, Span(1, 8))
+    anns = List.filled_by(50, i => "{i + 1}")
+    tab = it.ash.client.open_tab("/checks")
+    var listed = tab.texts(css(".requested"))
+    for page in 2..=3 {
+      tab.click("Page {page}")
+      listed += tab.texts(css(".requested"))
+    }
+
+    expect listed == anns + ["1–8"] and tab.texts(css("tbody .name")) == ["bo"]
+    expect tab.texts(css("nav .badge")) == ["51"]
+    expect it.ann.client.open_tab(it.page).texts(css(".requested")) == anns
+    expect it.bo.client.open_tab(it.page).texts(css(".requested")) == ["1–8"]
+  })
+}
+
 test "of several requests at once for a dancer's last place, just one is saved" {
   rehearse(it => {
     ask_for_each(it, it.ann, 49)
