@@ -96,6 +96,19 @@ async function checkCrowd(crowd) {
   await timed("casting/list", { id });
   await timed("routines/list", {});
   await timed("people/list", {});
+
+  for (const dancer_id of crowd) {
+    await call("sign_offs/take_back", { routine_id: id, dancer_id, span: spans[0], note: "x".repeat(1000) });
+  }
+  const takeBacks = await timed("sign_offs/take_backs", { routine_id: id });
+  assert.deepEqual(takeBacks.map(({ dancer_id }) => dancer_id), crowd.toReversed());
+  const giveHavingSeen = (takeBack) => timed("sign_offs/give", {
+    routine_id: id,
+    dancer_ids: crowd,
+    sign_off: { ...sign_off, seen_revision: 1, seen_take_back: takeBack.id },
+  });
+  await assert.rejects(giveHavingSeen(takeBacks[1]), /counts 1–4 taken back/);
+  await giveHavingSeen(takeBacks[0]);
 }
 
 const settings = { ADMIN_EMAIL: login.email, ADMIN_PASSWORD: login.password, SMTP: "log" };
