@@ -1,11 +1,7 @@
 # Notes
 
 ## Open questions
-- **Does "today" mean more than "as things stand"?** We took it to. A dancer can be marked as out until a given day, and isn't counted for a shot until then.
 - **What if counts are put into the middle of a routine, or cut from it?** Counts are never renumbered, since the brief says that a change touches only its own range. A routine grows or shrinks at its end. If everything after an edit moves, the choreographer records a change from there to the end.
-- **Does a change overlap a sign-off if it touches only counts that were watched and not cleared?** We say no. It's the counts being cleared that have to be unchanged.
-- **When is a sign-off screen opened anew?** We say in a new tab, after Cancel or a save, or by a link if nothing had been entered on it. A reload, Back, a lost connection or a new sign-in carries on with the same one. So an assistant who has only watched, leaves and follows a link back gets no warning of a change that came meanwhile. Should they? They'd then also be warned about a screen that they only glanced at yesterday.
-- **Can a mistaken sign-off be undone?** The brief doesn't say. An assistant can take back one dancer's clearance on a range, and both stay on the record.
 
 ## Rules that always hold
 
@@ -30,7 +26,7 @@ One server is one production, and everyone is invited to it. Anyone can be cast 
 2. No usable stretch is longer than the one that's shown.
 3. A change of steps removes everyone's clearance on its counts.
 4. A change of steps removes no clearance outside its counts.
-5. A sign-off from a screen that was opened before a change to any of its counts is refused, and none of it is saved.
+5. A sign-off from a screen that was opened before a change to any of the counts that it would clear is refused, and none of it is saved.
 6. A dancer is cleared on a count only if an assistant or a choreographer has signed them off on it since it last changed.
 7. Nobody signs themselves off, or signs in someone else's name.
 8. Changes and sign-offs are never edited or removed.
@@ -51,13 +47,15 @@ One server is one production, and everyone is invited to it. Anyone can be cast 
 - A routine is never deleted. One that's marked as wrapped is listed apart, and works as before.
 - A section runs from its first count until the next section. One whose counts have been cut is hidden until they're added again.
 - An edit that alters a section's description, even from or to nothing, is refused until the choreographer chooses "Only the wording changed", which leaves clearance alone, or "The steps changed". That saves the edit and an ordinary change of steps together, or neither. It suggests the section's counts, from its new start if the edit moves that. Other edits, and adding or removing a section, ask nothing and never touch clearance.
-- A sign-off only adds clearance. Counts that were watched and not passed keep whatever they had.
+- A sign-off only adds clearance. Counts that were watched and not passed keep whatever they had, and a change to those doesn't stop it.
+- A mistaken sign-off is undone by taking back that dancer's clearance on a range, and both stay on the record.
 - Signing off a group saves all of its dancers or none.
 - A sign-off screen shows a change, or a take-back from one of its dancers, as soon as one touches the counts that it would clear. It's refused until the assistant leaves those counts out or starts again, which counts as opening it anew. Other dancers' take-backs, and ones on other counts, stop nothing.
+- A sign-off screen is opened anew in a new tab, after Cancel or a save, or by a link if nothing had been entered on it. A reload, Back, a lost connection or a new sign-in carries on with the same one.
 - A tab keeps an unfinished sign-off, with its dancers, ticks and note, until it's saved or canceled, or the tab is closed or signed out. In a browser that allows no storage, a reload or Back opens the screen anew.
 - A dancer can't have two waiting requests that share a count. A request gets one answer, which may clear all, part or none of it. It also goes when a sign-off clears at least one of its counts and leaves its dancer cleared on all of them, or when its dancer leaves the cast, and it loses any counts that are cut. A change of steps leaves it waiting, with a warning.
 - The Ask and Change steps dialogs stay open as typed, whatever happens to the gap or the section that they were opened from.
-- Someone who is out is out of every routine, until the start of the day that was chosen, in the time zone of whoever chose it.
+- "Today" leaves out those who are marked as out. They're out of every routine, until the start of the day that was chosen, in the time zone of whoever chose it.
 - Of several stretches that are as long, the earliest is shown, with everyone who could dance it. If no number is entered, the shot is for everyone who is in today.
 - A shot whose section has since gone is planned over the whole routine. One that must include someone who has left the cast has no stretch.
 - Inviting someone again before they've accepted sends a new link. From a choreographer it also replaces their name and role, and an assistant has to give the same name.
