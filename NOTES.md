@@ -1,7 +1,7 @@
 # Notes
 
 ## Open questions
-- **What if counts are put into the middle of a routine, or cut from it?** Counts are never renumbered, since the brief says that a change touches only its own range. A routine grows or shrinks at its end. If everything after an edit moves, the choreographer records a change from there to the end.
+None.
 
 ## Rules that always hold
 
@@ -16,7 +16,7 @@ One server is one production, and everyone is invited to it. Anyone can be cast 
 | Say that someone is out | Themselves | Anyone | Anyone |
 | Sign a dancer off, or take clearance back | No | Anyone else | Anyone else |
 | Find the longest stretch for a shot | No | Yes | Yes |
-| Set a routine, cast it and change its steps | No | No | Yes |
+| Set a routine, cast it, change its steps and recut it | No | No | Yes |
 | Invite people | No | Dancers | Anyone |
 | Rename someone | No | No | Anyone |
 | Give roles, and disable accounts | No | No | Anyone else's |
@@ -27,12 +27,12 @@ One server is one production, and everyone is invited to it. Anyone can be cast 
 3. A change of steps removes everyone's clearance on its counts.
 4. A change of steps removes no clearance outside its counts.
 5. A sign-off from a screen that was opened before a change to any of the counts that it would clear is refused, and none of it is saved.
-6. A dancer is cleared on a count only if an assistant or a choreographer has signed them off on it since it last changed.
+6. A dancer is cleared on a count only if an assistant or a choreographer has signed them off on it since it last changed, under the number that it had then.
 7. Nobody signs themselves off, or signs in someone else's name.
-8. Changes and sign-offs are never edited or removed.
+8. Changes, recuts, sign-offs and take-backs are never edited or removed.
 9. A dancer never learns another dancer's clearance, take-backs, requests or notes.
 10. A sign-off or a take-back alters only its own counts, for only the dancers that it names.
-11. A new length comes with a change of all the counts that were cut or added.
+11. A new length comes with a change of all the counts that were cut or added at the end, or with a recut that leaves just that length.
 12. No ruling's revision is past its routine's, and each sorts after its dancer's earlier ones.
 13. Counts that were taken back from a dancer are cleared again only from a screen that was opened, or started again, after that take-back. Any other sign-off or answer that would clear one of them is refused whole, even if the dancer wasn't cleared there, or was added to the screen later.
 
@@ -40,12 +40,22 @@ One server is one production, and everyone is invited to it. Anyone can be cast 
 14. No request is added for a dancer who has 50 waiting in that routine. Any over that from before there was a limit stay.
 15. Every waiting request is listed in Checks and on its dancer's page.
 
+### Recuts
+A recut puts counts into a routine or cuts a range out of it, and renumbers the later ones.
+
+16. After any recuts, a dancer is cleared on just the surviving steps that they were cleared on before, under their new numbers, even if they're out of the cast. New counts are a gap for everyone, and clearance on cut ones never comes back.
+17. Counts that were entered before a recut are never saved against different steps. A sign-off, answer, take-back, request, change of steps or new start for a section from a screen that was opened before it is refused whole, if it names any count from the first that was put in or cut onward. A sign-off or an answer names every count that was watched. A new length or another recut from such a screen is always refused.
+18. A recut leaves 1 to 4,000 counts, and is saved together with all that it moves, or not at all.
+
 ## Other rules
 - A dancer who is taken out of a cast keeps their sign-offs, less any changes, in case they're cast again. Disabling an account takes it out of every cast, and enabling it doesn't put it back.
 - A routine has up to 4,000 counts. Adding counts at its end or cutting them is recorded as a change of those counts, so ones that are cut and added again come back with no clearance.
 - A routine's plain address leads a dancer in its cast to their own counts, even if it has a shot in it. Staff get Shots there, whether or not they're cast.
 - A routine is never deleted. One that's marked as wrapped is listed apart, and works as before.
-- A section runs from its first count until the next section. One whose counts have been cut is hidden until they're added again.
+- A section runs from its first count until the next section. One that a shorter length leaves past the end is hidden until its counts are added again.
+- A recut moves a section's start with its count, so new counts belong to the section before them, if there is one. If its first count is cut, it starts at its first surviving one. A section with no counts left is removed, as is any that's hidden. Before the recut is saved, its dialog says which counts move where, and which sections will go.
+- On a count sheet, each section starts a fresh phrase, and numbers its phrases from 1.
+- The shading for changed steps moves with its counts.
 - An edit that alters a section's description, even from or to nothing, is refused until the choreographer chooses "Only the wording changed", which leaves clearance alone, or "The steps changed". That saves the edit and an ordinary change of steps together, or neither. It suggests the section's counts, from its new start if the edit moves that. Other edits, and adding or removing a section, ask nothing and never touch clearance.
 - A sign-off only adds clearance. Counts that were watched and not passed keep whatever they had, and a change to those doesn't stop it.
 - A mistaken sign-off is undone by taking back that dancer's clearance on a range, and both stay on the record.
@@ -54,7 +64,11 @@ One server is one production, and everyone is invited to it. Anyone can be cast 
 - A sign-off screen is opened anew in a new tab, after Cancel or a save, or by a link if nothing had been entered on it. A reload, Back, a lost connection or a new sign-in carries on with the same one.
 - A tab keeps an unfinished sign-off, with its dancers, ticks and note, until it's saved or canceled, or the tab is closed or signed out. In a browser that allows no storage, a reload or Back opens the screen anew.
 - A dancer can't have two waiting requests that share a count. A request gets one answer, which may clear all, part or none of it. It also goes when a sign-off clears at least one of its counts and leaves its dancer cleared on all of them, or when its dancer leaves the cast, and it loses any counts that are cut. A change of steps leaves it waiting, with a warning.
-- The Ask and Change steps dialogs stay open as typed, whatever happens to the gap or the section that they were opened from.
+- A recut moves a request with its counts. It keeps its place in Checks and any warning, even if the counts that it was warned about are cut. It loses its cut counts, and goes if none is left. If counts are put in between two of its own, it takes them in and gets the warning. Moving or shrinking gives none.
+- The Ask, Change steps and Edit section dialogs stay open as typed, whatever happens to the gap or the section that they were opened from.
+- A screen or a dialog that would be refused for a recut shows it as it arrives, stays as typed, and offers to start again. That keeps its dancers and note, and empties the counts that were entered. An answer starts again on its request's new counts, or only says that the request has gone if they were all cut. Until then its count sheet has the old numbers, and so names no sections.
+- Other edits from before a recut, such as a title, a section's name or its removal, are saved and move nothing back.
+- Changes lists each recut, with what was put in or cut, its note, its author and its time. Earlier changes, sign-offs and take-backs keep the numbers that they were made with. If a recut has since moved or cut their counts, they also say where the surviving ones are now, or that none is left. A new length alone doesn't make them say so.
 - "Today" leaves out those who are marked as out. They're out of every routine, until the start of the day that was chosen, in the time zone of whoever chose it.
 - Of several stretches that are as long, the earliest is shown, with everyone who could dance it. If no number is entered, the shot is for everyone who is in today.
 - A shot whose section has since gone is planned over the whole routine. One that must include someone who has left the cast has no stretch.
