@@ -16,8 +16,9 @@ test "a dancer's sheet and gaps follow their sign-offs and the changes" with tes
     tab.click("Finale")
     expect tab.texts(css(".gaps strong")) == ["Counts 1–64"] and tab.count(css(".count")) == 64
 
-    // The chorus starts halfway through the second phrase, which is therefore on two lines.
-    expect tab.texts(css(".phrase-number")) == ["1", "2", "2", "3", "4", "5", "6", "7", "8"]
+    // The chorus starts halfway through the second phrase, and begins a fresh one.
+    expect tab.texts(css(".phrase-number")) == ["1", "2", "1", "2", "3", "4", "5", "6", "7"]
+    expect tab.texts(css(".phrase:first-child .beats > :first-child")) == ["1", "13"]
 
     it.clear([it.ann], Span(3, 9))
     it.change(Span(8, 12))
