@@ -1,18 +1,22 @@
 // Who is cleared on what. Clearance is never saved. It's worked out from two records that only
-// grow: a routine's changes of steps, and the assistants' rulings on each dancer.
+// grow: a routine's changes, and the assistants' rulings on each dancer.
 import ../share/counts
-import ../share/counts { Count, Span }
+import ../share/counts { Count, Span, max_count }
+import ../share/renumbering { Recut, Splice }
 
 pub type Note = Text where it.char_count() <= 1_000, "Keep the note to 1,000 characters."
 
-// A change of steps. A routine's *revision* is the number of these that it has had.
-pub data Change { span: Span, note: Note, author_id: Text, at: Moment }
+// A change of steps, or a recut if it has a `splice`. A routine's *revision* is the number of these
+// that it has had. Each keeps the numbers that its counts had when it was made.
+pub data Change { span: Span, note: Note, author_id: Text, at: Moment, splice: Splice? = none }
+
+pub fn Change.recut(self) -> Recut? { Recut { splice: try @splice, span: @span } }
 
 pub type Verdict = signed_off | taken_back
 
 // What an assistant decided about one dancer. The verdict applies to `spans`, which are the part of
 // `watched` that they chose, and may be none of it. `revision` is the routine's when they opened
-// their screen.
+// their screen, and the counts are numbered as they were then.
 pub data Ruling {
   verdict: Verdict,
   watched: Span,
@@ -26,8 +30,42 @@ pub data Ruling {
 // Where a dancer stands on one count. It's `changed` if they were cleared until its steps changed.
 pub type Standing = not_cleared | changed | cleared
 
+// Returns the number that a count had before the change, or none if the change put it in.
+pub spec fn Change.source(self, count: Int) -> Int? {
+  if @recut() is some(recut) { recut.source(count) } else { count }
+}
+
+pub spec fn Change.has_new_steps_on(self, count: Int) -> Bool {
+  @splice is none and @span.has(count)
+}
+
+// The steps that are now on this count were on one of these spans at `revision`.
+pub spec fn was_among(changes: [Change], revision: Int, spans: [Span], count: Int) -> Bool {
+  if changes.size <= max(revision, 0) { return counts.covers(spans, count) }
+  changes[changes.size - 1].source(count) is some(was)
+    and was_among(changes[..changes.size - 1], revision, spans, was)
+}
+
+// The count has had new steps since `revision`, under whatever number it had at the time.
 pub spec fn has_changed_since(changes: [Change], revision: Int, count: Int) -> Bool {
-  any i, change in changes { i >= revision and change.span.has(count) }
+  claim if result { 1 <= count <= max_count }
+
+  if changes.size <= max(revision, 0) { return false }
+  latest = changes[changes.size - 1]
+  latest.has_new_steps_on(count)
+    or (latest.source(count) is some(was)
+      and has_changed_since(changes[..changes.size - 1], revision, was))
+}
+
+// A recut since `revision` has put in or cut this count, or an earlier one.
+pub spec fn is_renumbered_since(changes: [Change], revision: Int, count: Int) -> Bool {
+  any i, change in changes {
+    i >= revision and change.splice is not none and change.span.first <= count
+  }
+}
+
+pub spec fn Ruling.is_about(self, changes: [Change], count: Int) -> Bool {
+  was_among(changes, @revision, @spans, count)
 }
 
 pub spec fn Ruling.clears(self, changes: [Change], count: Int) -> Bool {
@@ -37,7 +75,7 @@ pub spec fn Ruling.clears(self, changes: [Change], count: Int) -> Bool {
 // The latest ruling on the count is a sign-off, and its steps haven't changed since.
 pub spec fn is_cleared(changes: [Change], rulings: [Ruling], count: Int) -> Bool {
   latest = rulings.last() else return false
-  if counts.covers(latest.spans, count) {
+  if latest.is_about(changes, count) {
     latest.clears(changes, count)
   } else {
     is_cleared(changes, rulings[..rulings.size - 1], count)
@@ -52,10 +90,10 @@ pub fn standings(length: Count, changes: [Change], rulings: [Ruling]) -> List<St
     (result[i] is :cleared) == is_cleared(changes, rulings, i + 1)
   }
 
-  changed_at = revision_of_each_count(length, changes)
+  changed_at = revision_of_each_count(changes)
   var row = List.filled(length, Standing.not_cleared)
   for ruling in rulings {
-    for span in ruling.spans {
+    for span in moved(changes, ruling.revision, ruling.spans) {
       for i in span.first - 1..min(span.last, length) { row[i] = ruling.standing(changed_at[i]) }
     }
   }
@@ -70,41 +108,82 @@ fn Ruling.standing(self, changed_at: Int) -> Standing {
   }
 }
 
-// Returns the revision that last changed each count, or 0 if none has.
-fn revision_of_each_count(length: Count, changes: [Change]) -> List<Int> {
-  claim result.size == length
-  claim every i in 0..length {
+// Returns where the counts that these spans had at `revision` are now, less any that were cut.
+pub fn moved(changes: [Change], revision: Size, spans: [Span]) -> List<Span> {
+  claim every count: Int {
+    counts.covers(result, count) == was_among(changes, revision, spans, count)
+  }
+
+  var found: List<Span> = spans
+  for i in revision..changes.size {
+    if changes[i].recut() is some(recut) { found = recut.moved(found) }
+  }
+
+  found
+}
+
+// Returns the revision that last changed each count's steps, or 0 if none has. It goes past the
+// routine's end, since it may once have been longer.
+fn revision_of_each_count(changes: [Change]) -> List<Int> {
+  claim result.size == max_count
+  claim every i in 0..max_count {
     every revision: Size {
       (result[i] > revision) == has_changed_since(changes, revision, i + 1)
     }
   }
 
-  var revisions = List.filled(length, 0)
+  var revisions = List.filled(max_count, 0)
   for earlier, change in changes {
-    for i in change.span.first - 1..min(change.span.last, length) { revisions[i] = earlier + 1 }
+    (from, to, amount) = (change.span.first - 1, change.span.last, change.span.length())
+    match change.splice {
+      none => for i in from..to { revisions[i] = earlier + 1 }
+      some(:put_in) => {
+        revisions.truncate(max_count - amount)
+        revisions.replace_range(from, from, List.filled(amount, 0))
+      }
+      some(:cut) => {
+        revisions.remove_range(from, to)
+        revisions.grow_by(amount, 0)
+      }
+    }
   }
 
   revisions
 }
 
-// Returns the latest change to any of these counts that a screen at `revision` hadn't seen.
-pub fn missed_change(changes: [Change], revision: Size, spans: [Span]) -> Change? {
+// Returns the latest recut that a screen at `revision` hadn't seen, of those that leave it with the
+// wrong number for a count up to `last`.
+pub fn missed_recut(changes: [Change], revision: Size, last: Int) -> Recut? {
   require revision <= changes.size
-  claim (result is none) == every count: Int {
-    not (counts.covers(spans, count) and has_changed_since(changes, revision, count))
-  }
+  claim (result is none) == not is_renumbered_since(changes, revision, last)
 
-  changes[revision..].last_where(change => spans.any(span => span.overlaps(change.span)))
+  changes[revision..].last_where(it => it.splice is not none and it.span.first <= last)?.recut()
 }
 
-// A change removes a dancer's clearance on all of its counts, and leaves the rest as it was.
+// Returns the latest change of steps on any of these counts that a screen at `revision` hadn't
+// seen. It's for counts that no recut has renumbered since.
+pub fn missed_change(changes: [Change], revision: Size, spans: [Span]) -> Change? {
+  require revision <= changes.size
+  claim if every span in spans { not is_renumbered_since(changes, revision, span.last) } {
+    (result is none) == every count: Int {
+      not (counts.covers(spans, count) and has_changed_since(changes, revision, count))
+    }
+  }
+
+  changes[revision..].last_where(
+    change => change.splice is none and spans.any(span => span.overlaps(change.span))
+  )
+}
+
+// A change of steps removes a dancer's clearance on all of its counts, and leaves the rest as it
+// was.
 pub proof fn change_removes_just_its_range(
   changes: [Change],
   change: Change,
   rulings: [Ruling],
   count: Int,
 ) {
-  require every ruling in rulings { ruling.revision <= changes.size }
+  require change.splice is none and every ruling in rulings { ruling.revision <= changes.size }
   claim is_cleared(changes + [change], rulings, count)
     == (is_cleared(changes, rulings, count)
       and not (change.span.first <= count <= change.span.last))
@@ -119,20 +198,18 @@ pub proof fn cleared_steps_were_seen(changes: [Change], rulings: [Ruling], count
   require is_cleared(changes, rulings, count)
   claim any ruling in rulings {
     ruling.verdict is :signed_off
-      and (any span in ruling.spans { span.first <= count <= span.last })
-      and every i, change in changes {
-        i < ruling.revision or count < change.span.first or change.span.last < count
-      }
+      and was_among(changes, ruling.revision, ruling.spans, count)
+      and not has_changed_since(changes, ruling.revision, count)
   }
 
-  if not counts.covers(rulings[rulings.size - 1].spans, count) {
+  if not rulings[rulings.size - 1].is_about(changes, count) {
     cleared_steps_were_seen(changes, rulings[..rulings.size - 1], count)
   }
 }
 
 pub proof fn last_ruling_decides(changes: [Change], rulings: [Ruling], count: Int) {
   claim is_cleared(changes, rulings, count)
-    == (rulings.find_last_where(it => counts.covers(it.spans, count)) is some(latest)
+    == (rulings.find_last_where(it => it.is_about(changes, count)) is some(latest)
       and rulings[latest].clears(changes, count))
 
   if rulings.size > 0 {

@@ -1,6 +1,10 @@
+import ../share/renumbering { cutting, putting_in }
+
 pub fn change_of(span: Span, author_id: Str = "cleo") -> Change {
   Change { span, note: "", author_id, at: Moment.epoch() }
 }
+
+pub fn recut_of(recut: Recut) -> Change { Change { ..change_of(recut.span), splice: recut.splice } }
 
 pub fn ruling_on(span: Span, revision: Size, verdict: Verdict = :signed_off) -> Ruling {
   Ruling {
@@ -47,14 +51,31 @@ test "a screen has missed only a later change that shares a count" {
   expect missed_change(changes, 2, [Span(1, 32)]) is none
 }
 
+test "clearance and shading move with their counts, and cut ones don't come back" {
+  rulings = [ruling_on(Span(1, 6), 0)]
+  var changes: List<Change> = [change_of(Span(4, 5)), recut_of(putting_in(2, after: 1))]
+  expect picture(changes, rulings) == "#..##~~#"
+  changes.push(recut_of(cutting(5, 6)))
+  expect picture(changes, rulings) == "#..#~#.."
+  changes.push(recut_of(putting_in(2, after: 4)))
+  expect picture(changes, rulings) == "#..#..~#"
+}
+
+test "a screen has missed a later recut from its first count onward" {
+  changes = [recut_of(cutting(1, 8)), recut_of(putting_in(8, after: 16)), change_of(Span(1, 8))]
+  expect missed_recut(changes, 1, 16) is none and missed_recut(changes, 2, 64) is none
+  expect missed_recut(changes, 1, each(17, 64)) == putting_in(8, after: 16)
+  expect missed_recut(changes, 0, 1) == cutting(1, 8)
+}
+
 type EarlyCount = Int where 1 <= it <= 10
 type Event { kind: EventKind, ends: (EarlyCount, EarlyCount) }
-type EventKind = change | sign_off | take_back
+type EventKind = change | sign_off | take_back | put_in | cut
 
 test "it agrees with a chart that's corrected after each event" (events: List<Event>) {
   var changes = List<Change>()
   var rulings = List<Ruling>()
-  var chart = List.filled(10, Standing.not_cleared)
+  var chart = List.filled(10 + 10 * events.size, Standing.not_cleared)
   for event in events {
     (a, b) = event.ends
     span = Span(min(a, b), max(a, b))
@@ -62,6 +83,8 @@ test "it agrees with a chart that's corrected after each event" (events: List<Ev
       :change => changes.push(change_of(span))
       :sign_off => rulings.push(ruling_on(span, changes.size))
       :take_back => rulings.push(ruling_on(span, changes.size, verdict: :taken_back))
+      :put_in => changes.push(recut_of(Recut { splice: :put_in, span }))
+      :cut => changes.push(recut_of(Recut { splice: :cut, span }))
     }
 
     for i in span.first - 1..span.last {
@@ -69,6 +92,8 @@ test "it agrees with a chart that's corrected after each event" (events: List<Ev
         :change => if chart[i] is :cleared { chart[i] = :changed }
         :sign_off => chart[i] = :cleared
         :take_back => chart[i] = :not_cleared
+        :put_in => chart.insert(i, :not_cleared)
+        :cut => _ = chart.remove(span.first - 1)
       }
     }
   }

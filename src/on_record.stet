@@ -126,7 +126,7 @@ pub spec fn is_last_word(db: State, key: RulingKey, count: Int) -> Bool {
 }
 
 spec fn rules_on(db: State, key: RulingKey, count: Int) -> Bool {
-  ruling(db, key) is some(saved) and counts.covers(saved.spans, count)
+  ruling(db, key) is some(saved) and saved.is_about(changes(db, key.0), count)
 }
 
 // One count of one dancer's part.
@@ -196,7 +196,7 @@ pub proof fn list_agrees(
 
   routine = db.routines.row(routine_id) else return
   clearance.last_ruling_decides(routine.changes, rulings, count)
-  if rulings.find_last_where(it => counts.covers(it.spans, count)) is some(latest) {
+  if rulings.find_last_where(it => it.is_about(routine.changes, count)) is some(latest) {
     // The last in the list to cover the count is also the one with the greatest key.
     prove is_last_word(db, rows[latest].0, count)
   }

@@ -25,7 +25,7 @@ pub fn listed_changes(db: State, routine: Routine) -> List<ListedChange> {
 
   var listed = List<ListedChange>()
   for earlier, saved in reverse routine.changes {
-    Change { span, note, author_id, at } = saved
+    Change { span, note, author_id, at, splice: _ } = saved
     listed.push(ListedChange {
       revision: earlier + 1,
       span,
