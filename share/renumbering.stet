@@ -1,12 +1,33 @@
 // What a recut does to the numbers of a routine's counts.
 import ./counts
-import ./counts { Span, max_count }
+import ./counts { Count, Span, max_count }
 
 pub type Splice = put_in | cut
 
 // `span` has the new counts under the numbers that they get, or the cut ones under those that they
 // had. Either way, the counts before it keep their numbers, and no others do.
 pub data Recut { splice: Splice, span: Span }
+
+// Whether a routine of this length has the counts to cut, or the one that the new ones go after.
+pub fn Recut.is_inside(self, length: Count) -> Bool {
+  match @splice {
+    :put_in => @span.first - 1 <= length
+    :cut => @span.last <= length
+  }
+}
+
+// This is none if there would be no counts left, or too many.
+pub fn Recut.length_after(self, length: Count) -> Count? { Count.of(length + @shift()) }
+
+// How far the later counts move.
+fn Recut.shift(self) -> Int { if @splice is :cut { -@span.length() } else { @span.length() } }
+
+pub fn Recut.removes(self, span: Span) -> Bool { @splice is :cut and span.is_within(@span) }
+
+// Returns the new number of this count, or if it's cut, of the first one after it.
+pub fn Recut.moved_start(self, count: Int) -> Int {
+  if count < @span.first { count } else { max(count + @shift(), @span.first) }
+}
 
 // Returns the number that a count had before the recut, or none if it's new.
 pub fn Recut.source(self, count: Int) -> Int? {
@@ -38,11 +59,7 @@ pub fn Recut.moved(self, spans: [Span]) -> List<Span> {
 // Where the counts of `span` that are renumbered end up. A shorter length leaves counts past the
 // routine's end, and those may be pushed past `max_count`.
 fn Recut.later_part(self, span: Span) -> Span? {
-  (from, shift) = match @splice {
-    :put_in => (@span.first, @span.length())
-    :cut => (@span.last + 1, -@span.length())
-  }
-
-  (first, last) = (max(span.first, from) + shift, min(span.last + shift, max_count))
+  from = if @splice is :cut { @span.last + 1 } else { @span.first }
+  (first, last) = (max(span.first, from) + @shift(), min(span.last + @shift(), max_count))
   if first <= last { Span(first, last) } else { none }
 }

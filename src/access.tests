@@ -3,6 +3,7 @@ import server/access_test { Customer }
 import server/scenarios { TestClient, anonymous }
 import server/two_worlds
 import ../share/counts { Span }
+import ../share/renumbering { cutting }
 import ./account { choreographer, joined }
 import ./company { Company, assemble, hired, passing }
 import ./main { play }
@@ -14,6 +15,7 @@ import ./steps
 import ./sections { Section }
 import ./sign_offs { SignOff }
 import ./progress
+import ./recuts
 import ./requests { asked }
 import ./absences
 
@@ -176,6 +178,7 @@ fn set_up_users(name: Str) -> Customer {
 
   request_id = dancer.send(Server.requests.of_dancer(id, dancer_id))[0].id
   assistant.send(Server.requests.answer(request_id, passing(Span(17, 24), 1)))
+  cleo.send(Server.recuts.make(id, cutting(89, 96), "{name} exits early", 1))
   dancer.send(Server.absences.mark_out(dancer_id, Clock.now() + 24h))
   _ = dancer.send(Server.progress.of_dancer(id, dancer_id))
   Customer {
@@ -184,7 +187,7 @@ fn set_up_users(name: Str) -> Customer {
     staff_only: [
       "/_calls/people/*", "/_calls/routines/add", "/_calls/routines/update", "/_calls/casting/*",
       "/_calls/shots/*", "/_calls/requests/one", "/_calls/requests/answer", "/_calls/sign_offs/*",
-      "/_calls/sections/*", "/_calls/steps/change",
+      "/_calls/sections/*", "/_calls/steps/change", "/_calls/recuts/*",
     ],
     refused: [(signed_out, "/_calls/account/me"), (assistant, only_for_choreographers)],
     leavers: [(leaver, cleo.new_call(Server.people.set_disabled(leaver_id, true)))],

@@ -2,11 +2,13 @@
 import test_tabs { BrowserTab, role }
 import server/scenarios { TestClient }
 import ../share/counts { Span }
+import ../share/renumbering { Recut }
 import ./account { choreographer }
 import ./casting
 import ./main { play }
 import ./people { invited }
 import ./progress { Record }
+import ./recuts
 import ./roles { Role }
 import ./routines { Setup }
 import ./sign_offs { SignOff }
@@ -45,16 +47,21 @@ pub fn passing(span: Span, seen_revision: Size, note: Str = "") -> SignOff {
   SignOff { watched: span, passed: [span], seen_revision, note }
 }
 
+pub fn Company.revision(self) -> Size { @cleo.send(Server.steps.changes(@finale)).size }
+
 // Ash signs the dancers off, from a screen that's up to date.
 pub fn Company.clear(self, dancers: [Member], span: Span) {
-  revision = @cleo.send(Server.steps.changes(@finale)).size
   seen_take_back = @cleo.send(Server.sign_offs.take_backs(@finale)).first()?.id else ""
-  sign_off = SignOff { ..passing(span, revision), seen_take_back }
+  sign_off = SignOff { ..passing(span, @revision()), seen_take_back }
   @ash.client.send(Server.sign_offs.give(@finale, dancers.map(dancer => dancer.id), sign_off))
 }
 
 pub fn Company.change(self, span: Span) {
   @cleo.send(Server.steps.change(@finale, span, "New arms"))
+}
+
+pub fn Company.recut(self, recut: Recut) {
+  @cleo.send(Server.recuts.make(@finale, recut, "New edit of the music", @revision()))
 }
 
 pub fn Company.take_back(self, dancer: Member, span: Span) {

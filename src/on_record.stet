@@ -20,6 +20,12 @@ pub spec fn changes(db: State, routine_id: Str) -> [Change] {
   db.routines.row(routine_id)?.changes else []
 }
 
+// A screen that opened at `seen_revision` has the right number for every count up to `last`.
+pub spec fn has_same_numbers(db: State, routine_id: Str, seen_revision: Int, last: Int) -> Bool {
+  seen_revision <= changes(db, routine_id).size
+    and not clearance.is_renumbered_since(changes(db, routine_id), seen_revision, last)
+}
+
 pub spec fn is_in_cast(db: State, routine_id: Str, dancer_id: Str) -> Bool {
   db.routines.row(routine_id) is some(routine) and routine.cast.has(dancer_id)
 }

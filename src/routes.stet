@@ -7,6 +7,7 @@ import ./account_mail
 import ./casting
 import ./people
 import ./progress
+import ./recuts
 import ./requests
 import ./reset
 import ./routines
@@ -30,6 +31,7 @@ pub fn add(edit router: backend.Router) {
   casting.add_routes(edit router)
   people.add_routes(edit router)
   progress.add_routes(edit router)
+  recuts.add_routes(edit router)
   requests.add_routes(edit router)
   reset.add_routes(edit router)
   routines.add_routes(edit router)

@@ -54,10 +54,19 @@ pub fn keeps_changes(before: State, after: State) -> Bool {
   })
 }
 
-// Otherwise counts that were cut and added again would come back with their old clearance.
+// Otherwise counts that were cut and added again would come back with their old clearance. A recut
+// is saved by itself, with just the length that it leaves.
 pub fn records_new_lengths(before: State, after: State) -> Bool {
   after.routines.all_changes(before.routines, (_, old_routine, new_routine) => {
     (some(was), some(now)) = (old_routine, new_routine) else return true
+    if now.changes.find_last_where(it => it.splice is not none) is some(position)
+        and position >= was.changes.size {
+      return now.changes.size == was.changes.size + 1
+        and now.changes[position].recut() is some(recut)
+        and recut.is_inside(was.length)
+        and recut.length_after(was.length) == now.length
+    }
+
     if now.length == was.length { return true }
     (kept, end) = (min(was.length, now.length), max(was.length, now.length))
     latest = now.changes.find_last_where(it => it.span.first <= kept + 1 and end <= it.span.last)

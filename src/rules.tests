@@ -3,7 +3,8 @@
 import server/private_rows { Private }
 import server/saved_state
 import ../share/counts { Count, Span }
-import ./clearance { Ruling, change_of, ruling_on }
+import ../share/renumbering { Recut, cutting, putting_in }
+import ./clearance { Ruling, change_of, recut_of, ruling_on }
 import ./roles { Role }
 import ./state { CheckRequest, Details, Routine, Section }
 
@@ -111,6 +112,21 @@ test "a new length comes with a change of the counts that were cut or added" {
   // A change that was already saved won't do, since dancers may have been cleared after it.
   cut = Routine { ..finale, length: 8 }
   expect broken_rule("cleo", :choreographer, db => db.routines.put("reprise", cut)) == rule
+}
+
+// Returns the rule that stops Finale from getting this length along with these recuts.
+fn recutting(length: Count, recuts: [Recut]) -> Text? {
+  recut = Routine { ..finale, length, changes: finale.changes + recuts.map(recut_of) }
+  broken_rule("cleo", :choreographer, db => db.routines.put("finale", recut))
+}
+
+test "a recut comes with just the length that it leaves" {
+  rule = "a new length comes with a change of the counts that were cut or added"
+  expect recutting(56, [cutting(1, 8)]) is none and recutting(72, [putting_in(8, after: 0)]) is none
+  expect recutting(each(55, 57, 64, 72), [cutting(1, 8)]) == rule
+  expect recutting(58, [cutting(60, 65)]) == rule
+  expect recutting(56, [putting_in(8, after: 56)]) == rule
+  expect recutting(56, [cutting(1, 8), cutting(1, 8)]) == rule
 }
 
 test "a sign-off stays on the record" {

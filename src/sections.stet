@@ -3,6 +3,7 @@
 import calls { Edit, Seen }
 import server/backend { Tx }
 import ../share/counts { Count, Span }
+import ../share/renumbering { Recut }
 import ./access
 import ./clearance { Change, Note }
 import ./on_record
@@ -158,6 +159,16 @@ export mutation remove(
   saved = db.sections.get((routine_id, id)) else return
   seen.check_unchanged(shown(saved))
   db.sections.remove((routine_id, id))
+}
+
+// `routine` is as it was before the recut. The sections that were hidden aren't put back.
+pub fn follow_recut(edit db: State, routine_id: Str, routine: Routine, recut: Recut) {
+  kept = placed(db, routine_id, routine).filter(it => not recut.removes(it.span))
+  for key in db.sections.all().under(routine_id).keys() { db.sections.remove(key) }
+  for it in kept {
+    Section { name, first, steps } = it.section
+    db.sections.put((routine_id, it.id), state.Section { name, first: recut.moved_start(first), steps })
+  }
 }
 
 fn save(edit db: State, routine: Routine, key: (Text, Text), section: Section) {

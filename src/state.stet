@@ -6,6 +6,7 @@ import server/private_rows { Private }
 import server/saved_state
 import server/store
 import ../share/counts { Count, Span }
+import ./clearance
 import ./clearance { Change, Note, Ruling }
 import ./on_record
 import ./roles { Role }
@@ -41,6 +42,22 @@ pub data Routine {
 pub fn Routine.check_has(self, span: Span) {
   if span.last > @length {
     fail calls.invalid("{@details.title} ends at count {@length}.")
+  }
+}
+
+// Refuses a call from a screen that opened at `seen_revision`, if a recut since then has left it
+// with the wrong number for any count up to `last`.
+pub fn Routine.check_numbers(self, seen_revision: Size, last: Count) {
+  claim succeeds
+    == (seen_revision <= @changes.size
+      and not clearance.is_renumbered_since(@changes, seen_revision, last))
+
+  if seen_revision > @changes.size {
+    fail calls.invalid("This screen doesn't match the saved routine. Reload it.")
+  }
+
+  if clearance.missed_recut(@changes, seen_revision, last) is not none {
+    fail calls.invalid("Nothing was saved, because the routine was recut after you opened this screen.")
   }
 }
 

@@ -1,0 +1,83 @@
+// Puts counts into the middle of a routine, or cuts them out.
+import calls
+import server/backend { Tx }
+import ../share/counts { max_count }
+import ../share/renumbering { Recut }
+import ./access
+import ./clearance
+import ./clearance { Change, Note }
+import ./on_record
+import ./roles
+import ./sections
+import ./state { State }
+
+// Recording the recut is all that it takes to move everyone's clearance (clearance.stet).
+export mutation make(
+  edit db: State,
+  edit tx: Tx,
+  id: Text,
+  recut: Recut,
+  note: Note,
+  seen_revision: Size,
+) {
+  claim succeeds
+    == (roles.is_choreographer(tx.role)
+      and on_record.has_same_numbers(old db, id, seen_revision, max_count)
+      and fits(recut, on_record.length(old db, id)))
+  claim if succeeds {
+    Recut { splice, span } = recut
+    on_record.changes(db, id)
+        == on_record.changes(old db, id)
+          + [Change { span, note, author_id: tx.user_id, at: tx.now, splice }]
+      and on_record.length(db, id) == on_record.length(old db, id) + growth(recut)
+  }
+
+  claim if succeeds and on_record.is_valid(old db) { clearance_follows(old db, db, id, recut) }
+
+  var routine = access.routine_to_set(db, tx, id)
+  routine.check_numbers(seen_revision, max_count)
+  if not recut.is_inside(routine.length) {
+    fail calls.invalid("{routine.details.title} ends at count {routine.length}.")
+  }
+
+  length = recut.length_after(routine.length)
+    else fail calls.invalid("A recut has to leave 1 to 4,000 counts.")
+  sections.follow_recut(edit db, id, routine, recut)
+  Recut { splice, span } = recut
+  routine.changes.push(Change { span, note, author_id: tx.user_id, at: tx.now, splice })
+  routine.length = length
+  db.routines.put(id, routine)
+}
+
+// The words of the claims above, which don't rest on share/renumbering.stet's sums.
+
+spec fn growth(recut: Recut) -> Int {
+  amount = recut.span.last - recut.span.first + 1
+  if recut.splice is :put_in { amount } else { -amount }
+}
+
+spec fn fits(recut: Recut, length: Int) -> Bool {
+  length > 0
+    and 1 <= length + growth(recut) <= 4_000
+    and if recut.splice is :put_in {
+      recut.span.first - 1 <= length
+    } else {
+      recut.span.last <= length
+    }
+}
+
+// Nobody is cleared on a new count. On any other, each dancer stands as they did on the same steps,
+// whether or not they're in the cast. Other routines are as they were.
+spec fn clearance_follows(before: State, after: State, routine_id: Str, recut: Recut) -> Bool {
+  every place: on_record.Place {
+    on_record.Place { routine_id: id, dancer_id, count } = place
+    is_cleared = on_record.is_cleared(after, id, dancer_id, count)
+    if id != routine_id or count < recut.span.first {
+      is_cleared == on_record.is_cleared(before, id, dancer_id, count)
+    } else if recut.splice is :put_in and count <= recut.span.last {
+      not is_cleared
+    } else if count <= on_record.length(after, id) {
+      is_cleared == on_record.is_cleared(before, id, dancer_id, count - growth(recut))
+    }
+  }
+}

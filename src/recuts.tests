@@ -1,0 +1,128 @@
+import server/scenarios { kill, start }
+import ../share/counts { Span }
+import ../share/renumbering { cutting, putting_in }
+import ./casting
+import ./company { Company, rehearse }
+import ./routines { resize_to }
+import ./sections { Section }
+import ./shots { Shot }
+import ./steps
+
+with scenarios
+
+// Finale has Verse from count 1 and Chorus from 33.
+pub fn with_sections(scene: fn(Company)) {
+  rehearse(it => {
+    for (name, first) in [("Verse", 1), ("Chorus", 33)] { add_section(it, name, first) }
+    scene(it)
+  })
+}
+
+pub fn add_section(company: Company, name: Str, first: Int) {
+  section = Section { name, first, steps: "" }
+  company.cleo.send(Server.sections.add(company.finale, section))
+}
+
+// As in "64: Verse 1–32, Chorus 33–64".
+pub fn layout(company: Company) -> Text {
+  shown = company.cleo.send(Server.routines.one(company.finale))
+  "{shown.length}: {shown.sections.map(it => "{it.section.name} {it.span.numbers()}").join(", ")}"
+}
+
+fn shot_for_two(company: Company) -> Span? {
+  company.cleo.send(Server.shots.plan(company.finale, Shot { needed: 2 })).span
+}
+
+test "clearance and sections move along when counts are put in, and stay there after a restart" {
+  with_sections(it => {
+    it.clear([it.ann], Span(1, 64))
+    it.take_back(it.ann, Span(41, 44))
+    it.clear([it.bo], Span(9, 40))
+    it.recut(putting_in(8, after: 16))
+    for _ in 0..2 {
+      expect layout(it) == "72: Verse 1–40, Chorus 41–72"
+      expect it.cleared(it.ann) == [Span(1, 16), Span(25, 48), Span(53, 72)]
+      expect it.cleared(it.bo) == [Span(9, 16), Span(25, 48)] and shot_for_two(it) == Span(25, 48)
+      kill()
+      start([])
+    }
+  })
+}
+
+test "a cut moves shading, and the clearance of someone who is out of the cast" {
+  with_sections(it => {
+    it.clear([it.ann], Span(1, 64))
+    it.change(Span(45, 48))
+    for span in [Span(1, 28), Span(37, 44)] { it.clear([it.bo], span) }
+    it.cleo.send(Server.casting.remove(it.finale, it.bo.id))
+    it.recut(cutting(29, 36))
+    expect layout(it) == "56: Verse 1–28, Chorus 29–56"
+    expect it.cleared(it.ann) == [Span(1, 36), Span(41, 56)]
+    expect it.record(it.ann).progress.changed == [Span(37, 40)]
+
+    it.cleo.send(Server.casting.add(it.finale, [it.bo.id]))
+    expect shot_for_two(it) == Span(1, 36)
+    it.recut(putting_in(8, after: 28))
+    expect layout(it) == "64: Verse 1–36, Chorus 37–64"
+    expect it.cleared(it.ann) == [Span(1, 28), Span(37, 44), Span(49, 64)]
+  })
+}
+
+test "a section goes with its last count, and counts at the start belong to none" {
+  with_sections(it => {
+    add_section(it, "Tag", 57)
+    it.clear([it.ann], Span(33, 40))
+    it.recut(cutting(29, 58))
+    expect layout(it) == "34: Verse 1–28, Tag 29–34" and it.cleared(it.ann).is_empty()
+    it.recut(putting_in(4, after: 0))
+    expect layout(it) == "38: Verse 5–32, Tag 33–38"
+  })
+}
+
+test "a recut removes a hidden section, and brings back no clearance from past the end" {
+  with_sections(it => {
+    it.clear([it.ann], Span(1, 64))
+    resize_to(it, 32)
+    (recut, cleared) = each((putting_in(8, after: 32), Span(1, 32)), (cutting(1, 8), Span(1, 24)))
+    it.recut(recut)
+    resize_to(it, 80)
+    expect layout(it) == "80: Verse 1–80" and it.cleared(it.ann) == [cleared]
+  })
+}
+
+test "only a choreographer recuts, inside the routine, and leaves 1 to 4,000 counts" {
+  with_sections(it => {
+    for caller in [it.ash.client, it.ann.client] {
+      for recut in [putting_in(8, after: 16), cutting(1, 8)] {
+        expect caller.send(Server.recuts.make(it.finale, recut, "", 0)) fails e
+          and e.kind is :forbidden
+      }
+    }
+
+    for (recut, message) in [
+      (cutting(1, 64), "A recut has to leave 1 to 4,000 counts."),
+      (cutting(60, 65), "Finale ends at count 64."),
+      (putting_in(8, after: 65), "Finale ends at count 64."),
+      (putting_in(3_937, after: 1), "A recut has to leave 1 to 4,000 counts."),
+    ] {
+      expect it.recut(recut) fails e and e.message == message
+    }
+
+    expect layout(it) == "64: Verse 1–32, Chorus 33–64" and it.revision() == 0
+    it.recut(putting_in(3_936, after: 1))
+    expect layout(it) == "4000: Verse 1–3968, Chorus 3969–4000"
+    it.recut(cutting(1, 3_999))
+    expect layout(it) == "1: Chorus 1"
+  })
+}
+
+test "a recut is refused from a screen that has missed another, wherever that was" {
+  with_sections(it => {
+    it.change(Span(1, 8))
+    it.cleo.send(Server.recuts.make(it.finale, putting_in(8, after: 64), "", 0))
+    expect it.cleo.send(Server.recuts.make(it.finale, cutting(1, 8), "", each(0, 1))) fails e
+      and e.message
+        == "Nothing was saved, because the routine was recut after you opened this screen."
+    expect layout(it) == "72: Verse 1–32, Chorus 33–72"
+  })
+}
