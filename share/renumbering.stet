@@ -56,6 +56,13 @@ pub fn Recut.moved(self, spans: [Span]) -> List<Span> {
   found
 }
 
+// Returns the span from its first surviving count to its last, with any new ones in between.
+pub fn Recut.stretched(self, span: Span) -> Span? {
+  later = @later_part(span)
+  if span.first >= @span.first { return later }
+  Span(span.first, later?.last else min(span.last, @span.first - 1))
+}
+
 // Where the counts of `span` that are renumbered end up. A shorter length leaves counts past the
 // routine's end, and those may be pushed past `max_count`.
 fn Recut.later_part(self, span: Span) -> Span? {

@@ -7,6 +7,7 @@ import ./access
 import ./clearance
 import ./clearance { Change, Note }
 import ./on_record
+import ./requests
 import ./roles
 import ./sections
 import ./state { State }
@@ -43,6 +44,7 @@ export mutation make(
   length = recut.length_after(routine.length)
     else fail calls.invalid("A recut has to leave 1 to 4,000 counts.")
   sections.follow_recut(edit db, id, routine, recut)
+  requests.follow_recut(edit db, id, routine, recut)
   Recut { splice, span } = recut
   routine.changes.push(Change { span, note, author_id: tx.user_id, at: tx.now, splice })
   routine.length = length

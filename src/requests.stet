@@ -4,6 +4,7 @@ import fields
 import server/backend { Tx, User }
 import ../share/counts
 import ../share/counts { Count, Span }
+import ../share/renumbering { Recut }
 import ./access
 import ./account
 import ./clearance
@@ -14,14 +15,14 @@ import ./routines
 import ./routines { Outline }
 import ./sign_offs
 import ./sign_offs { ListedTakeBack, SignOff }
-import ./state { CheckRequest, State }
+import ./state { CheckRequest, Routine, State }
 import ./steps
 import ./steps { ListedChange }
 import ./roles
 
 const max_waiting = 50  // for each dancer in each routine
 
-// `has_new_steps` says that some of its counts have changed since the dancer asked.
+// `has_new_steps` says that some of its counts have changed or been put in since the dancer asked.
 pub data ListedRequest {
   key id: Text,
   routine_id: Text,
@@ -37,7 +38,7 @@ pub data ListedRequest {
 pub ListedRequest is fields.Fields
 
 fn listed(db: State, user: User, id: Str, saved: CheckRequest) -> ListedRequest {
-  CheckRequest { routine_id, dancer_id, span, revision, note, at } = saved
+  CheckRequest { routine_id, dancer_id, span, note, at, .. } = saved
   routine = access.routine(db, user, routine_id)
   ListedRequest {
     id,
@@ -48,8 +49,13 @@ fn listed(db: State, user: User, id: Str, saved: CheckRequest) -> ListedRequest 
     span,
     note,
     at,
-    has_new_steps: clearance.missed_change(routine.changes, revision, [span]) is not none,
+    has_new_steps: has_new_steps(routine, saved),
   }
+}
+
+fn has_new_steps(routine: Routine, saved: CheckRequest) -> Bool {
+  saved.had_new_steps
+    or clearance.missed_change(routine.changes, saved.revision, [saved.span]) is not none
 }
 
 spec fn is_listed(db: State, shown: [ListedRequest], id: Str) -> Bool {
@@ -262,6 +268,24 @@ pub fn trim(edit db: State, routine_id: Str, length: Count) {
     if saved.routine_id != routine_id { continue }
     match saved.span.shared_with(Span(1, length)) {
       some(span) => db.requests.put(id, CheckRequest { ..saved, span })
+      none => db.requests.remove(id)
+    }
+  }
+}
+
+// `routine` is as it was before the recut.
+pub fn follow_recut(edit db: State, routine_id: Str, routine: Routine, recut: Recut) {
+  for (id, saved) in db.requests.all().to_list() {
+    invariant on_record.adds_no_request(old db, db)
+
+    if saved.routine_id != routine_id or saved.span.last < recut.span.first { continue }
+    match recut.stretched(saved.span) {
+      some(span) => db.requests.put(id, CheckRequest {
+        ..saved,
+        span,
+        revision: routine.changes.size + 1,
+        had_new_steps: has_new_steps(routine, saved) or span.length() > saved.span.length(),
+      })
       none => db.requests.remove(id)
     }
   }

@@ -1,6 +1,7 @@
 import tasks
 import test_tabs { css }
 import server/scenarios { becomes_true, wait }
+import ../share/renumbering { cutting, putting_in }
 import ./casting
 import ./company { Company, Member, hired, passing, rehearse }
 import ./routines { Setup, resize_to }
@@ -189,6 +190,44 @@ test "a sheet has just its own requests, and suggests the counts that are left" 
     tab = it.ann.client.open_tab(sheet)
     tab.click("Ask for counts 1–48")
     expect tab.value("From count") == "17" and tab.value("To count") == "48"
+  })
+}
+
+// ## Recuts
+
+fn shown_in_checks(company: Company) -> List<Text> {
+  company.ash.client.open_tab("/checks").texts(css("td:has(.requested)"))
+}
+
+test "requests move with their counts, and only one that takes in new ones gets a warning"
+    with test_tabs {
+  rehearse(it => {
+    for span in [Span(41, 48), Span(1, 8), Span(9, 24), Span(25, 28)] {
+      _ = asked(it, it.ann, span)
+    }
+
+    it.recut(putting_in(4, after: 16))
+    expect shown_in_checks(it) == ["45–52", "1–8", "9–28 Changed since", "29–32"]
+    it.recut(cutting(27, 32))
+    expect shown_in_checks(it) == ["39–46", "1–8", "9–26 Changed since"]
+    it.recut(putting_in(2, after: 8))
+    expect shown_in_checks(it) == ["41–48", "1–8", "11–28 Changed since"]
+  })
+}
+
+test "a moved request keeps its own warning, and doesn't get one for the counts that it moves to"
+    with test_tabs {
+  rehearse(it => {
+    waltz =
+      it.cleo.send(Server.routines.add(Setup { details: Details { title: "Waltz" }, length: 96 }))
+    it.cleo.send(Server.casting.add(waltz, [it.ann.id]))
+    it.ann.client.send(Server.requests.ask(waltz, Span(1, 96), ""))
+    for span in [Span(9, 24), Span(33, 40), Span(49, 56)] { _ = asked(it, it.ann, span) }
+    for span in [Span(9, 12), Span(25, 32)] { it.change(span) }
+    it.recut(cutting(5, 12))
+    expect shown_in_checks(it) == ["1–96", "5–16 Changed since", "25–32", "41–48"]
+    it.change(Span(48, 56))
+    expect shown_in_checks(it) == ["1–96", "5–16 Changed since", "25–32", "41–48 Changed since"]
   })
 }
 

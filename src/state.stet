@@ -73,7 +73,8 @@ pub SectionIndexes is store.Indexes<(Text, Text), Section> {
 }
 
 // A dancer's request to be checked, which is saved only while it waits. `revision` is the routine's
-// when they asked.
+// when they asked, or after the last recut that reached `span`. `had_new_steps` is the warning that
+// it had by then.
 pub data CheckRequest {
   routine_id: Text,
   dancer_id: Text,
@@ -81,6 +82,7 @@ pub data CheckRequest {
   revision: Size,
   note: Note,
   at: Moment,
+  had_new_steps: Bool = false,
 }
 
 // A part is one dancer's place in one routine.
