@@ -57,7 +57,7 @@ pub fn Company.clear(self, dancers: [Member], span: Span) {
 }
 
 pub fn Company.change(self, span: Span) {
-  @cleo.send(Server.steps.change(@finale, span, "New arms"))
+  @cleo.send(Server.steps.change(@finale, span, "New arms", @revision()))
 }
 
 pub fn Company.recut(self, recut: Recut) {
@@ -65,7 +65,7 @@ pub fn Company.recut(self, recut: Recut) {
 }
 
 pub fn Company.take_back(self, dancer: Member, span: Span) {
-  @cleo.send(Server.sign_offs.take_back(@finale, dancer.id, span, "Lift is unsafe"))
+  @cleo.send(Server.sign_offs.take_back(@finale, dancer.id, span, "Lift is unsafe", @revision()))
 }
 
 pub fn Company.record(self, dancer: Member) -> Record {

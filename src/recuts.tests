@@ -1,14 +1,20 @@
+import tasks
 import server/scenarios { kill, start }
 import ../share/counts { Span }
 import ../share/renumbering { cutting, putting_in }
 import ./casting
-import ./company { Company, rehearse }
+import ./company { Company, passing, rehearse }
+import ./requests { asked }
 import ./routines { resize_to }
 import ./sections { Section }
 import ./shots { Shot }
+import ./sign_offs { SignOff }
 import ./steps
 
 with scenarios
+
+pub const was_recut =
+  "Nothing was saved, because the routine was recut after you opened this screen."
 
 // Finale has Verse from count 1 and Chorus from 33.
 pub fn with_sections(scene: fn(Company)) {
@@ -121,8 +127,96 @@ test "a recut is refused from a screen that has missed another, wherever that wa
     it.change(Span(1, 8))
     it.cleo.send(Server.recuts.make(it.finale, putting_in(8, after: 64), "", 0))
     expect it.cleo.send(Server.recuts.make(it.finale, cutting(1, 8), "", each(0, 1))) fails e
-      and e.message
-        == "Nothing was saved, because the routine was recut after you opened this screen."
+      and e.message == was_recut
     expect layout(it) == "72: Verse 1–32, Chorus 33–72"
+  })
+}
+
+// ## Calls from before a recut
+
+type Call = sign_off | answer | take_back | request | change
+
+// Makes the call from a screen that opened at revision 0. A sign-off passes only count 9.
+fn call_late(company: Company, call: Call, request_id: Str, span: Span) {
+  Company { cleo, ash, ann, bo, finale, .. } = company
+  sign_off = SignOff { ..passing(span, 0), passed: [Span(9, 9)] }
+  match call {
+    :sign_off => ash.client.send(Server.sign_offs.give(finale, [ann.id], sign_off))
+    :answer => ash.client.send(Server.requests.answer(request_id, sign_off))
+    :take_back => ash.client.send(Server.sign_offs.take_back(finale, ann.id, span, "", 0))
+    :request => bo.client.send(Server.requests.ask(finale, span, "", 0))
+    :change => cleo.send(Server.steps.change(finale, span, "", 0))
+  }
+}
+
+test "a late call is refused just if it names a count from the recut's first onward" {
+  set_time_limit(2m)
+  rehearse(it => {
+    (call, span) = (each(Call.all), each(Span(9, 16), Span(9, 17), Span(9, 64)))
+    request_id = asked(it, it.ann, span)
+    it.recut(each(putting_in(8, after: 16), cutting(17, 24)))
+    if span.last == 16 {
+      call_late(it, call, request_id, span)
+      return
+    }
+
+    expect call_late(it, call, request_id, span) fails e and e.message == was_recut
+    expect it.record(it.ann).rulings.is_empty() and it.revision() == 1
+    expect it.cleo.send(Server.requests.waiting()).map(request => request.id) == [request_id]
+  })
+}
+
+test "a late sign-off of earlier counts is still refused for a change or a take-back" {
+  rehearse(it => {
+    it.recut(cutting(33, 40))
+    setback = each("changed", "taken back")
+    if setback == "changed" { it.change(Span(9, 40)) } else { it.take_back(it.ann, Span(9, 40)) }
+    it.recut(putting_in(8, after: 16))
+    expect call_late(it, :sign_off, "", Span(1, 16)) fails e and e.message.contains(setback)
+  })
+}
+
+test "a take-back that a screen hasn't seen stops a sign-off where its counts are now" {
+  rehearse(it => {
+    it.take_back(it.ann, Span(17, 24))
+    it.recut(putting_in(8, after: 16))
+    it.ash.client.send(Server.sign_offs.give(it.finale, [it.ann.id], passing(Span(17, 24), 1)))
+    expect it.ash.client.send(
+      Server.sign_offs.give(it.finale, [it.ann.id], passing(Span(25, 32), 1))
+    ) fails e and e.message.contains("taken back")
+  })
+}
+
+test "whichever of a sign-off and two recuts comes first, no other steps get cleared" {
+  rehearse(it => {
+    giving = Server.sign_offs.give(it.finale, [it.ann.id], passing(Span(33, 40), 0))
+    recuts = [putting_in(8, after: 16), cutting(1, 8)]
+    simulate(only: [], () => {
+      are_saved = tasks.map_index(3, i => {
+        reply = if i == 2 {
+          it.ash.client.post_call(giving)
+        } else {
+          it.cleo.post_call(Server.recuts.make(it.finale, recuts[i], "", 0))
+        }
+
+        reply.status() == 200
+      })
+
+      moved = if are_saved[0] { Span(41, 48) } else { Span(25, 32) }
+      expected: List<Span> = if are_saved[2] { [moved] } else { [] }
+      expect are_saved[0] != are_saved[1] and it.cleared(it.ann) == expected
+    })
+  })
+}
+
+test "a recut is saved whole or not at all, even if the server crashes or its disk fails" {
+  with_sections(it => {
+    it.clear([it.ann], Span(33, 40))
+    _ = asked(it, it.bo, Span(41, 48))
+    _ = simulate(() => it.cleo.post_call(Server.recuts.make(it.finale, cutting(1, 8), "", 0)))
+    lost = 8 * it.revision()
+    expect layout(it) == "{64 - lost}: Verse 1–{32 - lost}, Chorus {33 - lost}–{64 - lost}"
+    expect it.cleared(it.ann) == [Span(33 - lost, 40 - lost)]
+    expect it.cleo.send(Server.requests.waiting())[0].span == Span(41 - lost, 48 - lost)
   })
 }

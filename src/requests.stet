@@ -129,8 +129,12 @@ export mutation ask(
   routine_id: Text,
   span: Span,
   note: Note,
+  seen_revision: Size = 0,
 ) {
+  claim if succeeds { on_record.has_same_numbers(old db, routine_id, seen_revision, span.last) }
+
   routine = access.routine_of_dancer(db, user, routine_id, user.id)
+  routine.check_numbers(seen_revision, span.last)
   routine.check_has(span)
   if db.requests.count_by(it => it.part, (routine_id, tx.user_id)) >= max_waiting {
     fail calls.invalid(

@@ -11,7 +11,7 @@ with scenarios
 
 // Returns the request's id.
 pub fn asked(company: Company, dancer: Member, span: Span) -> Text {
-  dancer.client.send(Server.requests.ask(company.finale, span, ""))
+  dancer.client.send(Server.requests.ask(company.finale, span, "", company.revision()))
   (dancer.client.send(Server.requests.waiting()).last() else panic("it isn't listed")).id
 }
 

@@ -150,6 +150,16 @@ test "a sign-off that missed a change to its counts is refused" {
     == "a sign-off that missed a change to its counts is refused"
 }
 
+test "a sign-off that missed a recut of the counts that it watched is refused" {
+  var before = sample_state()
+  changes = finale.changes + [recut_of(cutting(25, 32))]
+  before.routines.put("finale", Routine { ..finale, length: 56, changes })
+  (last, revision, is_refused) = each((24, 1, false), (25, 1, true), (25, 2, false))
+  ruling = Ruling { ..ruling_on(Span(1, 8), revision), watched: Span(1, last) }
+  expect broken_rule_in(before, "ash", :assistant, db => add_ruling(edit db, "bo", ruling))
+    == if is_refused { "a sign-off that missed a change to its counts is refused" } else { none }
+}
+
 // A start compares the saved rows with an empty State, as this does.
 fn would_start_with(key: (Text, Text, Text), revision: Size) -> Bool {
   empty = State {}

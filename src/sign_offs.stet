@@ -51,10 +51,12 @@ spec fn may_rule_on(db: State, tx: Tx, routine_id: Str, dancer_ids: [Text], span
 }
 
 spec fn is_up_to_date(changes: [Change], sign_off: SignOff) -> Bool {
-  sign_off.seen_revision <= changes.size and every count: Int {
-    not (counts.covers(sign_off.passed, count)
-      and clearance.has_changed_since(changes, sign_off.seen_revision, count))
-  }
+  sign_off.seen_revision <= changes.size
+    and not clearance.is_renumbered_since(changes, sign_off.seen_revision, sign_off.watched.last)
+    and every count: Int {
+      not (counts.covers(sign_off.passed, count)
+        and clearance.has_changed_since(changes, sign_off.seen_revision, count))
+    }
 }
 
 spec fn has_seen_take_backs(db: State, routine_id: Str, dancer_id: Str, sign_off: SignOff) -> Bool {
@@ -128,7 +130,7 @@ pub fn record(
   check_up_to_date(routine, sign_off)
   routine.check_has(sign_off.watched)
   for dancer_id in dancer_ids {
-    check_take_backs_seen(db, user, routine_id, dancer_id, sign_off)
+    check_take_backs_seen(db, user, routine_id, routine, dancer_id, sign_off)
   }
 
   ruling = Ruling {
@@ -147,10 +149,7 @@ pub fn record(
 fn check_up_to_date(routine: Routine, sign_off: SignOff) {
   claim succeeds == is_up_to_date(routine.changes, sign_off)
 
-  if sign_off.seen_revision > routine.changes.size {
-    fail calls.invalid("This screen doesn't match the saved routine. Reload it.")
-  }
-
+  routine.check_numbers(sign_off.seen_revision, sign_off.watched.last)
   missed =
     clearance.missed_change(routine.changes, sign_off.seen_revision, sign_off.passed) else return
   changed = counts.describe([missed.span])
@@ -161,15 +160,20 @@ fn check_take_backs_seen(
   db: State,
   user: User,
   routine_id: Str,
+  routine: Routine,
   dancer_id: Str,
   sign_off: SignOff,
 ) {
+  proved require on_record.has_routine(db, routine_id, routine)
   claim succeeds
     == (roles.is_staff(user.role) and has_seen_take_backs(db, routine_id, dancer_id, sign_off))
 
   (_, missed) = access.take_backs(db, user, routine_id, dancer_id).last_where(
     ((key, saved)) => key.2 > sign_off.seen_take_back
-      and counts.share_a_count(saved.spans, sign_off.passed)
+      and counts.share_a_count(
+        clearance.moved(routine.changes, saved.revision, saved.spans),
+        sign_off.passed,
+      )
   ) else return
   (dancer, taken) = (account.name_of(db, dancer_id), counts.describe(missed.spans))
   fail calls.invalid(
@@ -184,8 +188,11 @@ export mutation take_back(
   dancer_id: Text,
   span: Span,
   note: Note,
+  seen_revision: Size = 0,
 ) {
-  claim succeeds == may_rule_on(old db, old tx, routine_id, [dancer_id], span)
+  claim succeeds
+    == (may_rule_on(old db, old tx, routine_id, [dancer_id], span)
+      and on_record.has_same_numbers(old db, routine_id, seen_revision, span.last))
   claim if succeeds {
     on_record.sets_just(old db, db, routine_id, [dancer_id], [span], is_given: false)
   }
@@ -203,6 +210,7 @@ export mutation take_back(
   }
 
   routine = access.routine_to_rule_on(db, tx, routine_id, [dancer_id])
+  routine.check_numbers(seen_revision, span.last)
   routine.check_has(span)
   ruling = Ruling {
     verdict: :taken_back,
@@ -264,7 +272,7 @@ fn save(edit db: State, routine_id: Str, dancer_ids: [Text], id: Str, ruling: Ru
   claim on_record.adds_just(old db, db, routine_id, dancer_ids, id, ruling)
   claim every dancer_id in dancer_ids {
     every count: Int {
-      if counts.covers(ruling.spans, count) and db.routines.row(routine_id) is some(routine) {
+      if db.routines.row(routine_id) is some(routine) and ruling.is_about(routine.changes, count) {
         on_record.is_cleared(db, routine_id, dancer_id, count)
           == ruling.clears(routine.changes, count)
       }
@@ -292,7 +300,7 @@ fn save(edit db: State, routine_id: Str, dancer_ids: [Text], id: Str, ruling: Ru
 
   prove every dancer_id in dancer_ids {
     every count: Int {
-      if counts.covers(ruling.spans, count) {
+      if ruling.is_about(on_record.changes(db, routine_id), count) {
         on_record.is_last_word(db, (routine_id, dancer_id, id), count)
       }
     }

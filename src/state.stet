@@ -46,7 +46,8 @@ pub fn Routine.check_has(self, span: Span) {
 }
 
 // Refuses a call from a screen that opened at `seen_revision`, if a recut since then has left it
-// with the wrong number for any count up to `last`.
+// with the wrong number for any count up to `last`. A call that leaves its revision out is taken to
+// have seen no recut.
 pub fn Routine.check_numbers(self, seen_revision: Size, last: Count) {
   claim succeeds
     == (seen_revision <= @changes.size

@@ -39,8 +39,8 @@ pub fn listed_changes(db: State, routine: Routine) -> List<ListedChange> {
 }
 
 // Recording the change is all that it takes to remove everyone's clearance (clearance.stet).
-export mutation change(edit db: State, edit tx: Tx, id: Text, span: Span, note: Note) {
-  claim succeeds == (roles.is_choreographer(tx.role) and span.last <= on_record.length(old db, id))
+export mutation change(edit db: State, edit tx: Tx, id: Text, span: Span, note: Note, seen_revision: Size = 0) {
+  claim succeeds == (roles.is_choreographer(tx.role) and span.last <= on_record.length(old db, id) and on_record.has_same_numbers(old db, id, seen_revision, span.last))
   claim if succeeds {
     on_record.changes(db, id)
       == on_record.changes(old db, id) + [Change { span, note, author_id: tx.user_id, at: tx.now }]
@@ -51,6 +51,7 @@ export mutation change(edit db: State, edit tx: Tx, id: Text, span: Span, note: 
   }
 
   var routine = access.routine_to_set(db, tx, id)
+  routine.check_numbers(seen_revision, span.last)
   routine.check_has(span)
   routine.changes.push(Change { span, note, author_id: tx.user_id, at: tx.now })
   db.routines.put(id, routine)
