@@ -39,10 +39,13 @@ pub fn Span.numbers(self) -> Text {
   if @first == @last { "{@first}" } else { "{@first}–{@last}" }
 }
 
+// As in "1–8, 12".
+pub fn numbers(spans: [Span]) -> Text { spans.map(span => span.numbers()).join(", ") }
+
 // As in "counts 1–8, 12" or "count 5".
 pub fn describe(spans: [Span]) -> Text {
   noun = if total(spans) == 1 { "count" } else { "counts" }
-  "{noun} {spans.map(span => span.numbers()).join(", ")}"
+  "{noun} {numbers(spans)}"
 }
 
 // How many counts there are in spans that don't overlap.
@@ -59,6 +62,20 @@ pub fn share_a_count(spans: [Span], others: [Span]) -> Bool {
   claim result == any count: Int { covers(spans, count) and covers(others, count) }
 
   spans.any(span => others.any(other => span.overlaps(other)))
+}
+
+// Joins each span that begins right after the one before.
+pub fn joined(spans: [Span]) -> List<Span> {
+  var found = List<Span>()
+  for span in spans {
+    if found.last() is some(before) and before.last + 1 == span.first {
+      found[found.size - 1] = Span(before.first, span.last)
+    } else {
+      found.push(span)
+    }
+  }
+
+  found
 }
 
 // Joins the counts that are on into spans, in order. `flags[0]` is for count 1.

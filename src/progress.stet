@@ -70,10 +70,13 @@ pub fn from_standings(standings: [Standing]) -> Progress {
   }
 }
 
+// `moved_to` and `watched_moved_to` are where later recuts have left `spans` and `watched`, if they've moved or cut any of their counts.
 pub data ListedRuling {
   verdict: Verdict,
   watched: Span,
   spans: List<Span>,
+  watched_moved_to: List<Span>?,
+  moved_to: List<Span>?,
   note: Text,
   author: Text,
   at: Moment,
@@ -93,11 +96,20 @@ export query of_dancer(user: User, db: State, routine_id: Text, dancer_id: Text)
   Record {
     name: account.name_of(db, dancer_id),
     progress: from_standings(clearance.standings(routine.length, routine.changes, rulings)),
-    rulings: rulings.reversed().map(ruling => listed(db, ruling)),
+    rulings: rulings.reversed().map(ruling => listed(db, routine, ruling)),
   }
 }
 
-fn listed(db: State, ruling: Ruling) -> ListedRuling {
-  Ruling { verdict, watched, spans, note, author_id, at, .. } = ruling
-  ListedRuling { verdict, watched, spans, note, author: account.name_of(db, author_id), at }
+fn listed(db: State, routine: Routine, ruling: Ruling) -> ListedRuling {
+  Ruling { verdict, watched, spans, revision, note, author_id, at } = ruling
+  ListedRuling {
+    verdict,
+    watched,
+    spans,
+    watched_moved_to: routine.moved_to(revision, [watched]),
+    moved_to: routine.moved_to(revision, spans),
+    note,
+    author: account.name_of(db, author_id),
+    at,
+  }
 }

@@ -1,9 +1,10 @@
 import tasks
+import test_tabs { css }
 import server/scenarios { kill, start }
 import ../share/counts { Span }
 import ../share/renumbering { cutting, putting_in }
 import ./casting
-import ./company { Company, passing, rehearse }
+import ./company { Company, Member, passing, rehearse }
 import ./requests { asked }
 import ./routines { resize_to }
 import ./sections { Section }
@@ -129,6 +130,76 @@ test "a recut is refused from a screen that has missed another, wherever that wa
     expect it.cleo.send(Server.recuts.make(it.finale, cutting(1, 8), "", each(0, 1))) fails e
       and e.message == was_recut
     expect layout(it) == "72: Verse 1–32, Chorus 33–72"
+  })
+}
+
+// ## The record
+
+// Each change's heading, and under it, where its counts are now.
+pub fn shown_changes(company: Company) -> List<Text> {
+  company.bo.client.open_tab("{company.page}/steps").texts(css(".changes :is(strong, .moved)"))
+}
+
+fn shown_rulings(company: Company, dancer: Member) -> List<Text> {
+  dancer.client.open_tab(company.page).texts(css(".rulings :is(strong, .moved)"))
+}
+
+test "the cast sees a recut, and a sign-off keeps its numbers and says where they went"
+    with test_tabs {
+  with_sections(it => {
+    it.clear([it.ann], Span(1, 16))
+    it.take_back(it.ann, Span(41, 44))
+    it.clear([it.bo], Span(9, 40))
+    it.recut(putting_in(8, after: 16))
+    for _ in 0..2 {
+      tab = it.bo.client.open_tab("{it.page}/steps")
+      expect tab.texts(css(".changes li > div > *"))
+        == ["Put in 8 counts after count 16", "New edit of the music", "Choreographer, now"]
+      expect shown_rulings(it, it.bo) == ["Cleared counts 9–40", "Now counts 9–16, 25–48"]
+      expect shown_rulings(it, it.ann)
+        == ["Took back counts 41–44", "Now counts 49–52", "Cleared counts 1–16"]
+      kill()
+      start([])
+    }
+
+    // With the new counts cut again, everything is back in its place.
+    it.recut(cutting(17, 24))
+    expect shown_rulings(it, it.bo) == ["Cleared counts 9–40"]
+    expect shown_changes(it)
+      == ["Cut counts 17–24", "Put in 8 counts after count 16", "None of it is left"]
+  })
+}
+
+test "a change says where its surviving counts are, short of the routine's end" with test_tabs {
+  with_sections(it => {
+    for span in [Span(45, 48), Span(1, 8)] { it.change(span) }
+    it.recut(cutting(29, 36))
+    expect shown_changes(it)
+      == ["Cut counts 29–36", "Counts 1–8", "Counts 45–48", "Now counts 37–40"]
+    it.recut(putting_in(1, after: 0))
+    resize_to(it, 38)
+    expect shown_changes(it) == [
+      "Counts 39–57", "Put in 1 count at the start", "Cut counts 29–36", "Counts 1–8",
+      "Now counts 2–9", "Counts 45–48", "Now count 38",
+    ]
+  })
+}
+
+test "a sign-off says what's left of it, even if counts have been put back there" with test_tabs {
+  with_sections(it => {
+    (watched, passed, expected): (Span, List<Span>, Text) = each(
+      (Span(33, 40), [Span(33, 40)], "None of it is left"),
+      (Span(33, 40), [Span(33, 36)], "None of it is left"),
+      (Span(57, 64), [], "Now counts 59–64"),
+      (Span(25, 64), [Span(25, 28)], "Now counts 25–28 out of 25–28, 59–64"),
+      (Span(25, 64), [Span(27, 60)], "Now counts 27–28, 59–60 out of 25–28, 59–64"),
+      (Span(25, 40), [Span(33, 40)], "None of the cleared counts is left. The rest are now 25–28"),
+    )
+    sign_off = SignOff { ..passing(watched, 0), passed }
+    it.ash.client.send(Server.sign_offs.give(it.finale, [it.ann.id], sign_off))
+    made = shown_rulings(it, it.ann)
+    for recut in [cutting(29, 58), putting_in(30, after: 28)] { it.recut(recut) }
+    expect shown_rulings(it, it.ann) == made + [expected]
   })
 }
 

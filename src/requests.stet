@@ -118,7 +118,7 @@ export query one(user: User, db: State, id: Text) -> RequestToAnswer? {
     request: listed(db, user, id, saved),
     routine: routines.outline(db, user, saved.routine_id, routine),
     changes: steps.listed_changes(db, routine),
-    take_backs: sign_offs.listed_take_backs(db, user, saved.routine_id, saved.dancer_id),
+    take_backs: sign_offs.listed_take_backs(db, user, saved.routine_id, routine, saved.dancer_id),
   }
 }
 

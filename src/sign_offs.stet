@@ -230,6 +230,7 @@ pub data ListedTakeBack {
   dancer_id: Text,
   dancer: Text,
   spans: List<Span>,
+  moved_to: List<Span>?,
   note: Text,
   author: Text,
   at: Moment,
@@ -240,8 +241,7 @@ pub data ListedTakeBack {
 export query take_backs(user: User, db: State, routine_id: Text) -> List<ListedTakeBack> {
   claim if succeeds { roles.is_staff(user.role) }
 
-  _ = access.routine_to_oversee(db, user, routine_id)
-  listed_take_backs(db, user, routine_id, none)
+  listed_take_backs(db, user, routine_id, access.routine_to_oversee(db, user, routine_id), none)
 }
 
 // Gives the newest first.
@@ -249,6 +249,7 @@ pub fn listed_take_backs(
   db: State,
   user: User,
   routine_id: Str,
+  routine: Routine,
   dancer_id: Text?,
 ) -> List<ListedTakeBack> {
   var listed = access.take_backs(db, user, routine_id, dancer_id)
@@ -257,6 +258,7 @@ pub fn listed_take_backs(
       dancer_id: key.1,
       dancer: account.name_of(db, key.1),
       spans: saved.spans,
+      moved_to: routine.moved_to(saved.revision, saved.spans),
       note: saved.note,
       author: account.name_of(db, saved.author_id),
       at: saved.at,

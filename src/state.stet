@@ -5,6 +5,7 @@ import server/members
 import server/private_rows { Private }
 import server/saved_state
 import server/store
+import ../share/counts
 import ../share/counts { Count, Span }
 import ./clearance
 import ./clearance { Change, Note, Ruling }
@@ -60,6 +61,14 @@ pub fn Routine.check_numbers(self, seen_revision: Size, last: Count) {
   if clearance.missed_recut(@changes, seen_revision, last) is not none {
     fail calls.invalid("Nothing was saved, because the routine was recut after you opened this screen.")
   }
+}
+
+// Returns where the surviving counts are of those that these spans had at `revision`, or none if
+// recuts have left them all in place.
+pub fn Routine.moved_to(self, revision: Size, spans: [Span]) -> List<Span>? {
+  found = counts.joined(clearance.moved(@changes, revision, spans))
+  if found == counts.joined(spans) { return none }
+  found.filter_map(span => span.shared_with(Span(1, @length)))
 }
 
 // A section runs until the next one starts. `steps` describes it for the dancers.

@@ -1,6 +1,7 @@
 // Changes to a routine's steps.
 import server/backend { Tx, User }
 import ../share/counts { Span }
+import ../share/renumbering { Recut }
 import ./access
 import ./account
 import ./clearance { Change, Note }
@@ -8,8 +9,17 @@ import ./on_record
 import ./roles
 import ./state { Routine, State }
 
-// `revision` is the one that this change made, so the first change's is 1.
-pub data ListedChange { key revision: Int, span: Span, note: Text, author: Text, at: Moment }
+// `revision` is the one that this change made, so the first change's is 1. `moved_to` is where
+// later recuts have left its counts, if they've moved or cut any.
+pub data ListedChange {
+  key revision: Int,
+  span: Span,
+  recut: Recut?,
+  moved_to: List<Span>?,
+  note: Text,
+  author: Text,
+  at: Moment,
+}
 
 export query changes(user: User, db: State, id: Text) -> List<ListedChange> {
   listed_changes(db, access.routine(db, user, id))
@@ -23,19 +33,21 @@ pub fn listed_changes(db: State, routine: Routine) -> List<ListedChange> {
     shown.revision == result.size - i and shown.span == routine.changes[result.size - i - 1].span
   }
 
-  var listed = List<ListedChange>()
-  for earlier, saved in reverse routine.changes {
-    Change { span, note, author_id, at, splice: _ } = saved
-    listed.push(ListedChange {
-      revision: earlier + 1,
-      span,
-      note,
-      author: account.name_of(db, author_id),
-      at,
-    })
-  }
+  List.filled_by(routine.changes.size, i => listed(db, routine, routine.changes.size - i))
+}
 
-  listed
+fn listed(db: State, routine: Routine, revision: Size) -> ListedChange {
+  saved = routine.changes[revision - 1]
+  Change { span, note, author_id, at, splice } = saved
+  ListedChange {
+    revision,
+    span,
+    recut: saved.recut(),
+    moved_to: if splice is some(:cut) { none } else { routine.moved_to(revision, [span]) },
+    note,
+    author: account.name_of(db, author_id),
+    at,
+  }
 }
 
 // Recording the change is all that it takes to remove everyone's clearance (clearance.stet).

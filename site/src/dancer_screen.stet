@@ -132,6 +132,7 @@ view RulingRow(ruling: ListedRuling) {
   <li>
     <div>
       <strong>{outcome(ruling)}</strong>
+      if whereabouts(ruling) is some(text) { <p class="moved">{text}</p> }
       <p class="note">{ruling.note}</p>
       <small>"{ruling.author}, " <RelativeTime at={ruling.at} is_past={true}/></small>
     </div>
@@ -147,6 +148,20 @@ fn outcome(ruling: ListedRuling) -> Text {
   } else {
     "{cleared} out of {ruling.watched.numbers()}"
   }
+}
+
+fn whereabouts(ruling: ListedRuling) -> Text? {
+  watched = try ruling.watched_moved_to
+  if ruling.spans.is_empty() or ruling.spans == [ruling.watched] or watched.is_empty() {
+    return wording.whereabouts(watched)
+  }
+
+  cleared = ruling.moved_to else ruling.spans
+  if cleared.is_empty() {
+    return "None of the cleared counts is left. The rest are now {counts.numbers(watched)}"
+  }
+
+  "{wording.whereabouts(cleared)} out of {counts.numbers(watched)}"
 }
 
 view TakeBackButton(routine_id: Text, dancer_id: Text, name: Str) {

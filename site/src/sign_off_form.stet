@@ -10,7 +10,7 @@ import ../../src/steps { ListedChange }
 import ./count_sheet { CountSheet }
 import ./entries
 import ./entries { Entries }
-import ./steps_screen { ChangeList }
+import ./steps_screen { ChangeList, MovedTo }
 
 // `entered` has to start as `entries.resume` gives it for `screen`.
 pub view SignOffForm(
@@ -159,6 +159,7 @@ view TakeBackList(take_backs: [ListedTakeBack]) {
       <li>
         <div>
           <strong>"{take_back.dancer}, {counts.describe(take_back.spans)}"</strong>
+          <MovedTo spans={take_back.moved_to}/>
           <p class="note">{take_back.note}</p>
           <small>"{take_back.author}, " <RelativeTime at={take_back.at} is_past={true}/></small>
         </div>

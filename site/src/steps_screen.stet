@@ -84,11 +84,21 @@ pub view ChangeList(changes: [ListedChange]) {
     for change in changes {
       <li>
         <div>
-          <strong>{wording.heading(change.span)}</strong>
+          <strong>
+            match change.recut {
+              some(recut) => "{wording.recut_heading(recut)}"
+              none => "{wording.heading(change.span)}"
+            }
+          </strong>
+          <MovedTo spans={change.moved_to}/>
           <p class="note">{change.note}</p>
           <small>"{change.author}, " <RelativeTime at={change.at} is_past={true}/></small>
         </div>
       </li>
     }
   </ul>
+}
+
+pub view MovedTo(spans: List<Span>?) {
+  if spans is some(found) { <p class="moved">{wording.whereabouts(found)}</p> }
 }

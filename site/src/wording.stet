@@ -1,11 +1,26 @@
 // Counts and lengths, in the ways that dancers and film crews say them.
+import ../../share/counts
 import ../../share/counts { Span }
+import ../../share/renumbering { Recut }
 import ../../src/routines { Outline }
 import ../../src/state { Details }
 
 // As in "Counts 9–16".
 pub fn heading(span: Span) -> Text {
   if span.length() == 1 { "Count {span.first}" } else { "Counts {span.numbers()}" }
+}
+
+// As in "Put in 8 counts after count 16" or "Cut counts 29–36".
+pub fn recut_heading(recut: Recut) -> Text {
+  Recut { splice, span } = recut
+  if splice is :cut { return "Cut {counts.describe([span])}" }
+  position = if span.first == 1 { "at the start" } else { "after count {span.first - 1}" }
+  "Put in {span.length().with_noun("count", "counts")} {position}"
+}
+
+// Says where recuts have left some counts.
+pub fn whereabouts(spans: [Span]) -> Text {
+  if spans.is_empty() { "None of it is left" } else { "Now {counts.describe(spans)}" }
 }
 
 // As in "24 counts · Verse to Chorus".
