@@ -20,7 +20,9 @@ pub fn Recut.is_inside(self, length: Count) -> Bool {
 pub fn Recut.length_after(self, length: Count) -> Count? { Count.of(length + @shift()) }
 
 // How far the later counts move.
-fn Recut.shift(self) -> Int { if @splice is :cut { -@span.length() } else { @span.length() } }
+fn Recut.shift(self) -> Int {
+  if @splice is :cut { -@span.length() } else { @span.length() }
+}
 
 pub fn Recut.removes(self, span: Span) -> Bool { @splice is :cut and span.is_within(@span) }
 

@@ -37,6 +37,7 @@ td .avatar { scale: 0.85 }
 .picker { display: grid; gap: 0.375rem }
 .note { margin: 0; white-space: pre-line; overflow-wrap: anywhere; font-weight: 400 }
 .note:empty { display: none }
+.missed { padding: 1rem; border-radius: var(--radius); background: var(--warning-soft); --gap: 0.5rem }
 .moved { margin: 0; color: var(--primary-text); font-size: 0.875rem; font-weight: 500 }
 
 /* A wide panel with two lists beside it. On a phone, the panel goes between them. */

@@ -70,7 +70,8 @@ pub fn from_standings(standings: [Standing]) -> Progress {
   }
 }
 
-// `moved_to` and `watched_moved_to` are where later recuts have left `spans` and `watched`, if they've moved or cut any of their counts.
+// `moved_to` and `watched_moved_to` are where later recuts have left `spans` and `watched`, if
+// they've moved or cut any of their counts.
 pub data ListedRuling {
   verdict: Verdict,
   watched: Span,

@@ -131,7 +131,9 @@ export mutation ask(
   note: Note,
   seen_revision: Size = 0,
 ) {
-  claim if succeeds { on_record.has_same_numbers(old db, routine_id, seen_revision, span.last) }
+  claim if succeeds {
+    on_record.has_same_numbers(old db, routine_id, seen_revision, span.last)
+  }
 
   routine = access.routine_of_dancer(db, user, routine_id, user.id)
   routine.check_numbers(seen_revision, span.last)

@@ -11,14 +11,19 @@ import ./roles
 import ./sections { PlacedSection }
 import ./shots { Readiness }
 import ./state { Details, Routine, State }
+import ./steps
+import ./steps { ListedChange }
 
-// What everyone who may see a routine is told about it.
+// What everyone who may see a routine is told about it. A dialog keeps the `revision` that it
+// opened with, and finds any later recut among `recuts`.
 pub data Outline {
   key id: Text,
   details: Details,
   length: Count,
   sections: List<PlacedSection>,
   is_in_cast: Bool,
+  revision: Size,
+  recuts: List<ListedChange>,
 }
 
 pub fn outline(db: State, user: User, id: Str, routine: Routine) -> Outline {
@@ -28,6 +33,8 @@ pub fn outline(db: State, user: User, id: Str, routine: Routine) -> Outline {
     length: routine.length,
     sections: sections.placed(db, id, routine),
     is_in_cast: routine.cast.has(user.id),
+    revision: routine.changes.size,
+    recuts: steps.listed_recuts(db, routine),
   }
 }
 

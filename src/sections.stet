@@ -167,7 +167,11 @@ pub fn follow_recut(edit db: State, routine_id: Str, routine: Routine, recut: Re
   for key in db.sections.all().under(routine_id).keys() { db.sections.remove(key) }
   for it in kept {
     Section { name, first, steps } = it.section
-    db.sections.put((routine_id, it.id), state.Section { name, first: recut.moved_start(first), steps })
+    db.sections.put((routine_id, it.id), state.Section {
+      name,
+      first: recut.moved_start(first),
+      steps,
+    })
   }
 }
 

@@ -59,7 +59,9 @@ pub fn Routine.check_numbers(self, seen_revision: Size, last: Count) {
   }
 
   if clearance.missed_recut(@changes, seen_revision, last) is not none {
-    fail calls.invalid("Nothing was saved, because the routine was recut after you opened this screen.")
+    fail calls.invalid(
+      "Nothing was saved, because the routine was recut after you opened this screen."
+    )
   }
 }
 

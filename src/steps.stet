@@ -36,6 +36,16 @@ pub fn listed_changes(db: State, routine: Routine) -> List<ListedChange> {
   List.filled_by(routine.changes.size, i => listed(db, routine, routine.changes.size - i))
 }
 
+// Gives the newest first.
+pub fn listed_recuts(db: State, routine: Routine) -> List<ListedChange> {
+  var found = List<ListedChange>()
+  for earlier, saved in reverse routine.changes {
+    if saved.splice is not none { found.push(listed(db, routine, earlier + 1)) }
+  }
+
+  found
+}
+
 fn listed(db: State, routine: Routine, revision: Size) -> ListedChange {
   saved = routine.changes[revision - 1]
   Change { span, note, author_id, at, splice } = saved
@@ -51,8 +61,18 @@ fn listed(db: State, routine: Routine, revision: Size) -> ListedChange {
 }
 
 // Recording the change is all that it takes to remove everyone's clearance (clearance.stet).
-export mutation change(edit db: State, edit tx: Tx, id: Text, span: Span, note: Note, seen_revision: Size = 0) {
-  claim succeeds == (roles.is_choreographer(tx.role) and span.last <= on_record.length(old db, id) and on_record.has_same_numbers(old db, id, seen_revision, span.last))
+export mutation change(
+  edit db: State,
+  edit tx: Tx,
+  id: Text,
+  span: Span,
+  note: Note,
+  seen_revision: Size = 0,
+) {
+  claim succeeds
+    == (roles.is_choreographer(tx.role)
+      and span.last <= on_record.length(old db, id)
+      and on_record.has_same_numbers(old db, id, seen_revision, span.last))
   claim if succeeds {
     on_record.changes(db, id)
       == on_record.changes(old db, id) + [Change { span, note, author_id: tx.user_id, at: tx.now }]

@@ -3,16 +3,19 @@ import widgets/relative_time { RelativeTime }
 import ../../share/counts
 import ../../share/counts { Span }
 import ../../src/requests { ListedRequest }
+import ../../src/routines { Outline }
 import ./checks_screens { CheckLink, RequestedCounts }
 import ./span_dialog { SpanDialog }
 
-pub view AskDialog(routine_id: Text, span: Span?, on.close) {
+pub view AskDialog(routine: Outline, span: Span?, on.close) {
   <SpanDialog
+    key={routine.id}
     title="Which counts are you ready to show?"
+    routine={routine}
     span={span}
     note_label="Note for the assistant"
     accept="Send request"
-    on.save={await Server.requests.ask(routine_id, value.span, value.note)}
+    on.save={await Server.requests.ask(routine.id, value.span, value.note, value.seen_revision)}
     on.close={on.close()}
   >
     <p class="muted">"An assistant will watch you, and clear all or part of them."</p>

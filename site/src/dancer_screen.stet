@@ -38,7 +38,7 @@ view DancerScreen(
       if @is_mine {
         <button class="primary" on.click={ask(none)}>"Ask to be checked"</button>
       } else {
-        <TakeBackButton routine_id={id} dancer_id={dancer_id} name={@record.name}/>
+        <TakeBackButton routine={@routine} dancer_id={dancer_id} name={@record.name}/>
       }
     </div>
   </header>
@@ -89,7 +89,7 @@ view DancerScreen(
 
   // This is outside the list of gaps, since the one that it was opened from may move or go.
   if @is_asking {
-    <AskDialog routine_id={id} span={@suggested} on.close={@is_asking = false}/>
+    <AskDialog routine={@routine} span={@suggested} on.close={@is_asking = false}/>
   }
 }
 
@@ -164,17 +164,23 @@ fn whereabouts(ruling: ListedRuling) -> Text? {
   "{wording.whereabouts(cleared)} out of {counts.numbers(watched)}"
 }
 
-view TakeBackButton(routine_id: Text, dancer_id: Text, name: Str) {
+view TakeBackButton(routine: Outline, dancer_id: Text, name: Str) {
   var is_open = false
 
   <button class="ghost" on.click={@is_open = true}>"Take back clearance"</button>
   if @is_open {
     <SpanDialog
+      key={routine.id}
       title="Correct a sign-off"
+      routine={routine}
       span={none}
       note_label="Why"
       accept="Take it back"
-      on.save={await Server.sign_offs.take_back(routine_id, dancer_id, value.span, value.note)}
+      on.save={
+        await Server.sign_offs.take_back(
+          routine.id, dancer_id, value.span, value.note, value.seen_revision,
+        )
+      }
       on.close={@is_open = false}
     >
       <p class="muted">

@@ -163,6 +163,9 @@ view RewriteChoice(id: Text, first: Count, listed: [PlacedSection]) {
     <SpanFields
       suggested={span_from(@sections, id, first)}
       note_label="What changed"
+      seen_revision={0}
+      missed={[]}
+      on.start_again={}
       prefix="rewrite.new_steps."
     />
   }

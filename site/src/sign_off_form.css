@@ -3,4 +3,3 @@
 .count { height: 2.5rem; touch-action: manipulation }
 .count.not-cleared { text-decoration: line-through }
 .phrase-number { border: 1px solid var(--border); border-radius: 4px; background: none; color: var(--muted-foreground) }
-.missed { padding: 1rem; border-radius: var(--radius); background: var(--warning-soft); --gap: 0.5rem }

@@ -2,13 +2,19 @@
 import widgets/dialog
 import ../../share/counts { Span }
 import ../../src/clearance { Note }
+import ../../src/routines { Outline }
+import ../../src/steps { ListedChange }
 import ./layout { Field }
+import ./missed_recuts
+import ./missed_recuts { MissedRecuts }
 
-pub data NotedSpan { span: Span, note: Note }
+// `seen_revision` is the routine's when the dialog was opened, or started again.
+pub data NotedSpan { span: Span, note: Note, seen_revision: Size }
 
 // The fields start with `span`, if there is one. The children say what saving will do.
 pub view SpanDialog(
   title: Str,
+  routine: Outline,
   span: Span?,
   note_label: Str,
   accept: Str,
@@ -18,6 +24,7 @@ pub view SpanDialog(
 ) {
   // The counts mustn't move under someone who has checked them and gone on to the note.
   var suggested = span
+  var seen_revision = routine.revision
 
   <dialog.Dialog aria-label={title} on.close={on.close()}>
     <h2>{title}</h2>
@@ -29,7 +36,14 @@ pub view SpanDialog(
       }
     >
       children()
-      <SpanFields suggested={@suggested} note_label={note_label}/>
+      <input type="hidden" name="seen_revision" value={@seen_revision}/>
+      <SpanFields
+        suggested={@suggested}
+        note_label={note_label}
+        seen_revision={@seen_revision}
+        missed={missed_recuts.since(routine, @seen_revision)}
+        on.start_again={@seen_revision = routine.revision}
+      />
       <footer>
         <button type="button" on.click={on.close()}>"Cancel"</button>
         <button class="primary">{accept}</button>
@@ -39,12 +53,41 @@ pub view SpanDialog(
 }
 
 // The fields for a form's `span` and `note`. `prefix` is the path to those, if they're in a record.
-pub view SpanFields(suggested: Span?, note_label: Str, prefix: Literal = "") {
+// A new `seen_revision` empties the counts, and keeps the note.
+pub view SpanFields(
+  suggested: Span?,
+  note_label: Str,
+  seen_revision: Size,
+  missed: [ListedChange],
+  prefix: Literal = "",
+  on.start_again,
+) {
+  var suggested_at = seen_revision
+
+  <CountFields
+    key={seen_revision}
+    suggested={if seen_revision == @suggested_at { suggested } else { none }}
+    missed={missed}
+    prefix={prefix}
+    on.start_again={on.start_again()}
+  />
+  <label>{note_label} <textarea name="{prefix}note" placeholder="Optional"></textarea></label>
+}
+
+view CountFields(suggested: Span?, missed: [ListedChange], prefix: Literal, on.start_again) {
+  live suggested_first = suggested.map(span => "{span.first}") else ""
+  live suggested_last = suggested.map(span => "{span.last}") else ""
+
+  // What has been typed over the suggestion.
+  var first: Text? = none
+  var last: Text? = none
+
   <div class="pair">
     <Field
       label="From count"
       name="{prefix}span.first"
-      value={suggested?.first}
+      value={@suggested_first}
+      on.input={@first = value}
       inputmode="numeric"
       required
       autofocus
@@ -52,10 +95,17 @@ pub view SpanFields(suggested: Span?, note_label: Str, prefix: Literal = "") {
     <Field
       label="To count"
       name="{prefix}span.last"
-      value={suggested?.last}
+      value={@suggested_last}
+      on.input={@last = value}
       inputmode="numeric"
       required
     />
   </div>
-  <label>{note_label} <textarea name="{prefix}note" placeholder="Optional"></textarea></label>
+
+  named =
+    [@first else @suggested_first, @last else @suggested_last].map(text => text.trim().to_int())
+
+  if missed_recuts.renumber_any(missed, named) {
+    <MissedRecuts missed={missed} on.start_again={on.start_again()}/>
+  }
 }

@@ -3,7 +3,7 @@ import icons { Icon }
 import widgets/relative_time { RelativeTime }
 import ../../share/counts { Span }
 import ../../src/account
-import ../../src/routines
+import ../../src/routines { Outline }
 import ../../src/steps { ListedChange }
 import ./routine_dialogs { EditRoutineDialog }
 import ./routine_layout { RoutineLayout }
@@ -52,7 +52,7 @@ view StepsScreen(id: Text) at "/routines/{id}/steps" in RoutineLayout {
 
   // This is outside the list of sections, since the one that it was opened from may go.
   if @is_changing {
-    <ChangeDialog routine_id={id} span={@suggested} on.close={@is_changing = false}/>
+    <ChangeDialog routine={@routine} span={@suggested} on.close={@is_changing = false}/>
   }
 }
 
@@ -60,13 +60,15 @@ pub view ChangeButton(...button) {
   <button ...><Icon name={icons.footprints}/>"Change steps"</button>
 }
 
-view ChangeDialog(routine_id: Text, span: Span?, on.close) {
+view ChangeDialog(routine: Outline, span: Span?, on.close) {
   <SpanDialog
+    key={routine.id}
     title="Change the steps"
+    routine={routine}
     span={span}
     note_label="What changed"
     accept="Record the change"
-    on.save={await Server.steps.change(routine_id, value.span, value.note)}
+    on.save={await Server.steps.change(routine.id, value.span, value.note, value.seen_revision)}
     on.close={on.close()}
   >
     <ChangeWarning/>
