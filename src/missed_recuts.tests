@@ -4,8 +4,9 @@ import server/scenarios { wait }
 import ../share/counts { Span }
 import ../share/renumbering { cutting, putting_in }
 import ./company { Company }
-import ./recuts { was_recut, with_sections }
+import ./recuts { layout, was_recut, with_sections }
 import ./requests
+import ./routines { resize_to }
 import ./steps
 
 with scenarios
@@ -125,5 +126,49 @@ test "a reload or Back doesn't carry a dialog's counts past a recut" with test_t
     tab.click(purpose.opener)
     wait(3s)
     expect purpose.entries(tab)[..2] == ["", ""]
+  })
+}
+
+// ## Editing the routine
+
+fn cleo_opens(company: Company, button: Str, entries: [(Str, Str)]) -> BrowserTab {
+  tab = company.cleo.open_tab("{company.page}/steps")
+  tab.click(button)
+  fill(tab, entries)
+  tab
+}
+
+test "a new length is refused after any recut, until it's started again" with test_tabs {
+  with_sections(it => {
+    length = each("60", "72")
+    tab = cleo_opens(it, "Edit routine", [("Title", "Encore"), ("Length in counts", length)])
+    it.recut(putting_in(8, after: 64))
+    wait(3s)
+    expect shown_recuts(tab) == ["Put in 8 counts after count 64"]
+    expect_refusal(tab, "Save")
+    expect tab.value("Length in counts") == length and tab.texts(css("h1")) == ["Finale"]
+
+    tab.click(start_again)
+    expect tab.value("Length in counts") == "" and tab.value("Title") == "Encore"
+    tab.type("Length in counts", "64")
+    tab.click("Save")
+    expect layout(it) == "64: Verse 1–32, Chorus 33–64" and tab.texts(css("h1")) == ["Encore"]
+  })
+}
+
+test "a new title from before a recut is saved, and doesn't put the length back" with test_tabs {
+  with_sections(it => {
+    tab = cleo_opens(it, "Edit routine", [])
+    resize_to(it, 56)
+    wait(3s)
+    tab.type("Title", "Encore")
+    tab.set_network(each(:ok, :offline))  // The recut may not have reached it.
+    it.recut(putting_in(8, after: 16))
+    wait(3s)
+    expect shown_recuts(tab).is_empty() and not tab.has_text(css("dialog"), "will be cut")
+    tab.click("Save")
+    tab.set_network(:ok)
+    wait(10s)
+    expect layout(it) == "64: Verse 1–40, Chorus 41–64" and tab.texts(css("h1")) == ["Encore"]
   })
 }

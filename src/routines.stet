@@ -1,7 +1,7 @@
 // The production's routines.
 import calls { Edit }
 import server/backend { Now, Tx, User }
-import ../share/counts { Count, Span }
+import ../share/counts { Count, Span, max_count }
 import ./access
 import ./clearance { Change, Note }
 import ./on_record
@@ -75,7 +75,16 @@ export mutation add(edit db: State, edit tx: Tx, setup: Setup) -> Text {
   id
 }
 
-export mutation update(edit db: State, edit tx: Tx, id: Text, edited: Edit<Setup>) -> Setup {
+// A dialog that was opened before a recut goes on showing `seen_length`. If that's left as it is,
+// the routine keeps the length that it has now.
+export mutation update(
+  edit db: State,
+  edit tx: Tx,
+  id: Text,
+  edited: Edit<Setup>,
+  seen_revision: Size = 0,
+  seen_length: Count? = none,
+) -> Setup {
   // Clearance goes from the counts that are cut or added, and stays on all the others.
   claim if succeeds and on_record.is_valid(old db) {
     (was, now) = (on_record.length(old db, id), on_record.length(db, id))
@@ -83,16 +92,28 @@ export mutation update(edit db: State, edit tx: Tx, id: Text, edited: Edit<Setup
       and on_record.everyone_loses_just(old db, db, id, min(was, now) + 1, max(was, now))
   }
 
+  claim if succeeds and on_record.length(db, id) != on_record.length(old db, id) {
+    on_record.has_same_numbers(old db, id, seen_revision, max_count)
+  }
+
   var routine = access.routine_to_set(db, tx, id)
-  setup = edited.over(Setup { details: routine.details, length: routine.length })
-  routine.details = setup.details
-  if setup.length != routine.length {
-    resize(edit routine, tx, setup.length)
-    requests.trim(edit db, id, setup.length)
+  shown_length = if seen_length is some(seen)
+      and not routine.recuts_since(seen_revision).is_empty() {
+    seen
+  } else {
+    routine.length
+  }
+
+  Setup { details, length } = edited.over(Setup { details: routine.details, length: shown_length })
+  routine.details = details
+  if length != shown_length {
+    routine.check_numbers(seen_revision, max_count)
+    resize(edit routine, tx, length)
+    requests.trim(edit db, id, length)
   }
 
   db.routines.put(id, routine)
-  setup
+  Setup { details, length: routine.length }
 }
 
 // This counts as a change of steps. Otherwise counts that were cut and later added again would come

@@ -7,6 +7,7 @@ import server/saved_state
 import server/store
 import ../share/counts
 import ../share/counts { Count, Span }
+import ../share/renumbering { Recut }
 import ./clearance
 import ./clearance { Change, Note, Ruling }
 import ./on_record
@@ -63,6 +64,16 @@ pub fn Routine.check_numbers(self, seen_revision: Size, last: Count) {
       "Nothing was saved, because the routine was recut after you opened this screen."
     )
   }
+}
+
+// Gives the oldest first.
+pub fn Routine.recuts_since(self, revision: Size) -> List<Recut> {
+  var found = List<Recut>()
+  for i in revision..@changes.size {
+    if @changes[i].recut() is some(recut) { found.push(recut) }
+  }
+
+  found
 }
 
 // Returns where the surviving counts are of those that these spans had at `revision`, or none if

@@ -2,8 +2,11 @@
 import editing { Draft }
 import router
 import widgets/dialog
+import ../../share/counts { Count }
 import ../../src/routines { Outline, Setup }
 import ./layout { Field }
+import ./missed_recuts
+import ./missed_recuts { MissedRecuts }
 
 pub view NewRoutineDialog(on.close) {
   var draft = Draft<Setup>.blank()
@@ -28,15 +31,43 @@ pub view NewRoutineDialog(on.close) {
 }
 
 pub view EditRoutineDialog(routine: Outline, on.close) {
-  var draft = Draft.of(Setup { details: routine.details, length: routine.length })
+  var seen_revision = routine.revision
+  live missed = missed_recuts.since(routine, @seen_revision)
+
+  // The length follows other people's edits, but not a recut, which mustn't stop a new title.
+  var length_before: Count = routine.length
+  live seen_length = if @missed.is_empty() { routine.length } else { @length_before }
+  var draft = Draft.of(Setup { details: routine.details, length: @seen_length })
+
+  task follow_length {
+    restart on @seen_length
+
+    @length_before = @seen_length
+  }
+
+  // The form starts over with its new key, so that it doesn't take the recut for a clashing edit.
+  action start_again() {
+    skip if running
+
+    details = copy @draft.details
+    @seen_revision = routine.revision
+    await next_draw()
+    @draft.details = details
+    editing.enter(edit @draft.length, "")
+  }
 
   <dialog.Dialog aria-label="Edit the routine" on.close={on.close()}>
     <h2>"Edit the routine"</h2>
     <form
       edits={edit @draft}
-      key={routine.id}
+      key={@seen_revision}
       on.submit={
-        await Server.routines.update(routine.id, form)
+        await Server.routines.update(
+          routine.id,
+          form,
+          seen_revision: @seen_revision,
+          seen_length: @seen_length,
+        )
         on.close()
       }
     >
@@ -45,7 +76,11 @@ pub view EditRoutineDialog(routine: Outline, on.close) {
         <input type="checkbox" checked={edit @draft.details.is_wrapped}/>
         "It's wrapped, so put it away"
       </label>
-      if @draft.length.value() is some(length) and length < routine.length {
+      if not @missed.is_empty() {
+        if @draft.length.value() != @seen_length {
+          <MissedRecuts missed={@missed} on.start_again={start_again()}/>
+        }
+      } else if @draft.length.value() is some(length) and length < routine.length {
         <p class="alert warning">
           "Everything after count {length} will be cut, and everyone's clearance there will be gone for good."
         </p>

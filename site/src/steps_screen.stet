@@ -47,7 +47,7 @@ view StepsScreen(id: Text) at "/routines/{id}/steps" in RoutineLayout {
     </section>
   </div>
   if @is_editing {
-    <EditRoutineDialog routine={@routine} on.close={@is_editing = false}/>
+    <EditRoutineDialog key={@routine.id} routine={@routine} on.close={@is_editing = false}/>
   }
 
   // This is outside the list of sections, since the one that it was opened from may go.
