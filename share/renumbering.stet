@@ -72,3 +72,11 @@ fn Recut.later_part(self, span: Span) -> Span? {
   (first, last) = (max(span.first, from) + @shift(), min(span.last + @shift(), max_count))
   if first <= last { Span(first, last) } else { none }
 }
+
+// Returns the start that a screen shows for a section, if it saw `seen` and then missed these
+// recuts, oldest first. It keeps the old number, unless something besides them has moved the start.
+pub fn start_as_seen(missed: [Recut], seen: Count, current: Count) -> Count {
+  var moved: Int = seen
+  for recut in missed { moved = recut.moved_start(moved) }
+  if moved == current { seen } else { current }
+}

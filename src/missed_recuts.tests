@@ -1,4 +1,5 @@
 // Screens and dialogs that were opened before a recut.
+import calls { Edit }
 import test_tabs { BrowserTab, css }
 import server/scenarios { wait }
 import ../share/counts { Span }
@@ -7,6 +8,7 @@ import ./company { Company }
 import ./recuts { layout, was_recut, with_sections }
 import ./requests
 import ./routines { resize_to }
+import ./sections { Section }
 import ./steps
 
 with scenarios
@@ -170,5 +172,121 @@ test "a new title from before a recut is saved, and doesn't put the length back"
     tab.set_network(:ok)
     wait(10s)
     expect layout(it) == "64: Verse 1–40, Chorus 41–64" and tab.texts(css("h1")) == ["Encore"]
+  })
+}
+
+// ## Editing sections
+
+test "a section's new start is refused from the recut onward, until it's started again"
+    with test_tabs {
+  with_sections(it => {
+    (button, chorus) = each(("Add section", "Chorus 41–56, "), ("Edit Chorus", ""))
+    start = each("17", "41")
+    tab = cleo_opens(it, button, [("Name", "Tag"), ("Starts at count", start)])
+    it.recut(putting_in(8, after: 16))
+    wait(3s)
+    expect shown_recuts(tab) == ["Put in 8 counts after count 16"]
+    expect_refusal(tab, "Save")
+    expect tab.value("Starts at count") == start and layout(it) == "72: Verse 1–40, Chorus 41–72"
+
+    tab.click(start_again)
+    expect tab.value("Starts at count") == "" and tab.value("Name") == "Tag"
+    tab.type("Starts at count", "57")
+    tab.click("Save")
+    expect layout(it)
+      == if chorus == "" {
+        "72: Verse 1–56, Tag 57–72"
+      } else {
+        "72: Verse 1–40, {chorus}Tag 57–72"
+      }
+  })
+}
+
+test "a section's new start before the recut is saved" with test_tabs {
+  with_sections(it => {
+    (button, expected) = each(
+      ("Add section", "72: Verse 1–15, Tag 16–40, Chorus 41–72"),
+      ("Edit Chorus", "72: Verse 1–15, Tag 16–72"),
+    )
+    tab = cleo_opens(it, button, [("Name", "Tag"), ("Starts at count", "16")])
+    it.recut(putting_in(8, after: 16))
+    wait(3s)
+    expect shown_recuts(tab).is_empty()
+    tab.click("Save")
+    expect layout(it) == expected
+  })
+}
+
+test "a section is renamed or removed from before a recut, and nothing moves back" with test_tabs {
+  with_sections(it => {
+    is_renamed = each(true, false)
+    tab = if is_renamed {
+      cleo_opens(it, "Edit Chorus", [("Name", "Refrain")])
+    } else {
+      cleo_opens(it, "Remove Chorus", [])
+    }
+
+    tab.set_network(each(:ok, :offline))  // The recuts may not have reached it.
+    for recut in [cutting(29, 36), putting_in(4, after: 0)] { it.recut(recut) }
+    it.recut(putting_in(4, after: 8))
+    wait(3s)
+    expect shown_recuts(tab).is_empty()
+    tab.click(if is_renamed { "Save" } else { "Remove section" })
+    tab.set_network(:ok)
+    wait(10s)
+    expect layout(it) == if is_renamed { "64: Verse 5–36, Refrain 37–64" } else { "64: Verse 5–64" }
+  })
+}
+
+test "an edit or a removal is still stopped if someone has moved the start by hand" with test_tabs {
+  with_sections(it => {
+    (button, accept) = each(("Edit Chorus", "Save"), ("Remove Chorus", "Remove section"))
+    tab = cleo_opens(it, button, [])
+    if accept == "Save" { tab.type("Name", "Refrain") }
+    tab.set_network(each(:ok, :offline))
+    chorus = it.cleo.send(Server.routines.one(it.finale)).sections[1]
+    moved = Edit.of(chorus.section, Section { ..chorus.section, first: 25 })
+    _ = it.cleo.send(Server.sections.update(it.finale, chorus.id, moved, none))
+    it.recut(putting_in(4, after: 16))
+    wait(3s)
+    tab.click(accept)
+    tab.set_network(:ok)
+    wait(10s)
+    expect layout(it) == "68: Verse 1–28, Chorus 29–68"
+  })
+}
+
+test "a section's new steps are refused after a recut, and start again with their note"
+    with test_tabs {
+  with_sections(it => {
+    it.clear([it.ann], Span(1, 64))
+    tab = cleo_opens(it, "Edit Chorus", [("The steps", "Double pirouette")])
+    tab.click("The steps changed")
+    tab.type("What changed", "The turn")
+    it.recut(putting_in(8, after: 40))
+    it.recut(cutting(1, 8))
+    wait(3s)
+    expect shown_recuts(tab) == ["Cut counts 1–8", "Put in 8 counts after count 40"]
+    expect_refusal(tab, "Save")
+    expect Purpose.change.entries(tab) == ["33", "64", "The turn"]
+
+    tab.click(start_again)
+    expect Purpose.change.entries(tab) == ["", "", "The turn"]
+    expect tab.value("Starts at count") == "25" and tab.value("The steps") == "Double pirouette"
+    fill(tab, [("From count", "57"), ("To count", "64")])
+    tab.click("Save")
+    expect Purpose.change.saved(it) == [Span(57, 64)]
+    expect layout(it) == "64: Verse 1–24, Chorus 25–64"
+  })
+}
+
+test "a section's dialog stays as typed when a recut removes the section" with test_tabs {
+  with_sections(it => {
+    tab = cleo_opens(it, "Edit Chorus", [("Starts at count", "41")])
+    it.recut(cutting(33, 64))
+    wait(3s)
+    expect shown_recuts(tab) == ["Cut counts 33–64"] and tab.value("Starts at count") == "41"
+    tab.click("Save")
+    expect tab.is_visible("That section has been removed.") and layout(it) == "32: Verse 1–32"
   })
 }

@@ -27,7 +27,7 @@ pub fn with_sections(scene: fn(Company)) {
 
 pub fn add_section(company: Company, name: Str, first: Int) {
   section = Section { name, first, steps: "" }
-  company.cleo.send(Server.sections.add(company.finale, section))
+  company.cleo.send(Server.sections.add(company.finale, section, company.revision()))
 }
 
 // As in "64: Verse 1–32, Chorus 33–64".

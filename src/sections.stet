@@ -3,6 +3,7 @@
 import calls { Edit, Seen }
 import server/backend { Tx }
 import ../share/counts { Count, Span }
+import ../share/renumbering
 import ../share/renumbering { Recut }
 import ./access
 import ./clearance { Change, Note }
@@ -15,6 +16,12 @@ pub data PlacedSection { key id: Text, section: Section, span: Span }
 
 fn shown(saved: state.Section) -> Section {
   Section { name: saved.name, first: saved.first, steps: saved.steps }
+}
+
+// The section as a screen shows it, if that opened at `revision` and had it starting at `first`.
+fn as_seen(routine: Routine, saved: state.Section, revision: Size, first: Count) -> Section {
+  missed = routine.recuts_since(revision)
+  Section { ..shown(saved), first: renumbering.start_as_seen(missed, first, saved.first) }
 }
 
 // Returns the sections in order. One that starts after the routine's end, because counts were cut,
@@ -90,8 +97,19 @@ spec fn runs_until_next(db: State, routine_id: Str, routine: Routine, span: Span
     and every count in span.first + 1..=span.last { not starts_at(db, routine_id, count) }
 }
 
-export mutation add(edit db: State, edit tx: Tx, routine_id: Text, section: Section) {
+export mutation add(
+  edit db: State,
+  edit tx: Tx,
+  routine_id: Text,
+  section: Section,
+  seen_revision: Size = 0,
+) {
+  claim if succeeds {
+    on_record.has_same_numbers(old db, routine_id, seen_revision, section.first)
+  }
+
   routine = access.routine_to_set(db, tx, routine_id)
+  routine.check_numbers(seen_revision, section.first)
   save(edit db, routine, (routine_id, tx.new_id()), section)
 }
 
@@ -99,6 +117,8 @@ export mutation add(edit db: State, edit tx: Tx, routine_id: Text, section: Sect
 pub type Rewrite = wording | new_steps(NewSteps)
 pub data NewSteps { span: Span, note: Note }
 
+// A dialog that was opened before a recut goes on showing `seen_first`. If that's left as it is,
+// the section stays where the recut put it.
 export mutation update(
   edit db: State,
   edit tx: Tx,
@@ -106,8 +126,18 @@ export mutation update(
   id: Text,
   edited: Edit<Section>,
   rewrite: Rewrite?,
+  seen_revision: Size = 0,
+  seen_first: Count? = none,
 ) -> Section {
-  claim if succeeds { db.sections.row((routine_id, id))?.steps == result.steps }
+  claim if succeeds {
+    db.sections.row((routine_id, id)) is some(saved)
+      and saved.steps == result.steps
+      and saved.first == result.first
+  }
+
+  claim if succeeds and (old db).sections.row((routine_id, id))?.first != result.first {
+    on_record.has_same_numbers(old db, routine_id, seen_revision, result.first)
+  }
 
   // Nobody stays cleared under a new description, unless the choreographer has said that they do.
   claim if succeeds and rewrite is none {
@@ -120,6 +150,7 @@ export mutation update(
 
   claim if succeeds and rewrite is some(:new_steps(NewSteps { span, note })) {
     span.last <= on_record.length(old db, routine_id)
+      and on_record.has_same_numbers(old db, routine_id, seen_revision, span.last)
       and on_record.changes(db, routine_id)
         == on_record.changes(old db, routine_id)
           + [Change { span, note, author_id: tx.user_id, at: tx.now }]
@@ -134,11 +165,18 @@ export mutation update(
   routine = access.routine_to_set(db, tx, routine_id)
   saved =
     db.sections.get((routine_id, id)) else fail calls.not_found("That section has been removed.")
-  section = edited.over(shown(saved))
+  seen = as_seen(routine, saved, seen_revision, seen_first else saved.first)
+  var section = edited.over(seen)
+  if section.first == seen.first {
+    section.first = saved.first
+  } else {
+    routine.check_numbers(seen_revision, section.first)
+  }
+
   save(edit db, routine, (routine_id, id), section)
   match rewrite {
     some(:new_steps(changed)) =>
-      steps.change(edit db, edit tx, routine_id, changed.span, changed.note)
+      steps.change(edit db, edit tx, routine_id, changed.span, changed.note, seen_revision)
     some(:wording) => {}
     none => if section.steps != saved.steps {
       fail calls.invalid("Choose whether the steps changed, or only the wording.")
@@ -154,10 +192,11 @@ export mutation remove(
   routine_id: Text,
   id: Text,
   seen: Seen<Section>,
+  seen_revision: Size = 0,
 ) {
-  _ = access.routine_to_set(db, tx, routine_id)
+  routine = access.routine_to_set(db, tx, routine_id)
   saved = db.sections.get((routine_id, id)) else return
-  seen.check_unchanged(shown(saved))
+  seen.check_unchanged(as_seen(routine, saved, seen_revision, seen.value.first))
   db.sections.remove((routine_id, id))
 }
 

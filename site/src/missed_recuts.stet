@@ -1,4 +1,6 @@
 // Tells a screen or a dialog that a recut has left it with old numbers.
+import ../../share/counts { Count }
+import ../../share/renumbering
 import ../../src/routines { Outline }
 import ../../src/steps { ListedChange }
 import ./steps_screen { ChangeList }
@@ -11,6 +13,10 @@ pub fn since(routine: Outline, seen_revision: Size) -> List<ListedChange> {
 // Whether the server will refuse these counts, from a screen that has missed these recuts.
 pub fn renumber_any(missed: [ListedChange], named: [Int?]) -> Bool {
   named.any(entered => entered is some(count) and missed.any(recut => recut.span.first <= count))
+}
+
+pub fn start_as_seen(missed: [ListedChange], seen: Count, current: Count) -> Count {
+  renumbering.start_as_seen(missed.reversed().filter_map(change => change.recut), seen, current)
 }
 
 pub view MissedRecuts(missed: [ListedChange], on.start_again) {

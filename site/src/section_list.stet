@@ -4,19 +4,19 @@ import editing { Draft }
 import icons { Icon }
 import widgets/dialog
 import ../../share/counts { Count, Span }
+import ../../src/routines { Outline }
 import ../../src/sections { PlacedSection, Section }
+import ../../src/steps { ListedChange }
 import ./layout { Field }
+import ./missed_recuts
+import ./missed_recuts { MissedRecuts }
 import ./span_dialog { SpanFields }
 import ./steps_screen { ChangeButton, ChangeWarning }
 import ./wording
 
-pub view SectionList(
-  routine_id: Text,
-  listed: [PlacedSection],
-  may_edit: Bool,
-  on.change_steps: Span,
-) {
+pub view SectionList(routine: Outline, may_edit: Bool, on.change_steps: Span) {
   var is_adding = false
+  var being_edited: PlacedSection? = none
 
   <header>
     <h2>"Sections"</h2>
@@ -26,11 +26,11 @@ pub view SectionList(
       </button>
     }
   </header>
-  if listed.is_empty() {
+  if routine.sections.is_empty() {
     <p class="empty">"No part of this routine has been named yet."</p>
   }
   <ul class="list sections" tabindex="-1">
-    for placed in listed {
+    for placed in routine.sections {
       <li>
         <div>
           <strong>{placed.section.name}</strong>
@@ -43,22 +43,46 @@ pub view SectionList(
             aria-label="Change steps in {placed.section.name}"
             on.click={on.change_steps(placed.span)}
           />
-          <SectionButtons routine_id={routine_id} placed={placed} listed={listed}/>
+          <SectionButtons routine={routine} placed={placed} on.edit={@being_edited = placed}/>
         }
       </li>
     }
   </ul>
   if @is_adding {
-    <NewSectionDialog routine_id={routine_id} on.close={@is_adding = false}/>
+    <NewSectionDialog routine={routine} on.close={@is_adding = false}/>
+  }
+
+  // This is outside the list, since a recut may remove the section.
+  if @being_edited is some(opened) {
+    <EditSectionDialog
+      key={opened.id}
+      routine={routine}
+      opened={opened}
+      on.close={@being_edited = none}
+    />
   }
 }
 
-view SectionButtons(routine_id: Text, placed: PlacedSection, listed: [PlacedSection]) {
+view SectionButtons(routine: Outline, placed: PlacedSection, on.edit) {
   live name = placed.section.name
-  live decision = calls.deciding_on(placed.section)
-  var is_editing = false
 
-  <button class="ghost icon small" aria-label="Edit {@name}" on.click={@is_editing = true}>
+  // A recut renumbers the start, which is no reason to think again about removing the section.
+  var seen_revision = routine.revision
+  var seen_first: Count = placed.section.first
+  live first = missed_recuts.start_as_seen(
+    missed_recuts.since(routine, @seen_revision),
+    @seen_first,
+    placed.section.first,
+  )
+  live decision = calls.deciding_on(Section { ..placed.section, first: @first })
+
+  task follow_start {
+    restart on @first
+
+    if @first != @seen_first { (@seen_revision, @seen_first) = (routine.revision, @first) }
+  }
+
+  <button class="ghost icon small" aria-label="Edit {@name}" on.click={on.edit()}>
     <Icon name={icons.pencil}/>
   </button>
   <button
@@ -67,60 +91,108 @@ view SectionButtons(routine_id: Text, placed: PlacedSection, listed: [PlacedSect
     on.click={
       detail = "Its name and description go. Its counts and their clearance stay."
       if await dialog.confirm("Remove {@name}?", detail: detail, accept: "Remove section") {
-        await Server.sections.remove(routine_id, placed.id, @decision.seen)
+        await Server.sections.remove(routine.id, placed.id, @decision.seen, @seen_revision)
       }
     }
   >
     <Icon name={icons.trash_2}/>
   </button>
-  if @is_editing {
-    <EditSectionDialog
-      routine_id={routine_id}
-      placed={placed}
-      listed={listed}
-      on.close={@is_editing = false}
-    />
-  }
 }
 
-view NewSectionDialog(routine_id: Text, on.close) {
+view NewSectionDialog(routine: Outline, on.close) {
   var draft = Draft<Section>.blank()
+  var seen_revision = routine.revision
+  live missed = missed_recuts.since(routine, @seen_revision)
+
+  fn start_again() {
+    @seen_revision = routine.revision
+    editing.enter(edit @draft.first, "")
+  }
 
   <dialog.Dialog aria-label="Add a section" on.close={on.close()}>
     <h2>"Add a section"</h2>
     <form
       edits={edit @draft}
-      key={routine_id}
+      key={routine.id}
       on.submit={
-        await Server.sections.add(routine_id, form)
+        await Server.sections.add(routine.id, form, seen_revision: @seen_revision)
         on.close()
       }
     >
       <SectionFields section={edit @draft}/>
+      if missed_recuts.renumber_any(@missed, [@draft.first.value()]) {
+        <MissedRecuts missed={@missed} on.start_again={start_again()}/>
+      }
       <SaveOrCancel on.close={on.close()}/>
     </form>
   </dialog.Dialog>
 }
 
-view EditSectionDialog(routine_id: Text, placed: PlacedSection, listed: [PlacedSection], on.close) {
-  var draft = Draft.of(placed.section)
+view EditSectionDialog(routine: Outline, opened: PlacedSection, on.close) {
+  live current = routine.sections.first_where(placed => placed.id == opened.id)
+  live section = (@current else opened).section
+  var seen_revision = routine.revision
+  live missed = missed_recuts.since(routine, @seen_revision)
+
+  // The start follows other people's edits, but not a recut, which mustn't stop a new name.
+  var seen_first: Count = opened.section.first
+  live first = missed_recuts.start_as_seen(@missed, @seen_first, @section.first)
+  var draft = Draft.of(Section { ..@section, first: @first })
+  live has_new_start = @draft.first.value() != @first
+  live is_start_refused =
+    @has_new_start and missed_recuts.renumber_any(@missed, [@draft.first.value()])
+  live is_rewritten = @draft.steps.text() != @section.steps
+  var rewriting = Rewriting {}
+
+  task forget_choice {
+    restart on @is_rewritten
+
+    if not @is_rewritten { @rewriting = Rewriting {} }
+  }
+
+  // The form starts over with its new key, so that it doesn't take the recut for a clashing edit.
+  action start_again() {
+    skip if running
+
+    (typed, chosen, had_new_start) = (copy @draft, copy @rewriting, @has_new_start)
+    (@seen_revision, @seen_first) = (routine.revision, @section.first)
+    await next_draw()
+    (@draft.name, @draft.steps) = (typed.name, typed.steps)
+    @rewriting = Rewriting { ..chosen, suggests_counts: not chosen.has_new_steps }
+    if had_new_start { editing.enter(edit @draft.first, "") }
+  }
 
   <dialog.Dialog aria-label="Edit the section" on.close={on.close()}>
     <h2>"Edit the section"</h2>
     <form
       edits={edit @draft}
-      key={placed.id}
+      key={@seen_revision}
       on.submit={
-        await Server.sections.update(routine_id, placed.id, form)
+        await Server.sections.update(
+          routine.id,
+          opened.id,
+          form,
+          seen_revision: @seen_revision,
+          seen_first: @seen_first,
+        )
         on.close()
       }
     >
+      if @current is none {
+        <p class="alert warning">"This section is no longer in the routine."</p>
+      }
       <SectionFields section={edit @draft}/>
-      if @draft.steps.text() != placed.section.steps {
+      if @is_start_refused {
+        <MissedRecuts missed={@missed} on.start_again={start_again()}/>
+      }
+      if @is_rewritten {
         <RewriteChoice
-          id={placed.id}
-          first={@draft.first.value() else placed.span.first}
-          listed={listed}
+          id={opened.id}
+          first={@draft.first.value() else @first}
+          listed={routine.sections}
+          entered={edit @rewriting}
+          missed={if @is_start_refused { [] } else { @missed }}
+          on.start_again={start_again()}
         />
       }
       <SaveOrCancel on.close={on.close()}/>
@@ -128,10 +200,17 @@ view EditSectionDialog(routine_id: Text, placed: PlacedSection, listed: [PlacedS
   </dialog.Dialog>
 }
 
-// `first` is where the section will start once it's saved.
-view RewriteChoice(id: Text, first: Count, listed: [PlacedSection]) {
-  var has_new_steps = false
+data Rewriting { has_new_steps: Bool = false, suggests_counts: Bool = true, note: Text = "" }
 
+// `first` is where the section will start once it's saved.
+view RewriteChoice(
+  id: Text,
+  first: Count,
+  listed: [PlacedSection],
+  edit entered: Rewriting,
+  missed: [ListedChange],
+  on.start_again,
+) {
   // The suggested counts mustn't move with someone else's edit, as in SpanDialog.
   var sections: List<PlacedSection> = listed
 
@@ -143,7 +222,7 @@ view RewriteChoice(id: Text, first: Count, listed: [PlacedSection]) {
         name="rewrite"
         value="wording"
         required
-        on.change={@has_new_steps = false}
+        on.change={@entered.has_new_steps = false}
       />
       "Only the wording changed"
     </label>
@@ -152,20 +231,21 @@ view RewriteChoice(id: Text, first: Count, listed: [PlacedSection]) {
         type="radio"
         name="rewrite"
         value="new_steps"
+        checked={@entered.has_new_steps}
         required
-        on.change={@has_new_steps = true}
+        on.change={@entered.has_new_steps = true}
       />
       "The steps changed"
     </label>
   </fieldset>
-  if @has_new_steps {
+  if @entered.has_new_steps {
     <ChangeWarning/>
     <SpanFields
-      suggested={span_from(@sections, id, first)}
+      suggested={if @entered.suggests_counts { span_from(@sections, id, first) } else { none }}
       note_label="What changed"
-      seen_revision={0}
-      missed={[]}
-      on.start_again={}
+      note={edit @entered.note}
+      missed={missed}
+      on.start_again={on.start_again()}
       prefix="rewrite.new_steps."
     />
   }

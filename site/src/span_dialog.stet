@@ -25,6 +25,7 @@ pub view SpanDialog(
   // The counts mustn't move under someone who has checked them and gone on to the note.
   var suggested = span
   var seen_revision = routine.revision
+  var note = ""
 
   <dialog.Dialog aria-label={title} on.close={on.close()}>
     <h2>{title}</h2>
@@ -38,11 +39,12 @@ pub view SpanDialog(
       children()
       <input type="hidden" name="seen_revision" value={@seen_revision}/>
       <SpanFields
+        key={@seen_revision}
         suggested={@suggested}
         note_label={note_label}
-        seen_revision={@seen_revision}
+        note={edit @note}
         missed={missed_recuts.since(routine, @seen_revision)}
-        on.start_again={@seen_revision = routine.revision}
+        on.start_again={(@seen_revision, @suggested) = (routine.revision, none)}
       />
       <footer>
         <button type="button" on.click={on.close()}>"Cancel"</button>
@@ -53,28 +55,15 @@ pub view SpanDialog(
 }
 
 // The fields for a form's `span` and `note`. `prefix` is the path to those, if they're in a record.
-// A new `seen_revision` empties the counts, and keeps the note.
+// `missed` has the recuts since the form was opened.
 pub view SpanFields(
   suggested: Span?,
   note_label: Str,
-  seen_revision: Size,
+  edit note: Text,
   missed: [ListedChange],
   prefix: Literal = "",
   on.start_again,
 ) {
-  var suggested_at = seen_revision
-
-  <CountFields
-    key={seen_revision}
-    suggested={if seen_revision == @suggested_at { suggested } else { none }}
-    missed={missed}
-    prefix={prefix}
-    on.start_again={on.start_again()}
-  />
-  <label>{note_label} <textarea name="{prefix}note" placeholder="Optional"></textarea></label>
-}
-
-view CountFields(suggested: Span?, missed: [ListedChange], prefix: Literal, on.start_again) {
   live suggested_first = suggested.map(span => "{span.first}") else ""
   live suggested_last = suggested.map(span => "{span.last}") else ""
 
@@ -108,4 +97,7 @@ view CountFields(suggested: Span?, missed: [ListedChange], prefix: Literal, on.s
   if missed_recuts.renumber_any(missed, named) {
     <MissedRecuts missed={missed} on.start_again={on.start_again()}/>
   }
+  <label>
+    {note_label} <textarea name="{prefix}note" value={edit @note} placeholder="Optional"></textarea>
+  </label>
 }

@@ -32,8 +32,8 @@ view StepsScreen(id: Text) at "/routines/{id}/steps" in RoutineLayout {
   <div class="columns" style.--column-width="20rem">
     <section class="wide">
       <SectionList
-        routine_id={id}
-        listed={@routine.sections}
+        key={@routine.id}
+        routine={@routine}
         may_edit={@me.is_choreographer}
         on.change_steps={change_steps(value)}
       />
