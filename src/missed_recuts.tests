@@ -4,9 +4,9 @@ import test_tabs { BrowserTab, css }
 import server/scenarios { wait }
 import ../share/counts { Span }
 import ../share/renumbering { cutting, putting_in }
-import ./company { Company }
+import ./company { Company, pick }
 import ./recuts { layout, was_recut, with_sections }
-import ./requests
+import ./requests { asked }
 import ./routines { resize_to }
 import ./sections { Section }
 import ./steps
@@ -288,5 +288,132 @@ test "a section's dialog stays as typed when a recut removes the section" with t
     expect shown_recuts(tab) == ["Cut counts 33–64"] and tab.value("Starts at count") == "41"
     tab.click("Save")
     expect tab.is_visible("That section has been removed.") and layout(it) == "32: Verse 1–32"
+  })
+}
+
+// ## Sign-offs and answers
+
+test "of three open screens, those that name a renumbered count have to start again"
+    with test_tabs {
+  with_sections(it => {
+    answer = it.ash.client.open_tab("/checks/{asked(it, it.ann, Span(33, 48))}")
+    anns = it.ash.client.open_tab("{it.page}/sign-off?dancer={it.ann.id}&from=1&to=16")
+    bos = it.ash.client.open_tab("{it.page}/sign-off")
+    pick(bos, "Dancers", "bo")
+    fill(bos, [("From count", "9"), ("To count", "24"), ("Note", "Sharper")])
+    it.recut(putting_in(8, after: 16))
+    wait(3s)
+    expect anns.count(css(".missed")) == 0
+    anns.click("Clear counts 1–16")
+
+    for is_reloaded in [false, true] {
+      if is_reloaded { bos.reload() }
+      expect shown_recuts(bos) == ["Put in 8 counts after count 16"]
+      expect_refusal(bos, "Clear counts 9–24")
+    }
+
+    bos.click("Phrase 3, counts 17–24")
+    expect_refusal(bos, "Clear counts 9–16")
+    bos.click(start_again)
+    expect ["From count", "To count", "Note"].map(field => bos.value(field)) == ["", "", "Sharper"]
+    fill(bos, [("From count", "17"), ("To count", "32")])
+    expect bos.is_visible("Clear counts 17–32")
+    bos.type("From count", "25")
+    bos.click("Clear counts 25–32")
+    expect it.cleared(it.bo) == [Span(25, 32)] and it.record(it.bo).rulings[0].note == "Sharper"
+
+    wait(3s)
+    expect answer.texts(css("h1")) == ["ann, counts 33–48"] and shown_recuts(answer).size == 1
+    expect_refusal(answer, "Clear counts 33–48")
+    expect it.cleo.send(Server.requests.waiting()).size == 1
+    answer.click(start_again)
+    expect answer.texts(css("h1")) == ["ann, counts 41–56"]
+    answer.click("Clear counts 41–56")
+    expect it.cleared(it.ann) == [Span(1, 16), Span(41, 56)]
+  })
+}
+
+// Ash opens either kind of screen for Ann, leaves out its first count and writes a note.
+fn watch_ann(company: Company, span: Span) -> BrowserTab {
+  request_id = asked(company, company.ann, span)
+  link = "{company.page}/sign-off?dancer={company.ann.id}&from={span.first}&to={span.last}"
+  tab = company.ash.client.open_tab(each(link, "/checks/{request_id}"))
+  tab.click("Count {span.first}")
+  tab.type("Note", "Sharper")
+  tab
+}
+
+type Return = stayed | reload | back
+
+test "a screen keeps its old numbers and ticks, even past the end or through a reload"
+    with test_tabs {
+  set_time_limit(2m)
+  with_sections(it => {
+    tab = watch_ann(it, Span(49, 64))
+    way = each(Return.all)
+    if way is :back { tab.click("Account") }
+    it.recut(each(cutting(1, 8), cutting(57, 64)))
+    wait(3s)
+    if way is :reload { tab.reload() }
+    if way is :back { tab.back() }
+    wait(3s)
+    expect tab.count(css(".count")) == 16 and tab.texts(css(".count.not-cleared")) == ["49"]
+    expect tab.value("Note") == "Sharper" and shown_recuts(tab).size == 1
+    expect_refusal(tab, "Clear counts 50–64")
+    expect it.record(it.ann).rulings.is_empty()
+
+    tab.click(start_again)
+    tab.reload()
+    expect tab.value("Note") == "Sharper" and tab.count(css(".missed, .count.not-cleared")) == 0
+    expect not tab.has_text(css("body"), "64")
+  })
+}
+
+test "catching up with a change or a take-back is no way around a recut" with test_tabs {
+  with_sections(it => {
+    tab = watch_ann(it, Span(9, 24))
+    it.change(Span(9, 12))
+    it.take_back(it.ann, Span(13, 20))
+    it.recut(putting_in(8, after: 16))
+    wait(3s)
+    expect tab.texts(css(".missed button")) == [start_again]
+    expect tab.texts(css(".missed li :is(strong, .moved)")) == [
+      "Put in 8 counts after count 16",
+      "Counts 9–12",
+      "ann, counts 13–20",
+      "Now counts 13–16, 25–28",
+    ]
+  })
+}
+
+test "an answer follows a shorter length, and a recut after that stops nothing" with test_tabs {
+  with_sections(it => {
+    tab = it.ash.client.open_tab("/checks/{asked(it, it.ann, Span(33, 64))}")
+    resize_to(it, 48)
+    wait(3s)
+    it.recut(putting_in(8, after: 48))
+    wait(3s)
+    tab.click("Clear counts 33–48")
+    expect it.cleared(it.ann) == [Span(33, 48)]
+  })
+}
+
+test "an answer whose counts are all cut shows the recut and its note" with test_tabs {
+  with_sections(it => {
+    id = asked(it, it.ann, Span(33, 40))
+    tab = it.ash.client.open_tab("/checks/{id}")
+    tab.type("Note", "Sharper")
+    it.recut(putting_in(8, after: 0))
+    if each(true, false) {
+      it.ann.client.send(Server.requests.cancel(id))
+      wait(3s)
+      expect tab.is_visible("This request has been answered or canceled.")
+      return
+    }
+
+    it.recut(cutting(41, 48))
+    wait(3s)
+    expect shown_recuts(tab) == ["Cut counts 41–48", "Put in 8 counts at the start"]
+    expect tab.value("Your note, which wasn't saved") == "Sharper"
   })
 }

@@ -5,12 +5,16 @@ import extra/data_table { DataTable }
 import widgets/relative_time { RelativeTime }
 import widgets/toasts
 import ../../share/counts
+import ../../share/counts { Span }
 import ../../src/account
 import ../../src/requests { ListedRequest, RequestToAnswer }
+import ../../src/routines
 import ./entries
-import ./entries { Entries }
+import ./entries { Asked, Entries }
 import ./layout { Shell }
+import ./missed_recuts
 import ./sign_off_form { SignOffForm }
+import ./steps_screen { ChangeList }
 
 view QueueScreen() at "/checks" in Shell {
   live me = await Server.account.me()
@@ -63,17 +67,38 @@ view AnswerScreen(id: Text) at "/checks/{id}" in Shell {
   <title>"Check a dancer"</title>
   <nav><a href="/checks">"All checks"</a></nav>
   if @found is some(found) {
-    <RequestHeading request={found.request}/>
     <AnswerForm key={id} found={found}/>
   } else {
-    <p class="empty">"This request has been answered or canceled."</p>
+    <ClosedRequest key={id} screen={answer_screen(id)}/>
   }
 }
 
-view AnswerForm(found: RequestToAnswer) {
-  live screen = "answer {found.request.id}"
-  var entered = entries.resume(@screen, Entries {}.having_seen(found.changes, found.take_backs))
+fn answer_screen(request_id: Str) -> Text { "answer {request_id}" }
 
+view AnswerForm(found: RequestToAnswer) {
+  live screen = answer_screen(found.request.id)
+  var entered = entries.resume(@screen, Entries {}.having_seen(found.changes, found.take_backs))
+  live missed = missed_recuts.since(found.routine, @entered.seen_revision)
+
+  // A recut moves the request, but its screen keeps the old numbers until it's started again.
+  live watched = if @entered.asked is some(asked)
+      and missed_recuts.renumber_any(@missed, [asked.last]) {
+    asked.span()
+  } else {
+    found.request.span
+  }
+
+  task remember_request {
+    restart on @watched
+
+    @entered.asked = Asked {
+      routine_id: found.routine.id,
+      first: @watched.first,
+      last: @watched.last,
+    }
+  }
+
+  <RequestHeading request={found.request} span={@watched}/>
   <SignOffForm
     screen={@screen}
     entered={edit @entered}
@@ -81,7 +106,7 @@ view AnswerForm(found: RequestToAnswer) {
     changes={found.changes}
     take_backs={found.take_backs}
     dancer_ids={[found.request.dancer_id]}
-    watched={found.request.span}
+    watched={@watched}
     on.save={
       await Server.requests.answer(found.request.id, value)
       toasts.show("Your answer has been saved.", kind: :success)
@@ -91,9 +116,49 @@ view AnswerForm(found: RequestToAnswer) {
   />
 }
 
-view RequestHeading(request: ListedRequest) {
+view ClosedRequest(screen: Text) {
+  var entered = entries.stored(screen)
+
+  if @entered is some(kept) and kept.asked is some(asked) {
+    <WhyClosed entered={kept} asked={asked}/>
+  } else {
+    <AnsweredOrCanceled/>
+  }
+}
+
+// For a screen that was open when its request went.
+view WhyClosed(entered: Entries, asked: Asked) {
+  live routine = Server.routines.one(asked.routine_id)
+  live missed = if @routine is some(found) {
+    missed_recuts.since(found, entered.seen_revision)
+  } else {
+    []
+  }
+
+  if missed_recuts.remove_all(@missed, asked.span()) {
+    <div class="missed stack" role="alert">
+      <strong class="warning">
+        "This request for {counts.describe([asked.span()])} has gone, since a recut has left none of it."
+      </strong>
+      <ChangeList changes={@missed}/>
+    </div>
+    if not entered.note.is_blank() {
+      <label>
+        "Your note, which wasn't saved" <textarea value={entered.note} readonly></textarea>
+      </label>
+    }
+  } else {
+    <AnsweredOrCanceled/>
+  }
+}
+
+view AnsweredOrCanceled() {
+  <p class="empty">"This request has been answered or canceled."</p>
+}
+
+view RequestHeading(request: ListedRequest, span: Span) {
   <hgroup>
-    <h1>"{request.dancer}, {counts.describe([request.span])}"</h1>
+    <h1>"{request.dancer}, {counts.describe([span])}"</h1>
     <p>"{request.title} · asked " <RelativeTime at={request.at} is_past={true}/></p>
   </hgroup>
   if not request.note.is_blank() {

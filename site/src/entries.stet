@@ -3,7 +3,7 @@
 // itself.
 import json { Json }
 import router
-import ../../share/counts { Count }
+import ../../share/counts { Count, Span }
 import ../../src/sign_offs { ListedTakeBack }
 import ../../src/steps { ListedChange }
 
@@ -18,9 +18,17 @@ pub data Entries {
   last: Count? = none,
   held_back: Set<Int> = Set(),
   note: Text = "",
+  asked: Asked? = none,
 }
 
 pub Entries is Json
+
+// The request that an answer is for, with its counts as the screen has been showing them.
+pub data Asked { routine_id: Text, first: Count, last: Count } where first <= last
+
+pub Asked is Json
+
+pub fn Asked.span(self) -> Span { Span(@first, @last) }
 
 // For a screen that's being opened, or started again.
 pub fn Entries.having_seen(self, changes: [ListedChange], take_backs: [ListedTakeBack]) -> Entries {
@@ -28,12 +36,20 @@ pub fn Entries.having_seen(self, changes: [ListedChange], take_backs: [ListedTak
   Entries { ..self, seen_revision: changes.size, seen_take_back }
 }
 
+pub fn Entries.without_counts(self) -> Entries {
+  Entries { ..self, first: none, last: none, held_back: Set() }
+}
+
+pub fn stored(screen: Str) -> Entries? {
+  json.try_decode<Entries>(try Storage.get(:session, screen))
+}
+
 // Gives `blank` only if the screen is being opened anew. A link does that, unless there's
 // unfinished work to go back to.
 pub fn resume(screen: Str, blank: Entries) -> Entries {
-  kept = json.try_decode<Entries>(Storage.get(:session, screen) else return blank) else return blank
-  Entries { seen_revision, seen_take_back, .. } = kept
-  is_untouched = kept == Entries { ..blank, seen_revision, seen_take_back }
+  kept = stored(screen) else return blank
+  Entries { seen_revision, seen_take_back, asked, .. } = kept
+  is_untouched = kept == Entries { ..blank, seen_revision, seen_take_back, asked }
   if is_untouched and router.arrival is :pushed { return blank }
 
   // If the server has gone back to a backup, there's no telling which of its changes were seen.

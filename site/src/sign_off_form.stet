@@ -10,6 +10,8 @@ import ../../src/steps { ListedChange }
 import ./count_sheet { CountSheet }
 import ./entries
 import ./entries { Entries }
+import ./missed_recuts
+import ./missed_recuts { MissedRecuts }
 import ./steps_screen { ChangeList, MovedTo }
 
 // `entered` has to start as `entries.resume` gives it for `screen`.
@@ -28,8 +30,14 @@ pub view SignOffForm(
   live missed_take_backs = take_backs.filter(
     take_back => take_back.id > @entered.seen_take_back and dancer_ids.has(take_back.dancer_id)
   )
-  live missed_spans = @missed_changes.map(change => change.span)
-    + @missed_take_backs.flat_map(take_back => take_back.spans)
+  live missed_spans = @missed_changes
+      .filter(change => change.recut is none)
+      .map(change => change.span)
+    + @missed_take_backs.flat_map(take_back => take_back.moved_to else take_back.spans)
+  live has_old_numbers = missed_recuts.renumber_any(
+    missed_recuts.since(routine, @entered.seen_revision),
+    [@entered.first, @entered.last, watched?.last],
+  )
   live passed = if watched is some(span) { without(span, @entered.held_back) } else { [] }
 
   task keep_entries {
@@ -63,7 +71,9 @@ pub view SignOffForm(
       <p class="muted">
         "The filled counts will be cleared. Tap one to leave it out, or tap a phrase's number for all of its counts. Leaving one out doesn't take back an earlier sign-off."
       </p>
-      <Ticks routine={routine} span={span} passed={@passed} on.toggle={toggle(value)}/>
+      // The sections have moved with the recut, and would be drawn over the wrong counts.
+      sheet = if @has_old_numbers { Outline { ..routine, sections: [] } } else { routine }
+      <Ticks routine={sheet} span={span} passed={@passed} on.toggle={toggle(value)}/>
     } else {
       <p class="empty">
         "Enter the first and last counts that you're watching, from 1 to {routine.length}."
@@ -73,9 +83,16 @@ pub view SignOffForm(
       "Note"
       <textarea value={edit @entered.note} placeholder="What to work on. Optional."></textarea>
     </label>
-    if counts.share_a_count(@missed_spans, @passed) {
+    if @has_old_numbers {
+      <MissedRecuts
+        missed={@missed_changes}
+        on.start_again={@entered = @entered.without_counts().having_seen(changes, take_backs)}
+      >
+        <MissedTakeBacks take_backs={@missed_take_backs}/>
+      </MissedRecuts>
+    } else if counts.share_a_count(@missed_spans, @passed) {
       <Missed
-        changes={@missed_changes}
+        changes={@missed_changes.filter(change => change.recut is none)}
         take_backs={@missed_take_backs}
         on.leave_out={for span in @missed_spans { hold_back(span) }}
         on.catch_up={@entered = @entered.having_seen(changes, take_backs)}
@@ -140,10 +157,7 @@ view Missed(changes: [ListedChange], take_backs: [ListedTakeBack], on.leave_out,
       <strong class="warning">"The steps have changed since you opened this screen."</strong>
       <ChangeList changes={changes}/>
     }
-    if not take_backs.is_empty() {
-      <strong class="warning">"Clearance has been taken back since you opened this screen."</strong>
-      <TakeBackList take_backs={take_backs}/>
-    }
+    <MissedTakeBacks take_backs={take_backs}/>
     <div class="row">
       <button type="button" on.click={on.leave_out()}>"Leave those counts out"</button>
       <button type="button" on.click={on.catch_up()}>
@@ -153,7 +167,9 @@ view Missed(changes: [ListedChange], take_backs: [ListedTakeBack], on.leave_out,
   </div>
 }
 
-view TakeBackList(take_backs: [ListedTakeBack]) {
+view MissedTakeBacks(take_backs: [ListedTakeBack]) {
+  if take_backs.is_empty() { return }
+  <strong class="warning">"Clearance has been taken back since you opened this screen."</strong>
   <ul class="list take-backs">
     for take_back in take_backs {
       <li>

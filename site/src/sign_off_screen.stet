@@ -2,7 +2,7 @@
 import router
 import widgets/combobox { Option }
 import widgets/toasts
-import ../../share/counts { Count, Span }
+import ../../share/counts { Count, Span, max_count }
 import ../../src/account
 import ../../src/casting { CastMember }
 import ../../src/routines { Outline }
@@ -11,6 +11,7 @@ import ../../src/steps { ListedChange }
 import ./entries
 import ./entries { Entries }
 import ./layout { Field }
+import ./missed_recuts
 import ./people_picker { PeoplePicker }
 import ./routine_layout { RoutineLayout }
 import ./sign_off_form { SignOffForm }
@@ -49,6 +50,12 @@ view GroupForm(
   others: [CastMember],
 ) {
   var entered = entries.resume(screen, blank)
+
+  // Counts with old numbers stay as typed, even if a cut has left them past the end.
+  live has_old_numbers = missed_recuts.renumber_any(
+    missed_recuts.since(routine, @entered.seen_revision),
+    [@entered.last],
+  )
 
   <div class="who-and-where">
     <PeoplePicker
@@ -90,7 +97,11 @@ view GroupForm(
     changes={changes}
     take_backs={take_backs}
     dancer_ids={@entered.dancer_ids}
-    watched={entered_span(@entered.first, @entered.last, routine.length)}
+    watched={entered_span(
+      @entered.first,
+      @entered.last,
+      if @has_old_numbers { max_count } else { routine.length },
+    )}
     on.save={
       await Server.sign_offs.give(routine.id, @entered.dancer_ids, value)
       toasts.show(
