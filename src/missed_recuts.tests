@@ -5,7 +5,7 @@ import server/scenarios { wait }
 import ../share/counts { Span }
 import ../share/renumbering { cutting, putting_in }
 import ./company { Company, pick }
-import ./recuts { layout, was_recut, with_sections }
+import ./recuts { enter_cut, layout, open_dialog, shown_changes, was_recut, with_sections }
 import ./requests { asked }
 import ./routines { resize_to }
 import ./sections { Section }
@@ -288,6 +288,53 @@ test "a section's dialog stays as typed when a recut removes the section" with t
     expect shown_recuts(tab) == ["Cut counts 33–64"] and tab.value("Starts at count") == "41"
     tab.click("Save")
     expect tab.is_visible("That section has been removed.") and layout(it) == "32: Verse 1–32"
+  })
+}
+
+// ## Recutting
+
+test "a second recut is refused wherever it is, until it's started again" with test_tabs {
+  with_sections(it => {
+    tab = open_dialog(it)
+    enter_cut(tab, "1", "8")
+    tab.type("Note", "Shorter intro")
+    it.recut(cutting(61, 64))
+    wait(3s)
+    expect shown_recuts(tab) == ["Cut counts 61–64"] and tab.count(css(".preview")) == 0
+    expect_refusal(tab, "Save the recut")
+
+    tab.click(start_again)
+    expect ["From count", "To count", "Note"].map(field => tab.value(field))
+      == ["", "", "Shorter intro"]
+    enter_cut(tab, "1", "4")
+    tab.click("Save the recut")
+    expect layout(it) == "56: Verse 1–28, Chorus 29–56"
+  })
+}
+
+test "two recuts that leave the length as it was still stop everything but a new name"
+    with test_tabs {
+  with_sections(it => {
+    it.clear([it.ann], Span(1, 64))
+    var late = Purpose.all.map(purpose => (purpose.filled_in(it, "33", "40"), Text(purpose.accept)))
+    late.push((cleo_opens(it, "Add section", [("Name", "Tag"), ("Starts at count", "49")]), "Save"))
+    late.push((cleo_opens(it, "Edit routine", [("Length in counts", "60")]), "Save"))
+    cutter = open_dialog(it)
+    enter_cut(cutter, "61", "64")
+    late.push((cutter, "Save the recut"))
+    renaming = cleo_opens(it, "Edit Chorus", [("Name", "Refrain")])
+
+    for recut in [cutting(1, 8), putting_in(8, after: 56)] { it.recut(recut) }
+    wait(3s)
+    headings: List<Text> = ["Put in 8 counts after count 56", "Cut counts 1–8"]
+    for (tab, button) in late {
+      expect shown_recuts(tab) == headings
+      expect_refusal(tab, button)
+    }
+
+    renaming.click("Save")
+    expect layout(it) == "64: Verse 1–24, Refrain 25–64" and it.cleared(it.ann) == [Span(1, 56)]
+    expect it.cleo.send(Server.requests.waiting()).is_empty() and shown_changes(it) == headings
   })
 }
 

@@ -1,6 +1,6 @@
 import tasks
-import test_tabs { css }
-import server/scenarios { kill, start }
+import test_tabs { BrowserTab, css }
+import server/scenarios { kill, start, wait }
 import ../share/counts { Span }
 import ../share/renumbering { cutting, putting_in }
 import ./casting
@@ -130,6 +130,113 @@ test "a recut is refused from a screen that has missed another, wherever that wa
     expect it.cleo.send(Server.recuts.make(it.finale, cutting(1, 8), "", each(0, 1))) fails e
       and e.message == was_recut
     expect layout(it) == "72: Verse 1–32, Chorus 33–72"
+  })
+}
+
+// ## The dialog
+
+pub fn open_dialog(company: Company) -> BrowserTab {
+  tab = company.cleo.open_tab("{company.page}/steps")
+  tab.click("Recut")
+  tab
+}
+
+fn enter_new_counts(tab: BrowserTab, amount: Str, after: Str) {
+  tab.type("How many counts", amount)
+  tab.type("After count", after)
+}
+
+pub fn enter_cut(tab: BrowserTab, first: Str, last: Str) {
+  tab.click("Cut counts")
+  tab.type("From count", first)
+  tab.type("To count", last)
+}
+
+fn preview(tab: BrowserTab) -> List<Text> { tab.texts(css(".preview > *")) }
+
+test "the dialog says which counts will move, and then puts the new ones in" with test_tabs {
+  with_sections(it => {
+    tab = open_dialog(it)
+    for (after, moves) in [
+      ("0", "Counts 1–64 become 9–72."),
+      ("63", "Count 64 becomes 72."),
+      ("64", "No counts move."),
+    ] {
+      enter_new_counts(tab, "8", after)
+      expect preview(tab)[0] == moves
+    }
+
+    tab.type("After count", "16")
+    tab.type("Note", "Longer intro")
+    expect preview(tab) == [
+      "Counts 17–64 become 25–72.",
+      "Nobody will be cleared on the new counts 17–24. Other clearance moves with its steps.",
+      "Finale will have 72 counts.",
+    ]
+    tab.set_network(each(:ok, :lost_reply(1)))
+    tab.click("Save the recut")
+    wait(40s)
+    expect tab.count(css("dialog[open]")) == 0 and layout(it) == "72: Verse 1–40, Chorus 41–72"
+    expect tab.texts(css(".changes :is(strong, .note)"))
+      == ["Put in 8 counts after count 16", "Longer intro"]
+    expect not it.ash.client.open_tab("{it.page}/steps").is_visible("Recut")
+  })
+}
+
+test "the dialog says which sections will go, hidden ones too" with test_tabs {
+  with_sections(it => {
+    add_section(it, "Tag", 57)
+    tab = open_dialog(it)
+    enter_cut(tab, "29", "58")
+    expect preview(tab) == [
+      "Counts 59–64 become 29–34.",
+      "Chorus will go.",
+      "Clearance on counts 29–58 will be gone for good. The rest moves with its steps.",
+      "Finale will have 34 counts.",
+    ]
+
+    resize_to(it, 56)
+    wait(3s)
+    tab.type("To count", "56")
+    expect preview(tab)[..2] == ["No counts move.", "Chorus and Tag (hidden past the end) will go."]
+    tab.click("Save the recut")
+    expect layout(it) == "28: Verse 1–28" and shown_changes(it)[0] == "Cut counts 29–56"
+  })
+}
+
+test "the dialog says why a recut is refused" with test_tabs {
+  with_sections(it => {
+    tab = open_dialog(it)
+    (is_cut, one, other, mistake) = each(
+      (true, "1", "64", "A recut has to leave 1 to 4,000 counts."),
+      (true, "60", "65", "Finale ends at count 64."),
+      (true, "9", "8", "The last count can't come before the first."),
+      (false, "0", "16", "Enter a number from 1 to 4,000."),
+      (false, "8", "65", "Finale ends at count 64."),
+      (false, "8", "-1", "Enter a count, or 0 for the start."),
+      (false, "3937", "1", "A recut has to leave 1 to 4,000 counts."),
+      (false, "4000", "64", "A recut has to leave 1 to 4,000 counts."),
+    )
+    if is_cut { enter_cut(tab, one, other) } else { enter_new_counts(tab, one, other) }
+    tab.click("Save the recut")
+    expect tab.has_text(css("dialog"), mistake) and preview(tab).is_empty() and it.revision() == 0
+  })
+}
+
+test "the section after a recut starts a fresh phrase" with test_tabs {
+  with_sections(it => {
+    it.recut(putting_in(4, after: 16))
+    sheet = it.ann.client.open_tab(it.page)
+    expect sheet.texts(css(".phrase-number")) == ["1", "2", "3", "4", "5", "1", "2", "3", "4"]
+    expect sheet.texts(css(".count-sheet > :first-child .phrase:last-child .beats > *"))
+      == ["33", "34", "35", "36"]
+    expect sheet.texts(css(".count-sheet > :last-child .phrase:first-child .beats > *"))
+      == List.filled_by(8, i => "{37 + i}")
+
+    tab = it.ash.client.open_tab("{it.page}/sign-off?dancer={it.ann.id}&from=33&to=52")
+    expect tab.texts(css(".phrase-number")) == ["5", "1", "2"]
+    for target in ["Phrase 1, counts 37–44", "Clear counts 33–36, 45–52"] { tab.click(target) }
+    expect it.cleared(it.ann) == [Span(33, 36), Span(45, 52)]
   })
 }
 

@@ -15,12 +15,14 @@ import ./steps
 import ./steps { ListedChange }
 
 // What everyone who may see a routine is told about it. A dialog keeps the `revision` that it
-// opened with, and finds any later recut among `recuts`.
+// opened with, and finds any later recut among `recuts`. Only a choreographer is sent the names of
+// the hidden sections, which a recut would remove.
 pub data Outline {
   key id: Text,
   details: Details,
   length: Count,
   sections: List<PlacedSection>,
+  hidden_sections: List<Text>,
   is_in_cast: Bool,
   revision: Size,
   recuts: List<ListedChange>,
@@ -32,6 +34,11 @@ pub fn outline(db: State, user: User, id: Str, routine: Routine) -> Outline {
     details: routine.details,
     length: routine.length,
     sections: sections.placed(db, id, routine),
+    hidden_sections: if roles.is_choreographer(user.role) {
+      sections.hidden(db, id, routine)
+    } else {
+      []
+    },
     is_in_cast: routine.cast.has(user.id),
     revision: routine.changes.size,
     recuts: steps.listed_recuts(db, routine),

@@ -49,6 +49,15 @@ pub fn placed(db: State, routine_id: Str, routine: Routine) -> List<PlacedSectio
   })
 }
 
+// The names of the sections that start past the routine's end.
+pub fn hidden(db: State, routine_id: Str, routine: Routine) -> List<Text> {
+  db.sections.all()
+    .under(routine_id)
+    .values()
+    .filter(section => section.first > routine.length)
+    .map(section => Text(section.name))
+}
+
 fn rows_in_order(db: State, routine_id: Str, length: Count) -> List<((Text, Text), state.Section)> {
   claim every (key, section) in result {
     key.0 == routine_id

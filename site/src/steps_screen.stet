@@ -5,6 +5,7 @@ import ../../share/counts { Span }
 import ../../src/account
 import ../../src/routines { Outline }
 import ../../src/steps { ListedChange }
+import ./recut_dialog { RecutDialog }
 import ./routine_dialogs { EditRoutineDialog }
 import ./routine_layout { RoutineLayout }
 import ./section_list { SectionList }
@@ -16,6 +17,7 @@ view StepsScreen(id: Text) at "/routines/{id}/steps" in RoutineLayout {
   live routine = await Server.routines.one(id)
   live changes = await Server.steps.changes(id)
   var is_editing = false
+  var is_recutting = false
   var is_changing = false
   var suggested: Span? = none
 
@@ -24,6 +26,9 @@ view StepsScreen(id: Text) at "/routines/{id}/steps" in RoutineLayout {
   if @me.is_choreographer {
     <div class="row">
       <ChangeButton class="primary" on.click={change_steps(none)}/>
+      <button class="ghost" on.click={@is_recutting = true}>
+        <Icon name={icons.scissors}/>"Recut"
+      </button>
       <button class="ghost" on.click={@is_editing = true}>
         <Icon name={icons.settings}/>"Edit routine"
       </button>
@@ -48,6 +53,9 @@ view StepsScreen(id: Text) at "/routines/{id}/steps" in RoutineLayout {
   </div>
   if @is_editing {
     <EditRoutineDialog key={@routine.id} routine={@routine} on.close={@is_editing = false}/>
+  }
+  if @is_recutting {
+    <RecutDialog key={@routine.id} routine={@routine} on.close={@is_recutting = false}/>
   }
 
   // This is outside the list of sections, since the one that it was opened from may go.
