@@ -3,9 +3,11 @@
 import calls { Edit }
 import server/scenarios { kill, start, wait }
 import ../share/counts { Span }
+import ../share/renumbering { Recut, Splice }
 import ./company { Company, Member, hired, rehearse }
+import ./recuts { add_section }
 import ./routines { resize_to }
-import ./sections { NewSteps, Rewrite, Section }
+import ./sections { NewSteps, PlacedSection, Rewrite, Section }
 import ./shots { Shot }
 import ./sign_offs { SignOff }
 
@@ -27,6 +29,7 @@ type Action =
   | change(Ends)
   | edit_section(is_reworded: Bool, Meaning, Ends)
   | resize(EarlyCount)
+  | recut(Splice, Ends)
   | recast(Name)
   | mark_out(Name)
   | pass_time
@@ -41,7 +44,8 @@ fn counts_in(span: Span) -> List<Int> {
 // ## The model
 
 // `missed` has each dancer's counts that have changed or been taken back since Ash opened his
-// screen, at `seen_revision` and `seen_take_back`.
+// screen, at `seen_revision` and `seen_take_back`, and `recut_from` is the first count that has
+// been put in or cut since. `flagged` has the counts that give a request its warning.
 type WallChart {
   length: Int = 8,
   cast: Set<Name> = Set.of(Name.all),
@@ -49,6 +53,9 @@ type WallChart {
   ticks: Set<(Name, Int)> = Set(),
   queue: List<(Name, Span)> = [],
   missed: Set<(Name, Int)> = Set(),
+  recut_from: Int? = none,
+  flagged: Set<(Name, Int)> = Set(),
+  starts: List<(Text, Int)> = [("Verse", 1), ("Chorus", 4), ("Tag", 7)],
   seen_revision: Size = 1,
   seen_take_back: Text = "",
   description: Text = "",
@@ -61,6 +68,61 @@ fn WallChart.rub_out(edit self, names: [Name], span: Span) {
       @missed.add((name, count))
     }
   }
+}
+
+fn WallChart.change(edit self, span: Span) {
+  @rub_out(Name.all, span)
+  for name in Name.all {
+    for count in counts_in(span) { @flagged.add((name, count)) }
+  }
+}
+
+fn WallChart.has_warning(self, name: Name, asked: Span) -> Bool {
+  counts_in(asked).any(count => @flagged.has((name, count)))
+}
+
+// The sections that aren't hidden.
+fn WallChart.sections(self) -> List<(Text, Span)> {
+  shown = @starts.filter(((_, first)) => first <= @length)
+  shown.map(((name, first)) => {
+    next = shown.first_where(other => other.1 > first)?.1 else (@length + 1)
+    (name, Span(first, next - 1))
+  })
+}
+
+// Copies everything onto a new chart. `columns` has the old number of each of its counts, or 0 for
+// a new one.
+fn WallChart.copy_out(edit self, columns: [Int], first_altered: Int) {
+  was = copy self
+  (@length, @ticks, @flagged, @queue) = (columns.size, Set(), Set(), [])
+  @recut_from = min(@recut_from else first_altered, first_altered)
+  for i, count in columns {
+    for name in Name.all {
+      if was.ticks.has((name, count)) { @ticks.add((name, i + 1)) }
+    }
+  }
+
+  @starts = was.sections()
+    .filter_map(((name, span)) => (name, (try columns.find_where(count => span.has(count))) + 1))
+  for (name, asked) in was.queue {
+    first = columns.find_where(count => asked.has(count)) else continue
+    last = columns.find_last_where(count => asked.has(count)) else continue
+    @queue.push((name, Span(first + 1, last + 1)))
+    is_warned = was.has_warning(name, asked) or columns[first..last].has(0)
+    for count in first + 1..=last + 1 {
+      is_flagged = if asked.last < first_altered {
+        was.flagged.has((name, count))
+      } else {
+        is_warned
+      }
+
+      if is_flagged { @flagged.add((name, count)) }
+    }
+  }
+}
+
+fn WallChart.has_old_numbers(self, watched: Span) -> Bool {
+  @recut_from is some(first) and first <= watched.last
 }
 
 // A request goes when one of its counts is ticked, if that leaves them all ticked.
@@ -114,9 +176,10 @@ fn WallChart.longest(self, needed: Int) -> Span? {
 // `dancers` is in the order of Name.
 fn act(company: Company, dancers: [Member], edit chart: WallChart, action: Action) {
   Company { cleo, ash, finale, .. } = company
+  revision = company.revision()
   match action {
     :open_screen => {
-      chart.seen_revision = ash.client.send(Server.steps.changes(finale)).size
+      (chart.seen_revision, chart.recut_from) = (revision, none)
       chart.seen_take_back =
         ash.client.send(Server.sign_offs.take_backs(finale)).first()?.id else ""
       chart.missed.clear()
@@ -126,16 +189,19 @@ fn act(company: Company, dancers: [Member], edit chart: WallChart, action: Actio
       sign_off = chart.sign_off(span, [span])
       giving = Server.sign_offs.give(finale, names.map(name => dancers[Int(name)].id), sign_off)
       is_fair = names.all(name => chart.has_part(name, span) and not chart.has_missed(name, span))
+        and not chart.has_old_numbers(span)
       if not is_accepted(ash.client.post_call(giving), is_fair) { return }
       for name in names { chart.tick(name, [span]) }
     }
     :sign_off_counts(name, ticks) => {
       watched = Span(1, chart.length)
-      ticked = counts_in(watched).filter(count => ticks[count - 1])
+      ticked = counts_in(watched).filter(count => ticks[(count - 1) % 8])
       passed = ticked.map(count => Span(count, count))
       sign_off = chart.sign_off(watched, passed)
       giving = Server.sign_offs.give(finale, [dancers[Int(name)].id], sign_off)
-      is_fair = chart.cast.has(name) and not passed.any(span => chart.has_missed(name, span))
+      is_fair = chart.cast.has(name)
+        and not chart.has_old_numbers(watched)
+        and not passed.any(span => chart.has_missed(name, span))
       if not is_accepted(ash.client.post_call(giving), is_fair) { return }
       chart.tick(name, passed)
     }
@@ -144,9 +210,10 @@ fn act(company: Company, dancers: [Member], edit chart: WallChart, action: Actio
       is_waiting = chart.queue.any(
         ((other, asked)) => other == name and asked.first <= span.last and span.first <= asked.last
       )
-      reply = dancers[Int(name)].client.post_call(Server.requests.ask(finale, span, ""))
+      reply = dancers[Int(name)].client.post_call(Server.requests.ask(finale, span, "", revision))
       if is_accepted(reply, chart.has_part(name, span) and not is_waiting) {
         chart.queue.push((name, span))
+        for count in counts_in(span) { chart.flagged.swap_remove((name, count)) }
       }
     }
     :answer_oldest(is_passed) => {
@@ -154,23 +221,26 @@ fn act(company: Company, dancers: [Member], edit chart: WallChart, action: Actio
       passed: List<Span> = if is_passed { [span] } else { [] }
       sign_off = chart.sign_off(span, passed)
       answering = Server.requests.answer(cleo.send(Server.requests.waiting())[0].id, sign_off)
-      is_fair = not (is_passed and chart.has_missed(name, span))
+      is_fair = not (is_passed and chart.has_missed(name, span)) and not chart.has_old_numbers(span)
       if not is_accepted(ash.client.post_call(answering), is_fair) { return }
       chart.queue.remove(0)
       chart.tick(name, passed)
     }
     :take_back(name, ends) => {
       span = between(ends)
-      reply = cleo.post_call(Server.sign_offs.take_back(finale, dancers[Int(name)].id, span, ""))
+      reply = cleo.post_call(
+        Server.sign_offs.take_back(finale, dancers[Int(name)].id, span, "", revision)
+      )
       if is_accepted(reply, chart.has_part(name, span)) { chart.rub_out([name], span) }
     }
     :change(ends) => {
       span = between(ends)
-      reply = cleo.post_call(Server.steps.change(finale, span, ""))
-      if is_accepted(reply, span.last <= chart.length) { chart.rub_out(Name.all, span) }
+      reply = cleo.post_call(Server.steps.change(finale, span, "", revision))
+      if is_accepted(reply, span.last <= chart.length) { chart.change(span) }
     }
     :edit_section(is_reworded, meaning, ends) => {
-      (span, placed) = (between(ends), cleo.send(Server.routines.one(finale)).sections[0])
+      span = between(ends)
+      placed = verse(company) else return
       steps = if is_reworded { "{chart.description}x" } else { chart.description }
       (rewrite, is_fair): (Rewrite?, Bool) = match meaning {
         :unsaid => (none, not is_reworded)
@@ -179,19 +249,36 @@ fn act(company: Company, dancers: [Member], edit chart: WallChart, action: Actio
       }
 
       edited = Edit.of(placed.section, Section { ..placed.section, steps })
-      reply = cleo.post_call(Server.sections.update(finale, placed.id, edited, rewrite))
+      reply = cleo.post_call(Server.sections.update(finale, placed.id, edited, rewrite, revision))
       if not is_accepted(reply, is_fair) { return }
       chart.description = steps
-      if meaning is :new_steps { chart.rub_out(Name.all, span) }
+      if meaning is :new_steps { chart.change(span) }
     }
     :resize(length) => {
       resize_to(company, length)
       if length == chart.length { return }
-      chart.rub_out(Name.all, Span(min(length, chart.length) + 1, max(length, chart.length)))
+      chart.change(Span(min(length, chart.length) + 1, max(length, chart.length)))
       chart.length = length
       chart.queue.retain(((_, asked)) => asked.first <= length)
       chart.queue =
         chart.queue.map(((name, asked)) => (name, Span(asked.first, min(asked.last, length))))
+    }
+    :recut(splice, ends) => {
+      span = between(ends)
+      var columns = counts_in(Span(1, chart.length))
+      is_fair = match splice {
+        :put_in => span.first <= chart.length + 1
+        :cut => span.last <= chart.length and counts_in(span) != columns
+      }
+
+      reply = cleo.post_call(Server.recuts.make(finale, Recut { splice, span }, "", revision))
+      if not is_accepted(reply, is_fair) { return }
+      match splice {
+        :put_in => for count in counts_in(span) { columns.insert(count - 1, 0) }
+        :cut => columns.retain(count => not span.has(count))
+      }
+
+      chart.copy_out(columns, span.first)
     }
     :recast(name) => if chart.cast.swap_remove(name) {
       cleo.send(Server.casting.remove(finale, dancers[Int(name)].id))
@@ -221,9 +308,17 @@ fn is_accepted(reply: scenarios.Reply, is_fair: Bool) -> Bool {
   is_fair
 }
 
+fn verse(company: Company) -> PlacedSection? {
+  company.cleo.send(Server.routines.one(company.finale)).sections
+    .first_where(placed => placed.section.name == "Verse")
+}
+
 fn compare(company: Company, dancers: [Member], chart: WallChart) {
-  expect company.cleo.send(Server.routines.one(company.finale)).sections[0].section.steps
-    == chart.description
+  shown = company.cleo.send(Server.routines.one(company.finale))
+  expect shown.sections.map(placed => (Text(placed.section.name), placed.span)) == chart.sections()
+  expect shown.sections.all(
+    it => it.section.name != "Verse" or it.section.steps == chart.description
+  )
   for needed in 1..=3 {
     plan = company.cleo.send(Server.shots.plan(company.finale, Shot { needed }))
     expect plan.span == chart.longest(needed)
@@ -233,8 +328,11 @@ fn compare(company: Company, dancers: [Member], chart: WallChart) {
 
   for name in Name.all {
     dancer = dancers[Int(name)]
-    expect dancer.client.send(Server.requests.waiting()).map(request => request.span)
-      == chart.queue.filter(request => request.0 == name).map(request => request.1)
+    expect dancer.client.send(Server.requests.waiting())
+        .map(request => (request.span, request.has_new_steps))
+      == chart.queue
+        .filter(request => request.0 == name)
+        .map(request => (request.1, chart.has_warning(name, request.1)))
     if not chart.cast.has(name) { continue }
     expect company.record(dancer).progress.gaps.flat_map(counts_in)
       == counts_in(Span(1, chart.length)).filter(count => not chart.ticks.has((name, count)))
@@ -245,9 +343,9 @@ fn follow(actions: [Action]) {
   rehearse(it => {
     dancers = [it.ann, it.bo, hired("cy")]
     it.cleo.send(Server.casting.add(it.finale, [dancers[2].id]))
-    it.cleo.send(Server.sections.add(it.finale, Section { name: "Verse", first: 1, steps: "" }))
-    resize_to(it, 8)
     var chart = WallChart {}
+    for (name, first) in chart.starts { add_section(it, name, first) }
+    resize_to(it, 8)
     opening: [Action] = [:sign_off(:ann, :bo, (1, 6)), :sign_off(:bo, :cy, (3, 8))]
     for action in opening + actions {
       act(it, dancers, edit chart, action)
@@ -271,6 +369,19 @@ test "it agrees when counts are taken back while a screen is open" (
   for (loser, one, other, taken, watched) in rounds {
     actions += [:open_screen, :take_back(loser, taken), :sign_off(one, other, watched)]
     actions += [:ask(one, watched), :answer_oldest(is_passed: true)]
+  }
+
+  follow(actions)
+}
+
+test "it agrees when the routine is recut under requests and an open screen" (
+  rounds: [(Name, Splice, Ends, Ends, Ends, Ends); 4],
+) {
+  set_time_limit(5m)
+  var actions = List<Action>()
+  for (name, splice, altered, asked, changed, watched) in rounds {
+    actions += [:ask(name, asked), :change(changed), :open_screen, :recut(splice, altered)]
+    actions += [:sign_off(name, name, watched), :open_screen, :sign_off(name, name, changed)]
   }
 
   follow(actions)
