@@ -91,9 +91,12 @@ pub fn standings(length: Count, changes: [Change], rulings: [Ruling]) -> List<St
   }
 
   changed_at = revision_of_each_count(changes)
+
+  // Only a recut moves counts, so the changes after the last one needn't be gone through again.
+  settled = if changes.find_last_where(it => it.splice is not none) is some(i) { i + 1 } else { 0 }
   var row = List.filled(length, Standing.not_cleared)
   for ruling in rulings {
-    for span in moved(changes, ruling.revision, ruling.spans) {
+    for span in moved(changes[..settled], ruling.revision, ruling.spans) {
       for i in span.first - 1..min(span.last, length) { row[i] = ruling.standing(changed_at[i]) }
     }
   }

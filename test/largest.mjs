@@ -5,7 +5,7 @@ import assert from "node:assert/strict";
 import { spawn } from "node:child_process";
 import { setTimeout as sleep } from "node:timers/promises";
 
-const [length, castSize, rounds, crowdSize] = [4000, 150, 500, 1000];
+const [length, castSize, rounds, crowdSize, recuts] = [4000, 150, 500, 1000, 100];
 const login = { email: "cleo@example.com", password: "five-six-seven-eight" };
 const { PROGRAM, URL: address } = process.env;
 let cookie = "";
@@ -39,16 +39,32 @@ function randomSpan(longest) {
   return { first, last: Math.min(length, first + below(longest)) };
 }
 
+// Cuts some counts, and puts as many in somewhere else.
+async function moveCounts(id, rows, seen_revision) {
+  const amount = 1 + below(8);
+  const [cut, added] = [0, 1].map(() => 1 + below(length - amount)).map((first) => ({ first, last: first + amount - 1 }));
+  await call("recuts/make", { id, recut: { splice: "cut", span: cut }, note: "", seen_revision });
+  await call("recuts/make", { id, recut: { splice: "put_in", span: added }, note: "", seen_revision: seen_revision + 1 });
+  for (const row of rows) {
+    row.splice(cut.first - 1, amount);
+    row.splice(added.first - 1, 0, ...Array(amount).fill(false));
+  }
+}
+
 // Returns whether each dancer ends up cleared on each count.
 async function rehearse(id, cast) {
   const chart = new Map(cast.map((dancer) => [dancer, Array(length).fill(false)]));
-  for (let revision = 0; revision < rounds; revision++) {
+  for (let round = 1, revision = 0; round <= rounds; round++) {
     const [group, watched, changed] = [cast.filter(() => below(4) === 0), randomSpan(600), randomSpan(16)];
     const sign_off = { watched, passed: [watched], seen_revision: revision, note: "" };
     await call("sign_offs/give", { routine_id: id, dancer_ids: group, sign_off });
     for (const dancer of group) chart.get(dancer).fill(true, watched.first - 1, watched.last);
-    await call("steps/change", { id, span: changed, note: "" });
+    await call("steps/change", { id, span: changed, note: "", seen_revision: revision++ });
     for (const row of chart.values()) row.fill(false, changed.first - 1, changed.last);
+    if (round % (2 * rounds / recuts) === 0) {
+      await moveCounts(id, chart.values(), revision);
+      revision += 2;
+    }
   }
   return [...chart.values()];
 }
@@ -109,6 +125,21 @@ async function checkCrowd(crowd) {
   });
   await assert.rejects(giveHavingSeen(takeBacks[1]), /counts 1–4 taken back/);
   await giveHavingSeen(takeBacks[0]);
+
+  // Every phrase starts a section, and a recut at the start moves them all.
+  for (let first = 1; first <= length; first += 8) {
+    await call("sections/add", { routine_id: id, section: { name: `Part ${first}`, first, steps: "x".repeat(1000) } });
+  }
+  for (let done = 0; done < recuts - 1; done++) {
+    const recut = { splice: done % 2 ? "put_in" : "cut", span: { first: 1, last: 1 } };
+    const args = { id, recut, note: "x".repeat(1000), seen_revision: 1 + done };
+    await (done === 0 ? timed : call)("recuts/make", args);
+  }
+  assert.deepEqual((await timed("shots/plan", { id, shot: {} })).span, { first: 1, last: length - 1 });
+  assert.equal((await timed("routines/one", { id })).sections.length, length / 8);
+  await timed("sign_offs/take_backs", { routine_id: id });
+  await timed("steps/changes", { id });
+  await timed("routines/list", {});
 }
 
 const settings = { ADMIN_EMAIL: login.email, ADMIN_PASSWORD: login.password, SMTP: "log" };
