@@ -31,12 +31,13 @@ pub fn Recut.moved_start(self, count: Int) -> Int {
   if count < @span.first { count } else { max(count + @shift(), @span.first) }
 }
 
-// Returns the number that a count had before the recut, or none if it's new.
+// Returns the number that a count had before the recut, or none if it's new, or if that or
+// its own number is past `max_count`.
 pub fn Recut.source(self, count: Int) -> Int? {
   if count < @span.first { return count }
   match @splice {
     :put_in => if @span.last < count <= max_count { count - @span.length() } else { none }
-    :cut => count + @span.length()
+    :cut => if count <= max_count - @span.length() { count + @span.length() } else { none }
   }
 }
 

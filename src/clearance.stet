@@ -95,13 +95,33 @@ pub fn standings(length: Count, changes: [Change], rulings: [Ruling]) -> List<St
   // Only a recut moves counts, so the changes after the last one needn't be gone through again.
   settled = if changes.find_last_where(it => it.splice is not none) is some(i) { i + 1 } else { 0 }
   var row = List.filled(length, Standing.not_cleared)
-  for ruling in rulings {
-    for span in moved(changes[..settled], ruling.revision, ruling.spans) {
-      for i in span.first - 1..min(span.last, length) { row[i] = ruling.standing(changed_at[i]) }
+  for done, ruling in rulings {
+    invariant row.size == length and every i in 0..length {
+      (row[i] is :cleared) == is_cleared(changes, rulings[..done], i + 1)
     }
+
+    spans = moved(changes[..settled], ruling.revision, ruling.spans)
+    prove every count: Int {
+      counts.covers(spans, count) == ruling.is_about(changes, count)
+    } by {
+      only_recuts_move(changes, settled, ruling.revision, ruling.spans, count)
+    }
+
+    ruling.mark(edit row, spans, changed_at)
   }
 
   row
+}
+
+fn Ruling.mark(self, edit row: [Standing], spans: [Span], changed_at: [Int]) {
+  require row.size <= changed_at.size
+  claim every i in 0..row.size {
+    row[i] == if counts.covers(spans, i + 1) { @standing(changed_at[i]) } else { (old row)[i] }
+  }
+
+  for span in spans {
+    for i in span.first - 1..min(span.last, row.size) { row[i] = @standing(changed_at[i]) }
+  }
 }
 
 fn Ruling.standing(self, changed_at: Int) -> Standing {
@@ -119,6 +139,11 @@ pub fn moved(changes: [Change], revision: Size, spans: [Span]) -> List<Span> {
 
   var found: List<Span> = spans
   for i in revision..changes.size {
+    invariant every count: Int {
+      counts.covers(found, count)
+        == was_among(changes[..min(i, changes.size)], revision, spans, count)
+    }
+
     if changes[i].recut() is some(recut) { found = recut.moved(found) }
   }
 
@@ -173,9 +198,62 @@ pub fn missed_change(changes: [Change], revision: Size, spans: [Span]) -> Change
     }
   }
 
+  prove every count: Int {
+    if not is_renumbered_since(changes, revision, count) {
+      has_changed_since(changes, revision, count)
+        == any i, change in changes { i >= revision and change.has_new_steps_on(count) }
+    }
+  } by {
+    changes_keep_their_numbers(changes, revision, count)
+  }
+
   changes[revision..].last_where(
     change => change.splice is none and spans.any(span => span.overlaps(change.span))
   )
+}
+
+proof fn only_recuts_move(
+  changes: [Change],
+  settled: Int,
+  revision: Int,
+  spans: [Span],
+  count: Int,
+) {
+  require 0 <= settled <= changes.size
+    and every i in settled..changes.size { changes[i].splice is none }
+  claim was_among(changes, revision, spans, count)
+    == was_among(changes[..settled], revision, spans, count)
+
+  if settled < changes.size {
+    only_recuts_move(changes[..changes.size - 1], settled, revision, spans, count)
+  }
+}
+
+proof fn changes_keep_their_numbers(changes: [Change], revision: Size, count: Int) {
+  require not is_renumbered_since(changes, revision, count)
+  claim has_changed_since(changes, revision, count)
+    == any i, change in changes { i >= revision and change.has_new_steps_on(count) }
+
+  if changes.size > 0 {
+    changes_keep_their_numbers(changes[..changes.size - 1], revision, count)
+  }
+}
+
+// Counts that come before every recut since they were entered are still on the same steps.
+pub proof fn earlier_counts_stay(
+  changes: [Change],
+  revision: Size,
+  spans: [Span],
+  last: Int,
+  count: Int,
+) {
+  require not is_renumbered_since(changes, revision, last)
+    and every span in spans { span.last <= last }
+  claim was_among(changes, revision, spans, count) == counts.covers(spans, count)
+
+  if changes.size > revision and changes[changes.size - 1].source(count) is some(was) {
+    earlier_counts_stay(changes[..changes.size - 1], revision, spans, last, was)
+  }
 }
 
 // A change of steps removes a dancer's clearance on all of its counts, and leaves the rest as it

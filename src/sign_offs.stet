@@ -143,6 +143,14 @@ pub fn record(
     at: tx.now,
   }
 
+  prove every count: Int {
+    ruling.is_about(routine.changes, count) == counts.covers(sign_off.passed, count)
+  } by {
+    clearance.earlier_counts_stay(
+      routine.changes, ruling.revision, ruling.spans, ruling.watched.last, count,
+    )
+  }
+
   save(edit db, routine_id, dancer_ids, tx.new_id(), ruling)
 }
 
@@ -168,17 +176,25 @@ fn check_take_backs_seen(
   claim succeeds
     == (roles.is_staff(user.role) and has_seen_take_backs(db, routine_id, dancer_id, sign_off))
 
-  (_, missed) = access.take_backs(db, user, routine_id, dancer_id).last_where(
-    ((key, saved)) => key.2 > sign_off.seen_take_back
-      and counts.share_a_count(
-        clearance.moved(routine.changes, saved.revision, saved.spans),
-        sign_off.passed,
-      )
-  ) else return
-  (dancer, taken) = (account.name_of(db, dancer_id), counts.describe(missed.spans))
-  fail calls.invalid(
-    "Nothing was saved, because {dancer} had {taken} taken back after you opened this screen."
-  )
+  listed = access.take_backs(db, user, routine_id, dancer_id)
+  for i in reverse 0..listed.size {
+    invariant every j in i..listed.size {
+      every count: Int {
+        not (listed[j].0.2 > sign_off.seen_take_back
+          and listed[j].1.is_about(routine.changes, count)
+          and counts.covers(sign_off.passed, count))
+      }
+    }
+
+    (key, saved) = listed[i]
+    if key.2 <= sign_off.seen_take_back { continue }
+    now = clearance.moved(routine.changes, saved.revision, saved.spans)
+    if not counts.share_a_count(now, sign_off.passed) { continue }
+    (dancer, taken) = (account.name_of(db, dancer_id), counts.describe(saved.spans))
+    fail calls.invalid(
+      "Nothing was saved, because {dancer} had {taken} taken back after you opened this screen."
+    )
+  }
 }
 
 export mutation take_back(
@@ -222,7 +238,9 @@ export mutation take_back(
     at: tx.now,
   }
 
-  save(edit db, routine_id, [dancer_id], tx.new_id(), ruling)
+  id = tx.new_id()
+  save(edit db, routine_id, [dancer_id], id, ruling)
+  prove identical(on_record.ruling(db, (routine_id, dancer_id, id)), some(ruling))
 }
 
 pub data ListedTakeBack {
