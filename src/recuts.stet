@@ -1,7 +1,7 @@
 // Puts counts into the middle of a routine, or cuts them out.
 import calls
 import server/backend { Tx }
-import ../share/counts { max_count }
+import ../share/counts { Span, max_count }
 import ../share/renumbering { Recut }
 import ./access
 import ./clearance
@@ -34,6 +34,7 @@ export mutation make(
   }
 
   claim if succeeds and on_record.is_valid(old db) { clearance_follows(old db, db, id, recut) }
+  claim if succeeds { requests_follow(old db, db, id, recut) }
 
   var routine = access.routine_to_set(db, tx, id)
   routine.check_numbers(seen_revision, max_count)
@@ -82,4 +83,29 @@ spec fn clearance_follows(before: State, after: State, routine_id: Str, recut: R
       is_cleared == on_record.is_cleared(before, id, dancer_id, count - growth(recut))
     }
   }
+}
+
+// Each request has just its own counts under their new numbers, and any that were put in between
+// them. It goes only if they were all cut. Those for other routines are as they were.
+spec fn requests_follow(before: State, after: State, routine_id: Str, recut: Recut) -> Bool {
+  every id: Text {
+    (was, now) = (before.requests.row(id), after.requests.row(id))
+    if was is some(asked) and asked.routine_id == routine_id {
+      if asked.span.last <= on_record.length(before, routine_id) {
+        (now is none) == (recut.splice is :cut and asked.span.is_within(recut.span))
+          and if now is some(moved) { follows(asked.span, moved.span, recut) }
+      }
+    } else {
+      identical(now, was)
+    }
+  }
+}
+
+spec fn follows(was: Span, now: Span, recut: Recut) -> Bool {
+  (from, to) = (recut.span.first, recut.span.last)
+  is_cut = recut.splice is :cut
+  first = if is_cut and from <= was.first <= to { to + 1 } else { was.first }
+  last = if is_cut and from <= was.last <= to { from - 1 } else { was.last }
+  now.first == (if first < from { first } else { first + growth(recut) })
+    and now.last == if last < from { last } else { last + growth(recut) }
 }

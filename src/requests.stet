@@ -281,8 +281,19 @@ pub fn trim(edit db: State, routine_id: Str, length: Count) {
 
 // `routine` is as it was before the recut.
 pub fn follow_recut(edit db: State, routine_id: Str, routine: Routine, recut: Recut) {
-  for (id, saved) in db.requests.all().to_list() {
+  claim on_record.adds_no_request(old db, db)
+  claim every id: Text { has_followed(old db, db, routine_id, recut, id) }
+
+  rows = db.requests.all().to_list()
+  for done, (id, saved) in rows {
     invariant on_record.adds_no_request(old db, db)
+    invariant every other: Text {
+      if any i in 0..done { rows[i].0 == other } {
+        has_followed(old db, db, routine_id, recut, other)
+      } else {
+        identical(db.requests.row(other), (old db).requests.row(other))
+      }
+    }
 
     if saved.routine_id != routine_id or saved.span.last < recut.span.first { continue }
     match recut.stretched(saved.span) {
@@ -294,5 +305,14 @@ pub fn follow_recut(edit db: State, routine_id: Str, routine: Routine, recut: Re
       })
       none => db.requests.remove(id)
     }
+  }
+}
+
+spec fn has_followed(before: State, after: State, routine_id: Str, recut: Recut, id: Str) -> Bool {
+  (was, now) = (before.requests.row(id), after.requests.row(id))
+  if was is some(asked) and asked.routine_id == routine_id and asked.span.last >= recut.span.first {
+    now?.span == recut.stretched(asked.span)
+  } else {
+    identical(now, was)
   }
 }

@@ -91,6 +91,7 @@ pub fn rulings_are_up_to_date(before: State, after: State) -> Bool {
     ruling = (stored else return true).read(private_rows.read_as(dancer_id)) else return false
     routine = after.routines.get(routine_id) else return false
     ruling.revision <= routine.changes.size
+      and ruling.spans.all(span => span.is_within(ruling.watched))
       and clearance.missed_recut(routine.changes, ruling.revision, ruling.watched.last) is none
       and clearance.missed_change(routine.changes, ruling.revision, ruling.spans) is none
   })

@@ -158,6 +158,11 @@ test "a sign-off that missed a recut of the counts that it watched is refused" {
   ruling = Ruling { ..ruling_on(Span(1, 8), revision), watched: Span(1, last) }
   expect broken_rule_in(before, "ash", :assistant, db => add_ruling(edit db, "bo", ruling))
     == if is_refused { "a sign-off that missed a change to its counts is refused" } else { none }
+
+  // Counts can't get past that by being left out of those that were watched.
+  unwatched = Ruling { ..ruling, spans: [Span(33, 40)] }
+  expect broken_rule_in(before, "ash", :assistant, db => add_ruling(edit db, "bo", unwatched))
+    is not none
 }
 
 // A start compares the saved rows with an empty State, as this does.
