@@ -356,6 +356,7 @@ test "of three open screens, those that name a renumbered count have to start ag
     for is_reloaded in [false, true] {
       if is_reloaded { bos.reload() }
       expect shown_recuts(bos) == ["Put in 8 counts after count 16"]
+      expect not bos.has_text(css("body"), "You had typed")
       expect_refusal(bos, "Clear counts 9–24")
     }
 
@@ -367,6 +368,7 @@ test "of three open screens, those that name a renumbered count have to start ag
     expect bos.is_visible("Clear counts 17–32")
     bos.type("From count", "25")
     bos.click("Clear counts 25–32")
+    expect not bos.has_text(css("body"), "You had typed")
     expect it.cleared(it.bo) == [Span(25, 32)] and it.record(it.bo).rulings[0].note == "Sharper"
 
     wait(3s)
@@ -413,6 +415,33 @@ test "a screen keeps its old numbers and ticks, even past the end or through a r
     tab.reload()
     expect tab.value("Note") == "Sharper" and tab.count(css(".missed, .count.not-cleared")) == 0
     expect not tab.has_text(css("body"), "64")
+  })
+}
+
+test "counts from a tab that was closed before a recut aren't put back in a new one"
+    with test_tabs {
+  with_sections(it => {
+    (path, opener, field, note) = each(
+      ("sign-off", "", "To count", "Note"),
+      ("steps", "Change steps", "To count", "What changed"),
+      ("steps", "Recut", "After count", "Note"),
+      ("steps", "Add section", "Starts at count", "The steps"),
+      ("steps", "Edit Verse", "Starts at count", "The steps"),
+      ("steps", "Edit routine", "Length in counts", "Title"),
+    )
+    tab = it.cleo.open_tab("{it.page}/{path}")
+    if opener != "" { tab.click(opener) }
+    fill(tab, [(field, "40"), (note, "Sharper")])
+    wait(3s)
+    tab.close()
+    it.recut(each(putting_in(8, after: 16), cutting(1, 8)))
+    if each(true, false) { it.recut(putting_in(8, after: 56)) }
+
+    again = it.cleo.open_tab("{it.page}/{path}")
+    wait(3s)
+    if opener != "" { again.click(opener) }
+    wait(3s)
+    expect again.value(field) != "40"
   })
 }
 

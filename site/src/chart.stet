@@ -69,7 +69,7 @@ view Ruler(routine: Outline) {
   </div>
 }
 
-// Divides a routine into at most eight parts, each of which starts a phrase.
+// Divides a routine into at most eight parts, which begin a whole number of phrases apart.
 fn intervals(length: Int, phrase_length: Int) -> List<Span> {
   step = length.ceil_div(8 * phrase_length) * phrase_length
   List.filled_by(length.ceil_div(step), i => Span(i * step + 1, min((i + 1) * step, length)))

@@ -64,7 +64,10 @@ view GroupForm(
       people={others.map(member => Option { value: member.id, label: member.name })}
       chosen={edit @entered.dancer_ids}
     />
-    <div class="pair">
+
+    // The page puts typing back by itself, as after a closed tab. The key stops that across a
+    // recut.
+    <div class="pair" key={routine.recuts.count(recut => recut.revision <= @entered.seen_revision)}>
       <Field label="From count" value={edit @entered.first} inputmode="numeric"/>
       <Field label="To count" value={edit @entered.last} inputmode="numeric"/>
     </div>
