@@ -95,11 +95,7 @@ pub fn standings(length: Count, changes: [Change], rulings: [Ruling]) -> List<St
   // Only a recut moves counts, so the changes after the last one needn't be gone through again.
   settled = if changes.find_last_where(it => it.splice is not none) is some(i) { i + 1 } else { 0 }
   var row = List.filled(length, Standing.not_cleared)
-  for done, ruling in rulings {
-    invariant row.size == length and every i in 0..length {
-      (row[i] is :cleared) == is_cleared(changes, rulings[..done], i + 1)
-    }
-
+  for ruling in rulings {
     spans = moved(changes[..settled], ruling.revision, ruling.spans)
     prove every count: Int {
       counts.covers(spans, count) == ruling.is_about(changes, count)

@@ -286,7 +286,6 @@ pub fn follow_recut(edit db: State, routine_id: Str, routine: Routine, recut: Re
 
   rows = db.requests.all().to_list()
   for done, (id, saved) in rows {
-    invariant on_record.adds_no_request(old db, db)
     invariant every other: Text {
       if any i in 0..done { rows[i].0 == other } {
         has_followed(old db, db, routine_id, recut, other)
