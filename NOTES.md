@@ -1,7 +1,7 @@
 # Notes
 
 ## Open questions
-None.
+- **Should the record also say when a shorter length has cut its counts?** Editing the length is to work as before, so only a recut makes an earlier change, sign-off or take-back say where its counts are now. It then leaves out any that are past the end. Counts that a length cut and added again are taken for the same ones, with changed steps.
 
 ## Rules that always hold
 
@@ -69,7 +69,7 @@ A recut puts counts into a routine or cuts a range out of it, and renumbers the 
 - A screen or a dialog that would be refused for a recut shows it as it arrives, stays as typed, and offers to start again. That keeps its dancers and note, and empties the counts that were entered. An answer starts again on its request's new counts. If those were all cut, it just shows the recut and its note. A count sheet with old numbers names no sections.
 - Counts that were typed before a recut aren't put back in their fields on a screen or a dialog that's opened after it.
 - Other edits from before a recut, such as a title, a section's name or its removal, are saved and move nothing back.
-- Changes lists each recut, with what was put in or cut, its note, its author and its time. Earlier changes, sign-offs and take-backs keep the numbers that they were made with. If a recut has since moved or cut their counts, they also say where the surviving ones are now, or that none is left. A new length alone doesn't make them say so.
+- Changes lists each recut, with what was put in or cut, its note, its author and its time. Earlier changes, sign-offs and take-backs keep the numbers that they were made with. If a recut has since moved or cut their counts, they also say where the surviving ones are now, or that none is left.
 - "Today" leaves out those who are marked as out. They're out of every routine, until the start of the day that was chosen, in the time zone of whoever chose it.
 - Of several stretches that are as long, the earliest is shown, with everyone who could dance it. If no number is entered, the shot is for everyone who is in today.
 - A shot whose section has since gone is planned over the whole routine. One that must include someone who has left the cast has no stretch.
