@@ -165,7 +165,7 @@ fn set_up_users(name: Str) -> Customer {
   }
 
   id = cleo.send(Server.routines.add(setup))
-  _ = cleo.send(Server.routines.update(id, Edit.of(setup, setup)))
+  _ = cleo.send(Server.routines.update(id, Edit.of(setup, setup), 0, setup.length))
   cleo.send(Server.sections.add(id, Section { name: "{name} enters", first: 1, steps: "" }))
   cleo.send(Server.steps.change(id, Span(1, 8), "{name} leaps"))
   cleo.send(Server.casting.add(id, [dancer_id]))
