@@ -127,6 +127,28 @@ fn Ruling.standing(self, changed_at: Int) -> Standing {
   }
 }
 
+// Returns the counts that undoing a dancer's newest ruling would clear again, under today's
+// numbers. They're the ones that it took back and that would otherwise still be cleared, so none
+// has had new steps since.
+pub fn restorable(length: Count, changes: [Change], rulings: [Ruling]) -> List<Span> {
+  claim every count: Int {
+    counts.covers(result, count)
+      == (1 <= count <= length
+        and rulings.last() is some(newest)
+        and newest.verdict is :taken_back
+        and newest.is_about(changes, count)
+        and is_cleared(changes, rulings[..rulings.size - 1], count))
+  }
+
+  newest = rulings.last() else return []
+  if newest.verdict is not :taken_back { return [] }
+  taken = moved(changes, newest.revision, newest.spans)
+  without = standings(length, changes, rulings[..rulings.size - 1])
+  counts.spans_of(
+    List.filled_by(length, i => without[i] is :cleared and counts.covers(taken, i + 1))
+  )
+}
+
 // Returns where the counts that these spans had at `revision` are now, less any that were cut.
 pub fn moved(changes: [Change], revision: Size, spans: [Span]) -> List<Span> {
   claim every count: Int {
