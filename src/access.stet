@@ -106,6 +106,12 @@ pub fn rulings(db: State, user: User, routine_id: Str, dancer_id: Str) -> List<R
   found
 }
 
+pub fn newest_ruling_id(db: State, user: User, routine_id: Str, dancer_id: Str) -> Text? {
+  check_self_or_staff(user, dancer_id)
+  for newest in db.rulings.all().under((routine_id, dancer_id)).reversed() { return newest.key().2 }
+  none
+}
+
 // With no `dancer_id`, this gives those of everyone who has ever been in the routine's cast.
 pub fn take_backs(
   db: State,

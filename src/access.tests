@@ -1,4 +1,4 @@
-import calls { Edit }
+import calls { Edit, Seen }
 import server/access_test { Customer }
 import server/scenarios { TestClient, anonymous }
 import server/two_worlds
@@ -72,6 +72,24 @@ test "a dancer can't tell that another's clearance was taken back" {
       outsiders: [bo.client, anonymous()],
       () => ash.client.post_call(Server.sign_offs.take_back(finale, ann.id, Span(17, 24), "Late")),
     )
+    carry_on(company, finale)
+  })
+}
+
+test "a dancer can't tell that another's take-back was undone" {
+  set_time_limit(5m)
+  two_worlds.run(play, worlds => {
+    company = assemble()
+    Company { ash, ann, bo, finale, .. } = company
+    company.clear([ann, bo], Span(1, 32))
+    company.take_back(ann, Span(17, 24))
+    undoing = Server.sign_offs.undo(finale, ann.id, company.newest_take_back(ann))
+    _ = worlds.secretly(
+      owner: ann.client,
+      outsiders: [bo.client, anonymous()],
+      () => ash.client.post_call(undoing),
+    )
+    expect bo.client.send(undoing) fails _
     carry_on(company, finale)
   })
 }
@@ -158,6 +176,7 @@ fn set_up_users(name: Str) -> Customer {
   ((dancer, dancer_id), signed_out, cleo) = (invited(name), joined("old-{name}"), choreographer())
   expect signed_out.post("/_calls/sign_out", "").status() == 204
   (assistant, _) = invited("assistant-{name}", :assistant)
+  (_, partner_id) = invited("partner-{name}")
   (leaver, leaver_id) = invited("left-{name}", :assistant)
   setup = Setup {
     details: Details { title: "{name}'s solo", phrase_length: 6, tempo: 90 },
@@ -168,7 +187,12 @@ fn set_up_users(name: Str) -> Customer {
   _ = cleo.send(Server.routines.update(id, Edit.of(setup, setup), 0, setup.length))
   cleo.send(Server.sections.add(id, Section { name: "{name} enters", first: 1, steps: "" }))
   cleo.send(Server.steps.change(id, Span(1, 8), "{name} leaps"))
-  cleo.send(Server.casting.add(id, [dancer_id]))
+  cleo.send(Server.casting.add(id, [dancer_id, partner_id]))
+
+  // The test sends this again after the take-back, so it says that it has seen every one.
+  sign_off = SignOff { ..passing(Span(41, 48), 1), seen_take_back: "~" }
+  assistant.send(Server.sign_offs.give(id, [dancer_id, partner_id], sign_off))
+  assistant.send(Server.sign_offs.take_back(id, partner_id, Span(41, 44), "{name} slips", 1))
   assistant.send(
     Server.sign_offs.give(id, [dancer_id], passing(Span(1, 16), 1, note: "{name} shines"))
   )
@@ -178,6 +202,8 @@ fn set_up_users(name: Str) -> Customer {
 
   request_id = dancer.send(Server.requests.of_dancer(id, dancer_id))[0].id
   assistant.send(Server.requests.answer(request_id, passing(Span(17, 24), 1)))
+  take_back_id = assistant.send(Server.sign_offs.take_backs(id))[0].id
+  cleo.send(Server.sign_offs.undo(id, partner_id, Seen.of(take_back_id)))
   cleo.send(Server.recuts.make(id, cutting(89, 96), "{name} exits early", 1))
   dancer.send(Server.absences.mark_out(dancer_id, Clock.now() + 24h))
   _ = dancer.send(Server.progress.of_dancer(id, dancer_id))

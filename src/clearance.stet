@@ -12,11 +12,12 @@ pub data Change { span: Span, note: Note, author_id: Text, at: Moment, splice: S
 
 pub fn Change.recut(self) -> Recut? { Recut { splice: try @splice, span: @span } }
 
-pub type Verdict = signed_off | taken_back
+// `restored` is an undo of the take-back just before it.
+pub type Verdict = signed_off | taken_back | restored
 
 // What an assistant decided about one dancer. The verdict applies to `spans`, which are the part of
 // `watched` that they chose, and may be none of it. `revision` is the routine's when they opened
-// their screen, and the counts are numbered as they were then.
+// their screen, or pressed Undo, and the counts are numbered as they were then.
 pub data Ruling {
   verdict: Verdict,
   watched: Span,
@@ -69,10 +70,10 @@ pub spec fn Ruling.is_about(self, changes: [Change], count: Int) -> Bool {
 }
 
 pub spec fn Ruling.clears(self, changes: [Change], count: Int) -> Bool {
-  @verdict is :signed_off and not has_changed_since(changes, @revision, count)
+  @verdict is :signed_off | :restored and not has_changed_since(changes, @revision, count)
 }
 
-// The latest ruling on the count is a sign-off, and its steps haven't changed since.
+// The latest ruling on the count is a sign-off or an undo, and its steps haven't changed since.
 pub spec fn is_cleared(changes: [Change], rulings: [Ruling], count: Int) -> Bool {
   latest = rulings.last() else return false
   if latest.is_about(changes, count) {
@@ -122,7 +123,7 @@ fn Ruling.mark(self, edit row: [Standing], spans: [Span], changed_at: [Int]) {
 
 fn Ruling.standing(self, changed_at: Int) -> Standing {
   match @verdict {
-    :signed_off => if changed_at > @revision { :changed } else { :cleared }
+    :signed_off | :restored => if changed_at > @revision { :changed } else { :cleared }
     :taken_back => :not_cleared
   }
 }

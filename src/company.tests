@@ -1,4 +1,5 @@
 // The people and the routine that most scenes start with.
+import calls { Seen }
 import test_tabs { BrowserTab, role }
 import server/scenarios { TestClient }
 import ../share/counts { Span }
@@ -66,6 +67,16 @@ pub fn Company.recut(self, recut: Recut) {
 
 pub fn Company.take_back(self, dancer: Member, span: Span) {
   @cleo.send(Server.sign_offs.take_back(@finale, dancer.id, span, "Lift is unsafe", @revision()))
+}
+
+pub fn Company.newest_take_back(self, dancer: Member) -> Seen<Text> {
+  listed = @cleo.send(Server.sign_offs.take_backs(@finale))
+  Seen.of(listed.first_where(it => it.dancer_id == dancer.id)?.id else "")
+}
+
+// Ash undoes the dancer's newest take-back.
+pub fn Company.undo(self, dancer: Member) {
+  @ash.client.send(Server.sign_offs.undo(@finale, dancer.id, @newest_take_back(dancer)))
 }
 
 pub fn Company.record(self, dancer: Member) -> Record {

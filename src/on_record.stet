@@ -111,7 +111,8 @@ pub proof fn new_state_is_valid() { claim is_valid(State {}) }
 
 // ## Clearance
 
-// The dancer's last ruling on the count is a sign-off, and its steps haven't changed since.
+// The dancer's last ruling on the count is a sign-off or an undo, and its steps haven't changed
+// since.
 pub spec fn is_cleared(db: State, routine_id: Str, dancer_id: Str, count: Int) -> Bool {
   opaque
 

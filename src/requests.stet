@@ -214,7 +214,7 @@ pub spec fn closes_just_met(
   }
 }
 
-// This is for just after a sign-off has been saved.
+// This is for just after a sign-off or an undo has been saved.
 pub fn close_met(edit db: State, user: User, routine_id: Str, dancer_ids: [Text], passed: [Span]) {
   proved require roles.is_staff(user.role)
   proved require every dancer_id in dancer_ids { on_record.is_in_cast(db, routine_id, dancer_id) }

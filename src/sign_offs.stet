@@ -1,5 +1,6 @@
-// Assistants clear dancers on counts, and can take that back.
+// Assistants clear dancers on counts, can take that back, and can undo a take-back.
 import calls
+import calls { Seen }
 import server/backend { Tx, User }
 import server/private_rows { Private }
 import ../share/counts
@@ -241,6 +242,51 @@ export mutation take_back(
   id = tx.new_id()
   save(edit db, routine_id, [dancer_id], id, ruling)
   prove identical(on_record.ruling(db, (routine_id, dancer_id, id)), some(ruling))
+}
+
+// It names no counts, so the server finds them as they stand, whatever the screen has missed.
+export mutation undo(
+  user: User,
+  edit db: State,
+  edit tx: Tx,
+  routine_id: Text,
+  dancer_id: Text,
+  take_back_id: Seen<Text>,
+) {
+  require user.role == tx.role  // The server supplies both, for the same caller.
+
+  routine = access.routine_to_rule_on(db, tx, routine_id, [dancer_id])
+  take_back_id.check_unchanged(
+    access.newest_ruling_id(db, user, routine_id, dancer_id)
+      else fail calls.not_found("There's no such take-back."),
+    message: "Nothing was saved, because that take-back is no longer the newest entry.",
+  )
+  rulings = access.rulings(db, user, routine_id, dancer_id)
+  spans = clearance.restorable(routine.length, routine.changes, rulings)
+  if spans.is_empty() {
+    fail calls.invalid("Nothing was saved, because {why_none_is_restorable(routine, rulings)}.")
+  }
+
+  ruling = Ruling {
+    verdict: :restored,
+    watched: Span(spans[0].first, spans[spans.size - 1].last),
+    spans,
+    revision: routine.changes.size,
+    note: "",
+    author_id: tx.user_id,
+    at: tx.now,
+  }
+
+  save(edit db, routine_id, [dancer_id], tx.new_id(), ruling)
+  requests.close_met(edit db, user, routine_id, [dancer_id], spans)
+}
+
+fn why_none_is_restorable(routine: Routine, rulings: [Ruling]) -> Text {
+  newest = rulings[rulings.size - 1]
+  if newest.verdict is not :taken_back { return "only a take-back can be undone" }
+  removed = clearance.restorable(counts.max_count, routine.changes[..newest.revision], rulings)
+  if removed.is_empty() { return "that take-back removed no clearance" }
+  "the counts that were taken back have since changed or been cut"
 }
 
 pub data ListedTakeBack {

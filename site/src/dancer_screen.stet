@@ -141,6 +141,10 @@ view RulingRow(ruling: ListedRuling) {
 
 fn outcome(ruling: ListedRuling) -> Text {
   if ruling.verdict is :taken_back { return "Took back {counts.describe(ruling.spans)}" }
+  if ruling.verdict is :restored {
+    return "Undid the take-back, and cleared {counts.describe(ruling.spans)} again"
+  }
+
   if ruling.spans.is_empty() { return "Not yet on {counts.describe([ruling.watched])}" }
   cleared = "Cleared {counts.describe(ruling.spans)}"
   if ruling.spans == [ruling.watched] {
@@ -151,6 +155,7 @@ fn outcome(ruling: ListedRuling) -> Text {
 }
 
 fn whereabouts(ruling: ListedRuling) -> Text? {
+  if ruling.verdict is :restored { return wording.whereabouts(try ruling.moved_to) }
   watched = try ruling.watched_moved_to
   if ruling.spans.is_empty() or ruling.spans == [ruling.watched] or watched.is_empty() {
     return wording.whereabouts(watched)
