@@ -66,6 +66,7 @@ A recut puts counts into a routine or cuts a range out of it, and renumbers the 
 - A mistaken sign-off is undone by taking back that dancer's clearance on a range, and both stay on the record.
 - On a dancer's page, a take-back has Undo while it's the newest entry in their Sign-offs list, if it removed any clearance that can still be given back. It doesn't matter who made it, or when. One press, with no note, clears the dancer again on the counts that it removed, under the numbers that they have now, less any that have since changed or been cut.
 - An undo is a new entry above its take-back, which says which counts were cleared again, by whom and when. The dancer sees it too. It can't itself be undone, and it doesn't give an earlier take-back its Undo again.
+- If someone else's take-back replaces one that was showing Undo, the next press saves nothing and says so, since it may have been meant for the earlier one.
 - An undo is refused with the reason, and nothing is saved, if its take-back is no longer the newest entry, or has nothing to give back, or its dancer has left the cast.
 - Signing off a group saves all of its dancers or none.
 - A sign-off screen shows a change, or a take-back from one of its dancers, as soon as one touches the counts that it would clear. It's refused until the assistant leaves those counts out or starts again, which counts as opening it anew. Other dancers' take-backs, and ones on other counts, stop nothing.

@@ -79,6 +79,11 @@ pub fn routine_to_rule_on(db: State, tx: Tx, id: Str, dancer_ids: [Text]) -> Rou
   saved
 }
 
+// Whether a screen should offer what `routine_to_rule_on` allows.
+pub fn may_rule_on(user: User, dancer_id: Str) -> Bool {
+  roles.is_staff(user.role) and user.id != dancer_id
+}
+
 // Gives the oldest first. Only this and `take_backs` let a call read a ruling (main.stet).
 pub fn rulings(db: State, user: User, routine_id: Str, dancer_id: Str) -> List<Ruling> {
   claim succeeds == (user.id == dancer_id or user.role >= roles.Role.assistant.rank())

@@ -83,8 +83,9 @@ pub data ListedRuling {
   at: Moment,
 }
 
-// The rulings are newest first.
-pub data Record { name: Text, progress: Progress, rulings: List<ListedRuling> }
+// The rulings are newest first. `undoable_id` is the first one's, if it's a take-back that the
+// viewer can undo.
+pub data Record { name: Text, progress: Progress, rulings: List<ListedRuling>, undoable_id: Text? }
 
 export query of_dancer(user: User, db: State, routine_id: Text, dancer_id: Text) -> Record {
   claim succeeds
@@ -94,10 +95,17 @@ export query of_dancer(user: User, db: State, routine_id: Text, dancer_id: Text)
 
   routine = access.routine_of_dancer(db, user, routine_id, dancer_id)
   rulings = access.rulings(db, user, routine_id, dancer_id)
+  can_undo = access.may_rule_on(user, dancer_id)
+    and not clearance.restorable(routine.length, routine.changes, rulings).is_empty()
   Record {
     name: account.name_of(db, dancer_id),
     progress: from_standings(clearance.standings(routine.length, routine.changes, rulings)),
     rulings: rulings.reversed().map(ruling => listed(db, routine, ruling)),
+    undoable_id: if can_undo {
+      access.newest_ruling_id(db, user, routine_id, dancer_id)
+    } else {
+      none
+    },
   }
 }
 

@@ -1,7 +1,8 @@
 // Undoing a take-back.
 import calls { Seen }
 import tasks
-import server/scenarios { kill, start }
+import test_tabs { BrowserTab, css }
+import server/scenarios { kill, start, wait }
 import ../share/counts { Span }
 import ../share/renumbering { cutting, putting_in }
 import ./casting
@@ -11,6 +12,7 @@ import ./requests { asked }
 import ./routines { resize_to }
 import ./shots { Shot }
 import ./sign_offs { SignOff }
+import ./progress
 
 with scenarios
 
@@ -42,6 +44,11 @@ fn refusal(company: Company, take_back_id: Seen<Text>) -> Text {
 
 fn entries(company: Company, dancer: Member) -> List<(Verdict, List<Span>, Text)> {
   company.record(dancer).rulings.map(ruling => (ruling.verdict, ruling.spans, ruling.author))
+}
+
+fn has_undo(company: Company, dancer: Member) -> Bool {
+  company.ash.client.send(Server.progress.of_dancer(company.finale, dancer.id)).undoable_id
+    is not none
 }
 
 fn shot_for_two(company: Company) -> Span? {
@@ -77,6 +84,7 @@ test "an undo is for one dancer, even if they were signed off in a group" {
     expect refusal(it, bos) == not_newest
     it.undo(it.ann)
     expect it.cleared(it.ann) == [Span(1, 32)] and it.cleared(it.bo) == [Span(17, 32)]
+    expect has_undo(it, it.bo)
   })
 }
 
@@ -88,6 +96,7 @@ test "only the newest take-back can be undone, and only once" {
     expect refusal(it, first) == not_newest
     it.undo(it.ann)
     expect it.cleared(it.ann) == [Span(9, 32)]
+    expect not has_undo(it, it.ann)
     for id in [first, second] { expect refusal(it, id) == not_newest }
   })
 }
@@ -107,7 +116,7 @@ test "a take-back that removed nothing can't be undone" {
     expect refusal(it, Seen.of("")) == "There's no such take-back."
     it.clear([it.ann], Span(1, 16))
     expect refusal(it, ash_takes_back(it, it.ann, Span(33, 40))) == removed_nothing
-    expect it.cleared(it.ann) == [Span(1, 16)]
+    expect it.cleared(it.ann) == [Span(1, 16)] and not has_undo(it, it.ann)
 
     // These had already gone, by a change and by an earlier take-back.
     it.change(Span(1, 4))
@@ -168,7 +177,7 @@ test "nobody undoes a take-back of their own clearance" {
     it.cleo.send(Server.sign_offs.give(it.finale, [it.ash.id], passing(Span(1, 32), 0)))
     it.take_back(it.ash, Span(9, 16))
     expect it.undo(it.ash) fails e and e.message == "Someone else has to rule on your own dancing."
-    expect it.cleared(it.ash) == [Span(1, 8), Span(17, 32)]
+    expect it.cleared(it.ash) == [Span(1, 8), Span(17, 32)] and not has_undo(it, it.ash)
   })
 }
 
@@ -208,7 +217,7 @@ test "an undo is refused if all that was removed has changed or been cut" {
       else => resize_to(it, 56)
     }
 
-    expect refusal(it, id) == none_left
+    expect refusal(it, id) == none_left and not has_undo(it, it.ann)
   })
 }
 
@@ -233,5 +242,106 @@ test "a screen from before a take-back is still refused once that's been undone"
     it.undo(it.ann)
     late = Server.sign_offs.give(it.finale, [it.ann.id], passing(Span(1, 16), 0))
     expect it.ash.client.send(late) fails e and e.message.contains("had counts 1–16 taken back")
+  })
+}
+
+// ## Through the page
+
+fn anns_page(company: Company, viewer: scenarios.TestClient) -> BrowserTab {
+  viewer.open_tab("{company.page}/dancers/{company.ann.id}")
+}
+
+// The entries that have Undo.
+fn undoable(tab: BrowserTab) -> List<Text> { tab.texts(css(".rulings li:has(button) strong")) }
+
+test "one press undoes another's take-back, and the dancer sees that but no button" with test_tabs {
+  rehearse(it => {
+    for span in [Span(1, 16), Span(25, 48)] { it.clear([it.ann], span) }
+    (cleo, ann) = (anns_page(it, it.cleo), anns_page(it, it.ann.client))
+    id = ash_takes_back(it, it.ann, Span(9, 32))
+    wait(3s)
+    expect undoable(cleo) == ["Took back counts 9–32"] and not ann.is_visible("Undo")
+    expect not ann.received_text().contains(id.value)
+    cleo.set_network(each(:ok, :lost_reply(1)))
+    cleo.click("Undo")
+    wait(40s)
+    for tab in [cleo, ann] {
+      expect tab.texts(css(".rulings strong")) == [
+        "Undid the take-back, and cleared counts 9–16, 25–32 again",
+        "Took back counts 9–32",
+        "Cleared counts 25–48",
+        "Cleared counts 1–16",
+      ]
+      expect tab.texts(css(".rulings small"))[0] == "Choreographer, now"
+      expect tab.texts(css(".gaps strong")) == ["Counts 17–24", "Counts 49–64"]
+      expect undoable(tab).is_empty() and not tab.has_text(css("body"), "Nothing was saved")
+    }
+
+    it.recut(cutting(1, 12))
+    wait(3s)
+    expect ann.texts(css(".rulings li:first-child .moved")) == ["Now counts 1–4, 13–20"]
+  })
+}
+
+test "of two take-backs that an assistant has just made, only the second has Undo" with test_tabs {
+  rehearse(it => {
+    it.clear([it.ann], Span(1, 32))
+    tab = anns_page(it, it.ash.client)
+    for span in [Span(1, 8), Span(25, 32)] {
+      tab.click("Take back clearance")
+      tab.type("From count", "{span.first}")
+      tab.type("To count", "{span.last}")
+      tab.click("Take it back")
+      wait(3s)
+      expect undoable(tab) == ["Took back counts {span.numbers()}"]
+    }
+
+    tab.click("Undo")
+    expect it.cleared(it.ann) == [Span(9, 32)] and undoable(tab).is_empty()
+  })
+}
+
+test "a press doesn't undo someone else's take-back that has just arrived under the button"
+    with test_tabs {
+  rehearse(it => {
+    it.clear([it.ann], Span(1, 32))
+    _ = ash_takes_back(it, it.ann, Span(1, 8))
+    tab = anns_page(it, it.ash.client)
+    it.take_back(it.ann, Span(25, 32))
+    wait(3s)
+    tab.click("Undo")
+    expect tab.has_text(css("body"), "That wasn't saved, because this has changed")
+    expect it.cleared(it.ann) == [Span(9, 24)] and undoable(tab) == ["Took back counts 25–32"]
+    wait(2s)
+    tab.click("Undo")
+    expect it.cleared(it.ann) == [Span(9, 32)]
+  })
+}
+
+test "a press that comes too late says why, even though its button has gone" with test_tabs {
+  rehearse(it => {
+    it.clear([it.ann], Span(1, 32))
+    id = ash_takes_back(it, it.ann, Span(9, 16))
+    tab = anns_page(it, it.ash.client)
+    tab.set_network(:late_request(5s))
+    tab.click("Undo")
+    reason = match each(0, 1, 2) {
+      0 => {
+        it.cleo.send(Server.sign_offs.undo(it.finale, it.ann.id, id))
+        not_newest
+      }
+      1 => {
+        it.change(Span(9, 16))
+        none_left
+      }
+      else => {
+        it.cleo.send(Server.casting.remove(it.finale, it.ann.id))
+        "ann isn't in this routine's cast."
+      }
+    }
+
+    tab.set_network(:ok)
+    wait(7s)
+    expect tab.has_text(css("body"), reason) and not tab.is_visible("Undo")
   })
 }

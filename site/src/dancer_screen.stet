@@ -1,4 +1,5 @@
 // One dancer's counts in a routine: what's cleared, where the gaps are, and what assistants said.
+import calls
 import widgets/relative_time { RelativeTime }
 import ../../share/counts
 import ../../share/counts { Span }
@@ -82,7 +83,13 @@ view DancerScreen(
       <h2>"Sign-offs"</h2>
       if @record.rulings.is_empty() { <p class="empty">"Nothing has been checked yet."</p> }
       <ul class="list rulings">
-        for i, ruling in @record.rulings key i { <RulingRow ruling={ruling}/> }
+        for i, ruling in @record.rulings key i {
+          <RulingRow ruling={ruling}>
+            if i == 0 and @record.undoable_id is some(take_back_id) {
+              <UndoButton routine_id={id} dancer_id={dancer_id} take_back_id={take_back_id}/>
+            }
+          </RulingRow>
+        }
       </ul>
     </aside>
   </div>
@@ -128,7 +135,7 @@ view GapText(gap: Span, routine: Outline, changed: [Span]) {
   </div>
 }
 
-view RulingRow(ruling: ListedRuling) {
+view RulingRow(ruling: ListedRuling, children: view()) {
   <li>
     <div>
       <strong>{outcome(ruling)}</strong>
@@ -136,7 +143,20 @@ view RulingRow(ruling: ListedRuling) {
       <p class="note">{ruling.note}</p>
       <small>"{ruling.author}, " <RelativeTime at={ruling.at} is_past={true}/></small>
     </div>
+    children()
   </li>
+}
+
+view UndoButton(routine_id: Text, dancer_id: Text, take_back_id: Text) {
+  // Someone else's take-back may arrive under the button, and the next press wasn't meant for that.
+  live decision = calls.deciding_on(take_back_id)
+
+  <button
+    class="small"
+    on.click={await Server.sign_offs.undo(routine_id, dancer_id, @decision.seen)}
+  >
+    "Undo"
+  </button>
 }
 
 fn outcome(ruling: ListedRuling) -> Text {
