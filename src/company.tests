@@ -74,6 +74,10 @@ pub fn Company.newest_take_back(self, dancer: Member) -> Seen<Text> {
   Seen.of(listed.first_where(it => it.dancer_id == dancer.id)?.id else "")
 }
 
+pub fn Company.has_undo(self, dancer: Member) -> Bool {
+  @ash.client.send(Server.progress.of_dancer(@finale, dancer.id)).undoable_id is not none
+}
+
 // Ash undoes the dancer's newest take-back.
 pub fn Company.undo(self, dancer: Member) {
   @ash.client.send(Server.sign_offs.undo(@finale, dancer.id, @newest_take_back(dancer)))

@@ -26,6 +26,7 @@ type Action =
   | ask(Name, Ends)
   | answer_oldest(is_passed: Bool)
   | take_back(Name, Ends)
+  | undo(Name)
   | change(Ends)
   | edit_section(is_reworded: Bool, Meaning, Ends)
   | resize(EarlyCount)
@@ -45,12 +46,14 @@ fn counts_in(span: Span) -> List<Int> {
 
 // `missed` has each dancer's counts that have changed or been taken back since Ash opened his
 // screen, at `seen_revision` and `seen_take_back`, and `recut_from` is the first count that has
-// been put in or cut since. `flagged` has the counts that give a request its warning.
+// been put in or cut since. `flagged` has the counts that give a request its warning. `erased` has
+// the ticks that a dancer's newest entry took back, while their steps last.
 type WallChart {
   length: Int = 8,
   cast: Set<Name> = Set.of(Name.all),
   out: Set<Name> = Set(),
   ticks: Set<(Name, Int)> = Set(),
+  erased: Set<(Name, Int)> = Set(),
   queue: List<(Name, Span)> = [],
   missed: Set<(Name, Int)> = Set(),
   recut_from: Int? = none,
@@ -70,8 +73,24 @@ fn WallChart.rub_out(edit self, names: [Name], span: Span) {
   }
 }
 
+fn WallChart.take_back(edit self, name: Name, span: Span) {
+  @erased.retain(tick => tick.0 != name)
+  for count in counts_in(span) {
+    if @ticks.has((name, count)) { @erased.add((name, count)) }
+  }
+
+  @rub_out([name], span)
+}
+
+fn WallChart.erased_from(self, name: Name) -> List<Span> {
+  counts_in(Span(1, @length))
+    .filter(count => @erased.has((name, count)))
+    .map(count => Span(count, count))
+}
+
 fn WallChart.change(edit self, span: Span) {
   @rub_out(Name.all, span)
+  @erased.retain(tick => not span.has(tick.1))
   for name in Name.all {
     for count in counts_in(span) { @flagged.add((name, count)) }
   }
@@ -94,11 +113,12 @@ fn WallChart.sections(self) -> List<(Text, Span)> {
 // a new one.
 fn WallChart.copy_out(edit self, columns: [Int], first_altered: Int) {
   was = copy self
-  (@length, @ticks, @flagged, @queue) = (columns.size, Set(), Set(), [])
+  (@length, @ticks, @erased, @flagged, @queue) = (columns.size, Set(), Set(), Set(), [])
   @recut_from = min(@recut_from else first_altered, first_altered)
   for i, count in columns {
     for name in Name.all {
       if was.ticks.has((name, count)) { @ticks.add((name, i + 1)) }
+      if was.erased.has((name, count)) { @erased.add((name, i + 1)) }
     }
   }
 
@@ -128,6 +148,7 @@ fn WallChart.has_old_numbers(self, watched: Span) -> Bool {
 // A request goes when one of its counts is ticked, if that leaves them all ticked.
 fn WallChart.tick(edit self, name: Name, spans: [Span]) {
   ticked = spans.flat_map(counts_in)
+  @erased.retain(tick => tick.0 != name)
   for count in ticked { @ticks.add((name, count)) }
   @queue = @queue.filter(((other, asked)) => {
     other != name
@@ -231,7 +252,13 @@ fn act(company: Company, dancers: [Member], edit chart: WallChart, action: Actio
       reply = cleo.post_call(
         Server.sign_offs.take_back(finale, dancers[Int(name)].id, span, "", revision)
       )
-      if is_accepted(reply, chart.has_part(name, span)) { chart.rub_out([name], span) }
+      if is_accepted(reply, chart.has_part(name, span)) { chart.take_back(name, span) }
+    }
+    :undo(name) => {
+      (dancer, erased) = (dancers[Int(name)], chart.erased_from(name))
+      undoing = Server.sign_offs.undo(finale, dancer.id, company.newest_take_back(dancer))
+      is_fair = chart.cast.has(name) and not erased.is_empty()
+      if is_accepted(ash.client.post_call(undoing), is_fair) { chart.tick(name, erased) }
     }
     :change(ends) => {
       span = between(ends)
@@ -336,6 +363,7 @@ fn compare(company: Company, dancers: [Member], chart: WallChart) {
     if not chart.cast.has(name) { continue }
     expect company.record(dancer).progress.gaps.flat_map(counts_in)
       == counts_in(Span(1, chart.length)).filter(count => not chart.ticks.has((name, count)))
+    expect company.has_undo(dancer) == not chart.erased_from(name).is_empty()
   }
 }
 
@@ -369,6 +397,20 @@ test "it agrees when counts are taken back while a screen is open" (
   for (loser, one, other, taken, watched) in rounds {
     actions += [:open_screen, :take_back(loser, taken), :sign_off(one, other, watched)]
     actions += [:ask(one, watched), :answer_oldest(is_passed: true)]
+  }
+
+  follow(actions)
+}
+
+test "it agrees when something comes between a take-back and its undo" (
+  rounds: [(Name, Ends, Ends, EarlyCount, Splice, Ends, Action); 3],
+) {
+  set_time_limit(5m)
+  var actions = List<Action>()
+  for (name, taken, asked, changed, splice, altered, other) in rounds {
+    actions += [:open_screen, :sign_off_counts(name, [true; 8]), :take_back(name, taken)]
+    actions += [:ask(name, asked), :change((changed, changed)), :recut(splice, altered), other]
+    actions += [:undo(name), :undo(name)]
   }
 
   follow(actions)

@@ -12,7 +12,6 @@ import ./requests { asked }
 import ./routines { resize_to }
 import ./shots { Shot }
 import ./sign_offs { SignOff }
-import ./progress
 
 with scenarios
 
@@ -44,11 +43,6 @@ fn refusal(company: Company, take_back_id: Seen<Text>) -> Text {
 
 fn entries(company: Company, dancer: Member) -> List<(Verdict, List<Span>, Text)> {
   company.record(dancer).rulings.map(ruling => (ruling.verdict, ruling.spans, ruling.author))
-}
-
-fn has_undo(company: Company, dancer: Member) -> Bool {
-  company.ash.client.send(Server.progress.of_dancer(company.finale, dancer.id)).undoable_id
-    is not none
 }
 
 fn shot_for_two(company: Company) -> Span? {
@@ -84,7 +78,7 @@ test "an undo is for one dancer, even if they were signed off in a group" {
     expect refusal(it, bos) == not_newest
     it.undo(it.ann)
     expect it.cleared(it.ann) == [Span(1, 32)] and it.cleared(it.bo) == [Span(17, 32)]
-    expect has_undo(it, it.bo)
+    expect it.has_undo(it.bo)
   })
 }
 
@@ -96,7 +90,7 @@ test "only the newest take-back can be undone, and only once" {
     expect refusal(it, first) == not_newest
     it.undo(it.ann)
     expect it.cleared(it.ann) == [Span(9, 32)]
-    expect not has_undo(it, it.ann)
+    expect not it.has_undo(it.ann)
     for id in [first, second] { expect refusal(it, id) == not_newest }
   })
 }
@@ -116,7 +110,7 @@ test "a take-back that removed nothing can't be undone" {
     expect refusal(it, Seen.of("")) == "There's no such take-back."
     it.clear([it.ann], Span(1, 16))
     expect refusal(it, ash_takes_back(it, it.ann, Span(33, 40))) == removed_nothing
-    expect it.cleared(it.ann) == [Span(1, 16)] and not has_undo(it, it.ann)
+    expect it.cleared(it.ann) == [Span(1, 16)] and not it.has_undo(it.ann)
 
     // These had already gone, by a change and by an earlier take-back.
     it.change(Span(1, 4))
@@ -177,7 +171,7 @@ test "nobody undoes a take-back of their own clearance" {
     it.cleo.send(Server.sign_offs.give(it.finale, [it.ash.id], passing(Span(1, 32), 0)))
     it.take_back(it.ash, Span(9, 16))
     expect it.undo(it.ash) fails e and e.message == "Someone else has to rule on your own dancing."
-    expect it.cleared(it.ash) == [Span(1, 8), Span(17, 32)] and not has_undo(it, it.ash)
+    expect it.cleared(it.ash) == [Span(1, 8), Span(17, 32)] and not it.has_undo(it.ash)
   })
 }
 
@@ -217,7 +211,7 @@ test "an undo is refused if all that was removed has changed or been cut" {
       else => resize_to(it, 56)
     }
 
-    expect refusal(it, id) == none_left and not has_undo(it, it.ann)
+    expect refusal(it, id) == none_left and not it.has_undo(it.ann)
   })
 }
 
