@@ -97,6 +97,26 @@ pub fn rulings_are_up_to_date(before: State, after: State) -> Bool {
   })
 }
 
+// Otherwise an undo could clear counts that no assistant has watched. A second one for the same
+// take-back would come after the first, and so have nothing to give back.
+pub fn undos_only_give_back(before: State, after: State) -> Bool {
+  after.rulings.all_changes(before.rulings, (key, _, stored) => {
+    (routine_id, dancer_id, _) = key
+    reader = private_rows.read_as(dancer_id)
+    ruling = (stored else return true).read(reader) else return false
+    if ruling.verdict is not :restored { return true }
+    routine = after.routines.get(routine_id) else return false
+    earlier = after.rulings.all()
+      .under((routine_id, dancer_id))
+      .before(key)
+      .values()
+      .map(row => copy (row.read(reader) else panic("a ruling's owner is in its key")))
+    ruling.revision == routine.changes.size
+      and not ruling.spans.is_empty()
+      and ruling.spans == clearance.restorable(routine.length, routine.changes, earlier)
+  })
+}
+
 // A ruling from a later revision than its routine's would outlast the next change.
 pub fn no_ruling_is_ahead(before: State, after: State) -> Bool {
   after.rulings.all_changes(before.rulings, ((routine_id, dancer_id, _), _, stored) => {

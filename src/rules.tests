@@ -165,6 +165,27 @@ test "a sign-off that missed a recut of the counts that it watched is refused" {
     is not none
 }
 
+// Returns the rule that stops these from being added to Ann's sign-off on counts 1–8.
+fn adding_to_ann(rulings: [Ruling]) -> Text? {
+  broken_rule("ash", :assistant, db => {
+    for i, ruling in rulings {
+      db.rulings.insert(("finale", "ann", "{i + 2}"), Private("ann", ruling))
+    }
+  })
+}
+
+test "an undo gives back just what the take-back before it removed" {
+  rule = "an undo gives back just what the take-back before it removed"
+  taken = ruling_on(Span(5, 20), 1, verdict: :taken_back)
+  undo = ruling_on(Span(5, 8), 1, verdict: :restored)
+  expect adding_to_ann([taken, undo]) is none
+  expect adding_to_ann([undo]) == rule and adding_to_ann([taken, undo, undo]) == rule
+  expect adding_to_ann([taken, undo, Ruling { ..undo, spans: [] }]) == rule
+  expect adding_to_ann([taken, Ruling { ..undo, revision: 0 }]) == rule
+  other_counts = ruling_on(each(Span(4, 8), Span(5, 9), Span(5, 7)), 1, verdict: :restored)
+  expect adding_to_ann([taken, other_counts]) == rule
+}
+
 // A start compares the saved rows with an empty State, as this does.
 fn would_start_with(key: (Text, Text, Text), revision: Size) -> Bool {
   empty = State {}

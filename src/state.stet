@@ -164,6 +164,11 @@ pub State is saved_state.Stored {
       rules.may_request(before, after, tx),
     )
 
+    tx.guard_rule(
+      "an undo gives back just what the take-back before it removed",
+      rules.undos_only_give_back(before, after),
+    )
+
     kept_limit = tx.keeps_rule(
       "no request is added past a dancer's 50 in a routine",
       rules.limits_requests(before, after),
