@@ -126,6 +126,20 @@ async function checkCrowd(crowd) {
   await assert.rejects(giveHavingSeen(takeBacks[1]), /counts 1–4 taken back/);
   await giveHavingSeen(takeBacks[0]);
 
+  // One dancer loses every other count, which is as many pieces as an undo can give back.
+  const part = { routine_id: id, dancer_id: crowd[0] };
+  const takeBackAll = async () => {
+    await call("sign_offs/take_back", { ...part, span: sign_off.watched, note: "" });
+    return (await call("progress/of_dancer", part)).undoable_id;
+  };
+  const passed = Array.from({ length: length / 2 }, (_, i) => ({ first: 2 * i + 2, last: 2 * i + 2 }));
+  await call("sign_offs/give", {
+    routine_id: id,
+    dancer_ids: [crowd[0]],
+    sign_off: { ...sign_off, passed, seen_revision: 1, seen_take_back: await takeBackAll() },
+  });
+  const take_back_id = await takeBackAll();
+
   // Every phrase starts a section, and a recut at the start moves them all.
   for (let first = 1; first <= length; first += 8) {
     await call("sections/add", { routine_id: id, section: { name: `Part ${first}`, first, steps: "x".repeat(1000) } });
@@ -135,7 +149,18 @@ async function checkCrowd(crowd) {
     const args = { id, recut, note: "x".repeat(1000), seen_revision: 1 + done };
     await (done === 0 ? timed : call)("recuts/make", args);
   }
-  assert.deepEqual((await timed("shots/plan", { id, shot: {} })).span, { first: 1, last: length - 1 });
+  await timed("progress/of_dancer", part);
+  await timed("sign_offs/undo", { ...part, take_back_id });
+  const { progress } = await timed("progress/of_dancer", part);
+  assert.deepEqual(progress.cleared, passed.map(({ first }) => ({ first: first - 1, last: first - 1 })));
+  const whole = { first: 1, last: length - 1 };
+  await call("sign_offs/give", {
+    routine_id: id,
+    dancer_ids: [crowd[0]],
+    sign_off: { watched: whole, passed: [whole], seen_revision: recuts, seen_take_back: take_back_id, note: "" },
+  });
+
+  assert.deepEqual((await timed("shots/plan", { id, shot: {} })).span, whole);
   assert.equal((await timed("routines/one", { id })).sections.length, length / 8);
   await timed("sign_offs/take_backs", { routine_id: id });
   await timed("steps/changes", { id });
