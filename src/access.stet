@@ -94,6 +94,12 @@ pub fn rulings(db: State, user: User, routine_id: Str, dancer_id: Str) -> List<R
     }
   }
 
+  claim every key: RulingKey {
+    if succeeds and key.0 == routine_id and key.1 == dancer_id and on_record.is_newest(db, key) {
+      ends_with_newest(db, key, result)
+    }
+  }
+
   check_self_or_staff(user, dancer_id)
   reader = private_rows.read_as(dancer_id)
   stored = db.rulings.all().under((routine_id, dancer_id)).to_list()
@@ -102,7 +108,11 @@ pub fn rulings(db: State, user: User, routine_id: Str, dancer_id: Str) -> List<R
   prove every count: Int {
     if db.routines.row(routine_id) is some(saved) {
       clearance.is_cleared(saved.changes, found, count)
-        == on_record.is_cleared(db, routine_id, dancer_id, count)
+          == on_record.is_cleared(db, routine_id, dancer_id, count)
+        and if stored.size > 0 {
+          clearance.is_cleared(saved.changes, found[..stored.size - 1], count)
+            == on_record.is_cleared_before(db, stored[stored.size - 1].0, count)
+        }
     }
   } by {
     on_record.list_agrees(db, routine_id, dancer_id, stored, found, count)
@@ -111,7 +121,26 @@ pub fn rulings(db: State, user: User, routine_id: Str, dancer_id: Str) -> List<R
   found
 }
 
+// The list's last ruling is the one with this key, and the rest are those before it.
+pub spec fn ends_with_newest(db: State, key: RulingKey, found: [Ruling]) -> Bool {
+  found.size > 0
+    and identical(on_record.ruling(db, key), some(found[found.size - 1]))
+    and every count: Int {
+      if db.routines.row(key.0) is some(saved) {
+        clearance.is_cleared(saved.changes, found[..found.size - 1], count)
+          == on_record.is_cleared_before(db, key, count)
+      }
+    }
+}
+
 pub fn newest_ruling_id(db: State, user: User, routine_id: Str, dancer_id: Str) -> Text? {
+  claim succeeds == is_self_or_staff(user, dancer_id)
+  claim every id: Text {
+    if succeeds {
+      (result == id) == on_record.is_newest(db, (routine_id, dancer_id, id))
+    }
+  }
+
   check_self_or_staff(user, dancer_id)
   for newest in db.rulings.all().under((routine_id, dancer_id)).reversed() { return newest.key().2 }
   none

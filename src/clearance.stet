@@ -293,17 +293,61 @@ pub proof fn change_removes_just_its_range(
   }
 }
 
+// When this undo was made, the rulings before its take-back cleared the dancer on all of its
+// counts. `State.rules` checks that as each one is saved, and later changes and rulings can't alter
+// it.
+spec fn Ruling.gives_back(self, changes: [Change], earlier: [Ruling]) -> Bool {
+  @revision <= changes.size
+    and (every ruling in earlier { ruling.revision <= @revision })
+    and every count: Int {
+      if counts.covers(@spans, count) { is_cleared(changes[..@revision], earlier, count) }
+    }
+}
+
 // Nobody goes in front of the camera on steps that no assistant has seen them dance.
 pub proof fn cleared_steps_were_seen(changes: [Change], rulings: [Ruling], count: Int) {
   require is_cleared(changes, rulings, count)
+  require every i, ruling in rulings {
+    if ruling.verdict is :restored { i > 0 and ruling.gives_back(changes, rulings[..i - 1]) }
+  }
+
   claim any ruling in rulings {
     ruling.verdict is :signed_off
       and was_among(changes, ruling.revision, ruling.spans, count)
       and not has_changed_since(changes, ruling.revision, count)
   }
 
-  if not rulings[rulings.size - 1].is_about(changes, count) {
+  latest = rulings[rulings.size - 1]
+  if not latest.is_about(changes, count) {
     cleared_steps_were_seen(changes, rulings[..rulings.size - 1], count)
+  } else if latest.verdict is :restored {
+    undo_adds_no_steps(changes, latest, rulings[..rulings.size - 2], count)
+    cleared_steps_were_seen(changes, rulings[..rulings.size - 2], count)
+  }
+}
+
+// Whatever happens after an undo, it clears no count that the earlier rulings wouldn't have.
+proof fn undo_adds_no_steps(changes: [Change], undo: Ruling, earlier: [Ruling], count: Int) {
+  require undo.gives_back(changes, earlier)
+    and undo.is_about(changes, count)
+    and undo.clears(changes, count)
+  claim is_cleared(changes, earlier, count)
+
+  if changes.size > undo.revision and changes[changes.size - 1].source(count) is some(was) {
+    undo_adds_no_steps(changes[..changes.size - 1], undo, earlier, was)
+    same_steps_stay_cleared(changes, earlier, was, count)
+  }
+}
+
+proof fn same_steps_stay_cleared(changes: [Change], rulings: [Ruling], was: Int, count: Int) {
+  require changes.last() is some(latest)
+    and latest.source(count) == was
+    and not latest.has_new_steps_on(count)
+  require every ruling in rulings { ruling.revision < changes.size }
+  claim is_cleared(changes, rulings, count) == is_cleared(changes[..changes.size - 1], rulings, was)
+
+  if rulings.size > 0 {
+    same_steps_stay_cleared(changes, rulings[..rulings.size - 1], was, count)
   }
 }
 

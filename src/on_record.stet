@@ -136,6 +136,46 @@ spec fn rules_on(db: State, key: RulingKey, count: Int) -> Bool {
   ruling(db, key) is some(saved) and saved.is_about(changes(db, key.0), count)
 }
 
+// The dancer has no later ruling in that routine.
+pub spec fn is_newest(db: State, key: RulingKey) -> Bool {
+  db.rulings.row(key) is not none and every later: RulingKey {
+    if later.0 == key.0 and later.1 == key.1 and key < later { db.rulings.row(later) is none }
+  }
+}
+
+// The dancer would be cleared on the count, if their rulings had stopped just short of this one.
+pub spec fn is_cleared_before(db: State, end: RulingKey, count: Int) -> Bool {
+  opaque
+
+  routine = db.routines.row(end.0) else return false
+  any key: RulingKey {
+    is_last_word_before(db, end, key, count)
+      and ruling(db, key) is some(saved)
+      and saved.clears(routine.changes, count)
+  }
+}
+
+spec fn is_last_word_before(db: State, end: RulingKey, key: RulingKey, count: Int) -> Bool {
+  key.0 == end.0
+    and key.1 == end.1
+    and key < end
+    and rules_on(db, key, count)
+    and every later: RulingKey {
+      if later.0 == key.0 and later.1 == key.1 and key < later < end {
+        not rules_on(db, later, count)
+      }
+    }
+}
+
+// This take-back is all that keeps the dancer off the count: it removed their clearance there, and
+// the steps haven't changed or been cut since.
+pub spec fn is_restorable(db: State, key: RulingKey, count: Int) -> Bool {
+  1 <= count <= length(db, key.0)
+    and is_take_back(db, key)
+    and rules_on(db, key, count)
+    and is_cleared_before(db, key, count)
+}
+
 // One count of one dancer's part.
 pub data Place { routine_id: Text, dancer_id: Text, count: Int }
 
@@ -201,7 +241,20 @@ pub proof fn list_agrees(
       == is_cleared(db, routine_id, dancer_id, count)
   }
 
+  claim if db.routines.row(routine_id) is some(routine) and rows.size > 0 {
+    clearance.is_cleared(routine.changes, rulings[..rows.size - 1], count)
+      == is_cleared_before(db, rows[rows.size - 1].0, count)
+  }
+
   routine = db.routines.row(routine_id) else return
+  if rows.size > 0 {
+    earlier = rulings[..rows.size - 1]
+    clearance.last_ruling_decides(routine.changes, earlier, count)
+    if earlier.find_last_where(it => it.is_about(routine.changes, count)) is some(latest) {
+      prove is_last_word_before(db, rows[rows.size - 1].0, rows[latest].0, count)
+    }
+  }
+
   clearance.last_ruling_decides(routine.changes, rulings, count)
   if rulings.find_last_where(it => it.is_about(routine.changes, count)) is some(latest) {
     // The last in the list to cover the count is also the one with the greatest key.

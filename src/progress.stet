@@ -92,11 +92,22 @@ export query of_dancer(user: User, db: State, routine_id: Text, dancer_id: Text)
     == ((user.id == dancer_id or roles.is_staff(user.role))
       and on_record.is_in_cast(db, routine_id, dancer_id))
   claim if succeeds { result.progress.is_true_of(db, routine_id, dancer_id) }
+  claim every id: Text {
+    key = (routine_id, dancer_id, id)
+    if succeeds {
+      (result.undoable_id == id)
+        == (roles.is_staff(user.role)
+          and user.id != dancer_id
+          and on_record.is_newest(db, key)
+          and any count: Int { on_record.is_restorable(db, key, count) })
+    }
+  }
 
   routine = access.routine_of_dancer(db, user, routine_id, dancer_id)
   rulings = access.rulings(db, user, routine_id, dancer_id)
-  can_undo = access.may_rule_on(user, dancer_id)
-    and not clearance.restorable(routine.length, routine.changes, rulings).is_empty()
+  restorable = clearance.restorable(routine.length, routine.changes, rulings)
+  prove restorable.is_empty() or counts.covers(restorable, restorable[0].first)
+  can_undo = access.may_rule_on(user, dancer_id) and not restorable.is_empty()
   Record {
     name: account.name_of(db, dancer_id),
     progress: from_standings(clearance.standings(routine.length, routine.changes, rulings)),
