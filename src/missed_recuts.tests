@@ -493,3 +493,66 @@ test "an answer whose counts are all cut shows the recut and its note" with test
     expect tab.value("Your note, which wasn't saved") == "Sharper"
   })
 }
+
+// ## A gap's Sign off link
+
+type Route = closed_tab | cancel_and_back | offline
+
+// Ash is on Ann's page, where he has `link`. He gets to its screen after `meanwhile`.
+fn follow_late(company: Company, link: Str, route: Route, meanwhile: fn()) -> BrowserTab {
+  var tab = company.ash.client.open_tab("{company.page}/dancers/{company.ann.id}")
+  if route is :offline {
+    tab.set_network(:offline)
+  } else {
+    tab.click(link)
+    tab.type("Note", "Sharper")
+  }
+
+  wait(3s)
+  address = tab.address()
+  if route is :closed_tab { tab.close() }
+  meanwhile()
+  wait(3s)
+  match route {
+    :closed_tab => tab = company.ash.client.open_tab(address)
+    :cancel_and_back => {
+      tab.click("Cancel")
+      tab.back()
+    }
+    :offline => {
+      tab.click(link)
+      tab.set_network(:ok)
+    }
+  }
+
+  wait(10s)
+  tab
+}
+
+test "a gap's link from before a recut suggests no counts" with test_tabs {
+  with_sections(it => {
+    for span in [Span(1, 32), Span(41, 64)] { it.clear([it.ann], span) }
+    tab = follow_late(it, "Sign off counts 33–40", each(Route.all), () => {
+      it.recut(putting_in(8, after: 32))
+    })
+
+    expect (tab.value("From count"), tab.value("To count")) == ("", "")
+    expect tab.is_disabled("Clear nothing yet")
+    expect it.cleared(it.ann) == [Span(1, 32), Span(49, 72)]
+    fill(tab, [("From count", "41"), ("To count", "48")])
+    tab.click("Clear counts 41–48")
+    expect it.cleared(it.ann) == [Span(1, 32), Span(41, 72)]
+  })
+}
+
+test "a gap's link from after a recut is saved in one press" with test_tabs {
+  with_sections(it => {
+    for span in [Span(1, 32), Span(41, 64)] { it.clear([it.ann], span) }
+    it.recut(putting_in(8, after: 32))
+    tab = it.ash.client.open_tab("{it.page}/dancers/{it.ann.id}")
+    tab.click("Sign off counts 33–48")
+    expect tab.count(css(".missed")) == 0
+    tab.click("Clear counts 33–48")
+    expect it.cleared(it.ann) == [Span(1, 72)]
+  })
+}
