@@ -2,9 +2,10 @@
 import calls { Edit }
 import test_tabs { BrowserTab, css }
 import server/scenarios { wait }
+import ../share/counts
 import ../share/counts { Span }
-import ../share/renumbering { cutting, putting_in }
-import ./company { Company, pick }
+import ../share/renumbering { Recut, Splice, cutting, putting_in }
+import ./company { Company, pick, rehearse }
 import ./recuts { enter_cut, layout, open_dialog, shown_changes, was_recut, with_sections }
 import ./requests { asked }
 import ./routines { resize_to }
@@ -554,5 +555,37 @@ test "a gap's link from after a recut is saved in one press" with test_tabs {
     expect tab.count(css(".missed")) == 0
     tab.click("Clear counts 33–48")
     expect it.cleared(it.ann) == [Span(1, 72)]
+  })
+}
+
+type EarlyCount = Int where 1 <= it <= 12
+
+test "however late a gap's link is followed, it clears that gap's steps or none" (
+  ends: (EarlyCount, EarlyCount),
+  edits: [(Splice, EarlyCount); 2],
+  route: Route,
+) with test_tabs {
+  set_time_limit(5m)
+  rehearse(it => {
+    gap = Span(min(ends.0, ends.1), max(ends.0, ends.1))
+    resize_to(it, 16)
+    it.recut(cutting(16, 16))
+    it.clear([it.ann], Span(1, 15))
+    it.take_back(it.ann, gap)
+
+    // Each count has the number that its steps had on Ann's page, or 0 if they're new.
+    var steps = List.filled_by(15, i => i + 1)
+    for (splice, count) in edits {
+      if splice is :cut { _ = steps.remove(count - 1) } else { steps.insert(count - 1, 0) }
+    }
+
+    tab = follow_late(it, "Sign off {counts.describe([gap])}", route, () => {
+      for (splice, count) in edits { it.recut(Recut { splice, span: Span(count, count) }) }
+    })
+
+    if tab.is_enabled(css(".sign-off .primary")) { tab.click(css(".sign-off .primary")) }
+    is_in_place = edits.all(((_, count)) => count > gap.last)
+    expect it.cleared(it.ann)
+      == counts.spans_of(steps.map(was => was != 0 and (is_in_place or not gap.has(was))))
   })
 }
