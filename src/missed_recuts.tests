@@ -558,6 +558,28 @@ test "a gap's link from after a recut is saved in one press" with test_tabs {
   })
 }
 
+test "an address that doesn't say how its counts were numbered is taken to be from before any recut"
+    with test_tabs {
+  rehearse(it => {
+    it.recut(putting_in(8, after: 32))
+    (query, expected) = each(("to=32", "32"), ("to=33", ""), ("to=32&revision=2", ""))
+    tab = it.ash.client.open_tab("{it.page}/sign-off?dancer={it.ann.id}&from=1&{query}")
+    expect tab.value("To count") == expected
+  })
+}
+
+test "a fresh link suggests its counts, even if a late one to the same numbers didn't"
+    with test_tabs {
+  rehearse(it => {
+    for recut in [cutting(1, 8), putting_in(8, after: 56)] { it.recut(recut) }
+    tab = it.ash.client.open_tab("{it.page}/sign-off?dancer={it.ann.id}&from=1&to=64")
+    expect tab.value("To count") == ""
+    tab.visit("{it.page}/dancers/{it.ann.id}")
+    tab.click("Sign off counts 1–64")
+    expect tab.is_visible("Clear counts 1–64")
+  })
+}
+
 type EarlyCount = Int where 1 <= it <= 12
 
 test "however late a gap's link is followed, it clears that gap's steps or none" (

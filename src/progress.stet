@@ -84,8 +84,14 @@ pub data ListedRuling {
 }
 
 // The rulings are newest first. `undoable_id` is the first one's, if it's a take-back that the
-// viewer can undo.
-pub data Record { name: Text, progress: Progress, rulings: List<ListedRuling>, undoable_id: Text? }
+// viewer can undo. `revision` says how the counts in `progress` are numbered.
+pub data Record {
+  name: Text,
+  progress: Progress,
+  revision: Size,
+  rulings: List<ListedRuling>,
+  undoable_id: Text?,
+}
 
 export query of_dancer(user: User, db: State, routine_id: Text, dancer_id: Text) -> Record {
   claim succeeds
@@ -111,6 +117,7 @@ export query of_dancer(user: User, db: State, routine_id: Text, dancer_id: Text)
   Record {
     name: account.name_of(db, dancer_id),
     progress: from_standings(clearance.standings(routine.length, routine.changes, rulings)),
+    revision: routine.changes.size,
     rulings: rulings.reversed().map(ruling => listed(db, routine, ruling)),
     undoable_id: if can_undo {
       access.newest_ruling_id(db, user, routine_id, dancer_id)

@@ -67,7 +67,7 @@ view DancerScreen(
               <a
                 class="button small"
                 aria-label="Sign off {counts.describe([gap])}"
-                href="/routines/{id}/sign-off?dancer={dancer_id}&from={gap.first}&to={gap.last}"
+                href="/routines/{id}/sign-off?dancer={dancer_id}&from={gap.first}&to={gap.last}&revision={@record.revision}"
               >
                 "Sign off"
               </a>

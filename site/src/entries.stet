@@ -49,7 +49,8 @@ pub fn stored(screen: Str) -> Entries? {
 pub fn resume(screen: Str, blank: Entries) -> Entries {
   kept = stored(screen) else return blank
   Entries { seen_revision, seen_take_back, asked, .. } = kept
-  is_untouched = kept == Entries { ..blank, seen_revision, seen_take_back, asked }
+  untouched = Entries { ..blank, seen_revision, seen_take_back, asked }
+  is_untouched = kept == untouched or kept == untouched.without_counts()
   if is_untouched and router.arrival is :pushed { return blank }
 
   // If the server has gone back to a backup, there's no telling which of its changes were seen.

@@ -16,12 +16,14 @@ import ./people_picker { PeoplePicker }
 import ./routine_layout { RoutineLayout }
 import ./sign_off_form { SignOffForm }
 
-// A link can suggest the dancer and the counts.
+// A link can suggest the dancer and the counts, as they were numbered at `revision`. It may be
+// followed at any later time.
 view SignOffScreen(
   id: Text,
   dancer: List<Text> = [],
   from: Count? = none,
   to: Count? = none,
+  revision: Size = 0,
 ) at "/routines/{id}/sign-off" in RoutineLayout {
   live me = await Server.account.me()
   live routine = await Server.routines.one(id)
@@ -29,11 +31,21 @@ view SignOffScreen(
   live changes = await Server.steps.changes(id)
   live take_backs = await Server.sign_offs.take_backs(id)
   live screen = "sign-off {id} {from else 0} {to else 0} {dancer.join(" ")}"
+  live linked =
+    Entries { dancer_ids: dancer, first: from, last: to }.having_seen(@changes, @take_backs)
+
+  // This goes by `changes`, as the screen's revision does. `routine` is shared with the layout, and
+  // may be behind when the screen appears.
+  live has_same_numbers = revision <= @changes.size
+    and not missed_recuts.renumber_any(
+      @changes.filter(change => change.revision > revision and change.recut is not none),
+      [from, to],
+    )
 
   <GroupForm
     key={@screen}
     screen={@screen}
-    blank={Entries { dancer_ids: dancer, first: from, last: to }.having_seen(@changes, @take_backs)}
+    blank={if @has_same_numbers { @linked } else { @linked.without_counts() }}
     routine={@routine}
     changes={@changes}
     take_backs={@take_backs}
