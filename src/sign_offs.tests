@@ -7,6 +7,7 @@ import ./clearance { ruling_on }
 import ./company { Company, hired, passing, pick, rehearse }
 import ./people
 import ./requests { asked }
+import ./roles { Role }
 import ./routines { resize_to }
 import ./sections { Section }
 import ./steps
@@ -402,6 +403,48 @@ test "signing in again doesn't count as opening the screen again" with test_tabs
     wait(5s)
     tab.click("Clear counts 1–16")
     expect is_refused(tab) and it.record(it.ann).rulings.is_empty()
+  })
+}
+
+// Cleo makes Ash a dancer by mistake, and puts that right.
+fn demote_for_a_moment(company: Company, tab: BrowserTab) {
+  for job in [Role.dancer, Role.assistant] {
+    company.cleo.send(Server.people.set_role(company.ash.id, job))
+    wait(5s)
+    expect tab.count(css(".sign-off")) == if job is :dancer { 0 } else { 1 }
+  }
+}
+
+test "a screen still warns of a change after a role is taken away and given back" with test_tabs {
+  rehearse(it => {
+    it.clear([it.bo], Span(17, 64))
+    tab = it.ash.client.open_tab("{it.page}/dancers/{it.bo.id}")
+    tab.click("Sign off counts 1–16")
+    it.change(Span(5, 8))
+    wait(3s)
+    demote_for_a_moment(it, tab)
+    expect tab.texts(css(".missed li strong")) == ["Counts 5–8"]
+    tab.click("Clear counts 1–16")
+    expect it.cleared(it.bo) == [Span(17, 64)]
+    wait(2s)
+    for target in ["Leave those counts out", "Clear counts 1–4, 9–16"] { tab.click(target) }
+    expect it.cleared(it.bo) == [Span(1, 4), Span(9, 64)]
+  })
+}
+
+test "an answer still warns of a take-back after a role is taken away and given back"
+    with test_tabs {
+  rehearse(it => {
+    id = asked(it, it.bo, Span(1, 16))
+    tab = it.ash.client.open_tab("{it.page}/dancers/{it.bo.id}")
+    tab.click("Check bo on counts 1–16")
+    it.take_back(it.bo, Span(5, 8))
+    wait(3s)
+    demote_for_a_moment(it, tab)
+    expect shown_take_backs(tab) == [("bo, counts 5–8", "Lift is unsafe", "Choreographer")]
+    tab.click("Clear counts 1–16")
+    expect it.cleared(it.bo).is_empty()
+    expect it.cleo.send(Server.requests.waiting()).map(request => request.id) == [id]
   })
 }
 
