@@ -660,3 +660,61 @@ fn check_interruptions(setback: Setback) {
     expect signed.map(ruling => (ruling.spans, ruling.note)) == [([Span(first, 6)], note)]
   })
 }
+
+type Upset = demoted | signed_out | offline | restart | hidden
+
+test "whatever befalls a screen that nobody leaves, it's the same screen" (
+  upsets: [Upset; 3],
+  setback: Setback,
+  is_answer: Bool,
+  has_storage: Bool,
+) with test_tabs {
+  set_time_limit(5m)
+  rehearse(it => {
+    resize_to(it, 8)
+    _ = asked(it, it.ann, Span(1, 8))
+    tab = it.ash.client.open_tab("{it.page}/dancers/{it.ann.id}")
+    tab.set_storage_full(not has_storage)
+    tab.click(if is_answer { "Check ann on counts 1–8" } else { "Sign off counts 1–8" })
+    setback.strike(it, Span(7, 8))
+    for upset in upsets {
+      befall(it, tab, upset)
+      expect becomes_true(1m, () => tab.count(css(".missed")) == 1)
+    }
+
+    wait(2s)
+    tab.click("Clear counts 1–8")
+    expect tab.has_text(css("body"), "Nothing was saved, because {setback.reason}")
+    expect it.cleared(it.ann).is_empty()
+  })
+}
+
+fn befall(company: Company, tab: BrowserTab, upset: Upset) {
+  match upset {
+    :demoted => demote_for_a_moment(company, tab)
+    :signed_out => {
+      for is_disabled in [true, false] {
+        company.cleo.send(Server.people.set_disabled(company.ash.id, is_disabled))
+      }
+
+      expect becomes_true(1m, () => tab.is_visible("Your session has ended."))
+      sign_in_by_form(tab, "ash", "a-password")
+    }
+    :offline => {
+      tab.set_network(:offline)
+      wait(1m)
+      tab.set_network(:ok)
+    }
+    :restart => {
+      kill()
+      start([])
+    }
+    :hidden => {
+      tab.hide()
+      wait(1m)
+      tab.show()
+    }
+  }
+
+  wait(40s)
+}
