@@ -70,7 +70,7 @@ A recut puts counts into a routine or cuts a range out of it, and renumbers the 
 - An undo is refused with the reason, and nothing is saved, if its take-back is no longer the newest entry, or has nothing to give back, or its dancer has left the cast.
 - Signing off a group saves all of its dancers or none.
 - A sign-off screen shows a change, or a take-back from one of its dancers, as soon as one touches the counts that it would clear. It's refused until the assistant leaves those counts out or starts again, which counts as opening it anew. Other dancers' take-backs, and ones on other counts, stop nothing.
-- A sign-off screen is opened anew in a new tab, after Cancel or a save, or by a link if nothing had been entered on it. A reload, Back, a lost connection or a new sign-in carries on with the same one.
+- A sign-off screen is opened anew in a new tab, after Cancel or a save, or by a link if nothing had been entered on it. A reload, Back, a lost connection or a new sign-in carries on with the same one. So does a screen that comes back by itself, as when a role is taken away and given back, even in a browser that allows no storage.
 - A tab keeps an unfinished sign-off, with its dancers, ticks and note, until it's saved or canceled, or the tab is closed or signed out. In a browser that allows no storage, a reload or Back opens the screen anew.
 - A dancer can't have two waiting requests that share a count. A request gets one answer, which may clear all, part or none of it. It also goes when a sign-off or an undo clears at least one of its counts and leaves its dancer cleared on all of them, or when its dancer leaves the cast, and it loses any counts that are cut. A change of steps leaves it waiting, with a warning.
 - A recut moves a request with its counts. It keeps its place in Checks and any warning, even if the counts that it was warned about are cut. It loses its cut counts, and goes if none is left. If counts are put in between two of its own, it takes them in and gets the warning. Moving or shrinking gives none.

@@ -40,6 +40,18 @@ pub fn Entries.without_counts(self) -> Entries {
   Entries { ..self, first: none, last: none, held_back: Set() }
 }
 
+data Visit { address: Text, screen: Text, entries: Entries }
+
+// The screen that the tab is on. It may be taken down and drawn again with nobody having left it,
+// as when its queries are refused for a while, and `router.arrival` can't tell that from a link.
+var visit: Visit? = none
+
+task end_visit {
+  restart on router.url
+
+  if @visit?.address != router.url { @visit = none }
+}
+
 pub fn stored(screen: Str) -> Entries? {
   json.try_decode<Entries>(try Storage.get(:session, screen))
 }
@@ -47,6 +59,7 @@ pub fn stored(screen: Str) -> Entries? {
 // Gives `blank` only if the screen is being opened anew. A link does that, unless there's
 // unfinished work to go back to.
 pub fn resume(screen: Str, blank: Entries) -> Entries {
+  if @visit is some(current) and current.screen == screen { return current.entries }
   kept = stored(screen) else return blank
   Entries { seen_revision, seen_take_back, asked, .. } = kept
   untouched = Entries { ..blank, seen_revision, seen_take_back, asked }
@@ -58,7 +71,11 @@ pub fn resume(screen: Str, blank: Entries) -> Entries {
 }
 
 pub fn keep(screen: Str, entries: Entries) {
+  @visit = Visit { address: router.url, screen, entries }
   _ = Storage.set(:session, screen, json.encode(entries))
 }
 
-pub fn forget(screen: Str) { _ = Storage.set(:session, screen, none) }
+pub fn forget(screen: Str) {
+  @visit = none
+  _ = Storage.set(:session, screen, none)
+}
