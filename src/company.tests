@@ -1,7 +1,7 @@
 // The people and the routine that most scenes start with.
 import calls { Seen }
 import test_tabs { BrowserTab, role }
-import server/scenarios { TestClient }
+import server/scenarios { TestClient, kill, main_host, remove_file, start, write_file }
 import ../share/counts { Span }
 import ../share/renumbering { Recut }
 import ./account { choreographer }
@@ -93,4 +93,23 @@ pub fn Company.cleared(self, dancer: Member) -> List<Span> { @record(dancer).pro
 pub fn pick(tab: BrowserTab, field: Str, name: Str) {
   tab.type(field, name)
   tab.click(role(:option, name))
+}
+
+// A copy of the stopped server's files, by their paths.
+pub data Backup { files: Map<Text, List<u8>> }
+
+fn files_on_disk() -> Map<Text, List<u8>> { main_host().edit_disk((edit disk) => copy disk.files) }
+
+pub fn back_up() -> Backup {
+  kill()
+  backup = Backup { files: files_on_disk() }
+  start([])
+  backup
+}
+
+pub fn Backup.restore(self) {
+  kill()
+  for path in files_on_disk().keys() { remove_file(path) }
+  for path, contents in @files { write_file(path, contents) }
+  start([])
 }
