@@ -4,6 +4,8 @@ import server/scenarios { kill, start, wait }
 import ../share/counts { Span }
 import ../share/renumbering { putting_in }
 import ./company { Company, back_up, pick, rehearse }
+import ./recuts { layout, with_sections }
+import ./requests { asked }
 
 with scenarios
 
@@ -57,4 +59,110 @@ test "a restart stops nothing" with test_tabs {
     tab.click("Clear counts 1–16")
     expect it.cleared(it.bo) == [Span(1, 16)]
   })
+}
+
+// ## Every screen and dialog that saves counts
+
+// `counts` are the fields for those, which are given 9 and then 16. `note` is one for any text.
+table Saver   | opener: Str                | counts: [Str]                      | note: Str                | accept: Str {
+  sign_off    | "Sign off"                 | ["From count", "To count"]         | "Note"                   | "Clear counts 9–16"
+  answer      | "Check ann on counts 9–16" | []                                 | "Note"                   | "Clear counts 9–16"
+  take_back   | "Take back clearance"      | ["From count", "To count"]         | "Why"                    | "Take it back"
+  request     | "Ask to be checked"        | ["From count", "To count"]         | "Note for the assistant" | "Send request"
+  change      | "Change steps"             | ["From count", "To count"]         | "What changed"           | "Record the change"
+  recut       | "Recut"                    | ["How many counts", "After count"] | "Note"                   | "Save the recut"
+  new_section | "Add section"              | ["Starts at count"]                | "Name"                   | "Save"
+  new_start   | "Edit Verse"               | ["Starts at count"]                | "Name"                   | "Save"
+  new_steps   | "Edit Verse"               | ["From count", "To count"]         | "What changed"           | "Save"
+  new_length  | "Edit routine"             | ["Length in counts"]               | "Title"                  | "Save"
+}
+
+fn Saver.enter_counts(self, tab: BrowserTab) {
+  for i, field in @counts {
+    tab.type(field, if i == 0 { "9" } else { "16" })
+  }
+}
+
+fn Saver.filled_in(self, company: Company) -> BrowserTab {
+  tab = match self {
+    :sign_off | :answer | :take_back =>
+      company.ash.client.open_tab("{company.page}/dancers/{company.ann.id}")
+    :request => company.bo.client.open_tab(company.page)
+    else => company.cleo.open_tab("{company.page}/steps")
+  }
+
+  tab.click(if self is :sign_off { css(".parts a", text: @opener) } else { @opener })
+  if self is :sign_off { pick(tab, "Dancers", "ann") }
+  if self is :new_steps {
+    tab.type("The steps", "Double pirouette")
+    tab.click("The steps changed")
+  }
+
+  @enter_counts(tab)
+  tab.type(@note, "Sharper")
+  tab
+}
+
+// Each of those saves alters some of this.
+fn everything(company: Company) -> (Text, Int, Int, Int) {
+  waiting = company.cleo.send(Server.requests.waiting())
+  (layout(company), company.revision(), company.record(company.ann).rulings.size, waiting.size)
+}
+
+type Event = nothing | change | recut
+
+// None of these touches the counts that are entered, or moves a section's start.
+fn Event.happen(self, company: Company) {
+  match self {
+    :nothing => {}
+    :change => company.change(Span(41, 48))
+    :recut => company.recut(putting_in(8, after: 40))
+  }
+}
+
+// The screen opens after `lost`, and `later` follows the restore.
+fn check_restore(saver: Saver, lost: Event, later: [Event]) {
+  with_sections(it => {
+    _ = asked(it, it.ann, Span(9, 16))
+    it.change(Span(57, 64))
+    backup = back_up()
+    lost.happen(it)
+    tab = saver.filled_in(it)
+    tab.set_network(:offline)
+    backup.restore()
+    for event in later { event.happen(it) }
+    tab.set_network(:ok)
+    wait(40s)
+    before = everything(it)
+    if lost is not :nothing {
+      tab.click(saver.accept)
+      expect everything(it) == before
+      expect tab.is_visible(warning) and tab.has_text(css("body"), was_lost)
+      wait(2s)
+      tab.click("Start again")
+      expect saver.counts.all(field => tab.value(field) == "")
+      saver.enter_counts(tab)
+    }
+
+    expect tab.count(css(".missed")) == 0 and tab.value(saver.note) == "Sharper"
+    tab.click(saver.accept)
+    expect everything(it) != before
+  })
+}
+
+test "no counts are saved after losing a change or a recut that was seen, whatever takes its place"
+    with test_tabs {
+  set_time_limit(5m)
+  (lost, later): (Event, List<Event>) = each(
+    (:change, [:change]),
+    (:change, []),
+    (:recut, [:recut]),
+    (:recut, [:change, :recut, :change]),
+  )
+  check_restore(each(Saver.all), lost, later)
+}
+
+test "a restore that loses nothing that was seen stops nothing" with test_tabs {
+  set_time_limit(2m)
+  check_restore(each(Saver.all), :nothing, [:change])
 }
