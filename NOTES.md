@@ -52,6 +52,9 @@ A recut puts counts into a routine or cuts a range out of it, and renumbers the 
 19. An undo affects only its own dancer, and clears no count that its take-back didn't remove.
 20. A take-back is undone once at most.
 
+### Restoring a backup
+21. A screen or a dialog that had seen a change or a recut that a restore lost can save no counts, whatever has happened since. That covers all that rule 17 does. It has seen those from before it was opened or started again, and any that it has warned of.
+
 ## Other rules
 - A dancer who is taken out of a cast keeps their sign-offs, less any changes, in case they're cast again. Disabling an account takes it out of every cast, and enabling it doesn't put it back.
 - A routine has up to 4,000 counts. Adding counts at its end or cutting them is recorded as a change of those counts, so ones that are cut and added again come back with no clearance.
@@ -76,7 +79,8 @@ A recut puts counts into a routine or cuts a range out of it, and renumbers the 
 - A recut moves a request with its counts. It keeps its place in Checks and any warning, even if the counts that it was warned about are cut. It loses its cut counts, and goes if none is left. If counts are put in between two of its own, it takes them in and gets the warning. Moving or shrinking gives none.
 - The Ask, Change steps and Edit section dialogs stay open as typed, whatever happens to the gap or the section that they were opened from.
 - A screen or a dialog that would be refused for a recut shows it as it arrives, stays as typed, and offers to start again. That keeps its dancers and note, and empties the counts that were entered. An answer starts again on its request's new counts. If those were all cut, it just shows the recut and its note. A count sheet with old numbers names no sections.
-- A gap's Sign off link suggests no counts if a recut has renumbered any of them since its page was drawn, however it's reached. An address that doesn't say when it was made is taken to be from before any recut.
+- A screen or a dialog that's stopped by a restore says so, stays as typed, and offers to start again, as for a recut. A new name or title is still saved. A restart stops nothing, and nor does a restore that lost nothing that it had seen.
+- A gap's Sign off link suggests no counts if a recut has renumbered any of them since its page was drawn, or a restore has lost a change or a recut from before that, however it's reached. An address that doesn't say when it was made is taken to be from before any recut.
 - Counts that were typed before a recut aren't put back in their fields on a screen or a dialog that's opened after it.
 - Other edits from before a recut, such as a title, a section's name or its removal, are saved and move nothing back.
 - Changes lists each recut, with what was put in or cut, its note, its author and its time. Earlier changes, sign-offs, take-backs and undos keep the numbers that they were made with. If a recut has since moved or cut their counts, they also say where the surviving ones are now, or that none is left. A shorter length alone doesn't make them say so.

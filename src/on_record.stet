@@ -3,6 +3,7 @@
 import server/private_rows { Private }
 import ../share/counts
 import ../share/counts { Span }
+import ../share/stamps { Stamp }
 import ./clearance
 import ./clearance { Change, Ruling }
 import ./state { Routine, State }
@@ -20,9 +21,23 @@ pub spec fn changes(db: State, routine_id: Str) -> [Change] {
   db.routines.row(routine_id)?.changes else []
 }
 
-// A screen that opened at `seen_revision` has the right number for every count up to `last`.
-pub spec fn has_same_numbers(db: State, routine_id: Str, seen_revision: Int, last: Int) -> Bool {
+// One of these is the change that a screen saw, unless it saw none.
+pub spec fn includes(saved: [Change], seen: Stamp) -> Bool {
+  seen.revision == 0
+    or any i, change in saved { i + 1 == seen.revision and change.at.ms() == seen.at_ms }
+}
+
+// A screen that opened at `seen_revision` has the right number for every count up to `last`, and no
+// restore has lost the latest change that it has seen.
+pub spec fn has_same_numbers(
+  db: State,
+  routine_id: Str,
+  seen_revision: Int,
+  seen_change: Stamp,
+  last: Int,
+) -> Bool {
   seen_revision <= changes(db, routine_id).size
+    and includes(changes(db, routine_id), seen_change)
     and not clearance.is_renumbered_since(changes(db, routine_id), seen_revision, last)
 }
 

@@ -2,6 +2,8 @@
 import server/backend { User }
 import ../share/counts
 import ../share/counts { Span }
+import ../share/stamps
+import ../share/stamps { Stamp }
 import ./access
 import ./account
 import ./clearance
@@ -84,11 +86,11 @@ pub data ListedRuling {
 }
 
 // The rulings are newest first. `undoable_id` is the first one's, if it's a take-back that the
-// viewer can undo. `revision` says how the counts in `progress` are numbered.
+// viewer can undo. `latest_change` says how the counts in `progress` are numbered.
 pub data Record {
   name: Text,
   progress: Progress,
-  revision: Size,
+  latest_change: Stamp,
   rulings: List<ListedRuling>,
   undoable_id: Text?,
 }
@@ -117,7 +119,7 @@ export query of_dancer(user: User, db: State, routine_id: Text, dancer_id: Text)
   Record {
     name: account.name_of(db, dancer_id),
     progress: from_standings(clearance.standings(routine.length, routine.changes, rulings)),
-    revision: routine.changes.size,
+    latest_change: stamps.latest(routine.change_times()),
     rulings: rulings.reversed().map(ruling => listed(db, routine, ruling)),
     undoable_id: if can_undo {
       access.newest_ruling_id(db, user, routine_id, dancer_id)

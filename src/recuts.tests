@@ -233,7 +233,8 @@ test "the section after a recut starts a fresh phrase" with test_tabs {
     expect sheet.texts(css(".count-sheet > :last-child .phrase:first-child .beats > *"))
       == List.filled_by(8, i => "{37 + i}")
 
-    tab = it.ash.client.open_tab("{it.page}/sign-off?dancer={it.ann.id}&from=33&to=52&revision=1")
+    tab = it.ash.client.open_tab("{it.page}/sign-off?dancer={it.ann.id}")
+    for (field, text) in [("From count", "33"), ("To count", "52")] { tab.type(field, text) }
     expect tab.texts(css(".phrase-number")) == ["5", "1", "2"]
     for target in ["Phrase 1, counts 37–44", "Clear counts 33–36, 45–52"] { tab.click(target) }
     expect it.cleared(it.ann) == [Span(33, 36), Span(45, 52)]

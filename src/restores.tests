@@ -2,7 +2,7 @@
 import test_tabs { BrowserTab, css }
 import server/scenarios { kill, start, wait }
 import ../share/counts { Span }
-import ../share/renumbering { putting_in }
+import ../share/renumbering { cutting, putting_in }
 import ./company { Company, back_up, pick, rehearse }
 import ./recuts { layout, with_sections }
 import ./requests { asked }
@@ -58,6 +58,87 @@ test "a restart stops nothing" with test_tabs {
     expect tab.count(css(".missed")) == 0
     tab.click("Clear counts 1–16")
     expect it.cleared(it.bo) == [Span(1, 16)]
+  })
+}
+
+test "a screen that opened before a lost change is stopped just if it had warned of it"
+    with test_tabs {
+  rehearse(it => {
+    backup = back_up()
+    tab = watch_bo(it)
+    (span, is_warned) = each((Span(5, 8), true), (Span(41, 48), false))
+    it.change(span)
+    wait(3s)
+    backup.restore()
+    wait(40s)
+    tab.reload()
+    tab.click("Clear counts 1–16")
+    expect tab.is_visible(warning) == is_warned and it.cleared(it.bo).is_empty() == is_warned
+  })
+}
+
+test "a take-back stops a screen that had seen a lost one" with test_tabs {
+  rehearse(it => {
+    backup = back_up()
+    it.take_back(it.bo, Span(41, 48))
+    tab = watch_bo(it)
+    backup.restore()
+    it.take_back(it.bo, Span(5, 8))
+    wait(40s)
+    tab.click("Clear counts 1–16")
+    expect tab.has_text(css("body"), "bo had counts 5–8 taken back")
+      and it.cleared(it.bo).is_empty()
+  })
+}
+
+test "counts from under a lost recut don't turn up in a new tab" with test_tabs {
+  rehearse(it => {
+    backup = back_up()
+    it.recut(cutting(1, 8))
+    tab = it.ash.client.open_tab("{it.page}/dancers/{it.bo.id}")
+    tab.click("Sign off counts 1–56")
+    tab.type("Note", "Sharper")
+    if each(true, false) { tab.type("To count", "40") }
+    backup.restore()
+    if each(true, false) { it.recut(putting_in(8, after: 0)) }
+    wait(40s)
+    address = tab.address()
+    tab.close()
+    again = it.ash.client.open_tab(address)
+    wait(3s)
+    expect (again.value("From count"), again.value("To count")) == ("", "")
+  })
+}
+
+test "an answer keeps a lost recut's numbers until it's started again" with test_tabs {
+  rehearse(it => {
+    id = asked(it, it.ann, Span(49, 64))
+    backup = back_up()
+    it.recut(putting_in(8, after: 0))
+    tab = it.ash.client.open_tab("/checks/{id}")
+    backup.restore()
+    wait(40s)
+    tab.click("Clear counts 57–72")
+    expect tab.has_text(css("body"), was_lost)
+    wait(2s)
+    for target in ["Start again", "Clear counts 49–64"] { tab.click(target) }
+    expect it.cleared(it.ann) == [Span(49, 64)]
+  })
+}
+
+test "a new name or title is saved, though its dialog had seen a lost change" with test_tabs {
+  with_sections(it => {
+    backup = back_up()
+    it.change(Span(41, 48))
+    (opener, field) = each(("Edit Chorus", "Name"), ("Edit routine", "Title"))
+    tab = it.cleo.open_tab("{it.page}/steps")
+    tab.click(opener)
+    tab.type(field, "Encore")
+    backup.restore()
+    wait(40s)
+    expect tab.count(css(".missed")) == 0
+    tab.click("Save")
+    expect tab.count(css("dialog[open]")) == 0 and tab.is_visible("Encore")
   })
 }
 
@@ -133,21 +214,27 @@ fn check_restore(saver: Saver, lost: Event, later: [Event]) {
     for event in later { event.happen(it) }
     tab.set_network(:ok)
     wait(40s)
-    before = everything(it)
-    if lost is not :nothing {
-      tab.click(saver.accept)
-      expect everything(it) == before
-      expect tab.is_visible(warning) and tab.has_text(css("body"), was_lost)
-      wait(2s)
-      tab.click("Start again")
-      expect saver.counts.all(field => tab.value(field) == "")
-      saver.enter_counts(tab)
-    }
-
-    expect tab.count(css(".missed")) == 0 and tab.value(saver.note) == "Sharper"
-    tab.click(saver.accept)
-    expect everything(it) != before
+    if lost is not :nothing { saver.expect_fresh_start(it, tab) }
+    saver.expect_save(it, tab)
   })
+}
+
+fn Saver.expect_fresh_start(self, company: Company, tab: BrowserTab) {
+  before = everything(company)
+  tab.click(@accept)
+  expect everything(company) == before
+  expect tab.is_visible(warning) and tab.has_text(css("body"), was_lost)
+  wait(2s)
+  tab.click("Start again")
+  expect @counts.all(field => tab.value(field) == "")
+  @enter_counts(tab)
+}
+
+fn Saver.expect_save(self, company: Company, tab: BrowserTab) {
+  before = everything(company)
+  expect tab.count(css(".missed")) == 0 and tab.value(@note) == "Sharper"
+  tab.click(@accept)
+  expect everything(company) != before
 }
 
 test "no counts are saved after losing a change or a recut that was seen, whatever takes its place"
@@ -165,4 +252,19 @@ test "no counts are saved after losing a change or a recut that was seen, whatev
 test "a restore that loses nothing that was seen stops nothing" with test_tabs {
   set_time_limit(2m)
   check_restore(each(Saver.all), :nothing, [:change])
+}
+
+test "no counts are saved after losing a recut that was warned of" with test_tabs {
+  set_time_limit(2m)
+  with_sections(it => {
+    _ = asked(it, it.ann, Span(9, 16))
+    (saver, backup) = (each(Saver.all), back_up())
+    tab = saver.filled_in(it)
+    it.recut(putting_in(8, after: 8))
+    wait(3s)
+    backup.restore()
+    wait(40s)
+    saver.expect_fresh_start(it, tab)
+    saver.expect_save(it, tab)
+  })
 }

@@ -2,6 +2,7 @@
 import calls { Edit }
 import server/backend { Now, Tx, User }
 import ../share/counts { Count, Span, max_count }
+import ../share/stamps { Stamp }
 import ./access
 import ./clearance { Change, Note }
 import ./on_record
@@ -15,8 +16,9 @@ import ./steps
 import ./steps { ListedChange }
 
 // What everyone who may see a routine is told about it. A dialog keeps the `revision` that it
-// opened with, and finds any later recut among `recuts`. Only a choreographer is sent the names of
-// the hidden sections, which a recut would remove.
+// opened with, finds any later recut among `recuts`, and tells by `change_times` if a restore has
+// lost one that it saw. Only a choreographer is sent the names of the hidden sections, which a
+// recut would remove.
 pub data Outline {
   key id: Text,
   details: Details,
@@ -25,6 +27,7 @@ pub data Outline {
   hidden_sections: List<Text>,
   is_in_cast: Bool,
   revision: Size,
+  change_times: List<Int>,
   recuts: List<ListedChange>,
 }
 
@@ -41,6 +44,7 @@ pub fn outline(db: State, user: User, id: Str, routine: Routine) -> Outline {
     },
     is_in_cast: routine.cast.has(user.id),
     revision: routine.changes.size,
+    change_times: routine.change_times(),
     recuts: steps.listed_recuts(db, routine),
   }
 }
@@ -91,6 +95,7 @@ export mutation update(
   edited: Edit<Setup>,
   seen_revision: Size = 0,
   seen_length: Count? = none,
+  seen_change: Stamp = Stamp {},
 ) -> Setup {
   // Clearance goes from the counts that are cut or added, and stays on all the others.
   claim if succeeds and on_record.is_valid(old db) {
@@ -100,7 +105,7 @@ export mutation update(
   }
 
   claim if succeeds and on_record.length(db, id) != on_record.length(old db, id) {
-    on_record.has_same_numbers(old db, id, seen_revision, max_count)
+    on_record.has_same_numbers(old db, id, seen_revision, seen_change, max_count)
   }
 
   var routine = access.routine_to_set(db, tx, id)
@@ -114,7 +119,7 @@ export mutation update(
   Setup { details, length } = edited.over(Setup { details: routine.details, length: shown_length })
   routine.details = details
   if length != shown_length {
-    routine.check_numbers(seen_revision, max_count)
+    routine.check_numbers(seen_revision, seen_change, max_count)
     resize(edit routine, tx, length)
     requests.trim(edit db, id, length)
   }

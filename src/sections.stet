@@ -5,6 +5,7 @@ import server/backend { Tx }
 import ../share/counts { Count, Span }
 import ../share/renumbering
 import ../share/renumbering { Recut }
+import ../share/stamps { Stamp }
 import ./access
 import ./clearance { Change, Note }
 import ./on_record
@@ -112,13 +113,14 @@ export mutation add(
   routine_id: Text,
   section: Section,
   seen_revision: Size = 0,
+  seen_change: Stamp = Stamp {},
 ) {
   claim if succeeds {
-    on_record.has_same_numbers(old db, routine_id, seen_revision, section.first)
+    on_record.has_same_numbers(old db, routine_id, seen_revision, seen_change, section.first)
   }
 
   routine = access.routine_to_set(db, tx, routine_id)
-  routine.check_numbers(seen_revision, section.first)
+  routine.check_numbers(seen_revision, seen_change, section.first)
   save(edit db, routine, (routine_id, tx.new_id()), section)
 }
 
@@ -137,6 +139,7 @@ export mutation update(
   rewrite: Rewrite?,
   seen_revision: Size = 0,
   seen_first: Count? = none,
+  seen_change: Stamp = Stamp {},
 ) -> Section {
   claim if succeeds {
     db.sections.row((routine_id, id)) is some(saved)
@@ -145,7 +148,7 @@ export mutation update(
   }
 
   claim if succeeds and (old db).sections.row((routine_id, id))?.first != result.first {
-    on_record.has_same_numbers(old db, routine_id, seen_revision, result.first)
+    on_record.has_same_numbers(old db, routine_id, seen_revision, seen_change, result.first)
   }
 
   // Nobody stays cleared under a new description, unless the choreographer has said that they do.
@@ -159,7 +162,7 @@ export mutation update(
 
   claim if succeeds and rewrite is some(:new_steps(NewSteps { span, note })) {
     span.last <= on_record.length(old db, routine_id)
-      and on_record.has_same_numbers(old db, routine_id, seen_revision, span.last)
+      and on_record.has_same_numbers(old db, routine_id, seen_revision, seen_change, span.last)
       and on_record.changes(db, routine_id)
         == on_record.changes(old db, routine_id)
           + [Change { span, note, author_id: tx.user_id, at: tx.now }]
@@ -179,13 +182,20 @@ export mutation update(
   if section.first == seen.first {
     section.first = saved.first
   } else {
-    routine.check_numbers(seen_revision, section.first)
+    routine.check_numbers(seen_revision, seen_change, section.first)
   }
 
   save(edit db, routine, (routine_id, id), section)
   match rewrite {
-    some(:new_steps(changed)) =>
-      steps.change(edit db, edit tx, routine_id, changed.span, changed.note, seen_revision)
+    some(:new_steps(changed)) => steps.change(
+      edit db,
+      edit tx,
+      routine_id,
+      changed.span,
+      changed.note,
+      seen_revision,
+      seen_change,
+    )
     some(:wording) => {}
     none => if section.steps != saved.steps {
       fail calls.invalid("Choose whether the steps changed, or only the wording.")

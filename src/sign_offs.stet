@@ -5,6 +5,7 @@ import server/backend { Tx, User }
 import server/private_rows { Private }
 import ../share/counts
 import ../share/counts { Span }
+import ../share/stamps { Stamp }
 import ./access
 import ./account
 import ./clearance
@@ -18,10 +19,12 @@ import ./state { Routine, State }
 // `passed` is the part of `watched` to clear. `seen_revision` is the routine's when the assistant
 // opened their screen, and `seen_take_back` is the id of the latest take-back that was listed then,
 // or "" if none was. A later one has a greater id, whichever dancer it's for.
+// `seen_change` is the latest change or recut that the screen opened with, or has warned of.
 pub data SignOff {
   watched: Span,
   passed: List<Span>,
   seen_revision: Size,
+  seen_change: Stamp = Stamp {},
   seen_take_back: Text = "",
   note: Note,
 }
@@ -53,6 +56,7 @@ spec fn may_rule_on(db: State, tx: Tx, routine_id: Str, dancer_ids: [Text], span
 
 spec fn is_up_to_date(changes: [Change], sign_off: SignOff) -> Bool {
   sign_off.seen_revision <= changes.size
+    and on_record.includes(changes, sign_off.seen_change)
     and not clearance.is_renumbered_since(changes, sign_off.seen_revision, sign_off.watched.last)
     and every count: Int {
       not (counts.covers(sign_off.passed, count)
@@ -158,7 +162,7 @@ pub fn record(
 fn check_up_to_date(routine: Routine, sign_off: SignOff) {
   claim succeeds == is_up_to_date(routine.changes, sign_off)
 
-  routine.check_numbers(sign_off.seen_revision, sign_off.watched.last)
+  routine.check_numbers(sign_off.seen_revision, sign_off.seen_change, sign_off.watched.last)
   missed =
     clearance.missed_change(routine.changes, sign_off.seen_revision, sign_off.passed) else return
   changed = counts.describe([missed.span])
@@ -206,10 +210,11 @@ export mutation take_back(
   span: Span,
   note: Note,
   seen_revision: Size = 0,
+  seen_change: Stamp = Stamp {},
 ) {
   claim succeeds
     == (may_rule_on(old db, old tx, routine_id, [dancer_id], span)
-      and on_record.has_same_numbers(old db, routine_id, seen_revision, span.last))
+      and on_record.has_same_numbers(old db, routine_id, seen_revision, seen_change, span.last))
   claim if succeeds {
     on_record.sets_just(old db, db, routine_id, [dancer_id], [span], is_given: false)
   }
@@ -227,7 +232,7 @@ export mutation take_back(
   }
 
   routine = access.routine_to_rule_on(db, tx, routine_id, [dancer_id])
-  routine.check_numbers(seen_revision, span.last)
+  routine.check_numbers(seen_revision, seen_change, span.last)
   routine.check_has(span)
   ruling = Ruling {
     verdict: :taken_back,

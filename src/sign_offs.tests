@@ -549,7 +549,8 @@ test "one dancer's note and ticks don't turn up on another's screen" with test_t
   })
 }
 
-test "a screen from before a backup was restored counts as having seen no change" with test_tabs {
+test "a screen that an earlier build kept has to start again if it's ahead of the routine"
+    with test_tabs {
   rehearse(it => {
     it.change(Span(9, 16))
     id = asked(it, it.ann, Span(1, 16))
@@ -557,9 +558,10 @@ test "a screen from before a backup was restored counts as having seen no change
     tab.store(:session, "answer {id}", `{"seen_revision": 2}`)
     tab.reload()
     tab.click("Clear counts 1–16")
-    expect is_refused(tab)
+    expect tab.has_text(css("body"), "This screen doesn't match the saved routine.")
+    expect it.record(it.ann).rulings.is_empty()
     wait(2s)
-    for target in ["Start again with the new steps", "Clear counts 1–16"] { tab.click(target) }
+    for target in ["Start again", "Clear counts 1–16"] { tab.click(target) }
     expect it.cleared(it.ann) == [Span(1, 16)]
   })
 }

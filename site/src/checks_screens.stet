@@ -80,9 +80,11 @@ view AnswerForm(found: RequestToAnswer) {
   var entered = entries.resume(@screen, Entries {}.having_seen(found.changes, found.take_backs))
   live missed = missed_recuts.since(found.routine, @entered.seen_revision)
 
-  // A recut moves the request, but its screen keeps the old numbers until it's started again.
+  // A recut or a restore moves the request, but its screen keeps the old numbers until it's started
+  // again.
   live watched = if @entered.asked is some(asked)
-      and missed_recuts.renumber_any(@missed, [asked.last]) {
+      and (@entered.has_seen_lost_change(found.changes)
+        or missed_recuts.renumber_any(@missed, [asked.last])) {
     asked.span()
   } else {
     found.request.span

@@ -24,6 +24,7 @@ view DancerScreen(
   live record = await Server.progress.of_dancer(id, dancer_id)
   live waiting = await Server.requests.of_dancer(id, dancer_id)
   live asked = @waiting.map(request => request.span)
+  live seen = @record.latest_change
   live is_mine = dancer_id == @me.id
   var is_asking = false
   var suggested: Span? = none
@@ -67,7 +68,7 @@ view DancerScreen(
               <a
                 class="button small"
                 aria-label="Sign off {counts.describe([gap])}"
-                href="/routines/{id}/sign-off?dancer={dancer_id}&from={gap.first}&to={gap.last}&revision={@record.revision}"
+                href="/routines/{id}/sign-off?dancer={dancer_id}&from={gap.first}&to={gap.last}&revision={@seen.revision}&at={@seen.at_ms}"
               >
                 "Sign off"
               </a>
@@ -203,7 +204,7 @@ view TakeBackButton(routine: Outline, dancer_id: Text, name: Str) {
       accept="Take it back"
       on.save={
         await Server.sign_offs.take_back(
-          routine.id, dancer_id, value.span, value.note, value.seen_revision,
+          routine.id, dancer_id, value.span, value.note, value.seen_revision, value.seen_change,
         )
       }
       on.close={@is_open = false}

@@ -4,14 +4,18 @@
 import json { Json }
 import router
 import ../../share/counts { Count, Span }
+import ../../share/stamps
+import ../../share/stamps { Stamp }
 import ../../src/sign_offs { ListedTakeBack }
 import ../../src/steps { ListedChange }
 
 // `seen_revision` and `seen_take_back` are the latest when the screen was opened. They mustn't
 // follow the live queries. The assistant is watching the dancer and not the screen, so a change or
-// a take-back that arrives there hasn't been seen until they say so.
+// a take-back that arrives there hasn't been seen until they say so. `seen_change` is for noticing
+// a restore, and also covers any change that the screen has warned of.
 pub data Entries {
   seen_revision: Size = 0,
+  seen_change: Stamp = Stamp {},
   seen_take_back: Text = "",
   dancer_ids: List<Text> = [],
   first: Count? = none,
@@ -33,7 +37,20 @@ pub fn Asked.span(self) -> Span { Span(@first, @last) }
 // For a screen that's being opened, or started again.
 pub fn Entries.having_seen(self, changes: [ListedChange], take_backs: [ListedTakeBack]) -> Entries {
   seen_take_back = take_backs.max_by(take_back => take_back.id)?.id else ""
-  Entries { ..self, seen_revision: changes.size, seen_take_back }
+  Entries {
+    ..self,
+    seen_revision: changes.size,
+    seen_change: stamps.latest(times_of(changes)),
+    seen_take_back,
+  }
+}
+
+pub fn Entries.has_seen_lost_change(self, changes: [ListedChange]) -> Bool {
+  @seen_revision > changes.size or @seen_change.is_lost_from(times_of(changes))
+}
+
+pub fn times_of(changes: [ListedChange]) -> List<Int> {
+  changes.reversed().map(change => change.at.ms())
 }
 
 pub fn Entries.without_counts(self) -> Entries {
@@ -61,13 +78,10 @@ pub fn stored(screen: Str) -> Entries? {
 pub fn resume(screen: Str, blank: Entries) -> Entries {
   if @visit is some(current) and current.screen == screen { return current.entries }
   kept = stored(screen) else return blank
-  Entries { seen_revision, seen_take_back, asked, .. } = kept
-  untouched = Entries { ..blank, seen_revision, seen_take_back, asked }
+  Entries { seen_revision, seen_change, seen_take_back, asked, .. } = kept
+  untouched = Entries { ..blank, seen_revision, seen_change, seen_take_back, asked }
   is_untouched = kept == untouched or kept == untouched.without_counts()
-  if is_untouched and router.arrival is :pushed { return blank }
-
-  // If the server has gone back to a backup, there's no telling which of its changes were seen.
-  if kept.seen_revision > blank.seen_revision { Entries { ..kept, seen_revision: 0 } } else { kept }
+  if is_untouched and router.arrival is :pushed { blank } else { kept }
 }
 
 pub fn keep(screen: Str, entries: Entries) {

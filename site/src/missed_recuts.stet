@@ -1,7 +1,9 @@
-// Tells a screen or a dialog that a recut has left it with old numbers.
+// Tells a screen or a dialog that a recut or a restore has left it with old numbers.
 import ../../share/counts { Count, Span }
 import ../../share/renumbering
 import ../../share/renumbering { Recut }
+import ../../share/stamps
+import ../../share/stamps { Stamp }
 import ../../src/routines { Outline }
 import ../../src/steps { ListedChange }
 import ./steps_screen { ChangeList }
@@ -29,6 +31,62 @@ pub fn remove_all(missed: [ListedChange], asked: Span) -> Bool {
   var left = asked
   for recut in oldest_first(missed) { left = recut.stretched(left) else return true }
   false
+}
+
+// What a dialog has seen of its routine, since it was opened or started again.
+pub helper dialog_opening(routine: Outline) {
+  var opened = stamps.latest(routine.change_times)
+  var warned_of: Stamp? = none
+  var restarts = 0
+
+  pub live seen_revision = @opened.revision
+  pub live seen_change = @warned_of else @opened
+  pub live missed = since(routine, @seen_revision)
+  pub live is_restored = @seen_change.is_lost_from(routine.change_times)
+
+  // For the fields that hold counts. A new key empties them, and stops the page from putting back
+  // what was typed under other numbers.
+  pub live fields_key = "{@opened.revision} {@opened.at_ms} {@restarts}"
+
+  // These say whether the server will refuse a save that names these counts, or a new length or a
+  // recut.
+  pub fn refuses(named: [Int?]) -> Bool { @is_restored or renumber_any(@missed, named) }
+  pub live is_outdated = @is_restored or not @missed.is_empty()
+
+  pub fn note_warning() {
+    if not @is_restored { @warned_of = stamps.latest(routine.change_times) }
+  }
+
+  pub fn start_again() {
+    (@opened, @warned_of) = (stamps.latest(routine.change_times), none)
+    @restarts += 1
+  }
+}
+
+// Says why a dialog's counts can't be saved.
+pub view Outdated(opening: dialog_opening, on.start_again) {
+  // If a restore lost what's being warned of, the warning would otherwise just go.
+  task note_warning {
+    restart on opening.missed.size
+
+    opening.note_warning()
+  }
+
+  if opening.is_restored {
+    <Restored on.start_again={on.start_again()}/>
+  } else {
+    <MissedRecuts missed={opening.missed} on.start_again={on.start_again()}/>
+  }
+}
+
+pub view Restored(on.start_again) {
+  <div class="missed stack" role="alert">
+    <strong class="warning">"A backup has been restored since you opened this."</strong>
+    <p class="muted">
+      "It lacks a change or a recut that this screen had seen. The counts here may be on other steps now, so they can't be saved."
+    </p>
+    <div class="row"><button type="button" on.click={on.start_again()}>"Start again"</button></div>
+  </div>
 }
 
 pub view MissedRecuts(missed: [ListedChange], children: view(), on.start_again) {

@@ -9,8 +9,7 @@ import ../../src/clearance { Note }
 import ../../src/recuts
 import ../../src/routines { Outline }
 import ./layout { Field }
-import ./missed_recuts
-import ./missed_recuts { MissedRecuts }
+import ./missed_recuts { Outdated, dialog_opening }
 import ./wording
 
 type Position = Int where 0 <= it <= max_count, "Enter a count, or 0 for the start."
@@ -35,11 +34,15 @@ fn Numbers.recut(self, splice: Splice) -> Recut? {
 pub view RecutDialog(routine: Outline, on.close) {
   var splice = Splice.put_in
   var numbers = Numbers {}
-  var seen_revision = routine.revision
-  live missed = missed_recuts.since(routine, @seen_revision)
+  live opening = dialog_opening(routine)
+
+  fn start_again() {
+    @opening.start_again()
+    @numbers = Numbers {}
+  }
 
   fn save(recut: Recut, note: Note) {
-    await Server.recuts.make(routine.id, recut, note, @seen_revision)
+    await Server.recuts.make(routine.id, recut, note, @opening.seen_revision, @opening.seen_change)
     await on.close()
   }
 
@@ -67,15 +70,12 @@ pub view RecutDialog(routine: Outline, on.close) {
           "Cut counts"
         </button>
       </div>
-      <NumberFields key={@seen_revision} splice={@splice} numbers={edit @numbers}/>
-      if not @missed.is_empty() {
-        <MissedRecuts
-          missed={@missed}
-          on.start_again={(@seen_revision, @numbers) = (routine.revision, Numbers {})}
-        />
+      <NumberFields key={@opening.fields_key} splice={@splice} numbers={edit @numbers}/>
+      if @opening.is_outdated {
+        <Outdated opening={@opening} on.start_again={start_again()}/>
       }
       <div role="status">
-        if @missed.is_empty() and @numbers.recut(@splice) is some(recut) {
+        if not @opening.is_outdated and @numbers.recut(@splice) is some(recut) {
           <Preview routine={routine} recut={recut}/>
         }
       </div>

@@ -5,8 +5,7 @@ import widgets/dialog
 import ../../share/counts { Count }
 import ../../src/routines { Outline, Setup }
 import ./layout { Field }
-import ./missed_recuts
-import ./missed_recuts { MissedRecuts }
+import ./missed_recuts { Outdated, dialog_opening }
 
 pub view NewRoutineDialog(on.close) {
   var draft = Draft<Setup>.blank()
@@ -31,12 +30,11 @@ pub view NewRoutineDialog(on.close) {
 }
 
 pub view EditRoutineDialog(routine: Outline, on.close) {
-  var seen_revision = routine.revision
-  live missed = missed_recuts.since(routine, @seen_revision)
+  live opening = dialog_opening(routine)
 
   // The length follows other people's edits, but not a recut, which mustn't stop a new title.
   var length_before: Count = routine.length
-  live seen_length = if @missed.is_empty() { routine.length } else { @length_before }
+  live seen_length = if @opening.missed.is_empty() { routine.length } else { @length_before }
   var draft = Draft.of(Setup { details: routine.details, length: @seen_length })
 
   task follow_length {
@@ -50,7 +48,7 @@ pub view EditRoutineDialog(routine: Outline, on.close) {
     skip if running
 
     details = copy @draft.details
-    @seen_revision = routine.revision
+    @opening.start_again()
     await next_draw()
     @draft.details = details
     editing.enter(edit @draft.length, "")
@@ -60,13 +58,14 @@ pub view EditRoutineDialog(routine: Outline, on.close) {
     <h2>"Edit the routine"</h2>
     <form
       edits={edit @draft}
-      key={@seen_revision}
+      key={@opening.fields_key}
       on.submit={
         await Server.routines.update(
           routine.id,
           form,
-          seen_revision: @seen_revision,
+          seen_revision: @opening.seen_revision,
           seen_length: @seen_length,
+          seen_change: @opening.seen_change,
         )
         on.close()
       }
@@ -76,9 +75,9 @@ pub view EditRoutineDialog(routine: Outline, on.close) {
         <input type="checkbox" checked={edit @draft.details.is_wrapped}/>
         "It's wrapped, so put it away"
       </label>
-      if not @missed.is_empty() {
+      if @opening.is_outdated {
         if @draft.length.value() != @seen_length {
-          <MissedRecuts missed={@missed} on.start_again={start_again()}/>
+          <Outdated opening={@opening} on.start_again={start_again()}/>
         }
       } else if @draft.length.value() is some(length) and length < routine.length {
         <p class="alert warning">

@@ -6,10 +6,9 @@ import widgets/dialog
 import ../../share/counts { Count, Span }
 import ../../src/routines { Outline }
 import ../../src/sections { PlacedSection, Section }
-import ../../src/steps { ListedChange }
 import ./layout { Field }
 import ./missed_recuts
-import ./missed_recuts { MissedRecuts }
+import ./missed_recuts { Outdated, dialog_opening }
 import ./span_dialog { SpanFields }
 import ./steps_screen { ChangeButton, ChangeWarning }
 import ./wording
@@ -101,11 +100,10 @@ view SectionButtons(routine: Outline, placed: PlacedSection, on.edit) {
 
 view NewSectionDialog(routine: Outline, on.close) {
   var draft = Draft<Section>.blank()
-  var seen_revision = routine.revision
-  live missed = missed_recuts.since(routine, @seen_revision)
+  live opening = dialog_opening(routine)
 
   fn start_again() {
-    @seen_revision = routine.revision
+    @opening.start_again()
     editing.enter(edit @draft.first, "")
   }
 
@@ -115,13 +113,18 @@ view NewSectionDialog(routine: Outline, on.close) {
       edits={edit @draft}
       key={routine.id}
       on.submit={
-        await Server.sections.add(routine.id, form, seen_revision: @seen_revision)
+        await Server.sections.add(
+          routine.id,
+          form,
+          seen_revision: @opening.seen_revision,
+          seen_change: @opening.seen_change,
+        )
         on.close()
       }
     >
       <SectionFields section={edit @draft}/>
-      if missed_recuts.renumber_any(@missed, [@draft.first.value()]) {
-        <MissedRecuts missed={@missed} on.start_again={start_again()}/>
+      if @opening.refuses([@draft.first.value()]) {
+        <Outdated opening={@opening} on.start_again={start_again()}/>
       }
       <SaveOrCancel on.close={on.close()}/>
     </form>
@@ -131,16 +134,14 @@ view NewSectionDialog(routine: Outline, on.close) {
 view EditSectionDialog(routine: Outline, opened: PlacedSection, on.close) {
   live current = routine.sections.first_where(placed => placed.id == opened.id)
   live section = (@current else opened).section
-  var seen_revision = routine.revision
-  live missed = missed_recuts.since(routine, @seen_revision)
+  live opening = dialog_opening(routine)
 
   // The start follows other people's edits, but not a recut, which mustn't stop a new name.
   var seen_first: Count = opened.section.first
-  live first = missed_recuts.start_as_seen(@missed, @seen_first, @section.first)
+  live first = missed_recuts.start_as_seen(@opening.missed, @seen_first, @section.first)
   var draft = Draft.of(Section { ..@section, first: @first })
   live has_new_start = @draft.first.value() != @first
-  live is_start_refused =
-    @has_new_start and missed_recuts.renumber_any(@missed, [@draft.first.value()])
+  live is_start_refused = @has_new_start and @opening.refuses([@draft.first.value()])
   live is_rewritten = @draft.steps.text() != @section.steps
   var rewriting = Rewriting {}
 
@@ -155,7 +156,8 @@ view EditSectionDialog(routine: Outline, opened: PlacedSection, on.close) {
     skip if running
 
     (typed, chosen, had_new_start) = (copy @draft, copy @rewriting, @has_new_start)
-    (@seen_revision, @seen_first) = (routine.revision, @section.first)
+    @opening.start_again()
+    @seen_first = @section.first
     await next_draw()
     (@draft.name, @draft.steps) = (typed.name, typed.steps)
     @rewriting = Rewriting { ..chosen, suggests_counts: not chosen.has_new_steps }
@@ -166,14 +168,15 @@ view EditSectionDialog(routine: Outline, opened: PlacedSection, on.close) {
     <h2>"Edit the section"</h2>
     <form
       edits={edit @draft}
-      key={@seen_revision}
+      key={@opening.fields_key}
       on.submit={
         await Server.sections.update(
           routine.id,
           opened.id,
           form,
-          seen_revision: @seen_revision,
+          seen_revision: @opening.seen_revision,
           seen_first: @seen_first,
+          seen_change: @opening.seen_change,
         )
         on.close()
       }
@@ -183,7 +186,7 @@ view EditSectionDialog(routine: Outline, opened: PlacedSection, on.close) {
       }
       <SectionFields section={edit @draft}/>
       if @is_start_refused {
-        <MissedRecuts missed={@missed} on.start_again={start_again()}/>
+        <Outdated opening={@opening} on.start_again={start_again()}/>
       }
       if @is_rewritten {
         <RewriteChoice
@@ -191,7 +194,8 @@ view EditSectionDialog(routine: Outline, opened: PlacedSection, on.close) {
           first={@draft.first.value() else @first}
           listed={routine.sections}
           entered={edit @rewriting}
-          missed={if @is_start_refused { [] } else { @missed }}
+          opening={@opening}
+          is_warned={@is_start_refused}
           on.start_again={start_again()}
         />
       }
@@ -208,7 +212,8 @@ view RewriteChoice(
   first: Count,
   listed: [PlacedSection],
   edit entered: Rewriting,
-  missed: [ListedChange],
+  opening: dialog_opening,
+  is_warned: Bool,
   on.start_again,
 ) {
   // The suggested counts mustn't move with someone else's edit, as in SpanDialog.
@@ -244,7 +249,8 @@ view RewriteChoice(
       suggested={if @entered.suggests_counts { span_from(@sections, id, first) } else { none }}
       note_label="What changed"
       note={edit @entered.note}
-      missed={missed}
+      opening={opening}
+      is_warned={is_warned}
       on.start_again={on.start_again()}
       prefix="rewrite.new_steps."
     />

@@ -3,6 +3,7 @@ import calls
 import widgets/relative_time { RelativeTime }
 import ../../share/counts
 import ../../share/counts { Span }
+import ../../share/stamps
 import ../../src/clearance { Note }
 import ../../src/routines { Outline }
 import ../../src/sign_offs { ListedTakeBack, SignOff }
@@ -11,7 +12,7 @@ import ./count_sheet { CountSheet }
 import ./entries
 import ./entries { Entries }
 import ./missed_recuts
-import ./missed_recuts { MissedRecuts }
+import ./missed_recuts { MissedRecuts, Restored }
 import ./steps_screen { ChangeList, MovedTo }
 
 // `entered` has to start as `entries.resume` gives it for `screen`.
@@ -34,11 +35,23 @@ pub view SignOffForm(
       .filter(change => change.recut is none)
       .map(change => change.span)
     + @missed_take_backs.flat_map(take_back => take_back.moved_to else take_back.spans)
-  live has_old_numbers = missed_recuts.renumber_any(
-    missed_recuts.since(routine, @entered.seen_revision),
-    [@entered.first, @entered.last, watched?.last],
-  )
+  live is_restored = @entered.has_seen_lost_change(changes)
+  live has_old_numbers = @is_restored
+    or missed_recuts.renumber_any(missed_recuts.since(routine, @entered.seen_revision), [
+      @entered.first,
+      @entered.last,
+      watched?.last,
+    ])
   live passed = if watched is some(span) { without(span, @entered.held_back) } else { [] }
+  live has_missed_counts = counts.share_a_count(@missed_spans, @passed)
+
+  // If a restore lost what's being warned of, the warning would otherwise just go.
+  task note_warning {
+    run while not @is_restored and (@has_old_numbers or @has_missed_counts)
+    restart on changes.size
+
+    @entered.seen_change = stamps.latest(entries.times_of(changes))
+  }
 
   task keep_entries {
     restart on @entered
@@ -58,11 +71,23 @@ pub view SignOffForm(
     }
   }
 
+  fn start_again() {
+    @entered = @entered.without_counts().having_seen(changes, take_backs)
+  }
+
   fn save() {
     span = watched else return
     note = Note.of(@entered.note) else fail calls.invalid("Keep the note to 1,000 characters.")
-    Entries { seen_revision, seen_take_back, .. } = @entered
-    await on.save(SignOff { watched: span, passed: @passed, seen_revision, seen_take_back, note })
+    Entries { seen_revision, seen_change, seen_take_back, .. } = @entered
+    await on.save(SignOff {
+      watched: span,
+      passed: @passed,
+      seen_revision,
+      seen_change,
+      seen_take_back,
+      note,
+    })
+
     entries.forget(screen)
   }
 
@@ -83,14 +108,13 @@ pub view SignOffForm(
       "Note"
       <textarea value={edit @entered.note} placeholder="What to work on. Optional."></textarea>
     </label>
-    if @has_old_numbers {
-      <MissedRecuts
-        missed={@missed_changes}
-        on.start_again={@entered = @entered.without_counts().having_seen(changes, take_backs)}
-      >
+    if @is_restored {
+      <Restored on.start_again={start_again()}/>
+    } else if @has_old_numbers {
+      <MissedRecuts missed={@missed_changes} on.start_again={start_again()}>
         <MissedTakeBacks take_backs={@missed_take_backs}/>
       </MissedRecuts>
-    } else if counts.share_a_count(@missed_spans, @passed) {
+    } else if @has_missed_counts {
       <Missed
         changes={@missed_changes.filter(change => change.recut is none)}
         take_backs={@missed_take_backs}

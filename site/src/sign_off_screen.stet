@@ -3,6 +3,7 @@ import router
 import widgets/combobox { Option }
 import widgets/toasts
 import ../../share/counts { Count, Span, max_count }
+import ../../share/stamps { Stamp }
 import ../../src/account
 import ../../src/casting { CastMember }
 import ../../src/routines { Outline }
@@ -16,14 +17,15 @@ import ./people_picker { PeoplePicker }
 import ./routine_layout { RoutineLayout }
 import ./sign_off_form { SignOffForm }
 
-// A link can suggest the dancer and the counts, as they were numbered at `revision`. It may be
-// followed at any later time.
+// A link can suggest the dancer and the counts, as they were numbered after the change that
+// `revision` and `at` are the stamp of. It may be followed at any later time.
 view SignOffScreen(
   id: Text,
   dancer: List<Text> = [],
   from: Count? = none,
   to: Count? = none,
   revision: Size = 0,
+  at: Int = 0,
 ) at "/routines/{id}/sign-off" in RoutineLayout {
   live me = await Server.account.me()
   live routine = await Server.routines.one(id)
@@ -36,7 +38,7 @@ view SignOffScreen(
 
   // This goes by `changes`, as the screen's revision does. `routine` is shared with the layout, and
   // may be behind when the screen appears.
-  live has_same_numbers = revision <= @changes.size
+  live has_same_numbers = not Stamp { revision, at_ms: at }.is_lost_from(entries.times_of(@changes))
     and not missed_recuts.renumber_any(
       @changes.filter(change => change.revision > revision and change.recut is not none),
       [from, to],
@@ -62,12 +64,16 @@ view GroupForm(
   others: [CastMember],
 ) {
   var entered = entries.resume(screen, blank)
+  live is_restored = @entered.has_seen_lost_change(changes)
+  live last_recut = changes.first_where(
+    change => change.recut is not none and change.revision <= @entered.seen_revision
+  )
 
   // Counts with old numbers stay as typed, even if a cut has left them past the end.
-  live has_old_numbers = missed_recuts.renumber_any(
-    missed_recuts.since(routine, @entered.seen_revision),
-    [@entered.last],
-  )
+  live has_old_numbers = @is_restored
+    or missed_recuts.renumber_any(missed_recuts.since(routine, @entered.seen_revision), [
+      @entered.last,
+    ])
 
   <div class="who-and-where">
     <PeoplePicker
@@ -78,8 +84,11 @@ view GroupForm(
     />
 
     // The page puts typing back by itself, as after a closed tab. The key stops that across a
-    // recut.
-    <div class="pair" key={routine.recuts.count(recut => recut.revision <= @entered.seen_revision)}>
+    // recut, or the loss of one.
+    <div
+      class="pair"
+      key={if @is_restored { -1 } else { @last_recut.map(recut => recut.at.ms()) else 0 }}
+    >
       <Field label="From count" value={edit @entered.first} inputmode="numeric"/>
       <Field label="To count" value={edit @entered.last} inputmode="numeric"/>
     </div>

@@ -1,15 +1,14 @@
 // A dialog that asks for a range of counts and a note.
 import widgets/dialog
 import ../../share/counts { Span }
+import ../../share/stamps { Stamp }
 import ../../src/clearance { Note }
 import ../../src/routines { Outline }
-import ../../src/steps { ListedChange }
 import ./layout { Field }
-import ./missed_recuts
-import ./missed_recuts { MissedRecuts }
+import ./missed_recuts { Outdated, dialog_opening }
 
-// `seen_revision` is the routine's when the dialog was opened, or started again.
-pub data NotedSpan { span: Span, note: Note, seen_revision: Size }
+// The last two are as `dialog_opening` gives them.
+pub data NotedSpan { span: Span, note: Note, seen_revision: Size, seen_change: Stamp }
 
 // The fields start with `span`, if there is one. The children say what saving will do.
 pub view SpanDialog(
@@ -24,27 +23,41 @@ pub view SpanDialog(
 ) {
   // The counts mustn't move under someone who has checked them and gone on to the note.
   var suggested = span
-  var seen_revision = routine.revision
-  var note = ""
+  var typed_note = ""
+  live opening = dialog_opening(routine)
+
+  fn save(span: Span, note: Note) {
+    await on.save(NotedSpan {
+      span,
+      note,
+      seen_revision: @opening.seen_revision,
+      seen_change: @opening.seen_change,
+    })
+
+    await on.close()
+  }
+
+  fn start_again() {
+    @opening.start_again()
+    @suggested = none
+  }
 
   <dialog.Dialog aria-label={title} on.close={on.close()}>
     <h2>{title}</h2>
     <form
       on.submit={
         // allow(unchecked-edit): The span is only a suggestion, and nothing is replaced.
-        await on.save(form)
-        await on.close()
+        await save(form)
       }
     >
       children()
-      <input type="hidden" name="seen_revision" value={@seen_revision}/>
       <SpanFields
-        key={@seen_revision}
+        key={@opening.fields_key}
         suggested={@suggested}
         note_label={note_label}
-        note={edit @note}
-        missed={missed_recuts.since(routine, @seen_revision)}
-        on.start_again={(@seen_revision, @suggested) = (routine.revision, none)}
+        note={edit @typed_note}
+        opening={@opening}
+        on.start_again={start_again()}
       />
       <footer>
         <button type="button" on.click={on.close()}>"Cancel"</button>
@@ -55,12 +68,13 @@ pub view SpanDialog(
 }
 
 // The fields for a form's `span` and `note`. `prefix` is the path to those, if they're in a record.
-// `missed` has the recuts since the form was opened.
+// `is_warned` says that the form is already offering to start again.
 pub view SpanFields(
   suggested: Span?,
   note_label: Str,
   edit note: Text,
-  missed: [ListedChange],
+  opening: dialog_opening,
+  is_warned: Bool = false,
   prefix: Literal = "",
   on.start_again,
 ) {
@@ -94,8 +108,8 @@ pub view SpanFields(
   named =
     [@first else @suggested_first, @last else @suggested_last].map(text => text.trim().to_int())
 
-  if missed_recuts.renumber_any(missed, named) {
-    <MissedRecuts missed={missed} on.start_again={on.start_again()}/>
+  if opening.refuses(named) and not is_warned {
+    <Outdated opening={opening} on.start_again={on.start_again()}/>
   }
   <label>
     {note_label} <textarea name="{prefix}note" value={edit @note} placeholder="Optional"></textarea>
