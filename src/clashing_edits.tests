@@ -3,7 +3,7 @@ import calls { Edit }
 import test_tabs { BrowserTab, css }
 import server/scenarios { wait }
 import ../share/counts { Span }
-import ../share/renumbering { cutting }
+import ../share/renumbering { cutting, putting_in }
 import ./company { Company }
 import ./recuts { layout, with_sections }
 import ./routines { Outline, Setup }
@@ -78,4 +78,116 @@ test "starting again asks about someone else's tempo just if one was typed" with
     expect finale(it).details.tempo == 100 and finale(it).length == if is_typed { 56 } else { 64 }
     expect tab.count(css("button", text: "Keep mine")) == if is_typed { 1 } else { 0 }
   })
+}
+
+// ## Every field of both dialogs
+
+// `mine` is what Cleo types.
+table Part      | label: Str           | mine: Str {
+  title         | "Title"              | "Encore"
+  phrase_length | "Counts in a phrase" | "6"
+  tempo         | "Counts a minute"    | "90"
+  length        | "Length in counts"   | "60"
+  name          | "Name"               | "Refrain"
+  steps         | "The steps"          | "Double pirouette"
+  first         | "Starts at count"    | "45"
+}
+
+// The field for counts that's in the same dialog.
+fn Part.counts(self) -> Part {
+  if self is :name | :steps | :first { :first } else { :length }
+}
+
+fn Part.save_theirs(self, company: Company) {
+  match self {
+    :title => edit_finale(company, (edit setup) => setup.details.title = "Reprise")
+    :phrase_length => edit_finale(company, (edit setup) => setup.details.phrase_length = 4)
+    :tempo => edit_finale(company, (edit setup) => setup.details.tempo = 100)
+    :length => edit_finale(company, (edit setup) => setup.length = 72)
+    :name => edit_chorus(company, (edit section) => section.name = "Hook")
+    :steps => edit_chorus(company, (edit section) => section.steps = "Kneel")
+    :first => edit_chorus(company, (edit section) => section.first = 41)
+  }
+}
+
+fn Part.saved(self, company: Company) -> Text {
+  Outline { details, length, .. } = finale(company)
+  match self {
+    :title => details.title
+    :phrase_length => "{details.phrase_length}"
+    :tempo => "{details.tempo else 0}"
+    :length => "{length}"
+    :name => chorus(company).name
+    :steps => chorus(company).steps
+    :first => "{chorus(company).first}"
+  }
+}
+
+fn Part.open_dialog(self, company: Company) -> BrowserTab {
+  tab = company.cleo.open_tab("{company.page}/steps")
+  tab.click(if @counts() is :first { "Edit Chorus" } else { "Edit routine" })
+  tab
+}
+
+fn Part.enter_mine(self, tab: BrowserTab) { tab.type(@label, @mine) }
+
+fn press_save(tab: BrowserTab) {
+  wait(2s)
+  if tab.is_visible("Only the wording changed") { tab.click("Only the wording changed") }
+  tab.click("Save")
+}
+
+type Turn = before_recut | after_recut | before_second_recut | after_starting_again
+
+// Cleo types `typed` and new counts, and `edited` is saved by someone else at `turn`.
+fn check_clash(typed: Part, edited: Part, turn: Turn, keeps_mine: Bool) {
+  with_sections(it => {
+    tab = typed.open_dialog(it)
+    for field in [typed, typed.counts()] { field.enter_mine(tab) }
+    if turn is :before_recut | :before_second_recut { edited.save_theirs(it) }
+    it.recut(cutting(1, 8))
+    if turn is :after_recut { edited.save_theirs(it) }
+    for round in 0..(if turn is :before_second_recut { 2 } else { 1 }) {
+      if round == 1 { it.recut(putting_in(4, after: 0)) }
+      wait(3s)
+      tab.click(start_again)
+      expect tab.value(typed.counts().label) == ""
+      typed.counts().enter_mine(tab)
+    }
+
+    if turn is :after_starting_again { edited.save_theirs(it) }
+    theirs = edited.saved(it)
+    press_save(tab)
+    is_clash = edited == typed or edited == typed.counts()
+    expect edited.saved(it) == theirs
+    expect tab.count(css("button", text: "Keep mine")) == if is_clash { 1 } else { 0 }
+    if is_clash {
+      expect tab.has_text(css("dialog"), "This changed to “{theirs}”")
+      wait(2s)
+      tab.click(if keeps_mine { "Keep mine" } else { "Use theirs" })
+    }
+
+    // Any form is stopped once for an edit that arrives while it's being filled in.
+    if is_clash or turn is :after_starting_again { press_save(tab) }
+    expect tab.count(css("dialog[open]")) == 0
+    for field in [typed, typed.counts(), edited] {
+      is_theirs = field == edited and not (is_clash and keeps_mine)
+      expect field.saved(it) == if is_theirs { theirs } else { Text(field.mine) }
+    }
+  })
+}
+
+test "whenever two people edit one field, the second is asked, and their choice is saved"
+    with test_tabs {
+  set_time_limit(5m)
+  field = each(Part.all)
+  (turn, keeps_mine) = (each(Turn.all), each(true, false))
+  check_clash(field, field, turn, keeps_mine)
+}
+
+test "edits of different fields are both saved, and the recut is no clash" with test_tabs {
+  set_time_limit(5m)
+  typed = each(Part.all)
+  edited = each(Part.all.filter(other => other != typed and other.counts() == typed.counts()))
+  check_clash(typed, edited, :before_recut, keeps_mine: true)
 }
