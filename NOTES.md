@@ -55,6 +55,9 @@ A recut puts counts into a routine or cuts a range out of it, and renumbers the 
 ### Restoring a backup
 21. A screen or a dialog that had seen a change or a recut that a restore lost can save no counts, whatever has happened since. That covers all that rule 17 does. It has seen those from before it was opened or started again, and any that it has warned of.
 
+### Edits
+22. Starting a dialog again never replaces someone else's edit without asking.
+
 ## Other rules
 - A dancer who is taken out of a cast keeps their sign-offs, less any changes, in case they're cast again. Disabling an account takes it out of every cast, and enabling it doesn't put it back.
 - A routine has up to 4,000 counts. Adding counts at its end or cutting them is recorded as a change of those counts, so ones that are cut and added again come back with no clearance.
@@ -82,6 +85,7 @@ A recut puts counts into a routine or cuts a range out of it, and renumbers the 
 - A screen or a dialog that's stopped by a restore says so, stays as typed, and offers to start again, as for a recut. A new name or title is still saved. A restart stops nothing, and nor does a restore that lost nothing that it had seen.
 - A gap's Sign off link suggests no counts if a recut has renumbered any of them since its page was drawn, or a restore has lost a change or a recut from before that, however it's reached. An address that doesn't say when it was made is taken to be from before any recut.
 - Counts that were typed before a recut aren't put back in their fields on a screen or a dialog that's opened after it.
+- After Edit section or Edit routine is started again, its save is stopped with Keep mine and Use theirs for each field that was typed in and that someone else has edited since the typing began or the recut came, even if that was answered before. Their other edits are kept, and stop nothing. A recut is no clash, but a start or a length that was set by hand is one.
 - Other edits from before a recut, such as a title, a section's name or its removal, are saved and move nothing back.
 - Changes lists each recut, with what was put in or cut, its note, its author and its time. Earlier changes, sign-offs, take-backs and undos keep the numbers that they were made with. If a recut has since moved or cut their counts, they also say where the surviving ones are now, or that none is left. A shorter length alone doesn't make them say so.
 - "Today" leaves out those who are marked as out. They're out of every routine, until the start of the day that was chosen, in the time zone of whoever chose it.

@@ -20,7 +20,7 @@ pub fn Recut.is_inside(self, length: Count) -> Bool {
 pub fn Recut.length_after(self, length: Count) -> Count? { Count.of(length + @shift()) }
 
 // How far the later counts move.
-fn Recut.shift(self) -> Int {
+pub fn Recut.shift(self) -> Int {
   if @splice is :cut { -@span.length() } else { @span.length() }
 }
 
@@ -77,7 +77,19 @@ fn Recut.later_part(self, span: Span) -> Span? {
 // Returns the start that a screen shows for a section, if it saw `seen` and then missed these
 // recuts, oldest first. It keeps the old number, unless something besides them has moved the start.
 pub fn start_as_seen(missed: [Recut], seen: Count, current: Count) -> Count {
-  var moved: Int = seen
-  for recut in missed { moved = recut.moved_start(moved) }
-  if moved == current { seen } else { current }
+  if start_after(missed, seen) == current { seen } else { current }
+}
+
+// Returns where these recuts, oldest first, take a section's start.
+pub fn start_after(recuts: [Recut], start: Int) -> Int {
+  var moved = start
+  for recut in recuts { moved = recut.moved_start(moved) }
+  moved
+}
+
+// Returns the number that a count had before these recuts, oldest first, or none if one put it in.
+pub fn number_before(recuts: [Recut], count: Count) -> Int? {
+  var was: Int = count
+  for recut in reverse recuts { was = try recut.source(was) }
+  was
 }

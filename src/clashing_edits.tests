@@ -4,7 +4,7 @@ import test_tabs { BrowserTab, css }
 import server/scenarios { wait }
 import ../share/counts { Span }
 import ../share/renumbering { cutting, putting_in }
-import ./company { Company }
+import ./company { Company, back_up }
 import ./recuts { layout, with_sections }
 import ./routines { Outline, Setup }
 import ./sections { Section }
@@ -190,4 +190,78 @@ test "edits of different fields are both saved, and the recut is no clash" with 
   typed = each(Part.all)
   edited = each(Part.all.filter(other => other != typed and other.counts() == typed.counts()))
   check_clash(typed, edited, :before_recut, keeps_mine: true)
+}
+
+test "an edit that was there before the typing began isn't asked about" with test_tabs {
+  with_sections(it => {
+    part = each(Part.all)
+    tab = part.open_dialog(it)
+    part.save_theirs(it)
+    wait(3s)
+    for typed in [part, part.counts()] { typed.enter_mine(tab) }
+    it.recut(cutting(1, 8))
+    wait(3s)
+    tab.click(start_again)
+    part.counts().enter_mine(tab)
+    press_save(tab)
+    expect part.saved(it) == part.mine
+  })
+}
+
+test "starting again keeps someone else's new start or wrap, if neither was typed" with test_tabs {
+  with_sections(it => {
+    (routine_tab, section_tab) = (Part.length.open_dialog(it), Part.steps.open_dialog(it))
+    Part.length.enter_mine(routine_tab)
+    Part.steps.enter_mine(section_tab)
+    section_tab.click("The steps changed")
+    Part.first.save_theirs(it)
+    edit_finale(it, (edit setup) => setup.details.is_wrapped = true)
+    it.recut(cutting(1, 4))
+    wait(3s)
+    for tab in [routine_tab, section_tab] { tab.click(start_again) }
+    for field in ["From count", "To count"] { section_tab.type(field, "40") }
+    section_tab.click("Save")
+    routine_tab.type("Length in counts", "72")
+    routine_tab.click("Save")
+    expect layout(it) == "72: Verse 1–36, Chorus 37–72" and chorus(it).steps == Part.steps.mine
+    expect finale(it).details.is_wrapped
+  })
+}
+
+test "a question that's showing is asked again after starting again" with test_tabs {
+  with_sections(it => {
+    part = each(Part.tempo, Part.name)
+    tab = part.open_dialog(it)
+    for typed in [part, part.counts()] { typed.enter_mine(tab) }
+    part.save_theirs(it)
+    theirs = part.saved(it)
+    it.recut(cutting(1, 8))
+    press_save(tab)
+    expect tab.is_visible("Keep mine")
+    wait(2s)
+    tab.click(start_again)
+    part.counts().enter_mine(tab)
+    press_save(tab)
+    expect part.saved(it) == theirs and tab.is_visible("Keep mine")
+  })
+}
+
+test "after a restore, a lost recut is no clash, and an edit by hand is one" with test_tabs {
+  with_sections(it => {
+    (part, is_edited) = (each(Part.length, Part.first), each(true, false))
+    backup = back_up()
+    it.recut(cutting(1, 8))
+    tab = part.open_dialog(it)
+    part.enter_mine(tab)
+    backup.restore()
+    if is_edited { part.save_theirs(it) }
+    if each(true, false) { it.recut(putting_in(2, after: 0)) }
+    theirs = part.saved(it)
+    wait(40s)
+    tab.click("Start again")
+    part.enter_mine(tab)
+    press_save(tab)
+    expect part.saved(it) == if is_edited { theirs } else { Text(part.mine) }
+    expect tab.is_visible("Keep mine") == is_edited
+  })
 }

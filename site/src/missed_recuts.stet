@@ -37,6 +37,7 @@ pub fn remove_all(missed: [ListedChange], asked: Span) -> Bool {
 pub helper dialog_opening(routine: Outline) {
   var opened = stamps.latest(routine.change_times)
   var warned_of: Stamp? = none
+  var recuts_seen = routine.recuts
   var restarts = 0
 
   pub live seen_revision = @opened.revision
@@ -53,14 +54,45 @@ pub helper dialog_opening(routine: Outline) {
   pub fn refuses(named: [Int?]) -> Bool { @is_restored or renumber_any(@missed, named) }
   pub live is_outdated = @is_restored or not @missed.is_empty()
 
+  // These give what recuts alone, or the loss of them, would have made of a length or a section's
+  // start. So it differs from the current one just if that has been edited.
+  pub fn length_after_recuts(seen: Count) -> Count {
+    count_or_other(seen - growth(@recuts_seen) + growth(routine.recuts), routine.length)
+  }
+
+  pub fn start_after_recuts(seen: Count, current: Count) -> Count {
+    (lost, made) = (without(@recuts_seen, routine.recuts), without(routine.recuts, @recuts_seen))
+    restored = renumbering.number_before(oldest_first(lost), seen)
+    count_or_other(
+      restored.map(start => renumbering.start_after(oldest_first(made), start)),
+      current,
+    )
+  }
+
   pub fn note_warning() {
     if not @is_restored { @warned_of = stamps.latest(routine.change_times) }
   }
 
   pub fn start_again() {
     (@opened, @warned_of) = (stamps.latest(routine.change_times), none)
+    @recuts_seen = routine.recuts
     @restarts += 1
   }
+}
+
+// Those of `recuts` that aren't among `others`.
+fn without(recuts: [ListedChange], others: [ListedChange]) -> List<ListedChange> {
+  recuts.filter(
+    recut => not others.any(other => (other.revision, other.at) == (recut.revision, recut.at))
+  )
+}
+
+fn growth(recuts: [ListedChange]) -> Int { oldest_first(recuts).sum(recut => recut.shift()) }
+
+// `current` is a count, so it has been edited if `number` isn't one.
+fn count_or_other(number: Int?, current: Count) -> Count {
+  if number is some(found) and Count.of(found) is some(count) { return count }
+  if current == 1 { 2 } else { 1 }
 }
 
 // Says why a dialog's counts can't be saved.

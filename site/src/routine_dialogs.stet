@@ -1,9 +1,11 @@
 // The choreographer's dialogs for adding a routine and editing one.
 import editing { Draft }
+import form_state
 import router
 import widgets/dialog
 import ../../share/counts { Count }
 import ../../src/routines { Outline, Setup }
+import ../../src/state { Details }
 import ./layout { Field }
 import ./missed_recuts { Outdated, dialog_opening }
 
@@ -35,28 +37,45 @@ pub view EditRoutineDialog(routine: Outline, on.close) {
   // The length follows other people's edits, but not a recut, which mustn't stop a new title.
   var length_before: Count = routine.length
   live seen_length = if @opening.missed.is_empty() { routine.length } else { @length_before }
-  var draft = Draft.of(Setup { details: routine.details, length: @seen_length })
+  live saved = Setup { details: routine.details, length: @seen_length }
 
-  task follow_length {
-    restart on @seen_length
+  // What was saved when the typing began, or just before the numbers went out of date.
+  var began_with = @saved
+  var is_starting_again = false
+  var draft = Draft.of(if @is_starting_again { @began_with } else { @saved })
+
+  task follow_saved {
+    restart on @saved
 
     @length_before = @seen_length
+    if not (form_state.is_dirty("edit-routine") or @opening.is_outdated) { @began_with = @saved }
   }
 
   // The form starts over with its new key, so that it doesn't take the recut for a clashing edit.
+  // Each part that was typed starts from `began_with`, so someone else's edit of it arrives again,
+  // and the form asks about that.
   action start_again() {
     skip if running
 
-    details = copy @draft.details
+    typed = copy @draft.details
+    @began_with = Setup {
+      details: typed_over(typed, @began_with.details, routine.details),
+      length: @opening.length_after_recuts(@began_with.length),
+    }
+
+    @is_starting_again = true
     @opening.start_again()
     await next_draw()
-    @draft.details = details
     editing.enter(edit @draft.length, "")
+    @is_starting_again = false
+    await next_draw()
+    @draft.details = typed
   }
 
   <dialog.Dialog aria-label="Edit the routine" on.close={on.close()}>
     <h2>"Edit the routine"</h2>
     <form
+      id="edit-routine"
       edits={edit @draft}
       key={@opening.fields_key}
       on.submit={
@@ -90,6 +109,17 @@ pub view EditRoutineDialog(routine: Outline, on.close) {
       </footer>
     </form>
   </dialog.Dialog>
+}
+
+// Returns `saved`, with the value from `began_with` for each part that has been typed over.
+fn typed_over(typed: Draft<Details>, began_with: Details, saved: Details) -> Details {
+  Details { title, phrase_length, tempo, is_wrapped } = began_with
+  var found = saved
+  if typed.title.text() != saved.title { found.title = title }
+  if typed.phrase_length.value() != saved.phrase_length { found.phrase_length = phrase_length }
+  if typed.tempo.text() != (saved.tempo.map(it => "{it}") else "") { found.tempo = tempo }
+  if typed.is_wrapped.value() != saved.is_wrapped { found.is_wrapped = is_wrapped }
+  found
 }
 
 view SetupFields(edit setup: Draft<Setup>) {

@@ -1,6 +1,7 @@
 // A routine's sections, with the choreographer's buttons for each.
 import calls
 import editing { Draft }
+import form_state
 import icons { Icon }
 import widgets/dialog
 import ../../share/counts { Count, Span }
@@ -139,11 +140,22 @@ view EditSectionDialog(routine: Outline, opened: PlacedSection, on.close) {
   // The start follows other people's edits, but not a recut, which mustn't stop a new name.
   var seen_first: Count = opened.section.first
   live first = missed_recuts.start_as_seen(@opening.missed, @seen_first, @section.first)
-  var draft = Draft.of(Section { ..@section, first: @first })
+  live saved = Section { ..@section, first: @first }
+
+  // What was saved when the typing began, or just before the numbers went out of date.
+  var began_with = @saved
+  var is_starting_again = false
+  var draft = Draft.of(if @is_starting_again { @began_with } else { @saved })
   live has_new_start = @draft.first.value() != @first
   live is_start_refused = @has_new_start and @opening.refuses([@draft.first.value()])
   live is_rewritten = @draft.steps.text() != @section.steps
   var rewriting = Rewriting {}
+
+  task follow_saved {
+    restart on @saved
+
+    if not (form_state.is_dirty("edit-section") or @opening.is_outdated) { @began_with = @saved }
+  }
 
   task forget_choice {
     restart on @is_rewritten
@@ -151,22 +163,38 @@ view EditSectionDialog(routine: Outline, opened: PlacedSection, on.close) {
     if not @is_rewritten { @rewriting = Rewriting {} }
   }
 
-  // The form starts over with its new key, so that it doesn't take the recut for a clashing edit.
+  // As in EditRoutineDialog, the form starts over, and then hears again of other people's edits.
   action start_again() {
     skip if running
 
     (typed, chosen, had_new_start) = (copy @draft, copy @rewriting, @has_new_start)
+    @began_with = Section {
+      name: if typed.name.text() != @section.name { @began_with.name } else { @section.name },
+      steps: if @is_rewritten { @began_with.steps } else { @section.steps },
+      first: if had_new_start {
+        @opening.start_after_recuts(@began_with.first, @section.first)
+      } else {
+        @section.first
+      },
+    }
+
+    (@is_starting_again, @seen_first) = (true, @section.first)
     @opening.start_again()
-    @seen_first = @section.first
+    await next_draw()
+
+    // A form only asks about edits that arrive once it has been typed in.
+    editing.enter(edit @draft.first, "")
+    @is_starting_again = false
     await next_draw()
     (@draft.name, @draft.steps) = (typed.name, typed.steps)
     @rewriting = Rewriting { ..chosen, suggests_counts: not chosen.has_new_steps }
-    if had_new_start { editing.enter(edit @draft.first, "") }
+    if not had_new_start { @draft.first.set(@first) }
   }
 
   <dialog.Dialog aria-label="Edit the section" on.close={on.close()}>
     <h2>"Edit the section"</h2>
     <form
+      id="edit-section"
       edits={edit @draft}
       key={@opening.fields_key}
       on.submit={
