@@ -311,6 +311,23 @@ test "a sign-off says what's left of it, even if counts have been put back there
   })
 }
 
+test "counts that a shorter length has cut don't survive, even if it's made longer again"
+    with test_tabs {
+  with_sections(it => {
+    it.clear([it.ann], Span(57, 64))
+    it.clear([it.bo], Span(49, 64))
+    resize_to(it, 56)
+    expect shown_rulings(it, it.bo) == ["Cleared counts 49–64"]
+    if each(true, false) { resize_to(it, 64) }
+    it.recut(cutting(1, 8))
+    resize_to(it, 64)
+    expect shown_rulings(it, it.ann) == ["Cleared counts 57–64", "None of it is left"]
+    expect shown_rulings(it, it.bo) == ["Cleared counts 49–64", "Now counts 41–48"]
+    expect it.cleared(it.ann).is_empty() and it.cleared(it.bo) == [Span(41, 48)]
+    expect shown_changes(it).ends_with(["Counts 57–64", "None of it is left"])
+  })
+}
+
 // ## Calls from before a recut
 
 type Call = sign_off | answer | take_back | request | change
