@@ -58,6 +58,9 @@ A recut puts counts into a routine or cuts a range out of it, and renumbers the 
 ### Edits
 22. Starting a dialog again never replaces someone else's edit without asking.
 
+### The record
+23. No entry, on a dancer's page or in Changes, says that a count has survived once a recut or a shorter length has cut it. Counts that are added in its place are new ones.
+
 ## Other rules
 - A dancer who is taken out of a cast keeps their sign-offs, less any changes, in case they're cast again. Disabling an account takes it out of every cast, and enabling it doesn't put it back.
 - A routine has up to 4,000 counts. Adding counts at its end or cutting them is recorded as a change of those counts, so ones that are cut and added again come back with no clearance.

@@ -72,8 +72,8 @@ pub fn from_standings(standings: [Standing]) -> Progress {
   }
 }
 
-// `moved_to` and `watched_moved_to` are where later recuts have left `spans` and `watched`, if
-// they've moved or cut any of their counts.
+// `moved_to` and `watched_moved_to` are what's left of `spans` and `watched`, if later recuts have
+// moved or cut any count that the entry shows. An undo doesn't show `watched`.
 pub data ListedRuling {
   verdict: Verdict,
   watched: Span,
@@ -131,12 +131,17 @@ export query of_dancer(user: User, db: State, routine_id: Text, dancer_id: Text)
 
 fn listed(db: State, routine: Routine, ruling: Ruling) -> ListedRuling {
   Ruling { verdict, watched, spans, revision, note, author_id, at } = ruling
+  watched_moved_to = routine.moved_to(revision, [watched])
   ListedRuling {
     verdict,
     watched,
     spans,
-    watched_moved_to: routine.moved_to(revision, [watched]),
-    moved_to: routine.moved_to(revision, spans),
+    watched_moved_to,
+    moved_to: if verdict is :restored {
+      routine.moved_to(revision, spans)
+    } else {
+      watched_moved_to.map(_ => routine.surviving(revision, spans, until: routine.changes.size))
+    },
     note,
     author: account.name_of(db, author_id),
     at,

@@ -328,6 +328,40 @@ test "counts that a shorter length has cut don't survive, even if it's made long
   })
 }
 
+test "a recut that puts the numbers back doesn't bring back counts that were cut" with test_tabs {
+  with_sections(it => {
+    it.clear([it.ann], Span(49, 64))
+    is_cut_first = each(true, false)
+    if is_cut_first { resize_to(it, 56) }
+    for recut in [cutting(1, 8), putting_in(8, after: 0)] { it.recut(recut) }
+    resize_to(it, 56)
+    expect shown_rulings(it, it.ann).get(1)
+      == if is_cut_first { some("Now counts 49–56") } else { none }
+  })
+}
+
+test "cleared counts that a shorter length has cut are gone, though no recut moved them"
+    with test_tabs {
+  with_sections(it => {
+    sign_off = SignOff { ..passing(Span(41, 64), 0), passed: [Span(41, 48)] }
+    it.ash.client.send(Server.sign_offs.give(it.finale, [it.ann.id], sign_off))
+    it.recut(putting_in(8, after: 56))
+    resize_to(it, 44)
+    expect shown_rulings(it, it.ann)[1] == "Now counts 41–44 out of 41–44"
+  })
+}
+
+test "a change of steps cuts nothing, even with the note that a new length has" with test_tabs {
+  with_sections(it => {
+    it.clear([it.ann], Span(49, 64))
+    it.cleo.send(
+      Server.steps.change(it.finale, Span(57, 64), each("Cut from the end.", "Added at the end."))
+    )
+    it.recut(cutting(1, 8))
+    expect shown_rulings(it, it.ann) == ["Cleared counts 49–64", "Now counts 41–56"]
+  })
+}
+
 // ## Calls from before a recut
 
 type Call = sign_off | answer | take_back | request | change

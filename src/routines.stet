@@ -4,14 +4,14 @@ import server/backend { Now, Tx, User }
 import ../share/counts { Count, Span, max_count }
 import ../share/stamps { Stamp }
 import ./access
-import ./clearance { Change, Note }
+import ./clearance { Change }
 import ./on_record
 import ./progress { Progress }
 import ./requests
 import ./roles
 import ./sections { PlacedSection }
 import ./shots { Readiness }
-import ./state { Details, Routine, State }
+import ./state { Details, Routine, State, longer_note, shorter_note }
 import ./steps
 import ./steps { ListedChange }
 
@@ -132,7 +132,7 @@ export mutation update(
 // back with their old clearance.
 fn resize(edit routine: Routine, tx: Tx, length: Count) {
   span = Span(min(length, routine.length) + 1, max(length, routine.length))
-  note: Note = if length < routine.length { "Cut from the end." } else { "Added at the end." }
+  note = if length < routine.length { shorter_note } else { longer_note }
   routine.changes.push(Change { span, note, author_id: tx.user_id, at: tx.now })
   routine.length = length
 }

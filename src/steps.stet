@@ -54,7 +54,11 @@ fn listed(db: State, routine: Routine, revision: Size) -> ListedChange {
     revision,
     span,
     recut: saved.recut(),
-    moved_to: if splice is some(:cut) { none } else { routine.moved_to(revision, [span]) },
+    moved_to: match splice {
+      some(:cut) => none
+      some(:put_in) => routine.moved_to(revision, [span])
+      none => routine.moved_to(revision - 1, [span])  // It may be a shorter length, which cut them.
+    },
     note,
     author: account.name_of(db, author_id),
     at,

@@ -105,15 +105,8 @@ fn compare(company: Company, score: Score) {
   for i, ruling in company.record(company.ann).rulings.reversed() {
     (watched, passed) = score.sign_offs[i]
     score.expect_true(ruling.watched_moved_to, ruling.watched, watched)
-
-    // Where the watched counts have moved, the page says where the cleared ones are too.
-    said = if ruling.watched_moved_to is none {
-      ruling.moved_to
-    } else {
-      some(ruling.moved_to else ruling.spans)
-    }
-
-    score.expect_true(said, ruling.spans[0], passed)
+    expect (ruling.moved_to is none) == (ruling.watched_moved_to is none)
+    score.expect_true(ruling.moved_to, ruling.spans[0], passed)
   }
 }
 

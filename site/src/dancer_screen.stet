@@ -182,7 +182,7 @@ fn whereabouts(ruling: ListedRuling) -> Text? {
     return wording.whereabouts(watched)
   }
 
-  cleared = ruling.moved_to else ruling.spans
+  cleared = try ruling.moved_to
   if cleared.is_empty() {
     return "None of the cleared counts is left. The rest are now {counts.numbers(watched)}"
   }
