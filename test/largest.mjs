@@ -167,6 +167,31 @@ async function checkCrowd(crowd) {
   await timed("routines/list", {});
 }
 
+// The routine is shortened and lengthened 500 times, under a sign-off of 2,000 separate counts.
+async function checkLengths(dancer_id) {
+  const details = { title: "Overture", phrase_length: 8, tempo: null, is_wrapped: false };
+  const id = await call("routines/add", { setup: { details, length } });
+  await call("casting/add", { id, dancer_ids: [dancer_id] });
+  const passed = Array.from({ length: length / 2 }, (_, i) => ({ first: 2 * i + 2, last: 2 * i + 2 }));
+  const sign_off = { watched: { first: 1, last: length }, passed, seen_revision: 0, note: "" };
+  await call("sign_offs/give", { routine_id: id, dancer_ids: [dancer_id], sign_off });
+  const resize = (was, now) => call("routines/update", { id, edited: { was: { details, length: was }, now: { details, length: now } } });
+  for (let round = 0; round < rounds; round++) {
+    await resize(length, length - 8);
+    await resize(length - 8, length);
+  }
+
+  const { latest_change: seen_change } = await call("progress/of_dancer", { routine_id: id, dancer_id });
+  const cut = { id, recut: { splice: "cut", span: { first: 1, last: 2 } }, note: "", seen_revision: 2 * rounds };
+  await assert.rejects(call("recuts/make", { ...cut, seen_change: { ...seen_change, at_ms: 1 } }), /backup was restored/);
+  await timed("recuts/make", { ...cut, seen_change });
+  const { rulings } = await timed("progress/of_dancer", { routine_id: id, dancer_id });
+  assert.deepEqual(rulings[0].moved_to, passed.slice(0, -5));
+  const changes = await timed("steps/changes", { id });
+  assert.equal(changes.filter(({ moved_to }) => moved_to?.length).length, 1);
+  await timed("routines/one", { id });
+}
+
 const settings = { ADMIN_EMAIL: login.email, ADMIN_PASSWORD: login.password, SMTP: "log" };
 const server = spawn(PROGRAM, { env: { ...process.env, ...settings }, stdio: "ignore", timeout: 300_000 });
 try {
@@ -189,6 +214,7 @@ try {
   }
 
   await checkCrowd(crowd);
+  await checkLengths(crowd[0]);
 } finally {
   server.kill();
 }
