@@ -297,9 +297,13 @@ view SectionFields(edit section: Draft<Section>) {
     <Field label="Name" value={edit @section.name} required autofocus autocomplete="off"/>
     <Field label="Starts at count" value={edit @section.first} inputmode="numeric" required/>
   </div>
-  <label>
-    "The steps" <textarea value={edit @section.steps} placeholder="Optional"></textarea>
-  </label>
+
+  // As in Field, the div holds any message, such as the one about someone else's edit.
+  <div>
+    <label>
+      "The steps" <textarea value={edit @section.steps} placeholder="Optional"></textarea>
+    </label>
+  </div>
 }
 
 view SaveOrCancel(on.close) {
