@@ -1,8 +1,7 @@
 # Notes
 
 ## Open questions
-- **Should an undo give back counts whose steps have changed since the take-back?** For now it doesn't, since rules 3 and 6 forbid it. It gives back the rest. If changes and cuts have left none, the take-back has no Undo, and one that's sent is refused.
-- **May an assistant or a choreographer undo a take-back of their own clearance?** For now they can't, since rule 7 forbids it. Their own page has no Undo, and someone else on the staff has to press it.
+There are none.
 
 ## Rules that always hold
 
@@ -53,7 +52,7 @@ A recut puts counts into a routine or cuts a range out of it, and renumbers the 
 20. A take-back is undone once at most.
 
 ### Restoring a backup
-21. A screen or a dialog that had seen a change or a recut that a restore lost can save no counts, whatever has happened since. That covers all that rule 17 does. It has seen those from before it was opened or started again, and any that it has warned of.
+21. A screen or a dialog that had seen a change or a recut that a restore lost can save no counts, whatever has happened since. That goes for each kind of save in rule 17, on any counts. It has seen the changes and recuts from before it was opened or started again, and any that it has warned of.
 
 ### Edits
 22. Starting a dialog again never replaces someone else's edit without asking.
@@ -70,11 +69,11 @@ A recut puts counts into a routine or cuts a range out of it, and renumbers the 
 - A recut moves a section's start with its count, so new counts belong to the section before them, if there is one. If its first count is cut, it starts at its first surviving one. A section with no counts left is removed, as is any that's hidden. Before the recut is saved, its dialog says which counts move where, and which sections will go.
 - On a count sheet, each section starts a fresh phrase, and numbers its phrases from 1.
 - The shading for changed steps moves with its counts.
-- An edit that alters a section's description, even from or to nothing, is refused until the choreographer chooses "Only the wording changed", which leaves clearance alone, or "The steps changed". That saves the edit and an ordinary change of steps together, or neither. It suggests the section's counts, from its new start if the edit moves that. Other edits, and adding or removing a section, ask nothing and never touch clearance.
+- An edit that alters a section's description, even from or to nothing, is refused until the choreographer chooses "Only the wording changed", which leaves clearance alone, or "The steps changed". That saves the edit and an ordinary change of steps together, or neither. It suggests the section's counts, from its new start if this edit or someone else's moves that. Other edits, and adding or removing a section, ask nothing and never touch clearance.
 - A sign-off only adds clearance. Counts that were watched and not passed keep whatever they had, and a change to those doesn't stop it.
 - A mistaken sign-off is undone by taking back that dancer's clearance on a range, and both stay on the record.
 - On a dancer's page, a take-back has Undo while it's the newest entry in their Sign-offs list, if it removed any clearance that can still be given back. It doesn't matter who made it, or when. One press, with no note, clears the dancer again on the counts that it removed, under the numbers that they have now, less any that have since changed or been cut.
-- An undo is a new entry above its take-back, which says which counts were cleared again, by whom and when. The dancer sees it too. It can't itself be undone, and it doesn't give an earlier take-back its Undo again.
+- An undo is a new entry above its take-back, which says which counts were cleared again, by whom and when. The dancer sees it too. It can't itself be undone, and it doesn't give an earlier take-back its Undo again. So if the same counts are taken back twice, neither has Undo. It doesn't bring back a "New steps" warning or shading that the take-back removed.
 - If someone else's take-back replaces one that was showing Undo, the next press saves nothing and says so, since it may have been meant for the earlier one.
 - An undo is refused with the reason, and nothing is saved, if its take-back is no longer the newest entry, or has nothing to give back, or its dancer has left the cast.
 - Signing off a group saves all of its dancers or none.
@@ -91,8 +90,9 @@ A recut puts counts into a routine or cuts a range out of it, and renumbers the 
 - After Edit section or Edit routine is started again, its save is stopped with Keep mine and Use theirs for each field that was typed in and that someone else has edited since the typing began or the recut came, even if that was answered before. Their other edits are kept, and stop nothing. A recut is no clash, but a start or a length that was set by hand is one.
 - Other edits from before a recut, such as a title, a section's name or its removal, are saved and move nothing back.
 - Changes lists each recut, with what was put in or cut, its note, its author and its time. Earlier changes, sign-offs, take-backs and undos keep the numbers that they were made with. If a recut has since moved or cut their counts, they also say where the surviving ones are now, or that none is left. A shorter length alone doesn't make them say so.
-- "Today" leaves out those who are marked as out. They're out of every routine, until the start of the day that was chosen, in the time zone of whoever chose it.
+- "Today" leaves out those who are marked as out. They're out of every routine, until the start of the day that was chosen, in the time zone of whoever chose it. That day is shown without its year.
 - Of several stretches that are as long, the earliest is shown, with everyone who could dance it. If no number is entered, the shot is for everyone who is in today.
 - A shot whose section has since gone is planned over the whole routine. One that must include someone who has left the cast has no stretch.
+- Two people may have the same name.
 - Inviting someone again before they've accepted sends a new link. From a choreographer it also replaces their name and role, and an assistant has to give the same name.
 - Someone can be cast and signed off before they've accepted. Withdrawing their invitation takes them out of every cast, and if they're invited again they start with no clearance.

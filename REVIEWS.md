@@ -1,5 +1,7 @@
 # Reviews
 
+The five bugs below have been fixed. The owner has settled the seven questions, and each stays as it was.
+
 ## 2027-01-08, at d848ee4
 
 ### What was tried
