@@ -16,7 +16,7 @@ import ./sections { Section }
 import ./sign_offs { SignOff }
 import ./progress
 import ./recuts
-import ./requests { asked }
+import ./requests
 import ./absences
 
 with scenarios
@@ -114,7 +114,7 @@ test "a dancer can't tell that another's request was answered" {
   two_worlds.run(play, worlds => {
     company = assemble()
     Company { ash, ann, bo, .. } = company
-    id = asked(company, ann, Span(17, 24))
+    id = company.ask(ann, Span(17, 24))
     in_part = SignOff { ..passing(Span(17, 24), 0, note: "Wobbly"), passed: [Span(17, 20)] }
     _ = worlds.secretly(
       owner: ann.client,

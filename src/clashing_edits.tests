@@ -4,8 +4,7 @@ import test_tabs { BrowserTab, css }
 import server/scenarios { wait }
 import ../share/counts { Span }
 import ../share/renumbering { cutting, putting_in }
-import ./company { Company, back_up }
-import ./recuts { layout, with_sections }
+import ./company { Company, back_up, with_sections }
 import ./routines { Outline, Setup }
 import ./sections { Section }
 
@@ -13,11 +12,10 @@ with scenarios
 
 const start_again = "Start again with the new numbers"
 
-fn finale(company: Company) -> Outline { company.cleo.send(Server.routines.one(company.finale)) }
-fn chorus(company: Company) -> Section { finale(company).sections[1].section }
+fn chorus(company: Company) -> Section { company.outline().sections[1].section }
 
 fn edit_chorus(company: Company, alter: fn(edit Section)) {
-  (shown, was) = (finale(company), chorus(company))
+  (shown, was) = (company.outline(), chorus(company))
   var now = copy was
   alter(edit now)
   _ = company.cleo.send(
@@ -29,14 +27,6 @@ fn edit_chorus(company: Company, alter: fn(edit Section)) {
       shown.revision,
     )
   )
-}
-
-fn edit_finale(company: Company, alter: fn(edit Setup)) {
-  shown = finale(company)
-  was = Setup { details: shown.details, length: shown.length }
-  var now = copy was
-  alter(edit now)
-  _ = company.cleo.send(Server.routines.update(shown.id, Edit.of(was, now), shown.revision))
 }
 
 test "starting again doesn't replace someone else's description without asking" with test_tabs {
@@ -57,7 +47,7 @@ test "starting again doesn't replace someone else's description without asking" 
 
     wait(2s)
     for target in ["Keep mine", "Save"] { tab.click(target) }
-    expect layout(it) == "56: Verse 1–24, Chorus 25–56" and chorus(it).steps == "Double pirouette"
+    expect it.layout() == "56: Verse 1–24, Chorus 25–56" and chorus(it).steps == "Double pirouette"
     expect it.cleared(it.ann) == [Span(1, 24)]
   })
 }
@@ -69,13 +59,14 @@ test "starting again asks about someone else's tempo just if one was typed" with
     tab.click("Edit routine")
     tab.type("Length in counts", "72")
     if is_typed { tab.type("Counts a minute", "90") }
-    edit_finale(it, (edit setup) => setup.details.tempo = 100)
+    it.edit_finale((edit setup) => setup.details.tempo = 100)
     it.recut(cutting(1, 8))
     wait(3s)
     tab.click(start_again)
     tab.type("Length in counts", "64")
     tab.click("Save")
-    expect finale(it).details.tempo == 100 and finale(it).length == if is_typed { 56 } else { 64 }
+    expect it.outline().details.tempo == 100
+      and it.outline().length == if is_typed { 56 } else { 64 }
     expect tab.count(css("button", text: "Keep mine")) == if is_typed { 1 } else { 0 }
   })
 }
@@ -100,10 +91,10 @@ fn Part.counts(self) -> Part {
 
 fn Part.save_theirs(self, company: Company) {
   match self {
-    :title => edit_finale(company, (edit setup) => setup.details.title = "Reprise")
-    :phrase_length => edit_finale(company, (edit setup) => setup.details.phrase_length = 4)
-    :tempo => edit_finale(company, (edit setup) => setup.details.tempo = 100)
-    :length => edit_finale(company, (edit setup) => setup.length = 72)
+    :title => company.edit_finale((edit setup) => setup.details.title = "Reprise")
+    :phrase_length => company.edit_finale((edit setup) => setup.details.phrase_length = 4)
+    :tempo => company.edit_finale((edit setup) => setup.details.tempo = 100)
+    :length => company.edit_finale((edit setup) => setup.length = 72)
     :name => edit_chorus(company, (edit section) => section.name = "Hook")
     :steps => edit_chorus(company, (edit section) => section.steps = "Kneel")
     :first => edit_chorus(company, (edit section) => section.first = 41)
@@ -111,7 +102,7 @@ fn Part.save_theirs(self, company: Company) {
 }
 
 fn Part.saved(self, company: Company) -> Text {
-  Outline { details, length, .. } = finale(company)
+  Outline { details, length, .. } = company.outline()
   match self {
     :title => details.title
     :phrase_length => "{details.phrase_length}"
@@ -215,7 +206,7 @@ test "starting again keeps someone else's new start or wrap, if neither was type
     Part.steps.enter_mine(section_tab)
     section_tab.click("The steps changed")
     Part.first.save_theirs(it)
-    edit_finale(it, (edit setup) => setup.details.is_wrapped = true)
+    it.edit_finale((edit setup) => setup.details.is_wrapped = true)
     it.recut(cutting(1, 4))
     wait(3s)
     for tab in [routine_tab, section_tab] { tab.click(start_again) }
@@ -223,8 +214,8 @@ test "starting again keeps someone else's new start or wrap, if neither was type
     section_tab.click("Save")
     routine_tab.type("Length in counts", "72")
     routine_tab.click("Save")
-    expect layout(it) == "72: Verse 1–36, Chorus 37–72" and chorus(it).steps == Part.steps.mine
-    expect finale(it).details.is_wrapped
+    expect it.layout() == "72: Verse 1–36, Chorus 37–72" and chorus(it).steps == Part.steps.mine
+    expect it.outline().details.is_wrapped
   })
 }
 

@@ -1,8 +1,8 @@
-// The people and the routine that most scenes start with.
-import calls { Seen }
+// The people and the routine that most scenes start with, and the calls that they make.
+import calls { Edit, Seen }
 import test_tabs { BrowserTab, role }
 import server/scenarios { TestClient, kill, main_host, remove_file, start, write_file }
-import ../share/counts { Span }
+import ../share/counts { Count, Span }
 import ../share/renumbering { Recut }
 import ./account { choreographer }
 import ./casting
@@ -10,8 +10,11 @@ import ./main { play }
 import ./people { invited }
 import ./progress { Record }
 import ./recuts
+import ./requests
 import ./roles { Role }
-import ./routines { Setup }
+import ./routines { Outline, Setup }
+import ./sections { Section }
+import ./shots { Shot }
 import ./sign_offs { SignOff }
 import ./state { Details }
 import ./steps
@@ -44,11 +47,19 @@ pub fn assemble() -> Company {
 
 pub fn rehearse(scene: fn(Company)) { play(() => scene(assemble())) }
 
+// Finale has Verse from count 1 and Chorus from 33.
+pub fn with_sections(scene: fn(Company)) {
+  rehearse(it => {
+    for (name, first) in [("Verse", 1), ("Chorus", 33)] { it.add_section(name, first) }
+    scene(it)
+  })
+}
+
+// ## What the company does
+
 pub fn passing(span: Span, seen_revision: Size, note: Str = "") -> SignOff {
   SignOff { watched: span, passed: [span], seen_revision, note }
 }
-
-pub fn Company.revision(self) -> Size { @cleo.send(Server.steps.changes(@finale)).size }
 
 // Ash signs the dancers off, from a screen that's up to date.
 pub fn Company.clear(self, dancers: [Member], span: Span) {
@@ -69,6 +80,45 @@ pub fn Company.take_back(self, dancer: Member, span: Span) {
   @cleo.send(Server.sign_offs.take_back(@finale, dancer.id, span, "Lift is unsafe", @revision()))
 }
 
+// Ash undoes the dancer's newest take-back.
+pub fn Company.undo(self, dancer: Member) {
+  @ash.client.send(Server.sign_offs.undo(@finale, dancer.id, @newest_take_back(dancer)))
+}
+
+// Returns the request's id.
+pub fn Company.ask(self, dancer: Member, span: Span) -> Text {
+  dancer.client.send(Server.requests.ask(@finale, span, "", @revision()))
+  (dancer.client.send(Server.requests.waiting()).last() else panic("it isn't listed")).id
+}
+
+pub fn Company.add_section(self, name: Str, first: Count) {
+  @cleo.send(Server.sections.add(@finale, Section { name, first, steps: "" }, @revision()))
+}
+
+pub fn Company.edit_finale(self, alter: fn(edit Setup)) {
+  shown = @outline()
+  was = Setup { details: shown.details, length: shown.length }
+  var now = copy was
+  alter(edit now)
+  _ = @cleo.send(Server.routines.update(@finale, Edit.of(was, now), shown.revision))
+}
+
+pub fn Company.resize_to(self, length: Count) {
+  @edit_finale((edit setup) => setup.length = length)
+}
+
+// ## What the server says
+
+pub fn Company.outline(self) -> Outline { @cleo.send(Server.routines.one(@finale)) }
+
+// As in "64: Verse 1–32, Chorus 33–64".
+pub fn Company.layout(self) -> Text {
+  shown = @outline()
+  "{shown.length}: {shown.sections.map(it => "{it.section.name} {it.span.numbers()}").join(", ")}"
+}
+
+pub fn Company.revision(self) -> Size { @cleo.send(Server.steps.changes(@finale)).size }
+
 pub fn Company.newest_take_back(self, dancer: Member) -> Seen<Text> {
   listed = @cleo.send(Server.sign_offs.take_backs(@finale))
   Seen.of(listed.first_where(it => it.dancer_id == dancer.id)?.id else "")
@@ -78,22 +128,23 @@ pub fn Company.has_undo(self, dancer: Member) -> Bool {
   @ash.client.send(Server.progress.of_dancer(@finale, dancer.id)).undoable_id is not none
 }
 
-// Ash undoes the dancer's newest take-back.
-pub fn Company.undo(self, dancer: Member) {
-  @ash.client.send(Server.sign_offs.undo(@finale, dancer.id, @newest_take_back(dancer)))
-}
-
 pub fn Company.record(self, dancer: Member) -> Record {
   dancer.client.send(Server.progress.of_dancer(@finale, dancer.id))
 }
 
 pub fn Company.cleared(self, dancer: Member) -> List<Span> { @record(dancer).progress.cleared }
 
+pub fn Company.shot_for_two(self) -> Span? {
+  @cleo.send(Server.shots.plan(@finale, Shot { needed: 2 })).span
+}
+
 // Chooses someone in a field that takes several people.
 pub fn pick(tab: BrowserTab, field: Str, name: Str) {
   tab.type(field, name)
   tab.click(role(:option, name))
 }
+
+// ## Backups
 
 // A copy of the stopped server's files, by their paths.
 pub data Backup { files: Map<Text, List<u8>> }

@@ -5,10 +5,9 @@ import server/scenarios { wait }
 import ../share/counts
 import ../share/counts { Span }
 import ../share/renumbering { Recut, Splice, cutting, putting_in }
-import ./company { Company, pick, rehearse }
-import ./recuts { enter_cut, layout, open_dialog, shown_changes, was_recut, with_sections }
-import ./requests { asked }
-import ./routines { resize_to }
+import ./company { Company, pick, rehearse, with_sections }
+import ./recuts { enter_cut, open_dialog, shown_changes, was_recut }
+import ./requests
 import ./sections { Section }
 import ./steps
 
@@ -155,14 +154,14 @@ test "a new length is refused after any recut, until it's started again" with te
     expect tab.value("Length in counts") == "" and tab.value("Title") == "Encore"
     tab.type("Length in counts", "64")
     tab.click("Save")
-    expect layout(it) == "64: Verse 1–32, Chorus 33–64" and tab.texts(css("h1")) == ["Encore"]
+    expect it.layout() == "64: Verse 1–32, Chorus 33–64" and tab.texts(css("h1")) == ["Encore"]
   })
 }
 
 test "a new title from before a recut is saved, and doesn't put the length back" with test_tabs {
   with_sections(it => {
     tab = cleo_opens(it, "Edit routine", [])
-    resize_to(it, 56)
+    it.resize_to(56)
     wait(3s)
     tab.type("Title", "Encore")
     tab.set_network(each(:ok, :offline))  // The recut may not have reached it.
@@ -172,7 +171,7 @@ test "a new title from before a recut is saved, and doesn't put the length back"
     tab.click("Save")
     tab.set_network(:ok)
     wait(10s)
-    expect layout(it) == "64: Verse 1–40, Chorus 41–64" and tab.texts(css("h1")) == ["Encore"]
+    expect it.layout() == "64: Verse 1–40, Chorus 41–64" and tab.texts(css("h1")) == ["Encore"]
   })
 }
 
@@ -188,13 +187,13 @@ test "a section's new start is refused from the recut onward, until it's started
     wait(3s)
     expect shown_recuts(tab) == ["Put in 8 counts after count 16"]
     expect_refusal(tab, "Save")
-    expect tab.value("Starts at count") == start and layout(it) == "72: Verse 1–40, Chorus 41–72"
+    expect tab.value("Starts at count") == start and it.layout() == "72: Verse 1–40, Chorus 41–72"
 
     tab.click(start_again)
     expect tab.value("Starts at count") == "" and tab.value("Name") == "Tag"
     tab.type("Starts at count", "57")
     tab.click("Save")
-    expect layout(it)
+    expect it.layout()
       == if chorus == "" {
         "72: Verse 1–56, Tag 57–72"
       } else {
@@ -214,7 +213,7 @@ test "a section's new start before the recut is saved" with test_tabs {
     wait(3s)
     expect shown_recuts(tab).is_empty()
     tab.click("Save")
-    expect layout(it) == expected
+    expect it.layout() == expected
   })
 }
 
@@ -235,7 +234,8 @@ test "a section is renamed or removed from before a recut, and nothing moves bac
     tab.click(if is_renamed { "Save" } else { "Remove section" })
     tab.set_network(:ok)
     wait(10s)
-    expect layout(it) == if is_renamed { "64: Verse 5–36, Refrain 37–64" } else { "64: Verse 5–64" }
+    expect it.layout()
+      == if is_renamed { "64: Verse 5–36, Refrain 37–64" } else { "64: Verse 5–64" }
   })
 }
 
@@ -245,7 +245,7 @@ test "an edit or a removal is still stopped if someone has moved the start by ha
     tab = cleo_opens(it, button, [])
     if accept == "Save" { tab.type("Name", "Refrain") }
     tab.set_network(each(:ok, :offline))
-    chorus = it.cleo.send(Server.routines.one(it.finale)).sections[1]
+    chorus = it.outline().sections[1]
     moved = Edit.of(chorus.section, Section { ..chorus.section, first: 25 })
     _ = it.cleo.send(Server.sections.update(it.finale, chorus.id, moved, none))
     it.recut(putting_in(4, after: 16))
@@ -253,7 +253,7 @@ test "an edit or a removal is still stopped if someone has moved the start by ha
     tab.click(accept)
     tab.set_network(:ok)
     wait(10s)
-    expect layout(it) == "68: Verse 1–28, Chorus 29–68"
+    expect it.layout() == "68: Verse 1–28, Chorus 29–68"
   })
 }
 
@@ -277,7 +277,7 @@ test "a section's new steps are refused after a recut, and start again with thei
     fill(tab, [("From count", "57"), ("To count", "64")])
     tab.click("Save")
     expect Purpose.change.saved(it) == [Span(57, 64)]
-    expect layout(it) == "64: Verse 1–24, Chorus 25–64"
+    expect it.layout() == "64: Verse 1–24, Chorus 25–64"
   })
 }
 
@@ -288,7 +288,7 @@ test "a section's dialog stays as typed when a recut removes the section" with t
     wait(3s)
     expect shown_recuts(tab) == ["Cut counts 33–64"] and tab.value("Starts at count") == "41"
     tab.click("Save")
-    expect tab.is_visible("That section has been removed.") and layout(it) == "32: Verse 1–32"
+    expect tab.is_visible("That section has been removed.") and it.layout() == "32: Verse 1–32"
   })
 }
 
@@ -309,7 +309,7 @@ test "a second recut is refused wherever it is, until it's started again" with t
       == ["", "", "Shorter intro"]
     enter_cut(tab, "1", "4")
     tab.click("Save the recut")
-    expect layout(it) == "56: Verse 1–28, Chorus 29–56"
+    expect it.layout() == "56: Verse 1–28, Chorus 29–56"
   })
 }
 
@@ -334,7 +334,7 @@ test "two recuts that leave the length as it was still stop everything but a new
     }
 
     renaming.click("Save")
-    expect layout(it) == "64: Verse 1–24, Refrain 25–64" and it.cleared(it.ann) == [Span(1, 56)]
+    expect it.layout() == "64: Verse 1–24, Refrain 25–64" and it.cleared(it.ann) == [Span(1, 56)]
     expect it.cleo.send(Server.requests.waiting()).is_empty() and shown_changes(it) == headings
   })
 }
@@ -344,7 +344,7 @@ test "two recuts that leave the length as it was still stop everything but a new
 test "of three open screens, those that name a renumbered count have to start again"
     with test_tabs {
   with_sections(it => {
-    answer = it.ash.client.open_tab("/checks/{asked(it, it.ann, Span(33, 48))}")
+    answer = it.ash.client.open_tab("/checks/{it.ask(it.ann, Span(33, 48))}")
     anns = it.ash.client.open_tab("{it.page}/sign-off?dancer={it.ann.id}&from=1&to=16")
     bos = it.ash.client.open_tab("{it.page}/sign-off")
     pick(bos, "Dancers", "bo")
@@ -385,7 +385,7 @@ test "of three open screens, those that name a renumbered count have to start ag
 
 // Ash opens either kind of screen for Ann, leaves out its first count and writes a note.
 fn watch_ann(company: Company, span: Span) -> BrowserTab {
-  request_id = asked(company, company.ann, span)
+  request_id = company.ask(company.ann, span)
   link = "{company.page}/sign-off?dancer={company.ann.id}&from={span.first}&to={span.last}"
   tab = company.ash.client.open_tab(each(link, "/checks/{request_id}"))
   tab.click("Count {span.first}")
@@ -465,8 +465,8 @@ test "catching up with a change or a take-back is no way around a recut" with te
 
 test "an answer follows a shorter length, and a recut after that stops nothing" with test_tabs {
   with_sections(it => {
-    tab = it.ash.client.open_tab("/checks/{asked(it, it.ann, Span(33, 64))}")
-    resize_to(it, 48)
+    tab = it.ash.client.open_tab("/checks/{it.ask(it.ann, Span(33, 64))}")
+    it.resize_to(48)
     wait(3s)
     it.recut(putting_in(8, after: 48))
     wait(3s)
@@ -477,7 +477,7 @@ test "an answer follows a shorter length, and a recut after that stops nothing" 
 
 test "an answer whose counts are all cut shows the recut and its note" with test_tabs {
   with_sections(it => {
-    id = asked(it, it.ann, Span(33, 40))
+    id = it.ask(it.ann, Span(33, 40))
     tab = it.ash.client.open_tab("/checks/{id}")
     tab.type("Note", "Sharper")
     it.recut(putting_in(8, after: 0))
@@ -590,7 +590,7 @@ test "however late a gap's link is followed, it clears that gap's steps or none"
   set_time_limit(5m)
   rehearse(it => {
     gap = Span(min(ends.0, ends.1), max(ends.0, ends.1))
-    resize_to(it, 16)
+    it.resize_to(16)
     it.recut(cutting(16, 16))
     it.clear([it.ann], Span(1, 15))
     it.take_back(it.ann, gap)

@@ -2,7 +2,6 @@ import test_tabs { css }
 import server/scenarios { anonymous, becomes_true }
 import ./account { sign_in_by_form }
 import ./company { hired, passing, rehearse }
-import ./sections { Section }
 import ./sign_offs { SignOff }
 import ./casting
 
@@ -10,7 +9,7 @@ with scenarios
 
 test "a dancer's sheet and gaps follow their sign-offs and the changes" with test_tabs {
   rehearse(it => {
-    it.cleo.send(Server.sections.add(it.finale, Section { name: "Chorus", first: 13, steps: "" }))
+    it.add_section("Chorus", 13)
     it.clear([it.bo], Span(1, 64))
     tab = it.ann.client.open_tab("/")
     tab.click("Finale")

@@ -4,11 +4,8 @@ import server/scenarios { kill, start, wait }
 import ../share/counts { Span }
 import ../share/renumbering { cutting, putting_in }
 import ./casting
-import ./company { Company, Member, passing, rehearse }
-import ./requests { asked }
-import ./routines { resize_to }
-import ./sections { Section }
-import ./shots { Shot }
+import ./company { Company, Member, passing, rehearse, with_sections }
+import ./requests
 import ./sign_offs { SignOff }
 import ./steps
 
@@ -17,29 +14,6 @@ with scenarios
 pub const was_recut =
   "Nothing was saved, because the routine was recut after you opened this screen."
 
-// Finale has Verse from count 1 and Chorus from 33.
-pub fn with_sections(scene: fn(Company)) {
-  rehearse(it => {
-    for (name, first) in [("Verse", 1), ("Chorus", 33)] { add_section(it, name, first) }
-    scene(it)
-  })
-}
-
-pub fn add_section(company: Company, name: Str, first: Int) {
-  section = Section { name, first, steps: "" }
-  company.cleo.send(Server.sections.add(company.finale, section, company.revision()))
-}
-
-// As in "64: Verse 1–32, Chorus 33–64".
-pub fn layout(company: Company) -> Text {
-  shown = company.cleo.send(Server.routines.one(company.finale))
-  "{shown.length}: {shown.sections.map(it => "{it.section.name} {it.span.numbers()}").join(", ")}"
-}
-
-fn shot_for_two(company: Company) -> Span? {
-  company.cleo.send(Server.shots.plan(company.finale, Shot { needed: 2 })).span
-}
-
 test "clearance and sections move along when counts are put in, and stay there after a restart" {
   with_sections(it => {
     it.clear([it.ann], Span(1, 64))
@@ -47,9 +21,9 @@ test "clearance and sections move along when counts are put in, and stay there a
     it.clear([it.bo], Span(9, 40))
     it.recut(putting_in(8, after: 16))
     for _ in 0..2 {
-      expect layout(it) == "72: Verse 1–40, Chorus 41–72"
+      expect it.layout() == "72: Verse 1–40, Chorus 41–72"
       expect it.cleared(it.ann) == [Span(1, 16), Span(25, 48), Span(53, 72)]
-      expect it.cleared(it.bo) == [Span(9, 16), Span(25, 48)] and shot_for_two(it) == Span(25, 48)
+      expect it.cleared(it.bo) == [Span(9, 16), Span(25, 48)] and it.shot_for_two() == Span(25, 48)
       kill()
       start([])
     }
@@ -63,37 +37,37 @@ test "a cut moves shading, and the clearance of someone who is out of the cast" 
     for span in [Span(1, 28), Span(37, 44)] { it.clear([it.bo], span) }
     it.cleo.send(Server.casting.remove(it.finale, it.bo.id))
     it.recut(cutting(29, 36))
-    expect layout(it) == "56: Verse 1–28, Chorus 29–56"
+    expect it.layout() == "56: Verse 1–28, Chorus 29–56"
     expect it.cleared(it.ann) == [Span(1, 36), Span(41, 56)]
     expect it.record(it.ann).progress.changed == [Span(37, 40)]
 
     it.cleo.send(Server.casting.add(it.finale, [it.bo.id]))
-    expect shot_for_two(it) == Span(1, 36)
+    expect it.shot_for_two() == Span(1, 36)
     it.recut(putting_in(8, after: 28))
-    expect layout(it) == "64: Verse 1–36, Chorus 37–64"
+    expect it.layout() == "64: Verse 1–36, Chorus 37–64"
     expect it.cleared(it.ann) == [Span(1, 28), Span(37, 44), Span(49, 64)]
   })
 }
 
 test "a section goes with its last count, and counts at the start belong to none" {
   with_sections(it => {
-    add_section(it, "Tag", 57)
+    it.add_section("Tag", 57)
     it.clear([it.ann], Span(33, 40))
     it.recut(cutting(29, 58))
-    expect layout(it) == "34: Verse 1–28, Tag 29–34" and it.cleared(it.ann).is_empty()
+    expect it.layout() == "34: Verse 1–28, Tag 29–34" and it.cleared(it.ann).is_empty()
     it.recut(putting_in(4, after: 0))
-    expect layout(it) == "38: Verse 5–32, Tag 33–38"
+    expect it.layout() == "38: Verse 5–32, Tag 33–38"
   })
 }
 
 test "a recut removes a hidden section, and brings back no clearance from past the end" {
   with_sections(it => {
     it.clear([it.ann], Span(1, 64))
-    resize_to(it, 32)
+    it.resize_to(32)
     (recut, cleared) = each((putting_in(8, after: 32), Span(1, 32)), (cutting(1, 8), Span(1, 24)))
     it.recut(recut)
-    resize_to(it, 80)
-    expect layout(it) == "80: Verse 1–80" and it.cleared(it.ann) == [cleared]
+    it.resize_to(80)
+    expect it.layout() == "80: Verse 1–80" and it.cleared(it.ann) == [cleared]
   })
 }
 
@@ -115,11 +89,11 @@ test "only a choreographer recuts, inside the routine, and leaves 1 to 4,000 cou
       expect it.recut(recut) fails e and e.message == message
     }
 
-    expect layout(it) == "64: Verse 1–32, Chorus 33–64" and it.revision() == 0
+    expect it.layout() == "64: Verse 1–32, Chorus 33–64" and it.revision() == 0
     it.recut(putting_in(3_936, after: 1))
-    expect layout(it) == "4000: Verse 1–3968, Chorus 3969–4000"
+    expect it.layout() == "4000: Verse 1–3968, Chorus 3969–4000"
     it.recut(cutting(1, 3_999))
-    expect layout(it) == "1: Chorus 1"
+    expect it.layout() == "1: Chorus 1"
   })
 }
 
@@ -129,7 +103,7 @@ test "a recut is refused from a screen that has missed another, wherever that wa
     it.cleo.send(Server.recuts.make(it.finale, putting_in(8, after: 64), "", 0))
     expect it.cleo.send(Server.recuts.make(it.finale, cutting(1, 8), "", each(0, 1))) fails e
       and e.message == was_recut
-    expect layout(it) == "72: Verse 1–32, Chorus 33–72"
+    expect it.layout() == "72: Verse 1–32, Chorus 33–72"
   })
 }
 
@@ -176,7 +150,7 @@ test "the dialog says which counts will move, and then puts the new ones in" wit
     tab.set_network(each(:ok, :lost_reply(1)))
     tab.click("Save the recut")
     wait(40s)
-    expect tab.count(css("dialog[open]")) == 0 and layout(it) == "72: Verse 1–40, Chorus 41–72"
+    expect tab.count(css("dialog[open]")) == 0 and it.layout() == "72: Verse 1–40, Chorus 41–72"
     expect tab.texts(css(".changes :is(strong, .note)"))
       == ["Put in 8 counts after count 16", "Longer intro"]
     expect not it.ash.client.open_tab("{it.page}/steps").is_visible("Recut")
@@ -185,7 +159,7 @@ test "the dialog says which counts will move, and then puts the new ones in" wit
 
 test "the dialog says which sections will go, hidden ones too" with test_tabs {
   with_sections(it => {
-    add_section(it, "Tag", 57)
+    it.add_section("Tag", 57)
     tab = open_dialog(it)
     enter_cut(tab, "29", "58")
     expect preview(tab) == [
@@ -195,12 +169,12 @@ test "the dialog says which sections will go, hidden ones too" with test_tabs {
       "Finale will have 34 counts.",
     ]
 
-    resize_to(it, 56)
+    it.resize_to(56)
     wait(3s)
     tab.type("To count", "56")
     expect preview(tab)[..2] == ["No counts move.", "Chorus and Tag (hidden past the end) will go."]
     tab.click("Save the recut")
-    expect layout(it) == "28: Verse 1–28" and shown_changes(it)[0] == "Cut counts 29–56"
+    expect it.layout() == "28: Verse 1–28" and shown_changes(it)[0] == "Cut counts 29–56"
   })
 }
 
@@ -285,7 +259,7 @@ test "a change says where its surviving counts are, short of the routine's end" 
     expect shown_changes(it)
       == ["Cut counts 29–36", "Counts 1–8", "Counts 45–48", "Now counts 37–40"]
     it.recut(putting_in(1, after: 0))
-    resize_to(it, 38)
+    it.resize_to(38)
     expect shown_changes(it) == [
       "Counts 39–57", "Put in 1 count at the start", "Cut counts 29–36", "Counts 1–8",
       "Now counts 2–9", "Counts 45–48", "Now count 38",
@@ -316,11 +290,11 @@ test "counts that a shorter length has cut don't survive, even if it's made long
   with_sections(it => {
     it.clear([it.ann], Span(57, 64))
     it.clear([it.bo], Span(49, 64))
-    resize_to(it, 56)
+    it.resize_to(56)
     expect shown_rulings(it, it.bo) == ["Cleared counts 49–64"]
-    if each(true, false) { resize_to(it, 64) }
+    if each(true, false) { it.resize_to(64) }
     it.recut(cutting(1, 8))
-    resize_to(it, 64)
+    it.resize_to(64)
     expect shown_rulings(it, it.ann) == ["Cleared counts 57–64", "None of it is left"]
     expect shown_rulings(it, it.bo) == ["Cleared counts 49–64", "Now counts 41–48"]
     expect it.cleared(it.ann).is_empty() and it.cleared(it.bo) == [Span(41, 48)]
@@ -332,9 +306,9 @@ test "a recut that puts the numbers back doesn't bring back counts that were cut
   with_sections(it => {
     it.clear([it.ann], Span(49, 64))
     is_cut_first = each(true, false)
-    if is_cut_first { resize_to(it, 56) }
+    if is_cut_first { it.resize_to(56) }
     for recut in [cutting(1, 8), putting_in(8, after: 0)] { it.recut(recut) }
-    resize_to(it, 56)
+    it.resize_to(56)
     expect shown_rulings(it, it.ann).get(1)
       == if is_cut_first { some("Now counts 49–56") } else { none }
   })
@@ -346,7 +320,7 @@ test "cleared counts that a shorter length has cut are gone, though no recut mov
     sign_off = SignOff { ..passing(Span(41, 64), 0), passed: [Span(41, 48)] }
     it.ash.client.send(Server.sign_offs.give(it.finale, [it.ann.id], sign_off))
     it.recut(putting_in(8, after: 56))
-    resize_to(it, 44)
+    it.resize_to(44)
     expect shown_rulings(it, it.ann)[1] == "Now counts 41–44 out of 41–44"
   })
 }
@@ -383,7 +357,7 @@ test "a late call is refused just if it names a count from the recut's first onw
   set_time_limit(2m)
   rehearse(it => {
     (call, span) = (each(Call.all), each(Span(9, 16), Span(9, 17), Span(9, 64)))
-    request_id = asked(it, it.ann, span)
+    request_id = it.ask(it.ann, span)
     it.recut(each(putting_in(8, after: 16), cutting(17, 24)))
     if span.last == 16 {
       call_late(it, call, request_id, span)
@@ -442,10 +416,10 @@ test "whichever of a sign-off and two recuts comes first, no other steps get cle
 test "a recut is saved whole or not at all, even if the server crashes or its disk fails" {
   with_sections(it => {
     it.clear([it.ann], Span(33, 40))
-    _ = asked(it, it.bo, Span(41, 48))
+    _ = it.ask(it.bo, Span(41, 48))
     _ = simulate(() => it.cleo.post_call(Server.recuts.make(it.finale, cutting(1, 8), "", 0)))
     lost = 8 * it.revision()
-    expect layout(it) == "{64 - lost}: Verse 1–{32 - lost}, Chorus {33 - lost}–{64 - lost}"
+    expect it.layout() == "{64 - lost}: Verse 1–{32 - lost}, Chorus {33 - lost}–{64 - lost}"
     expect it.cleared(it.ann) == [Span(33 - lost, 40 - lost)]
     expect it.cleo.send(Server.requests.waiting())[0].span == Span(41 - lost, 48 - lost)
   })

@@ -4,16 +4,10 @@ import server/scenarios { becomes_true, wait }
 import ../share/renumbering { cutting, putting_in }
 import ./casting
 import ./company { Company, Member, hired, passing, rehearse }
-import ./routines { Setup, resize_to }
+import ./routines { Setup }
 import ./state { Details }
 
 with scenarios
-
-// Returns the request's id.
-pub fn asked(company: Company, dancer: Member, span: Span) -> Text {
-  dancer.client.send(Server.requests.ask(company.finale, span, "", company.revision()))
-  (dancer.client.send(Server.requests.waiting()).last() else panic("it isn't listed")).id
-}
 
 fn queue(company: Company) -> List<Text> {
   company.cleo.send(Server.requests.waiting())
@@ -22,12 +16,12 @@ fn queue(company: Company) -> List<Text> {
 
 test "a dancer asks only for counts of their own routine that they aren't waiting on" {
   rehearse(it => {
-    id = asked(it, it.ann, Span(1, 16))
-    expect asked(it, it.ann, Span(16, 24)) fails e
+    id = it.ask(it.ann, Span(1, 16))
+    expect it.ask(it.ann, Span(16, 24)) fails e
       and e.message == "You're already waiting to be checked on counts 1–16."
-    expect asked(it, it.ann, Span(60, 65)) fails e and e.message == "Finale ends at count 64."
+    expect it.ask(it.ann, Span(60, 65)) fails e and e.message == "Finale ends at count 64."
     for outsider in [hired("cy"), it.ash] {
-      expect asked(it, outsider, Span(1, 8)) fails e and e.kind is :not_found
+      expect it.ask(outsider, Span(1, 8)) fails e and e.kind is :not_found
     }
 
     expect it.bo.client.send(Server.requests.cancel(id)) fails e and e.kind is :not_found
@@ -37,7 +31,7 @@ test "a dancer asks only for counts of their own routine that they aren't waitin
 
 test "an answer that's refused leaves the request waiting" {
   rehearse(it => {
-    id = asked(it, it.ann, Span(1, 16))
+    id = it.ask(it.ann, Span(1, 16))
     it.change(Span(16, 16))
     expect it.ann.client.send(Server.requests.answer(id, passing(Span(1, 16), 1))) fails e
       and e.kind is :forbidden
@@ -51,7 +45,7 @@ test "an answer that's refused leaves the request waiting" {
 
 test "when two people answer a request at once, just one answer is saved" {
   rehearse(it => {
-    answering = Server.requests.answer(asked(it, it.ann, Span(1, 16)), passing(Span(1, 16), 0))
+    answering = Server.requests.answer(it.ask(it.ann, Span(1, 16)), passing(Span(1, 16), 0))
     staff = [it.ash.client, it.cleo]
     replies = simulate(only: [], () => tasks.map_index(2, i => staff[i].post_call(answering)))
     expect replies.count(reply => reply.status() == 200) == 1
@@ -61,13 +55,11 @@ test "when two people answer a request at once, just one answer is saved" {
 
 test "a request goes when its counts are all cleared or cut, or its dancer leaves the cast" {
   rehearse(it => {
-    for span in [Span(1, 8), Span(9, 24), Span(41, 56), Span(57, 64)] {
-      _ = asked(it, it.ann, span)
-    }
+    for span in [Span(1, 8), Span(9, 24), Span(41, 56), Span(57, 64)] { _ = it.ask(it.ann, span) }
 
-    _ = asked(it, it.bo, Span(1, 8))
+    _ = it.ask(it.bo, Span(1, 8))
     it.clear([it.ann], Span(1, 16))
-    resize_to(it, 48)
+    it.resize_to(48)
     expect queue(it) == ["ann 9–24", "ann 41–48", "bo 1–8"]
     it.cleo.send(Server.casting.remove(it.finale, it.ann.id))
     expect queue(it) == ["bo 1–8"]
@@ -76,7 +68,7 @@ test "a request goes when its counts are all cleared or cut, or its dancer leave
 
 test "a request goes when a sign-off clears all of it in two pieces" {
   rehearse(it => {
-    _ = asked(it, it.ann, Span(1, 16))
+    _ = it.ask(it.ann, Span(1, 16))
     in_halves = SignOff { ..passing(Span(1, 16), 0), passed: [Span(1, 8), Span(9, 16)] }
     it.ash.client.send(Server.sign_offs.give(it.finale, [it.ann.id], in_halves))
     expect queue(it).is_empty()
@@ -85,7 +77,7 @@ test "a request goes when a sign-off clears all of it in two pieces" {
 
 test "a request goes with the sign-off that leaves its dancer cleared on all of it" {
   rehearse(it => {
-    _ = asked(it, it.ann, Span(1, 16))
+    _ = it.ask(it.ann, Span(1, 16))
     it.clear([it.ann], Span(1, 8))
     expect queue(it) == ["ann 1–16"]
     it.change(Span(3, 3))
@@ -95,7 +87,7 @@ test "a request goes with the sign-off that leaves its dancer cleared on all of 
     expect queue(it).is_empty()
 
     // She's cleared on all of this already, but nobody has watched it since she asked.
-    _ = asked(it, it.ann, Span(1, 16))
+    _ = it.ask(it.ann, Span(1, 16))
     it.clear([it.ann], Span(17, 24))
     expect queue(it) == ["ann 1–16"]
     it.clear([it.ann], Span(16, 24))
@@ -149,7 +141,7 @@ test "the Ask dialog stays as typed when a sign-off moves the start of its gap" 
 
 test "a request's screen is refused if its counts change while it's open" with test_tabs {
   rehearse(it => {
-    tab = it.ash.client.open_tab("/checks/{asked(it, it.ann, Span(1, 16))}")
+    tab = it.ash.client.open_tab("/checks/{it.ask(it.ann, Span(1, 16))}")
     tab.hide()
     it.change(Span(16, 32))
     tab.show()
@@ -162,9 +154,9 @@ test "a request's screen is refused if its counts change while it's open" with t
 
 test "the queue is oldest first, flags new steps, and loses a canceled request" with test_tabs {
   rehearse(it => {
-    _ = asked(it, it.bo, Span(33, 40))
+    _ = it.ask(it.bo, Span(33, 40))
     wait(1m)
-    _ = asked(it, it.ann, Span(1, 8))
+    _ = it.ask(it.ann, Span(1, 8))
     it.change(Span(40, 48))
     tab = it.ash.client.open_tab("/checks")
     expect tab.texts(css("tbody .name")) == ["bo", "ann"]
@@ -181,8 +173,8 @@ test "a sheet has just its own requests, and suggests the counts that are left" 
       it.cleo.send(Server.routines.add(Setup { details: Details { title: "Waltz" }, length: 96 }))
     it.cleo.send(Server.casting.add(waltz, [it.ann.id]))
     it.ann.client.send(Server.requests.ask(waltz, Span(1, 96), ""))
-    _ = (asked(it, it.ann, Span(1, 16)), asked(it, it.bo, Span(17, 24)))
-    resize_to(it, 48)
+    _ = (it.ask(it.ann, Span(1, 16)), it.ask(it.bo, Span(17, 24)))
+    it.resize_to(48)
     expect queue(it) == ["ann 1–96", "ann 1–16", "bo 17–24"]
 
     sheet = "{it.page}/dancers/{it.ann.id}"
@@ -202,9 +194,7 @@ fn shown_in_checks(company: Company) -> List<Text> {
 test "requests move with their counts, and only one that takes in new ones gets a warning"
     with test_tabs {
   rehearse(it => {
-    for span in [Span(41, 48), Span(1, 8), Span(9, 24), Span(25, 28)] {
-      _ = asked(it, it.ann, span)
-    }
+    for span in [Span(41, 48), Span(1, 8), Span(9, 24), Span(25, 28)] { _ = it.ask(it.ann, span) }
 
     it.recut(putting_in(4, after: 16))
     expect shown_in_checks(it) == ["45–52", "1–8", "9–28 Changed since", "29–32"]
@@ -222,7 +212,7 @@ test "a moved request keeps its own warning, and doesn't get one for the counts 
       it.cleo.send(Server.routines.add(Setup { details: Details { title: "Waltz" }, length: 96 }))
     it.cleo.send(Server.casting.add(waltz, [it.ann.id]))
     it.ann.client.send(Server.requests.ask(waltz, Span(1, 96), ""))
-    for span in [Span(9, 24), Span(33, 40), Span(49, 56)] { _ = asked(it, it.ann, span) }
+    for span in [Span(9, 24), Span(33, 40), Span(49, 56)] { _ = it.ask(it.ann, span) }
     for span in [Span(9, 12), Span(25, 32)] { it.change(span) }
     it.recut(cutting(5, 12))
     expect shown_in_checks(it) == ["1–96", "5–16 Changed since", "25–32", "41–48"]
@@ -249,8 +239,8 @@ test "one dancer's requests don't weigh down the screen that signs off another" 
 
 test "a screen is sent only the requests that it lists" with test_tabs {
   rehearse(it => {
-    id = asked(it, it.bo, Span(1, 8))
-    anns = asked(it, it.ann, Span(1, 8))
+    id = it.ask(it.bo, Span(1, 8))
+    anns = it.ask(it.ann, Span(1, 8))
     screens: List<Text> = ["/", "/people", "/account", "/checks/{id}"]
     parts: List<Text> = ["", "/sign-off", "/steps", "/cast", "/dancers/{it.bo.id}"]
     tab = it.cleo.open_tab(each(screens + parts.map(part => "{it.page}{part}")))
@@ -261,7 +251,7 @@ test "a screen is sent only the requests that it lists" with test_tabs {
 }
 
 fn ask_for_each(company: Company, dancer: Member, last: Count) {
-  for count in 1..=last { _ = asked(company, dancer, Span(count, count)) }
+  for count in 1..=last { _ = company.ask(dancer, Span(count, count)) }
 }
 
 test "a dancer has up to 50 waiting requests in each routine" with test_tabs {
@@ -275,7 +265,7 @@ test "a dancer has up to 50 waiting requests in each routine" with test_tabs {
     expect tab.has_text(css("dialog"), "You can have up to 50 requests waiting in a routine.")
 
     // Neither another dancer nor another routine shares her limit.
-    _ = asked(it, it.bo, Span(1, 8))
+    _ = it.ask(it.bo, Span(1, 8))
     waltz =
       it.cleo.send(Server.routines.add(Setup { details: Details { title: "Waltz" }, length: 96 }))
     it.cleo.send(Server.casting.add(waltz, [it.ann.id]))
@@ -283,7 +273,7 @@ test "a dancer has up to 50 waiting requests in each routine" with test_tabs {
 
     wait(3s)
     for target in ["Cancel", "Cancel count 7"] { tab.click(target) }
-    _ = asked(it, it.ann, Span(51, 51))
+    _ = it.ask(it.ann, Span(51, 51))
     expect queue(it)[49..] == ["bo 1–8", "ann 1–96", "ann 51"]
   })
 }
@@ -291,7 +281,7 @@ test "a dancer has up to 50 waiting requests in each routine" with test_tabs {
 test "every waiting request is listed in Checks and on its dancer's page" with test_tabs {
   rehearse(it => {
     ask_for_each(it, it.ann, 50)
-    _ = asked(it, it.bo, Span(1, 8))
+    _ = it.ask(it.bo, Span(1, 8))
     anns = List.filled_by(50, i => "{i + 1}")
     tab = it.ash.client.open_tab("/checks")
     var listed = tab.texts(css(".requested"))

@@ -3,9 +3,8 @@ import test_tabs { BrowserTab, css }
 import server/scenarios { kill, start, wait }
 import ../share/counts { Span }
 import ../share/renumbering { cutting, putting_in }
-import ./company { Company, back_up, pick, rehearse }
-import ./recuts { layout, with_sections }
-import ./requests { asked }
+import ./company { Company, back_up, pick, rehearse, with_sections }
+import ./requests
 
 with scenarios
 
@@ -112,7 +111,7 @@ test "counts from under a lost recut don't turn up in a new tab" with test_tabs 
 
 test "an answer keeps a lost recut's numbers until it's started again" with test_tabs {
   rehearse(it => {
-    id = asked(it, it.ann, Span(49, 64))
+    id = it.ask(it.ann, Span(49, 64))
     backup = back_up()
     it.recut(putting_in(8, after: 0))
     tab = it.ash.client.open_tab("/checks/{id}")
@@ -187,7 +186,7 @@ fn Saver.filled_in(self, company: Company) -> BrowserTab {
 // Each of those saves alters some of this.
 fn everything(company: Company) -> (Text, Int, Int, Int) {
   waiting = company.cleo.send(Server.requests.waiting())
-  (layout(company), company.revision(), company.record(company.ann).rulings.size, waiting.size)
+  (company.layout(), company.revision(), company.record(company.ann).rulings.size, waiting.size)
 }
 
 type Event = nothing | change | recut
@@ -204,7 +203,7 @@ fn Event.happen(self, company: Company) {
 // The screen opens after `lost`, and `later` follows the restore.
 fn check_restore(saver: Saver, lost: Event, later: [Event]) {
   with_sections(it => {
-    _ = asked(it, it.ann, Span(9, 16))
+    _ = it.ask(it.ann, Span(9, 16))
     it.change(Span(57, 64))
     backup = back_up()
     lost.happen(it)
@@ -257,7 +256,7 @@ test "a restore that loses nothing that was seen stops nothing" with test_tabs {
 test "no counts are saved after losing a recut that was warned of" with test_tabs {
   set_time_limit(2m)
   with_sections(it => {
-    _ = asked(it, it.ann, Span(9, 16))
+    _ = it.ask(it.ann, Span(9, 16))
     (saver, backup) = (each(Saver.all), back_up())
     tab = saver.filled_in(it)
     it.recut(putting_in(8, after: 8))

@@ -5,8 +5,6 @@ import server/scenarios { kill, start, wait }
 import ../share/counts { Span }
 import ../share/renumbering { Recut, Splice }
 import ./company { Company, Member, hired, rehearse }
-import ./recuts { add_section }
-import ./routines { resize_to }
 import ./sections { NewSteps, PlacedSection, Rewrite, Section }
 import ./shots { Shot }
 import ./sign_offs { SignOff }
@@ -282,7 +280,7 @@ fn act(company: Company, dancers: [Member], edit chart: WallChart, action: Actio
       if meaning is :new_steps { chart.change(span) }
     }
     :resize(length) => {
-      resize_to(company, length)
+      company.resize_to(length)
       if length == chart.length { return }
       chart.change(Span(min(length, chart.length) + 1, max(length, chart.length)))
       chart.length = length
@@ -336,12 +334,11 @@ fn is_accepted(reply: scenarios.Reply, is_fair: Bool) -> Bool {
 }
 
 fn verse(company: Company) -> PlacedSection? {
-  company.cleo.send(Server.routines.one(company.finale)).sections
-    .first_where(placed => placed.section.name == "Verse")
+  company.outline().sections.first_where(placed => placed.section.name == "Verse")
 }
 
 fn compare(company: Company, dancers: [Member], chart: WallChart) {
-  shown = company.cleo.send(Server.routines.one(company.finale))
+  shown = company.outline()
   expect shown.sections.map(placed => (Text(placed.section.name), placed.span)) == chart.sections()
   expect shown.sections.all(
     it => it.section.name != "Verse" or it.section.steps == chart.description
@@ -372,8 +369,8 @@ fn follow(actions: [Action]) {
     dancers = [it.ann, it.bo, hired("cy")]
     it.cleo.send(Server.casting.add(it.finale, [dancers[2].id]))
     var chart = WallChart {}
-    for (name, first) in chart.starts { add_section(it, name, first) }
-    resize_to(it, 8)
+    for (name, first) in chart.starts { it.add_section(name, first) }
+    it.resize_to(8)
     opening: [Action] = [:sign_off(:ann, :bo, (1, 6)), :sign_off(:bo, :cy, (3, 8))]
     for action in opening + actions {
       act(it, dancers, edit chart, action)

@@ -9,14 +9,6 @@ import ./steps
 
 with scenarios
 
-pub fn resize_to(company: Company, length: Count) {
-  shown = company.cleo.send(Server.routines.one(company.finale))
-  was = Setup { details: shown.details, length: shown.length }
-  _ = company.cleo.send(
-    Server.routines.update(shown.id, Edit.of(was, Setup { ..was, length }), shown.revision)
-  )
-}
-
 test "the choreographer adds a routine, after being told of a mistake" with test_tabs {
   play(() => {
     tab = choreographer().open_tab("/")

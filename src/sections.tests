@@ -1,7 +1,6 @@
 import test_tabs { BrowserTab, css }
 import server/scenarios { wait }
 import ./company { Company, rehearse }
-import ./routines { resize_to }
 
 with scenarios
 
@@ -32,12 +31,11 @@ test "each section runs until the next one starts" with test_tabs {
 
 test "a section is hidden while its counts are cut" {
   rehearse(it => {
-    it.cleo.send(Server.sections.add(it.finale, Section { name: "Bows", first: 57, steps: "" }))
-    resize_to(it, 56)
-    expect it.cleo.send(Server.routines.one(it.finale)).sections.is_empty()
-    resize_to(it, 57)
-    expect it.cleo.send(Server.routines.one(it.finale)).sections.map(found => found.span)
-      == [Span(57, 57)]
+    it.add_section("Bows", 57)
+    it.resize_to(56)
+    expect it.outline().sections.is_empty()
+    it.resize_to(57)
+    expect it.outline().sections.map(found => found.span) == [Span(57, 57)]
   })
 }
 
@@ -52,7 +50,7 @@ fn set_chorus(company: Company) -> BrowserTab {
 }
 
 fn descriptions(company: Company) -> List<Text> {
-  company.cleo.send(Server.routines.one(company.finale)).sections.map(it => Text(it.section.steps))
+  company.outline().sections.map(it => Text(it.section.steps))
 }
 
 fn rewrite(tab: BrowserTab, description: Str) {
@@ -132,12 +130,12 @@ test "a choice that was abandoned isn't made for the next edit" with test_tabs {
 test "the suggested counts follow the section's new start, and not someone else's edit"
     with test_tabs {
   rehearse(it => {
-    it.cleo.send(Server.sections.add(it.finale, Section { name: "Bows", first: 57, steps: "" }))
+    it.add_section("Bows", 57)
     tab = set_chorus(it)
     rewrite(tab, "Double pirouette")
     tab.click("The steps changed")
     tab.type("Starts at count", "25")
-    it.cleo.send(Server.sections.add(it.finale, Section { name: "Break", first: 41, steps: "" }))
+    it.add_section("Break", 41)
     wait(3s)
     tab.click("Save")
     expect it.cleared(it.ann) == [Span(1, 24), Span(57, 64)]
@@ -146,7 +144,7 @@ test "the suggested counts follow the section's new start, and not someone else'
 
 test "if the edit is refused, its change of steps isn't saved either" with test_tabs {
   rehearse(it => {
-    it.cleo.send(Server.sections.add(it.finale, Section { name: "Verse", first: 1, steps: "" }))
+    it.add_section("Verse", 1)
     tab = set_chorus(it)
     rewrite(tab, "Double pirouette")
     tab.type("Starts at count", "1")

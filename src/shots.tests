@@ -4,7 +4,6 @@ import server/scenarios { becomes_true, wait }
 import ./casting
 import ./company { Company, Member, hired, pick, rehearse }
 import ./people
-import ./sections { Section }
 
 with scenarios
 
@@ -78,7 +77,7 @@ test "the chart is in order of name, whatever the case or the accents" {
 test "a shot can be held to a lead and a section" with test_tabs {
   rehearse(it => {
     _ = stagger(it)
-    it.cleo.send(Server.sections.add(it.finale, Section { name: "Chorus", first: 9, steps: "" }))
+    it.add_section("Chorus", 9)
     tab = it.cleo.open_tab("{it.page}?needed=2")
     pick(tab, "Must include", "bo")
     expect shows(tab, "Counts 1–20", ["ann", "bo"])

@@ -6,10 +6,8 @@ import ./casting
 import ./clearance { ruling_on }
 import ./company { Company, hired, passing, pick, rehearse }
 import ./people
-import ./requests { asked }
+import ./requests
 import ./roles { Role }
-import ./routines { resize_to }
-import ./sections { Section }
 import ./steps
 import ./absences
 
@@ -73,8 +71,8 @@ test "a sign-off is saved once, even if the server crashes or its disk fails" {
 test "counts that are cut and added again come back with no clearance" {
   rehearse(it => {
     it.clear([it.ann], Span(1, 64))
-    resize_to(it, 48)
-    resize_to(it, 64)
+    it.resize_to(48)
+    it.resize_to(64)
     expect it.cleared(it.ann) == [Span(1, 48)]
   })
 }
@@ -194,7 +192,7 @@ test "a change elsewhere doesn't get in an open screen's way" with test_tabs {
 
 test "everyone who is in today is cleared on a section in three presses" with test_tabs {
   rehearse(it => {
-    it.cleo.send(Server.sections.add(it.finale, Section { name: "Chorus", first: 33, steps: "" }))
+    it.add_section("Chorus", 33)
     it.cleo.send(Server.absences.mark_out(it.bo.id, Clock.now() + 1h))
     it.cleo.send(Server.casting.add(it.finale, [it.ash.id]))
     tab = it.ash.client.open_tab("{it.page}/sign-off")
@@ -245,7 +243,7 @@ test "a sign-off is refused whole for a take-back, until its counts are left out
 test "an answer is refused for counts taken back that weren't cleared, until it's started again"
     with test_tabs {
   rehearse(it => {
-    tab = it.ash.client.open_tab("/checks/{asked(it, it.ann, Span(1, 16))}")
+    tab = it.ash.client.open_tab("/checks/{it.ask(it.ann, Span(1, 16))}")
     it.take_back(it.ann, Span(16, 20))
     wait(3s)
     expect shown_take_backs(tab) == [("ann, counts 16–20", "Lift is unsafe", "Choreographer")]
@@ -262,7 +260,7 @@ test "an answer is refused for counts taken back that weren't cleared, until it'
 
 test "another dancer's take-back, or one on other counts, stops nothing" with test_tabs {
   rehearse(it => {
-    id = asked(it, it.bo, Span(1, 16))
+    id = it.ask(it.bo, Span(1, 16))
     tab = it.ash.client.open_tab(
       each("{it.page}/sign-off?dancer={it.bo.id}&from=1&to=16", "/checks/{id}")
     )
@@ -342,7 +340,7 @@ test "whichever of a sign-off and a take-back comes first, those counts end up t
 
 // Ash opens a screen for Ann's counts 1–16. A test runs once for each screen that signs off.
 fn open_screen(company: Company) -> BrowserTab {
-  request_id = asked(company, company.ann, Span(1, 16))
+  request_id = company.ask(company.ann, Span(1, 16))
   company.ash.client.open_tab(
     each("{company.page}/sign-off?dancer={company.ann.id}&from=1&to=16", "/checks/{request_id}")
   )
@@ -435,7 +433,7 @@ test "a screen still warns of a change after a role is taken away and given back
 test "an answer still warns of a take-back after a role is taken away and given back"
     with test_tabs {
   rehearse(it => {
-    id = asked(it, it.bo, Span(1, 16))
+    id = it.ask(it.bo, Span(1, 16))
     tab = it.ash.client.open_tab("{it.page}/dancers/{it.bo.id}")
     tab.click("Check bo on counts 1–16")
     it.take_back(it.bo, Span(5, 8))
@@ -543,7 +541,7 @@ test "one dancer's note and ticks don't turn up on another's screen" with test_t
     tab = open_screen(it)
     tab.click("Count 3")
     tab.type("Note", "Bad knee")
-    id = asked(it, it.bo, Span(1, 16))
+    id = it.ask(it.bo, Span(1, 16))
     tab.visit(each("{it.page}/sign-off?dancer={it.bo.id}&from=1&to=16", "/checks/{id}"))
     expect tab.value("Note") == "" and tab.is_visible("Clear counts 1–16")
   })
@@ -553,7 +551,7 @@ test "a screen that an earlier build kept has to start again if it's ahead of th
     with test_tabs {
   rehearse(it => {
     it.change(Span(9, 16))
-    id = asked(it, it.ann, Span(1, 16))
+    id = it.ask(it.ann, Span(1, 16))
     tab = it.ash.client.open_tab("/checks/{id}")
     tab.store(:session, "answer {id}", `{"seen_revision": 2}`)
     tab.reload()
@@ -628,8 +626,8 @@ fn Setback.strike(self, company: Company, span: Span) {
 fn check_interruptions(setback: Setback) {
   rehearse(it => {
     (way, work) = (each(Interruption.all), each(Work.all))
-    resize_to(it, 8)
-    _ = asked(it, it.ann, Span(1, 8))
+    it.resize_to(8)
+    _ = it.ask(it.ann, Span(1, 8))
     link = each("Check ann on counts 1–8", "Sign off counts 1–8")
     tab = it.ash.client.open_tab("{it.page}/dancers/{it.ann.id}")
     tab.click(link)
@@ -673,8 +671,8 @@ test "whatever befalls a screen that nobody leaves, it's the same screen" (
 ) with test_tabs {
   set_time_limit(5m)
   rehearse(it => {
-    resize_to(it, 8)
-    _ = asked(it, it.ann, Span(1, 8))
+    it.resize_to(8)
+    _ = it.ask(it.ann, Span(1, 8))
     tab = it.ash.client.open_tab("{it.page}/dancers/{it.ann.id}")
     tab.set_storage_full(not has_storage)
     tab.click(if is_answer { "Check ann on counts 1–8" } else { "Sign off counts 1–8" })

@@ -2,7 +2,6 @@ import calls { Seen }
 import test_tabs { css }
 import server/scenarios { wait }
 import ./company { rehearse }
-import ./routines { resize_to }
 import ./sections { Section }
 import ./requests
 
@@ -43,11 +42,11 @@ test "nobody else can change the steps" {
 
 test "a change is recorded for the counts that its dialog opened with" with test_tabs {
   rehearse(it => {
-    it.cleo.send(Server.sections.add(it.finale, Section { name: "Verse", first: 1, steps: "" }))
+    it.add_section("Verse", 1)
     tab = it.cleo.open_tab("{it.page}/steps")
     tab.click("Change steps in Verse")
     tab.type("What changed", "New arms")
-    it.cleo.send(Server.sections.add(it.finale, Section { name: "Chorus", first: 33, steps: "" }))
+    it.add_section("Chorus", 33)
     wait(3s)
     tab.click("Record the change")
     expect it.cleo.send(Server.steps.changes(it.finale)).map(shown => shown.span) == [Span(1, 64)]
@@ -72,13 +71,12 @@ test "nothing that happens elsewhere closes an open dialog, or alters what's in 
     tab.click(button)
     tab.type(note, "The turn")
     match each(Meanwhile.all) {
-      :new_section =>
-        it.cleo.send(Server.sections.add(it.finale, Section { name: "Bows", first: 33, steps: "" }))
+      :new_section => it.add_section("Bows", 33)
       :no_section => {
-        id = it.cleo.send(Server.routines.one(it.finale)).sections[0].id
+        id = it.outline().sections[0].id
         it.cleo.send(Server.sections.remove(it.finale, id, Seen.of(verse)))
       }
-      :new_length => resize_to(it, each(8, 40, 72))
+      :new_length => it.resize_to(each(8, 40, 72))
       :sign_off => it.clear([it.ann], each(Span(33, 48), Span(9, 16), Span(17, 24), Span(9, 48)))
       :take_back => it.take_back(it.ann, Span(8, 8))
       :request => it.ann.client.send(Server.requests.ask(it.finale, Span(9, each(16, 48)), ""))

@@ -8,9 +8,7 @@ import ../share/renumbering { cutting, putting_in }
 import ./casting
 import ./clearance { Verdict }
 import ./company { Company, Member, passing, rehearse }
-import ./requests { asked }
-import ./routines { resize_to }
-import ./shots { Shot }
+import ./requests
 import ./sign_offs { SignOff }
 
 with scenarios
@@ -45,19 +43,15 @@ fn entries(company: Company, dancer: Member) -> List<(Verdict, List<Span>, Text)
   company.record(dancer).rulings.map(ruling => (ruling.verdict, ruling.spans, ruling.author))
 }
 
-fn shot_for_two(company: Company) -> Span? {
-  company.cleo.send(Server.shots.plan(company.finale, Shot { needed: 2 })).span
-}
-
 test "an undo gives back just what was removed, and stays on the record after a restart" {
   rehearse(it => {
     for span in [Span(1, 16), Span(25, 48)] { it.clear([it.ann], span) }
     it.clear([it.bo], Span(1, 64))
     id = ash_takes_back(it, it.ann, Span(9, 32))
-    expect shot_for_two(it) == Span(33, 48)
+    expect it.shot_for_two() == Span(33, 48)
     it.cleo.send(Server.sign_offs.undo(it.finale, it.ann.id, id))
     for _ in 0..2 {
-      expect it.cleared(it.ann) == [Span(1, 16), Span(25, 48)] and shot_for_two(it) == Span(25, 48)
+      expect it.cleared(it.ann) == [Span(1, 16), Span(25, 48)] and it.shot_for_two() == Span(25, 48)
       expect entries(it, it.ann) == [
         (:restored, [Span(9, 16), Span(25, 32)], "Choreographer"),
         (:taken_back, [Span(9, 32)], "ash"),
@@ -143,7 +137,7 @@ test "an undo closes the requests that a sign-off of its counts would" {
   rehearse(it => {
     it.clear([it.ann], Span(1, 32))
     _ = ash_takes_back(it, it.ann, Span(9, 32))
-    for span in [Span(1, 4), Span(9, 16), Span(25, 40)] { _ = asked(it, it.ann, span) }
+    for span in [Span(1, 4), Span(9, 16), Span(25, 40)] { _ = it.ask(it.ann, span) }
     it.undo(it.ann)
     expect it.cleo.send(Server.requests.waiting()).map(request => request.span)
       == [Span(1, 4), Span(25, 40)]
@@ -180,8 +174,8 @@ test "an undo doesn't give back counts that have changed, or been cut and added 
     it.clear([it.ann], Span(1, 64))
     _ = ash_takes_back(it, it.ann, Span(33, 64))
     it.change(Span(41, 44))
-    for length in [56, 64] { resize_to(it, length) }
-    _ = asked(it, it.ann, Span(33, 48))
+    for length in [56, 64] { it.resize_to(length) }
+    _ = it.ask(it.ann, Span(33, 48))
     it.undo(it.ann)
     expect entries(it, it.ann)[0] == (:restored, [Span(33, 40), Span(45, 56)], "ash")
     expect it.cleared(it.ann) == [Span(1, 40), Span(45, 56)]
@@ -208,7 +202,7 @@ test "an undo is refused if all that was removed has changed or been cut" {
     match each(0, 1, 2) {
       0 => it.change(Span(57, 64))
       1 => it.recut(cutting(57, 64))
-      else => resize_to(it, 56)
+      else => it.resize_to(56)
     }
 
     expect refusal(it, id) == none_left and not it.has_undo(it.ann)

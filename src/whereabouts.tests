@@ -4,7 +4,6 @@ import ../share/counts
 import ../share/counts { Count, Span }
 import ../share/renumbering { Recut, Splice }
 import ./company { Company, passing, rehearse }
-import ./routines { resize_to }
 import ./sign_offs { SignOff }
 import ./steps
 
@@ -58,7 +57,7 @@ fn happen(company: Company, edit score: Score, event: Event) {
   length = score.names.size
   match event {
     :resize(wanted) => {
-      resize_to(company, wanted)
+      company.resize_to(wanted)
       if wanted < length { score.cut(Span(wanted + 1, length)) }
       if wanted > length { score.put_in(Span(length + 1, wanted)) }
     }
@@ -113,7 +112,7 @@ fn compare(company: Company, score: Score) {
 test "the record says just where each entry's surviving counts are" (events: [Event; 12]) {
   set_time_limit(2m)
   rehearse(it => {
-    resize_to(it, 8)
+    it.resize_to(8)
     var score = Score {}
     opening: [Event] = [:sign_off((1, 8), 4)]
     for event in opening + events {
