@@ -1,9 +1,11 @@
 import test_tabs { css }
 import server/scenarios { becomes_true }
-import ./company { hired, pick, rehearse }
+import ./company { hired, rehearse }
 import ./people
 import ./routines { Setup }
 import ./state { Details }
+
+import ./screens { pick }
 
 with scenarios
 

@@ -8,9 +8,9 @@ import ./company { Company, back_up, with_sections }
 import ./routines { Outline, Setup }
 import ./sections { Section }
 
-with scenarios
+import ./screens { cleo_opens, fill, start_again }
 
-const start_again = "Start again with the new numbers"
+with scenarios
 
 fn chorus(company: Company) -> Section { company.outline().sections[1].section }
 
@@ -32,15 +32,14 @@ fn edit_chorus(company: Company, alter: fn(edit Section)) {
 test "starting again doesn't replace someone else's description without asking" with test_tabs {
   with_sections(it => {
     it.clear([it.ann], Span(1, 64))
-    tab = it.cleo.open_tab("{it.page}/steps")
-    tab.click("Edit Chorus")
+    tab = cleo_opens(it, "Edit Chorus")
     tab.type("The steps", "Double pirouette")
     tab.click("The steps changed")
     edit_chorus(it, (edit section) => section.steps = "No lift, kneel instead")
     it.recut(cutting(1, 8))
     wait(3s)
     tab.click(start_again)
-    for (field, text) in [("From count", "25"), ("To count", "56")] { tab.type(field, text) }
+    fill(tab, [("From count", "25"), ("To count", "56")])
     tab.click("Save")
     expect chorus(it).steps == "No lift, kneel instead" and it.cleared(it.ann) == [Span(1, 56)]
     expect tab.has_text(css("dialog"), "No lift, kneel instead") and tab.is_visible("Use theirs")
@@ -55,8 +54,7 @@ test "starting again doesn't replace someone else's description without asking" 
 test "starting again asks about someone else's tempo just if one was typed" with test_tabs {
   with_sections(it => {
     is_typed = each(true, false)
-    tab = it.cleo.open_tab("{it.page}/steps")
-    tab.click("Edit routine")
+    tab = cleo_opens(it, "Edit routine")
     tab.type("Length in counts", "72")
     if is_typed { tab.type("Counts a minute", "90") }
     it.edit_finale((edit setup) => setup.details.tempo = 100)
@@ -115,9 +113,7 @@ fn Part.saved(self, company: Company) -> Text {
 }
 
 fn Part.open_dialog(self, company: Company) -> BrowserTab {
-  tab = company.cleo.open_tab("{company.page}/steps")
-  tab.click(if @counts() is :first { "Edit Chorus" } else { "Edit routine" })
-  tab
+  cleo_opens(company, if @counts() is :first { "Edit Chorus" } else { "Edit routine" })
 }
 
 fn Part.enter_mine(self, tab: BrowserTab) { tab.type(@label, @mine) }

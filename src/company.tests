@@ -1,6 +1,5 @@
 // The people and the routine that most scenes start with, and the calls that they make.
 import calls { Edit, Seen }
-import test_tabs { BrowserTab, role }
 import server/scenarios { TestClient, kill, main_host, remove_file, start, write_file }
 import ../share/counts { Count, Span }
 import ../share/renumbering { Recut }
@@ -19,7 +18,7 @@ import ./sign_offs { SignOff }
 import ./state { Details }
 import ./steps
 
-pub data Member { client: TestClient, id: Text }
+pub data Member { client: TestClient, id: Text, name: Text }
 
 // Cleo is the choreographer and Ash is her assistant. Ann and Bo are cast in Finale, which has 64
 // counts at 120 a minute. `page` is its address.
@@ -34,7 +33,7 @@ pub data Company {
 
 pub fn hired(name: Str, job: Role = :dancer) -> Member {
   (client, id) = invited(name, job)
-  Member { client, id }
+  Member { client, id, name }
 }
 
 pub fn assemble() -> Company {
@@ -136,12 +135,6 @@ pub fn Company.cleared(self, dancer: Member) -> List<Span> { @record(dancer).pro
 
 pub fn Company.shot_for_two(self) -> Span? {
   @cleo.send(Server.shots.plan(@finale, Shot { needed: 2 })).span
-}
-
-// Chooses someone in a field that takes several people.
-pub fn pick(tab: BrowserTab, field: Str, name: Str) {
-  tab.type(field, name)
-  tab.click(role(:option, name))
 }
 
 // ## Backups

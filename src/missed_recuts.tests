@@ -5,19 +5,15 @@ import server/scenarios { wait }
 import ../share/counts
 import ../share/counts { Span }
 import ../share/renumbering { Recut, Splice, cutting, putting_in }
-import ./company { Company, pick, rehearse, with_sections }
-import ./recuts { enter_cut, open_dialog, shown_changes, was_recut }
+import ./company { Company, rehearse, with_sections }
+import ./screens {
+  Saver, cleo_opens, enter_cut, fill, shown_changes, start_again, was_recut, watch,
+}
 import ./requests
 import ./sections { Section }
 import ./steps
 
 with scenarios
-
-const start_again = "Start again with the new numbers"
-
-fn fill(tab: BrowserTab, entries: [(Str, Str)]) {
-  for (field, text) in entries { tab.type(field, text) }
-}
 
 fn shown_recuts(tab: BrowserTab) -> List<Text> { tab.texts(css(".missed li strong")) }
 
@@ -29,63 +25,44 @@ fn expect_refusal(tab: BrowserTab, button: Str) {
 
 // ## Dialogs that ask for a range
 
-table Purpose | opener: Str           | note: Str                | accept: Str {
-  request     | "Ask to be checked"   | "Note for the assistant" | "Send request"
-  take_back   | "Take back clearance" | "Why"                    | "Take it back"
-  change      | "Change steps"        | "What changed"           | "Record the change"
-}
-
-fn Purpose.filled_in(self, company: Company, first: Str, last: Str) -> BrowserTab {
-  tab = match self {
-    :request => company.bo.client.open_tab(company.page)
-    :take_back => company.ash.client.open_tab("{company.page}/dancers/{company.ann.id}")
-    :change => company.cleo.open_tab("{company.page}/steps")
-  }
-
-  tab.click(@opener)
-  fill(tab, [("From count", first), ("To count", last), (@note, "The turn")])
-  tab
-}
-
-fn Purpose.entries(self, tab: BrowserTab) -> List<Text> {
-  ["From count", "To count", @note].map(field => tab.value(field))
-}
+const span_dialogs = [Saver.request, Saver.take_back, Saver.change]
 
 // The counts of what has been saved with the dialog's note.
-fn Purpose.saved(self, company: Company) -> List<Span> {
+fn saved_by(dialog: Saver, company: Company) -> List<Span> {
   Company { cleo, ann, finale, .. } = company
-  noted: List<(Span, Text)> = match self {
+  noted: List<(Span, Text)> = match dialog {
     :request => cleo.send(Server.requests.waiting()).map(it => (it.span, it.note))
     :take_back => company.record(ann).rulings.map(it => (it.watched, it.note))
     :change => cleo.send(Server.steps.changes(finale)).map(it => (it.span, it.note))
+    else => panic("it isn't one of `span_dialogs`")
   }
 
-  noted.filter(it => it.1 == "The turn").map(it => it.0)
+  noted.filter(it => it.1 == "Sharper").map(it => it.0)
 }
 
 test "a dialog shows a recut of its counts, is refused, and starts again with its note"
     with test_tabs {
   with_sections(it => {
-    purpose = each(Purpose.all)
-    tab = purpose.filled_in(it, "9", "17")
+    dialog = each(span_dialogs)
+    tab = dialog.filled_in(it, "9", "17")
     it.recut(putting_in(8, after: 16))
     wait(3s)
     expect shown_recuts(tab) == ["Put in 8 counts after count 16"]
-    expect_refusal(tab, purpose.accept)
-    expect purpose.entries(tab) == ["9", "17", "The turn"] and purpose.saved(it).is_empty()
+    expect_refusal(tab, dialog.accept)
+    expect dialog.typed(tab) == ["9", "17", "Sharper"] and saved_by(dialog, it).is_empty()
 
     tab.click(start_again)
-    expect purpose.entries(tab) == ["", "", "The turn"] and shown_recuts(tab).is_empty()
+    expect dialog.typed(tab) == ["", "", "Sharper"] and shown_recuts(tab).is_empty()
     fill(tab, [("From count", "25"), ("To count", "32")])
-    tab.click(purpose.accept)
-    expect purpose.saved(it) == [Span(25, 32)]
+    tab.click(dialog.accept)
+    expect saved_by(dialog, it) == [Span(25, 32)]
   })
 }
 
 test "a dialog with only earlier counts shows nothing, and is saved" with test_tabs {
   with_sections(it => {
-    purpose = each(Purpose.all)
-    tab = purpose.filled_in(it, "9", "16")
+    dialog = each(span_dialogs)
+    tab = dialog.filled_in(it, "9", "16")
     it.recut(cutting(17, 24))
     wait(3s)
     for (last, shown) in [("17", 1), ("16", 0)] {
@@ -93,29 +70,27 @@ test "a dialog with only earlier counts shows nothing, and is saved" with test_t
       expect shown_recuts(tab).size == shown
     }
 
-    tab.click(purpose.accept)
-    expect purpose.saved(it) == [Span(9, 16)]
+    tab.click(dialog.accept)
+    expect saved_by(dialog, it) == [Span(9, 16)]
   })
 }
 
 test "counts that a dialog only suggested are refused too, and emptied" with test_tabs {
   with_sections(it => {
-    tab = it.cleo.open_tab("{it.page}/steps")
-    tab.click("Change steps in Chorus")
+    tab = cleo_opens(it, "Change steps in Chorus")
     it.recut(cutting(1, 8))
     wait(3s)
-    expect Purpose.change.entries(tab) == ["33", "64", ""]
-      and shown_recuts(tab) == ["Cut counts 1–8"]
+    expect Saver.change.typed(tab) == ["33", "64", ""] and shown_recuts(tab) == ["Cut counts 1–8"]
     expect_refusal(tab, "Record the change")
     tab.click(start_again)
-    expect Purpose.change.entries(tab) == ["", "", ""]
+    expect Saver.change.typed(tab) == ["", "", ""]
   })
 }
 
 test "a reload or Back doesn't carry a dialog's counts past a recut" with test_tabs {
   with_sections(it => {
-    purpose = each(Purpose.all)
-    tab = purpose.filled_in(it, "33", "40")
+    dialog = each(span_dialogs)
+    tab = dialog.filled_in(it, "33", "40")
     it.recut(cutting(1, 8))
     if each(true, false) {
       tab.reload()
@@ -125,20 +100,13 @@ test "a reload or Back doesn't carry a dialog's counts past a recut" with test_t
     }
 
     wait(3s)
-    tab.click(purpose.opener)
+    tab.click(dialog.opener)
     wait(3s)
-    expect purpose.entries(tab)[..2] == ["", ""]
+    expect dialog.typed(tab)[..2] == ["", ""]
   })
 }
 
 // ## Editing the routine
-
-fn cleo_opens(company: Company, button: Str, entries: [(Str, Str)]) -> BrowserTab {
-  tab = company.cleo.open_tab("{company.page}/steps")
-  tab.click(button)
-  fill(tab, entries)
-  tab
-}
 
 test "a new length is refused after any recut, until it's started again" with test_tabs {
   with_sections(it => {
@@ -160,7 +128,7 @@ test "a new length is refused after any recut, until it's started again" with te
 
 test "a new title from before a recut is saved, and doesn't put the length back" with test_tabs {
   with_sections(it => {
-    tab = cleo_opens(it, "Edit routine", [])
+    tab = cleo_opens(it, "Edit routine")
     it.resize_to(56)
     wait(3s)
     tab.type("Title", "Encore")
@@ -223,7 +191,7 @@ test "a section is renamed or removed from before a recut, and nothing moves bac
     tab = if is_renamed {
       cleo_opens(it, "Edit Chorus", [("Name", "Refrain")])
     } else {
-      cleo_opens(it, "Remove Chorus", [])
+      cleo_opens(it, "Remove Chorus")
     }
 
     tab.set_network(each(:ok, :offline))  // The recuts may not have reached it.
@@ -242,7 +210,7 @@ test "a section is renamed or removed from before a recut, and nothing moves bac
 test "an edit or a removal is still stopped if someone has moved the start by hand" with test_tabs {
   with_sections(it => {
     (button, accept) = each(("Edit Chorus", "Save"), ("Remove Chorus", "Remove section"))
-    tab = cleo_opens(it, button, [])
+    tab = cleo_opens(it, button)
     if accept == "Save" { tab.type("Name", "Refrain") }
     tab.set_network(each(:ok, :offline))
     chorus = it.outline().sections[1]
@@ -263,20 +231,20 @@ test "a section's new steps are refused after a recut, and start again with thei
     it.clear([it.ann], Span(1, 64))
     tab = cleo_opens(it, "Edit Chorus", [("The steps", "Double pirouette")])
     tab.click("The steps changed")
-    tab.type("What changed", "The turn")
+    tab.type("What changed", "Sharper")
     it.recut(putting_in(8, after: 40))
     it.recut(cutting(1, 8))
     wait(3s)
     expect shown_recuts(tab) == ["Cut counts 1–8", "Put in 8 counts after count 40"]
     expect_refusal(tab, "Save")
-    expect Purpose.change.entries(tab) == ["33", "64", "The turn"]
+    expect Saver.change.typed(tab) == ["33", "64", "Sharper"]
 
     tab.click(start_again)
-    expect Purpose.change.entries(tab) == ["", "", "The turn"]
+    expect Saver.change.typed(tab) == ["", "", "Sharper"]
     expect tab.value("Starts at count") == "25" and tab.value("The steps") == "Double pirouette"
     fill(tab, [("From count", "57"), ("To count", "64")])
     tab.click("Save")
-    expect Purpose.change.saved(it) == [Span(57, 64)]
+    expect saved_by(:change, it) == [Span(57, 64)]
     expect it.layout() == "64: Verse 1–24, Chorus 25–64"
   })
 }
@@ -296,7 +264,7 @@ test "a section's dialog stays as typed when a recut removes the section" with t
 
 test "a second recut is refused wherever it is, until it's started again" with test_tabs {
   with_sections(it => {
-    tab = open_dialog(it)
+    tab = cleo_opens(it, "Recut")
     enter_cut(tab, "1", "8")
     tab.type("Note", "Shorter intro")
     it.recut(cutting(61, 64))
@@ -317,10 +285,10 @@ test "two recuts that leave the length as it was still stop everything but a new
     with test_tabs {
   with_sections(it => {
     it.clear([it.ann], Span(1, 64))
-    var late = Purpose.all.map(purpose => (purpose.filled_in(it, "33", "40"), Text(purpose.accept)))
+    var late = span_dialogs.map(dialog => (dialog.filled_in(it, "33", "40"), Text(dialog.accept)))
     late.push((cleo_opens(it, "Add section", [("Name", "Tag"), ("Starts at count", "49")]), "Save"))
     late.push((cleo_opens(it, "Edit routine", [("Length in counts", "60")]), "Save"))
-    cutter = open_dialog(it)
+    cutter = cleo_opens(it, "Recut")
     enter_cut(cutter, "61", "64")
     late.push((cutter, "Save the recut"))
     renaming = cleo_opens(it, "Edit Chorus", [("Name", "Refrain")])
@@ -346,9 +314,7 @@ test "of three open screens, those that name a renumbered count have to start ag
   with_sections(it => {
     answer = it.ash.client.open_tab("/checks/{it.ask(it.ann, Span(33, 48))}")
     anns = it.ash.client.open_tab("{it.page}/sign-off?dancer={it.ann.id}&from=1&to=16")
-    bos = it.ash.client.open_tab("{it.page}/sign-off")
-    pick(bos, "Dancers", "bo")
-    fill(bos, [("From count", "9"), ("To count", "24"), ("Note", "Sharper")])
+    bos = watch(it, it.bo, Span(9, 24), is_typed_in: true, note: "Sharper")
     it.recut(putting_in(8, after: 16))
     wait(3s)
     expect anns.count(css(".missed")) == 0
@@ -383,23 +349,14 @@ test "of three open screens, those that name a renumbered count have to start ag
   })
 }
 
-// Ash opens either kind of screen for Ann, leaves out its first count and writes a note.
-fn watch_ann(company: Company, span: Span) -> BrowserTab {
-  request_id = company.ask(company.ann, span)
-  link = "{company.page}/sign-off?dancer={company.ann.id}&from={span.first}&to={span.last}"
-  tab = company.ash.client.open_tab(each(link, "/checks/{request_id}"))
-  tab.click("Count {span.first}")
-  tab.type("Note", "Sharper")
-  tab
-}
-
 type Return = stayed | reload | back
 
 test "a screen keeps its old numbers and ticks, even past the end or through a reload"
     with test_tabs {
   set_time_limit(2m)
   with_sections(it => {
-    tab = watch_ann(it, Span(49, 64))
+    tab = watch(it, it.ann, Span(49, 64), note: "Sharper")
+    tab.click("Count 49")
     way = each(Return.all)
     if way is :back { tab.click("Account") }
     it.recut(each(cutting(1, 8), cutting(57, 64)))
@@ -448,7 +405,8 @@ test "counts from a tab that was closed before a recut aren't put back in a new 
 
 test "catching up with a change or a take-back is no way around a recut" with test_tabs {
   with_sections(it => {
-    tab = watch_ann(it, Span(9, 24))
+    tab = watch(it, it.ann, Span(9, 24), note: "Sharper")
+    tab.click("Count 9")
     it.change(Span(9, 12))
     it.take_back(it.ann, Span(13, 20))
     it.recut(putting_in(8, after: 16))

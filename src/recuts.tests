@@ -9,10 +9,9 @@ import ./requests
 import ./sign_offs { SignOff }
 import ./steps
 
-with scenarios
+import ./screens { cleo_opens, enter_cut, fill, shown_changes, was_recut }
 
-pub const was_recut =
-  "Nothing was saved, because the routine was recut after you opened this screen."
+with scenarios
 
 test "clearance and sections move along when counts are put in, and stay there after a restart" {
   with_sections(it => {
@@ -109,28 +108,16 @@ test "a recut is refused from a screen that has missed another, wherever that wa
 
 // ## The dialog
 
-pub fn open_dialog(company: Company) -> BrowserTab {
-  tab = company.cleo.open_tab("{company.page}/steps")
-  tab.click("Recut")
-  tab
-}
-
 fn enter_new_counts(tab: BrowserTab, amount: Str, after: Str) {
   tab.type("How many counts", amount)
   tab.type("After count", after)
-}
-
-pub fn enter_cut(tab: BrowserTab, first: Str, last: Str) {
-  tab.click("Cut counts")
-  tab.type("From count", first)
-  tab.type("To count", last)
 }
 
 fn preview(tab: BrowserTab) -> List<Text> { tab.texts(css(".preview > *")) }
 
 test "the dialog says which counts will move, and then puts the new ones in" with test_tabs {
   with_sections(it => {
-    tab = open_dialog(it)
+    tab = cleo_opens(it, "Recut")
     for (after, moves) in [
       ("0", "Counts 1–64 become 9–72."),
       ("63", "Count 64 becomes 72."),
@@ -160,7 +147,7 @@ test "the dialog says which counts will move, and then puts the new ones in" wit
 test "the dialog says which sections will go, hidden ones too" with test_tabs {
   with_sections(it => {
     it.add_section("Tag", 57)
-    tab = open_dialog(it)
+    tab = cleo_opens(it, "Recut")
     enter_cut(tab, "29", "58")
     expect preview(tab) == [
       "Counts 59–64 become 29–34.",
@@ -180,7 +167,7 @@ test "the dialog says which sections will go, hidden ones too" with test_tabs {
 
 test "the dialog says why a recut is refused" with test_tabs {
   with_sections(it => {
-    tab = open_dialog(it)
+    tab = cleo_opens(it, "Recut")
     (is_cut, one, other, mistake) = each(
       (true, "1", "64", "A recut has to leave 1 to 4,000 counts."),
       (true, "60", "65", "Finale ends at count 64."),
@@ -208,7 +195,7 @@ test "the section after a recut starts a fresh phrase" with test_tabs {
       == List.filled_by(8, i => "{37 + i}")
 
     tab = it.ash.client.open_tab("{it.page}/sign-off?dancer={it.ann.id}")
-    for (field, text) in [("From count", "33"), ("To count", "52")] { tab.type(field, text) }
+    fill(tab, [("From count", "33"), ("To count", "52")])
     expect tab.texts(css(".phrase-number")) == ["5", "1", "2"]
     for target in ["Phrase 1, counts 37–44", "Clear counts 33–36, 45–52"] { tab.click(target) }
     expect it.cleared(it.ann) == [Span(33, 36), Span(45, 52)]
@@ -216,11 +203,6 @@ test "the section after a recut starts a fresh phrase" with test_tabs {
 }
 
 // ## The record
-
-// Each change's heading, and under it, where its counts are now.
-pub fn shown_changes(company: Company) -> List<Text> {
-  company.bo.client.open_tab("{company.page}/steps").texts(css(".changes :is(strong, .moved)"))
-}
 
 fn shown_rulings(company: Company, dancer: Member) -> List<Text> {
   dancer.client.open_tab(company.page).texts(css(".rulings :is(strong, .moved)"))

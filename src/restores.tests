@@ -3,8 +3,10 @@ import test_tabs { BrowserTab, css }
 import server/scenarios { kill, start, wait }
 import ../share/counts { Span }
 import ../share/renumbering { cutting, putting_in }
-import ./company { Company, back_up, pick, rehearse, with_sections }
+import ./company { Company, back_up, rehearse, with_sections }
 import ./requests
+
+import ./screens { Saver, cleo_opens, fill, watch }
 
 with scenarios
 
@@ -12,22 +14,12 @@ const was_lost = "Nothing was saved, because a backup was restored, and it lacks
 
 const warning = "A backup has been restored since you opened this."
 
-fn watch_bo(company: Company) -> BrowserTab {
-  tab = company.ash.client.open_tab("{company.page}/sign-off")
-  pick(tab, "Dancers", "bo")
-  for (field, text) in [("From count", "1"), ("To count", "16"), ("Note", "Sharper")] {
-    tab.type(field, text)
-  }
-
-  tab
-}
-
 test "a screen that had seen a lost change is refused, and starts again with its dancer and note"
     with test_tabs {
   rehearse(it => {
     backup = back_up()
     it.change(Span(41, 48))
-    tab = watch_bo(it)
+    tab = watch(it, it.bo, Span(1, 16), is_typed_in: true, note: "Sharper")
     backup.restore()
     if each(true, false) { it.change(Span(5, 8)) } else { it.recut(putting_in(8, after: 0)) }
     for is_reloaded in [false, true] {
@@ -41,7 +33,7 @@ test "a screen that had seen a lost change is refused, and starts again with its
     wait(2s)
     tab.click("Start again")
     expect ["From count", "To count", "Note"].map(field => tab.value(field)) == ["", "", "Sharper"]
-    for (field, text) in [("From count", "1"), ("To count", "16")] { tab.type(field, text) }
+    fill(tab, [("From count", "1"), ("To count", "16")])
     tab.click("Clear counts 1–16")
     expect it.cleared(it.bo) == [Span(1, 16)] and it.record(it.bo).rulings[0].note == "Sharper"
   })
@@ -50,7 +42,7 @@ test "a screen that had seen a lost change is refused, and starts again with its
 test "a restart stops nothing" with test_tabs {
   rehearse(it => {
     it.change(Span(41, 48))
-    tab = watch_bo(it)
+    tab = watch(it, it.bo, Span(1, 16), is_typed_in: true, note: "Sharper")
     kill()
     start([])
     wait(40s)
@@ -64,7 +56,7 @@ test "a screen that opened before a lost change is stopped just if it had warned
     with test_tabs {
   rehearse(it => {
     backup = back_up()
-    tab = watch_bo(it)
+    tab = watch(it, it.bo, Span(1, 16), is_typed_in: true, note: "Sharper")
     (span, is_warned) = each((Span(5, 8), true), (Span(41, 48), false))
     it.change(span)
     wait(3s)
@@ -80,7 +72,7 @@ test "a take-back stops a screen that had seen a lost one" with test_tabs {
   rehearse(it => {
     backup = back_up()
     it.take_back(it.bo, Span(41, 48))
-    tab = watch_bo(it)
+    tab = watch(it, it.bo, Span(1, 16), is_typed_in: true, note: "Sharper")
     backup.restore()
     it.take_back(it.bo, Span(5, 8))
     wait(40s)
@@ -130,9 +122,7 @@ test "a new name or title is saved, though its dialog had seen a lost change" wi
     backup = back_up()
     it.change(Span(41, 48))
     (opener, field) = each(("Edit Chorus", "Name"), ("Edit routine", "Title"))
-    tab = it.cleo.open_tab("{it.page}/steps")
-    tab.click(opener)
-    tab.type(field, "Encore")
+    tab = cleo_opens(it, opener, [(field, "Encore")])
     backup.restore()
     wait(40s)
     expect tab.count(css(".missed")) == 0
@@ -142,46 +132,6 @@ test "a new name or title is saved, though its dialog had seen a lost change" wi
 }
 
 // ## Every screen and dialog that saves counts
-
-// `counts` are the fields for those, which are given 9 and then 16. `note` is one for any text.
-table Saver   | opener: Str                | counts: [Str]                      | note: Str                | accept: Str {
-  sign_off    | "Sign off"                 | ["From count", "To count"]         | "Note"                   | "Clear counts 9–16"
-  answer      | "Check ann on counts 9–16" | []                                 | "Note"                   | "Clear counts 9–16"
-  take_back   | "Take back clearance"      | ["From count", "To count"]         | "Why"                    | "Take it back"
-  request     | "Ask to be checked"        | ["From count", "To count"]         | "Note for the assistant" | "Send request"
-  change      | "Change steps"             | ["From count", "To count"]         | "What changed"           | "Record the change"
-  recut       | "Recut"                    | ["How many counts", "After count"] | "Note"                   | "Save the recut"
-  new_section | "Add section"              | ["Starts at count"]                | "Name"                   | "Save"
-  new_start   | "Edit Verse"               | ["Starts at count"]                | "Name"                   | "Save"
-  new_steps   | "Edit Verse"               | ["From count", "To count"]         | "What changed"           | "Save"
-  new_length  | "Edit routine"             | ["Length in counts"]               | "Title"                  | "Save"
-}
-
-fn Saver.enter_counts(self, tab: BrowserTab) {
-  for i, field in @counts {
-    tab.type(field, if i == 0 { "9" } else { "16" })
-  }
-}
-
-fn Saver.filled_in(self, company: Company) -> BrowserTab {
-  tab = match self {
-    :sign_off | :answer | :take_back =>
-      company.ash.client.open_tab("{company.page}/dancers/{company.ann.id}")
-    :request => company.bo.client.open_tab(company.page)
-    else => company.cleo.open_tab("{company.page}/steps")
-  }
-
-  tab.click(if self is :sign_off { css(".parts a", text: @opener) } else { @opener })
-  if self is :sign_off { pick(tab, "Dancers", "ann") }
-  if self is :new_steps {
-    tab.type("The steps", "Double pirouette")
-    tab.click("The steps changed")
-  }
-
-  @enter_counts(tab)
-  tab.type(@note, "Sharper")
-  tab
-}
 
 // Each of those saves alters some of this.
 fn everything(company: Company) -> (Text, Int, Int, Int) {
@@ -207,32 +157,32 @@ fn check_restore(saver: Saver, lost: Event, later: [Event]) {
     it.change(Span(57, 64))
     backup = back_up()
     lost.happen(it)
-    tab = saver.filled_in(it)
+    tab = saver.filled_in(it, "9", "16")
     tab.set_network(:offline)
     backup.restore()
     for event in later { event.happen(it) }
     tab.set_network(:ok)
     wait(40s)
-    if lost is not :nothing { saver.expect_fresh_start(it, tab) }
-    saver.expect_save(it, tab)
+    if lost is not :nothing { expect_fresh_start(saver, it, tab) }
+    expect_save(saver, it, tab)
   })
 }
 
-fn Saver.expect_fresh_start(self, company: Company, tab: BrowserTab) {
+fn expect_fresh_start(saver: Saver, company: Company, tab: BrowserTab) {
   before = everything(company)
-  tab.click(@accept)
+  tab.click(saver.accept)
   expect everything(company) == before
   expect tab.is_visible(warning) and tab.has_text(css("body"), was_lost)
   wait(2s)
   tab.click("Start again")
-  expect @counts.all(field => tab.value(field) == "")
-  @enter_counts(tab)
+  expect saver.counts.all(field => tab.value(field) == "")
+  saver.enter_counts(tab, "9", "16")
 }
 
-fn Saver.expect_save(self, company: Company, tab: BrowserTab) {
+fn expect_save(saver: Saver, company: Company, tab: BrowserTab) {
   before = everything(company)
-  expect tab.count(css(".missed")) == 0 and tab.value(@note) == "Sharper"
-  tab.click(@accept)
+  expect tab.count(css(".missed")) == 0 and tab.value(saver.note) == "Sharper"
+  tab.click(saver.accept)
   expect everything(company) != before
 }
 
@@ -258,12 +208,12 @@ test "no counts are saved after losing a recut that was warned of" with test_tab
   with_sections(it => {
     _ = it.ask(it.ann, Span(9, 16))
     (saver, backup) = (each(Saver.all), back_up())
-    tab = saver.filled_in(it)
+    tab = saver.filled_in(it, "9", "16")
     it.recut(putting_in(8, after: 8))
     wait(3s)
     backup.restore()
     wait(40s)
-    saver.expect_fresh_start(it, tab)
-    saver.expect_save(it, tab)
+    expect_fresh_start(saver, it, tab)
+    expect_save(saver, it, tab)
   })
 }

@@ -2,8 +2,10 @@ import calls { Edit }
 import test_tabs { BrowserTab, css }
 import server/scenarios { becomes_true, wait }
 import ./casting
-import ./company { Company, Member, hired, pick, rehearse }
+import ./company { Company, Member, hired, rehearse }
 import ./people
+
+import ./screens { pick }
 
 with scenarios
 

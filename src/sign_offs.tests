@@ -4,12 +4,14 @@ import server/scenarios { anonymous, becomes_true, kill, start, wait }
 import ./account { sign_in_by_form }
 import ./casting
 import ./clearance { ruling_on }
-import ./company { Company, hired, passing, pick, rehearse }
+import ./company { Company, hired, passing, rehearse }
 import ./people
 import ./requests
 import ./roles { Role }
 import ./steps
 import ./absences
+
+import ./screens { fill, pick, watch }
 
 with scenarios
 
@@ -309,7 +311,7 @@ test "a take-back from before a screen opened stops nothing, even if its dancer 
 test "a screen that has missed both a change and a take-back deals with them together"
     with test_tabs {
   rehearse(it => {
-    tab = open_screen(it)
+    tab = watch(it, it.ann, Span(1, 16))
     it.change(Span(1, 4))
     it.take_back(it.ann, Span(13, 16))
     wait(3s)
@@ -338,14 +340,6 @@ test "whichever of a sign-off and a take-back comes first, those counts end up t
 
 // ## When a screen counts as opened
 
-// Ash opens a screen for Ann's counts 1–16. A test runs once for each screen that signs off.
-fn open_screen(company: Company) -> BrowserTab {
-  request_id = company.ask(company.ann, Span(1, 16))
-  company.ash.client.open_tab(
-    each("{company.page}/sign-off?dancer={company.ann.id}&from=1&to=16", "/checks/{request_id}")
-  )
-}
-
 fn is_refused(tab: BrowserTab) -> Bool {
   tab.has_text(css("body"), "Nothing was saved, because counts 9–16 changed")
 }
@@ -354,7 +348,7 @@ test "a screen that's opened after a change has no warning, and clears the new s
     with test_tabs {
   rehearse(it => {
     it.change(Span(9, 16))
-    tab = open_screen(it)
+    tab = watch(it, it.ann, Span(1, 16))
     expect tab.count(css(".missed")) == 0
     tab.click("Clear counts 1–16")
     expect it.cleared(it.ann) == [Span(1, 16)]
@@ -366,7 +360,7 @@ type Outage = offline | restart
 test "a screen that stays open through an outage is refused for a change that it missed"
     with test_tabs {
   rehearse(it => {
-    tab = open_screen(it)
+    tab = watch(it, it.ann, Span(1, 16))
     outage = each(Outage.all)
     match outage {
       :offline => tab.set_network(:offline)
@@ -390,7 +384,7 @@ test "a screen that stays open through an outage is refused for a change that it
 
 test "signing in again doesn't count as opening the screen again" with test_tabs {
   rehearse(it => {
-    tab = open_screen(it)
+    tab = watch(it, it.ann, Span(1, 16))
     for is_disabled in [true, false] {
       it.cleo.send(Server.people.set_disabled(it.ash.id, is_disabled))
     }
@@ -449,7 +443,7 @@ test "an answer still warns of a take-back after a role is taken away and given 
 test "a sign-off that's sent again after an outage is refused for a change in between"
     with test_tabs {
   rehearse(it => {
-    tab = open_screen(it)
+    tab = watch(it, it.ann, Span(1, 16))
     tab.set_network(:offline)
     tab.click("Clear counts 1–16")
     it.change(Span(9, 16))
@@ -467,7 +461,7 @@ test "a sign-off that's sent again after an outage is refused for a change in be
 
 test "a sign-off whose reply was lost isn't saved again over a later change" with test_tabs {
   rehearse(it => {
-    tab = open_screen(it)
+    tab = watch(it, it.ann, Span(1, 16))
     tab.set_network(:lost_reply(1))
     tab.click("Clear counts 1–16")
     expect it.cleared(it.ann) == [Span(1, 16)]
@@ -497,7 +491,7 @@ fn reload_or_go_back(tab: BrowserTab, meanwhile: fn()) {
 
 test "a reload or Back doesn't count as opening the screen again" with test_tabs {
   rehearse(it => {
-    tab = open_screen(it)
+    tab = watch(it, it.ann, Span(1, 16))
     reload_or_go_back(tab, () => it.change(Span(9, 16)))
     tab.click("Clear counts 1–16")
     expect is_refused(tab) and it.record(it.ann).rulings.is_empty()
@@ -525,9 +519,7 @@ test "a sign-off that's been saved or canceled doesn't come back" with test_tabs
   rehearse(it => {
     tab = it.ash.client.open_tab("{it.page}/sign-off")
     pick(tab, "Dancers", "ann")
-    for (field, text) in [("From count", "1"), ("To count", "8"), ("Note", "Sharp")] {
-      tab.type(field, text)
-    }
+    fill(tab, [("From count", "1"), ("To count", "8"), ("Note", "Sharp")])
 
     tab.click(each("Clear counts 1–8", "Cancel"))
     wait(2s)
@@ -538,7 +530,7 @@ test "a sign-off that's been saved or canceled doesn't come back" with test_tabs
 
 test "one dancer's note and ticks don't turn up on another's screen" with test_tabs {
   rehearse(it => {
-    tab = open_screen(it)
+    tab = watch(it, it.ann, Span(1, 16))
     tab.click("Count 3")
     tab.type("Note", "Bad knee")
     id = it.ask(it.bo, Span(1, 16))
