@@ -13,6 +13,8 @@ import ./requests
 import ./sections { Section }
 import ./steps
 
+import ./interruptions { Interruption }
+
 with scenarios
 
 fn shown_recuts(tab: BrowserTab) -> List<Text> { tab.texts(css(".missed li strong")) }
@@ -349,20 +351,17 @@ test "of three open screens, those that name a renumbered count have to start ag
   })
 }
 
-type Return = stayed | reload | back
-
 test "a screen keeps its old numbers and ticks, even past the end or through a reload"
     with test_tabs {
   set_time_limit(2m)
   with_sections(it => {
     tab = watch(it, it.ann, Span(49, 64), note: "Sharper")
     tab.click("Count 49")
-    way = each(Return.all)
-    if way is :back { tab.click("Account") }
-    it.recut(each(cutting(1, 8), cutting(57, 64)))
-    wait(3s)
-    if way is :reload { tab.reload() }
-    if way is :back { tab.back() }
+    each(Interruption.nothing, Interruption.reload, Interruption.back).befall(it, tab, () => {
+      it.recut(each(cutting(1, 8), cutting(57, 64)))
+      wait(3s)
+    })
+
     wait(3s)
     expect tab.count(css(".count")) == 16 and tab.texts(css(".count.not-cleared")) == ["49"]
     expect tab.value("Note") == "Sharper" and shown_recuts(tab).size == 1

@@ -67,6 +67,13 @@ pub fn watch(
   tab
 }
 
+// Gives the dancer and counts, the note and the author of each take-back that a screen warns of.
+pub fn shown_take_backs(tab: BrowserTab) -> List<(Text, Text, Text)> {
+  (headings, notes) = (tab.texts(css(".take-backs strong")), tab.texts(css(".take-backs .note")))
+  authors = tab.texts(css(".take-backs small"))
+  List.filled_by(headings.size, i => (headings[i], notes[i], Text(authors[i].cut(',').0)))
+}
+
 // ## Every screen and dialog that saves counts
 
 // `counts` are the fields for those, and `note` is one for any text. The sign-off's and the

@@ -1,17 +1,14 @@
 import tasks
 import test_tabs { BrowserTab, css }
 import server/scenarios { anonymous, becomes_true, kill, start, wait }
-import ./account { sign_in_by_form }
 import ./casting
 import ./clearance { ruling_on }
 import ./company { Company, hired, passing, rehearse }
-import ./people
 import ./requests
-import ./roles { Role }
 import ./steps
 import ./absences
 
-import ./screens { fill, pick, watch }
+import ./screens { fill, pick, shown_take_backs, watch }
 
 with scenarios
 
@@ -206,13 +203,6 @@ test "everyone who is in today is cleared on a section in three presses" with te
 
 // ## Take-backs that come while a screen is open
 
-// Gives each one's dancer and counts, its note and its author.
-fn shown_take_backs(tab: BrowserTab) -> List<(Text, Text, Text)> {
-  (headings, notes) = (tab.texts(css(".take-backs strong")), tab.texts(css(".take-backs .note")))
-  authors = tab.texts(css(".take-backs small"))
-  List.filled_by(headings.size, i => (headings[i], notes[i], Text(authors[i].cut(',').0)))
-}
-
 fn is_refused_for_ann(tab: BrowserTab, taken: Span) -> Bool {
   tab.has_text(
     css("body"),
@@ -336,377 +326,4 @@ test "whichever of a sign-off and a take-back comes first, those counts end up t
       expect replies[1].status() == 200 and it.cleared(it.ann) == expected
     })
   })
-}
-
-// ## When a screen counts as opened
-
-fn is_refused(tab: BrowserTab) -> Bool {
-  tab.has_text(css("body"), "Nothing was saved, because counts 9–16 changed")
-}
-
-test "a screen that's opened after a change has no warning, and clears the new steps"
-    with test_tabs {
-  rehearse(it => {
-    it.change(Span(9, 16))
-    tab = watch(it, it.ann, Span(1, 16))
-    expect tab.count(css(".missed")) == 0
-    tab.click("Clear counts 1–16")
-    expect it.cleared(it.ann) == [Span(1, 16)]
-  })
-}
-
-type Outage = offline | restart
-
-test "a screen that stays open through an outage is refused for a change that it missed"
-    with test_tabs {
-  rehearse(it => {
-    tab = watch(it, it.ann, Span(1, 16))
-    outage = each(Outage.all)
-    match outage {
-      :offline => tab.set_network(:offline)
-      :restart => kill()
-    }
-
-    wait(each(2s, 2m))  // The page stops retrying a call after 30 seconds.
-    if outage is :restart { start([]) }
-    it.change(Span(9, 16))
-    tab.set_network(:ok)
-    expect becomes_true(1m, () => tab.count(css(".missed")) == 1)
-    wait(2s)
-    tab.click("Clear counts 1–16")
-    expect is_refused(tab) and it.record(it.ann).rulings.is_empty()
-
-    wait(2s)
-    for target in ["Leave those counts out", "Clear counts 1–8"] { tab.click(target) }
-    expect it.cleared(it.ann) == [Span(1, 8)]
-  })
-}
-
-test "signing in again doesn't count as opening the screen again" with test_tabs {
-  rehearse(it => {
-    tab = watch(it, it.ann, Span(1, 16))
-    for is_disabled in [true, false] {
-      it.cleo.send(Server.people.set_disabled(it.ash.id, is_disabled))
-    }
-
-    it.change(Span(9, 16))
-    expect becomes_true(1m, () => tab.is_visible("Your session has ended."))
-    sign_in_by_form(tab, "ash", "a-password")
-    wait(5s)
-    tab.click("Clear counts 1–16")
-    expect is_refused(tab) and it.record(it.ann).rulings.is_empty()
-  })
-}
-
-// Cleo makes Ash a dancer by mistake, and puts that right.
-fn demote_for_a_moment(company: Company, tab: BrowserTab) {
-  for job in [Role.dancer, Role.assistant] {
-    company.cleo.send(Server.people.set_role(company.ash.id, job))
-    wait(5s)
-    expect tab.count(css(".sign-off")) == if job is :dancer { 0 } else { 1 }
-  }
-}
-
-test "a screen still warns of a change after a role is taken away and given back" with test_tabs {
-  rehearse(it => {
-    it.clear([it.bo], Span(17, 64))
-    tab = it.ash.client.open_tab("{it.page}/dancers/{it.bo.id}")
-    tab.click("Sign off counts 1–16")
-    it.change(Span(5, 8))
-    wait(3s)
-    demote_for_a_moment(it, tab)
-    expect tab.texts(css(".missed li strong")) == ["Counts 5–8"]
-    tab.click("Clear counts 1–16")
-    expect it.cleared(it.bo) == [Span(17, 64)]
-    wait(2s)
-    for target in ["Leave those counts out", "Clear counts 1–4, 9–16"] { tab.click(target) }
-    expect it.cleared(it.bo) == [Span(1, 4), Span(9, 64)]
-  })
-}
-
-test "an answer still warns of a take-back after a role is taken away and given back"
-    with test_tabs {
-  rehearse(it => {
-    id = it.ask(it.bo, Span(1, 16))
-    tab = it.ash.client.open_tab("{it.page}/dancers/{it.bo.id}")
-    tab.click("Check bo on counts 1–16")
-    it.take_back(it.bo, Span(5, 8))
-    wait(3s)
-    demote_for_a_moment(it, tab)
-    expect shown_take_backs(tab) == [("bo, counts 5–8", "Lift is unsafe", "Choreographer")]
-    tab.click("Clear counts 1–16")
-    expect it.cleared(it.bo).is_empty()
-    expect it.cleo.send(Server.requests.waiting()).map(request => request.id) == [id]
-  })
-}
-
-test "a sign-off that's sent again after an outage is refused for a change in between"
-    with test_tabs {
-  rehearse(it => {
-    tab = watch(it, it.ann, Span(1, 16))
-    tab.set_network(:offline)
-    tab.click("Clear counts 1–16")
-    it.change(Span(9, 16))
-    if each(true, false) {
-      kill()
-      start([])
-    }
-
-    tab.set_network(:ok)
-    expect becomes_true(40s, () => is_refused(tab))
-    wait(1m)
-    expect it.record(it.ann).rulings.is_empty()
-  })
-}
-
-test "a sign-off whose reply was lost isn't saved again over a later change" with test_tabs {
-  rehearse(it => {
-    tab = watch(it, it.ann, Span(1, 16))
-    tab.set_network(:lost_reply(1))
-    tab.click("Clear counts 1–16")
-    expect it.cleared(it.ann) == [Span(1, 16)]
-    it.change(Span(9, 16))
-    kill()
-    start([])
-    wait(1m)
-    expect it.cleared(it.ann) == [Span(1, 8)] and it.record(it.ann).rulings.size == 1
-    expect not is_refused(tab)
-  })
-}
-
-fn reload_or_go_back(tab: BrowserTab, meanwhile: fn()) {
-  if each(true, false) {
-    tab.hide()
-    meanwhile()
-    tab.show()
-    tab.reload()
-  } else {
-    tab.click("Account")
-    meanwhile()
-    tab.back()
-  }
-
-  wait(3s)
-}
-
-test "a reload or Back doesn't count as opening the screen again" with test_tabs {
-  rehearse(it => {
-    tab = watch(it, it.ann, Span(1, 16))
-    reload_or_go_back(tab, () => it.change(Span(9, 16)))
-    tab.click("Clear counts 1–16")
-    expect is_refused(tab) and it.record(it.ann).rulings.is_empty()
-  })
-}
-
-test "a reload or Back keeps the dancers, the ticks and the note" with test_tabs {
-  rehearse(it => {
-    tab = it.ash.client.open_tab("{it.page}/sign-off?dancer={it.ann.id}&from=1&to=64")
-    pick(tab, "Dancers", "bo")
-    tab.type("To count", "8")
-    tab.click("Count 3")
-    tab.type("Note", "Late on three")
-    reload_or_go_back(tab, () => {})
-    expect tab.texts(css(".sign-off .primary")) == ["Clear counts 1–2, 4–8"]
-    tab.click("Clear counts 1–2, 4–8")
-    for dancer in [it.ann, it.bo] {
-      expect it.cleared(dancer) == [Span(1, 2), Span(4, 8)]
-      expect it.record(dancer).rulings[0].note == "Late on three"
-    }
-  })
-}
-
-test "a sign-off that's been saved or canceled doesn't come back" with test_tabs {
-  rehearse(it => {
-    tab = it.ash.client.open_tab("{it.page}/sign-off")
-    pick(tab, "Dancers", "ann")
-    fill(tab, [("From count", "1"), ("To count", "8"), ("Note", "Sharp")])
-
-    tab.click(each("Clear counts 1–8", "Cancel"))
-    wait(2s)
-    if each(true, false) { tab.back() } else { tab.click("Sign off") }
-    expect tab.value("To count") == "" and tab.value("Note") == ""
-  })
-}
-
-test "one dancer's note and ticks don't turn up on another's screen" with test_tabs {
-  rehearse(it => {
-    tab = watch(it, it.ann, Span(1, 16))
-    tab.click("Count 3")
-    tab.type("Note", "Bad knee")
-    id = it.ask(it.bo, Span(1, 16))
-    tab.visit(each("{it.page}/sign-off?dancer={it.bo.id}&from=1&to=16", "/checks/{id}"))
-    expect tab.value("Note") == "" and tab.is_visible("Clear counts 1–16")
-  })
-}
-
-test "a screen that an earlier build kept has to start again if it's ahead of the routine"
-    with test_tabs {
-  rehearse(it => {
-    it.change(Span(9, 16))
-    id = it.ask(it.ann, Span(1, 16))
-    tab = it.ash.client.open_tab("/checks/{id}")
-    tab.store(:session, "answer {id}", `{"seen_revision": 2}`)
-    tab.reload()
-    tab.click("Clear counts 1–16")
-    expect tab.has_text(css("body"), "This screen doesn't match the saved routine.")
-    expect it.record(it.ann).rulings.is_empty()
-    wait(2s)
-    for target in ["Start again", "Clear counts 1–16"] { tab.click(target) }
-    expect it.cleared(it.ann) == [Span(1, 16)]
-  })
-}
-
-// ## Every way of being interrupted
-
-type Interruption = hidden | offline | restart | reload | back | forward | link
-type Work = only_watching | unticking | writing | starting_again
-
-// Ash comes back to the screen that `link` leads to, from Ann's.
-fn interrupt(tab: BrowserTab, link: Str, way: Interruption, meanwhile: fn()) {
-  match way {
-    :hidden | :reload => tab.hide()
-    :offline | :restart => tab.set_network(:offline)
-    :back => tab.click("Account")
-    :forward | :link => tab.back()
-  }
-
-  meanwhile()
-  wait(3s)
-  match way {
-    :hidden => tab.show()
-    :offline => tab.set_network(:ok)
-    :restart => {
-      kill()
-      start([])
-      tab.set_network(:ok)
-    }
-    :reload => {
-      tab.show()
-      tab.reload()
-    }
-    :back => tab.back()
-    :forward => tab.forward()
-    :link => tab.click(link)
-  }
-
-  wait(10s)
-}
-
-test "however a sign-off is interrupted, it keeps what was entered, and is refused for new steps"
-    with test_tabs {
-  set_time_limit(5m)
-  check_interruptions(:change)
-}
-
-test "however a sign-off is interrupted, it's refused for a take-back" with test_tabs {
-  set_time_limit(5m)
-  check_interruptions(:take_back)
-}
-
-table Setback | start_again: Str                 | reason: Str {
-  change      | "Start again with the new steps" | "counts 7–8 changed"
-  take_back   | "Start again"                    | "ann had counts 7–8 taken back"
-}
-
-fn Setback.strike(self, company: Company, span: Span) {
-  match self {
-    :change => company.change(span)
-    :take_back => company.take_back(company.ann, span)
-  }
-}
-
-fn check_interruptions(setback: Setback) {
-  rehearse(it => {
-    (way, work) = (each(Interruption.all), each(Work.all))
-    it.resize_to(8)
-    _ = it.ask(it.ann, Span(1, 8))
-    link = each("Check ann on counts 1–8", "Sign off counts 1–8")
-    tab = it.ash.client.open_tab("{it.page}/dancers/{it.ann.id}")
-    tab.click(link)
-    (first, note) =
-      (if work is :unticking { 2 } else { 1 }, if work is :writing { "Sharp" } else { "" })
-    match work {
-      :only_watching => {}
-      :unticking => tab.click("Count 1")
-      :writing => tab.type("Note", note)
-      :starting_again => {
-        setback.strike(it, Span(1, 4))
-        wait(3s)
-        tab.click(setback.start_again)
-      }
-    }
-
-    interrupt(tab, link, way, () => setback.strike(it, Span(7, 8)))
-    expect tab.value("Note") == note and not tab.has_text(css("body"), "You had typed")
-    tab.click("Clear counts {first}–8")
-    if way is :link and work is :only_watching | :starting_again {
-      // There was nothing to go back to, so the link has opened the screen anew.
-      expect it.cleared(it.ann) == [Span(1, 8)]
-      return
-    }
-
-    expect tab.has_text(css("body"), "Nothing was saved, because {setback.reason}")
-    wait(2s)
-    for target in ["Leave those counts out", "Clear counts {first}–6"] { tab.click(target) }
-    signed = it.record(it.ann).rulings.filter(ruling => ruling.verdict is :signed_off)
-    expect signed.map(ruling => (ruling.spans, ruling.note)) == [([Span(first, 6)], note)]
-  })
-}
-
-type Upset = demoted | signed_out | offline | restart | hidden
-
-test "whatever befalls a screen that nobody leaves, it's the same screen" (
-  upsets: [Upset; 3],
-  setback: Setback,
-  is_answer: Bool,
-  has_storage: Bool,
-) with test_tabs {
-  set_time_limit(5m)
-  rehearse(it => {
-    it.resize_to(8)
-    _ = it.ask(it.ann, Span(1, 8))
-    tab = it.ash.client.open_tab("{it.page}/dancers/{it.ann.id}")
-    tab.set_storage_full(not has_storage)
-    tab.click(if is_answer { "Check ann on counts 1–8" } else { "Sign off counts 1–8" })
-    setback.strike(it, Span(7, 8))
-    for upset in upsets {
-      befall(it, tab, upset)
-      expect becomes_true(1m, () => tab.count(css(".missed")) == 1)
-    }
-
-    wait(2s)
-    tab.click("Clear counts 1–8")
-    expect tab.has_text(css("body"), "Nothing was saved, because {setback.reason}")
-    expect it.cleared(it.ann).is_empty()
-  })
-}
-
-fn befall(company: Company, tab: BrowserTab, upset: Upset) {
-  match upset {
-    :demoted => demote_for_a_moment(company, tab)
-    :signed_out => {
-      for is_disabled in [true, false] {
-        company.cleo.send(Server.people.set_disabled(company.ash.id, is_disabled))
-      }
-
-      expect becomes_true(1m, () => tab.is_visible("Your session has ended."))
-      sign_in_by_form(tab, "ash", "a-password")
-    }
-    :offline => {
-      tab.set_network(:offline)
-      wait(1m)
-      tab.set_network(:ok)
-    }
-    :restart => {
-      kill()
-      start([])
-    }
-    :hidden => {
-      tab.hide()
-      wait(1m)
-      tab.show()
-    }
-  }
-
-  wait(40s)
 }
