@@ -1,6 +1,9 @@
 import test_tabs { css }
 import server/scenarios { becomes_true }
-import ./company { hired, rehearse }
+import ../share/counts { Span }
+import ../share/renumbering { putting_in }
+import ./account { signed_in }
+import ./company { hired, rehearse, with_sections }
 import ./people
 import ./routines { Setup }
 import ./state { Details }
@@ -57,6 +60,23 @@ test "someone who has left the production is in no cast" {
       expect it.cleo.send(Server.casting.add(it.finale, [id])) fails e
         and e.message.contains("has left")
     }
+  })
+}
+
+test "a dancer who is enabled and cast again finds all that happened meanwhile" with test_tabs {
+  with_sections(it => {
+    it.clear([it.ann], Span(1, 64))
+    it.cleo.send(Server.people.set_disabled(it.ann.id, true))
+    it.change(Span(9, 16))
+    it.recut(putting_in(8, after: 32))
+    it.cleo.send(Server.people.set_disabled(it.ann.id, false))
+    expect it.cleo.send(Server.casting.list(it.finale)).map(member => member.name) == ["bo"]
+
+    it.cleo.send(Server.casting.add(it.finale, [it.ann.id]))
+    tab = signed_in("ann").open_tab(it.page)
+    expect tab.texts(css(".gaps :is(strong, .warning)"))
+      == ["Counts 9–16", "New steps on counts 9–16", "Counts 33–40"]
+    expect tab.texts(css(".rulings .moved")) == ["Now counts 1–32, 41–72"]
   })
 }
 

@@ -515,6 +515,26 @@ test "a gap's link from after a recut is saved in one press" with test_tabs {
   })
 }
 
+// People keep these addresses, so this one is written out.
+test "a gap's address still suggests its counts after a change, and a recut beyond them"
+    with test_tabs {
+  with_sections(it => {
+    it.clear([it.ann], Span(25, 64))
+    it.recut(cutting(1, 8))
+    at = it.cleo.send(Server.steps.changes(it.finale))[0].at.ms()
+    address: Text = "{it.page}/sign-off?dancer={it.ann.id}&from=1&to=16&revision=1&at={at}"
+    sheet = it.ash.client.open_tab("{it.page}/dancers/{it.ann.id}")
+    expect sheet.attribute("Sign off counts 1–16", "href") == address
+    it.change(Span(5, 8))
+    it.recut(putting_in(8, after: 32))
+
+    tab = it.ash.client.open_tab(address)
+    expect tab.count(css(".missed")) == 0
+    tab.click("Clear counts 1–16")
+    expect it.cleared(it.ann) == [Span(1, 32), Span(41, 64)]
+  })
+}
+
 test "an address that doesn't say how its counts were numbered is taken to be from before any recut"
     with test_tabs {
   rehearse(it => {

@@ -1,11 +1,13 @@
 // When a sign-off screen counts as opened, and what it keeps until it's saved.
+import json
 import test_tabs { BrowserTab, css }
 import server/scenarios { becomes_true, kill, start, wait }
 import ../share/counts { Span }
-import ./company { Company, rehearse }
+import ./company { Company, rehearse, with_sections }
 import ./interruptions { Interruption }
 import ./requests
-import ./screens { fill, pick, shown_take_backs, watch }
+import ./screens { Saver, fill, pick, shown_take_backs, watch }
+import ./steps
 
 with scenarios
 
@@ -170,6 +172,40 @@ test "one dancer's note and ticks don't turn up on another's screen" with test_t
     id = it.ask(it.bo, Span(1, 16))
     tab.visit(each("{it.page}/sign-off?dancer={it.bo.id}&from=1&to=16", "/checks/{id}"))
     expect tab.value("Note") == "" and tab.is_visible("Clear counts 1–16")
+  })
+}
+
+// A tab may be reloaded after a deploy, so what it keeps is written out here.
+test "an unfinished sign-off is read back as it's stored, and misses no change" with test_tabs {
+  with_sections(it => {
+    it.change(Span(41, 48))
+    at = it.cleo.send(Server.steps.changes(it.finale))[0].at.ms()
+    screen: Text = "sign-off {it.finale} 0 0 "
+    kept = json.fill(
+      `{"seen_revision":1,"seen_change":{"revision":1,"at_ms":?},"seen_take_back":"","dancer_ids":[?],"first":1,"last":16,"held_back":[3],"note":"Sharper"}`,
+      at,
+      it.bo.id,
+    )
+    tab = if each(true, false) {
+      typed_in = watch(it, it.bo, Span(1, 16), is_typed_in: true, note: "Sharper")
+      typed_in.click("Count 3")
+      expect typed_in.stored(:session, screen) == kept
+      typed_in
+    } else {
+      blank = it.ash.client.open_tab("{it.page}/sign-off")
+      blank.store(:session, screen, kept)
+      blank
+    }
+
+    it.change(Span(5, 8))
+    tab.reload()
+    expect Saver.sign_off.typed(tab) == ["1", "16", "Sharper"]
+    expect tab.texts(css(".missed li strong")) == ["Counts 5–8"]
+    tab.click("Clear counts 1–2, 4–16")
+    expect tab.has_text(css("body"), "Nothing was saved, because counts 5–8 changed")
+    wait(2s)
+    for target in ["Leave those counts out", "Clear counts 1–2, 4, 9–16"] { tab.click(target) }
+    expect it.cleared(it.bo) == [Span(1, 2), Span(4, 4), Span(9, 16)]
   })
 }
 

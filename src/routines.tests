@@ -1,7 +1,7 @@
 import test_tabs { css }
 import server/scenarios { anonymous }
 import ./account { choreographer }
-import ./company { Company, rehearse }
+import ./company { rehearse, with_sections }
 import ./main { play }
 import ./people { invited }
 import ./casting
@@ -87,5 +87,20 @@ test "a wrapped routine is put away" with test_tabs {
     expect not tab.is_visible("Finale")
     tab.click("Wrapped")
     expect tab.is_visible("Finale")
+  })
+}
+
+test "a wrapped routine still has requests, answers and shots" with test_tabs {
+  with_sections(it => {
+    it.edit_finale((edit setup) => setup.details.is_wrapped = true)
+    _ = it.ask(it.ann, Span(1, 8))
+    tab = it.ash.client.open_tab("/checks")
+    for target in ["Check ann on counts 1–8", "Count 3", "Clear counts 1–2, 4–8"] {
+      tab.click(target)
+    }
+
+    expect tab.is_visible("Nobody is waiting.")
+    tab.visit("{it.page}?needed=1")
+    expect tab.texts(css(".answer, .performers .name")) == ["Counts 4–8", "ann"]
   })
 }

@@ -2,10 +2,10 @@ import calls { Edit }
 import test_tabs { BrowserTab, css }
 import server/scenarios { becomes_true, wait }
 import ./casting
-import ./company { Company, Member, hired, rehearse }
+import ./company { Company, Member, hired, rehearse, with_sections }
 import ./people
 
-import ./screens { pick }
+import ./screens { cleo_opens, pick }
 
 with scenarios
 
@@ -88,6 +88,28 @@ test "a shot can be held to a lead and a section" with test_tabs {
     it.cleo.send(Server.casting.remove(it.finale, it.bo.id))
     expect shows(tab, "None yet", [])
       and tab.is_visible("Someone that it must include has left the cast.")
+  })
+}
+
+test "a shot whose section has gone is planned over the whole routine" with test_tabs {
+  with_sections(it => {
+    it.clear([it.ann], Span(1, 64))
+    for span in [Span(1, 24), Span(41, 56)] { it.clear([it.bo], span) }
+    tab = it.cleo.open_tab("{it.page}?needed=2")
+    tab.type("Within", "Chorus")
+    expect shows(tab, "Counts 41–56", ["ann", "bo"])
+    cleo_opens(it, "Remove Chorus").click("Remove section")
+    expect shows(it.cleo.open_tab(tab.address()), "Counts 1–24", ["ann", "bo"])
+  })
+}
+
+test "two dancers with one name are still two dancers" with test_tabs {
+  with_sections(it => {
+    it.clear([it.ann], Span(1, 32))
+    it.clear([it.bo], Span(17, 56))
+    _ = it.cleo.send(Server.people.rename(it.bo.id, Edit.of("bo", "ann")))
+    expect shows(it.cleo.open_tab("{it.page}?needed=2"), "Counts 17–32", ["ann", "ann"])
+    expect shows(it.cleo.open_tab("{it.page}?needed=1"), "Counts 17–56", ["ann"])
   })
 }
 

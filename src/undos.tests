@@ -7,7 +7,7 @@ import ../share/counts { Span }
 import ../share/renumbering { cutting, putting_in }
 import ./casting
 import ./clearance { Verdict }
-import ./company { Company, Member, passing, rehearse }
+import ./company { Company, Member, passing, rehearse, with_sections }
 import ./requests
 import ./sign_offs { SignOff }
 
@@ -268,6 +268,20 @@ test "one press undoes another's take-back, and the dancer sees that but no butt
     it.recut(cutting(1, 12))
     wait(3s)
     expect ann.texts(css(".rulings li:first-child .moved")) == ["Now counts 1–4, 13–20"]
+  })
+}
+
+test "an undo doesn't bring back the warning of new steps" with test_tabs {
+  with_sections(it => {
+    it.clear([it.ann], Span(1, 16))
+    it.change(Span(13, 16))
+    tab = anns_page(it, it.ash.client)
+    expect tab.texts(css(".gaps .warning")) == ["New steps on counts 13–16"]
+    it.take_back(it.ann, Span(9, 16))
+    wait(3s)
+    tab.click("Undo")
+    expect it.cleared(it.ann) == [Span(1, 12)]
+    expect tab.texts(css(".gaps :is(strong, .warning)")) == ["Counts 13–64"]
   })
 }
 
