@@ -22,7 +22,6 @@ h2 { font-family: var(--font-heading); font-size: 1.35rem }
 .sign-in-again[open] { display: grid; gap: 1rem }
 .sign-in-again > .row { order: -1 }
 .sign-in-again::backdrop { background: var(--background) }
-fieldset[name=code] { display: contents }
 
 /* Parts that several screens use */
 .person { display: inline-flex; align-items: center; gap: 0.5rem }

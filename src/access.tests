@@ -4,7 +4,7 @@ import server/scenarios { TestClient, anonymous }
 import server/two_worlds
 import ../share/counts { Span }
 import ../share/renumbering { cutting }
-import ./account { choreographer, joined }
+import ./account { choreographer }
 import ./company { Company, assemble, hired, passing }
 import ./main { play }
 import ./people { invited }
@@ -25,7 +25,7 @@ with scenarios
 // each export by itself.
 test "each route keeps dancers apart" {
   set_time_limit(5m)
-  access_test.run(play, set_up_users, [:shared("/_calls/account/join"), :shared("/_calls/reset/*")])
+  access_test.run(play, set_up_users, [:shared("/_calls/reset/*")])
 }
 
 // These play a scene twice, changing only a secret, and fail if any route then sends an outsider
@@ -173,7 +173,8 @@ const only_for_choreographers = """
 
 // This is called for each of two dancers, on one server.
 fn set_up_users(name: Str) -> Customer {
-  ((dancer, dancer_id), signed_out, cleo) = (invited(name), joined("old-{name}"), choreographer())
+  ((dancer, dancer_id), signed_out, cleo) =
+    (invited(name), invited("old-{name}").0, choreographer())
   expect signed_out.post("/_calls/sign_out", "").status() == 204
   (assistant, _) = invited("assistant-{name}", :assistant)
   (_, partner_id) = invited("partner-{name}")
