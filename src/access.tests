@@ -5,7 +5,7 @@ import server/two_worlds
 import ../share/counts { Span }
 import ../share/renumbering { cutting }
 import ./account { choreographer }
-import ./company { Company, assemble, hired, passing }
+import ./company { Company, assemble, at_revision, hired, passing }
 import ./main { play }
 import ./people { invited }
 import ./state { Details }
@@ -185,7 +185,7 @@ fn set_up_users(name: Str) -> Customer {
   }
 
   id = cleo.send(Server.routines.add(setup))
-  _ = cleo.send(Server.routines.update(id, Edit.of(setup, setup), 0, setup.length))
+  _ = cleo.send(Server.routines.update(id, Edit.of(setup, setup), at_revision(0), setup.length))
   cleo.send(Server.sections.add(id, Section { name: "{name} enters", first: 1, steps: "" }))
   cleo.send(Server.steps.change(id, Span(1, 8), "{name} leaps"))
   cleo.send(Server.casting.add(id, [dancer_id, partner_id]))
@@ -193,7 +193,9 @@ fn set_up_users(name: Str) -> Customer {
   // The test sends this again after the take-back, so it says that it has seen every one.
   sign_off = SignOff { ..passing(Span(41, 48), 1), seen_take_back: "~" }
   assistant.send(Server.sign_offs.give(id, [dancer_id, partner_id], sign_off))
-  assistant.send(Server.sign_offs.take_back(id, partner_id, Span(41, 44), "{name} slips", 1))
+  assistant.send(
+    Server.sign_offs.take_back(id, partner_id, Span(41, 44), "{name} slips", at_revision(1))
+  )
   assistant.send(
     Server.sign_offs.give(id, [dancer_id], passing(Span(1, 16), 1, note: "{name} shines"))
   )
@@ -205,7 +207,7 @@ fn set_up_users(name: Str) -> Customer {
   assistant.send(Server.requests.answer(request_id, passing(Span(17, 24), 1)))
   take_back_id = assistant.send(Server.sign_offs.take_backs(id))[0].id
   cleo.send(Server.sign_offs.undo(id, partner_id, Seen.of(take_back_id)))
-  cleo.send(Server.recuts.make(id, cutting(89, 96), "{name} exits early", 1))
+  cleo.send(Server.recuts.make(id, cutting(89, 96), "{name} exits early", at_revision(1)))
   dancer.send(Server.absences.mark_out(dancer_id, Clock.now() + 24h))
   _ = dancer.send(Server.progress.of_dancer(id, dancer_id))
   Customer {

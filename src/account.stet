@@ -1,6 +1,5 @@
 // Signing in, and a user's own account. A film's choreography is private until it's released, so
 // there's no way to join but by an invitation (people.stet).
-import calls
 import server/backend { Password, Session, User }
 import ./roles
 import ./state { database, State }

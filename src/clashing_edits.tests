@@ -5,7 +5,7 @@ import server/scenarios { wait }
 import ../share/counts { Span }
 import ../share/renumbering { cutting, putting_in }
 import ./company { Company, back_up, with_sections }
-import ./routines { Outline, Setup }
+import ./routines { Outline }
 import ./sections { Section }
 
 import ./screens { cleo_opens, fill, start_again }
@@ -24,7 +24,7 @@ fn edit_chorus(company: Company, alter: fn(edit Section)) {
       shown.sections[1].id,
       Edit.of(was, now),
       some(:wording),
-      shown.revision,
+      company.seen(),
     )
   )
 }

@@ -3,6 +3,7 @@ import calls { Edit, Seen }
 import server/scenarios { TestClient, kill, main_host, remove_file, start, write_file }
 import ../share/counts { Count, Span }
 import ../share/renumbering { Recut }
+import ../share/seen_changes { SeenChanges }
 import ./account { choreographer }
 import ./casting
 import ./main { play }
@@ -56,8 +57,11 @@ pub fn with_sections(scene: fn(Company)) {
 
 // ## What the company does
 
-pub fn passing(span: Span, seen_revision: Size, note: Str = "") -> SignOff {
-  SignOff { watched: span, passed: [span], seen_revision, note }
+// For a screen that opened at this revision. It has no stamp, so a restore wouldn't stop it.
+pub fn at_revision(revision: Size) -> SeenChanges { SeenChanges { opened_revision: revision } }
+
+pub fn passing(span: Span, revision: Size, note: Str = "") -> SignOff {
+  SignOff { watched: span, passed: [span], seen: at_revision(revision), note }
 }
 
 // Ash signs the dancers off, from a screen that's up to date.
@@ -68,15 +72,15 @@ pub fn Company.clear(self, dancers: [Member], span: Span) {
 }
 
 pub fn Company.change(self, span: Span) {
-  @cleo.send(Server.steps.change(@finale, span, "New arms", @revision()))
+  @cleo.send(Server.steps.change(@finale, span, "New arms", @seen()))
 }
 
 pub fn Company.recut(self, recut: Recut) {
-  @cleo.send(Server.recuts.make(@finale, recut, "New edit of the music", @revision()))
+  @cleo.send(Server.recuts.make(@finale, recut, "New edit of the music", @seen()))
 }
 
 pub fn Company.take_back(self, dancer: Member, span: Span) {
-  @cleo.send(Server.sign_offs.take_back(@finale, dancer.id, span, "Lift is unsafe", @revision()))
+  @cleo.send(Server.sign_offs.take_back(@finale, dancer.id, span, "Lift is unsafe", @seen()))
 }
 
 // Ash undoes the dancer's newest take-back.
@@ -86,12 +90,12 @@ pub fn Company.undo(self, dancer: Member) {
 
 // Returns the request's id.
 pub fn Company.ask(self, dancer: Member, span: Span) -> Text {
-  dancer.client.send(Server.requests.ask(@finale, span, "", @revision()))
+  dancer.client.send(Server.requests.ask(@finale, span, "", @seen()))
   (dancer.client.send(Server.requests.waiting()).last() else panic("it isn't listed")).id
 }
 
 pub fn Company.add_section(self, name: Str, first: Count) {
-  @cleo.send(Server.sections.add(@finale, Section { name, first, steps: "" }, @revision()))
+  @cleo.send(Server.sections.add(@finale, Section { name, first, steps: "" }, @seen()))
 }
 
 pub fn Company.edit_finale(self, alter: fn(edit Setup)) {
@@ -99,7 +103,7 @@ pub fn Company.edit_finale(self, alter: fn(edit Setup)) {
   was = Setup { details: shown.details, length: shown.length }
   var now = copy was
   alter(edit now)
-  _ = @cleo.send(Server.routines.update(@finale, Edit.of(was, now), shown.revision))
+  _ = @cleo.send(Server.routines.update(@finale, Edit.of(was, now), @seen()))
 }
 
 pub fn Company.resize_to(self, length: Count) {
@@ -117,6 +121,8 @@ pub fn Company.layout(self) -> Text {
 }
 
 pub fn Company.revision(self) -> Size { @cleo.send(Server.steps.changes(@finale)).size }
+
+pub fn Company.seen(self) -> SeenChanges { at_revision(@revision()) }
 
 pub fn Company.newest_take_back(self, dancer: Member) -> Seen<Text> {
   listed = @cleo.send(Server.sign_offs.take_backs(@finale))

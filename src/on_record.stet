@@ -3,6 +3,7 @@
 import server/private_rows { Private }
 import ../share/counts
 import ../share/counts { Span }
+import ../share/seen_changes { SeenChanges }
 import ../share/stamps { Stamp }
 import ./clearance
 import ./clearance { Change, Ruling }
@@ -27,18 +28,12 @@ pub spec fn includes(saved: [Change], seen: Stamp) -> Bool {
     or any i, change in saved { i + 1 == seen.revision and change.at.ms() == seen.at_ms }
 }
 
-// A screen that opened at `seen_revision` has the right number for every count up to `last`, and no
-// restore has lost the latest change that it has seen.
-pub spec fn has_same_numbers(
-  db: State,
-  routine_id: Str,
-  seen_revision: Int,
-  seen_change: Stamp,
-  last: Int,
-) -> Bool {
-  seen_revision <= changes(db, routine_id).size
-    and includes(changes(db, routine_id), seen_change)
-    and not clearance.is_renumbered_since(changes(db, routine_id), seen_revision, last)
+// The screen has the right number for every count up to `last`, and no restore has lost the latest
+// change that it has seen.
+pub spec fn has_same_numbers(db: State, routine_id: Str, seen: SeenChanges, last: Int) -> Bool {
+  seen.opened_revision <= changes(db, routine_id).size
+    and includes(changes(db, routine_id), seen.latest)
+    and not clearance.is_renumbered_since(changes(db, routine_id), seen.opened_revision, last)
 }
 
 pub spec fn is_in_cast(db: State, routine_id: Str, dancer_id: Str) -> Bool {

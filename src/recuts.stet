@@ -3,9 +3,8 @@ import calls
 import server/backend { Tx }
 import ../share/counts { Span, max_count }
 import ../share/renumbering { Recut }
-import ../share/stamps { Stamp }
+import ../share/seen_changes { SeenChanges }
 import ./access
-import ./clearance
 import ./clearance { Change, Note }
 import ./on_record
 import ./requests
@@ -20,12 +19,11 @@ export mutation make(
   id: Text,
   recut: Recut,
   note: Note,
-  seen_revision: Size,
-  seen_change: Stamp = Stamp {},
+  seen: SeenChanges,
 ) {
   claim succeeds
     == (roles.is_choreographer(tx.role)
-      and on_record.has_same_numbers(old db, id, seen_revision, seen_change, max_count)
+      and on_record.has_same_numbers(old db, id, seen, max_count)
       and fits(recut, on_record.length(old db, id)))
   claim if succeeds {
     Recut { splice, span } = recut
@@ -39,7 +37,7 @@ export mutation make(
   claim if succeeds { requests_follow(old db, db, id, recut) }
 
   var routine = access.routine_to_set(db, tx, id)
-  routine.check_numbers(seen_revision, seen_change, max_count)
+  routine.check_numbers(seen, max_count)
   if not recut.is_inside(routine.length) {
     fail calls.invalid("{routine.details.title} ends at count {routine.length}.")
   }

@@ -4,7 +4,7 @@ import server/scenarios { kill, start, wait }
 import ../share/counts { Span }
 import ../share/renumbering { cutting, putting_in }
 import ./casting
-import ./company { Company, Member, passing, rehearse, with_sections }
+import ./company { Company, Member, at_revision, passing, rehearse, with_sections }
 import ./requests
 import ./sign_offs { SignOff }
 import ./steps
@@ -74,7 +74,7 @@ test "only a choreographer recuts, inside the routine, and leaves 1 to 4,000 cou
   with_sections(it => {
     for caller in [it.ash.client, it.ann.client] {
       for recut in [putting_in(8, after: 16), cutting(1, 8)] {
-        expect caller.send(Server.recuts.make(it.finale, recut, "", 0)) fails e
+        expect caller.send(Server.recuts.make(it.finale, recut, "", at_revision(0))) fails e
           and e.kind is :forbidden
       }
     }
@@ -99,9 +99,10 @@ test "only a choreographer recuts, inside the routine, and leaves 1 to 4,000 cou
 test "a recut is refused from a screen that has missed another, wherever that was" {
   with_sections(it => {
     it.change(Span(1, 8))
-    it.cleo.send(Server.recuts.make(it.finale, putting_in(8, after: 64), "", 0))
-    expect it.cleo.send(Server.recuts.make(it.finale, cutting(1, 8), "", each(0, 1))) fails e
-      and e.message == was_recut
+    it.cleo.send(Server.recuts.make(it.finale, putting_in(8, after: 64), "", at_revision(0)))
+    expect it.cleo.send(
+      Server.recuts.make(it.finale, cutting(1, 8), "", at_revision(each(0, 1)))
+    ) fails e and e.message == was_recut
     expect it.layout() == "72: Verse 1–32, Chorus 33–72"
   })
 }
@@ -329,9 +330,10 @@ fn call_late(company: Company, call: Call, request_id: Str, span: Span) {
   match call {
     :sign_off => ash.client.send(Server.sign_offs.give(finale, [ann.id], sign_off))
     :answer => ash.client.send(Server.requests.answer(request_id, sign_off))
-    :take_back => ash.client.send(Server.sign_offs.take_back(finale, ann.id, span, "", 0))
-    :request => bo.client.send(Server.requests.ask(finale, span, "", 0))
-    :change => cleo.send(Server.steps.change(finale, span, "", 0))
+    :take_back =>
+      ash.client.send(Server.sign_offs.take_back(finale, ann.id, span, "", at_revision(0)))
+    :request => bo.client.send(Server.requests.ask(finale, span, "", at_revision(0)))
+    :change => cleo.send(Server.steps.change(finale, span, "", at_revision(0)))
   }
 }
 
@@ -382,7 +384,7 @@ test "whichever of a sign-off and two recuts comes first, no other steps get cle
         reply = if i == 2 {
           it.ash.client.post_call(giving)
         } else {
-          it.cleo.post_call(Server.recuts.make(it.finale, recuts[i], "", 0))
+          it.cleo.post_call(Server.recuts.make(it.finale, recuts[i], "", at_revision(0)))
         }
 
         reply.status() == 200
@@ -399,7 +401,9 @@ test "a recut is saved whole or not at all, even if the server crashes or its di
   with_sections(it => {
     it.clear([it.ann], Span(33, 40))
     _ = it.ask(it.bo, Span(41, 48))
-    _ = simulate(() => it.cleo.post_call(Server.recuts.make(it.finale, cutting(1, 8), "", 0)))
+    _ = simulate(
+      () => it.cleo.post_call(Server.recuts.make(it.finale, cutting(1, 8), "", at_revision(0)))
+    )
     lost = 8 * it.revision()
     expect it.layout() == "{64 - lost}: Verse 1–{32 - lost}, Chorus {33 - lost}–{64 - lost}"
     expect it.cleared(it.ann) == [Span(33 - lost, 40 - lost)]

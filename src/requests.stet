@@ -5,7 +5,7 @@ import server/backend { Tx, User }
 import ../share/counts
 import ../share/counts { Count, Span }
 import ../share/renumbering { Recut }
-import ../share/stamps { Stamp }
+import ../share/seen_changes { SeenChanges }
 import ./access
 import ./account
 import ./clearance
@@ -130,15 +130,14 @@ export mutation ask(
   routine_id: Text,
   span: Span,
   note: Note,
-  seen_revision: Size = 0,
-  seen_change: Stamp = Stamp {},
+  seen: SeenChanges = SeenChanges {},
 ) {
   claim if succeeds {
-    on_record.has_same_numbers(old db, routine_id, seen_revision, seen_change, span.last)
+    on_record.has_same_numbers(old db, routine_id, seen, span.last)
   }
 
   routine = access.routine_of_dancer(db, user, routine_id, user.id)
-  routine.check_numbers(seen_revision, seen_change, span.last)
+  routine.check_numbers(seen, span.last)
   routine.check_has(span)
   if db.requests.count_by(it => it.part, (routine_id, tx.user_id)) >= max_waiting {
     fail calls.invalid(

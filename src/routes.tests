@@ -4,7 +4,8 @@ import calls { Edit }
 import server/scenarios { kill, start, wait }
 import ../share/counts { Span }
 import ../share/renumbering { Recut, Splice }
-import ./company { Company, Member, hired, rehearse }
+import ../share/seen_changes { SeenChanges }
+import ./company { Company, Member, at_revision, hired, rehearse }
 import ./sections { NewSteps, PlacedSection, Rewrite, Section }
 import ./shots { Shot }
 import ./sign_offs { SignOff }
@@ -43,7 +44,7 @@ fn counts_in(span: Span) -> List<Int> {
 // ## The model
 
 // `missed` has each dancer's counts that have changed or been taken back since Ash opened his
-// screen, at `seen_revision` and `seen_take_back`, and `recut_from` is the first count that has
+// screen, at `seen` and `seen_take_back`, and `recut_from` is the first count that has
 // been put in or cut since. `flagged` has the counts that give a request its warning. `erased` has
 // the ticks that a dancer's newest entry took back, while their steps last.
 type WallChart {
@@ -57,7 +58,7 @@ type WallChart {
   recut_from: Int? = none,
   flagged: Set<(Name, Int)> = Set(),
   starts: List<(Text, Int)> = [("Verse", 1), ("Chorus", 4), ("Tag", 7)],
-  seen_revision: Size = 1,
+  seen: SeenChanges = at_revision(1),
   seen_take_back: Text = "",
   description: Text = "",
 }
@@ -164,13 +165,7 @@ fn WallChart.has_missed(self, name: Name, span: Span) -> Bool {
 }
 
 fn WallChart.sign_off(self, watched: Span, passed: [Span]) -> SignOff {
-  SignOff {
-    watched,
-    passed,
-    seen_revision: @seen_revision,
-    seen_take_back: @seen_take_back,
-    note: "",
-  }
+  SignOff { watched, passed, seen: @seen, seen_take_back: @seen_take_back, note: "" }
 }
 
 fn WallChart.performers(self, span: Span) -> List<Text> {
@@ -195,10 +190,10 @@ fn WallChart.longest(self, needed: Int) -> Span? {
 // `dancers` is in the order of Name.
 fn act(company: Company, dancers: [Member], edit chart: WallChart, action: Action) {
   Company { cleo, ash, finale, .. } = company
-  revision = company.revision()
+  seen = company.seen()
   match action {
     :open_screen => {
-      (chart.seen_revision, chart.recut_from) = (revision, none)
+      (chart.seen, chart.recut_from) = (seen, none)
       chart.seen_take_back =
         ash.client.send(Server.sign_offs.take_backs(finale)).first()?.id else ""
       chart.missed.clear()
@@ -229,7 +224,7 @@ fn act(company: Company, dancers: [Member], edit chart: WallChart, action: Actio
       is_waiting = chart.queue.any(
         ((other, asked)) => other == name and asked.first <= span.last and span.first <= asked.last
       )
-      reply = dancers[Int(name)].client.post_call(Server.requests.ask(finale, span, "", revision))
+      reply = dancers[Int(name)].client.post_call(Server.requests.ask(finale, span, "", seen))
       if is_accepted(reply, chart.has_part(name, span) and not is_waiting) {
         chart.queue.push((name, span))
         for count in counts_in(span) { chart.flagged.swap_remove((name, count)) }
@@ -247,9 +242,8 @@ fn act(company: Company, dancers: [Member], edit chart: WallChart, action: Actio
     }
     :take_back(name, ends) => {
       span = between(ends)
-      reply = cleo.post_call(
-        Server.sign_offs.take_back(finale, dancers[Int(name)].id, span, "", revision)
-      )
+      reply =
+        cleo.post_call(Server.sign_offs.take_back(finale, dancers[Int(name)].id, span, "", seen))
       if is_accepted(reply, chart.has_part(name, span)) { chart.take_back(name, span) }
     }
     :undo(name) => {
@@ -260,7 +254,7 @@ fn act(company: Company, dancers: [Member], edit chart: WallChart, action: Actio
     }
     :change(ends) => {
       span = between(ends)
-      reply = cleo.post_call(Server.steps.change(finale, span, "", revision))
+      reply = cleo.post_call(Server.steps.change(finale, span, "", seen))
       if is_accepted(reply, span.last <= chart.length) { chart.change(span) }
     }
     :edit_section(is_reworded, meaning, ends) => {
@@ -274,7 +268,7 @@ fn act(company: Company, dancers: [Member], edit chart: WallChart, action: Actio
       }
 
       edited = Edit.of(placed.section, Section { ..placed.section, steps })
-      reply = cleo.post_call(Server.sections.update(finale, placed.id, edited, rewrite, revision))
+      reply = cleo.post_call(Server.sections.update(finale, placed.id, edited, rewrite, seen))
       if not is_accepted(reply, is_fair) { return }
       chart.description = steps
       if meaning is :new_steps { chart.change(span) }
@@ -296,7 +290,7 @@ fn act(company: Company, dancers: [Member], edit chart: WallChart, action: Actio
         :cut => span.last <= chart.length and counts_in(span) != columns
       }
 
-      reply = cleo.post_call(Server.recuts.make(finale, Recut { splice, span }, "", revision))
+      reply = cleo.post_call(Server.recuts.make(finale, Recut { splice, span }, "", seen))
       if not is_accepted(reply, is_fair) { return }
       match splice {
         :put_in => for count in counts_in(span) { columns.insert(count - 1, 0) }

@@ -2,7 +2,7 @@
 import calls { Edit }
 import server/backend { Now, Tx, User }
 import ../share/counts { Count, Span, max_count }
-import ../share/stamps { Stamp }
+import ../share/seen_changes { SeenChanges }
 import ./access
 import ./clearance { Change }
 import ./on_record
@@ -86,16 +86,15 @@ export mutation add(edit db: State, edit tx: Tx, setup: Setup) -> Text {
   id
 }
 
-// A dialog that was opened before a recut goes on showing `seen_length`. If that's left as it is,
+// A dialog that was opened before a recut goes on showing `shown_length`. If that's left as it is,
 // the routine keeps the length that it has now.
 export mutation update(
   edit db: State,
   edit tx: Tx,
   id: Text,
   edited: Edit<Setup>,
-  seen_revision: Size = 0,
-  seen_length: Count? = none,
-  seen_change: Stamp = Stamp {},
+  seen: SeenChanges = SeenChanges {},
+  shown_length: Count? = none,
 ) -> Setup {
   // Clearance goes from the counts that are cut or added, and stays on all the others.
   claim if succeeds and on_record.is_valid(old db) {
@@ -105,21 +104,16 @@ export mutation update(
   }
 
   claim if succeeds and on_record.length(db, id) != on_record.length(old db, id) {
-    on_record.has_same_numbers(old db, id, seen_revision, seen_change, max_count)
+    on_record.has_same_numbers(old db, id, seen, max_count)
   }
 
   var routine = access.routine_to_set(db, tx, id)
-  shown_length = if seen_length is some(seen)
-      and not routine.recuts_since(seen_revision).is_empty() {
-    seen
-  } else {
-    routine.length
-  }
-
-  Setup { details, length } = edited.over(Setup { details: routine.details, length: shown_length })
+  is_recut = not routine.recuts_since(seen.opened_revision).is_empty()
+  untouched = if is_recut { shown_length else routine.length } else { routine.length }
+  Setup { details, length } = edited.over(Setup { details: routine.details, length: untouched })
   routine.details = details
-  if length != shown_length {
-    routine.check_numbers(seen_revision, seen_change, max_count)
+  if length != untouched {
+    routine.check_numbers(seen, max_count)
     resize(edit routine, tx, length)
     requests.trim(edit db, id, length)
   }

@@ -5,7 +5,7 @@ import server/backend { Tx }
 import ../share/counts { Count, Span }
 import ../share/renumbering
 import ../share/renumbering { Recut }
-import ../share/stamps { Stamp }
+import ../share/seen_changes { SeenChanges }
 import ./access
 import ./clearance { Change, Note }
 import ./on_record
@@ -19,9 +19,9 @@ fn shown(saved: state.Section) -> Section {
   Section { name: saved.name, first: saved.first, steps: saved.steps }
 }
 
-// The section as a screen shows it, if that opened at `revision` and had it starting at `first`.
-fn as_seen(routine: Routine, saved: state.Section, revision: Size, first: Count) -> Section {
-  missed = routine.recuts_since(revision)
+// The section as a screen shows it, if that had it starting at `first` when it opened.
+fn as_seen(routine: Routine, saved: state.Section, seen: SeenChanges, first: Count) -> Section {
+  missed = routine.recuts_since(seen.opened_revision)
   Section { ..shown(saved), first: renumbering.start_as_seen(missed, first, saved.first) }
 }
 
@@ -112,15 +112,14 @@ export mutation add(
   edit tx: Tx,
   routine_id: Text,
   section: Section,
-  seen_revision: Size = 0,
-  seen_change: Stamp = Stamp {},
+  seen: SeenChanges = SeenChanges {},
 ) {
   claim if succeeds {
-    on_record.has_same_numbers(old db, routine_id, seen_revision, seen_change, section.first)
+    on_record.has_same_numbers(old db, routine_id, seen, section.first)
   }
 
   routine = access.routine_to_set(db, tx, routine_id)
-  routine.check_numbers(seen_revision, seen_change, section.first)
+  routine.check_numbers(seen, section.first)
   save(edit db, routine, (routine_id, tx.new_id()), section)
 }
 
@@ -128,7 +127,7 @@ export mutation add(
 pub type Rewrite = wording | new_steps(NewSteps)
 pub data NewSteps { span: Span, note: Note }
 
-// A dialog that was opened before a recut goes on showing `seen_first`. If that's left as it is,
+// A dialog that was opened before a recut goes on showing `shown_first`. If that's left as it is,
 // the section stays where the recut put it.
 export mutation update(
   edit db: State,
@@ -137,9 +136,8 @@ export mutation update(
   id: Text,
   edited: Edit<Section>,
   rewrite: Rewrite?,
-  seen_revision: Size = 0,
-  seen_first: Count? = none,
-  seen_change: Stamp = Stamp {},
+  seen: SeenChanges = SeenChanges {},
+  shown_first: Count? = none,
 ) -> Section {
   claim if succeeds {
     db.sections.row((routine_id, id)) is some(saved)
@@ -148,7 +146,7 @@ export mutation update(
   }
 
   claim if succeeds and (old db).sections.row((routine_id, id))?.first != result.first {
-    on_record.has_same_numbers(old db, routine_id, seen_revision, seen_change, result.first)
+    on_record.has_same_numbers(old db, routine_id, seen, result.first)
   }
 
   // Nobody stays cleared under a new description, unless the choreographer has said that they do.
@@ -162,7 +160,7 @@ export mutation update(
 
   claim if succeeds and rewrite is some(:new_steps(NewSteps { span, note })) {
     span.last <= on_record.length(old db, routine_id)
-      and on_record.has_same_numbers(old db, routine_id, seen_revision, seen_change, span.last)
+      and on_record.has_same_numbers(old db, routine_id, seen, span.last)
       and on_record.changes(db, routine_id)
         == on_record.changes(old db, routine_id)
           + [Change { span, note, author_id: tx.user_id, at: tx.now }]
@@ -177,25 +175,18 @@ export mutation update(
   routine = access.routine_to_set(db, tx, routine_id)
   saved =
     db.sections.get((routine_id, id)) else fail calls.not_found("That section has been removed.")
-  seen = as_seen(routine, saved, seen_revision, seen_first else saved.first)
-  var section = edited.over(seen)
-  if section.first == seen.first {
+  untouched = as_seen(routine, saved, seen, shown_first else saved.first)
+  var section = edited.over(untouched)
+  if section.first == untouched.first {
     section.first = saved.first
   } else {
-    routine.check_numbers(seen_revision, seen_change, section.first)
+    routine.check_numbers(seen, section.first)
   }
 
   save(edit db, routine, (routine_id, id), section)
   match rewrite {
-    some(:new_steps(changed)) => steps.change(
-      edit db,
-      edit tx,
-      routine_id,
-      changed.span,
-      changed.note,
-      seen_revision,
-      seen_change,
-    )
+    some(:new_steps(changed)) =>
+      steps.change(edit db, edit tx, routine_id, changed.span, changed.note, seen)
     some(:wording) => {}
     none => if section.steps != saved.steps {
       fail calls.invalid("Choose whether the steps changed, or only the wording.")
@@ -210,12 +201,12 @@ export mutation remove(
   edit tx: Tx,
   routine_id: Text,
   id: Text,
-  seen: Seen<Section>,
-  seen_revision: Size = 0,
+  section: Seen<Section>,
+  seen: SeenChanges = SeenChanges {},
 ) {
   routine = access.routine_to_set(db, tx, routine_id)
   saved = db.sections.get((routine_id, id)) else return
-  seen.check_unchanged(as_seen(routine, saved, seen_revision, seen.value.first))
+  section.check_unchanged(as_seen(routine, saved, seen, section.value.first))
   db.sections.remove((routine_id, id))
 }
 

@@ -5,7 +5,7 @@ import server/backend { Tx, User }
 import server/private_rows { Private }
 import ../share/counts
 import ../share/counts { Span }
-import ../share/stamps { Stamp }
+import ../share/seen_changes { SeenChanges }
 import ./access
 import ./account
 import ./clearance
@@ -16,15 +16,13 @@ import ./requests
 import ./roles
 import ./state { Routine, State }
 
-// `passed` is the part of `watched` to clear. `seen_revision` is the routine's when the assistant
-// opened their screen, and `seen_take_back` is the id of the latest take-back that was listed then,
-// or "" if none was. A later one has a greater id, whichever dancer it's for.
-// `seen_change` is the latest change or recut that the screen opened with, or has warned of.
+// `passed` is the part of `watched` to clear. `seen_take_back` is the id of the latest take-back
+// that was listed when the assistant opened their screen, or "" if none was. A later one has a
+// greater id, whichever dancer it's for.
 pub data SignOff {
   watched: Span,
   passed: List<Span>,
-  seen_revision: Size,
-  seen_change: Stamp = Stamp {},
+  seen: SeenChanges,
   seen_take_back: Text = "",
   note: Note,
 }
@@ -55,12 +53,14 @@ spec fn may_rule_on(db: State, tx: Tx, routine_id: Str, dancer_ids: [Text], span
 }
 
 spec fn is_up_to_date(changes: [Change], sign_off: SignOff) -> Bool {
-  sign_off.seen_revision <= changes.size
-    and on_record.includes(changes, sign_off.seen_change)
-    and not clearance.is_renumbered_since(changes, sign_off.seen_revision, sign_off.watched.last)
+  sign_off.seen.opened_revision <= changes.size
+    and on_record.includes(changes, sign_off.seen.latest)
+    and not clearance.is_renumbered_since(
+      changes, sign_off.seen.opened_revision, sign_off.watched.last,
+    )
     and every count: Int {
       not (counts.covers(sign_off.passed, count)
-        and clearance.has_changed_since(changes, sign_off.seen_revision, count))
+        and clearance.has_changed_since(changes, sign_off.seen.opened_revision, count))
     }
 }
 
@@ -83,7 +83,7 @@ pub spec fn is_saved(
   on_record.sets_just(before, after, routine_id, dancer_ids, sign_off.passed, is_given: true)
     and every key: RulingKey {
       if before.rulings.row(key) is none and on_record.ruling(after, key) is some(added) {
-        added.revision == sign_off.seen_revision and added.spans == sign_off.passed
+        added.revision == sign_off.seen.opened_revision and added.spans == sign_off.passed
       }
     }
 }
@@ -142,7 +142,7 @@ pub fn record(
     verdict: :signed_off,
     watched: sign_off.watched,
     spans: sign_off.passed,
-    revision: sign_off.seen_revision,
+    revision: sign_off.seen.opened_revision,
     note: sign_off.note,
     author_id: tx.user_id,
     at: tx.now,
@@ -162,9 +162,9 @@ pub fn record(
 fn check_up_to_date(routine: Routine, sign_off: SignOff) {
   claim succeeds == is_up_to_date(routine.changes, sign_off)
 
-  routine.check_numbers(sign_off.seen_revision, sign_off.seen_change, sign_off.watched.last)
-  missed =
-    clearance.missed_change(routine.changes, sign_off.seen_revision, sign_off.passed) else return
+  routine.check_numbers(sign_off.seen, sign_off.watched.last)
+  missed = clearance.missed_change(routine.changes, sign_off.seen.opened_revision, sign_off.passed)
+    else return
   changed = counts.describe([missed.span])
   fail calls.invalid("Nothing was saved, because {changed} changed after you opened this screen.")
 }
@@ -209,12 +209,11 @@ export mutation take_back(
   dancer_id: Text,
   span: Span,
   note: Note,
-  seen_revision: Size = 0,
-  seen_change: Stamp = Stamp {},
+  seen: SeenChanges = SeenChanges {},
 ) {
   claim succeeds
     == (may_rule_on(old db, old tx, routine_id, [dancer_id], span)
-      and on_record.has_same_numbers(old db, routine_id, seen_revision, seen_change, span.last))
+      and on_record.has_same_numbers(old db, routine_id, seen, span.last))
   claim if succeeds {
     on_record.sets_just(old db, db, routine_id, [dancer_id], [span], is_given: false)
   }
@@ -232,7 +231,7 @@ export mutation take_back(
   }
 
   routine = access.routine_to_rule_on(db, tx, routine_id, [dancer_id])
-  routine.check_numbers(seen_revision, seen_change, span.last)
+  routine.check_numbers(seen, span.last)
   routine.check_has(span)
   ruling = Ruling {
     verdict: :taken_back,

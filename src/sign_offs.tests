@@ -3,12 +3,12 @@ import test_tabs { BrowserTab, css }
 import server/scenarios { anonymous, becomes_true, kill, start, wait }
 import ./casting
 import ./clearance { ruling_on }
-import ./company { Company, hired, passing, rehearse }
+import ./company { hired, passing, rehearse }
 import ./requests
 import ./steps
 import ./absences
 
-import ./screens { fill, pick, shown_take_backs, watch }
+import ./screens { pick, shown_take_backs, watch }
 
 with scenarios
 

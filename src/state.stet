@@ -8,7 +8,7 @@ import server/store
 import ../share/counts
 import ../share/counts { Count, Span }
 import ../share/renumbering { Recut }
-import ../share/stamps { Stamp }
+import ../share/seen_changes { SeenChanges }
 import ./clearance
 import ./clearance { Change, Note, Ruling }
 import ./on_record
@@ -50,26 +50,25 @@ pub fn Routine.check_has(self, span: Span) {
 
 pub fn Routine.change_times(self) -> List<Int> { @changes.map(change => change.at.ms()) }
 
-// Refuses a call from a screen that opened at `seen_revision`, if a recut since then has left it
-// with the wrong number for any count up to `last`, or if a restore has lost `seen_change`, which
-// is the latest that it has seen. A call that leaves those out is taken to have seen none.
-pub fn Routine.check_numbers(self, seen_revision: Size, seen_change: Stamp, last: Count) {
+// Refuses a call from a screen that a recut has left with the wrong number for any count up to
+// `last`, or that has seen a change that a restore has lost.
+pub fn Routine.check_numbers(self, seen: SeenChanges, last: Count) {
   claim succeeds
-    == (seen_revision <= @changes.size
-      and on_record.includes(@changes, seen_change)
-      and not clearance.is_renumbered_since(@changes, seen_revision, last))
+    == (seen.opened_revision <= @changes.size
+      and on_record.includes(@changes, seen.latest)
+      and not clearance.is_renumbered_since(@changes, seen.opened_revision, last))
 
-  if seen_change.is_lost_from(@change_times()) {
+  if seen.latest.is_lost_from(@change_times()) {
     fail calls.invalid(
       "Nothing was saved, because a backup was restored, and it lacks a change that this screen had seen."
     )
   }
 
-  if seen_revision > @changes.size {
+  if seen.opened_revision > @changes.size {
     fail calls.invalid("This screen doesn't match the saved routine. Reload it.")
   }
 
-  if clearance.missed_recut(@changes, seen_revision, last) is not none {
+  if clearance.missed_recut(@changes, seen.opened_revision, last) is not none {
     fail calls.invalid(
       "Nothing was saved, because the routine was recut after you opened this screen."
     )

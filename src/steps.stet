@@ -2,7 +2,7 @@
 import server/backend { Tx, User }
 import ../share/counts { Span }
 import ../share/renumbering { Recut }
-import ../share/stamps { Stamp }
+import ../share/seen_changes { SeenChanges }
 import ./access
 import ./account
 import ./clearance { Change, Note }
@@ -72,13 +72,12 @@ export mutation change(
   id: Text,
   span: Span,
   note: Note,
-  seen_revision: Size = 0,
-  seen_change: Stamp = Stamp {},
+  seen: SeenChanges = SeenChanges {},
 ) {
   claim succeeds
     == (roles.is_choreographer(tx.role)
       and span.last <= on_record.length(old db, id)
-      and on_record.has_same_numbers(old db, id, seen_revision, seen_change, span.last))
+      and on_record.has_same_numbers(old db, id, seen, span.last))
   claim if succeeds {
     on_record.changes(db, id)
       == on_record.changes(old db, id) + [Change { span, note, author_id: tx.user_id, at: tx.now }]
@@ -89,7 +88,7 @@ export mutation change(
   }
 
   var routine = access.routine_to_set(db, tx, id)
-  routine.check_numbers(seen_revision, seen_change, span.last)
+  routine.check_numbers(seen, span.last)
   routine.check_has(span)
   routine.changes.push(Change { span, note, author_id: tx.user_id, at: tx.now })
   db.routines.put(id, routine)

@@ -21,7 +21,7 @@ const none_left =
 
 fn ash_takes_back(company: Company, dancer: Member, span: Span) -> Seen<Text> {
   company.ash.client.send(
-    Server.sign_offs.take_back(company.finale, dancer.id, span, "", company.revision())
+    Server.sign_offs.take_back(company.finale, dancer.id, span, "", company.seen())
   )
   company.newest_take_back(dancer)
 }

@@ -1,7 +1,7 @@
 // Where the record says that earlier counts are now, against a list that names each count's steps.
 import server/scenarios
 import ../share/counts
-import ../share/counts { Count, Span }
+import ../share/counts { Span }
 import ../share/renumbering { Recut, Splice }
 import ./company { Company, passing, rehearse }
 import ./sign_offs { SignOff }

@@ -39,12 +39,14 @@ function randomSpan(longest) {
   return { first, last: Math.min(length, first + below(longest)) };
 }
 
+const openedAt = (seen_revision) => ({ seen_revision });
+
 // Cuts some counts, and puts as many in somewhere else.
-async function moveCounts(id, rows, seen_revision) {
+async function moveCounts(id, rows, revision) {
   const amount = 1 + below(8);
   const [cut, added] = [0, 1].map(() => 1 + below(length - amount)).map((first) => ({ first, last: first + amount - 1 }));
-  await call("recuts/make", { id, recut: { splice: "cut", span: cut }, note: "", seen_revision });
-  await call("recuts/make", { id, recut: { splice: "put_in", span: added }, note: "", seen_revision: seen_revision + 1 });
+  await call("recuts/make", { id, recut: { splice: "cut", span: cut }, note: "", seen: openedAt(revision) });
+  await call("recuts/make", { id, recut: { splice: "put_in", span: added }, note: "", seen: openedAt(revision + 1) });
   for (const row of rows) {
     row.splice(cut.first - 1, amount);
     row.splice(added.first - 1, 0, ...Array(amount).fill(false));
@@ -56,10 +58,10 @@ async function rehearse(id, cast) {
   const chart = new Map(cast.map((dancer) => [dancer, Array(length).fill(false)]));
   for (let round = 1, revision = 0; round <= rounds; round++) {
     const [group, watched, changed] = [cast.filter(() => below(4) === 0), randomSpan(600), randomSpan(16)];
-    const sign_off = { watched, passed: [watched], seen_revision: revision, note: "" };
+    const sign_off = { watched, passed: [watched], seen: openedAt(revision), note: "" };
     await call("sign_offs/give", { routine_id: id, dancer_ids: group, sign_off });
     for (const dancer of group) chart.get(dancer).fill(true, watched.first - 1, watched.last);
-    await call("steps/change", { id, span: changed, note: "", seen_revision: revision++ });
+    await call("steps/change", { id, span: changed, note: "", seen: openedAt(revision++) });
     for (const row of chart.values()) row.fill(false, changed.first - 1, changed.last);
     if (round % (2 * rounds / recuts) === 0) {
       await moveCounts(id, chart.values(), revision);
@@ -97,7 +99,7 @@ async function checkCrowd(crowd) {
   await call("casting/add", { id, dancer_ids: crowd });
   const spans = crowd.map((_, i) => ({ first: 1, last: 4 * (i + 1) }));
   for (const [i, watched] of spans.entries()) {
-    const sign_off = { watched, passed: [watched], seen_revision: 0, note: "" };
+    const sign_off = { watched, passed: [watched], seen: openedAt(0), note: "" };
     await call("sign_offs/give", { routine_id: id, dancer_ids: [crowd[i]], sign_off });
   }
 
@@ -105,7 +107,7 @@ async function checkCrowd(crowd) {
   assert.deepEqual(plan.trade_offs, spans.map((span, i) => ({ dancers: crowdSize - i, span })));
 
   await timed("shots/plan", { id, shot: { needed: 1, lead_ids: crowd } });
-  const sign_off = { watched: spans.at(-1), passed: [spans.at(-1)], seen_revision: 0, note: "" };
+  const sign_off = { watched: spans.at(-1), passed: [spans.at(-1)], seen: openedAt(0), note: "" };
   await timed("sign_offs/give", { routine_id: id, dancer_ids: crowd, sign_off });
   await timed("steps/change", { id, span: spans[0], note: "" });
   await timed("shots/plan", { id, shot: {} });
@@ -121,7 +123,7 @@ async function checkCrowd(crowd) {
   const giveHavingSeen = (takeBack) => timed("sign_offs/give", {
     routine_id: id,
     dancer_ids: crowd,
-    sign_off: { ...sign_off, seen_revision: 1, seen_take_back: takeBack.id },
+    sign_off: { ...sign_off, seen: openedAt(1), seen_take_back: takeBack.id },
   });
   await assert.rejects(giveHavingSeen(takeBacks[1]), /counts 1–4 taken back/);
   await giveHavingSeen(takeBacks[0]);
@@ -136,7 +138,7 @@ async function checkCrowd(crowd) {
   await call("sign_offs/give", {
     routine_id: id,
     dancer_ids: [crowd[0]],
-    sign_off: { ...sign_off, passed, seen_revision: 1, seen_take_back: await takeBackAll() },
+    sign_off: { ...sign_off, passed, seen: openedAt(1), seen_take_back: await takeBackAll() },
   });
   const take_back_id = await takeBackAll();
 
@@ -146,7 +148,7 @@ async function checkCrowd(crowd) {
   }
   for (let done = 0; done < recuts - 1; done++) {
     const recut = { splice: done % 2 ? "put_in" : "cut", span: { first: 1, last: 1 } };
-    const args = { id, recut, note: "x".repeat(1000), seen_revision: 1 + done };
+    const args = { id, recut, note: "x".repeat(1000), seen: openedAt(1 + done) };
     await (done === 0 ? timed : call)("recuts/make", args);
   }
   await timed("progress/of_dancer", part);
@@ -157,7 +159,7 @@ async function checkCrowd(crowd) {
   await call("sign_offs/give", {
     routine_id: id,
     dancer_ids: [crowd[0]],
-    sign_off: { watched: whole, passed: [whole], seen_revision: recuts, seen_take_back: take_back_id, note: "" },
+    sign_off: { watched: whole, passed: [whole], seen: openedAt(recuts), seen_take_back: take_back_id, note: "" },
   });
 
   assert.deepEqual((await timed("shots/plan", { id, shot: {} })).span, whole);
@@ -173,7 +175,7 @@ async function checkLengths(dancer_id) {
   const id = await call("routines/add", { setup: { details, length } });
   await call("casting/add", { id, dancer_ids: [dancer_id] });
   const passed = Array.from({ length: length / 2 }, (_, i) => ({ first: 2 * i + 2, last: 2 * i + 2 }));
-  const sign_off = { watched: { first: 1, last: length }, passed, seen_revision: 0, note: "" };
+  const sign_off = { watched: { first: 1, last: length }, passed, seen: openedAt(0), note: "" };
   await call("sign_offs/give", { routine_id: id, dancer_ids: [dancer_id], sign_off });
   const resize = (was, now) => call("routines/update", { id, edited: { was: { details, length: was }, now: { details, length: now } } });
   for (let round = 0; round < rounds; round++) {
@@ -182,9 +184,10 @@ async function checkLengths(dancer_id) {
   }
 
   const { latest_change: seen_change } = await call("progress/of_dancer", { routine_id: id, dancer_id });
-  const cut = { id, recut: { splice: "cut", span: { first: 1, last: 2 } }, note: "", seen_revision: 2 * rounds };
-  await assert.rejects(call("recuts/make", { ...cut, seen_change: { ...seen_change, at_ms: 1 } }), /backup was restored/);
-  await timed("recuts/make", { ...cut, seen_change });
+  const recut = { splice: "cut", span: { first: 1, last: 2 } };
+  const cutHavingSeen = (seen_change) => ({ id, recut, note: "", seen: { ...openedAt(2 * rounds), seen_change } });
+  await assert.rejects(call("recuts/make", cutHavingSeen({ ...seen_change, at_ms: 1 })), /backup was restored/);
+  await timed("recuts/make", cutHavingSeen(seen_change));
   const { rulings } = await timed("progress/of_dancer", { routine_id: id, dancer_id });
   assert.deepEqual(rulings[0].moved_to, passed.slice(0, -5));
   const changes = await timed("steps/changes", { id });

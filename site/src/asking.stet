@@ -15,11 +15,7 @@ pub view AskDialog(routine: Outline, span: Span?, on.close) {
     span={span}
     note_label="Note for the assistant"
     accept="Send request"
-    on.save={
-      await Server.requests.ask(
-        routine.id, value.span, value.note, value.seen_revision, value.seen_change,
-      )
-    }
+    on.save={await Server.requests.ask(routine.id, value.span, value.note, value.seen)}
     on.close={on.close()}
   >
     <p class="muted">"An assistant will watch you, and clear all or part of them."</p>

@@ -78,7 +78,7 @@ fn answer_screen(request_id: Str) -> Text { "answer {request_id}" }
 view AnswerForm(found: RequestToAnswer) {
   live screen = answer_screen(found.request.id)
   var entered = entries.resume(@screen, Entries {}.having_seen(found.changes, found.take_backs))
-  live missed = missed_recuts.since(found.routine, @entered.seen_revision)
+  live missed = missed_recuts.since(found.routine, @entered.seen.value)
 
   // A recut or a restore moves the request, but its screen keeps the old numbers until it's started
   // again.
@@ -132,7 +132,7 @@ view ClosedRequest(screen: Text) {
 view WhyClosed(entered: Entries, asked: Asked) {
   live routine = Server.routines.one(asked.routine_id)
   live missed = if @routine is some(found) {
-    missed_recuts.since(found, entered.seen_revision)
+    missed_recuts.since(found, entered.seen.value)
   } else {
     []
   }

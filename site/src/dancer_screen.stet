@@ -203,9 +203,7 @@ view TakeBackButton(routine: Outline, dancer_id: Text, name: Str) {
       note_label="Why"
       accept="Take it back"
       on.save={
-        await Server.sign_offs.take_back(
-          routine.id, dancer_id, value.span, value.note, value.seen_revision, value.seen_change,
-        )
+        await Server.sign_offs.take_back(routine.id, dancer_id, value.span, value.note, value.seen)
       }
       on.close={@is_open = false}
     >

@@ -1,11 +1,12 @@
 // What an assistant has entered on a sign-off screen. The tab keeps it until it's saved or
 // canceled, since a screen's vars start over at a reload or Back, and a phone reloads a tab by
 // itself.
+import format { Flat }
 import json { Json }
 import router
 import ../../share/counts { Count, Span }
+import ../../share/seen_changes { SeenChanges }
 import ../../share/stamps
-import ../../share/stamps { Stamp }
 import ../../src/sign_offs { ListedTakeBack }
 import ../../src/steps { ListedChange }
 
@@ -14,8 +15,7 @@ import ../../src/steps { ListedChange }
 // a take-back that arrives there hasn't been seen until they say so. `seen_change` is for noticing
 // a restore, and also covers any change that the screen has warned of.
 pub data Entries {
-  seen_revision: Size = 0,
-  seen_change: Stamp = Stamp {},
+  seen: Flat<SeenChanges> = Flat(SeenChanges {}),
   seen_take_back: Text = "",
   dancer_ids: List<Text> = [],
   first: Count? = none,
@@ -39,14 +39,13 @@ pub fn Entries.having_seen(self, changes: [ListedChange], take_backs: [ListedTak
   seen_take_back = take_backs.max_by(take_back => take_back.id)?.id else ""
   Entries {
     ..self,
-    seen_revision: changes.size,
-    seen_change: stamps.latest(times_of(changes)),
+    seen: Flat(SeenChanges.opened_at(stamps.latest(times_of(changes)))),
     seen_take_back,
   }
 }
 
 pub fn Entries.has_seen_lost_change(self, changes: [ListedChange]) -> Bool {
-  @seen_revision > changes.size or @seen_change.is_lost_from(times_of(changes))
+  @seen.value.opened_revision > changes.size or @seen.value.latest.is_lost_from(times_of(changes))
 }
 
 pub fn times_of(changes: [ListedChange]) -> List<Int> {
@@ -78,8 +77,8 @@ pub fn stored(screen: Str) -> Entries? {
 pub fn resume(screen: Str, blank: Entries) -> Entries {
   if @visit is some(current) and current.screen == screen { return current.entries }
   kept = stored(screen) else return blank
-  Entries { seen_revision, seen_change, seen_take_back, asked, .. } = kept
-  untouched = Entries { ..blank, seen_revision, seen_change, seen_take_back, asked }
+  Entries { seen, seen_take_back, asked, .. } = kept
+  untouched = Entries { ..blank, seen, seen_take_back, asked }
   is_untouched = kept == untouched or kept == untouched.without_counts()
   if is_untouched and router.arrival is :pushed { blank } else { kept }
 }

@@ -2,15 +2,16 @@
 import ../../share/counts { Count, Span }
 import ../../share/renumbering
 import ../../share/renumbering { Recut }
+import ../../share/seen_changes { SeenChanges }
 import ../../share/stamps
 import ../../share/stamps { Stamp }
 import ../../src/routines { Outline }
 import ../../src/steps { ListedChange }
 import ./steps_screen { ChangeList }
 
-// The recuts that a screen which opened at `seen_revision` hasn't seen, newest first.
-pub fn since(routine: Outline, seen_revision: Size) -> List<ListedChange> {
-  routine.recuts.filter(change => change.revision > seen_revision)
+// The recuts that a screen hasn't seen, newest first.
+pub fn since(routine: Outline, seen: SeenChanges) -> List<ListedChange> {
+  routine.recuts.filter(change => change.revision > seen.opened_revision)
 }
 
 // Whether the server will refuse these counts, from a screen that has missed these recuts.
@@ -40,10 +41,9 @@ pub helper dialog_opening(routine: Outline) {
   var recuts_seen = routine.recuts
   var restarts = 0
 
-  pub live seen_revision = @opened.revision
-  pub live seen_change = @warned_of else @opened
-  pub live missed = since(routine, @seen_revision)
-  pub live is_restored = @seen_change.is_lost_from(routine.change_times)
+  pub live seen = SeenChanges { opened_revision: @opened.revision, latest: @warned_of else @opened }
+  pub live missed = since(routine, @seen)
+  pub live is_restored = @seen.latest.is_lost_from(routine.change_times)
 
   // For the fields that hold counts. A new key empties them, and stops the page from putting back
   // what was typed under other numbers.
@@ -56,13 +56,13 @@ pub helper dialog_opening(routine: Outline) {
 
   // These give what recuts alone, or the loss of them, would have made of a length or a section's
   // start. So it differs from the current one just if that has been edited.
-  pub fn length_after_recuts(seen: Count) -> Count {
-    count_or_other(seen - growth(@recuts_seen) + growth(routine.recuts), routine.length)
+  pub fn length_after_recuts(was: Count) -> Count {
+    count_or_other(was - growth(@recuts_seen) + growth(routine.recuts), routine.length)
   }
 
-  pub fn start_after_recuts(seen: Count, current: Count) -> Count {
+  pub fn start_after_recuts(was: Count, current: Count) -> Count {
     (lost, made) = (without(@recuts_seen, routine.recuts), without(routine.recuts, @recuts_seen))
-    restored = renumbering.number_before(oldest_first(lost), seen)
+    restored = renumbering.number_before(oldest_first(lost), was)
     count_or_other(
       restored.map(start => renumbering.start_after(oldest_first(made), start)),
       current,

@@ -42,7 +42,7 @@ pub view RecutDialog(routine: Outline, on.close) {
   }
 
   fn save(recut: Recut, note: Note) {
-    await Server.recuts.make(routine.id, recut, note, @opening.seen_revision, @opening.seen_change)
+    await Server.recuts.make(routine.id, recut, note, @opening.seen)
     await on.close()
   }
 

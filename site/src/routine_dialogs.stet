@@ -36,8 +36,8 @@ pub view EditRoutineDialog(routine: Outline, on.close) {
 
   // The length follows other people's edits, but not a recut, which mustn't stop a new title.
   var length_before: Count = routine.length
-  live seen_length = if @opening.missed.is_empty() { routine.length } else { @length_before }
-  live saved = Setup { details: routine.details, length: @seen_length }
+  live shown_length = if @opening.missed.is_empty() { routine.length } else { @length_before }
+  live saved = Setup { details: routine.details, length: @shown_length }
 
   // What was saved when the typing began, or just before the numbers went out of date.
   var began_with = @saved
@@ -47,7 +47,7 @@ pub view EditRoutineDialog(routine: Outline, on.close) {
   task follow_saved {
     restart on @saved
 
-    @length_before = @seen_length
+    @length_before = @shown_length
     if not (form_state.is_dirty("edit-routine") or @opening.is_outdated) { @began_with = @saved }
   }
 
@@ -82,9 +82,8 @@ pub view EditRoutineDialog(routine: Outline, on.close) {
         await Server.routines.update(
           routine.id,
           form,
-          seen_revision: @opening.seen_revision,
-          seen_length: @seen_length,
-          seen_change: @opening.seen_change,
+          seen: @opening.seen,
+          shown_length: @shown_length,
         )
         on.close()
       }
@@ -95,7 +94,7 @@ pub view EditRoutineDialog(routine: Outline, on.close) {
         "It's wrapped, so put it away"
       </label>
       if @opening.is_outdated {
-        if @draft.length.value() != @seen_length {
+        if @draft.length.value() != @shown_length {
           <Outdated opening={@opening} on.start_again={start_again()}/>
         }
       } else if @draft.length.value() is some(length) and length < routine.length {

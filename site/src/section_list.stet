@@ -67,19 +67,17 @@ view SectionButtons(routine: Outline, placed: PlacedSection, on.edit) {
   live name = placed.section.name
 
   // A recut renumbers the start, which is no reason to think again about removing the section.
-  var seen_revision = routine.revision
-  var seen_first: Count = placed.section.first
-  live first = missed_recuts.start_as_seen(
-    missed_recuts.since(routine, @seen_revision),
-    @seen_first,
-    placed.section.first,
-  )
+  live opening = dialog_opening(routine)
+  var shown_first: Count = placed.section.first
+  live first = missed_recuts.start_as_seen(@opening.missed, @shown_first, placed.section.first)
   live decision = calls.deciding_on(Section { ..placed.section, first: @first })
 
   task follow_start {
     restart on @first
 
-    if @first != @seen_first { (@seen_revision, @seen_first) = (routine.revision, @first) }
+    if @first == @shown_first { return }
+    @shown_first = @first
+    @opening.start_again()
   }
 
   <button class="ghost icon small" aria-label="Edit {@name}" on.click={on.edit()}>
@@ -91,7 +89,7 @@ view SectionButtons(routine: Outline, placed: PlacedSection, on.edit) {
     on.click={
       detail = "Its name and description go. Its counts and their clearance stay."
       if await dialog.confirm("Remove {@name}?", detail: detail, accept: "Remove section") {
-        await Server.sections.remove(routine.id, placed.id, @decision.seen, @seen_revision)
+        await Server.sections.remove(routine.id, placed.id, @decision.seen, @opening.seen)
       }
     }
   >
@@ -114,12 +112,7 @@ view NewSectionDialog(routine: Outline, on.close) {
       edits={edit @draft}
       key={routine.id}
       on.submit={
-        await Server.sections.add(
-          routine.id,
-          form,
-          seen_revision: @opening.seen_revision,
-          seen_change: @opening.seen_change,
-        )
+        await Server.sections.add(routine.id, form, seen: @opening.seen)
         on.close()
       }
     >
@@ -138,8 +131,8 @@ view EditSectionDialog(routine: Outline, opened: PlacedSection, on.close) {
   live opening = dialog_opening(routine)
 
   // The start follows other people's edits, but not a recut, which mustn't stop a new name.
-  var seen_first: Count = opened.section.first
-  live first = missed_recuts.start_as_seen(@opening.missed, @seen_first, @section.first)
+  var shown_first: Count = opened.section.first
+  live first = missed_recuts.start_as_seen(@opening.missed, @shown_first, @section.first)
   live saved = Section { ..@section, first: @first }
 
   // What was saved when the typing began, or just before the numbers went out of date.
@@ -178,7 +171,7 @@ view EditSectionDialog(routine: Outline, opened: PlacedSection, on.close) {
       },
     }
 
-    (@is_starting_again, @seen_first) = (true, @section.first)
+    (@is_starting_again, @shown_first) = (true, @section.first)
     @opening.start_again()
     await next_draw()
 
@@ -202,9 +195,8 @@ view EditSectionDialog(routine: Outline, opened: PlacedSection, on.close) {
           routine.id,
           opened.id,
           form,
-          seen_revision: @opening.seen_revision,
-          seen_first: @seen_first,
-          seen_change: @opening.seen_change,
+          seen: @opening.seen,
+          shown_first: @shown_first,
         )
         on.close()
       }

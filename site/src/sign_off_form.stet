@@ -27,7 +27,8 @@ pub view SignOffForm(
   on.save: SignOff,
   on.cancel,
 ) {
-  live missed_changes = changes.filter(change => change.revision > @entered.seen_revision)
+  live missed_changes =
+    changes.filter(change => change.revision > @entered.seen.value.opened_revision)
   live missed_take_backs = take_backs.filter(
     take_back => take_back.id > @entered.seen_take_back and dancer_ids.has(take_back.dancer_id)
   )
@@ -37,7 +38,7 @@ pub view SignOffForm(
     + @missed_take_backs.flat_map(take_back => take_back.moved_to else take_back.spans)
   live is_restored = @entered.has_seen_lost_change(changes)
   live has_old_numbers = @is_restored
-    or missed_recuts.renumber_any(missed_recuts.since(routine, @entered.seen_revision), [
+    or missed_recuts.renumber_any(missed_recuts.since(routine, @entered.seen.value), [
       @entered.first,
       @entered.last,
       watched?.last,
@@ -50,7 +51,7 @@ pub view SignOffForm(
     run while not @is_restored and (@has_old_numbers or @has_missed_counts)
     restart on changes.size
 
-    @entered.seen_change = stamps.latest(entries.times_of(changes))
+    @entered.seen.value.latest = stamps.latest(entries.times_of(changes))
   }
 
   task keep_entries {
@@ -78,12 +79,11 @@ pub view SignOffForm(
   fn save() {
     span = watched else return
     note = Note.of(@entered.note) else fail calls.invalid("Keep the note to 1,000 characters.")
-    Entries { seen_revision, seen_change, seen_take_back, .. } = @entered
+    Entries { seen, seen_take_back, .. } = @entered
     await on.save(SignOff {
       watched: span,
       passed: @passed,
-      seen_revision,
-      seen_change,
+      seen: seen.value,
       seen_take_back,
       note,
     })

@@ -66,12 +66,12 @@ view GroupForm(
   var entered = entries.resume(screen, blank)
   live is_restored = @entered.has_seen_lost_change(changes)
   live last_recut = changes.first_where(
-    change => change.recut is not none and change.revision <= @entered.seen_revision
+    change => change.recut is not none and change.revision <= @entered.seen.value.opened_revision
   )
 
   // Counts with old numbers stay as typed, even if a cut has left them past the end.
   live has_old_numbers = @is_restored
-    or missed_recuts.renumber_any(missed_recuts.since(routine, @entered.seen_revision), [
+    or missed_recuts.renumber_any(missed_recuts.since(routine, @entered.seen.value), [
       @entered.last,
     ])
 

@@ -1,14 +1,13 @@
 // A dialog that asks for a range of counts and a note.
 import widgets/dialog
 import ../../share/counts { Span }
-import ../../share/stamps { Stamp }
+import ../../share/seen_changes { SeenChanges }
 import ../../src/clearance { Note }
 import ../../src/routines { Outline }
 import ./layout { Field }
 import ./missed_recuts { Outdated, dialog_opening }
 
-// The last two are as `dialog_opening` gives them.
-pub data NotedSpan { span: Span, note: Note, seen_revision: Size, seen_change: Stamp }
+pub data NotedSpan { span: Span, note: Note, seen: SeenChanges }
 
 // The fields start with `span`, if there is one. The children say what saving will do.
 pub view SpanDialog(
@@ -27,13 +26,7 @@ pub view SpanDialog(
   live opening = dialog_opening(routine)
 
   fn save(span: Span, note: Note) {
-    await on.save(NotedSpan {
-      span,
-      note,
-      seen_revision: @opening.seen_revision,
-      seen_change: @opening.seen_change,
-    })
-
+    await on.save(NotedSpan { span, note, seen: @opening.seen })
     await on.close()
   }
 

@@ -76,11 +76,7 @@ view ChangeDialog(routine: Outline, span: Span?, on.close) {
     span={span}
     note_label="What changed"
     accept="Record the change"
-    on.save={
-      await Server.steps.change(
-        routine.id, value.span, value.note, value.seen_revision, value.seen_change,
-      )
-    }
+    on.save={await Server.steps.change(routine.id, value.span, value.note, value.seen)}
     on.close={on.close()}
   >
     <ChangeWarning/>
