@@ -1,7 +1,6 @@
 // What a screen or a dialog has seen of its routine's changes and recuts. It sends this with any
 // counts, and the server refuses those if they may no longer be on the same steps.
 import json { Json }
-import ./stamps
 import ./stamps { Stamp }
 
 // `opened_revision` is the routine's when the screen was opened or started again, so it says how

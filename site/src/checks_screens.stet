@@ -6,13 +6,14 @@ import widgets/relative_time { RelativeTime }
 import widgets/toasts
 import ../../share/counts
 import ../../share/counts { Span }
+import ../../share/renumbering { Recut }
 import ../../src/account
 import ../../src/requests { ListedRequest, RequestToAnswer }
 import ../../src/routines
 import ./entries
 import ./entries { Asked, Entries }
 import ./layout { Shell }
-import ./missed_recuts
+import ./missed { Missed }
 import ./sign_off_form { SignOffForm }
 import ./steps_screen { ChangeList }
 
@@ -78,13 +79,11 @@ fn answer_screen(request_id: Str) -> Text { "answer {request_id}" }
 view AnswerForm(found: RequestToAnswer) {
   live screen = answer_screen(found.request.id)
   var entered = entries.resume(@screen, Entries {}.having_seen(found.changes, found.take_backs))
-  live missed = missed_recuts.since(found.routine, @entered.seen.value)
+  live missed = @entered.missed(found.changes)
 
   // A recut or a restore moves the request, but its screen keeps the old numbers until it's started
   // again.
-  live watched = if @entered.asked is some(asked)
-      and (@entered.has_seen_lost_change(found.changes)
-        or missed_recuts.renumber_any(@missed, [asked.last])) {
+  live watched = if @entered.asked is some(asked) and @entered.has_old_numbers(@missed) {
     asked.span()
   } else {
     found.request.span
@@ -131,18 +130,14 @@ view ClosedRequest(screen: Text) {
 // For a screen that was open when its request went.
 view WhyClosed(entered: Entries, asked: Asked) {
   live routine = Server.routines.one(asked.routine_id)
-  live missed = if @routine is some(found) {
-    missed_recuts.since(found, entered.seen.value)
-  } else {
-    []
-  }
+  live missed = @routine.map(found => Missed.of_recuts(entered.seen.value, found))
 
-  if missed_recuts.remove_all(@missed, asked.span()) {
+  if @missed is some(missed) and leave_nothing(missed.recuts(), asked.span()) {
     <div class="missed stack" role="alert">
       <strong class="warning">
         "This request for {counts.describe([asked.span()])} has gone, since a recut has left none of it."
       </strong>
-      <ChangeList changes={@missed}/>
+      <ChangeList changes={missed.changes}/>
     </div>
     if not entered.note.is_blank() {
       <label>
@@ -152,6 +147,12 @@ view WhyClosed(entered: Entries, asked: Asked) {
   } else {
     <AnsweredOrCanceled/>
   }
+}
+
+fn leave_nothing(recuts: [Recut], asked: Span) -> Bool {
+  var left = asked
+  for recut in recuts { left = recut.stretched(left) else return true }
+  false
 }
 
 view AnsweredOrCanceled() {

@@ -10,10 +10,11 @@ import ../../share/stamps
 import ../../src/sign_offs { ListedTakeBack }
 import ../../src/steps { ListedChange }
 
-// `seen_revision` and `seen_take_back` are the latest when the screen was opened. They mustn't
-// follow the live queries. The assistant is watching the dancer and not the screen, so a change or
-// a take-back that arrives there hasn't been seen until they say so. `seen_change` is for noticing
-// a restore, and also covers any change that the screen has warned of.
+import ./missed { Missed, times_of }
+
+// `seen` and `seen_take_back` mustn't follow the live queries. The assistant is watching the dancer
+// and not the screen, so a change or a take-back that arrives there hasn't been seen until they say
+// so. Tabs have stored this as JSON, which fixes its fields' names, and keeps `seen` flat.
 pub data Entries {
   seen: Flat<SeenChanges> = Flat(SeenChanges {}),
   seen_take_back: Text = "",
@@ -44,12 +45,12 @@ pub fn Entries.having_seen(self, changes: [ListedChange], take_backs: [ListedTak
   }
 }
 
-pub fn Entries.has_seen_lost_change(self, changes: [ListedChange]) -> Bool {
-  @seen.value.opened_revision > changes.size or @seen.value.latest.is_lost_from(times_of(changes))
+pub fn Entries.missed(self, changes: [ListedChange]) -> Missed {
+  Missed.of_changes(@seen.value, changes)
 }
 
-pub fn times_of(changes: [ListedChange]) -> List<Int> {
-  changes.reversed().map(change => change.at.ms())
+pub fn Entries.has_old_numbers(self, missed: Missed) -> Bool {
+  missed.outdates([@first, @last, @asked?.last])
 }
 
 pub fn Entries.without_counts(self) -> Entries {

@@ -9,7 +9,7 @@ import ../../src/clearance { Note }
 import ../../src/recuts
 import ../../src/routines { Outline }
 import ./layout { Field }
-import ./missed_recuts { Outdated, dialog_opening }
+import ./dialog_opening { Outdated, dialog_opening }
 import ./wording
 
 type Position = Int where 0 <= it <= max_count, "Enter a count, or 0 for the start."

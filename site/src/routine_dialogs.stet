@@ -7,7 +7,7 @@ import ../../share/counts { Count }
 import ../../src/routines { Outline, Setup }
 import ../../src/state { Details }
 import ./layout { Field }
-import ./missed_recuts { Outdated, dialog_opening }
+import ./dialog_opening { Outdated, dialog_opening }
 
 pub view NewRoutineDialog(on.close) {
   var draft = Draft<Setup>.blank()
@@ -36,7 +36,12 @@ pub view EditRoutineDialog(routine: Outline, on.close) {
 
   // The length follows other people's edits, but not a recut, which mustn't stop a new title.
   var length_before: Count = routine.length
-  live shown_length = if @opening.missed.is_empty() { routine.length } else { @length_before }
+  live shown_length = if @opening.missed.changes.is_empty() {
+    routine.length
+  } else {
+    @length_before
+  }
+
   live saved = Setup { details: routine.details, length: @shown_length }
 
   // What was saved when the typing began, or just before the numbers went out of date.

@@ -5,11 +5,11 @@ import form_state
 import icons { Icon }
 import widgets/dialog
 import ../../share/counts { Count, Span }
+import ../../share/renumbering
 import ../../src/routines { Outline }
 import ../../src/sections { PlacedSection, Section }
 import ./layout { Field }
-import ./missed_recuts
-import ./missed_recuts { Outdated, dialog_opening }
+import ./dialog_opening { Outdated, dialog_opening }
 import ./span_dialog { SpanFields }
 import ./steps_screen { ChangeButton, ChangeWarning }
 import ./wording
@@ -69,7 +69,8 @@ view SectionButtons(routine: Outline, placed: PlacedSection, on.edit) {
   // A recut renumbers the start, which is no reason to think again about removing the section.
   live opening = dialog_opening(routine)
   var shown_first: Count = placed.section.first
-  live first = missed_recuts.start_as_seen(@opening.missed, @shown_first, placed.section.first)
+  live first =
+    renumbering.start_as_seen(@opening.missed.recuts(), @shown_first, placed.section.first)
   live decision = calls.deciding_on(Section { ..placed.section, first: @first })
 
   task follow_start {
@@ -117,7 +118,7 @@ view NewSectionDialog(routine: Outline, on.close) {
       }
     >
       <SectionFields section={edit @draft}/>
-      if @opening.refuses([@draft.first.value()]) {
+      if @opening.missed.outdates([@draft.first.value()]) {
         <Outdated opening={@opening} on.start_again={start_again()}/>
       }
       <SaveOrCancel on.close={on.close()}/>
@@ -132,7 +133,7 @@ view EditSectionDialog(routine: Outline, opened: PlacedSection, on.close) {
 
   // The start follows other people's edits, but not a recut, which mustn't stop a new name.
   var shown_first: Count = opened.section.first
-  live first = missed_recuts.start_as_seen(@opening.missed, @shown_first, @section.first)
+  live first = renumbering.start_as_seen(@opening.missed.recuts(), @shown_first, @section.first)
   live saved = Section { ..@section, first: @first }
 
   // What was saved when the typing began, or just before the numbers went out of date.
@@ -140,7 +141,7 @@ view EditSectionDialog(routine: Outline, opened: PlacedSection, on.close) {
   var is_starting_again = false
   var draft = Draft.of(if @is_starting_again { @began_with } else { @saved })
   live has_new_start = @draft.first.value() != @first
-  live is_start_refused = @has_new_start and @opening.refuses([@draft.first.value()])
+  live is_start_refused = @has_new_start and @opening.missed.outdates([@draft.first.value()])
   live is_rewritten = @draft.steps.text() != @section.steps
   var rewriting = Rewriting {}
 

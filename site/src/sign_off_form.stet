@@ -3,7 +3,7 @@ import calls
 import widgets/relative_time { RelativeTime }
 import ../../share/counts
 import ../../share/counts { Span }
-import ../../share/stamps
+import ../../share/stamps { Stamp }
 import ../../src/clearance { Note }
 import ../../src/routines { Outline }
 import ../../src/sign_offs { ListedTakeBack, SignOff }
@@ -11,8 +11,7 @@ import ../../src/steps { ListedChange }
 import ./count_sheet { CountSheet }
 import ./entries
 import ./entries { Entries }
-import ./missed_recuts
-import ./missed_recuts { MissedRecuts, Restored }
+import ./missed { OldNumbers, Warning }
 import ./steps_screen { ChangeList, MovedTo }
 
 // `entered` has to start as `entries.resume` gives it for `screen`.
@@ -27,32 +26,16 @@ pub view SignOffForm(
   on.save: SignOff,
   on.cancel,
 ) {
-  live missed_changes =
-    changes.filter(change => change.revision > @entered.seen.value.opened_revision)
+  live missed = @entered.missed(changes)
+  live has_old_numbers = @entered.has_old_numbers(@missed)
+  live missed_steps = @missed.changes.filter(change => change.recut is none)
   live missed_take_backs = take_backs.filter(
     take_back => take_back.id > @entered.seen_take_back and dancer_ids.has(take_back.dancer_id)
   )
-  live missed_spans = @missed_changes
-      .filter(change => change.recut is none)
-      .map(change => change.span)
+  live missed_spans = @missed_steps.map(change => change.span)
     + @missed_take_backs.flat_map(take_back => take_back.moved_to else take_back.spans)
-  live is_restored = @entered.has_seen_lost_change(changes)
-  live has_old_numbers = @is_restored
-    or missed_recuts.renumber_any(missed_recuts.since(routine, @entered.seen.value), [
-      @entered.first,
-      @entered.last,
-      watched?.last,
-    ])
   live passed = if watched is some(span) { without(span, @entered.held_back) } else { [] }
   live has_missed_counts = counts.share_a_count(@missed_spans, @passed)
-
-  // If a restore lost what's being warned of, the warning would otherwise just go.
-  task note_warning {
-    run while not @is_restored and (@has_old_numbers or @has_missed_counts)
-    restart on changes.size
-
-    @entered.seen.value.latest = stamps.latest(entries.times_of(changes))
-  }
 
   task keep_entries {
     restart on @entered
@@ -71,6 +54,8 @@ pub view SignOffForm(
       @entered.held_back.retain(count => not span.has(count))
     }
   }
+
+  fn see(stamp: Stamp) { @entered.seen.value.latest = stamp }
 
   fn start_again() {
     @entered = @entered.without_counts().having_seen(changes, take_backs)
@@ -108,19 +93,19 @@ pub view SignOffForm(
       "Note"
       <textarea value={edit @entered.note} placeholder="What to work on. Optional."></textarea>
     </label>
-    if @is_restored {
-      <Restored on.start_again={start_again()}/>
-    } else if @has_old_numbers {
-      <MissedRecuts missed={@missed_changes} on.start_again={start_again()}>
+    if @has_old_numbers {
+      <OldNumbers missed={@missed} on.see={see(value)} on.start_again={start_again()}>
         <MissedTakeBacks take_backs={@missed_take_backs}/>
-      </MissedRecuts>
+      </OldNumbers>
     } else if @has_missed_counts {
-      <Missed
-        changes={@missed_changes.filter(change => change.recut is none)}
-        take_backs={@missed_take_backs}
-        on.leave_out={for span in @missed_spans { hold_back(span) }}
-        on.catch_up={@entered = @entered.having_seen(changes, take_backs)}
-      />
+      <Warning missed={@missed} on.see={see(value)}>
+        <MissedCounts
+          changes={@missed_steps}
+          take_backs={@missed_take_backs}
+          on.leave_out={for span in @missed_spans { hold_back(span) }}
+          on.catch_up={@entered = @entered.having_seen(changes, take_backs)}
+        />
+      </Warning>
     }
     <footer>
       <button
@@ -175,19 +160,22 @@ view Ticks(routine: Outline, span: Span, passed: [Span], on.toggle: Span) {
   </CountSheet>
 }
 
-view Missed(changes: [ListedChange], take_backs: [ListedTakeBack], on.leave_out, on.catch_up) {
-  <div class="missed stack" role="alert">
-    if not changes.is_empty() {
-      <strong class="warning">"The steps have changed since you opened this screen."</strong>
-      <ChangeList changes={changes}/>
-    }
-    <MissedTakeBacks take_backs={take_backs}/>
-    <div class="row">
-      <button type="button" on.click={on.leave_out()}>"Leave those counts out"</button>
-      <button type="button" on.click={on.catch_up()}>
-        if changes.is_empty() { "Start again" } else { "Start again with the new steps" }
-      </button>
-    </div>
+view MissedCounts(
+  changes: [ListedChange],
+  take_backs: [ListedTakeBack],
+  on.leave_out,
+  on.catch_up,
+) {
+  if not changes.is_empty() {
+    <strong class="warning">"The steps have changed since you opened this screen."</strong>
+    <ChangeList changes={changes}/>
+  }
+  <MissedTakeBacks take_backs={take_backs}/>
+  <div class="row">
+    <button type="button" on.click={on.leave_out()}>"Leave those counts out"</button>
+    <button type="button" on.click={on.catch_up()}>
+      if changes.is_empty() { "Start again" } else { "Start again with the new steps" }
+    </button>
   </div>
 }
 

@@ -3,6 +3,7 @@ import router
 import widgets/combobox { Option }
 import widgets/toasts
 import ../../share/counts { Count, Span, max_count }
+import ../../share/seen_changes { SeenChanges }
 import ../../share/stamps { Stamp }
 import ../../src/account
 import ../../src/casting { CastMember }
@@ -12,7 +13,7 @@ import ../../src/steps { ListedChange }
 import ./entries
 import ./entries { Entries }
 import ./layout { Field }
-import ./missed_recuts
+import ./missed { Missed }
 import ./people_picker { PeoplePicker }
 import ./routine_layout { RoutineLayout }
 import ./sign_off_form { SignOffForm }
@@ -35,19 +36,13 @@ view SignOffScreen(
   live screen = "sign-off {id} {from else 0} {to else 0} {dancer.join(" ")}"
   live linked =
     Entries { dancer_ids: dancer, first: from, last: to }.having_seen(@changes, @take_backs)
-
-  // This goes by `changes`, as the screen's revision does. `routine` is shared with the layout, and
-  // may be behind when the screen appears.
-  live has_same_numbers = not Stamp { revision, at_ms: at }.is_lost_from(entries.times_of(@changes))
-    and not missed_recuts.renumber_any(
-      @changes.filter(change => change.revision > revision and change.recut is not none),
-      [from, to],
-    )
+  live since_link =
+    Missed.of_changes(SeenChanges.opened_at(Stamp { revision, at_ms: at }), @changes)
 
   <GroupForm
     key={@screen}
     screen={@screen}
-    blank={if @has_same_numbers { @linked } else { @linked.without_counts() }}
+    blank={if @linked.has_old_numbers(@since_link) { @linked.without_counts() } else { @linked }}
     routine={@routine}
     changes={@changes}
     take_backs={@take_backs}
@@ -64,16 +59,10 @@ view GroupForm(
   others: [CastMember],
 ) {
   var entered = entries.resume(screen, blank)
-  live is_restored = @entered.has_seen_lost_change(changes)
-  live last_recut = changes.first_where(
-    change => change.recut is not none and change.revision <= @entered.seen.value.opened_revision
-  )
+  live missed = @entered.missed(changes)
 
   // Counts with old numbers stay as typed, even if a cut has left them past the end.
-  live has_old_numbers = @is_restored
-    or missed_recuts.renumber_any(missed_recuts.since(routine, @entered.seen.value), [
-      @entered.last,
-    ])
+  live limit = if @entered.has_old_numbers(@missed) { max_count } else { routine.length }
 
   <div class="who-and-where">
     <PeoplePicker
@@ -85,10 +74,7 @@ view GroupForm(
 
     // The page puts typing back by itself, as after a closed tab. The key stops that across a
     // recut, or the loss of one.
-    <div
-      class="pair"
-      key={if @is_restored { -1 } else { @last_recut.map(recut => recut.at.ms()) else 0 }}
-    >
+    <div class="pair" key={numbering(changes, @missed)}>
       <Field label="From count" value={edit @entered.first} inputmode="numeric"/>
       <Field label="To count" value={edit @entered.last} inputmode="numeric"/>
     </div>
@@ -121,11 +107,7 @@ view GroupForm(
     changes={changes}
     take_backs={take_backs}
     dancer_ids={@entered.dancer_ids}
-    watched={entered_span(
-      @entered.first,
-      @entered.last,
-      if @has_old_numbers { max_count } else { routine.length },
-    )}
+    watched={entered_span(@entered.first, @entered.last, @limit)}
     on.save={
       await Server.sign_offs.give(routine.id, @entered.dancer_ids, value)
       toasts.show(
@@ -136,6 +118,13 @@ view GroupForm(
     }
     on.cancel={router.push("/routines/{routine.id}")}
   />
+}
+
+// Names the numbers that a screen goes by, with the time of the last recut that it had seen, if
+// there was one. They have no name after a restore that may have lost it.
+fn numbering(changes: [ListedChange], missed: Missed) -> Int? {
+  if missed.has_lost_change { return none }
+  changes[missed.changes.size..].first_where(change => change.recut is not none)?.at.ms() else 0
 }
 
 fn entered_span(first: Count?, last: Count?, length: Count) -> Span? {

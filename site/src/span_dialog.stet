@@ -5,7 +5,7 @@ import ../../share/seen_changes { SeenChanges }
 import ../../src/clearance { Note }
 import ../../src/routines { Outline }
 import ./layout { Field }
-import ./missed_recuts { Outdated, dialog_opening }
+import ./dialog_opening { Outdated, dialog_opening }
 
 pub data NotedSpan { span: Span, note: Note, seen: SeenChanges }
 
@@ -101,7 +101,7 @@ pub view SpanFields(
   named =
     [@first else @suggested_first, @last else @suggested_last].map(text => text.trim().to_int())
 
-  if opening.refuses(named) and not is_warned {
+  if opening.missed.outdates(named) and not is_warned {
     <Outdated opening={opening} on.start_again={on.start_again()}/>
   }
   <label>
