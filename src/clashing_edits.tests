@@ -252,3 +252,21 @@ test "after a restore, a lost recut is no clash, and an edit by hand is one" wit
     expect tab.is_visible("Keep mine") == is_edited
   })
 }
+
+test "a length that was set by hand is a clash, even if a cut then takes more than there had been"
+    with test_tabs {
+  with_sections(it => {
+    tab = cleo_opens(it, "Edit routine", [("Length in counts", "60")])
+    left = each(1, 2, 64)
+    it.resize_to(64 + left)
+    it.recut(cutting(1, 64))
+    wait(3s)
+    tab.click(start_again)
+    tab.type("Length in counts", "63")
+    press_save(tab)
+    expect tab.has_text(css("dialog"), "This changed to “{left}”") and it.outline().length == left
+    wait(2s)
+    for target in ["Keep mine", "Save"] { tab.click(target) }
+    expect it.outline().length == 63
+  })
+}

@@ -1,6 +1,5 @@
 // The choreographer's dialogs for adding a routine and editing one.
 import editing { Draft }
-import form_state
 import router
 import widgets/dialog
 import ../../share/counts { Count }
@@ -9,6 +8,7 @@ import ../../src/state { Details }
 import ./layout { Field }
 import ./dialog_opening { Outdated, dialog_opening }
 
+import ./rewinding { rewinding }
 pub view NewRoutineDialog(on.close) {
   var draft = Draft<Setup>.blank()
 
@@ -43,38 +43,29 @@ pub view EditRoutineDialog(routine: Outline, on.close) {
   }
 
   live saved = Setup { details: routine.details, length: @shown_length }
+  live rewind = rewinding("edit-routine", @saved, routine, @opening)
+  var draft = Draft.of(@rewind.followed)
 
-  // What was saved when the typing began, or just before the numbers went out of date.
-  var began_with = @saved
-  var is_starting_again = false
-  var draft = Draft.of(if @is_starting_again { @began_with } else { @saved })
-
-  task follow_saved {
-    restart on @saved
+  task follow_length {
+    restart on @shown_length
 
     @length_before = @shown_length
-    if not (form_state.is_dirty("edit-routine") or @opening.is_outdated) { @began_with = @saved }
   }
 
-  // The form starts over with its new key, so that it doesn't take the recut for a clashing edit.
-  // Each part that was typed starts from `began_with`, so someone else's edit of it arrives again,
-  // and the form asks about that.
   action start_again() {
     skip if running
 
-    typed = copy @draft.details
-    @began_with = Setup {
-      details: typed_over(typed, @began_with.details, routine.details),
-      length: @opening.length_after_recuts(@began_with.length),
+    (typed, was) = (copy @draft.details, @rewind.began_with)
+    rewound = Setup {
+      details: typed_over(typed, was.details, routine.details),
+      length: @rewind.unedited_length(was.length),
     }
 
-    @is_starting_again = true
-    @opening.start_again()
-    await next_draw()
-    editing.enter(edit @draft.length, "")
-    @is_starting_again = false
-    await next_draw()
-    @draft.details = typed
+    await @rewind.start_again(
+      rewound,
+      () => editing.enter(edit @draft.length, ""),
+      () => @draft.details = typed,
+    )
   }
 
   <dialog.Dialog aria-label="Edit the routine" on.close={on.close()}>

@@ -1,6 +1,5 @@
 // The choreographer's dialogs for adding a section and editing one.
 import editing { Draft }
-import form_state
 import widgets/dialog
 import ../../share/counts { Count, Span }
 import ../../share/renumbering
@@ -8,6 +7,7 @@ import ../../src/routines { Outline }
 import ../../src/sections { PlacedSection, Section }
 import ./dialog_opening { Outdated, dialog_opening }
 import ./layout { Field }
+import ./rewinding { rewinding }
 import ./span_dialog { SpanFields }
 import ./steps_screen { ChangeWarning }
 
@@ -48,21 +48,12 @@ pub view EditSectionDialog(routine: Outline, opened: PlacedSection, on.close) {
   var shown_first: Count = opened.section.first
   live first = renumbering.start_as_seen(@opening.missed.recuts(), @shown_first, @section.first)
   live saved = Section { ..@section, first: @first }
-
-  // What was saved when the typing began, or just before the numbers went out of date.
-  var began_with = @saved
-  var is_starting_again = false
-  var draft = Draft.of(if @is_starting_again { @began_with } else { @saved })
+  live rewind = rewinding("edit-section", @saved, routine, @opening)
+  var draft = Draft.of(@rewind.followed)
   live has_new_start = @draft.first.value() != @first
   live is_start_refused = @has_new_start and @opening.missed.outdates([@draft.first.value()])
   live is_rewritten = @draft.steps.text() != @section.steps
   var rewriting = Rewriting {}
-
-  task follow_saved {
-    restart on @saved
-
-    if not (form_state.is_dirty("edit-section") or @opening.is_outdated) { @began_with = @saved }
-  }
 
   task forget_choice {
     restart on @is_rewritten
@@ -70,32 +61,21 @@ pub view EditSectionDialog(routine: Outline, opened: PlacedSection, on.close) {
     if not @is_rewritten { @rewriting = Rewriting {} }
   }
 
-  // As in EditRoutineDialog, the form starts over, and then hears again of other people's edits.
   action start_again() {
     skip if running
 
     (typed, chosen, had_new_start) = (copy @draft, copy @rewriting, @has_new_start)
-    @began_with = Section {
-      name: if typed.name.text() != @section.name { @began_with.name } else { @section.name },
-      steps: if @is_rewritten { @began_with.steps } else { @section.steps },
-      first: if had_new_start {
-        @opening.start_after_recuts(@began_with.first, @section.first)
-      } else {
-        @section.first
-      },
-    }
-
-    (@is_starting_again, @shown_first) = (true, @section.first)
-    @opening.start_again()
-    await next_draw()
-
-    // A form only asks about edits that arrive once it has been typed in.
-    editing.enter(edit @draft.first, "")
-    @is_starting_again = false
-    await next_draw()
-    (@draft.name, @draft.steps) = (typed.name, typed.steps)
-    @rewriting = Rewriting { ..chosen, suggests_counts: not chosen.has_new_steps }
-    if not had_new_start { @draft.first.set(@first) }
+    var rewound = copy @section
+    was = @rewind.began_with
+    if typed.name.text() != @section.name { rewound.name = was.name }
+    if @is_rewritten { rewound.steps = was.steps }
+    if had_new_start { rewound.first = @rewind.unedited_start(was.first, @section.first) }
+    @shown_first = @section.first
+    await @rewind.start_again(rewound, () => editing.enter(edit @draft.first, ""), () => {
+      (@draft.name, @draft.steps) = (typed.name, typed.steps)
+      @rewriting = Rewriting { ..chosen, suggests_counts: not chosen.has_new_steps }
+      if not had_new_start { @draft.first.set(@first) }
+    })
   }
 
   <dialog.Dialog aria-label="Edit the section" on.close={on.close()}>
