@@ -12,6 +12,9 @@ import ./on_record
 import ./roles
 import ./state { Routine, State }
 
+import ./whereabouts
+import ./whereabouts { Whereabouts }
+
 pub fn standings_of(
   db: State,
   user: User,
@@ -72,14 +75,11 @@ pub fn from_standings(standings: [Standing]) -> Progress {
   }
 }
 
-// `moved_to` and `watched_moved_to` are what's left of `spans` and `watched`, if later recuts have
-// moved or cut any count that the entry shows. An undo doesn't show `watched`.
 pub data ListedRuling {
   verdict: Verdict,
   watched: Span,
   spans: List<Span>,
-  watched_moved_to: List<Span>?,
-  moved_to: List<Span>?,
+  whereabouts: Whereabouts?,
   note: Text,
   author: Text,
   at: Moment,
@@ -130,18 +130,12 @@ export query of_dancer(user: User, db: State, routine_id: Text, dancer_id: Text)
 }
 
 fn listed(db: State, routine: Routine, ruling: Ruling) -> ListedRuling {
-  Ruling { verdict, watched, spans, revision, note, author_id, at } = ruling
-  watched_moved_to = routine.moved_to(revision, [watched])
+  Ruling { verdict, watched, spans, note, author_id, at, .. } = ruling
   ListedRuling {
     verdict,
     watched,
     spans,
-    watched_moved_to,
-    moved_to: if verdict is :restored {
-      routine.moved_to(revision, spans)
-    } else {
-      watched_moved_to.map(_ => routine.surviving(revision, spans, until: routine.changes.size))
-    },
+    whereabouts: whereabouts.of_ruling(routine, ruling),
     note,
     author: account.name_of(db, author_id),
     at,

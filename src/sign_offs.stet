@@ -16,6 +16,9 @@ import ./requests
 import ./roles
 import ./state { Routine, State }
 
+import ./whereabouts
+import ./whereabouts { Whereabouts }
+
 // `passed` is the part of `watched` to clear. `seen_take_back` is the id of the latest take-back
 // that was listed when the assistant opened their screen, or "" if none was. A later one has a
 // greater id, whichever dancer it's for.
@@ -367,7 +370,7 @@ pub data ListedTakeBack {
   dancer_id: Text,
   dancer: Text,
   spans: List<Span>,
-  moved_to: List<Span>?,
+  whereabouts: Whereabouts?,
   note: Text,
   author: Text,
   at: Moment,
@@ -395,7 +398,7 @@ pub fn listed_take_backs(
       dancer_id: key.1,
       dancer: account.name_of(db, key.1),
       spans: saved.spans,
-      moved_to: routine.moved_to(saved.revision, saved.spans),
+      whereabouts: whereabouts.of_ruling(routine, saved),
       note: saved.note,
       author: account.name_of(db, saved.author_id),
       at: saved.at,

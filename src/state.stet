@@ -5,7 +5,6 @@ import server/members
 import server/private_rows { Private }
 import server/saved_state
 import server/store
-import ../share/counts
 import ../share/counts { Count, Span }
 import ../share/renumbering { Recut }
 import ../share/seen_changes { SeenChanges }
@@ -85,61 +84,10 @@ pub fn Routine.recuts_since(self, revision: Size) -> List<Recut> {
   found
 }
 
-// Returns where the surviving counts are of those that these spans had at `revision`, or none if
-// recuts have left them all in place.
-pub fn Routine.moved_to(self, revision: Size, spans: [Span]) -> List<Span>? {
-  was = counts.joined(spans)
-  if counts.joined(clearance.moved(@changes, revision, spans)) == was {
-    // A recut that puts the numbers back doesn't put back what a shorter length had cut by then.
-    last = (try was.last()).last
-    position = try @changes[revision..].find_last_where(
-      it => it.splice is not none and it.span.first <= last
-    )
-    if @surviving(revision, spans, until: revision + position + 1) == was { return none }
-  }
-
-  @surviving(revision, spans, until: @changes.size)
-}
-
-// Returns where the counts that these spans had at `revision` are at a later one, less any that a
-// recut or a shorter length has cut.
-pub fn Routine.surviving(self, revision: Size, spans: [Span], until: Size) -> List<Span> {
-  var found: List<Span> = spans, from = revision
-  for position in @shortenings_since(revision) {
-    if position >= until { break }
-    kept = Span(1, @changes[position].span.first - 1)
-    found =
-      clearance.moved(@changes[..position], from, found).filter_map(span => span.shared_with(kept))
-    from = position
-  }
-
-  counts.joined(clearance.moved(@changes[..until], from, found))
-}
-
-// A new length is saved as a change of steps with one of these notes. Saved routines have them, so
-// they can't be reworded.
+// A new length is saved as a change of steps with one of these notes. That's how whereabouts.stet
+// finds one in a saved routine, so they can't be reworded.
 pub const shorter_note: Note = "Cut from the end."
 pub const longer_note: Note = "Added at the end."
-
-// Returns the positions of the changes that made the routine shorter, oldest first. Anyone could
-// type the same note, so this works back to the length that each one left. Only a shorter length is
-// past the end of that.
-fn Routine.shortenings_since(self, revision: Size) -> List<Size> {
-  var found = List<Size>(), length: Int = @length
-  for position in reverse revision..@changes.size {
-    change = @changes[position]
-    if change.recut() is some(recut) {
-      length -= recut.shift()
-    } else if change.note == shorter_note and change.span.first > max(length, 1) {
-      found.push(position)
-      length = change.span.last
-    } else if change.note == longer_note and change.span.last >= length {
-      length = min(length, change.span.first - 1)
-    }
-  }
-
-  found.reversed()
-}
 
 // A section runs until the next one starts. `steps` describes it for the dancers.
 pub data Section { name: Title, first: Count, steps: Note }

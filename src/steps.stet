@@ -10,13 +10,15 @@ import ./on_record
 import ./roles
 import ./state { Routine, State }
 
-// `revision` is the one that this change made, so the first change's is 1. `moved_to` is where
-// later recuts have left its counts, if they've moved or cut any.
+import ./whereabouts
+import ./whereabouts { Whereabouts }
+
+// `revision` is the one that this change made, so the first change's is 1.
 pub data ListedChange {
   key revision: Int,
   span: Span,
   recut: Recut?,
-  moved_to: List<Span>?,
+  whereabouts: Whereabouts?,
   note: Text,
   author: Text,
   at: Moment,
@@ -49,16 +51,12 @@ pub fn listed_recuts(db: State, routine: Routine) -> List<ListedChange> {
 
 fn listed(db: State, routine: Routine, revision: Size) -> ListedChange {
   saved = routine.changes[revision - 1]
-  Change { span, note, author_id, at, splice } = saved
+  Change { span, note, author_id, at, .. } = saved
   ListedChange {
     revision,
     span,
     recut: saved.recut(),
-    moved_to: match splice {
-      some(:cut) => none
-      some(:put_in) => routine.moved_to(revision, [span])
-      none => routine.moved_to(revision - 1, [span])  // It may be a shorter length, which cut them.
-    },
+    whereabouts: whereabouts.of_change(routine, revision),
     note,
     author: account.name_of(db, author_id),
     at,

@@ -1,13 +1,130 @@
-// Where the record says that earlier counts are now, against a list that names each count's steps.
-import server/scenarios
+import test_tabs { css }
+import server/scenarios { kill, start }
 import ../share/counts
 import ../share/counts { Span }
-import ../share/renumbering { Recut, Splice }
-import ./company { Company, passing, rehearse }
+import ../share/renumbering { Recut, Splice, cutting, putting_in }
+import ./company { Company, Member, passing, rehearse, with_sections }
+import ./screens { shown_changes }
 import ./sign_offs { SignOff }
 import ./steps
 
 with scenarios
+
+fn shown_rulings(company: Company, dancer: Member) -> List<Text> {
+  dancer.client.open_tab(company.page).texts(css(".rulings :is(strong, .moved)"))
+}
+
+test "the cast sees a recut, and a sign-off keeps its numbers and says where they went"
+    with test_tabs {
+  with_sections(it => {
+    it.clear([it.ann], Span(1, 16))
+    it.take_back(it.ann, Span(41, 44))
+    it.clear([it.bo], Span(9, 40))
+    it.recut(putting_in(8, after: 16))
+    for _ in 0..2 {
+      tab = it.bo.client.open_tab("{it.page}/steps")
+      expect tab.texts(css(".changes li > div > *"))
+        == ["Put in 8 counts after count 16", "New edit of the music", "Choreographer, now"]
+      expect shown_rulings(it, it.bo) == ["Cleared counts 9–40", "Now counts 9–16, 25–48"]
+      expect shown_rulings(it, it.ann)
+        == ["Took back counts 41–44", "Now counts 49–52", "Cleared counts 1–16"]
+      kill()
+      start([])
+    }
+
+    // With the new counts cut again, everything is back in its place.
+    it.recut(cutting(17, 24))
+    expect shown_rulings(it, it.bo) == ["Cleared counts 9–40"]
+    expect shown_changes(it)
+      == ["Cut counts 17–24", "Put in 8 counts after count 16", "None of it is left"]
+  })
+}
+
+test "a change says where its surviving counts are, short of the routine's end" with test_tabs {
+  with_sections(it => {
+    for span in [Span(45, 48), Span(1, 8)] { it.change(span) }
+    it.recut(cutting(29, 36))
+    expect shown_changes(it)
+      == ["Cut counts 29–36", "Counts 1–8", "Counts 45–48", "Now counts 37–40"]
+    it.recut(putting_in(1, after: 0))
+    it.resize_to(38)
+    expect shown_changes(it) == [
+      "Counts 39–57", "Put in 1 count at the start", "Cut counts 29–36", "Counts 1–8",
+      "Now counts 2–9", "Counts 45–48", "Now count 38",
+    ]
+  })
+}
+
+test "a sign-off says what's left of it, even if counts have been put back there" with test_tabs {
+  with_sections(it => {
+    (watched, passed, expected): (Span, List<Span>, Text) = each(
+      (Span(33, 40), [Span(33, 40)], "None of it is left"),
+      (Span(33, 40), [Span(33, 36)], "None of it is left"),
+      (Span(57, 64), [], "Now counts 59–64"),
+      (Span(25, 64), [Span(25, 28)], "Now counts 25–28 out of 25–28, 59–64"),
+      (Span(25, 64), [Span(27, 60)], "Now counts 27–28, 59–60 out of 25–28, 59–64"),
+      (Span(25, 40), [Span(33, 40)], "None of the cleared counts is left. The rest are now 25–28"),
+    )
+    sign_off = SignOff { ..passing(watched, 0), passed }
+    it.ash.client.send(Server.sign_offs.give(it.finale, [it.ann.id], sign_off))
+    made = shown_rulings(it, it.ann)
+    for recut in [cutting(29, 58), putting_in(30, after: 28)] { it.recut(recut) }
+    expect shown_rulings(it, it.ann) == made + [expected]
+  })
+}
+
+test "counts that a shorter length has cut don't survive, even if it's made longer again"
+    with test_tabs {
+  with_sections(it => {
+    it.clear([it.ann], Span(57, 64))
+    it.clear([it.bo], Span(49, 64))
+    it.resize_to(56)
+    expect shown_rulings(it, it.bo) == ["Cleared counts 49–64"]
+    if each(true, false) { it.resize_to(64) }
+    it.recut(cutting(1, 8))
+    it.resize_to(64)
+    expect shown_rulings(it, it.ann) == ["Cleared counts 57–64", "None of it is left"]
+    expect shown_rulings(it, it.bo) == ["Cleared counts 49–64", "Now counts 41–48"]
+    expect it.cleared(it.ann).is_empty() and it.cleared(it.bo) == [Span(41, 48)]
+    expect shown_changes(it).ends_with(["Counts 57–64", "None of it is left"])
+  })
+}
+
+test "a recut that puts the numbers back doesn't bring back counts that were cut" with test_tabs {
+  with_sections(it => {
+    it.clear([it.ann], Span(49, 64))
+    is_cut_first = each(true, false)
+    if is_cut_first { it.resize_to(56) }
+    for recut in [cutting(1, 8), putting_in(8, after: 0)] { it.recut(recut) }
+    it.resize_to(56)
+    expect shown_rulings(it, it.ann).get(1)
+      == if is_cut_first { some("Now counts 49–56") } else { none }
+  })
+}
+
+test "cleared counts that a shorter length has cut are gone, though no recut moved them"
+    with test_tabs {
+  with_sections(it => {
+    sign_off = SignOff { ..passing(Span(41, 64), 0), passed: [Span(41, 48)] }
+    it.ash.client.send(Server.sign_offs.give(it.finale, [it.ann.id], sign_off))
+    it.recut(putting_in(8, after: 56))
+    it.resize_to(44)
+    expect shown_rulings(it, it.ann)[1] == "Now counts 41–44 out of 41–44"
+  })
+}
+
+test "a change of steps cuts nothing, even with the note that a new length has" with test_tabs {
+  with_sections(it => {
+    it.clear([it.ann], Span(49, 64))
+    it.cleo.send(
+      Server.steps.change(it.finale, Span(57, 64), each("Cut from the end.", "Added at the end."))
+    )
+    it.recut(cutting(1, 8))
+    expect shown_rulings(it, it.ann) == ["Cleared counts 49–64", "Now counts 41–56"]
+  })
+}
+
+// ## Against a list that names each count's steps
 
 type EarlyCount = Int where 1 <= it <= 10
 type Ends = (EarlyCount, EarlyCount)
@@ -98,14 +215,18 @@ fn Score.expect_true(self, said: List<Span>?, made_on: Span, names: [Int]) {
 fn compare(company: Company, score: Score) {
   // The first change is the one that left 8 counts.
   for i, change in company.cleo.send(Server.steps.changes(company.finale)).reversed()[1..] {
-    score.expect_true(change.moved_to, change.span, score.changes[i])
+    score.expect_true(change.whereabouts?.spans, change.span, score.changes[i])
   }
 
   for i, ruling in company.record(company.ann).rulings.reversed() {
     (watched, passed) = score.sign_offs[i]
-    score.expect_true(ruling.watched_moved_to, ruling.watched, watched)
-    expect (ruling.moved_to is none) == (ruling.watched_moved_to is none)
-    score.expect_true(ruling.moved_to, ruling.spans[0], passed)
+    said = ruling.whereabouts
+    score.expect_true(said?.spans, ruling.spans[0], passed)
+    if passed == watched {
+      expect said is none or said?.out_of == []
+    } else {
+      score.expect_true(said?.out_of, ruling.watched, watched)
+    }
   }
 }
 

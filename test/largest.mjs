@@ -189,9 +189,9 @@ async function checkLengths(dancer_id) {
   await assert.rejects(call("recuts/make", cutHavingSeen({ ...seen_change, at_ms: 1 })), /backup was restored/);
   await timed("recuts/make", cutHavingSeen(seen_change));
   const { rulings } = await timed("progress/of_dancer", { routine_id: id, dancer_id });
-  assert.deepEqual(rulings[0].moved_to, passed.slice(0, -5));
+  assert.deepEqual(rulings[0].whereabouts.spans, passed.slice(0, -5));
   const changes = await timed("steps/changes", { id });
-  assert.equal(changes.filter(({ moved_to }) => moved_to?.length).length, 1);
+  assert.equal(changes.filter(({ whereabouts }) => whereabouts?.spans.length).length, 1);
   await timed("routines/one", { id });
 }
 

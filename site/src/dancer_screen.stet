@@ -10,6 +10,7 @@ import ../../src/routines { Outline }
 import ../../src/sign_offs
 import ./asking { AskDialog, WaitingList }
 import ./count_sheet { CountSheet }
+import ./now_counts { NowCounts }
 import ./routine_layout { RoutineLayout }
 import ./shading
 import ./span_dialog { SpanDialog }
@@ -140,7 +141,7 @@ view RulingRow(ruling: ListedRuling, children: view()) {
   <li>
     <div>
       <strong>{outcome(ruling)}</strong>
-      if whereabouts(ruling) is some(text) { <p class="moved">{text}</p> }
+      <NowCounts whereabouts={ruling.whereabouts}/>
       <p class="note">{ruling.note}</p>
       <small>"{ruling.author}, " <RelativeTime at={ruling.at} is_past={true}/></small>
     </div>
@@ -173,21 +174,6 @@ fn outcome(ruling: ListedRuling) -> Text {
   } else {
     "{cleared} out of {ruling.watched.numbers()}"
   }
-}
-
-fn whereabouts(ruling: ListedRuling) -> Text? {
-  if ruling.verdict is :restored { return wording.whereabouts(try ruling.moved_to) }
-  watched = try ruling.watched_moved_to
-  if ruling.spans.is_empty() or ruling.spans == [ruling.watched] or watched.is_empty() {
-    return wording.whereabouts(watched)
-  }
-
-  cleared = try ruling.moved_to
-  if cleared.is_empty() {
-    return "None of the cleared counts is left. The rest are now {counts.numbers(watched)}"
-  }
-
-  "{wording.whereabouts(cleared)} out of {counts.numbers(watched)}"
 }
 
 view TakeBackButton(routine: Outline, dancer_id: Text, name: Str) {

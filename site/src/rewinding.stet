@@ -66,7 +66,9 @@ pub helper rewinding<T: Copy + Equal + Owned>(
 // Those of `recuts` that aren't among `others`, oldest first.
 fn without(recuts: [ListedChange], others: [ListedChange]) -> List<Recut> {
   recuts.reversed()
-    .filter(recut => not others.any(other => (other.revision, other.at) == (recut.revision, recut.at)))
+    .filter(
+      recut => not others.any(other => (other.revision, other.at) == (recut.revision, recut.at))
+    )
     .filter_map(change => change.recut)
 }
 

@@ -9,6 +9,7 @@ import ./layout { Field }
 import ./dialog_opening { Outdated, dialog_opening }
 
 import ./rewinding { rewinding }
+
 pub view NewRoutineDialog(on.close) {
   var draft = Draft<Setup>.blank()
 

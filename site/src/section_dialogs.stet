@@ -69,13 +69,20 @@ pub view EditSectionDialog(routine: Outline, opened: PlacedSection, on.close) {
     was = @rewind.began_with
     if typed.name.text() != @section.name { rewound.name = was.name }
     if @is_rewritten { rewound.steps = was.steps }
-    if had_new_start { rewound.first = @rewind.unedited_start(was.first, @section.first) }
+    if had_new_start {
+      rewound.first = @rewind.unedited_start(was.first, @section.first)
+    }
+
     @shown_first = @section.first
-    await @rewind.start_again(rewound, () => editing.enter(edit @draft.first, ""), () => {
-      (@draft.name, @draft.steps) = (typed.name, typed.steps)
-      @rewriting = Rewriting { ..chosen, suggests_counts: not chosen.has_new_steps }
-      if not had_new_start { @draft.first.set(@first) }
-    })
+    await @rewind.start_again(
+      rewound,
+      () => editing.enter(edit @draft.first, ""),
+      () => {
+        (@draft.name, @draft.steps) = (typed.name, typed.steps)
+        @rewriting = Rewriting { ..chosen, suggests_counts: not chosen.has_new_steps }
+        if not had_new_start { @draft.first.set(@first) }
+      },
+    )
   }
 
   <dialog.Dialog aria-label="Edit the section" on.close={on.close()}>

@@ -12,7 +12,8 @@ import ./count_sheet { CountSheet }
 import ./entries
 import ./entries { Entries }
 import ./missed { OldNumbers, Warning }
-import ./steps_screen { ChangeList, MovedTo }
+import ./now_counts { NowCounts }
+import ./steps_screen { ChangeList }
 
 // `entered` has to start as `entries.resume` gives it for `screen`.
 pub view SignOffForm(
@@ -33,7 +34,7 @@ pub view SignOffForm(
     take_back => take_back.id > @entered.seen_take_back and dancer_ids.has(take_back.dancer_id)
   )
   live missed_spans = @missed_steps.map(change => change.span)
-    + @missed_take_backs.flat_map(take_back => take_back.moved_to else take_back.spans)
+    + @missed_take_backs.flat_map(take_back => take_back.whereabouts?.spans else take_back.spans)
   live passed = if watched is some(span) { without(span, @entered.held_back) } else { [] }
   live has_missed_counts = counts.share_a_count(@missed_spans, @passed)
 
@@ -187,7 +188,7 @@ view MissedTakeBacks(take_backs: [ListedTakeBack]) {
       <li>
         <div>
           <strong>"{take_back.dancer}, {counts.describe(take_back.spans)}"</strong>
-          <MovedTo spans={take_back.moved_to}/>
+          <NowCounts whereabouts={take_back.whereabouts}/>
           <p class="note">{take_back.note}</p>
           <small>"{take_back.author}, " <RelativeTime at={take_back.at} is_past={true}/></small>
         </div>

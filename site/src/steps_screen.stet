@@ -5,6 +5,7 @@ import ../../share/counts { Span }
 import ../../src/account
 import ../../src/routines { Outline }
 import ../../src/steps { ListedChange }
+import ./now_counts { NowCounts }
 import ./recut_dialog { RecutDialog }
 import ./routine_dialogs { EditRoutineDialog }
 import ./routine_layout { RoutineLayout }
@@ -100,15 +101,11 @@ pub view ChangeList(changes: [ListedChange]) {
               none => "{wording.heading(change.span)}"
             }
           </strong>
-          <MovedTo spans={change.moved_to}/>
+          <NowCounts whereabouts={change.whereabouts}/>
           <p class="note">{change.note}</p>
           <small>"{change.author}, " <RelativeTime at={change.at} is_past={true}/></small>
         </div>
       </li>
     }
   </ul>
-}
-
-pub view MovedTo(spans: List<Span>?) {
-  if spans is some(found) { <p class="moved">{wording.whereabouts(found)}</p> }
 }

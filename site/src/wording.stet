@@ -18,11 +18,6 @@ pub fn recut_heading(recut: Recut) -> Text {
   "Put in {span.length().with_noun("count", "counts")} {position}"
 }
 
-// Says where recuts have left some counts.
-pub fn whereabouts(spans: [Span]) -> Text {
-  if spans.is_empty() { "None of it is left" } else { "Now {counts.describe(spans)}" }
-}
-
 // As in "24 counts · Verse to Chorus".
 pub fn place(routine: Outline, span: Span) -> Text {
   length = span.length().with_noun("count", "counts")
