@@ -18,6 +18,8 @@ import ./progress
 import ./recuts
 import ./requests
 import ./absences
+import ./take_backs
+import ./undos
 
 with scenarios
 
@@ -70,7 +72,7 @@ test "a dancer can't tell that another's clearance was taken back" {
     _ = worlds.secretly(
       owner: ann.client,
       outsiders: [bo.client, anonymous()],
-      () => ash.client.post_call(Server.sign_offs.take_back(finale, ann.id, Span(17, 24), "Late")),
+      () => ash.client.post_call(Server.take_backs.make(finale, ann.id, Span(17, 24), "Late")),
     )
     carry_on(company, finale)
   })
@@ -83,7 +85,7 @@ test "a dancer can't tell that another's take-back was undone" {
     Company { ash, ann, bo, finale, .. } = company
     company.clear([ann, bo], Span(1, 32))
     company.take_back(ann, Span(17, 24))
-    undoing = Server.sign_offs.undo(finale, ann.id, company.newest_take_back(ann))
+    undoing = Server.undos.make(finale, ann.id, company.newest_take_back(ann))
     _ = worlds.secretly(
       owner: ann.client,
       outsiders: [bo.client, anonymous()],
@@ -102,7 +104,7 @@ test "a dancer's own sign-off doesn't tell them that its screen had seen another
     _ = worlds.secretly(
       owner: ann.client,
       outsiders: [bo.client, anonymous()],
-      () => cleo.post_call(Server.sign_offs.take_back(finale, ann.id, Span(1, 16), "Unsafe")),
+      () => cleo.post_call(Server.take_backs.make(finale, ann.id, Span(1, 16), "Unsafe")),
     )
     company.clear([bo], Span(1, 16))
     carry_on(company, finale)
@@ -168,7 +170,8 @@ const only_for_choreographers = """
   /_calls/* except /_calls/session /_calls/sign_out /_calls/account/* /_calls/reset/*
   /_calls/people/list /_calls/people/invite
   /_calls/routines/list /_calls/routines/one /_calls/casting/list /_calls/steps/changes
-  /_calls/sign_offs/* /_calls/progress/* /_calls/absences/* /_calls/requests/* /_calls/shots/*
+  /_calls/sign_offs/* /_calls/take_backs/* /_calls/undos/*
+  /_calls/progress/* /_calls/absences/* /_calls/requests/* /_calls/shots/*
   """
 
 // This is called for each of two dancers, on one server.
@@ -194,7 +197,7 @@ fn set_up_users(name: Str) -> Customer {
   sign_off = SignOff { ..passing(Span(41, 48), 1), seen_take_back: "~" }
   assistant.send(Server.sign_offs.give(id, [dancer_id, partner_id], sign_off))
   assistant.send(
-    Server.sign_offs.take_back(id, partner_id, Span(41, 44), "{name} slips", at_revision(1))
+    Server.take_backs.make(id, partner_id, Span(41, 44), "{name} slips", at_revision(1))
   )
   assistant.send(
     Server.sign_offs.give(id, [dancer_id], passing(Span(1, 16), 1, note: "{name} shines"))
@@ -205,8 +208,8 @@ fn set_up_users(name: Str) -> Customer {
 
   request_id = dancer.send(Server.requests.of_dancer(id, dancer_id))[0].id
   assistant.send(Server.requests.answer(request_id, passing(Span(17, 24), 1)))
-  take_back_id = assistant.send(Server.sign_offs.take_backs(id))[0].id
-  cleo.send(Server.sign_offs.undo(id, partner_id, Seen.of(take_back_id)))
+  take_back_id = assistant.send(Server.take_backs.list(id))[0].id
+  cleo.send(Server.undos.make(id, partner_id, Seen.of(take_back_id)))
   cleo.send(Server.recuts.make(id, cutting(89, 96), "{name} exits early", at_revision(1)))
   dancer.send(Server.absences.mark_out(dancer_id, Clock.now() + 24h))
   _ = dancer.send(Server.progress.of_dancer(id, dancer_id))
@@ -216,7 +219,8 @@ fn set_up_users(name: Str) -> Customer {
     staff_only: [
       "/_calls/people/*", "/_calls/routines/add", "/_calls/routines/update", "/_calls/casting/*",
       "/_calls/shots/*", "/_calls/requests/one", "/_calls/requests/answer", "/_calls/sign_offs/*",
-      "/_calls/sections/*", "/_calls/steps/change", "/_calls/recuts/*",
+      "/_calls/take_backs/*", "/_calls/undos/*", "/_calls/sections/*", "/_calls/steps/change",
+      "/_calls/recuts/*",
     ],
     refused: [(signed_out, "/_calls/account/me"), (assistant, only_for_choreographers)],
     leavers: [(leaver, cleo.new_call(Server.people.set_disabled(leaver_id, true)))],

@@ -18,6 +18,8 @@ import ./shots { Shot }
 import ./sign_offs { SignOff }
 import ./state { Details }
 import ./steps
+import ./take_backs
+import ./undos
 
 pub data Member { client: TestClient, id: Text, name: Text }
 
@@ -66,7 +68,7 @@ pub fn passing(span: Span, revision: Size, note: Str = "") -> SignOff {
 
 // Ash signs the dancers off, from a screen that's up to date.
 pub fn Company.clear(self, dancers: [Member], span: Span) {
-  seen_take_back = @cleo.send(Server.sign_offs.take_backs(@finale)).first()?.id else ""
+  seen_take_back = @cleo.send(Server.take_backs.list(@finale)).first()?.id else ""
   sign_off = SignOff { ..passing(span, @revision()), seen_take_back }
   @ash.client.send(Server.sign_offs.give(@finale, dancers.map(dancer => dancer.id), sign_off))
 }
@@ -80,12 +82,12 @@ pub fn Company.recut(self, recut: Recut) {
 }
 
 pub fn Company.take_back(self, dancer: Member, span: Span) {
-  @cleo.send(Server.sign_offs.take_back(@finale, dancer.id, span, "Lift is unsafe", @seen()))
+  @cleo.send(Server.take_backs.make(@finale, dancer.id, span, "Lift is unsafe", @seen()))
 }
 
 // Ash undoes the dancer's newest take-back.
 pub fn Company.undo(self, dancer: Member) {
-  @ash.client.send(Server.sign_offs.undo(@finale, dancer.id, @newest_take_back(dancer)))
+  @ash.client.send(Server.undos.make(@finale, dancer.id, @newest_take_back(dancer)))
 }
 
 // Returns the request's id.
@@ -125,7 +127,7 @@ pub fn Company.revision(self) -> Size { @cleo.send(Server.steps.changes(@finale)
 pub fn Company.seen(self) -> SeenChanges { at_revision(@revision()) }
 
 pub fn Company.newest_take_back(self, dancer: Member) -> Seen<Text> {
-  listed = @cleo.send(Server.sign_offs.take_backs(@finale))
+  listed = @cleo.send(Server.take_backs.list(@finale))
   Seen.of(listed.first_where(it => it.dancer_id == dancer.id)?.id else "")
 }
 

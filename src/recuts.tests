@@ -10,6 +10,7 @@ import ./sign_offs { SignOff }
 import ./steps
 
 import ./screens { cleo_opens, enter_cut, fill, shown_changes, was_recut }
+import ./take_backs
 
 with scenarios
 
@@ -214,8 +215,7 @@ fn call_late(company: Company, call: Call, request_id: Str, span: Span) {
   match call {
     :sign_off => ash.client.send(Server.sign_offs.give(finale, [ann.id], sign_off))
     :answer => ash.client.send(Server.requests.answer(request_id, sign_off))
-    :take_back =>
-      ash.client.send(Server.sign_offs.take_back(finale, ann.id, span, "", at_revision(0)))
+    :take_back => ash.client.send(Server.take_backs.make(finale, ann.id, span, "", at_revision(0)))
     :request => bo.client.send(Server.requests.ask(finale, span, "", at_revision(0)))
     :change => cleo.send(Server.steps.change(finale, span, "", at_revision(0)))
   }

@@ -12,14 +12,16 @@ import ./clearance
 import ./clearance { Note }
 import ./on_record
 import ./progress
+import ./roles
 import ./routines
 import ./routines { Outline }
 import ./sign_offs
-import ./sign_offs { ListedTakeBack, SignOff }
+import ./sign_offs { SignOff }
 import ./state { CheckRequest, Routine, State }
 import ./steps
 import ./steps { ListedChange }
-import ./roles
+import ./take_backs
+import ./take_backs { ListedTakeBack }
 
 const max_waiting = 50  // for each dancer in each routine
 
@@ -119,7 +121,7 @@ export query one(user: User, db: State, id: Text) -> RequestToAnswer? {
     request: listed(db, user, id, saved),
     routine: routines.outline(db, user, saved.routine_id, routine),
     changes: steps.listed_changes(db, routine),
-    take_backs: sign_offs.listed_take_backs(db, user, saved.routine_id, routine, saved.dancer_id),
+    take_backs: take_backs.listed(db, user, saved.routine_id, routine, saved.dancer_id),
   }
 }
 

@@ -17,6 +17,9 @@ import ./sign_offs
 import ./state { database }
 import ./steps
 
+import ./take_backs
+import ./undos
+
 // To keep one user from filling the server, add `calls_per_tenant` (`stet doc OVERLOAD`).
 pub fn config() -> http.Config {
   http.Config {
@@ -39,6 +42,8 @@ pub fn add(edit router: backend.Router) {
   shots.add_routes(edit router)
   sign_offs.add_routes(edit router)
   steps.add_routes(edit router)
+  take_backs.add_routes(edit router)
+  undos.add_routes(edit router)
   backend.add_sign_out(edit router, database)
   router.background(() => account_mail.send_links(database))
 }

@@ -194,8 +194,7 @@ fn act(company: Company, dancers: [Member], edit chart: WallChart, action: Actio
   match action {
     :open_screen => {
       (chart.seen, chart.recut_from) = (seen, none)
-      chart.seen_take_back =
-        ash.client.send(Server.sign_offs.take_backs(finale)).first()?.id else ""
+      chart.seen_take_back = ash.client.send(Server.take_backs.list(finale)).first()?.id else ""
       chart.missed.clear()
     }
     :sign_off(one, other, ends) => {
@@ -242,13 +241,12 @@ fn act(company: Company, dancers: [Member], edit chart: WallChart, action: Actio
     }
     :take_back(name, ends) => {
       span = between(ends)
-      reply =
-        cleo.post_call(Server.sign_offs.take_back(finale, dancers[Int(name)].id, span, "", seen))
+      reply = cleo.post_call(Server.take_backs.make(finale, dancers[Int(name)].id, span, "", seen))
       if is_accepted(reply, chart.has_part(name, span)) { chart.take_back(name, span) }
     }
     :undo(name) => {
       (dancer, erased) = (dancers[Int(name)], chart.erased_from(name))
-      undoing = Server.sign_offs.undo(finale, dancer.id, company.newest_take_back(dancer))
+      undoing = Server.undos.make(finale, dancer.id, company.newest_take_back(dancer))
       is_fair = chart.cast.has(name) and not erased.is_empty()
       if is_accepted(ash.client.post_call(undoing), is_fair) { chart.tick(name, erased) }
     }

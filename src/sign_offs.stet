@@ -1,8 +1,6 @@
-// Assistants clear dancers on counts, can take that back, and can undo a take-back.
+// Staff clear dancers on the counts that they have watched.
 import calls
-import calls { Seen }
 import server/backend { Tx, User }
-import server/private_rows { Private }
 import ../share/counts
 import ../share/counts { Span }
 import ../share/seen_changes { SeenChanges }
@@ -14,10 +12,8 @@ import ./on_record
 import ./on_record { RulingKey }
 import ./requests
 import ./roles
+import ./rulings
 import ./state { Routine, State }
-
-import ./whereabouts
-import ./whereabouts { Whereabouts }
 
 // `passed` is the part of `watched` to clear. `seen_take_back` is the id of the latest take-back
 // that was listed when the assistant opened their screen, or "" if none was. A later one has a
@@ -41,18 +37,9 @@ pub spec fn is_acceptable(
   dancer_ids: [Text],
   sign_off: SignOff,
 ) -> Bool {
-  may_rule_on(db, tx, routine_id, dancer_ids, sign_off.watched)
+  rulings.may_rule_on(db, tx, routine_id, dancer_ids, sign_off.watched)
     and is_up_to_date(on_record.changes(db, routine_id), sign_off)
     and every dancer_id in dancer_ids { has_seen_take_backs(db, routine_id, dancer_id, sign_off) }
-}
-
-spec fn may_rule_on(db: State, tx: Tx, routine_id: Str, dancer_ids: [Text], span: Span) -> Bool {
-  roles.is_staff(tx.role)
-    and span.last <= on_record.length(db, routine_id)
-    and dancer_ids.size > 0
-    and every dancer_id in dancer_ids {
-      dancer_id != tx.user_id and on_record.is_in_cast(db, routine_id, dancer_id)
-    }
 }
 
 spec fn is_up_to_date(changes: [Change], sign_off: SignOff) -> Bool {
@@ -159,7 +146,7 @@ pub fn record(
     )
   }
 
-  save(edit db, routine_id, dancer_ids, tx.new_id(), ruling)
+  rulings.add(edit db, routine_id, dancer_ids, tx.new_id(), ruling)
 }
 
 fn check_up_to_date(routine: Routine, sign_off: SignOff) {
@@ -203,257 +190,4 @@ fn check_take_backs_seen(
       "Nothing was saved, because {dancer} had {taken} taken back after you opened this screen."
     )
   }
-}
-
-export mutation take_back(
-  edit db: State,
-  edit tx: Tx,
-  routine_id: Text,
-  dancer_id: Text,
-  span: Span,
-  note: Note,
-  seen: SeenChanges = SeenChanges {},
-) {
-  claim succeeds
-    == (may_rule_on(old db, old tx, routine_id, [dancer_id], span)
-      and on_record.has_same_numbers(old db, routine_id, seen, span.last))
-  claim if succeeds {
-    on_record.sets_just(old db, db, routine_id, [dancer_id], [span], is_given: false)
-  }
-
-  // It's recorded even where there was no clearance to remove, so that it stops an open screen.
-  claim if succeeds {
-    any key: RulingKey {
-      key.0 == routine_id
-        and key.1 == dancer_id
-        and (old db).rulings.row(key) is none
-        and on_record.ruling(db, key) is some(added)
-        and added.verdict is :taken_back
-        and added.spans == [span]
-    }
-  }
-
-  routine = access.routine_to_rule_on(db, tx, routine_id, [dancer_id])
-  routine.check_numbers(seen, span.last)
-  routine.check_has(span)
-  ruling = Ruling {
-    verdict: :taken_back,
-    watched: span,
-    spans: [span],
-    revision: routine.changes.size,
-    note,
-    author_id: tx.user_id,
-    at: tx.now,
-  }
-
-  id = tx.new_id()
-  save(edit db, routine_id, [dancer_id], id, ruling)
-  prove identical(on_record.ruling(db, (routine_id, dancer_id, id)), some(ruling))
-}
-
-// It names no counts, so the server finds them as they stand, whatever the screen has missed.
-export mutation undo(
-  user: User,
-  edit db: State,
-  edit tx: Tx,
-  routine_id: Text,
-  dancer_id: Text,
-  take_back_id: Seen<Text>,
-) {
-  require user.role == tx.role  // The server supplies both, for the same caller.
-  spec undone = (routine_id, dancer_id, take_back_id.value)
-  claim succeeds
-    == (roles.is_staff(old tx.role)
-      and dancer_id != old tx.user_id
-      and on_record.is_in_cast(old db, routine_id, dancer_id)
-      and on_record.is_newest(old db, undone)
-      and any count: Int { on_record.is_restorable(old db, undone, count) })
-  claim if succeeds {
-    any key: RulingKey {
-      (old db).rulings.row(key) is none and on_record.ruling(db, key) is not none
-    }
-  }
-
-  claim every key: RulingKey {
-    if succeeds and (old db).rulings.row(key) is none and on_record.ruling(db, key) is some(added) {
-      added.verdict is :restored
-        and (every count: Int {
-          counts.covers(added.spans, count) == on_record.is_restorable(old db, undone, count)
-        })
-        and on_record.adds_just(old db, db, routine_id, [dancer_id], key.2, added)
-        and on_record.sets_just(old db, db, routine_id, [dancer_id], added.spans, is_given: true)
-        and requests.closes_just_met(old db, db, routine_id, [dancer_id], added.spans)
-    }
-  }
-
-  // Rulings are never removed, so it can't be undone again.
-  claim if succeeds { not on_record.is_newest(db, undone) }
-
-  // Nobody is cleared on anything that they'd lack if the take-back had never been made.
-  claim every place: on_record.Place {
-    on_record.Place { routine_id: id, dancer_id: other, count } = place
-    if succeeds and on_record.is_cleared(db, id, other, count) {
-      on_record.is_cleared(old db, id, other, count)
-        or (id == routine_id
-          and other == dancer_id
-          and on_record.is_cleared_before(old db, undone, count))
-    }
-  }
-
-  routine = access.routine_to_rule_on(db, tx, routine_id, [dancer_id])
-  spans = counts_to_restore(db, user, routine_id, routine, dancer_id, take_back_id)
-  ruling = Ruling {
-    verdict: :restored,
-    watched: Span(1, routine.length),
-    spans,
-    revision: routine.changes.size,
-    note: "",
-    author_id: tx.user_id,
-    at: tx.now,
-  }
-
-  id = tx.new_id()
-  save(edit db, routine_id, [dancer_id], id, ruling)
-  requests.close_met(edit db, user, routine_id, [dancer_id], spans)
-  prove identical(on_record.ruling(db, (routine_id, dancer_id, id)), some(ruling))
-}
-
-fn counts_to_restore(
-  db: State,
-  user: User,
-  routine_id: Str,
-  routine: Routine,
-  dancer_id: Str,
-  take_back_id: Seen<Text>,
-) -> List<Span> {
-  proved require on_record.has_routine(db, routine_id, routine) and roles.is_staff(user.role)
-  spec undone = (routine_id, dancer_id, take_back_id.value)
-  claim succeeds
-    == (on_record.is_newest(db, undone)
-      and any count: Int { on_record.is_restorable(db, undone, count) })
-  claim every count: Int {
-    if succeeds {
-      counts.covers(result, count) == on_record.is_restorable(db, undone, count)
-    }
-  }
-
-  claim if succeeds {
-    every span in result { span.last <= routine.length }
-  }
-
-  take_back_id.check_unchanged(
-    access.newest_ruling_id(db, user, routine_id, dancer_id)
-      else fail calls.not_found("There's no such take-back."),
-    message: "Nothing was saved, because that take-back is no longer the newest entry.",
-  )
-  rulings = access.rulings(db, user, routine_id, dancer_id)
-  spans = clearance.restorable(routine.length, routine.changes, rulings)
-  if spans.is_empty() {
-    fail calls.invalid("Nothing was saved, because {why_none_is_restorable(routine, rulings)}.")
-  }
-
-  prove counts.covers(spans, spans[0].first)
-  prove every span in spans { counts.covers(spans, span.last) }
-  spans
-}
-
-fn why_none_is_restorable(routine: Routine, rulings: [Ruling]) -> Text {
-  newest = rulings[rulings.size - 1]
-  if newest.verdict is not :taken_back { return "only a take-back can be undone" }
-  removed = clearance.restorable(counts.max_count, routine.changes[..newest.revision], rulings)
-  if removed.is_empty() { return "that take-back removed no clearance" }
-  "the counts that were taken back have since changed or been cut"
-}
-
-pub data ListedTakeBack {
-  key id: Text,
-  dancer_id: Text,
-  dancer: Text,
-  spans: List<Span>,
-  whereabouts: Whereabouts?,
-  note: Text,
-  author: Text,
-  at: Moment,
-}
-
-// This has those of dancers who have left the cast too, since one may be cast again, and added to a
-// screen that's open.
-export query take_backs(user: User, db: State, routine_id: Text) -> List<ListedTakeBack> {
-  claim if succeeds { roles.is_staff(user.role) }
-
-  listed_take_backs(db, user, routine_id, access.routine_to_oversee(db, user, routine_id), none)
-}
-
-// Gives the newest first.
-pub fn listed_take_backs(
-  db: State,
-  user: User,
-  routine_id: Str,
-  routine: Routine,
-  dancer_id: Text?,
-) -> List<ListedTakeBack> {
-  var listed = access.take_backs(db, user, routine_id, dancer_id)
-    .map(((key, saved)) => ListedTakeBack {
-      id: key.2,
-      dancer_id: key.1,
-      dancer: account.name_of(db, key.1),
-      spans: saved.spans,
-      whereabouts: whereabouts.of_ruling(routine, saved),
-      note: saved.note,
-      author: account.name_of(db, saved.author_id),
-      at: saved.at,
-    })
-
-  listed.sort_by(shown => shown.id)
-  listed.reversed()
-}
-
-// Gives each dancer their own copy of the ruling.
-fn save(edit db: State, routine_id: Str, dancer_ids: [Text], id: Str, ruling: Ruling) {
-  claim identical(db.routines, (old db).routines)
-  claim on_record.adds_just(old db, db, routine_id, dancer_ids, id, ruling)
-  claim every dancer_id in dancer_ids {
-    every count: Int {
-      if db.routines.row(routine_id) is some(routine) and ruling.is_about(routine.changes, count) {
-        on_record.is_cleared(db, routine_id, dancer_id, count)
-          == ruling.clears(routine.changes, count)
-      }
-    }
-  }
-
-  // The store promises that a new id sorts last, but a proof doesn't know that.
-  if dancer_ids.any(dancer_id => has_later_ruling(db, (routine_id, dancer_id, id))) {
-    panic("a new ruling has to come after its dancer's others")
-  }
-
-  distinct_ids = Set.of(dancer_ids)
-  for dancer_id in distinct_ids {
-    invariant every key: RulingKey {
-      was = (old db).rulings.row(key)
-      if key.0 == routine_id and key.2 == id and dancer_ids.has(key.1) and not _rest.has(key.1) {
-        was is none and identical(db.rulings.row(key), some(Private(key.1, ruling)))
-      } else {
-        identical(db.rulings.row(key), was)
-      }
-    }
-
-    db.rulings.insert((routine_id, dancer_id, id), Private(dancer_id, ruling))
-  }
-
-  prove every dancer_id in dancer_ids {
-    every count: Int {
-      if ruling.is_about(on_record.changes(db, routine_id), count) {
-        on_record.is_last_word(db, (routine_id, dancer_id, id), count)
-      }
-    }
-  }
-}
-
-fn has_later_ruling(db: State, key: RulingKey) -> Bool {
-  claim result or every other: RulingKey {
-    if other.0 == key.0 and other.1 == key.1 and key < other { db.rulings.row(other) is none }
-  }
-
-  for newest in db.rulings.all().under((key.0, key.1)).reversed() { return key < newest.key() }
-  false
 }

@@ -1,4 +1,3 @@
-// Undoing a take-back.
 import calls { Seen }
 import tasks
 import test_tabs { BrowserTab, css }
@@ -10,6 +9,7 @@ import ./clearance { Verdict }
 import ./company { Company, Member, passing, rehearse, with_sections }
 import ./requests
 import ./sign_offs { SignOff }
+import ./take_backs
 
 with scenarios
 
@@ -21,7 +21,7 @@ const none_left =
 
 fn ash_takes_back(company: Company, dancer: Member, span: Span) -> Seen<Text> {
   company.ash.client.send(
-    Server.sign_offs.take_back(company.finale, dancer.id, span, "", company.seen())
+    Server.take_backs.make(company.finale, dancer.id, span, "", company.seen())
   )
   company.newest_take_back(dancer)
 }
@@ -29,9 +29,7 @@ fn ash_takes_back(company: Company, dancer: Member, span: Span) -> Seen<Text> {
 // Ash sends an undo for Ann, which has to be refused and save nothing. Gives the reason.
 fn refusal(company: Company, take_back_id: Seen<Text>) -> Text {
   before = company.record(company.ann)
-  company.ash.client.send(
-    Server.sign_offs.undo(company.finale, company.ann.id, take_back_id)
-  ) catch e {
+  company.ash.client.send(Server.undos.make(company.finale, company.ann.id, take_back_id)) catch e {
     expect company.record(company.ann) == before
     return e.message
   }
@@ -49,7 +47,7 @@ test "an undo gives back just what was removed, and stays on the record after a 
     it.clear([it.bo], Span(1, 64))
     id = ash_takes_back(it, it.ann, Span(9, 32))
     expect it.shot_for_two() == Span(33, 48)
-    it.cleo.send(Server.sign_offs.undo(it.finale, it.ann.id, id))
+    it.cleo.send(Server.undos.make(it.finale, it.ann.id, id))
     for _ in 0..2 {
       expect it.cleared(it.ann) == [Span(1, 16), Span(25, 48)] and it.shot_for_two() == Span(25, 48)
       expect entries(it, it.ann) == [
@@ -116,7 +114,7 @@ test "a take-back that removed nothing can't be undone" {
 test "a dancer can't undo, and of two undos at the same moment just one is saved" {
   rehearse(it => {
     it.clear([it.ann], Span(1, 32))
-    undoing = Server.sign_offs.undo(it.finale, it.ann.id, ash_takes_back(it, it.ann, Span(9, 16)))
+    undoing = Server.undos.make(it.finale, it.ann.id, ash_takes_back(it, it.ann, Span(9, 16)))
     for dancer in [it.ann, it.bo] {
       expect dancer.client.send(undoing) fails e and e.kind is :forbidden
     }
@@ -212,7 +210,7 @@ test "an undo is refused if all that was removed has changed or been cut" {
 test "whichever of an undo and a change comes first, the changed counts aren't cleared" {
   rehearse(it => {
     it.clear([it.ann], Span(1, 32))
-    undoing = Server.sign_offs.undo(it.finale, it.ann.id, ash_takes_back(it, it.ann, Span(9, 24)))
+    undoing = Server.undos.make(it.finale, it.ann.id, ash_takes_back(it, it.ann, Span(9, 24)))
     simulate(only: [], () => {
       _ = tasks.map_index(2, i => {
         if i == 0 { it.ash.client.send(undoing) } else { it.change(Span(9, 16)) }
@@ -329,7 +327,7 @@ test "a press that comes too late says why, even though its button has gone" wit
     tab.click("Undo")
     reason = match each(0, 1, 2) {
       0 => {
-        it.cleo.send(Server.sign_offs.undo(it.finale, it.ann.id, id))
+        it.cleo.send(Server.undos.make(it.finale, it.ann.id, id))
         not_newest
       }
       1 => {

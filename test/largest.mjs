@@ -116,9 +116,9 @@ async function checkCrowd(crowd) {
   await timed("people/list", {});
 
   for (const dancer_id of crowd) {
-    await call("sign_offs/take_back", { routine_id: id, dancer_id, span: spans[0], note: "x".repeat(1000) });
+    await call("take_backs/make", { routine_id: id, dancer_id, span: spans[0], note: "x".repeat(1000) });
   }
-  const takeBacks = await timed("sign_offs/take_backs", { routine_id: id });
+  const takeBacks = await timed("take_backs/list", { routine_id: id });
   assert.deepEqual(takeBacks.map(({ dancer_id }) => dancer_id), crowd.toReversed());
   const giveHavingSeen = (takeBack) => timed("sign_offs/give", {
     routine_id: id,
@@ -131,7 +131,7 @@ async function checkCrowd(crowd) {
   // One dancer loses every other count, which is as many pieces as an undo can give back.
   const part = { routine_id: id, dancer_id: crowd[0] };
   const takeBackAll = async () => {
-    await call("sign_offs/take_back", { ...part, span: sign_off.watched, note: "" });
+    await call("take_backs/make", { ...part, span: sign_off.watched, note: "" });
     return (await call("progress/of_dancer", part)).undoable_id;
   };
   const passed = Array.from({ length: length / 2 }, (_, i) => ({ first: 2 * i + 2, last: 2 * i + 2 }));
@@ -152,7 +152,7 @@ async function checkCrowd(crowd) {
     await (done === 0 ? timed : call)("recuts/make", args);
   }
   await timed("progress/of_dancer", part);
-  await timed("sign_offs/undo", { ...part, take_back_id });
+  await timed("undos/make", { ...part, take_back_id });
   const { progress } = await timed("progress/of_dancer", part);
   assert.deepEqual(progress.cleared, passed.map(({ first }) => ({ first: first - 1, last: first - 1 })));
   const whole = { first: 1, last: length - 1 };
@@ -164,7 +164,7 @@ async function checkCrowd(crowd) {
 
   assert.deepEqual((await timed("shots/plan", { id, shot: {} })).span, whole);
   assert.equal((await timed("routines/one", { id })).sections.length, length / 8);
-  await timed("sign_offs/take_backs", { routine_id: id });
+  await timed("take_backs/list", { routine_id: id });
   await timed("steps/changes", { id });
   await timed("routines/list", {});
 }

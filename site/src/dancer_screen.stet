@@ -7,7 +7,8 @@ import ../../src/account
 import ../../src/progress { ListedRuling, Progress }
 import ../../src/requests
 import ../../src/routines { Outline }
-import ../../src/sign_offs
+import ../../src/take_backs
+import ../../src/undos
 import ./asking { AskDialog, WaitingList }
 import ./count_sheet { CountSheet }
 import ./now_counts { NowCounts }
@@ -153,10 +154,7 @@ view UndoButton(routine_id: Text, dancer_id: Text, take_back_id: Text) {
   // Someone else's take-back may arrive under the button, and the next press wasn't meant for that.
   live decision = calls.deciding_on(take_back_id)
 
-  <button
-    class="small"
-    on.click={await Server.sign_offs.undo(routine_id, dancer_id, @decision.seen)}
-  >
+  <button class="small" on.click={await Server.undos.make(routine_id, dancer_id, @decision.seen)}>
     "Undo"
   </button>
 }
@@ -189,7 +187,7 @@ view TakeBackButton(routine: Outline, dancer_id: Text, name: Str) {
       note_label="Why"
       accept="Take it back"
       on.save={
-        await Server.sign_offs.take_back(routine.id, dancer_id, value.span, value.note, value.seen)
+        await Server.take_backs.make(routine.id, dancer_id, value.span, value.note, value.seen)
       }
       on.close={@is_open = false}
     >

@@ -7,8 +7,8 @@ import router
 import ../../share/counts { Count, Span }
 import ../../share/seen_changes { SeenChanges }
 import ../../share/stamps
-import ../../src/sign_offs { ListedTakeBack }
 import ../../src/steps { ListedChange }
+import ../../src/take_backs { ListedTakeBack }
 
 import ./missed { Missed, times_of }
 

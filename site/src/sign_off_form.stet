@@ -6,8 +6,9 @@ import ../../share/counts { Span }
 import ../../share/stamps { Stamp }
 import ../../src/clearance { Note }
 import ../../src/routines { Outline }
-import ../../src/sign_offs { ListedTakeBack, SignOff }
+import ../../src/sign_offs { SignOff }
 import ../../src/steps { ListedChange }
+import ../../src/take_backs { ListedTakeBack }
 import ./count_sheet { CountSheet }
 import ./entries
 import ./entries { Entries }

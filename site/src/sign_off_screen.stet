@@ -8,8 +8,9 @@ import ../../share/stamps { Stamp }
 import ../../src/account
 import ../../src/casting { CastMember }
 import ../../src/routines { Outline }
-import ../../src/sign_offs { ListedTakeBack }
+import ../../src/sign_offs
 import ../../src/steps { ListedChange }
+import ../../src/take_backs { ListedTakeBack }
 import ./entries
 import ./entries { Entries }
 import ./layout { Field }
@@ -32,7 +33,7 @@ view SignOffScreen(
   live routine = await Server.routines.one(id)
   live cast = await Server.casting.list(id)
   live changes = await Server.steps.changes(id)
-  live take_backs = await Server.sign_offs.take_backs(id)
+  live take_backs = await Server.take_backs.list(id)
   live screen = "sign-off {id} {from else 0} {to else 0} {dancer.join(" ")}"
   live linked =
     Entries { dancer_ids: dancer, first: from, last: to }.having_seen(@changes, @take_backs)
