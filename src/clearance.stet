@@ -1,5 +1,6 @@
 // Who is cleared on what. Clearance is never saved. It's worked out from two records that only
 // grow: a routine's changes, and the assistants' rulings on each dancer.
+import bytes { Bytes }
 import ../share/counts
 import ../share/counts { Count, Span, max_count }
 import ../share/renumbering { Recut, Splice }
@@ -12,10 +13,14 @@ pub data Change { span: Span, note: Note, author_id: Text, at: Moment, splice: S
 
 pub fn Change.recut(self) -> Recut? { Recut { splice: try @splice, span: @span } }
 
-// `restored` is an undo of the take-back just before it.
-pub type Verdict = signed_off | taken_back | restored
+// `undone` is an undo of the take-back just before it.
+pub type Verdict = signed_off | taken_back | undone
 
-// What an assistant decided about one dancer. The verdict applies to `spans`, which are the part of
+// Saved rulings have this name for it, which has nothing to do with restoring a backup.
+pub Verdict is Bytes { undone as "restored" }
+
+// A sign-off, a take-back or an undo, which the page lists as an entry on its dancer's record.
+// The verdict applies to `spans`, which are the part of
 // `watched` that they chose, and may be none of it. `revision` is the routine's when they opened
 // their screen, or pressed Undo, and the counts are numbered as they were then.
 pub data Ruling {
@@ -70,7 +75,7 @@ pub spec fn Ruling.is_about(self, changes: [Change], count: Int) -> Bool {
 }
 
 pub spec fn Ruling.clears(self, changes: [Change], count: Int) -> Bool {
-  @verdict is :signed_off | :restored and not has_changed_since(changes, @revision, count)
+  @verdict is :signed_off | :undone and not has_changed_since(changes, @revision, count)
 }
 
 // The latest ruling on the count is a sign-off or an undo, and its steps haven't changed since.
@@ -123,7 +128,7 @@ fn Ruling.mark(self, edit row: [Standing], spans: [Span], changed_at: [Int]) {
 
 fn Ruling.standing(self, changed_at: Int) -> Standing {
   match @verdict {
-    :signed_off | :restored => if changed_at > @revision { :changed } else { :cleared }
+    :signed_off | :undone => if changed_at > @revision { :changed } else { :cleared }
     :taken_back => :not_cleared
   }
 }
@@ -131,7 +136,7 @@ fn Ruling.standing(self, changed_at: Int) -> Standing {
 // Returns the counts that undoing a dancer's newest ruling would clear again, under today's
 // numbers. They're the ones that it took back and that would otherwise still be cleared, so none
 // has had new steps since.
-pub fn restorable(length: Count, changes: [Change], rulings: [Ruling]) -> List<Span> {
+pub fn undoable(length: Count, changes: [Change], rulings: [Ruling]) -> List<Span> {
   claim every count: Int {
     counts.covers(result, count)
       == (1 <= count <= length
@@ -308,7 +313,7 @@ spec fn Ruling.gives_back(self, changes: [Change], earlier: [Ruling]) -> Bool {
 pub proof fn cleared_steps_were_seen(changes: [Change], rulings: [Ruling], count: Int) {
   require is_cleared(changes, rulings, count)
   require every i, ruling in rulings {
-    if ruling.verdict is :restored { i > 0 and ruling.gives_back(changes, rulings[..i - 1]) }
+    if ruling.verdict is :undone { i > 0 and ruling.gives_back(changes, rulings[..i - 1]) }
   }
 
   claim any ruling in rulings {
@@ -320,7 +325,7 @@ pub proof fn cleared_steps_were_seen(changes: [Change], rulings: [Ruling], count
   latest = rulings[rulings.size - 1]
   if not latest.is_about(changes, count) {
     cleared_steps_were_seen(changes, rulings[..rulings.size - 1], count)
-  } else if latest.verdict is :restored {
+  } else if latest.verdict is :undone {
     undo_adds_no_steps(changes, latest, rulings[..rulings.size - 2], count)
     cleared_steps_were_seen(changes, rulings[..rulings.size - 2], count)
   }

@@ -71,21 +71,21 @@ test "a screen has missed a later recut from its first count onward" {
 test "a take-back can give back just what it removed, while it's the newest ruling" {
   signed = [ruling_on(Span(1, 2), 0), ruling_on(Span(5, 8), 0)]
   taken = ruling_on(Span(2, 6), 0, verdict: :taken_back)
-  expect restorable(8, [], signed + [taken]) == [Span(2, 2), Span(5, 6)]
-  expect restorable(8, [], []).is_empty() and restorable(8, [], [taken]).is_empty()
-  expect restorable(8, [], signed + [taken, each(taken, ruling_on(Span(8, 8), 0))]).is_empty()
+  expect undoable(8, [], signed + [taken]) == [Span(2, 2), Span(5, 6)]
+  expect undoable(8, [], []).is_empty() and undoable(8, [], [taken]).is_empty()
+  expect undoable(8, [], signed + [taken, each(taken, ruling_on(Span(8, 8), 0))]).is_empty()
 }
 
 test "what a take-back can give back follows recuts, and loses any counts that change" {
   rulings = [ruling_on(Span(1, 8), 0), ruling_on(Span(2, 6), 1, verdict: :taken_back)]
   var changes: List<Change> = [change_of(Span(2, 2))]
-  expect restorable(8, changes, rulings) == [Span(3, 6)]
+  expect undoable(8, changes, rulings) == [Span(3, 6)]
   changes.push(recut_of(putting_in(2, after: 4)))
-  expect restorable(10, changes, rulings) == [Span(3, 4), Span(7, 8)]
+  expect undoable(10, changes, rulings) == [Span(3, 4), Span(7, 8)]
   changes.push(change_of(Span(7, 7)))
-  expect restorable(10, changes, rulings) == [Span(3, 4), Span(8, 8)]
+  expect undoable(10, changes, rulings) == [Span(3, 4), Span(8, 8)]
   changes.push(recut_of(cutting(1, 3)))
-  expect restorable(7, changes, rulings) == [Span(1, 1), Span(5, 5)]
+  expect undoable(7, changes, rulings) == [Span(1, 1), Span(5, 5)]
 }
 
 type EarlyCount = Int where 1 <= it <= 10

@@ -179,7 +179,7 @@ spec fn is_last_word_before(db: State, end: RulingKey, key: RulingKey, count: In
 
 // This take-back is all that keeps the dancer off the count: it removed their clearance there, and
 // the steps haven't changed or been cut since.
-pub spec fn is_restorable(db: State, key: RulingKey, count: Int) -> Bool {
+pub spec fn is_undoable(db: State, key: RulingKey, count: Int) -> Bool {
   1 <= count <= length(db, key.0)
     and is_take_back(db, key)
     and rules_on(db, key, count)

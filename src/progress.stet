@@ -107,15 +107,15 @@ export query of_dancer(user: User, db: State, routine_id: Text, dancer_id: Text)
         == (roles.is_staff(user.role)
           and user.id != dancer_id
           and on_record.is_newest(db, key)
-          and any count: Int { on_record.is_restorable(db, key, count) })
+          and any count: Int { on_record.is_undoable(db, key, count) })
     }
   }
 
   routine = access.routine_of_dancer(db, user, routine_id, dancer_id)
   rulings = access.rulings(db, user, routine_id, dancer_id)
-  restorable = clearance.restorable(routine.length, routine.changes, rulings)
-  prove restorable.is_empty() or counts.covers(restorable, restorable[0].first)
-  can_undo = access.may_rule_on(user, dancer_id) and not restorable.is_empty()
+  undoable = clearance.undoable(routine.length, routine.changes, rulings)
+  prove undoable.is_empty() or counts.covers(undoable, undoable[0].first)
+  can_undo = access.may_rule_on(user, dancer_id) and not undoable.is_empty()
   Record {
     name: account.name_of(db, dancer_id),
     progress: from_standings(clearance.standings(routine.length, routine.changes, rulings)),

@@ -183,7 +183,7 @@ export mutation answer(user: User, edit db: State, edit tx: Tx, id: Text, sign_o
   saved = access.request_to_answer(db, tx.role, id) else fail calls.invalid(
     "Nothing was saved, because this request has been answered or canceled."
   )
-  sign_offs.record(edit db, edit tx, user, saved.routine_id, [saved.dancer_id], sign_off)
+  sign_offs.save(edit db, edit tx, user, saved.routine_id, [saved.dancer_id], sign_off)
   if sign_off.watched != saved.span {
     fail calls.invalid("This request is for {counts.describe([saved.span])}.")
   }

@@ -104,7 +104,7 @@ pub fn undos_only_give_back(before: State, after: State) -> Bool {
     (routine_id, dancer_id, _) = key
     reader = private_rows.read_as(dancer_id)
     ruling = (stored else return true).read(reader) else return false
-    if ruling.verdict is not :restored { return true }
+    if ruling.verdict is not :undone { return true }
     routine = after.routines.get(routine_id) else return false
     earlier = after.rulings.all()
       .under((routine_id, dancer_id))
@@ -113,7 +113,7 @@ pub fn undos_only_give_back(before: State, after: State) -> Bool {
       .map(row => copy (row.read(reader) else panic("a ruling's owner is in its key")))
     ruling.revision == routine.changes.size
       and not ruling.spans.is_empty()
-      and ruling.spans == clearance.restorable(routine.length, routine.changes, earlier)
+      and ruling.spans == clearance.undoable(routine.length, routine.changes, earlier)
   })
 }
 

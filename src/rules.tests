@@ -177,12 +177,12 @@ fn adding_to_ann(rulings: [Ruling]) -> Text? {
 test "an undo gives back just what the take-back before it removed" {
   rule = "an undo gives back just what the take-back before it removed"
   taken = ruling_on(Span(5, 20), 1, verdict: :taken_back)
-  undo = ruling_on(Span(5, 8), 1, verdict: :restored)
+  undo = ruling_on(Span(5, 8), 1, verdict: :undone)
   expect adding_to_ann([taken, undo]) is none
   expect adding_to_ann([undo]) == rule and adding_to_ann([taken, undo, undo]) == rule
   expect adding_to_ann([taken, undo, Ruling { ..undo, spans: [] }]) == rule
   expect adding_to_ann([taken, Ruling { ..undo, revision: 0 }]) == rule
-  other_counts = ruling_on(each(Span(4, 8), Span(5, 9), Span(5, 7)), 1, verdict: :restored)
+  other_counts = ruling_on(each(Span(4, 8), Span(5, 9), Span(5, 7)), 1, verdict: :undone)
   expect adding_to_ann([taken, other_counts]) == rule
 }
 

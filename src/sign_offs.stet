@@ -94,11 +94,12 @@ export mutation give(
     requests.closes_just_met(old db, db, routine_id, dancer_ids, sign_off.passed)
   }
 
-  record(edit db, edit tx, user, routine_id, dancer_ids, sign_off)
+  save(edit db, edit tx, user, routine_id, dancer_ids, sign_off)
   requests.close_met(edit db, user, routine_id, dancer_ids, sign_off.passed)
 }
 
-pub fn record(
+// A sign-off and an answer both come here, and each then closes its own requests.
+pub fn save(
   edit db: State,
   edit tx: Tx,
   user: User,

@@ -30,7 +30,7 @@ export mutation make(
       and dancer_id != old tx.user_id
       and on_record.is_in_cast(old db, routine_id, dancer_id)
       and on_record.is_newest(old db, undone)
-      and any count: Int { on_record.is_restorable(old db, undone, count) })
+      and any count: Int { on_record.is_undoable(old db, undone, count) })
   claim if succeeds {
     any key: RulingKey {
       (old db).rulings.row(key) is none and on_record.ruling(db, key) is not none
@@ -39,9 +39,9 @@ export mutation make(
 
   claim every key: RulingKey {
     if succeeds and (old db).rulings.row(key) is none and on_record.ruling(db, key) is some(added) {
-      added.verdict is :restored
+      added.verdict is :undone
         and (every count: Int {
-          counts.covers(added.spans, count) == on_record.is_restorable(old db, undone, count)
+          counts.covers(added.spans, count) == on_record.is_undoable(old db, undone, count)
         })
         and on_record.adds_just(old db, db, routine_id, [dancer_id], key.2, added)
         and on_record.sets_just(old db, db, routine_id, [dancer_id], added.spans, is_given: true)
@@ -64,9 +64,9 @@ export mutation make(
   }
 
   routine = access.routine_to_rule_on(db, tx, routine_id, [dancer_id])
-  spans = counts_to_restore(db, user, routine_id, routine, dancer_id, take_back_id)
+  spans = counts_to_give_back(db, user, routine_id, routine, dancer_id, take_back_id)
   ruling = Ruling {
-    verdict: :restored,
+    verdict: :undone,
     watched: Span(1, routine.length),
     spans,
     revision: routine.changes.size,
@@ -81,7 +81,7 @@ export mutation make(
   prove identical(on_record.ruling(db, (routine_id, dancer_id, id)), some(ruling))
 }
 
-fn counts_to_restore(
+fn counts_to_give_back(
   db: State,
   user: User,
   routine_id: Str,
@@ -93,10 +93,10 @@ fn counts_to_restore(
   spec undone = (routine_id, dancer_id, take_back_id.value)
   claim succeeds
     == (on_record.is_newest(db, undone)
-      and any count: Int { on_record.is_restorable(db, undone, count) })
+      and any count: Int { on_record.is_undoable(db, undone, count) })
   claim every count: Int {
     if succeeds {
-      counts.covers(result, count) == on_record.is_restorable(db, undone, count)
+      counts.covers(result, count) == on_record.is_undoable(db, undone, count)
     }
   }
 
@@ -110,9 +110,9 @@ fn counts_to_restore(
     message: "Nothing was saved, because that take-back is no longer the newest entry.",
   )
   rulings = access.rulings(db, user, routine_id, dancer_id)
-  spans = clearance.restorable(routine.length, routine.changes, rulings)
+  spans = clearance.undoable(routine.length, routine.changes, rulings)
   if spans.is_empty() {
-    fail calls.invalid("Nothing was saved, because {why_none_is_restorable(routine, rulings)}.")
+    fail calls.invalid("Nothing was saved, because {why_none_is_given_back(routine, rulings)}.")
   }
 
   prove counts.covers(spans, spans[0].first)
@@ -120,10 +120,10 @@ fn counts_to_restore(
   spans
 }
 
-fn why_none_is_restorable(routine: Routine, rulings: [Ruling]) -> Text {
+fn why_none_is_given_back(routine: Routine, rulings: [Ruling]) -> Text {
   newest = rulings[rulings.size - 1]
   if newest.verdict is not :taken_back { return "only a take-back can be undone" }
-  removed = clearance.restorable(counts.max_count, routine.changes[..newest.revision], rulings)
+  removed = clearance.undoable(counts.max_count, routine.changes[..newest.revision], rulings)
   if removed.is_empty() { return "that take-back removed no clearance" }
   "the counts that were taken back have since changed or been cut"
 }

@@ -37,7 +37,7 @@ fn refusal(company: Company, take_back_id: Seen<Text>) -> Text {
   panic("the undo was saved")
 }
 
-fn entries(company: Company, dancer: Member) -> List<(Verdict, List<Span>, Text)> {
+fn listed_rulings(company: Company, dancer: Member) -> List<(Verdict, List<Span>, Text)> {
   company.record(dancer).rulings.map(ruling => (ruling.verdict, ruling.spans, ruling.author))
 }
 
@@ -50,8 +50,8 @@ test "an undo gives back just what was removed, and stays on the record after a 
     it.cleo.send(Server.undos.make(it.finale, it.ann.id, id))
     for _ in 0..2 {
       expect it.cleared(it.ann) == [Span(1, 16), Span(25, 48)] and it.shot_for_two() == Span(25, 48)
-      expect entries(it, it.ann) == [
-        (:restored, [Span(9, 16), Span(25, 32)], "Choreographer"),
+      expect listed_rulings(it, it.ann) == [
+        (:undone, [Span(9, 16), Span(25, 32)], "Choreographer"),
         (:taken_back, [Span(9, 32)], "ash"),
         (:signed_off, [Span(25, 48)], "ash"),
         (:signed_off, [Span(1, 16)], "ash"),
@@ -126,7 +126,7 @@ test "a dancer can't undo, and of two undos at the same moment just one is saved
 
       expect replies.map(reply => reply.status()).sorted() == [200, 400]
       expect it.cleared(it.ann) == [Span(1, 32)]
-      expect it.record(it.ann).rulings.count(ruling => ruling.verdict is :restored) == 1
+      expect it.record(it.ann).rulings.count(ruling => ruling.verdict is :undone) == 1
     })
   })
 }
@@ -175,7 +175,7 @@ test "an undo doesn't give back counts that have changed, or been cut and added 
     for length in [56, 64] { it.resize_to(length) }
     _ = it.ask(it.ann, Span(33, 48))
     it.undo(it.ann)
-    expect entries(it, it.ann)[0] == (:restored, [Span(33, 40), Span(45, 56)], "ash")
+    expect listed_rulings(it, it.ann)[0] == (:undone, [Span(33, 40), Span(45, 56)], "ash")
     expect it.cleared(it.ann) == [Span(1, 40), Span(45, 56)]
     expect it.cleo.send(Server.requests.waiting()).size == 1
   })
@@ -188,7 +188,7 @@ test "an undo follows its counts through recuts" {
     it.recut(putting_in(8, after: 16))
     it.recut(cutting(5, 12))
     it.undo(it.ann)
-    expect entries(it, it.ann)[0] == (:restored, [Span(5, 8), Span(17, 24)], "ash")
+    expect listed_rulings(it, it.ann)[0] == (:undone, [Span(5, 8), Span(17, 24)], "ash")
     expect it.cleared(it.ann) == [Span(1, 8), Span(17, 24)]
   })
 }

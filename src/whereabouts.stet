@@ -29,7 +29,7 @@ pub fn of_ruling(routine: Routine, ruling: Ruling) -> Whereabouts? {
   Ruling { verdict, watched, spans, revision, .. } = ruling
 
   // An undo lists just those.
-  if verdict is :restored { return of_spans(routine, revision, spans) }
+  if verdict is :undone { return of_spans(routine, revision, spans) }
   whole = try of_spans(routine, revision, [watched])
   if spans.is_empty() or spans == [watched] { return whole }
   Whereabouts {

@@ -10,12 +10,13 @@ import ../../share/renumbering { Recut }
 import ../../src/account
 import ../../src/requests { ListedRequest, RequestToAnswer }
 import ../../src/routines
-import ./entries
-import ./entries { Asked, Entries }
 import ./layout { Shell }
 import ./missed { Missed }
 import ./sign_off_form { SignOffForm }
 import ./steps_screen { ChangeList }
+
+import ./unfinished
+import ./unfinished { Asked, Unfinished }
 
 view QueueScreen() at "/checks" in Shell {
   live me = await Server.account.me()
@@ -78,7 +79,8 @@ fn answer_screen(request_id: Str) -> Text { "answer {request_id}" }
 
 view AnswerForm(found: RequestToAnswer) {
   live screen = answer_screen(found.request.id)
-  var entered = entries.resume(@screen, Entries {}.having_seen(found.changes, found.take_backs))
+  var entered =
+    unfinished.resume(@screen, Unfinished {}.having_seen(found.changes, found.take_backs))
   live missed = @entered.missed(found.changes)
 
   // A recut or a restore moves the request, but its screen keeps the old numbers until it's started
@@ -118,7 +120,7 @@ view AnswerForm(found: RequestToAnswer) {
 }
 
 view ClosedRequest(screen: Text) {
-  var entered = entries.stored(screen)
+  var entered = unfinished.stored(screen)
 
   if @entered is some(kept) and kept.asked is some(asked) {
     <WhyClosed entered={kept} asked={asked}/>
@@ -128,7 +130,7 @@ view ClosedRequest(screen: Text) {
 }
 
 // For a screen that was open when its request went.
-view WhyClosed(entered: Entries, asked: Asked) {
+view WhyClosed(entered: Unfinished, asked: Asked) {
   live routine = Server.routines.one(asked.routine_id)
   live missed = @routine.map(found => Missed.of_recuts(entered.seen.value, found))
 

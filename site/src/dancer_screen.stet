@@ -161,7 +161,7 @@ view UndoButton(routine_id: Text, dancer_id: Text, take_back_id: Text) {
 
 fn outcome(ruling: ListedRuling) -> Text {
   if ruling.verdict is :taken_back { return "Took back {counts.describe(ruling.spans)}" }
-  if ruling.verdict is :restored {
+  if ruling.verdict is :undone {
     return "Undid the take-back, and cleared {counts.describe(ruling.spans)} again"
   }
 

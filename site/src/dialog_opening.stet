@@ -1,5 +1,5 @@
 // A dialog holds what it has seen for as long as it's drawn. A sign-off screen has to hold that
-// through a reload, so it uses entries.stet instead.
+// through a reload, so it uses unfinished.stet instead.
 import ../../share/counts { max_count }
 import ../../share/seen_changes { SeenChanges }
 import ../../share/stamps

@@ -10,16 +10,17 @@ import ../../src/sign_offs { SignOff }
 import ../../src/steps { ListedChange }
 import ../../src/take_backs { ListedTakeBack }
 import ./count_sheet { CountSheet }
-import ./entries
-import ./entries { Entries }
 import ./missed { OldNumbers, Warning }
 import ./now_counts { NowCounts }
 import ./steps_screen { ChangeList }
 
-// `entered` has to start as `entries.resume` gives it for `screen`.
+import ./unfinished
+import ./unfinished { Unfinished }
+
+// `entered` has to start as `unfinished.resume` gives it for `screen`.
 pub view SignOffForm(
   screen: Text,
-  edit entered: Entries,
+  edit entered: Unfinished,
   routine: Outline,
   changes: [ListedChange],
   take_backs: [ListedTakeBack],
@@ -39,10 +40,10 @@ pub view SignOffForm(
   live passed = if watched is some(span) { without(span, @entered.held_back) } else { [] }
   live has_missed_counts = counts.share_a_count(@missed_spans, @passed)
 
-  task keep_entries {
+  task keep_entered {
     restart on @entered
 
-    entries.keep(screen, @entered)
+    unfinished.keep(screen, @entered)
   }
 
   fn hold_back(span: Span) {
@@ -66,7 +67,7 @@ pub view SignOffForm(
   fn save() {
     span = watched else return
     note = Note.of(@entered.note) else fail calls.invalid("Keep the note to 1,000 characters.")
-    Entries { seen, seen_take_back, .. } = @entered
+    Unfinished { seen, seen_take_back, .. } = @entered
     await on.save(SignOff {
       watched: span,
       passed: @passed,
@@ -75,7 +76,7 @@ pub view SignOffForm(
       note,
     })
 
-    entries.forget(screen)
+    unfinished.forget(screen)
   }
 
   <form class="card sign-off" key={routine.id} on.submit={await save()}>
@@ -113,7 +114,7 @@ pub view SignOffForm(
       <button
         type="button"
         on.click={
-          entries.forget(screen)
+          unfinished.forget(screen)
           on.cancel()
         }
       >

@@ -11,13 +11,14 @@ import ../../src/routines { Outline }
 import ../../src/sign_offs
 import ../../src/steps { ListedChange }
 import ../../src/take_backs { ListedTakeBack }
-import ./entries
-import ./entries { Entries }
 import ./layout { Field }
 import ./missed { Missed }
 import ./people_picker { PeoplePicker }
 import ./routine_layout { RoutineLayout }
 import ./sign_off_form { SignOffForm }
+
+import ./unfinished
+import ./unfinished { Unfinished }
 
 // A link can suggest the dancer and the counts, as they were numbered after the change that
 // `revision` and `at` are the stamp of. It may be followed at any later time.
@@ -36,7 +37,7 @@ view SignOffScreen(
   live take_backs = await Server.take_backs.list(id)
   live screen = "sign-off {id} {from else 0} {to else 0} {dancer.join(" ")}"
   live linked =
-    Entries { dancer_ids: dancer, first: from, last: to }.having_seen(@changes, @take_backs)
+    Unfinished { dancer_ids: dancer, first: from, last: to }.having_seen(@changes, @take_backs)
   live since_link =
     Missed.of_changes(SeenChanges.opened_at(Stamp { revision, at_ms: at }), @changes)
 
@@ -53,13 +54,13 @@ view SignOffScreen(
 
 view GroupForm(
   screen: Text,
-  blank: Entries,
+  blank: Unfinished,
   routine: Outline,
   changes: [ListedChange],
   take_backs: [ListedTakeBack],
   others: [CastMember],
 ) {
-  var entered = entries.resume(screen, blank)
+  var entered = unfinished.resume(screen, blank)
   live missed = @entered.missed(changes)
 
   // Counts with old numbers stay as typed, even if a cut has left them past the end.

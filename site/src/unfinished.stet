@@ -15,7 +15,7 @@ import ./missed { Missed, times_of }
 // `seen` and `seen_take_back` mustn't follow the live queries. The assistant is watching the dancer
 // and not the screen, so a change or a take-back that arrives there hasn't been seen until they say
 // so. Tabs have stored this as JSON, which fixes its fields' names, and keeps `seen` flat.
-pub data Entries {
+pub data Unfinished {
   seen: Flat<SeenChanges> = Flat(SeenChanges {}),
   seen_take_back: Text = "",
   dancer_ids: List<Text> = [],
@@ -26,7 +26,7 @@ pub data Entries {
   asked: Asked? = none,
 }
 
-pub Entries is Json
+pub Unfinished is Json
 
 // The request that an answer is for, with its counts as the screen has been showing them.
 pub data Asked { routine_id: Text, first: Count, last: Count } where first <= last
@@ -36,28 +36,32 @@ pub Asked is Json
 pub fn Asked.span(self) -> Span { Span(@first, @last) }
 
 // For a screen that's being opened, or started again.
-pub fn Entries.having_seen(self, changes: [ListedChange], take_backs: [ListedTakeBack]) -> Entries {
+pub fn Unfinished.having_seen(
+  self,
+  changes: [ListedChange],
+  take_backs: [ListedTakeBack],
+) -> Unfinished {
   seen_take_back = take_backs.max_by(take_back => take_back.id)?.id else ""
-  Entries {
+  Unfinished {
     ..self,
     seen: Flat(SeenChanges.opened_at(stamps.latest(times_of(changes)))),
     seen_take_back,
   }
 }
 
-pub fn Entries.missed(self, changes: [ListedChange]) -> Missed {
+pub fn Unfinished.missed(self, changes: [ListedChange]) -> Missed {
   Missed.of_changes(@seen.value, changes)
 }
 
-pub fn Entries.has_old_numbers(self, missed: Missed) -> Bool {
+pub fn Unfinished.has_old_numbers(self, missed: Missed) -> Bool {
   missed.outdates([@first, @last, @asked?.last])
 }
 
-pub fn Entries.without_counts(self) -> Entries {
-  Entries { ..self, first: none, last: none, held_back: Set() }
+pub fn Unfinished.without_counts(self) -> Unfinished {
+  Unfinished { ..self, first: none, last: none, held_back: Set() }
 }
 
-data Visit { address: Text, screen: Text, entries: Entries }
+data Visit { address: Text, screen: Text, entered: Unfinished }
 
 // The screen that the tab is on. It may be taken down and drawn again with nobody having left it,
 // as when its queries are refused for a while, and `router.arrival` can't tell that from a link.
@@ -69,24 +73,24 @@ task end_visit {
   if @visit?.address != router.url { @visit = none }
 }
 
-pub fn stored(screen: Str) -> Entries? {
-  json.try_decode<Entries>(try Storage.get(:session, screen))
+pub fn stored(screen: Str) -> Unfinished? {
+  json.try_decode<Unfinished>(try Storage.get(:session, screen))
 }
 
 // Gives `blank` only if the screen is being opened anew. A link does that, unless there's
 // unfinished work to go back to.
-pub fn resume(screen: Str, blank: Entries) -> Entries {
-  if @visit is some(current) and current.screen == screen { return current.entries }
+pub fn resume(screen: Str, blank: Unfinished) -> Unfinished {
+  if @visit is some(current) and current.screen == screen { return current.entered }
   kept = stored(screen) else return blank
-  Entries { seen, seen_take_back, asked, .. } = kept
-  untouched = Entries { ..blank, seen, seen_take_back, asked }
+  Unfinished { seen, seen_take_back, asked, .. } = kept
+  untouched = Unfinished { ..blank, seen, seen_take_back, asked }
   is_untouched = kept == untouched or kept == untouched.without_counts()
   if is_untouched and router.arrival is :pushed { blank } else { kept }
 }
 
-pub fn keep(screen: Str, entries: Entries) {
-  @visit = Visit { address: router.url, screen, entries }
-  _ = Storage.set(:session, screen, json.encode(entries))
+pub fn keep(screen: Str, entered: Unfinished) {
+  @visit = Visit { address: router.url, screen, entered }
+  _ = Storage.set(:session, screen, json.encode(entered))
 }
 
 pub fn forget(screen: Str) {
