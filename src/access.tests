@@ -4,20 +4,20 @@ import server/scenarios { TestClient, anonymous }
 import server/two_worlds
 import ../share/counts { Span }
 import ../share/renumbering { cutting }
+import ./absences
 import ./account { choreographer }
+import ./casting
 import ./company { Company, assemble, at_revision, hired, passing }
 import ./main { play }
 import ./people { invited }
-import ./state { Details }
-import ./routines { Setup }
-import ./casting
-import ./steps
-import ./sections { Section }
-import ./sign_offs { SignOff }
 import ./progress
 import ./recuts
 import ./requests
-import ./absences
+import ./routines { Setup }
+import ./sections { Section }
+import ./sign_offs { SignOff }
+import ./state { Details }
+import ./steps
 import ./take_backs
 import ./undos
 

@@ -6,9 +6,8 @@ import ./account { signed_in }
 import ./company { hired, rehearse, with_sections }
 import ./people
 import ./routines { Setup }
-import ./state { Details }
-
 import ./screens { pick }
+import ./state { Details }
 
 with scenarios
 

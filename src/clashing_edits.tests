@@ -6,9 +6,8 @@ import ../share/counts { Span }
 import ../share/renumbering { cutting, putting_in }
 import ./company { Company, back_up, with_sections }
 import ./routines { Outline }
-import ./sections { Section }
-
 import ./screens { cleo_opens, fill, start_again }
+import ./sections { Section }
 
 with scenarios
 

@@ -6,14 +6,13 @@ import ../share/counts
 import ../share/counts { Span }
 import ../share/renumbering { Recut, Splice, cutting, putting_in }
 import ./company { Company, rehearse, with_sections }
+import ./interruptions { Interruption }
+import ./requests
 import ./screens {
   Saver, cleo_opens, enter_cut, fill, shown_changes, start_again, was_recut, watch,
 }
-import ./requests
 import ./sections { Section }
 import ./steps
-
-import ./interruptions { Interruption }
 
 with scenarios
 

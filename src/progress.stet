@@ -11,7 +11,6 @@ import ./clearance { Ruling, Standing, Verdict }
 import ./on_record
 import ./roles
 import ./state { Routine, State }
-
 import ./whereabouts
 import ./whereabouts { Whereabouts }
 

@@ -1,9 +1,9 @@
 import test_tabs { css }
 import server/scenarios { anonymous, becomes_true }
 import ./account { sign_in_by_form }
+import ./casting
 import ./company { hired, passing, rehearse }
 import ./sign_offs { SignOff }
-import ./casting
 
 with scenarios
 

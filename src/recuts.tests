@@ -6,10 +6,9 @@ import ../share/renumbering { cutting, putting_in }
 import ./casting
 import ./company { Company, at_revision, passing, rehearse, with_sections }
 import ./requests
+import ./screens { cleo_opens, enter_cut, fill, shown_changes, was_recut }
 import ./sign_offs { SignOff }
 import ./steps
-
-import ./screens { cleo_opens, enter_cut, fill, shown_changes, was_recut }
 import ./take_backs
 
 with scenarios

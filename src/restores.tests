@@ -5,7 +5,6 @@ import ../share/counts { Span }
 import ../share/renumbering { cutting, putting_in }
 import ./company { Company, back_up, rehearse, with_sections }
 import ./requests
-
 import ./screens { Saver, cleo_opens, fill, watch }
 
 with scenarios

@@ -16,7 +16,6 @@ import ./shots
 import ./sign_offs
 import ./state { database }
 import ./steps
-
 import ./take_backs
 import ./undos
 

@@ -1,10 +1,10 @@
 import test_tabs { css }
 import server/scenarios { anonymous }
 import ./account { choreographer }
+import ./casting
 import ./company { rehearse, with_sections }
 import ./main { play }
 import ./people { invited }
-import ./casting
 import ./steps
 
 with scenarios

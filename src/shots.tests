@@ -4,7 +4,6 @@ import server/scenarios { becomes_true, wait }
 import ./casting
 import ./company { Company, Member, hired, rehearse, with_sections }
 import ./people
-
 import ./screens { cleo_opens, pick }
 
 with scenarios

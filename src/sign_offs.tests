@@ -1,12 +1,11 @@
 import tasks
 import test_tabs { css }
 import server/scenarios { anonymous, becomes_true, kill, start, wait }
+import ./absences
 import ./casting
 import ./company { hired, passing, rehearse }
-import ./steps
-import ./absences
-
 import ./screens { pick }
+import ./steps
 
 with scenarios
 

@@ -9,7 +9,6 @@ import ./clearance { Change, Note }
 import ./on_record
 import ./roles
 import ./state { Routine, State }
-
 import ./whereabouts
 import ./whereabouts { Whereabouts }
 

@@ -2,8 +2,8 @@ import calls { Seen }
 import test_tabs { css }
 import server/scenarios { wait }
 import ./company { rehearse }
-import ./sections { Section }
 import ./requests
+import ./sections { Section }
 
 with scenarios
 

@@ -14,7 +14,6 @@ import ./layout { Shell }
 import ./missed { Missed }
 import ./sign_off_form { SignOffForm }
 import ./steps_screen { ChangeList }
-
 import ./unfinished
 import ./unfinished { Asked, Unfinished }
 

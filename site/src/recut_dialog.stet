@@ -8,8 +8,8 @@ import ../../share/renumbering { Recut, Splice }
 import ../../src/clearance { Note }
 import ../../src/recuts
 import ../../src/routines { Outline }
-import ./layout { Field }
 import ./dialog_opening { Outdated, dialog_opening }
+import ./layout { Field }
 import ./wording
 
 type Position = Int where 0 <= it <= max_count, "Enter a count, or 0 for the start."

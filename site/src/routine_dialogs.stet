@@ -5,9 +5,8 @@ import widgets/dialog
 import ../../share/counts { Count }
 import ../../src/routines { Outline, Setup }
 import ../../src/state { Details }
-import ./layout { Field }
 import ./dialog_opening { Outdated, dialog_opening }
-
+import ./layout { Field }
 import ./rewinding { rewinding }
 
 pub view NewRoutineDialog(on.close) {

@@ -13,7 +13,6 @@ import ./count_sheet { CountSheet }
 import ./missed { OldNumbers, Warning }
 import ./now_counts { NowCounts }
 import ./steps_screen { ChangeList }
-
 import ./unfinished
 import ./unfinished { Unfinished }
 

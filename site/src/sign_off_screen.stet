@@ -16,7 +16,6 @@ import ./missed { Missed }
 import ./people_picker { PeoplePicker }
 import ./routine_layout { RoutineLayout }
 import ./sign_off_form { SignOffForm }
-
 import ./unfinished
 import ./unfinished { Unfinished }
 

@@ -4,8 +4,8 @@ import ../../share/counts { Span }
 import ../../share/seen_changes { SeenChanges }
 import ../../src/clearance { Note }
 import ../../src/routines { Outline }
-import ./layout { Field }
 import ./dialog_opening { Outdated, dialog_opening }
+import ./layout { Field }
 
 pub data NotedSpan { span: Span, note: Note, seen: SeenChanges }
 

@@ -9,7 +9,6 @@ import ../../share/seen_changes { SeenChanges }
 import ../../share/stamps
 import ../../src/steps { ListedChange }
 import ../../src/take_backs { ListedTakeBack }
-
 import ./missed { Missed, times_of }
 
 // `seen` and `seen_take_back` mustn't follow the live queries. The assistant is watching the dancer
