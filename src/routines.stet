@@ -15,10 +15,9 @@ import ./state { Details, Routine, State, longer_note, shorter_note }
 import ./steps
 import ./steps { ListedChange }
 
-// What everyone who may see a routine is told about it. A dialog keeps the `revision` that it
-// opened with, finds any later recut among `recuts`, and tells by `change_times` if a restore has
-// lost one that it saw. Only a choreographer is sent the names of the hidden sections, which a
-// recut would remove.
+// What everyone who may see a routine is told about it. A dialog works out what it has seen and
+// missed from `change_times` and `recuts`. Only a choreographer is sent the names of the hidden
+// sections, which a recut would remove.
 pub data Outline {
   key id: Text,
   details: Details,
@@ -26,7 +25,6 @@ pub data Outline {
   sections: List<PlacedSection>,
   hidden_sections: List<Text>,
   is_in_cast: Bool,
-  revision: Size,
   change_times: List<Int>,
   recuts: List<ListedChange>,
 }
@@ -43,7 +41,6 @@ pub fn outline(db: State, user: User, id: Str, routine: Routine) -> Outline {
       []
     },
     is_in_cast: routine.cast.has(user.id),
-    revision: routine.changes.size,
     change_times: routine.change_times(),
     recuts: steps.listed_recuts(db, routine),
   }

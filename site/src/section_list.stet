@@ -64,6 +64,7 @@ view SectionButtons(routine: Outline, placed: PlacedSection, on.edit) {
   live name = placed.section.name
 
   // A recut renumbers the start, which is no reason to think again about removing the section.
+  // Nothing is typed here, so it starts again by itself when someone moves the start by hand.
   live opening = dialog_opening(routine)
   var shown_first: Count = placed.section.first
   live first =
