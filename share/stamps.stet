@@ -5,6 +5,7 @@ import json { Json }
 // The change that made `revision`, and when. The default is for no change at all.
 pub data Stamp { revision: Size = 0, at_ms: Int = 0 }
 
+// It's part of the unfinished sign-offs that tabs have stored, which fixes its fields' names.
 pub Stamp is Json
 
 // `times` has when each of a routine's changes was made, oldest first.

@@ -74,6 +74,7 @@ view AnswerScreen(id: Text) at "/checks/{id}" in Shell {
   }
 }
 
+// Tabs have stored unfinished answers under this name.
 fn answer_screen(request_id: Str) -> Text { "answer {request_id}" }
 
 view AnswerForm(found: RequestToAnswer) {

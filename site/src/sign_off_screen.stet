@@ -20,7 +20,8 @@ import ./unfinished
 import ./unfinished { Unfinished }
 
 // A link can suggest the dancer and the counts, as they were numbered after the change that
-// `revision` and `at` are the stamp of. It may be followed at any later time.
+// `revision` and `at` are the stamp of. It may be followed at any later time, which fixes these
+// parameters' names.
 view SignOffScreen(
   id: Text,
   dancer: List<Text> = [],
@@ -34,6 +35,8 @@ view SignOffScreen(
   live cast = await Server.casting.list(id)
   live changes = await Server.steps.changes(id)
   live take_backs = await Server.take_backs.list(id)
+
+  // Tabs have stored unfinished sign-offs under this name.
   live screen = "sign-off {id} {from else 0} {to else 0} {dancer.join(" ")}"
   live linked =
     Unfinished { dancer_ids: dancer, first: from, last: to }.having_seen(@changes, @take_backs)

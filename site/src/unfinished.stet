@@ -13,7 +13,8 @@ import ./missed { Missed, times_of }
 
 // `seen` and `seen_take_back` mustn't follow the live queries. The assistant is watching the dancer
 // and not the screen, so a change or a take-back that arrives there hasn't been seen until they say
-// so. Tabs have stored this as JSON, which fixes its fields' names, and keeps `seen` flat.
+// so. Tabs have stored this as JSON, which fixes the names here and in `Asked`, and keeps `seen`
+// flat.
 pub data Unfinished {
   seen: Flat<SeenChanges> = Flat(SeenChanges {}),
   seen_take_back: Text = "",
