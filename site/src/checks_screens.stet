@@ -105,6 +105,7 @@ view AnswerForm(found: RequestToAnswer) {
   <SignOffForm
     screen={@screen}
     entered={edit @entered}
+    missed={@missed}
     routine={found.routine}
     changes={found.changes}
     take_backs={found.take_backs}

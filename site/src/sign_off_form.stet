@@ -10,16 +10,18 @@ import ../../src/sign_offs { SignOff }
 import ../../src/steps { ListedChange }
 import ../../src/take_backs { ListedTakeBack }
 import ./count_sheet { CountSheet }
-import ./missed { OldNumbers, Warning }
+import ./missed { Missed, OldNumbers, Warning }
 import ./now_counts { NowCounts }
 import ./steps_screen { ChangeList }
 import ./unfinished
 import ./unfinished { Unfinished }
 
-// `entered` has to start as `unfinished.resume` gives it for `screen`.
+// `entered` has to start as `unfinished.resume` gives it for `screen`, and `missed` is what that
+// has missed of `changes`.
 pub view SignOffForm(
   screen: Text,
   edit entered: Unfinished,
+  missed: Missed,
   routine: Outline,
   changes: [ListedChange],
   take_backs: [ListedTakeBack],
@@ -28,9 +30,8 @@ pub view SignOffForm(
   on.save: SignOff,
   on.cancel,
 ) {
-  live missed = @entered.missed(changes)
-  live has_old_numbers = @entered.has_old_numbers(@missed)
-  live missed_steps = @missed.changes.filter(change => change.recut is none)
+  live has_old_numbers = @entered.has_old_numbers(missed)
+  live missed_steps = missed.changes.filter(change => change.recut is none)
   live missed_take_backs = take_backs.filter(
     take_back => take_back.id > @entered.seen_take_back and dancer_ids.has(take_back.dancer_id)
   )
@@ -96,11 +97,11 @@ pub view SignOffForm(
       <textarea value={edit @entered.note} placeholder="What to work on. Optional."></textarea>
     </label>
     if @has_old_numbers {
-      <OldNumbers missed={@missed} on.see={see(value)} on.start_again={start_again()}>
+      <OldNumbers missed={missed} on.see={see(value)} on.start_again={start_again()}>
         <MissedTakeBacks take_backs={@missed_take_backs}/>
       </OldNumbers>
     } else if @has_missed_counts {
-      <Warning missed={@missed} on.see={see(value)}>
+      <Warning missed={missed} on.see={see(value)}>
         <MissedCounts
           changes={@missed_steps}
           take_backs={@missed_take_backs}

@@ -107,6 +107,7 @@ view GroupForm(
   <SignOffForm
     screen={screen}
     entered={edit @entered}
+    missed={@missed}
     routine={routine}
     changes={changes}
     take_backs={take_backs}
