@@ -75,7 +75,7 @@ A *ruling* is a sign-off, a take-back or an undo. A *recut* puts counts into a r
 - A shot whose section has since gone is planned over the whole routine. One that must include someone who has left the cast has no stretch.
 
 ### Rulings
-- A sign-off only adds clearance, so counts that were watched and not passed keep whatever they had.
+- A sign-off only adds clearance, so counts that were watched and not passed keep whatever they had. For a group, it saves all of its dancers or none.
 - Undo is one press on a dancer's page, with no note, whoever made the take-back and whenever they did. If someone else's take-back replaces the one that was showing Undo, the next press saves nothing and says so. Any undo that's refused gives the reason.
 - An undo is listed above its take-back, and says which counts were cleared again, by whom and when. The dancer sees it too. It doesn't bring back a "New steps" warning or shading that the take-back removed.
 - If the same counts are taken back twice, neither has Undo.
